@@ -1,0 +1,30 @@
+// These tests break each rule in `State.rules` on purpose. The routes never do, so nothing else
+// would notice if a rule were weakened.
+import ./samples { cottage }
+
+// Whether the rules let `user` make this edit, when Ann has the listing "a". Cora is a coordinator.
+fn is_allowed(user: Str, make_edit: fn(edit State)) -> Bool {
+  var before = State {}
+  put_listing(edit before, "a", "ann")
+  role = if user == "cora" { coordinator_role } else { 0 }
+  var after = copy before, tx = saved_state.fake_tx(user, Moment.epoch(), role)
+  make_edit(edit after)
+  saved_state.run_rules(before, after, edit tx)
+  tx.broken_rule is none
+}
+
+fn put_listing(edit state: State, reference: Str, agent: Str) {
+  state.properties.put(reference, Property { agent, listing: cottage() })
+}
+
+test "an agent changes only their own listings" {
+  expect is_allowed("ann", state => put_listing(edit state, "b", "ann"))
+  expect is_allowed("cora", state => put_listing(edit state, "a", "bo"))
+  expect not is_allowed("bo", state => put_listing(edit state, "a", "bo"))
+  expect not is_allowed("bo", state => put_listing(edit state, "b", "ann"))
+}
+
+test "the listings are within their quota" {
+  expect is_allowed("ann", state => for i in 1..5_000 { put_listing(edit state, "{i}", "ann") })
+  expect not is_allowed("ann", state => for i in 0..5_000 { put_listing(edit state, "{i}", "ann") })
+}
