@@ -36,3 +36,33 @@ test "a listing that's malformed is refused" with scenarios {
     }
   })
 }
+
+// Has the coordinator add an agent, and returns the agent's id.
+fn add_agent(cora: TestClient, name: Str) -> Text {
+  cora.post("/agents", json.object().put("name", name).put("password", "{name} password").finish())
+    .text_at("id")
+}
+
+test "only a coordinator adds and disables agents" with scenarios {
+  with_server(() => {
+    cora = log_in("cora")
+    id = add_agent(cora, "ann")
+    ann = log_in("ann")
+    expect ann.post("/agents", `{"name":"bo","password":"a long password"}`).status() == 403
+    expect ann.get("/agents").status() == 403 and ann.delete("/agents/{id}").status() == 403
+    expect cora.get("/agents").int_at("agents.size") == 2
+
+    expect cora.delete("/agents/{id}").status() == 204
+    expect ann.post("/listings", json.encode(cottage())).status() == 401
+  })
+}
+
+test "an agent replaces the password that they were given" with scenarios {
+  with_server(() => {
+    _ = add_agent(log_in("cora"), "ann")
+    change = `{"old_password":"ann password","password":"only ann knows"}`
+    expect log_in("ann").put("/password", change).status() == 200
+    expect anonymous().post("/login", "name=ann&password=ann+password", :form).status() == 401
+    expect anonymous().post("/login", "name=ann&password=only+ann+knows", :form).status() == 200
+  })
+}
