@@ -1,12 +1,21 @@
 // The routes by which agents keep their listings.
+import error
 import format
 import json { Json }
-import server/http { Created, Reply, Request, Response, SignedIn }
+import server/http { Created, Reply, Request, Response, SignedIn, Staff }
 import server/verbs { Verbs }
+import ./access
 import ./listing { Listing }
+import ./paging { Paging }
 import ./state { database, Property }
 
-pub fn add_routes(edit router: http.Router<Text>) { router.write("POST /listings", create) }
+pub fn add_routes(edit router: http.Router<Text>) {
+  router.write("POST /listings", create)
+  router.read("GET /listings", list)
+  router.read("GET /listings/:reference", show)
+  router.write("PATCH /listings/:reference", change)
+  router.write("PUT /listings/:reference/agent", assign)
+}
 
 data ListingView is Json { reference: Text, agent: Text, listing: format.Flat<Listing> }
 
@@ -21,5 +30,50 @@ fn create(caller: SignedIn<Text>, request: Request, new: Listing) -> Response {
     property = Property { agent: tx.user_id, listing: new }
     state.properties.insert(reference, property)
     Created(view(reference, property)).respond()
+  })
+}
+
+data Listings is Json { listings: List<ListingView>, next: Text? }
+
+fn list(caller: SignedIn<Text>, request: Request, paging: Paging) -> Listings {
+  database.read(request, state => {
+    page = state.properties.all().page(paging.from, paging.limit, (reference, property) => {
+      if access.looks_after(caller, property) { view(reference, property) } else { none }
+    })
+
+    Listings { listings: page.items, next: page.next }
+  })
+}
+
+fn show(caller: SignedIn<Text>, request: Request, reference: Str) -> ListingView {
+  database.read(request, state => view(reference, access.property(state, caller, reference)))
+}
+
+// There's no PUT, with which an old copy of a listing could undo a sale or show its address again.
+fn change(
+  caller: SignedIn<Text>,
+  request: Request,
+  reference: Str,
+  patch: http.Patch<Listing>,
+) -> Response {
+  database.write(request, caller, (state, _) => {
+    var property = access.property(state, caller, reference)
+    property.listing = patch.applied_to(property.listing)
+    state.properties.put(reference, property)
+    http.json_of(200, view(reference, property))
+  })
+}
+
+data Assignment is Json { agent: Text }
+
+fn assign(coordinator: Staff<Text>, request: Request, reference: Str, to: Assignment) -> Response {
+  database.write(request, coordinator, (state, tx) => {
+    var property = error.found(state.properties.get(reference))
+    is_active = tx.members.get(to.agent) is some(agent) and not agent.disabled
+    error.check(is_active, "there's no such agent", code: "unknown_agent")
+    tx.withhold_stored_responses(property.agent)
+    property.agent = to.agent
+    state.properties.put(reference, property)
+    http.json_of(200, view(reference, property))
   })
 }

@@ -1,6 +1,9 @@
 // These tests run the real server on a simulated network, disk and clock.
 import json
+import server/access_test { Customer }
+import server/request_search
 import server/scenarios { TestClient, anonymous, as_user }
+import ./listing { Listing }
 import ./samples { cottage }
 
 fn with_server(scene: fn()) {
@@ -65,4 +68,72 @@ test "an agent replaces the password that they were given" with scenarios {
     expect anonymous().post("/login", "name=ann&password=ann+password", :form).status() == 401
     expect anonymous().post("/login", "name=ann&password=only+ann+knows", :form).status() == 200
   })
+}
+
+fn new_agent(cora: TestClient, name: Str) -> TestClient {
+  _ = add_agent(cora, name)
+  log_in(name)
+}
+
+// Adds the sample cottage, and returns its reference.
+fn add_cottage(agent: TestClient) -> Text {
+  agent.post("/listings", json.encode(cottage())).text_at("reference")
+}
+
+test "a change to a listing keeps what it leaves out" with scenarios {
+  with_server(() => {
+    ann = new_agent(log_in("cora"), "ann")
+    path = "/listings/{add_cottage(ann)}"
+    expect ann.patch(path, `{"address":{"is_hidden":true}}`).status() == 200
+    expect ann.patch(path, `{"price":240000,"bedrooms":null}`).status() == 200
+    expect ann.patch(path, `{"title":""}`).status() == 400
+
+    saved = ann.get(path)
+    expect saved.json_at("address.is_hidden") == "true" and saved.int_at("price") == 240_000
+    expect saved.text_at("title") == "Stone cottage" and not saved.contains(`"bedrooms"`)
+  })
+}
+
+test "a listing is its agent's until a coordinator gives it to another" with scenarios {
+  with_server(() => {
+    cora = log_in("cora")
+    (ann, bo_id) = (new_agent(cora, "ann"), add_agent(cora, "bo"))
+    (bo, path) = (log_in("bo"), "/listings/{add_cottage(ann)}")
+    expect bo.get(path).status() == 404 and bo.patch(path, `{"price":1}`).status() == 404
+    expect bo.get("/listings").int_at("listings.size") == 0
+    expect ann.get("/listings").int_at("listings.size") == 1
+    expect cora.get("/listings").int_at("listings.size") == 1
+
+    to_bo = json.object().put("agent", bo_id).finish()
+    expect bo.put("{path}/agent", to_bo).status() == 403
+    expect cora.put("{path}/agent", `{"agent":"nobody"}`).status() == 400
+    expect cora.put("{path}/agent", to_bo).status() == 200
+    expect bo.get(path).status() == 200 and ann.get(path).status() == 404
+  })
+}
+
+// To the next two tests, each agent is a customer whose data is kept from the others.
+fn set_up_agent(name: Str) -> Customer {
+  cora = log_in("cora")
+  id = add_agent(cora, name)
+  (agent, spare) = (log_in(name), log_in(name))
+  listing = Listing { ..cottage(), title: "Cottage of {name}" }
+  reference = agent.post("/listings", json.encode(listing)).text_at("reference")
+  _ = cora.put("/listings/{reference}/agent", json.object().put("agent", id).finish())
+
+  Customer {
+    people: [agent],
+    staff: [cora],
+    staff_only: ["/agents/*", "PUT /listings/:reference/agent"],
+    leavers: [(spare, spare.new_request("POST", "/logout", ""))],
+  }
+}
+
+test "each route keeps agents apart" with scenarios {
+  set_time_limit(5m)
+  access_test.run(with_server, set_up_agent)
+}
+
+test "no sequence of requests breaks a rule" (seed: request_search.Seed) with scenarios {
+  request_search.run(with_server, seed, set_up_agent)
 }
