@@ -11,11 +11,13 @@ import server/members
 import server/saved_state
 import ./accounts
 import ./listing_routes
+import ./portal_routes
 import ./state { coordinator_role, database }
 
 fn add_routes(edit router: http.Router<Text>) {
   accounts.add_routes(edit router)
   listing_routes.add_routes(edit router)
+  portal_routes.add_routes(edit router)
   router.health("/healthz", () => true)
 }
 
@@ -30,7 +32,7 @@ fn main() {
   http_config = http.Config {
     max_body: 65_536,
     staff_role: coordinator_role,
-    logged_params: ["reference"],
+    logged_params: ["reference", "portal"],
   }
 
   // Check the settings first, since opening the data may upgrade it, and that can't be undone.

@@ -4,7 +4,7 @@ import server/access_test { Customer }
 import server/request_search
 import server/scenarios { TestClient, anonymous, as_user }
 import ./listing { Listing }
-import ./samples { cottage }
+import ./samples { cottage, homefind }
 
 fn with_server(scene: fn()) {
   settings: List<Text> = ["COORDINATOR_NAME=cora", "COORDINATOR_PASSWORD=cora password"]
@@ -112,6 +112,23 @@ test "a listing is its agent's until a coordinator gives it to another" with sce
   })
 }
 
+fn add_homefind(cora: TestClient) {
+  expect cora.put("/portals/homefind", json.encode(homefind())).status() is 200 | 201
+}
+
+test "a coordinator describes a portal, and agents can read it" with scenarios {
+  with_server(() => {
+    cora = log_in("cora")
+    (ann, body) = (new_agent(cora, "ann"), json.encode(homefind()))
+    expect ann.put("/portals/homefind", body).status() == 403
+    expect cora.put("/portals/homefind", body).status() == 201
+    expect cora.put("/portals/homefind", body).status() == 200
+    expect cora.put("/portals/homefind", body.replace("Headline", "Type")).status() == 400
+    expect ann.get("/portals").json_at("portals") == `["homefind"]`
+    expect ann.get("/portals/homefind").body == body
+  })
+}
+
 // To the next two tests, each agent is a customer whose data is kept from the others.
 fn set_up_agent(name: Str) -> Customer {
   cora = log_in("cora")
@@ -119,12 +136,13 @@ fn set_up_agent(name: Str) -> Customer {
   (agent, spare) = (log_in(name), log_in(name))
   listing = Listing { ..cottage(), title: "Cottage of {name}" }
   reference = agent.post("/listings", json.encode(listing)).text_at("reference")
+  add_homefind(cora)
   _ = cora.put("/listings/{reference}/agent", json.object().put("agent", id).finish())
 
   Customer {
     people: [agent],
     staff: [cora],
-    staff_only: ["/agents/*", "PUT /listings/:reference/agent"],
+    staff_only: ["/agents/*", "PUT /portals/:portal", "PUT /listings/:reference/agent"],
     leavers: [(spare, spare.new_request("POST", "/logout", ""))],
   }
 }

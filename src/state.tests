@@ -1,6 +1,6 @@
 // These tests break each rule in `State.rules` on purpose. The routes never do, so nothing else
 // would notice if a rule were weakened.
-import ./samples { cottage }
+import ./samples { cottage, homefind }
 
 // Whether the rules let `user` make this edit, when Ann has the listing "a". Cora is a coordinator.
 fn is_allowed(user: Str, make_edit: fn(edit State)) -> Bool {
@@ -27,4 +27,10 @@ test "an agent changes only their own listings" {
 test "the listings are within their quota" {
   expect is_allowed("ann", state => for i in 1..5_000 { put_listing(edit state, "{i}", "ann") })
   expect not is_allowed("ann", state => for i in 0..5_000 { put_listing(edit state, "{i}", "ann") })
+}
+
+test "only a coordinator changes portals, up to their quota" {
+  expect not is_allowed("ann", state => state.portals.put("homefind", homefind()))
+  expect is_allowed("cora", state => for i in 0..50 { state.portals.put("{i}", homefind()) })
+  expect not is_allowed("cora", state => for i in 0..51 { state.portals.put("{i}", homefind()) })
 }

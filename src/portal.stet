@@ -1,0 +1,77 @@
+// A portal's vocabulary: its categories, and the columns of the file that it takes.
+import json { Json }
+import ./listing { Category, is_slug, Line }
+
+pub type PortalName = Text where it.size <= 40 and is_slug(it)
+
+// What a column can be filled from.
+pub type Field =
+  | category
+  | title
+  | description
+  | street_address
+  | locality
+  | postcode
+  | price
+  | bedrooms
+  | bathrooms
+  | floor_area
+  | energy_rating
+
+// In Unicode code points.
+pub type Length = Int where it >= 1
+
+pub data Column is Json {
+  heading: Line,
+  field: Field,
+  is_required: Bool = false,
+  max_length: Length? = none,
+}
+
+// Every file begins with these columns.
+pub const fixed_headings: List<Text> = ["export", "reference", "action"]
+
+fn are_distinct(columns: [Column]) -> Bool {
+  columns.size <= Field.all.size and columns.all(column => {
+    not fixed_headings.has(column.heading)
+      and columns.count(other => other.heading == column.heading or other.field == column.field)
+        == 1
+  })
+}
+
+pub type Columns = List<Column>
+  where not it.is_empty() and are_distinct(it),
+    "must be one or more, each with a field and a heading of its own, apart from export, reference and action"
+
+// The portal's word for each of the agency's categories that it has one for.
+pub type Categories = Map<Category, Line> where it.size <= 500, "must be at most 500"
+
+pub data Portal is Json { categories: Categories, columns: Columns }
+
+// Whether the first `size` bytes of `category` are whole levels, so that "house" covers
+// "house/cottage" but not "houseboat".
+fn ends_level(category: Str, size: Int) -> Bool {
+  size == category.size or category.get(size) == some('/')
+}
+
+// Returns the narrowest of the portal's categories that covers `category`.
+pub fn Portal.narrowest_category(self, category: Str) -> Text? {
+  claim if result is some(found) { @categories.has(found) and covers(found, category) }
+  claim every known, _ in @categories {
+    if covers(known, category) { result is some(found) and found.size >= known.size }
+  }
+
+  var narrowest: Text? = none
+  for known, _ in @categories {
+    is_narrower = narrowest is not some(best) or known.size > best.size
+    if is_narrower and category.starts_with(known) and ends_level(category, known.size) {
+      narrowest = known
+    }
+  }
+
+  narrowest
+}
+
+spec fn covers(broad: Str, narrow: Str) -> Bool {
+  narrow.starts_with(broad) and (narrow.size == broad.size or narrow[broad.size] == '/')
+}
