@@ -1,0 +1,114 @@
+// Translates a listing into one portal's columns.
+import json { Json }
+import ./description
+import ./listing { Address, Listing, Sentence }
+import ./portal { Column, Portal }
+import ./privacy { Screen }
+
+pub type DropReason = too_long | reveals_address
+pub data DroppedSentence is Json { text: Text, reason: DropReason }
+
+pub data Advert {
+  cells: List<Text>,       // one for each of the portal's columns
+  matched_category: Text,  // the listing's own category, or the broader one that it fell back to
+  dropped: List<DroppedSentence>,
+}
+
+pub type ProblemKind = no_category | missing | too_long | reveals_address
+pub data Problem is Json { kind: ProblemKind, column: Text? = none }
+
+// A listing is held back from a portal if it can't be made to fit.
+pub type Translation = advert(Advert) | held(List<Problem>) | not_for_sale
+
+pub fn translate(listing: Listing, portal: Portal) -> Translation {
+  claim (result is :not_for_sale) == (listing.status is not :available)
+  claim if result is :advert(advert) {
+    advert.cells.size == portal.columns.size
+      and every i in 0..advert.cells.size { meets(portal.columns[i], advert.cells[i]) }
+  }
+
+  claim if result is :advert(advert) and listing.address.is_hidden {
+    every cell in advert.cells { not cell.contains(listing.address.street) }
+  }
+
+  if listing.status is not :available { return :not_for_sale }
+  matched_category =
+    portal.narrowest_category(listing.category) else return :held([Problem { kind: :no_category }])
+
+  screen = Screen(listing.address)
+  var advert = Advert { cells: [], matched_category, dropped: [] }, problems = List<Problem>()
+  for column in portal.columns {
+    cell: Text = match column.field {
+      :category =>
+        portal.categories.get(matched_category) else panic("the portal has this category")
+      :title => listing.title
+      :description => fit_description(listing.description, column, screen, edit advert.dropped)
+      :street_address => street_address(listing.address)
+      :locality => listing.address.locality
+      :postcode => listing.address.postcode else ""
+      :price => number_cell(listing.price)
+      :bedrooms => number_cell(listing.bedrooms)
+      :bathrooms => number_cell(listing.bathrooms)
+      :floor_area => number_cell(listing.floor_area)
+      :energy_rating => listing.energy_rating else ""
+    }
+
+    if problem_with(cell, column, screen) is some(kind) {
+      problems.push(Problem { kind, column: column.heading })
+    }
+
+    advert.cells.push(cell)
+  }
+
+  if problems.is_empty() { :advert(advert) } else { :held(problems) }
+}
+
+spec fn meets(column: Column, cell: Str) -> Bool {
+  (cell.size > 0 or not column.is_required)
+    and (column.max_length is not some(limit) or cell.char_count() <= limit)
+}
+
+// Every finished cell is screened, since the address may be in any field, or be spelled by two
+// sentences that end up side by side.
+fn problem_with(cell: Str, column: Column, screen: Screen) -> ProblemKind? {
+  if screen.is_revealed_by(cell) { return :reveals_address }
+  if column.is_required and cell.is_empty() { return :missing }
+  if column.max_length is some(limit) and cell.char_count() > limit { return :too_long }
+  none
+}
+
+fn number_cell(number: Int?) -> Text {
+  if number is some(n) { "{n}" } else { "" }
+}
+
+fn street_address(address: Address) -> Text {
+  claim if address.is_hidden { result == "" }
+
+  if address.is_hidden { return "" }
+  if address.house is some(house) { "{house} {address.street}" } else { address.street }
+}
+
+// The sentences that reveal an address are dropped first, so that others can have their room.
+fn fit_description(
+  sentences: [Sentence],
+  column: Column,
+  screen: Screen,
+  edit dropped: List<DroppedSentence>,
+) -> Text {
+  var discreet = List<Sentence>()
+  for sentence in sentences {
+    if sentence.is_optional and screen.is_revealed_by(sentence.text) {
+      dropped.push(DroppedSentence { text: sentence.text, reason: :reveals_address })
+    } else {
+      discreet.push(sentence)
+    }
+  }
+
+  shortened =
+    description.shorten(discreet, column.max_length else return description.join(discreet))
+  for sentence in shortened.dropped {
+    dropped.push(DroppedSentence { text: sentence.text, reason: :too_long })
+  }
+
+  description.join(shortened.kept)
+}

@@ -1,0 +1,78 @@
+import ./portal { Field }
+import ./samples { cottage, homefind }
+
+fn advert_for(listing: Listing, portal: Portal = homefind()) -> Advert {
+  :advert(advert) = translate(listing, portal) else panic("the listing should fit")
+  advert
+}
+
+fn held_for(kind: ProblemKind, column: Str) -> Translation { :held([Problem { kind, column }]) }
+
+fn hidden_cottage() -> Listing {
+  var listing = cottage()
+  listing.address.is_hidden = true
+  listing
+}
+
+fn every_field() -> Portal {
+  Portal { ..homefind(), columns: Field.all.map(field => Column { heading: field.name, field }) }
+}
+
+test "each column is filled from its field" {
+  listing = Listing { ..cottage(), bathrooms: 1, floor_area: 85, energy_rating: "C" }
+  expect advert_for(listing, every_field()).cells.join("|")
+    == "HOUSE|Stone cottage|Two bedrooms. Roses climb over the porch. Freehold.|12 Elm Street|Ashby|"
+      + "AB1 2CD|250000|2|1|85|C"
+}
+
+test "an advert says how it was fitted" {
+  var listing = cottage()
+  listing.description = listing.description + [Sentence { text: "No onward chain." }]
+  advert = advert_for(listing)
+  expect advert.cells[2] == "Two bedrooms. Freehold. No onward chain."
+  expect advert.matched_category == "residential/house"
+  expect advert.dropped
+    == [DroppedSentence { text: "Roses climb over the porch.", reason: :too_long }]
+}
+
+test "a listing that can't fit is held, and never cut short" {
+  expect translate(Listing { ..cottage(), price: none }, homefind()) == held_for(:missing, "Price")
+  expect advert_for(Listing { ..cottage(), title: "é".repeat(40) }).cells[1] == "é".repeat(40)
+  expect translate(Listing { ..cottage(), title: "é".repeat(41) }, homefind())
+    == held_for(:too_long, "Headline")
+  expect translate(
+    Listing { ..cottage(), description: [Sentence { text: "a".repeat(61) }] },
+    homefind(),
+  ) == held_for(:too_long, "Text")
+  expect translate(Listing { ..cottage(), category: "land" }, homefind())
+    == :held([Problem { kind: :no_category }])
+}
+
+test "a hidden address is left out, with any optional sentence that gives it" {
+  var listing = hidden_cottage()
+  listing.description = [Sentence { text: "On Elm St.", is_optional: true }] + listing.description
+  advert = advert_for(listing)
+  expect advert.cells[2] == "Two bedrooms. Roses climb over the porch. Freehold."
+  expect advert.cells[3] == ""
+  expect advert.dropped == [DroppedSentence { text: "On Elm St.", reason: :reveals_address }]
+}
+
+test "a listing is held if its hidden address is in anything else" {
+  hidden = hidden_cottage()
+  expect translate(Listing { ..hidden, title: "Gem on elm st" }, homefind())
+    == held_for(:reveals_address, "Headline")
+  expect translate(Listing { ..hidden, description: [Sentence { text: "On Elm St." }] }, homefind())
+    == held_for(:reveals_address, "Text")
+  expect translate(Listing { ..hidden, energy_rating: "C (12 Elm)" }, every_field())
+    == held_for(:reveals_address, "energy_rating")
+
+  halves = ["See the elm.", "Street parking."].map(text => Sentence { text, is_optional: true })
+  expect translate(Listing { ..hidden, description: halves }, homefind())
+    == held_for(:reveals_address, "Text")
+}
+
+test "a portal that requires the street doesn't get a hidden one" {
+  columns: List<Column> = [Column { heading: "Street", field: :street_address, is_required: true }]
+  expect translate(hidden_cottage(), Portal { ..homefind(), columns })
+    == held_for(:missing, "Street")
+}
