@@ -1,0 +1,62 @@
+const dear: Content = :advert([1; 32])
+const cheap: Content = :advert([2; 32])
+
+// The delivery after exports 1, 2 and so on have sent these, with no answers.
+fn sent(contents: [Content]) -> Delivery {
+  var delivery: Delivery? = none
+  for at, content in contents { delivery = after_sending(delivery, content, at + 1) }
+  delivery else panic("something was sent")
+}
+
+fn Delivery.answered(self, number: Int, action: Action, outcome: Outcome) -> Delivery {
+  var delivery = copy self
+  delivery.record(Answer { number, action, outcome })
+  delivery
+}
+
+test "an advert is added until it's accepted, and changed after that" {
+  expect action_due(none, dear) == :add and action_due(sent([dear]), dear) == :add
+  expect action_due(sent([dear]).answered(1, :add, :rejected), dear) == :add
+
+  listed = sent([dear]).answered(1, :add, :accepted)
+  expect action_due(listed, dear) is none and action_due(listed, cheap) == :change
+}
+
+test "a late acceptance delivers the same content, but not newer content" {
+  expect action_due(sent([dear, dear]).answered(1, :add, :accepted), dear) is none
+  expect action_due(sent([dear, cheap]).answered(1, :add, :accepted), cheap) == :change
+}
+
+test "going back to an earlier price is a new change" {
+  expect action_due(sent([dear, cheap]).answered(1, :add, :accepted), dear) == :change
+  expect action_due(sent([dear, cheap, dear]).answered(1, :add, :accepted), dear) == :change
+}
+
+test "a withdrawal is due wherever an advert was sent, until it's acknowledged" {
+  expect action_due(none, :nothing) is none and action_due(sent([dear]), :nothing) == :withdraw
+
+  withdrawn = sent([dear, :nothing])
+  expect action_due(withdrawn.answered(1, :add, each(Outcome.all)), :nothing) == :withdraw
+  expect action_due(withdrawn.answered(2, :withdraw, :rejected), :nothing) == :withdraw
+  expect action_due(withdrawn.answered(2, :withdraw, :accepted), :nothing) is none
+  expect action_due(withdrawn.answered(2, :withdraw, :not_found), :nothing) is none
+}
+
+test "the answer to a first sale's withdrawal doesn't settle a second sale" {
+  sold_twice = sent([dear, :nothing, dear, :nothing])
+  expect action_due(sold_twice.answered(2, :withdraw, :accepted), :nothing) == :withdraw
+}
+
+test "a portal can say whether it needs an addition or a change" {
+  expect action_due(sent([dear, dear]).answered(2, :add, :already_listed), dear) == :change
+
+  lost = sent([dear, cheap]).answered(1, :add, :accepted).answered(2, :change, :not_found)
+  expect action_due(lost, cheap) == :add
+}
+
+test "a rejection is shown until its content is delivered or replaced" {
+  rejected = sent([dear, dear]).answered(1, :add, :rejected)
+  expect rejected.rejection()?.number == 1
+  expect rejected.answered(2, :add, :accepted).rejection() is none
+  expect after_sending(rejected, cheap, 3).rejection() is none
+}
