@@ -10,6 +10,7 @@ import server/http
 import server/members
 import server/saved_state
 import ./accounts
+import ./export_routes
 import ./listing_routes
 import ./portal_routes
 import ./state { coordinator_role, database }
@@ -18,6 +19,7 @@ fn add_routes(edit router: http.Router<Text>) {
   accounts.add_routes(edit router)
   listing_routes.add_routes(edit router)
   portal_routes.add_routes(edit router)
+  export_routes.add_routes(edit router)
   router.health("/healthz", () => true)
 }
 
@@ -32,7 +34,7 @@ fn main() {
   http_config = http.Config {
     max_body: 65_536,
     staff_role: coordinator_role,
-    logged_params: ["reference", "portal"],
+    logged_params: ["reference", "portal", "number"],
   }
 
   // Check the settings first, since opening the data may upgrade it, and that can't be undone.

@@ -129,6 +129,33 @@ test "a coordinator describes a portal, and agents can read it" with scenarios {
   })
 }
 
+// Starts a server that has the portal homefind, and passes `scene` its coordinator and an agent.
+fn with_agency(scene: fn(TestClient, TestClient)) {
+  with_server(() => {
+    cora = log_in("cora")
+    add_homefind(cora)
+    scene(cora, new_agent(cora, "ann"))
+  })
+}
+
+// Stages an export, and returns its path.
+fn stage(cora: TestClient, portal: Str = "homefind") -> Text {
+  number = cora.post("/portals/{portal}/exports", "").int_at("number")
+  "/portals/{portal}/exports/{number}"
+}
+
+test "staging again replaces an export that wasn't downloaded" with scenarios {
+  with_agency((cora, ann) => {
+    _ = add_cottage(ann)
+    expect ann.post("/portals/homefind/exports", "").status() == 403
+    expect cora.post("/portals/nowhere/exports", "").status() == 404
+    expect stage(cora).ends_with("/1") and stage(cora).ends_with("/2")
+
+    listed = ann.get("/portals/homefind/exports")
+    expect listed.int_at("exports.size") == 1 and listed.int_at("exports.0.number") == 2
+  })
+}
+
 // To the next two tests, each agent is a customer whose data is kept from the others.
 fn set_up_agent(name: Str) -> Customer {
   cora = log_in("cora")
@@ -137,19 +164,27 @@ fn set_up_agent(name: Str) -> Customer {
   listing = Listing { ..cottage(), title: "Cottage of {name}" }
   reference = agent.post("/listings", json.encode(listing)).text_at("reference")
   add_homefind(cora)
+  _ = stage(cora)
   _ = cora.put("/listings/{reference}/agent", json.object().put("agent", id).finish())
 
   Customer {
     people: [agent],
     staff: [cora],
-    staff_only: ["/agents/*", "PUT /portals/:portal", "PUT /listings/:reference/agent"],
+    staff_only: [
+      "/agents/*",
+      "PUT /portals/:portal",
+      "POST /portals/:portal/*",
+      "PUT /listings/:reference/agent",
+    ],
     leavers: [(spare, spare.new_request("POST", "/logout", ""))],
   }
 }
 
 test "each route keeps agents apart" with scenarios {
   set_time_limit(5m)
-  access_test.run(with_server, set_up_agent)
+
+  // An export is the whole agency's, and this list says nothing about its listings.
+  access_test.run(with_server, set_up_agent, [:shared_reply("GET /portals/:portal/exports")])
 }
 
 test "no sequence of requests breaks a rule" (seed: request_search.Seed) with scenarios {

@@ -1,6 +1,8 @@
 // The stored data, and the rules that every change to it has to pass.
 import server/saved_state { Tx }
 import server/store
+import ./advert { Translation }
+import ./delivery { Content }
 import ./listing { Listing }
 import ./portal { Portal }
 
@@ -11,21 +13,41 @@ pub const max_portals = 50
 // A listing, and the id of the member who looks after it.
 pub data Property { agent: Text, listing: Listing }
 
+pub data Export {
+  id: Text,  // Unlike its number, this isn't shared by another portal's, or reused after a restore.
+  headings: List<Text>,
+  staged_at: Moment,
+  downloaded_at: Moment? = none,
+}
+
+// A listing as it was translated for a portal's newest export.
+pub data Entry { translation: Translation, content: Content }
+
 pub type State {
-  pub properties: store.Table<Text, Property> = store.Table(),  // by reference
-  pub portals: store.Table<Text, Portal> = store.Table(),       // by name
+  pub properties: store.Table<Text, Property> = store.Table(),    // by reference
+  pub portals: store.Table<Text, Portal> = store.Table(),         // by name
+  pub exports: store.Table<(Text, Int), Export> = store.Table(),  // by portal and number
+  pub entries: store.Table<(Text, Text), Entry> = store.Table(),  // by portal and reference
 }
 
 pub State is store.Tables
 
 pub const database = saved_state.Database<State>.new()
 
+// The number of the portal's newest export, or 0 if it has none.
+pub fn State.newest_export(self, portal: Str) -> Int {
+  match @exports.all().under(portal).reversed().limit(1).keys().first() {
+    some((_, number)) => number
+    none => 0
+  }
+}
+
 pub State is saved_state.Stored {
   keeps_members = true
 
   fn rules(before: State, after: State, edit tx: Tx) {
     // A new table won't compile until it's listed here.
-    State { properties, portals } = after
+    State { properties, portals, exports, entries } = after
     is_coordinator = tx.role >= coordinator_role
 
     only_own = properties.all_old_rows(before.properties, row => row.agent == tx.user_id)
@@ -34,6 +56,10 @@ pub State is saved_state.Stored {
 
     portals_unchanged = portals.all_changes(before.portals, (_, _, _) => false)
     tx.guard_rule("only a coordinator changes portals", is_coordinator or portals_unchanged)
+
+    exports_unchanged = exports.all_changes(before.exports, (_, _, _) => false)
+      and entries.all_changes(before.entries, (_, _, _) => false)
+    tx.guard_rule("only a coordinator runs exports", is_coordinator or exports_unchanged)
 
     tx.guard_rule(
       "the portals are within their quota",

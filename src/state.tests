@@ -34,3 +34,11 @@ test "only a coordinator changes portals, up to their quota" {
   expect is_allowed("cora", state => for i in 0..50 { state.portals.put("{i}", homefind()) })
   expect not is_allowed("cora", state => for i in 0..51 { state.portals.put("{i}", homefind()) })
 }
+
+test "only a coordinator runs exports" {
+  batch = Export { id: "x", headings: [], staged_at: Moment.epoch() }
+  entry = Entry { translation: :not_for_sale, content: :nothing }
+  user = each("ann", "cora")
+  expect is_allowed(user, state => state.exports.put(("p", 1), batch)) == (user == "cora")
+  expect is_allowed(user, state => state.entries.put(("p", "a"), entry)) == (user == "cora")
+}

@@ -1,0 +1,47 @@
+// The routes by which a coordinator runs an export, and agents inspect it.
+import error
+import json { Json }
+import server/http { Created, Reply, Request, Response, SignedIn, Staff }
+import server/verbs { Verbs }
+import ./paging { Paging }
+import ./portal { PortalName }
+import ./staging
+import ./state { database, Export, State }
+
+// For the routes that go through every listing.
+const whole_agency = http.Options { cpu: 30s, time_limit: 120s }
+
+pub fn add_routes(edit router: http.Router<Text>) {
+  router.read("GET /portals/:portal/exports", list)
+  router.with(whole_agency, group => group.write("POST /portals/:portal/exports", stage))
+}
+
+data ExportView is Json { number: Int, id: Text, staged_at: Moment, downloaded_at: Moment? }
+
+fn view(number: Int, batch: Export) -> ExportView {
+  ExportView {
+    number,
+    id: batch.id,
+    staged_at: batch.staged_at,
+    downloaded_at: batch.downloaded_at,
+  }
+}
+
+fn stage(coordinator: Staff<Text>, request: Request, portal: PortalName) -> Response {
+  draft = database.read(request, state => staging.draft(state, portal))
+  database.write(request, coordinator, (state, tx) => {
+    staged = staging.save(edit state, draft, tx.new_id(), tx.now)
+    Created(view(draft.number, staged)).respond()
+  })
+}
+
+data Exports is Json { exports: List<ExportView>, next: Text? }
+
+fn list(_: SignedIn<Text>, request: Request, portal: PortalName, paging: Paging) -> Exports {
+  database.read(request, state => {
+    if not state.portals.has(portal) { fail error.not_found() }
+    newest_first = state.exports.all().under(portal).reversed()
+    page = newest_first.page(paging.from, paging.limit, ((_, number), batch) => view(number, batch))
+    Exports { exports: page.items, next: page.next }
+  })
+}

@@ -1,0 +1,66 @@
+// Stages an export, by translating every listing for one portal.
+//
+// Staging doesn't choose the file's rows. Those are worked out from the translations and the
+// deliveries, so a response that comes between staging and the download still counts.
+import error
+import json
+import sha256
+import ./advert { Translation }
+import ./delivery { Content }
+import ./state { Entry, Export, State }
+
+// Translating takes too long to hold up other writers for, so it's done before the change.
+pub data Draft {
+  portal: Text,
+  number: Int,
+  headings: List<Text>,
+  entries: Map<Text, Entry>,  // by reference
+}
+
+// A listing that's held is taken down too, since its old advert may have an old price, or an
+// address that has since been hidden.
+fn content_of(translation: Translation, headings: List<Text>) -> Content {
+  claim (result is :advert(_)) == (translation is :advert(_))
+
+  match translation {
+    :advert(advert) => :advert(sha256.sha256(json.encode(headings + advert.cells)))
+    :held(_) | :not_for_sale => :nothing
+  }
+}
+
+pub fn draft(state: State, portal: Str) -> Draft {
+  vocabulary = error.found(state.portals.get(portal))
+  headings = vocabulary.columns.map(column => Text(column.heading))
+  var entries = Map<Text, Entry>()
+  for row in state.properties.all() {
+    translation = advert.translate(row.value().listing, vocabulary)
+    entries[row.key()] = Entry { content: content_of(translation, headings), translation }
+  }
+
+  Draft { portal, number: state.newest_export(portal) + 1, headings, entries }
+}
+
+// Makes the draft its portal's newest export.
+pub fn save(edit state: State, draft: Draft, id: Str, now: Moment) -> Export {
+  portal = draft.portal
+  previous = state.newest_export(portal)
+  if previous + 1 != draft.number {
+    fail error.conflict("another export was staged at the same time", code: "superseded")
+  }
+
+  // An export that was never downloaded can't be answered.
+  if state.exports.get((portal, previous)) is some(replaced) and replaced.downloaded_at is none {
+    state.exports.remove((portal, previous))
+  }
+
+  // Most listings are as they were in the last export, and aren't written again.
+  for reference, entry in draft.entries {
+    if state.entries.get((portal, reference)) != some(entry) {
+      state.entries.put((portal, reference), entry)
+    }
+  }
+
+  staged = Export { id, headings: draft.headings, staged_at: now }
+  state.exports.insert((portal, draft.number), staged)
+  staged
+}
