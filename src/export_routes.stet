@@ -3,6 +3,7 @@ import error
 import json { Json }
 import server/http { Created, Reply, Request, Response, SignedIn, Staff }
 import server/verbs { Verbs }
+import ./download
 import ./paging { Paging }
 import ./portal { PortalName }
 import ./staging
@@ -13,7 +14,10 @@ const whole_agency = http.Options { cpu: 30s, time_limit: 120s }
 
 pub fn add_routes(edit router: http.Router<Text>) {
   router.read("GET /portals/:portal/exports", list)
-  router.with(whole_agency, group => group.write("POST /portals/:portal/exports", stage))
+  router.with(whole_agency, group => {
+    group.write("POST /portals/:portal/exports", stage)
+    group.write("POST /portals/:portal/exports/:number/download", download_file)
+  })
 }
 
 data ExportView is Json { number: Int, id: Text, staged_at: Moment, downloaded_at: Moment? }
@@ -44,4 +48,21 @@ fn list(_: SignedIn<Text>, request: Request, portal: PortalName, paging: Paging)
     page = newest_first.page(paging.from, paging.limit, ((_, number), batch) => view(number, batch))
     Exports { exports: page.items, next: page.next }
   })
+}
+
+// This doesn't use `database.write`, which would replay a stored file for a repeated idempotency
+// key, even after an address in it had been hidden. It's safe to repeat without one.
+fn download_file(
+  coordinator: Staff<Text>,
+  request: Request,
+  portal: PortalName,
+  number: Int,
+) -> Response {
+  database.change(
+    coordinator,
+    (state, tx) => download.mark_sent(edit state, portal, number, tx.now),
+  )
+  file = database.read(request, state => download.file(state, portal, number))
+  http.bytes(200, "text/csv; charset=utf-8", file.into_bytes())
+    .as_attachment("{portal}-{number}.csv")
 }

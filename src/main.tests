@@ -1,4 +1,5 @@
 // These tests run the real server on a simulated network, disk and clock.
+import csv
 import json
 import server/access_test { Customer }
 import server/request_search
@@ -156,6 +157,83 @@ test "staging again replaces an export that wasn't downloaded" with scenarios {
   })
 }
 
+// A downloaded export. `rows` leaves out the headings.
+data File { path: Text, text: Text, rows: List<List<Text>> }
+
+fn download(cora: TestClient, path: Str) -> File {
+  reply = cora.post("{path}/download", "")
+  expect reply.status() == 200
+  rows = csv.rows(reply.body, ',') catch _ { panic("the file isn't CSV") }
+  File { path, text: reply.body, rows: copy rows[1..] }
+}
+
+fn export_file(cora: TestClient, portal: Str = "homefind") -> File {
+  download(cora, stage(cora, portal))
+}
+
+fn File.actions(self) -> Text { @rows.map(row => row[2]).join(" ") }
+
+fn change(agent: TestClient, reference: Str, patch: Str) {
+  expect agent.patch("/listings/{reference}", patch).status() == 200
+}
+
+const sold = `{"status":"sold"}`
+const hidden = `{"address":{"is_hidden":true}}`
+
+test "a file has the portal's headings and words, and is the same each time" with scenarios {
+  with_agency((cora, ann) => {
+    reference = add_cottage(ann)
+    change(ann, reference, `{"title":"\"Dunroamin\", Ashby"}`)
+    path = stage(cora)
+    id = cora.get("/portals/homefind/exports").text_at("exports.0.id")
+    expect ann.post("{path}/download", "").status() == 403
+
+    change(ann, reference, `{"price":1}`)  // This waits for the next export.
+    file = download(cora, path)
+    expect file.text.lines() == [
+      "export,reference,action,Type,Headline,Text,Street,Price",
+      "{id},{reference},add,HOUSE,"
+        + `"""Dunroamin"", Ashby",Two bedrooms. Roses climb over the porch. Freehold.,12 Elm Street,250000`,
+    ]
+
+    expect download(cora, path) == file
+  })
+}
+
+test "only the newest export can be downloaded" with scenarios {
+  with_agency((cora, ann) => {
+    _ = add_cottage(ann)
+    first = export_file(cora)
+    expect export_file(cora).actions() == "add"
+    expect cora.post("{first.path}/download", "").text_at("error") == "superseded"
+  })
+}
+
+test "a sold property is withdrawn, with no details, only from a portal that may have it"
+    with scenarios {
+  with_agency((cora, ann) => {
+    _ = cora.put("/portals/nestly", json.encode(homefind()))
+    reference = add_cottage(ann)
+    _ = export_file(cora)
+    _ = stage(cora, "nestly")
+    change(ann, reference, sold)
+
+    file = export_file(cora)
+    expect file.rows.size == 1 and file.rows[0][1..].join(",") == "{reference},withdraw,,,,,"
+    expect export_file(cora, "nestly").rows.is_empty()
+  })
+}
+
+test "an advert is withdrawn if its listing no longer fits" with scenarios {
+  with_agency((cora, ann) => {
+    reference = add_cottage(ann)
+    change(ann, reference, `{"title":"Gem on Elm Street"}`)
+    expect export_file(cora).actions() == "add"
+    change(ann, reference, hidden)
+    expect export_file(cora).actions() == "withdraw"
+  })
+}
+
 // To the next two tests, each agent is a customer whose data is kept from the others.
 fn set_up_agent(name: Str) -> Customer {
   cora = log_in("cora")
@@ -164,7 +242,7 @@ fn set_up_agent(name: Str) -> Customer {
   listing = Listing { ..cottage(), title: "Cottage of {name}" }
   reference = agent.post("/listings", json.encode(listing)).text_at("reference")
   add_homefind(cora)
-  _ = stage(cora)
+  _ = export_file(cora)
   _ = cora.put("/listings/{reference}/agent", json.object().put("agent", id).finish())
 
   Customer {

@@ -2,7 +2,7 @@
 import server/saved_state { Tx }
 import server/store
 import ./advert { Translation }
-import ./delivery { Content }
+import ./delivery { Action, Content, Delivery }
 import ./listing { Listing }
 import ./portal { Portal }
 
@@ -24,10 +24,14 @@ pub data Export {
 pub data Entry { translation: Translation, content: Content }
 
 pub type State {
-  pub properties: store.Table<Text, Property> = store.Table(),    // by reference
-  pub portals: store.Table<Text, Portal> = store.Table(),         // by name
-  pub exports: store.Table<(Text, Int), Export> = store.Table(),  // by portal and number
-  pub entries: store.Table<(Text, Text), Entry> = store.Table(),  // by portal and reference
+  pub properties: store.Table<Text, Property> = store.Table(),          // by reference
+  pub portals: store.Table<Text, Portal> = store.Table(),               // by name
+  pub exports: store.Table<(Text, Int), Export> = store.Table(),        // by portal and number
+  pub entries: store.Table<(Text, Text), Entry> = store.Table(),        // by portal and reference
+  pub deliveries: store.Table<(Text, Text), Delivery> = store.Table(),  // by portal and reference
+
+  // The rows of each downloaded file, by portal, export number and reference.
+  pub sent: store.Table<(Text, Int, Text), Action> = store.Table(),
 }
 
 pub State is store.Tables
@@ -47,7 +51,7 @@ pub State is saved_state.Stored {
 
   fn rules(before: State, after: State, edit tx: Tx) {
     // A new table won't compile until it's listed here.
-    State { properties, portals, exports, entries } = after
+    State { properties, portals, exports, entries, deliveries, sent } = after
     is_coordinator = tx.role >= coordinator_role
 
     only_own = properties.all_old_rows(before.properties, row => row.agent == tx.user_id)
@@ -59,6 +63,8 @@ pub State is saved_state.Stored {
 
     exports_unchanged = exports.all_changes(before.exports, (_, _, _) => false)
       and entries.all_changes(before.entries, (_, _, _) => false)
+      and deliveries.all_changes(before.deliveries, (_, _, _) => false)
+      and sent.all_changes(before.sent, (_, _, _) => false)
     tx.guard_rule("only a coordinator runs exports", is_coordinator or exports_unchanged)
 
     tx.guard_rule(

@@ -1,5 +1,6 @@
 // These tests break each rule in `State.rules` on purpose. The routes never do, so nothing else
 // would notice if a rule were weakened.
+import ./delivery { after_sending }
 import ./samples { cottage, homefind }
 
 // Whether the rules let `user` make this edit, when Ann has the listing "a". Cora is a coordinator.
@@ -41,4 +42,8 @@ test "only a coordinator runs exports" {
   user = each("ann", "cora")
   expect is_allowed(user, state => state.exports.put(("p", 1), batch)) == (user == "cora")
   expect is_allowed(user, state => state.entries.put(("p", "a"), entry)) == (user == "cora")
+  expect is_allowed(user, state => state.sent.put(("p", 1, "a"), :add)) == (user == "cora")
+
+  delivery = after_sending(none, :advert([0; 32]), 1)
+  expect is_allowed(user, state => state.deliveries.put(("p", "a"), delivery)) == (user == "cora")
 }
