@@ -12,6 +12,13 @@ fn downloadable(state: State, portal: Str, number: Int) -> Export {
     fail error.conflict("a newer export has been staged", code: "superseded")
   }
 
+  if state.is_stale(batch) {
+    fail error.conflict(
+      "a property was taken off the market or a hidden address changed since, so stage another export",
+      code: "stale",
+    )
+  }
+
   batch
 }
 

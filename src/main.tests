@@ -1,6 +1,7 @@
 // These tests run the real server on a simulated network, disk and clock.
 import csv
 import json
+import tasks
 import server/access_test { Customer }
 import server/request_search
 import server/scenarios { TestClient, anonymous, as_user }
@@ -231,6 +232,46 @@ test "an advert is withdrawn if its listing no longer fits" with scenarios {
     expect export_file(cora).actions() == "add"
     change(ann, reference, hidden)
     expect export_file(cora).actions() == "withdraw"
+  })
+}
+
+test "an export can't be downloaded after a sale, or after an address is hidden" with scenarios {
+  with_agency((cora, ann) => {
+    reference = add_cottage(ann)
+    downloader = cora.with_header("idempotency-key", "k")
+    path = stage(cora)
+    if each(false, true) {
+      expect downloader.post("{path}/download", "").contains("Elm")
+    }
+
+    change(ann, reference, each(sold, hidden, `{"status":"off_market"}`))
+    expect downloader.post("{path}/download", "").text_at("error") == "stale"
+    expect not export_file(cora).text.contains("Elm")
+  })
+}
+
+test "rewording a listing whose address is hidden stops the staged export" with scenarios {
+  with_agency((cora, ann) => {
+    reference = add_cottage(ann)
+    change(ann, reference, hidden)
+    path = stage(cora)
+    change(ann, reference, `{"price":1}`)
+    expect download(cora, path).actions() == "add"
+
+    change(ann, reference, each(`{"title":"Cottage"}`, `{"description":[]}`))
+    expect cora.post("{path}/download", "").text_at("error") == "stale"
+  })
+}
+
+test "an address that's hidden while an export is being staged isn't exported" with scenarios {
+  with_agency((cora, ann) => {
+    reference = add_cottage(ann)
+    _ = simulate(only: [], () => tasks.map_index(2, task => {
+      if task == 0 { _ = stage(cora) } else { change(ann, reference, hidden) }
+    }))
+
+    reply = cora.post("/portals/homefind/exports/1/download", "")
+    expect reply.status() is 200 | 409 and not reply.contains("Elm")
   })
 }
 

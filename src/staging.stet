@@ -14,6 +14,7 @@ pub data Draft {
   portal: Text,
   number: Int,
   headings: List<Text>,
+  recalls: Int,
   entries: Map<Text, Entry>,  // by reference
 }
 
@@ -37,7 +38,13 @@ pub fn draft(state: State, portal: Str) -> Draft {
     entries[row.key()] = Entry { content: content_of(translation, headings), translation }
   }
 
-  Draft { portal, number: state.newest_export(portal) + 1, headings, entries }
+  Draft {
+    portal,
+    number: state.newest_export(portal) + 1,
+    headings,
+    recalls: state.recalls,
+    entries,
+  }
 }
 
 // Makes the draft its portal's newest export.
@@ -60,7 +67,7 @@ pub fn save(edit state: State, draft: Draft, id: Str, now: Moment) -> Export {
     }
   }
 
-  staged = Export { id, headings: draft.headings, staged_at: now }
+  staged = Export { id, headings: draft.headings, recalls: draft.recalls, staged_at: now }
   state.exports.insert((portal, draft.number), staged)
   staged
 }

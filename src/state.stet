@@ -16,6 +16,7 @@ pub data Property { agent: Text, listing: Listing }
 pub data Export {
   id: Text,  // Unlike its number, this isn't shared by another portal's, or reused after a restore.
   headings: List<Text>,
+  recalls: Int,  // as State had it when the listings were translated
   staged_at: Moment,
   downloaded_at: Moment? = none,
 }
@@ -32,6 +33,9 @@ pub type State {
 
   // The rows of each downloaded file, by portal, export number and reference.
   pub sent: store.Table<(Text, Int, Text), Action> = store.Table(),
+
+  // Counts the changes after which no earlier export may be downloaded (see `is_recall`).
+  pub recalls: Int = 0,
 }
 
 pub State is store.Tables
@@ -46,12 +50,32 @@ pub fn State.newest_export(self, portal: Str) -> Int {
   }
 }
 
+pub fn State.is_stale(self, batch: Export) -> Bool { batch.recalls != @recalls }
+
+// Whether this change can't wait for the next export, because one that's already staged may
+// advertise a property that's gone, or give an address that's hidden. That includes rewording a
+// listing whose address is hidden, since its agent may have seen a hint that the screen missed.
+fn is_recall(before: Listing, after: Listing) -> Bool {
+  if before.status is :available and after.status is not :available { return true }
+  is_reworded = before.title != after.title or before.description != after.description
+  after.address.is_hidden and (before.address != after.address or is_reworded)
+}
+
 pub State is saved_state.Stored {
   keeps_members = true
 
+  // Counting recalls here means that no route can forget to.
+  fn add_to_change(before: State, edit after: State, edit _tx: Tx) {
+    can_wait = after.properties.all_changes(before.properties, (_, old_row, new_row) => {
+      not (old_row is some(was) and new_row is some(now) and is_recall(was.listing, now.listing))
+    })
+
+    if not can_wait { after.recalls += 1 }
+  }
+
   fn rules(before: State, after: State, edit tx: Tx) {
     // A new table won't compile until it's listed here.
-    State { properties, portals, exports, entries, deliveries, sent } = after
+    State { properties, portals, exports, entries, deliveries, sent, recalls } = after
     is_coordinator = tx.role >= coordinator_role
 
     only_own = properties.all_old_rows(before.properties, row => row.agent == tx.user_id)
@@ -66,6 +90,7 @@ pub State is saved_state.Stored {
       and deliveries.all_changes(before.deliveries, (_, _, _) => false)
       and sent.all_changes(before.sent, (_, _, _) => false)
     tx.guard_rule("only a coordinator runs exports", is_coordinator or exports_unchanged)
+    tx.guard_rule("a stale export stays stale", recalls >= before.recalls)
 
     tx.guard_rule(
       "the portals are within their quota",

@@ -37,7 +37,7 @@ test "only a coordinator changes portals, up to their quota" {
 }
 
 test "only a coordinator runs exports" {
-  batch = Export { id: "x", headings: [], staged_at: Moment.epoch() }
+  batch = Export { id: "x", headings: [], recalls: 0, staged_at: Moment.epoch() }
   entry = Entry { translation: :not_for_sale, content: :nothing }
   user = each("ann", "cora")
   expect is_allowed(user, state => state.exports.put(("p", 1), batch)) == (user == "cora")
@@ -47,3 +47,5 @@ test "only a coordinator runs exports" {
   delivery = after_sending(none, :advert([0; 32]), 1)
   expect is_allowed(user, state => state.deliveries.put(("p", "a"), delivery)) == (user == "cora")
 }
+
+test "a stale export stays stale" { expect not is_allowed("cora", state => state.recalls -= 1) }
