@@ -6,6 +6,7 @@ import server/verbs { Verbs }
 import ./download
 import ./paging { Paging }
 import ./portal { PortalName }
+import ./response
 import ./staging
 import ./state { database, Export, State }
 
@@ -17,6 +18,9 @@ pub fn add_routes(edit router: http.Router<Text>) {
   router.with(whole_agency, group => {
     group.write("POST /portals/:portal/exports", stage)
     group.write("POST /portals/:portal/exports/:number/download", download_file)
+    group.with(http.Options { max_body: 8 << 20 }, uploads => {
+      uploads.write("POST /portals/:portal/exports/:number/response", upload_response)
+    })
   })
 }
 
@@ -65,4 +69,17 @@ fn download_file(
   file = database.read(request, state => download.file(state, portal, number))
   http.bytes(200, "text/csv; charset=utf-8", file.into_bytes())
     .as_attachment("{portal}-{number}.csv")
+}
+
+fn upload_response(
+  coordinator: Staff<Text>,
+  request: Request,
+  portal: PortalName,
+  number: Int,
+  body: http.Body,
+) -> Response {
+  rows = request.compute(() => response.parse(body.bytes))
+  database.write(request, coordinator, (state, _) => {
+    http.json_of(200, response.record(edit state, portal, number, rows))
+  })
 }

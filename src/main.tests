@@ -4,7 +4,7 @@ import json
 import tasks
 import server/access_test { Customer }
 import server/request_search
-import server/scenarios { TestClient, anonymous, as_user }
+import server/scenarios { Reply, TestClient, anonymous, as_user }
 import ./listing { Listing }
 import ./samples { cottage, homefind }
 
@@ -275,6 +275,96 @@ test "an address that's hidden while an export is being staged isn't exported" w
   })
 }
 
+// A response that gives every row of the file the same result.
+fn File.response(self, result: Str) -> Text {
+  "export,reference,result,message\n"
+    + @rows.map(row => "{row[0]},{row[1]},{result},why\n").join("")
+}
+
+fn respond(cora: TestClient, file: File, result: Str) -> Reply {
+  cora.post("{file.path}/response", file.response(result), :text)
+}
+
+test "the next export has only the rows that weren't accepted" with scenarios {
+  with_agency((cora, ann) => {
+    (accepted, rejected, unanswered) = (add_cottage(ann), add_cottage(ann), add_cottage(ann))
+    file = export_file(cora)
+    id = file.rows[0][0]
+    body = "export,reference,result\n{id},{accepted},accepted\n{id},{rejected},rejected\n"
+    expect ann.post("{file.path}/response", body, :text).status() == 403
+    expect cora.post("{file.path}/response", body, :text).body
+      == `{"delivered":1,"undelivered":1,"outdated":0}`
+    expect export_file(cora).rows.map(row => row[1]) == [rejected, unanswered]
+  })
+}
+
+test "a change is exported only if it alters the portal's advert" with scenarios {
+  with_agency((cora, ann) => {
+    reference = add_cottage(ann)
+    _ = respond(cora, export_file(cora), "accepted")
+    change(ann, reference, `{"bedrooms":3}`)
+    expect export_file(cora).actions() == ""
+
+    _ = cora.put("/portals/homefind", json.encode(homefind()).replace("Headline", "Title"))
+    expect export_file(cora).actions() == "change"
+  })
+}
+
+test "a sold property is withdrawn in every export until that portal acknowledges it"
+    with scenarios {
+  with_agency((cora, ann) => {
+    _ = cora.put("/portals/nestly", json.encode(homefind()))
+    reference = add_cottage(ann)
+    (addition, _) = (export_file(cora), export_file(cora, "nestly"))
+    change(ann, reference, sold)
+
+    _ = respond(cora, export_file(cora), "rejected")
+    expect respond(cora, addition, "accepted").int_at("outdated") == 1
+    withdrawal = export_file(cora)
+    expect withdrawal.actions() == "withdraw" and export_file(cora).actions() == "withdraw"
+
+    _ = respond(cora, withdrawal, each("accepted", "not_found"))
+    expect export_file(cora).actions() == "" and export_file(cora, "nestly").actions() == "withdraw"
+  })
+}
+
+test "a late response doesn't deliver a newer change, even if it's sent to the newer export"
+    with scenarios {
+  with_agency((cora, ann) => {
+    reference = add_cottage(ann)
+    older = export_file(cora)
+    change(ann, reference, `{"price":1}`)
+    newer = export_file(cora)
+
+    expect respond(cora, File { ..older, path: newer.path }, "accepted").text_at("error")
+      == "wrong_export"
+    expect respond(cora, older, "accepted").int_at("outdated") == 1
+    expect export_file(cora).rows.map(row => "{row[2]} {row[7]}") == ["change 1"]
+  })
+}
+
+test "a response that comes between staging and the download counts" with scenarios {
+  with_agency((cora, ann) => {
+    _ = add_cottage(ann)
+    first = export_file(cora)
+    path = stage(cora)
+    expect respond(cora, File { ..first, path }, "accepted").text_at("error") == "not_downloaded"
+    _ = respond(cora, first, "accepted")
+    expect download(cora, path).actions() == ""
+  })
+}
+
+test "a response with a row that wasn't in the file changes nothing" with scenarios {
+  with_agency((cora, ann) => {
+    _ = add_cottage(ann)
+    file = export_file(cora)
+    body = file.response("accepted") + "{file.rows[0][0]},{add_cottage(ann)},accepted,\n"
+    refused = cora.post("{file.path}/response", body, :text)
+    expect refused.text_at("error") == "not_in_export" and refused.contains("line 3")
+    expect export_file(cora).actions() == "add add"
+  })
+}
+
 // To the next two tests, each agent is a customer whose data is kept from the others.
 fn set_up_agent(name: Str) -> Customer {
   cora = log_in("cora")
@@ -283,7 +373,7 @@ fn set_up_agent(name: Str) -> Customer {
   listing = Listing { ..cottage(), title: "Cottage of {name}" }
   reference = agent.post("/listings", json.encode(listing)).text_at("reference")
   add_homefind(cora)
-  _ = export_file(cora)
+  _ = respond(cora, export_file(cora), "accepted")
   _ = cora.put("/listings/{reference}/agent", json.object().put("agent", id).finish())
 
   Customer {
