@@ -7,11 +7,7 @@ import ./state { Entry, Export, State }
 
 // Returns the export, if its file may be handed out. An older file could undo a newer one.
 fn downloadable(state: State, portal: Str, number: Int) -> Export {
-  batch = error.found(state.exports.get((portal, number)))
-  if number != state.newest_export(portal) {
-    fail error.conflict("a newer export has been staged", code: "superseded")
-  }
-
+  batch = state.current_export(portal, number)
   if state.is_stale(batch) {
     fail error.conflict(
       "a property was taken off the market or a hidden address changed since, so stage another export",

@@ -4,6 +4,7 @@ import json { Json }
 import server/http { Created, Reply, Request, Response, SignedIn, Staff }
 import server/verbs { Verbs }
 import ./download
+import ./inspection { Inspected }
 import ./paging { Paging }
 import ./portal { PortalName }
 import ./response
@@ -15,6 +16,7 @@ const whole_agency = http.Options { cpu: 30s, time_limit: 120s }
 
 pub fn add_routes(edit router: http.Router<Text>) {
   router.read("GET /portals/:portal/exports", list)
+  router.read("GET /portals/:portal/exports/:number", inspect)
   router.with(whole_agency, group => {
     group.write("POST /portals/:portal/exports", stage)
     group.write("POST /portals/:portal/exports/:number/download", download_file)
@@ -51,6 +53,22 @@ fn list(_: SignedIn<Text>, request: Request, portal: PortalName, paging: Paging)
     newest_first = state.exports.all().under(portal).reversed()
     page = newest_first.page(paging.from, paging.limit, ((_, number), batch) => view(number, batch))
     Exports { exports: page.items, next: page.next }
+  })
+}
+
+data Inspection is Json { is_stale: Bool, listings: List<Inspected>, next: Text? }
+
+fn inspect(
+  caller: SignedIn<Text>,
+  request: Request,
+  portal: PortalName,
+  number: Int,
+  paging: Paging,
+) -> Inspection {
+  database.read(request, state => {
+    is_stale = state.is_stale(state.current_export(portal, number))
+    page = inspection.page(state, caller, portal, number, paging)
+    Inspection { is_stale, listings: page.items, next: page.next }
   })
 }
 

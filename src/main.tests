@@ -365,6 +365,59 @@ test "a response with a row that wasn't in the file changes nothing" with scenar
   })
 }
 
+test "an agent inspects how their own listings were fitted" with scenarios {
+  with_agency((cora, ann) => {
+    bo = new_agent(cora, "bo")
+    (fitted, held) = (add_cottage(ann), add_cottage(bo))
+    change(ann, fitted, hidden)
+    change(
+      ann,
+      fitted,
+      `{"description":[{"text":"Cosy."},{"text":"On Elm St.","is_optional":true}]}`,
+    )
+    change(bo, held, `{"price":null}`)
+    path = stage(cora)
+
+    anns = ann.get(path)
+    expect anns.int_at("listings.size") == 1 and anns.text_at("listings.0.action") == "add"
+    expect anns.text_at("listings.0.matched_category") == "residential/house"
+    expect anns.json_at("listings.0.fields")
+      == `{"Type":"HOUSE","Headline":"Stone cottage","Text":"Cosy.","Street":"","Price":"250000"}`
+    expect anns.json_at("listings.0.dropped")
+      == `[{"text":"On Elm St.","reason":"reveals_address"}]`
+
+    bos = bo.get(path)
+    expect bos.int_at("listings.size") == 1 and not bos.contains("action")
+    expect bos.json_at("listings.0.problems") == `[{"kind":"missing","column":"Price"}]`
+
+    first = cora.get("{path}?limit=1")
+    second = cora.get("{path}?limit=1&from={first.text_at("next")}")
+    expect first.text_at("listings.0.reference") == fitted
+      and second.text_at("listings.0.reference") == held
+  })
+}
+
+test "an agent sees what the portal answered" with scenarios {
+  with_agency((cora, ann) => {
+    reference = add_cottage(ann)
+    _ = respond(cora, export_file(cora), "rejected")
+    file = export_file(cora)
+    expect ann.get(file.path).json_at("listings.0.rejection")
+      == `{"number":1,"result":"rejected","message":"why"}`
+    expect ann.get(file.path).json_at("listings.0.is_delivered") == "false"
+
+    _ = respond(cora, file, "accepted")
+    after = ann.get(file.path)
+    expect after.json_at("listings.0.is_delivered") == "true" and not after.contains("rejection")
+    expect after.text_at("listings.0.action") == "add" and after.json_at("is_stale") == "false"
+
+    change(ann, reference, sold)
+    expect ann.get(file.path).json_at("is_stale") == "true"
+    expect ann.get(stage(cora)).text_at("listings.0.action") == "withdraw"
+    expect ann.get(file.path).status() == 409
+  })
+}
+
 // To the next two tests, each agent is a customer whose data is kept from the others.
 fn set_up_agent(name: Str) -> Customer {
   cora = log_in("cora")

@@ -1,4 +1,5 @@
 // The stored data, and the rules that every change to it has to pass.
+import error
 import server/saved_state { Tx }
 import server/store
 import ./advert { Translation }
@@ -48,6 +49,16 @@ pub fn State.newest_export(self, portal: Str) -> Int {
     some((_, number)) => number
     none => 0
   }
+}
+
+// Fails unless this is the portal's newest export, which is the one that `entries` describes.
+pub fn State.current_export(self, portal: Str, number: Int) -> Export {
+  batch = error.found(@exports.get((portal, number)))
+  if number != @newest_export(portal) {
+    fail error.conflict("a newer export has been staged", code: "superseded")
+  }
+
+  batch
 }
 
 pub fn State.is_stale(self, batch: Export) -> Bool { batch.recalls != @recalls }

@@ -1,0 +1,75 @@
+// Shows what a portal's newest export makes of each listing.
+import json { Json }
+import server/http { SignedIn }
+import server/store { Page }
+import ./access
+import ./advert { DroppedSentence, Problem }
+import ./delivery { Action, action_due, Rejection }
+import ./paging { Paging }
+import ./state { Entry, Export, State }
+
+pub data Inspected is Json {
+  reference: Text,
+  action: Action?,     // none if the file has no row for this listing
+  is_delivered: Bool,  // The portal has acknowledged what this export would have it show.
+  rejection: Rejection?,
+  fields: Map<Text, Text>? = none,  // by heading
+  matched_category: Text? = none,
+  dropped: List<DroppedSentence> = [],
+  problems: List<Problem> = [],
+}
+
+// Returns none for a listing that isn't for sale, and that the portal needn't be told about.
+fn inspect(
+  state: State,
+  portal: Str,
+  number: Int,
+  batch: Export,
+  reference: Str,
+  entry: Entry,
+) -> Inspected? {
+  delivery = state.deliveries.get((portal, reference))
+  due = action_due(delivery, entry.content)
+  action = if batch.downloaded_at is none {
+    due
+  } else {
+    state.sent.get((portal, number, reference))
+  }
+
+  var inspected = Inspected {
+    reference,
+    action,
+    is_delivered: due is none and delivery is not none,
+    rejection: delivery?.rejection(),
+  }
+
+  match entry.translation {
+    :advert(advert) => {
+      var fields = Map<Text, Text>()
+      for at, heading in batch.headings { fields[heading] = advert.cells[at] }
+      inspected.fields = fields
+      inspected.matched_category = advert.matched_category
+      inspected.dropped = advert.dropped
+    }
+    :held(problems) => inspected.problems = problems
+    :not_for_sale => if action is none { return none }
+  }
+
+  inspected
+}
+
+// A page of the listings that the caller looks after.
+pub fn page(
+  state: State,
+  caller: SignedIn<Text>,
+  portal: Str,
+  number: Int,
+  paging: Paging,
+) -> Page<Inspected> {
+  batch = state.current_export(portal, number)
+  state.entries.all().under(portal).page(paging.from, paging.limit, ((_, reference), entry) => {
+    property = state.properties.get(reference) else panic("each entry has its listing")
+    if not access.looks_after(caller, property) { return none }
+    inspect(state, portal, number, batch, reference, entry)
+  })
+}
