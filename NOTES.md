@@ -9,6 +9,9 @@
 - **Is the postcode part of a hidden street address?** Here it isn't: the house and the street are
   hidden, and the locality and the postcode are exported. Where a postcode would give the house
   away, leave it out of the listing.
+- **What if one listing hides an address that another shows as its own?** The second is exported with
+  it, since that may be a house in another town, or a later seller. Any other listing that mentions
+  the hidden house is screened.
 - **Which formats do the portals use?** The spec names none, so every portal gets CSV with its own
   headings, and answers in one CSV format. A portal is assumed to apply files in the order that they
   were downloaded, however late it answers them.

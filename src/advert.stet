@@ -3,7 +3,7 @@ import json { Json }
 import ./description
 import ./listing { Address, Listing, Sentence }
 import ./portal { Column, Portal }
-import ./privacy { Screen }
+import ./privacy { HiddenAddresses, Screen }
 
 pub type DropReason = too_long | reveals_address
 pub data DroppedSentence is Json { text: Text, reason: DropReason }
@@ -20,7 +20,7 @@ pub data Problem is Json { kind: ProblemKind, column: Text? = none }
 // A listing is held back from a portal if it can't be made to fit.
 pub type Translation = advert(Advert) | held(List<Problem>) | not_for_sale
 
-pub fn translate(listing: Listing, portal: Portal) -> Translation {
+pub fn translate(listing: Listing, portal: Portal, hidden: HiddenAddresses) -> Translation {
   claim (result is :not_for_sale) == (listing.status is not :available)
   claim if result is :advert(advert) {
     advert.cells.size == portal.columns.size
@@ -35,7 +35,7 @@ pub fn translate(listing: Listing, portal: Portal) -> Translation {
   matched_category =
     portal.narrowest_category(listing.category) else return :held([Problem { kind: :no_category }])
 
-  screen = Screen(listing.address)
+  screen = Screen(listing.address, hidden)
   var advert = Advert { cells: [], matched_category, dropped: [] }, problems = List<Problem>()
   for column in portal.columns {
     cell: Text = match column.field {

@@ -1,8 +1,12 @@
 import ./portal { Field }
 import ./samples { cottage, homefind }
 
+fn translate_alone(listing: Listing, portal: Portal) -> Translation {
+  translate(listing, portal, HiddenAddresses([listing.address]))
+}
+
 fn advert_for(listing: Listing, portal: Portal = homefind()) -> Advert {
-  :advert(advert) = translate(listing, portal) else panic("the listing should fit")
+  :advert(advert) = translate_alone(listing, portal) else panic("the listing should fit")
   advert
 }
 
@@ -36,15 +40,16 @@ test "an advert says how it was fitted" {
 }
 
 test "a listing that can't fit is held, and never cut short" {
-  expect translate(Listing { ..cottage(), price: none }, homefind()) == held_for(:missing, "Price")
+  expect translate_alone(Listing { ..cottage(), price: none }, homefind())
+    == held_for(:missing, "Price")
   expect advert_for(Listing { ..cottage(), title: "é".repeat(40) }).cells[1] == "é".repeat(40)
-  expect translate(Listing { ..cottage(), title: "é".repeat(41) }, homefind())
+  expect translate_alone(Listing { ..cottage(), title: "é".repeat(41) }, homefind())
     == held_for(:too_long, "Headline")
-  expect translate(
+  expect translate_alone(
     Listing { ..cottage(), description: [Sentence { text: "a".repeat(61) }] },
     homefind(),
   ) == held_for(:too_long, "Text")
-  expect translate(Listing { ..cottage(), category: "land" }, homefind())
+  expect translate_alone(Listing { ..cottage(), category: "land" }, homefind())
     == :held([Problem { kind: :no_category }])
 }
 
@@ -59,20 +64,22 @@ test "a hidden address is left out, with any optional sentence that gives it" {
 
 test "a listing is held if its hidden address is in anything else" {
   hidden = hidden_cottage()
-  expect translate(Listing { ..hidden, title: "Gem on elm st" }, homefind())
+  expect translate_alone(Listing { ..hidden, title: "Gem on elm st" }, homefind())
     == held_for(:reveals_address, "Headline")
-  expect translate(Listing { ..hidden, description: [Sentence { text: "On Elm St." }] }, homefind())
-    == held_for(:reveals_address, "Text")
-  expect translate(Listing { ..hidden, energy_rating: "C (12 Elm)" }, every_field())
+  expect translate_alone(
+    Listing { ..hidden, description: [Sentence { text: "On Elm St." }] },
+    homefind(),
+  ) == held_for(:reveals_address, "Text")
+  expect translate_alone(Listing { ..hidden, energy_rating: "C (12 Elm)" }, every_field())
     == held_for(:reveals_address, "energy_rating")
 
   halves = ["See the elm.", "Street parking."].map(text => Sentence { text, is_optional: true })
-  expect translate(Listing { ..hidden, description: halves }, homefind())
+  expect translate_alone(Listing { ..hidden, description: halves }, homefind())
     == held_for(:reveals_address, "Text")
 }
 
 test "a portal that requires the street doesn't get a hidden one" {
   columns: List<Column> = [Column { heading: "Street", field: :street_address, is_required: true }]
-  expect translate(hidden_cottage(), Portal { ..homefind(), columns })
+  expect translate_alone(hidden_cottage(), Portal { ..homefind(), columns })
     == held_for(:missing, "Street")
 }

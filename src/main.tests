@@ -418,6 +418,24 @@ test "an agent sees what the portal answered" with scenarios {
   })
 }
 
+test "a neighbor's advert loses the sentence that gives a hidden address" with scenarios {
+  with_agency((cora, ann) => {
+    neighbor = add_cottage(ann)
+    change(ann, neighbor, `{"address":{"house":"14"}}`)
+    change(ann, neighbor, `{"description":[{"text":"Next to 12 Elm St.","is_optional":true}]}`)
+    path = stage(cora)
+
+    _ = ann.post(
+      "/listings",
+      json.encode(cottage()).replace(`"is_hidden":false`, `"is_hidden":true`),
+    )
+    expect cora.post("{path}/download", "").text_at("error") == "stale"
+    file = export_file(cora)
+    expect file.actions() == "add add" and file.text.contains("14 Elm Street")
+    expect not file.text.contains("12 Elm")
+  })
+}
+
 // To the next two tests, each agent is a customer whose data is kept from the others.
 fn set_up_agent(name: Str) -> Customer {
   cora = log_in("cora")

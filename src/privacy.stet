@@ -88,21 +88,65 @@ fn telltales(address: Address) -> List<Text> {
   found.filter(telltale => not telltale.is_empty())
 }
 
-// What one listing's advert mustn't say.
-pub type Screen { pub readonly hidden_street: Text?, telltales: List<Text> }
+// The words of the house and the street, or none if the address doesn't pick out one house.
+fn full_address(address: Address) -> List<Text>? {
+  words = words_of("{address.house else ""} {address.street}")
+  if words.size > 1 and (address.house is not none or is_house_number(words[0])) {
+    words
+  } else {
+    none
+  }
+}
 
-pub fn Screen.new(address: Address) -> Screen {
+// All of the agency's hidden addresses, which no other listing may give either. There it takes the
+// house as well as the street, since a neighbor is free to name the street that they share.
+pub type HiddenAddresses { sorted: List<Text> }  // each with its words run together
+
+pub fn HiddenAddresses.new(addresses: [Address]) -> HiddenAddresses {
+  hidden = addresses.filter(address => address.is_hidden).filter_map(full_address)
+  HiddenAddresses { sorted: hidden.map(words => words.join("")).sorted() }
+}
+
+fn HiddenAddresses.found_in(self, words: [Text]) -> List<Text> {
+  var found = List<Text>(), phrase = ""
+  for start in 0..words.size {
+    phrase.clear()
+    for word in words[start..] {
+      phrase.add(word)
+      nearest = @sorted.get(@sorted.partition_point(address => address < phrase)) else break
+      if not nearest.starts_with(phrase) { break }
+      if nearest == phrase { found.push(phrase) }
+    }
+  }
+
+  found
+}
+
+// What one listing's advert mustn't say.
+pub type Screen {
+  pub readonly hidden_street: Text?,
+  telltales: List<Text>,
+  others: read HiddenAddresses,
+  own: List<Text>,  // Those of `others` that this seller shows as their own, as in another town.
+}
+
+pub fn Screen.new(address: Address, others: HiddenAddresses) -> Screen {
   claim if address.is_hidden { result.hidden_street == address.street }
 
-  if not address.is_hidden { return Screen { hidden_street: none, telltales: [] } }
-  Screen { hidden_street: address.street, telltales: telltales(address) }
+  if address.is_hidden {
+    return Screen { hidden_street: address.street, telltales: telltales(address), others, own: [] }
+  }
+
+  own = others.found_in(full_address(address) else [])
+  Screen { hidden_street: none, telltales: [], others, own }
 }
 
 pub fn Screen.is_revealed_by(self, text: Str) -> Bool {
   claim if @hidden_street is some(street) and text.contains(street) { result }
 
-  street = @hidden_street else return false
-  if text.contains(street) { return true }
-  letters = words_of(text).join("")
+  if @hidden_street is some(street) and text.contains(street) { return true }
+  words = words_of(text)
+  letters = words.join("")
   @telltales.any(telltale => letters.contains(telltale))
+    or @others.found_in(words).any(address => not @own.has(address))
 }

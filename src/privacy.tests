@@ -2,7 +2,9 @@ fn hidden(house: Str, street: Str) -> Address {
   Address { house, street, locality: "Ashby", postcode: none, is_hidden: true }
 }
 
-fn reveals(address: Address, text: Str) -> Bool { Screen(address).is_revealed_by(text) }
+fn reveals(address: Address, text: Str) -> Bool {
+  Screen(address, HiddenAddresses([])).is_revealed_by(text)
+}
 
 test "a hidden street is recognized however it's written" {
   text = each(
@@ -41,4 +43,25 @@ test "a street that has no letters is only found as it's written" {
 
 test "an address that isn't hidden may be given" {
   expect not reveals(Address { ..hidden("12", "Elm Street"), is_hidden: false }, "12 Elm Street")
+}
+
+// Whether the listing at 14 Elm Street reveals one of these addresses by saying `text`.
+fn neighbor_reveals(addresses: [Address], text: Str) -> Bool {
+  neighbor = Address { ..hidden("14", "Elm Street"), is_hidden: false }
+  Screen(neighbor, HiddenAddresses(addresses)).is_revealed_by(text)
+}
+
+test "a neighbor may name the street, but not the hidden house" {
+  addresses = [
+    hidden("3", "King's Road"),
+    hidden("12", "Elm Street"),
+    hidden("12", "Elm Street North"),
+  ]
+  expect neighbor_reveals(addresses, each("Next to 12, Elm St.", "See 3 Kings Rd too."))
+  expect not neighbor_reveals(addresses, each("On Elm Street.", "Near 112 Elm Street.", "12"))
+  expect neighbor_reveals([Address { ..hidden("-", "12 Elm Street"), house: none }], "12 Elm St")
+}
+
+test "a seller may show their own address, even if another's is spelled the same" {
+  expect not neighbor_reveals([hidden("14", "Elm St")], "14 Elm Street")
 }

@@ -7,6 +7,7 @@ import json
 import sha256
 import ./advert { Translation }
 import ./delivery { Content }
+import ./privacy { HiddenAddresses }
 import ./state { Entry, Export, State }
 
 // Translating takes too long to hold up other writers for, so it's done before the change.
@@ -32,9 +33,10 @@ fn content_of(translation: Translation, headings: List<Text>) -> Content {
 pub fn draft(state: State, portal: Str) -> Draft {
   vocabulary = error.found(state.portals.get(portal))
   headings = vocabulary.columns.map(column => Text(column.heading))
+  hidden = HiddenAddresses(state.properties.all().map(row => row.value().listing.address))
   var entries = Map<Text, Entry>()
   for row in state.properties.all() {
-    translation = advert.translate(row.value().listing, vocabulary)
+    translation = advert.translate(row.value().listing, vocabulary, hidden)
     entries[row.key()] = Entry { content: content_of(translation, headings), translation }
   }
 

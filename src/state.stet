@@ -66,7 +66,8 @@ pub fn State.is_stale(self, batch: Export) -> Bool { batch.recalls != @recalls }
 // Whether this change can't wait for the next export, because one that's already staged may
 // advertise a property that's gone, or give an address that's hidden. That includes rewording a
 // listing whose address is hidden, since its agent may have seen a hint that the screen missed.
-fn is_recall(before: Listing, after: Listing) -> Bool {
+fn is_recall(earlier: Listing?, after: Listing) -> Bool {
+  before = earlier else return after.address.is_hidden  // Another listing may give its address.
   if before.status is :available and after.status is not :available { return true }
   is_reworded = before.title != after.title or before.description != after.description
   after.address.is_hidden and (before.address != after.address or is_reworded)
@@ -78,7 +79,7 @@ pub State is saved_state.Stored {
   // Counting recalls here means that no route can forget to.
   fn add_to_change(before: State, edit after: State, edit _tx: Tx) {
     can_wait = after.properties.all_changes(before.properties, (_, old_row, new_row) => {
-      not (old_row is some(was) and new_row is some(now) and is_recall(was.listing, now.listing))
+      new_row is not some(now) or not is_recall(old_row?.listing, now.listing)
     })
 
     if not can_wait { after.recalls += 1 }
