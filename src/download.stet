@@ -50,6 +50,9 @@ pub fn file(state: State, portal: Str, number: Int) -> Text {
   writer.write_row(fixed_headings + batch.headings)
   for row in state.sent.all().under((portal, number)) {
     (_, _, reference) = row.key()
+
+    // A listing that's been deleted since the first download is already off the portal.
+    if not state.properties.has(reference) { continue }
     entry = state.entries.get((portal, reference)) else panic("the newest export has its entries")
     start: List<Text> = [batch.id, reference, row.value().name]
     writer.write_row(start + cells(entry, batch.headings.size))

@@ -15,6 +15,7 @@ pub fn add_routes(edit router: http.Router<Text>) {
   router.read("GET /listings/:reference", show)
   router.write("PATCH /listings/:reference", change)
   router.write("PUT /listings/:reference/agent", assign)
+  router.write("DELETE /listings/:reference", delete)
 }
 
 data ListingView is Json { reference: Text, agent: Text, listing: format.Flat<Listing> }
@@ -75,5 +76,12 @@ fn assign(coordinator: Staff<Text>, request: Request, reference: Str, to: Assign
     property.agent = to.agent
     state.properties.put(reference, property)
     http.json_of(200, view(reference, property))
+  })
+}
+
+fn delete(coordinator: Staff<Text>, request: Request, reference: Str) -> Response {
+  database.write(request, coordinator, (state, _) => {
+    state.remove_listing(reference)
+    http.empty(204)
   })
 }

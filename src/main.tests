@@ -436,6 +436,24 @@ test "a neighbor's advert loses the sentence that gives a hidden address" with s
   })
 }
 
+test "a listing can be deleted once it's withdrawn, and late responses are still taken"
+    with scenarios {
+  with_agency((cora, ann) => {
+    reference = add_cottage(ann)
+    (path, addition) = ("/listings/{reference}", export_file(cora))
+    expect cora.delete(path).text_at("error") == "available"
+    change(ann, reference, sold)
+    withdrawal = export_file(cora)
+    expect cora.delete(path).text_at("error") == "not_withdrawn"
+
+    _ = respond(cora, withdrawal, "accepted")
+    expect ann.delete(path).status() == 403 and cora.delete(path).status() == 204
+    expect ann.get(path).status() == 404 and ann.get(withdrawal.path).int_at("listings.size") == 0
+    expect respond(cora, addition, "accepted").int_at("outdated") == 1
+    expect download(cora, withdrawal.path).actions() == "" and export_file(cora).actions() == ""
+  })
+}
+
 // To the next two tests, each agent is a customer whose data is kept from the others.
 fn set_up_agent(name: Str) -> Customer {
   cora = log_in("cora")
@@ -455,6 +473,7 @@ fn set_up_agent(name: Str) -> Customer {
       "PUT /portals/:portal",
       "POST /portals/:portal/*",
       "PUT /listings/:reference/agent",
+      "DELETE /listings/:reference",
     ],
     leavers: [(spare, spare.new_request("POST", "/logout", ""))],
   }

@@ -60,7 +60,7 @@ pub fn parse(body: [u8]) -> List<Row> {
 pub data Receipt is Json {
   delivered: Int = 0,
   undelivered: Int = 0,
-  outdated: Int = 0,  // A later export has sent something else.
+  outdated: Int = 0,  // A later export has sent something else, or the listing is deleted.
 }
 
 // This may fail partway, so call it in a change, which is then undone.
@@ -81,6 +81,11 @@ pub fn record(edit state: State, portal: Str, number: Int, rows: [Row]) -> Recei
       "line {row.line} names a listing that wasn't in the file",
       code: "not_in_export",
     )
+
+    if not state.properties.has(row.reference) {
+      receipt.outdated += 1
+      continue
+    }
 
     var delivery = state.deliveries.get((portal, row.reference)) else panic("the listing was sent")
     delivery.record(Answer { number, action, outcome: row.outcome, message: row.message })

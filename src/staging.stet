@@ -10,6 +10,8 @@ import ./delivery { Content }
 import ./privacy { HiddenAddresses }
 import ./state { Entry, Export, State }
 
+const kept_exports = 100  // for each portal
+
 // Translating takes too long to hold up other writers for, so it's done before the change.
 pub data Draft {
   portal: Text,
@@ -62,8 +64,17 @@ pub fn save(edit state: State, draft: Draft, id: Str, now: Moment) -> Export {
     state.exports.remove((portal, previous))
   }
 
-  // Most listings are as they were in the last export, and aren't written again.
+  // The oldest is forgotten. Whatever it failed to deliver has been in every export since.
+  if state.exports.count_under(portal) >= kept_exports {
+    oldest = state.exports.all().under(portal).limit(1).keys()[0]
+    state.exports.remove(oldest)
+    _ = state.sent.remove_range(:under(oldest))
+  }
+
   for reference, entry in draft.entries {
+    if not state.properties.has(reference) { continue }  // It was deleted after the draft was made.
+
+    // Most listings are as they were in the last export, and aren't written again.
     if state.entries.get((portal, reference)) != some(entry) {
       state.entries.put((portal, reference), entry)
     }

@@ -3,7 +3,7 @@ import error
 import server/saved_state { Tx }
 import server/store
 import ./advert { Translation }
-import ./delivery { Action, Content, Delivery }
+import ./delivery { Action, action_due, Content, Delivery }
 import ./listing { Listing }
 import ./portal { Portal }
 
@@ -63,6 +63,24 @@ pub fn State.current_export(self, portal: Str, number: Int) -> Export {
 
 pub fn State.is_stale(self, batch: Export) -> Bool { batch.recalls != @recalls }
 
+// Forgets a listing, unless it's for sale or a portal may still be showing it.
+pub fn State.remove_listing(edit self, reference: Str) {
+  if error.found(@properties.get(reference)).listing.status is :available {
+    fail error.conflict("the property is still for sale", code: "available")
+  }
+
+  for portal in @portals.all().keys() {
+    if action_due(@deliveries.get((portal, reference)), :nothing) is not none {
+      fail error.conflict("a portal hasn't acknowledged its withdrawal", code: "not_withdrawn")
+    }
+
+    @deliveries.remove((portal, reference))
+    @entries.remove((portal, reference))
+  }
+
+  @properties.remove(reference)
+}
+
 // Whether this change can't wait for the next export, because one that's already staged may
 // advertise a property that's gone, or give an address that's hidden. That includes rewording a
 // listing whose address is hidden, since its agent may have seen a hint that the screen missed.
@@ -102,6 +120,20 @@ pub State is saved_state.Stored {
       and deliveries.all_changes(before.deliveries, (_, _, _) => false)
       and sent.all_changes(before.sent, (_, _, _) => false)
     tx.guard_rule("only a coordinator runs exports", is_coordinator or exports_unchanged)
+
+    no_withdrawal_lost = deliveries.all_changes(before.deliveries, (_, old_row, new_row) => {
+      new_row is not none or action_due(old_row, :nothing) is none
+    })
+
+    no_advert_orphaned = properties.all_changes(before.properties, (reference, _, new_row) => {
+      new_row is not none
+        or portals.all().keys().all(portal => not deliveries.has((portal, reference)))
+    })
+
+    tx.guard_rule(
+      "a listing is kept until it's withdrawn everywhere",
+      no_withdrawal_lost and no_advert_orphaned,
+    )
     tx.guard_rule("a stale export stays stale", recalls >= before.recalls)
 
     tx.guard_rule(

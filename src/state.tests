@@ -3,10 +3,13 @@
 import ./delivery { after_sending }
 import ./samples { cottage, homefind }
 
-// Whether the rules let `user` make this edit, when Ann has the listing "a". Cora is a coordinator.
+// Whether the rules let `user` make this edit, when Ann's listing "a" has been sent to the portal
+// "0". Cora is a coordinator.
 fn is_allowed(user: Str, make_edit: fn(edit State)) -> Bool {
   var before = State {}
   put_listing(edit before, "a", "ann")
+  before.portals.put("0", homefind())
+  before.deliveries.put(("0", "a"), after_sending(none, :advert([0; 32]), 1))
   role = if user == "cora" { coordinator_role } else { 0 }
   var after = copy before, tx = saved_state.fake_tx(user, Moment.epoch(), role)
   make_edit(edit after)
@@ -49,3 +52,8 @@ test "only a coordinator runs exports" {
 }
 
 test "a stale export stays stale" { expect not is_allowed("cora", state => state.recalls -= 1) }
+
+test "a listing is kept until it's withdrawn everywhere" {
+  expect not is_allowed("cora", state => state.properties.remove("a"))
+  expect not is_allowed("cora", state => state.deliveries.remove(("0", "a")))
+}
