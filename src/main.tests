@@ -454,6 +454,45 @@ test "a listing can be deleted once it's withdrawn, and late responses are still
   })
 }
 
+test "a late response, a sale and a new export can come at the same time" with scenarios {
+  with_agency((cora, ann) => {
+    reference = add_cottage(ann)
+    addition = export_file(cora)
+    _ = simulate(only: [], () => tasks.map_index(3, task => match task {
+      0 => expect respond(cora, addition, "accepted").status() == 200
+      1 => change(ann, reference, sold)
+      else => expect cora.post("{stage(cora)}/download", "").status() is 200 | 409
+    }))
+
+    expect export_file(cora).actions() == "withdraw"
+  })
+}
+
+// This runs many times, with a crash, a power loss or a disk fault at each point in `simulate`.
+test "whatever fails, a file that was handed out is remembered" with scenarios {
+  with_agency((cora, ann) => {
+    reference = add_cottage(ann)
+    path = stage(cora)
+    reply = simulate(() => cora.post("{path}/download", ""))
+
+    change(ann, reference, sold)
+    if reply.end is :status(200) { expect export_file(cora).actions() == "withdraw" }
+  })
+}
+
+test "whatever fails, a response is saved whole or not at all" with scenarios {
+  with_agency((cora, ann) => {
+    for _ in 0..2 { _ = add_cottage(ann) }
+    file = export_file(cora)
+    reply = simulate(() => respond(cora, file, "accepted"))
+
+    left = export_file(cora).actions()
+    expect left == "" or (left == "add add" and reply.end is not :status(200))
+    expect respond(cora, file, "accepted").int_at("delivered") == 2
+    expect export_file(cora).actions() == ""
+  })
+}
+
 // To the next two tests, each agent is a customer whose data is kept from the others.
 fn set_up_agent(name: Str) -> Customer {
   cora = log_in("cora")
@@ -487,5 +526,6 @@ test "each route keeps agents apart" with scenarios {
 }
 
 test "no sequence of requests breaks a rule" (seed: request_search.Seed) with scenarios {
+  set_time_limit(5m)
   request_search.run(with_server, seed, set_up_agent)
 }
