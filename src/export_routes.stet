@@ -12,7 +12,7 @@ import ./staging
 import ./state { database, Export, State }
 
 // For the routes that go through every listing.
-const whole_agency = http.Options { cpu: 30s, time_limit: 120s }
+const whole_agency = http.Options { cpu: 5s, time_limit: 120s }
 
 pub fn add_routes(edit router: http.Router<Text>) {
   router.read("GET /portals/:portal/exports", list)

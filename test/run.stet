@@ -1,10 +1,13 @@
 // Runs the built server, for what a simulation can't show: real sockets and files, and real sizes.
 // It starts in an empty folder, with the program's path in PROGRAM and its address in URL.
+import csv
 import exec
 import json { Json }
 import settings
 import unix
 import web
+
+const max_listings = 5_000
 
 data Session is Json { token: Text }
 
@@ -13,7 +16,6 @@ fn start() -> exec.Child {
   program = settings.program("PROGRAM") else panic("PROGRAM isn't set")
   options = exec.Start {
     output: :pipe,
-    error: :inherit,
     overrides: exec.any_environment(),
     settings: [
       exec.EnvVar { name: "COORDINATOR_NAME", value: "cora" },
@@ -26,11 +28,96 @@ fn start() -> exec.Child {
   server
 }
 
+// Every text is as long as it may be, and has accents, which are slower to screen.
+fn largest_listing(number: Int) -> Text {
+  sentence = json.object()
+    .put("text", "A café is 12 m up the hill. ".repeat(3).first_bytes(80))
+    .put("is_optional", true)
+    .finish()
+
+  line = "é ".repeat(100)
+  address = json.object()
+    .put("house", "{number}")
+    .put("street", "Elm Street")
+    .put("locality", line)
+    .put("postcode", line)
+    .put("is_hidden", true)
+
+  head = json.object()
+    .put("category", "residential/house")
+    .put("title", line)
+    .put("energy_rating", line)
+    .put("price", 250_000)
+    .object("address", address)
+    .finish()
+
+  head.trim_suffix("}") + `,"description":[` + List.filled(100, sentence).join(",") + "]}"
+}
+
+fn portal() -> Text {
+  fields = [
+    "category", "title", "description", "street_address", "locality", "postcode", "energy_rating",
+  ]
+  columns = fields.map(field => json.object().put("heading", field).put("field", field).finish())
+  categories = List.filled_by(499, i => `"residential/` + "{i}" + `":"OTHER"`)
+  `{"categories":{"residential":"HOME",`
+    + categories.join(",")
+    + `},"columns":[`
+    + columns.join(",")
+    + "]}"
+}
+
+fn timed_post(api: web.Client, path: Url, body: Str) -> Text {
+  began = Clock.monotonic()
+  request = web.Request {
+    method: "POST",
+    body: :bytes("text/csv", body),
+    timeout: 120s,
+    max_body: 100 << 20,
+  }
+
+  reply = api.request(path, request)
+  Console.print("POST {Str(path)} took {Clock.monotonic() - began}")
+  reply.body.utf8() else panic("the reply isn't text")
+}
+
+// Stages and downloads an export, and returns the rows after its headings.
+fn export_rows(api: web.Client, number: Int) -> List<List<Text>> {
+  _ = timed_post(api, "/portals/homefind/exports", "")
+  file = timed_post(api, "/portals/homefind/exports/{number}/download", "")
+  if file.contains("Elm") { panic("a hidden address was exported") }
+  copy csv.rows(file, ',')[1..]
+}
+
 fn main() {
   url = settings.url("URL") else panic("URL isn't set")
-  api = web.Client { site: web.site(url) }
+  var api = web.Client { site: web.site(url) }, server = start()
+  token = api.post_json<Session>("/login", `{"name":"cora","password":"a long password"}`).token
+  api.auth = web.bearer_from_secret(copy token, url)
+  _ = api.request("/portals/homefind", web.Request {
+    method: "PUT",
+    body: :bytes("application/json", portal()),
+  })
+
+  for number in 0..max_listings {
+    _ = api.post("/listings", :bytes("application/json", largest_listing(number)))
+  }
+
+  rows = export_rows(api, 1)
+  if rows.size != max_listings { panic("the first export should add every listing") }
+
+  var response = "export,reference,result,message\n"
+  for at, row in rows {
+    result = if at == 0 { "accepted" } else { "rejected" }
+    response.add("{row[0]},{row[1]},{result},{"x".repeat(1_500)}\n")
+  }
+
+  _ = timed_post(api, "/portals/homefind/exports/1/response", response)
+
+  // The response is really on the disk.
+  _ = exec.stop(server, :kill, 0s)
   server = start()
-  _ = api.post_json<Session>("/login", `{"name":"cora","password":"a long password"}`)
+  if export_rows(api, 2).size != max_listings - 1 { panic("only the accepted row should be gone") }
 
   // On Windows, :term is a kill.
   stopped = exec.stop(server, :term, 10s)
