@@ -1,12 +1,14 @@
 // Turns a staged export into its file, and records what the portal is being sent.
 import csv
 import error
-import ./delivery { action_due, after_sending }
+import ./delivery { Action, action_due, after_sending, Delivery }
 import ./portal { fixed_headings }
 import ./state { Entry, Export, State }
 
 // Returns the export, if its file may be handed out. An older file could undo a newer one.
 fn downloadable(state: State, portal: Str, number: Int) -> Export {
+  claim if succeeds { result.recalls == state.recalls }
+
   batch = state.current_export(portal, number)
   if state.is_stale(batch) {
     fail error.conflict(
@@ -18,21 +20,62 @@ fn downloadable(state: State, portal: Str, number: Int) -> Export {
   batch
 }
 
+// A row of a file, and its listing's delivery once the file is out.
+data Row { action: Action, delivery: Delivery }
+
+// Returns the rows by reference.
+fn rows_due(state: State, portal: Str, number: Int) -> Map<Text, Row> {
+  claim every reference: Text {
+    if needs_withdrawal(state, portal, reference) { result.get(reference)?.action == :withdraw }
+  }
+
+  var rows = Map<Text, Row>()
+  keys = state.entries.keys_in(:under(portal))
+  for done, key in keys {
+    invariant every i in 0..done {
+      if needs_withdrawal(state, portal, keys[i].1) { rows.get(keys[i].1)?.action == :withdraw }
+    }
+
+    (_, reference) = key
+    entry = state.entries.get((portal, reference)) else panic("the key was just listed")
+    earlier = state.deliveries.get((portal, reference))
+    action = action_due(earlier, entry.content) else continue
+    rows[reference] = Row { action, delivery: after_sending(earlier, entry.content, number) }
+  }
+
+  rows
+}
+
 // Fixes the export's rows the first time that it's downloaded. From then on the portal may have
 // them.
 pub fn mark_sent(edit state: State, portal: Str, number: Int, now: Moment) {
+  // A listing that the portal may have, and isn't to show, is withdrawn unless that's acknowledged.
+  claim if succeeds
+      and (old state).exports.row((portal, number)) is some(staged)
+      and staged.downloaded_at is none {
+    every reference: Text {
+      if needs_withdrawal(old state, portal, reference) {
+        state.sent.row((portal, number, reference)) == :withdraw
+      }
+    }
+  }
+
   batch = downloadable(state, portal, number)
   if batch.downloaded_at is not none { return }
 
-  for key in state.entries.all().under(portal).keys() {
-    entry = state.entries.get(key) else panic("the key was just listed")
-    earlier = state.deliveries.get(key)
-    action = action_due(earlier, entry.content) else continue
-    state.deliveries.put(key, after_sending(earlier, entry.content, number))
-    state.sent.insert((portal, number, key.1), action)
+  for reference, row in rows_due(state, portal, number) {
+    state.deliveries.put((portal, reference), row.delivery)
+    state.sent.put((portal, number, reference), row.action)
   }
 
   state.exports.put((portal, number), Export { ..batch, downloaded_at: now })
+}
+
+spec fn needs_withdrawal(state: State, portal: Str, reference: Str) -> Bool {
+  state.entries.row((portal, reference)) is some(entry)
+    and entry.content is :nothing
+    and state.deliveries.row((portal, reference)) is some(delivery)
+    and not (delivery.content is :nothing and delivery.is_acknowledged())
 }
 
 // A withdrawal has no details.

@@ -65,6 +65,16 @@ pub data Receipt is Json {
 
 // This may fail partway, so call it in a change, which is then undone.
 pub fn record(edit state: State, portal: Str, number: Int, rows: [Row]) -> Receipt {
+  // Whatever the rows say, they don't deliver a change that was first sent in a later export.
+  claim every reference: Text {
+    if (old state).deliveries.row((portal, reference)) is some(before) and number < before.since {
+      state.deliveries.row((portal, reference)) is some(after)
+        and after.content == before.content
+        and after.since == before.since
+        and after.is_acknowledged() == before.is_acknowledged()
+    }
+  }
+
   batch = error.found(state.exports.get((portal, number)))
   if batch.downloaded_at is none {
     fail error.conflict("the export hasn't been downloaded", code: "not_downloaded")

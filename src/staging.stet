@@ -33,6 +33,16 @@ fn content_of(translation: Translation, headings: List<Text>) -> Content {
 }
 
 pub fn draft(state: State, portal: Str) -> Draft {
+  // No portal is to show a property that's sold or off the market.
+  claim if succeeds {
+    every reference: Text {
+      if state.properties.row(reference) is some(property)
+          and property.listing.status is not :available {
+        result.entries.get(reference) is some(entry) and entry.content is :nothing
+      }
+    }
+  }
+
   vocabulary = error.found(state.portals.get(portal))
   headings = vocabulary.columns.map(column => Text(column.heading))
   hidden = HiddenAddresses(state.properties.all().map(row => row.value().listing.address))
@@ -53,6 +63,14 @@ pub fn draft(state: State, portal: Str) -> Draft {
 
 // Makes the draft its portal's newest export.
 pub fn save(edit state: State, draft: Draft, id: Str, now: Moment) -> Export {
+  claim if succeeds {
+    every reference, entry in draft.entries {
+      if state.properties.row(reference) is not none {
+        state.entries.row((draft.portal, reference))?.content == entry.content
+      }
+    }
+  }
+
   portal = draft.portal
   previous = state.newest_export(portal)
   if previous + 1 != draft.number {
