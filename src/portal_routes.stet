@@ -7,8 +7,11 @@ import ./portal { Portal, PortalName }
 import ./state { database }
 
 pub fn add_routes(edit router: http.Router<Text>) {
-  // allow(mass-assignment): a Portal holds only what its coordinator chooses.
-  router.write("PUT /portals/:portal", save)
+  router.with(http.Options { max_body: 1 << 20 }, group => {
+    // allow(mass-assignment): a Portal holds only what its coordinator chooses.
+    group.write("PUT /portals/:portal", save)
+  })
+
   router.read("GET /portals", list)
   router.read("GET /portals/:portal", show)
 }

@@ -100,16 +100,22 @@ fn full_address(address: Address) -> List<Text>? {
 
 // All of the agency's hidden addresses, which no other listing may give either. There it takes the
 // house as well as the street, since a neighbor is free to name the street that they share.
-pub type HiddenAddresses { sorted: List<Text> }  // each with its words run together
+pub type HiddenAddresses {
+  sorted: List<Text>,     // each with its words run together
+  initials: [Bool; 256],  // Their first bytes. Most are digits, so most words need no search.
+}
 
 pub fn HiddenAddresses.new(addresses: [Address]) -> HiddenAddresses {
   hidden = addresses.filter(address => address.is_hidden).filter_map(full_address)
-  HiddenAddresses { sorted: hidden.map(words => words.join("")).sorted() }
+  var initials = [false; 256]
+  for words in hidden { initials[words[0][0]] = true }
+  HiddenAddresses { sorted: hidden.map(words => words.join("")).sorted(), initials }
 }
 
 fn HiddenAddresses.found_in(self, words: [Text]) -> List<Text> {
   var found = List<Text>(), phrase = ""
   for start in 0..words.size {
+    if not @initials[words[start][0]] { continue }
     phrase.clear()
     for word in words[start..] {
       phrase.add(word)

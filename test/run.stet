@@ -58,13 +58,16 @@ fn portal() -> Text {
   fields = [
     "category", "title", "description", "street_address", "locality", "postcode", "energy_rating",
   ]
-  columns = fields.map(field => json.object().put("heading", field).put("field", field).finish())
-  categories = List.filled_by(499, i => `"residential/` + "{i}" + `":"OTHER"`)
-  `{"categories":{"residential":"HOME",`
-    + categories.join(",")
-    + `},"columns":[`
-    + columns.join(",")
-    + "]}"
+  columns = fields.map(field => {
+    json.object().put("heading", field).put("field", field).put("max_length", 4_000).finish()
+  })
+
+  var categories = json.object().put("residential", "X".repeat(300))
+  for i in 1..500 {
+    categories = categories.put("residential/{i}", "X".repeat(300))
+  }
+
+  `{"categories":` + categories.finish() + `,"columns":[` + columns.join(",") + "]}"
 }
 
 fn timed_post(api: web.Client, path: Url, body: Str) -> Text {
