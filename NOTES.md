@@ -24,3 +24,32 @@
 5. An advert meets its portal's required fields and length limits, and loses only optional sentences
    to do so.
 6. An agent sees and changes only their own listings, and only a coordinator runs exports.
+
+## Other rules
+- Optional sentences are kept from first to last, each if there's still room. Nothing else is ever
+  shortened. Lengths count Unicode code points, with one space between sentences.
+- A listing is held back from a portal if none of its categories is there, a required field is empty,
+  a field is too long, or a hidden address is in anything but an optional sentence. If that portal may
+  have an older advert for it, that's withdrawn.
+- A hidden listing may not name its street, its house on that street ("12 Elm") or its house's name,
+  in any field. So one whose locality has its street's name is held from portals that take the locality.
+- Other listings may name the street, but not the hidden house and street together. That lasts until
+  the hidden listing is deleted.
+- An export has the listings and the portal's description as they were at staging. Its rows are fixed
+  at the first download, so a response that comes before then counts.
+- Only a portal's newest export can be inspected or downloaded (409 `superseded`). Staging again
+  replaces one that wasn't downloaded, and skips its number.
+- Every export has to be staged again before it can be downloaded (409 `stale`) once any listing is
+  sold or taken off the market, a hidden address is added or changed, or a hidden listing is reworded.
+- A sold listing can be made available again, and is then exported again.
+- A response may be partial, late or repeated. It's refused whole if a row is malformed, repeats a
+  listing, or isn't from that export. The first 500 bytes of a row's message are kept.
+- Accepting an older export delivers a change if every export since has sent the same content. A
+  later `rejected` doesn't undo an acceptance. A `not_found` for an advert, or an `already_listed`
+  for a withdrawal, does, unless it's about an older export.
+- Each portal's newest 100 exports are kept. A response to an older one gets 404.
+- A file is for the portal's importer, so cells aren't altered to stop a spreadsheet running formulas.
+- A disabled agent's listings go on being exported. An agent who forgets their password gets a new
+  account, and a coordinator gives it their listings.
+- The quotas are 5,000 listings, 50 portals and 500 categories for each. Portals can't be deleted. A
+  description may have 100 sentences and 8,000 bytes, other texts 300 bytes, and a response 8 MiB.

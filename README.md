@@ -2,3 +2,114 @@
 
 An HTTP service that fits an agency's listings to each property portal's vocabulary, and exports
 only the changes that the portal hasn't yet acknowledged.
+
+## Running it
+
+    stet build
+    COORDINATOR_NAME=cora COORDINATOR_PASSWORD='a long password' tmp/main
+
+It listens on `HOST` and `PORT` (127.0.0.1:8080), and keeps its data in the folder `DATA` (data/).
+The two settings above add a coordinator; start it with another name to add another.
+
+In a second shell, describe a portal, add a listing, export it, and upload the portal's response:
+
+```sh
+token=$(curl -s 127.0.0.1:8080/login --json '{"name": "cora", "password": "a long password"}' |
+  sed 's/.*"token":"\([^"]*\)".*/\1/')
+api() { route=$1; shift; curl -s -H "Authorization: Bearer $token" "127.0.0.1:8080$route" "$@"; }
+
+api /portals/homefind -X PUT --json '{
+  "categories": {"residential": "HOME", "residential/house": "HOUSE"},
+  "columns": [
+    {"heading": "Type", "field": "category", "is_required": true},
+    {"heading": "Text", "field": "description", "max_length": 40},
+    {"heading": "Street", "field": "street_address"},
+    {"heading": "Price", "field": "price", "is_required": true}]}'
+
+api /listings --json '{
+  "category": "residential/house/cottage", "title": "Stone cottage", "price": 250000,
+  "address": {"house": "12", "street": "Elm Street", "locality": "Ashby", "is_hidden": true},
+  "description": [
+    {"text": "Two bedrooms."},
+    {"text": "The best on Elm St.", "is_optional": true},
+    {"text": "Roses climb over the porch all summer.", "is_optional": true}]}'
+
+api /portals/homefind/exports -X POST                        # stage
+api /portals/homefind/exports/1                              # inspect
+api /portals/homefind/exports/1/download -X POST > file.csv  # …,add,HOUSE,Two bedrooms.,,250000
+
+# Play the portal, and accept every row.
+cut -d, -f1,2 file.csv | sed '1s/$/,result/; 2,$s/$/,accepted/' |
+  api /portals/homefind/exports/1/response --data-binary @- -H 'Content-Type: text/csv'
+```
+
+## Routes
+An agent reaches only their own listings, and a coordinator reaches all of them. Lists of listings
+and exports come in pages: pass `limit`, and a page's `next` as `from`.
+
+| Route | Who | What it does |
+|-|-|-|
+| `POST /login`, `POST /logout` | anyone | Logs in with `name` and `password`, or out |
+| `PUT /password` | anyone | Replaces `old_password` with `password` |
+| `POST /agents`, `GET /agents`, `DELETE /agents/:id` | coordinator | Adds (`name`, `password`), lists or disables agents |
+| `POST /listings`, `GET /listings` | agent | Adds or lists listings |
+| `GET`, `PATCH /listings/:reference` | agent | Reads or changes one, as with `{"status": "sold"}` |
+| `PUT /listings/:reference/agent` | coordinator | Gives it to the `agent` with that id |
+| `DELETE /listings/:reference` | coordinator | Deletes one that's withdrawn everywhere |
+| `PUT /portals/:portal` | coordinator | Describes a portal |
+| `GET /portals`, `GET /portals/:portal` | agent | Reads the portals |
+| `POST /portals/:portal/exports` | coordinator | Stages an export |
+| `GET /portals/:portal/exports` | agent | Lists the exports, newest first |
+| `GET /portals/:portal/exports/:number` | agent | Shows each listing's action, fields, dropped sentences, problems and rejection |
+| `POST /portals/:portal/exports/:number/download` | coordinator | Returns the file |
+| `POST /portals/:portal/exports/:number/response` | coordinator | Records the portal's response |
+
+A **listing** has a `category`, a `title` and an `address` (`street`, `locality`, `is_hidden`, and
+optionally `house` and `postcode`). It may have a `description`, an `energy_rating`, and whole numbers
+for `price`, `bedrooms`, `bathrooms` and `floor_area`. Its `status` is `available`, which is the
+default, `sold` or `off_market`. A category is a path from broad to narrow.
+
+A **column**'s `field` is `category`, `title`, `description`, `street_address`, `locality`,
+`postcode`, `price`, `bedrooms`, `bathrooms`, `floor_area` or `energy_rating`.
+
+A **file** is CSV, with `export`, `reference` and `action` (`add`, `change` or `withdraw`) before the
+portal's columns. A **response** is CSV that repeats `export` and `reference`, and adds a `result` and
+optionally a `message`:
+
+| `result` | What the next export has |
+|-|-|
+| `accepted` | No row, unless the listing has changed again |
+| `rejected`, or no row | The row again |
+| `already_listed` | An addition again, as a change |
+| `not_found` | A change again, as an addition. For a withdrawal, no row |
+
+## What's proved, and what's tested
+The proofs trust the library's store.
+
+**Proved**
+- Staging marks each sold listing to be taken down. A downloaded export then records a withdrawal
+  for each marked listing that's on record as sent, unless the portal has acknowledged its withdrawal.
+- No response delivers a change that's on record as first sent in a later export.
+- A listing is due a row unless the portal has acknowledged the very content that it should show, or
+  it should show nothing and was never sent the listing. A rejection never acknowledges anything.
+- The category chosen is the narrowest that the portal has for the listing.
+- Shortening a description keeps every required sentence in order, fits the limit if those do, and
+  drops no sentence that there was still room for.
+- A hidden address leaves the street address column empty.
+
+**Checked on every translation,** with a proof that no advert skips the check: required fields are
+filled, limits are met, and no field has the listing's hidden street as it's written in the address.
+
+**Checked on every change to the data:** an agent changes only their own listings, only a coordinator
+changes portals and exports, and a listing isn't deleted before it's withdrawn everywhere.
+
+**Only tested**
+- Recognizing other spellings of a hidden address, and one that's in another listing's text. It knows
+  case, accents, punctuation and English short forms such as St. It can't know a misspelling or a
+  hint such as "opposite the Red Lion", so agents should still read their adverts.
+- Refusing to download an export after a sale, or after an address is hidden.
+- Filling each column from its field, and choosing which sentences go on to be shortened.
+- Putting each download on record, writing the file, reading the response and matching it to its
+  export. These run together against a pretend portal that loses files and answers late.
+- Who may read what, requests at the same time, and crashes and disk faults.
+- The largest agency: 5,000 listings of the greatest length are staged in about 4 seconds.
