@@ -87,3 +87,169 @@ test "a neighbor may not give a hidden house's name with its street" {
   neighbor = shown("14", "Mill Lane", ["Next to Rose Cottage, Mill Lane.", "On Mill Lane."])
   expect cell(:description, neighbor, [hidden("", "Rose Cottage, Mill Lane")]) == "On Mill Lane."
 }
+
+// The tests below put an address together from known parts, in each way that an agent might type
+// it. So they know what gives it away without having to take it apart as the screen does.
+table Flat   | typed: Str {
+  no_flat    | ""
+  flat       | "Flat 3"
+  apartment  | "APARTMENT 10a"
+  apt        | "Apt. B"
+  unit       | "unit #4"
+  of_a_floor | "Flat 2/1"
+}
+
+table Building | typed: Str     | respelled: Str {
+  unnamed      | ""             | ""
+  block        | "Maple Court"  | "maple ct."
+  cottage      | "Rose Cottage" | "RÓSE-COTTAGE"
+}
+
+table Number | typed: Str {
+  unnumbered | ""
+  digits     | "12"
+  lettered   | "7b"
+}
+
+table Street | typed: Str       | respelled: Str   | short: Str {
+  elm        | "Elm Street"     | "Elm St"         | "Elm"
+  saint      | "St John's Road" | "Saint Johns Rd" | "St John's"
+  flat       | "Flat Iron Lane" | "flat iron ln"   | "Flat Iron"
+}
+
+table Place | typed: Str {
+  no_place  | ""
+  locality  | "ASHBY"
+  hamlet    | "Little Ashby"
+}
+
+table Divider | typed: Str {
+  comma       | ", "
+  line_break  | "\n"
+  both        | " ,\n"
+  wide_comma  | "，"
+}
+
+type FlatPosition = first | run_together | after_street
+
+data Home {
+  flat: Flat,
+  building: Building,
+  number: Number,
+  street: Street,
+  place: Place,
+  divider: Divider,
+  flat_position: FlatPosition,
+  is_number_apart: Bool,
+  parts_in_house: u8,
+}
+
+fn words(texts: [Str]) -> Text { texts.filter(text => not text.is_empty()).join(" ") }
+
+fn Home.numbered_street(self) -> Text { words([@number.typed, @street.typed]) }
+
+// A hidden listing at this address, with `flat` as its flat.
+fn Home.listing(self, flat: Str) -> Listing {
+  var parts: List<Text> = [@building.typed]
+  if @is_number_apart {
+    parts.append([@number.typed, @street.typed])
+  } else {
+    parts.push(@numbered_street())
+  }
+
+  parts.retain(part => not part.is_empty())
+  if not flat.is_empty() {
+    match @flat_position {
+      // A flat's number is one word, so the rest of "2/1" would run into the building's.
+      :run_together if not flat.has('/') => parts[0] = "{flat} {parts[0]}"
+      :first | :run_together => parts.insert(0, flat)
+      :after_street => parts.push(flat)
+    }
+  }
+
+  split = Int(@parts_in_house) % parts.size
+  if @place is not :no_place { parts.push(@place.typed) }
+  hidden(parts[..split].join(@divider.typed), parts[split..].join(@divider.typed))
+}
+
+// What no advert may say, unless it's showing its own address in the same building.
+fn Home.giveaways(self) -> List<Text> {
+  var found = List<Text>()
+  for street in [@street.typed, @street.respelled] {
+    if @number is not :unnumbered { found.push("{@number.typed} {street}") }
+    if @building is not :unnamed {
+      found.push("{@building.typed}, {words([@number.typed, street])}")
+      found.push("{@building.respelled}, {street}")
+    }
+  }
+
+  found
+}
+
+// Wherever `listing` says `text`, that's kept out of its advert.
+fn expect_screened(text: Str, listing: Listing, others: [Listing]) {
+  sentence = Sentence { text: "See {text} today.", is_optional: true }
+  expect cell(:description, Listing { ..listing, description: [sentence] }, others) == ""
+
+  required = Sentence { ..sentence, is_optional: false }
+  expect exported(Listing { ..listing, description: [required] }, others) == held_for(:description)
+  expect exported(Listing { ..listing, title: text }, others) == held_for(:title)
+  expect exported(Listing { ..listing, energy_rating: text }, others) == held_for(:energy_rating)
+
+  address = Address { ..listing.address, postcode: text }
+  expect exported(Listing { ..listing, address }, others) == held_for(:postcode)
+}
+
+fn expect_kept(text: Str, listing: Listing, others: [Listing]) {
+  description: List<Sentence> = [Sentence { text, is_optional: true }]
+  expect cell(:description, Listing { ..listing, description }, others) == text
+}
+
+test "a hidden listing gives no part of its address, however that was typed" (home: Home) {
+  var secrets = home.giveaways() + [Text(home.street.typed), Text(home.street.respelled)]
+  if home.number is not :unnumbered { secrets.push("{home.number.typed} {home.street.short}") }
+  if home.building is not :unnamed {
+    secrets.append([home.building.typed, home.building.respelled])
+  }
+
+  if home.place is :hamlet { secrets.push(home.place.typed) }
+
+  listing = home.listing(home.flat.typed)
+  for text in secrets { expect_screened(text, listing, []) }
+  for text in ["{home.flat.typed} has a balcony.", "A maple, 12 roses and 7b.", "In Ashby."] {
+    expect_kept(text, listing, [])
+  }
+}
+
+test "no other listing gives a hidden building, however that was typed" (home: Home) {
+  others = [home.listing(home.flat.typed)]
+  neighbor = shown("14", home.street.typed)
+  for text in home.giveaways() {
+    expect_screened(text, neighbor, others)
+    expect_screened(text, hidden("5", "Quay Side"), others)
+  }
+
+  expect_kept("On {home.street.typed}.", neighbor, others)
+  expect_kept("{home.building.typed} is near.", neighbor, others)
+}
+
+test "hiding one flat never holds back another for showing its own address" (
+  home: Home,
+  typing: Home,
+) {
+  // The two flats are in one building, but their agents typed it differently.
+  same_building = Home {
+    ..typing,
+    building: home.building,
+    number: home.number,
+    street: home.street,
+  }
+
+  var upstairs = same_building.listing("Flat 5")
+  upstairs.address.is_hidden = false
+  others = [home.listing(home.flat.typed)]
+
+  typed = words([upstairs.address.house else "", upstairs.address.street])
+  expect cell(:street_address, upstairs, others) == typed
+  for text in home.giveaways() { expect_kept(text, upstairs, others) }
+}
