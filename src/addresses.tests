@@ -216,8 +216,14 @@ test "a hidden listing gives no part of its address, however that was typed" (ho
 
   listing = home.listing(home.flat.typed)
   for text in secrets { expect_screened(text, listing, []) }
-  for text in ["{home.flat.typed} has a balcony.", "A maple, 12 roses and 7b.", "In Ashby."] {
-    expect_kept(text, listing, [])
+  for text in ["A maple, 12 roses and 7b.", "In Ashby."] { expect_kept(text, listing, []) }
+
+  // The whole of `street` is screened whatever it is, and so is a `house` that has no digits.
+  flat = home.flat.typed
+  if listing.address.street == flat or (home.flat is :apt and listing.address.house == flat) {
+    expect_screened(flat, listing, [])
+  } else {
+    expect_kept("{flat} has a balcony.", listing, [])
   }
 }
 

@@ -33,6 +33,8 @@ const full_words: Map<Text, Text> = Map.of_pairs([
 const compass_words: Set<Text> =
   Set.of(["north", "south", "east", "west", "n", "s", "e", "w", "ne", "nw", "se", "sw"])
 
+const flat_words: Set<Text> = Set.of(["flat", "apartment", "apt", "unit"])
+
 // Removes differences of case, accents and width, and characters that can't be seen.
 fn fold(text: Str) -> Text {
   if text.is_ascii() { return text.lower_ascii() }
@@ -64,28 +66,96 @@ fn is_house_number(word: Str) -> Bool {
   digits > 0 and word.size <= digits + 1
 }
 
+// A house or a flat may have a letter in place of a number.
+fn is_number_or_letter(word: Str) -> Bool { is_house_number(word) or word.char_count() == 1 }
+
+// Commas and line breaks. Folding has already turned the wide commas into these.
+fn is_divider(char: Char) -> Bool {
+  char is ',' | '、' | '،' | '\n' | '\u{85}' | '\u{2028}' | '\u{2029}'
+}
+
+// The words of each stretch of `text` between dividers, for those that have any.
+fn divide(text: Str) -> List<List<Text>> {
+  unicode.split_where(fold(text), is_divider).map(words_of).filter(words => not words.is_empty())
+}
+
+// The parts of an address as they were typed, without the later ones that repeat its locality.
+fn typed_parts(address: Address) -> List<List<Text>> {
+  localities =
+    (divide(address.locality) + [words_of(address.locality)]).map(words => words.join(""))
+  var parts = divide(address.house else "")
+  for at, words in divide(address.street) {
+    if at == 0 or not localities.has(words.join("")) { parts.push(words) }
+  }
+
+  parts
+}
+
+// Sets aside the "Flat 3" that a part begins with. Flat Iron Lane is a street, and stays whole.
+fn without_flat(words: [Text]) -> [Text] {
+  match words {
+    [first] if flat_words.has(first) => words[1..]
+    [first, second, ..] if flat_words.has(first) and is_number_or_letter(second) => words[2..]
+    else => words
+  }
+}
+
+// A street, a building or a place, with its house number if it has one. Only a number that ends the
+// address has no name.
+data Part { number: List<Text> = [], name: List<Text> = [] }
+
+fn parts_of(typed: [List<Text>]) -> List<Part> {
+  var parts = List<Part>(), part = Part {}
+  for typed_part in typed {
+    words = without_flat(typed_part)
+    is_only_number = words.all(is_number_or_letter)
+    name = if is_only_number { words[words.size..] } else { without_number(words) }
+    number = words[..words.size - name.size]
+
+    // Of two numbers, as in "Flat 2/1, 12 Elm Street", it's the second that people give.
+    if number.any(is_house_number) { part.number.clear() }
+    part.number.extend(number)
+    part.name.extend(name)
+    if not is_only_number { parts.push(replace(edit part, Part {})) }
+  }
+
+  if not part.number.is_empty() { parts.push(part) }
+  parts
+}
+
+// Leaves out the house numbers that `words` begin with, but never the last word.
+fn without_number(words: [Text]) -> [Text] {
+  var rest = words
+  while rest.size > 1 and is_house_number(rest[0]) { rest = rest[1..] }
+  rest
+}
+
 // The words by which people know a street: "12 North Main St" is "main street". An agent may have
 // put the house's number in the street's field.
-fn street_name(street: Str) -> List<Text> {
-  var words = words_of(street)
-  while words.size > 1 and is_house_number(words[0]) { _ = words.remove(0) }
-  if words.size > 2 and compass_words.has(words[0]) { _ = words.remove(0) }
-  if words.size > 2 and compass_words.has(words[words.size - 1]) { _ = words.pop() }
+fn street_name(street: [Text]) -> [Text] {
+  var words = without_number(street)
+  if words.size > 2 and compass_words.has(words[0]) { words = words[1..] }
+  if words.size > 2 and compass_words.has(words[words.size - 1]) { words = words[..words.size - 1] }
   words
 }
 
-// Each of these gives the address away: the street, the house on it, as in "12 Elm", and a house's
-// name. Their words are run together, so that spaces and punctuation make no difference.
-fn telltales(address: Address) -> List<Text> {
-  street = street_name(address.street)
-  var found: List<Text> = [street.join("")]
-  if address.house is some(house) {
-    name = words_of(house).join("")
-    if street.size > 1 { found.push(name + street[..street.size - 1].join("")) }
-    if name.char_count() > 2 and not name.chars.any(unicode.is_digit) { found.push(name) }
+// Each of these gives a street away: its name, and the house on it, as in "12 Elm". Their words are
+// run together, so that spaces and punctuation make no difference.
+fn street_telltales(house: [Text], street: [Text]) -> List<Text> {
+  name = street_name(street)
+  var found: List<Text> = [name.join("")]
+  if not house.is_empty() and name.size > 1 {
+    found.push(house.join("") + name[..name.size - 1].join(""))
   }
 
   found.filter(telltale => not telltale.is_empty())
+}
+
+// What gives away `house` and `street` when each is read whole, whatever commas are in it.
+fn whole_telltales(address: Address) -> List<Text> {
+  house: List<Text> = if address.house is some(typed) { [words_of(typed).join("")] } else { [] }
+  names = house.filter(name => name.char_count() > 2 and not name.chars.any(unicode.is_digit))
+  street_telltales(house, words_of(address.street)) + names
 }
 
 // The words of the house and the street, or none if the address doesn't pick out one house.
@@ -131,7 +201,8 @@ fn HiddenAddresses.found_in(self, words: [Text]) -> List<Text> {
 // What one listing's advert mustn't say.
 pub type Screen {
   pub readonly hidden_street: Text?,
-  telltales: List<Text>,
+  telltales: List<Text> = [],
+  short_parts: List<Text> = [],  // Such as IL. They're in too many words, so only count as one.
   others: read HiddenAddresses,
   own: List<Text>,  // Those of `others` that this seller shows as their own, as in another town.
 }
@@ -140,11 +211,19 @@ pub fn Screen.new(address: Address, others: HiddenAddresses) -> Screen {
   claim if address.is_hidden { result.hidden_street == address.street }
 
   if address.is_hidden {
-    return Screen { hidden_street: address.street, telltales: telltales(address), others, own: [] }
+    of_parts =
+      parts_of(typed_parts(address)).flat_map(part => street_telltales(part.number, part.name))
+    var telltales = whole_telltales(address)
+    for telltale in of_parts {
+      if telltale.size > 2 { telltales.push_unique(telltale) }
+    }
+
+    short_parts = of_parts.filter(telltale => telltale.size <= 2)
+    return Screen { hidden_street: address.street, telltales, short_parts, others, own: [] }
   }
 
   own = others.found_in(full_address(address) else [])
-  Screen { hidden_street: none, telltales: [], others, own }
+  Screen { hidden_street: none, others, own }
 }
 
 pub fn Screen.is_revealed_by(self, text: Str) -> Bool {
@@ -154,5 +233,6 @@ pub fn Screen.is_revealed_by(self, text: Str) -> Bool {
   words = words_of(text)
   letters = words.join("")
   @telltales.any(telltale => letters.contains(telltale))
+    or @short_parts.any(part => words.has(part))
     or @others.found_in(words).any(address => not @own.has(address))
 }

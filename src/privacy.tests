@@ -65,3 +65,34 @@ test "a neighbor may name the street, but not the hidden house" {
 test "a seller may show their own address, even if another's is spelled the same" {
   expect not neighbor_reveals([hidden("14", "Elm St")], "14 Elm Street")
 }
+
+test "a number, a letter or a flat alone isn't hidden" {
+  house = each("Flat, 12", "Unit B, 12", "B, 12", "Flat 3 A, 12", "12, Apt 3")
+  address = hidden(house, each("Elm Street", "Elm Street, 3"))
+  expect reveals(address, "At 12 Elm.")
+  expect not reveals(address, "A flat unit, Apt 3, with 12 windows and a B rating.")
+}
+
+test "a part of two letters is only found as a word" {
+  address = hidden("12", "Elm Street, Springfield, IL")
+  expect reveals(address, "The best in IL.") and not reveals(address, "A family villa.")
+}
+
+test "a street that begins like a flat is still a street" {
+  expect reveals(hidden("Flat 3, 12", "Flat Lane"), "On Flat Ln.")
+  expect not reveals(hidden("Flat 3, 12", "Flat Lane"), "On a quiet lane.")
+  expect reveals(hidden("12", "Unity Road, Little Ashby"), "On Unity Rd.")
+}
+
+test "only a later part of the street is set aside for repeating the locality" {
+  expect reveals(hidden("12", "Ashby, Elm Street"), "In Ashby.")
+  expect reveals(hidden("Flat 3, Ashby", "Elm Street"), "In Ashby.")
+
+  address = Address { ..hidden("12", "Elm Street, Old Town, Ashby"), locality: "Old Town, Ashby" }
+  expect not reveals(address, "Old Town, Ashby")
+}
+
+test "parts that are run together with no comma count as one" {
+  address = hidden("Flat 3", "Rose Cottage Mill Lane")
+  expect reveals(address, "Rose Cottage, Mill Lane") and not reveals(address, "On Mill Lane.")
+}
