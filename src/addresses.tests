@@ -259,3 +259,50 @@ test "hiding one flat never holds back another for showing its own address" (
   expect cell(:street_address, upstairs, others) == typed
   for text in home.giveaways() { expect_kept(text, upstairs, others) }
 }
+
+test "a flat keeps its locality and postcode, though they were typed in a hidden street" {
+  flat = hidden("", "Flat 3, 12 Elm Street, Camden, London, N1 2AB")
+  var upstairs = shown("Flat 5, 12", "Elm Street")
+  upstairs.address.locality = "Camden, London"
+  upstairs.address.postcode = "N1 2AB"
+  expect_kept("At 12 Elm Street, Camden, London.", upstairs, [flat])
+
+  var neighbor = each(shown("14", "Elm Street"), hidden("14", "Elm Street"))
+  neighbor.address.postcode = "N1 2AB"
+  expect cell(:postcode, neighbor, [flat]) == "N1 2AB"
+}
+
+test "a hidden address isn't a listing's own for being in its locality" {
+  var neighbor = shown("14", "Elm Street")
+  neighbor.address.locality = each("12 Elm Street", "Next to 12 Elm Street")
+  expect exported(neighbor, [hidden(each("12", "Flat 3, 12"), "Elm Street")]) == held_for(:locality)
+}
+
+test "no other listing gives a hidden flat with its building" {
+  (street, text) = each(
+    ("Flat 3, Maple Court", "Flat 3, Maple Ct"),
+    ("Flat 3, Maple Court, Elm Street", "Flat 3, Maple Ct"),
+    ("Flat 3, 12 Elm Street, Little Ashby", "Flat 3, 12 Elm St"),
+    ("12 Elm Street, Apt 3, Ashby", "12 Elm St, Apt 3"),
+  )
+
+  expect_screened(text, shown("", street.replace("3", "5")), [hidden("", street)])
+}
+
+test "a number that ends an address is only hidden with the part before it" {
+  (neighbor, home) = (shown("", "Calle Mayor, 14"), hidden("", "Calle Mayor, 12, Ashby"))
+  expect_screened("Calle Mayor 12", neighbor, [home])
+  expect_kept("On Calle Mayor, with 12 windows.", neighbor, [home])
+}
+
+test "a flat's number of two pieces is read both ways" {
+  neighbor = shown("14", "Elm Street")
+  expect_screened("Maple Court, Elm St", neighbor, [hidden("Flat 2/1, Maple Court", "Elm Street")])
+  house = each("Unit 3/12", "12, Flat 2/1", "Flat 2/1, 12", "3, 12")
+  expect_screened("12 Elm St", neighbor, [hidden(house, "Elm Street")])
+}
+
+test "a neighbor may name the street and the place that follow a hidden number" {
+  flat = hidden("Flat 3, 12", "Elm Street, Little Ashby")
+  expect_kept("On Elm Street, Little Ashby.", shown("14", "Elm Street"), [flat])
+}

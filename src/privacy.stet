@@ -66,6 +66,11 @@ fn is_house_number(word: Str) -> Bool {
   digits > 0 and word.size <= digits + 1
 }
 
+// Such as Elm or Dunroamin, but not a number, a letter or a piece of a postcode.
+fn is_name(word: Str) -> Bool {
+  word.char_count() > 2 and not word.chars.any(unicode.is_digit)
+}
+
 // A house or a flat may have a letter in place of a number.
 fn is_number_or_letter(word: Str) -> Bool { is_house_number(word) or word.char_count() == 1 }
 
@@ -102,7 +107,16 @@ fn without_flat(words: [Text]) -> [Text] {
 
 // A street, a building or a place, with its house number if it has one. Only a number that ends the
 // address has no name.
-data Part { number: List<Text> = [], name: List<Text> = [] }
+data Part {
+  number: List<Text> = [],
+  name: List<Text> = [],
+
+  // The number is the flat's in "Flat 2/1, Maple Court", but the house's in "Unit 3/12, Elm
+  // Street".
+  may_be_flat_number: Bool = false,
+}
+
+fn Part.is_numbered(self) -> Bool { not @number.is_empty() and not @name.is_empty() }
 
 fn parts_of(typed: [List<Text>]) -> List<Part> {
   var parts = List<Part>(), part = Part {}
@@ -111,9 +125,12 @@ fn parts_of(typed: [List<Text>]) -> List<Part> {
     is_only_number = words.all(is_number_or_letter)
     name = if is_only_number { words[words.size..] } else { without_number(words) }
     number = words[..words.size - name.size]
+    follows_flat = is_only_number and 0 < words.size < typed_part.size
+    if follows_flat and not part.number.is_empty() { continue }  // as in "12, Flat 2/1"
 
-    // Of two numbers, as in "Flat 2/1, 12 Elm Street", it's the second that people give.
-    if number.any(is_house_number) { part.number.clear() }
+    // Of two numbers, as in "3, 12 Elm Street", it's the second that people give.
+    if number.any(is_house_number) { part = Part {} }
+    if follows_flat { part.may_be_flat_number = true }
     part.number.extend(number)
     part.name.extend(name)
     if not is_only_number { parts.push(replace(edit part, Part {})) }
@@ -154,48 +171,96 @@ fn street_telltales(house: [Text], street: [Text]) -> List<Text> {
 // What gives away `house` and `street` when each is read whole, whatever commas are in it.
 fn whole_telltales(address: Address) -> List<Text> {
   house: List<Text> = if address.house is some(typed) { [words_of(typed).join("")] } else { [] }
-  names = house.filter(name => name.char_count() > 2 and not name.chars.any(unicode.is_digit))
-  street_telltales(house, words_of(address.street)) + names
+  street_telltales(house, words_of(address.street)) + house.filter(is_name)
 }
 
-// The words of the house and the street, or none if the address doesn't pick out one house.
-fn full_address(address: Address) -> List<Text>? {
-  words = words_of("{address.house else ""} {address.street}")
-  if words.size > 1 and (address.house is not none or is_house_number(words[0])) {
-    words
-  } else {
-    none
+fn street_address_words(address: Address) -> List<Text> {
+  words_of("{address.house else ""} {address.street}")
+}
+
+// A flat with its building, as in "Flat 3, Maple Court" or "12 Elm Street, Apt 3".
+fn flat_phrase(typed: [List<Text>]) -> List<Text>? {
+  flat = try typed.find_where(words => without_flat(words).size < words.size)
+  building = try typed.find_where(words => not without_flat(words).all(is_number_or_letter))
+  typed[..max(flat, building) + 1].flat_map(words => words)
+}
+
+// The phrases that pick out this address from its neighbors: all of it, a flat with its building,
+// a numbered part, and a part with the next.
+fn phrases_of(address: Address) -> List<List<Text>> {
+  typed = typed_parts(address)
+  parts = parts_of(typed)
+  var phrases = List<List<Text>>()
+
+  whole = street_address_words(address)
+  if whole.size > 1 and (address.house is not none or is_house_number(whole[0]) or parts.size > 1) {
+    phrases.push(whole)
   }
+
+  if flat_phrase(typed) is some(flat) { phrases.push(flat) }
+  for at, part in parts {
+    if part.is_numbered() { phrases.push(part.number + part.name) }
+    next = parts.get(at + 1) else break
+
+    // "Rose Cottage, Mill Lane" is enough to find "Rose Cottage, 12 Mill Lane".
+    var pairs: List<List<Text>> = [part.name + next.number + next.name]
+    if next.is_numbered() { pairs.push(part.name + next.name) }
+    for pair in pairs {
+      phrases.push(part.number + pair)
+      if part.may_be_flat_number { phrases.push(pair) }
+    }
+  }
+
+  phrases
 }
 
 // All of the agency's hidden addresses, which no other listing may give either. There it takes the
 // house as well as the street, since a neighbor is free to name the street that they share.
 pub type HiddenAddresses {
-  sorted: List<Text>,     // each with its words run together
+  sorted: List<Text>,     // their phrases, each with its words run together
   initials: [Bool; 256],  // Their first bytes. Most are digits, so most words need no search.
 }
 
 pub fn HiddenAddresses.new(addresses: [Address]) -> HiddenAddresses {
-  hidden = addresses.filter(address => address.is_hidden).filter_map(full_address)
+  hidden = addresses.filter(address => address.is_hidden).flat_map(phrases_of)
   var initials = [false; 256]
   for words in hidden { initials[words[0][0]] = true }
   HiddenAddresses { sorted: hidden.map(words => words.join("")).sorted(), initials }
 }
 
-fn HiddenAddresses.found_in(self, words: [Text]) -> List<Text> {
-  var found = List<Text>(), phrase = ""
+// The hidden phrases that begin in the first `count` of `words`, or inside another that's found.
+fn HiddenAddresses.found_in(self, words: [Text], count: Size) -> List<Text> {
+  var found = List<Text>(), phrase = "", reach = count
   for start in 0..words.size {
+    if start >= reach { break }
     if not @initials[words[start][0]] { continue }
     phrase.clear()
-    for word in words[start..] {
-      phrase.add(word)
+    for last in start..words.size {
+      phrase.add(words[last])
       nearest = @sorted.get(@sorted.partition_point(address => address < phrase)) else break
       if not nearest.starts_with(phrase) { break }
-      if nearest == phrase { found.push(phrase) }
+      if nearest == phrase {
+        found.push(phrase)
+        reach = max(reach, last + 1)
+      }
     }
   }
 
   found
+}
+
+// What a listing may say though it's in `others`, since its own shown address has those words too.
+fn own_phrases(address: Address, others: HiddenAddresses) -> List<Text> {
+  // A postcode such as N1 2AB reads as a numbered part, if it was typed in a hidden `street`.
+  postcode = words_of(address.postcode else "")
+  own: List<Text> = if postcode.any(is_name) { [] } else { [postcode.join("")] }
+  if address.is_hidden { return own }
+
+  // A phrase may run on into the locality, but an address that's only given there isn't its own.
+  street = street_address_words(address)
+  own
+    + others.found_in(street + words_of(address.locality) + postcode, street.size)
+    + phrases_of(address).map(words => words.join(""))
 }
 
 // What one listing's advert mustn't say.
@@ -204,26 +269,24 @@ pub type Screen {
   telltales: List<Text> = [],
   short_parts: List<Text> = [],  // Such as IL. They're in too many words, so only count as one.
   others: read HiddenAddresses,
-  own: List<Text>,  // Those of `others` that this seller shows as their own, as in another town.
+  own: List<Text>,  // What this seller shows as their own, as in the same building or another town.
 }
 
 pub fn Screen.new(address: Address, others: HiddenAddresses) -> Screen {
   claim if address.is_hidden { result.hidden_street == address.street }
 
-  if address.is_hidden {
-    of_parts =
-      parts_of(typed_parts(address)).flat_map(part => street_telltales(part.number, part.name))
-    var telltales = whole_telltales(address)
-    for telltale in of_parts {
-      if telltale.size > 2 { telltales.push_unique(telltale) }
-    }
+  own = own_phrases(address, others)
+  if not address.is_hidden { return Screen { hidden_street: none, others, own } }
 
-    short_parts = of_parts.filter(telltale => telltale.size <= 2)
-    return Screen { hidden_street: address.street, telltales, short_parts, others, own: [] }
+  of_parts =
+    parts_of(typed_parts(address)).flat_map(part => street_telltales(part.number, part.name))
+  var telltales = whole_telltales(address)
+  for telltale in of_parts {
+    if telltale.size > 2 { telltales.push_unique(telltale) }
   }
 
-  own = others.found_in(full_address(address) else [])
-  Screen { hidden_street: none, others, own }
+  short_parts = of_parts.filter(telltale => telltale.size <= 2)
+  Screen { hidden_street: address.street, telltales, short_parts, others, own }
 }
 
 pub fn Screen.is_revealed_by(self, text: Str) -> Bool {
@@ -234,5 +297,5 @@ pub fn Screen.is_revealed_by(self, text: Str) -> Bool {
   letters = words.join("")
   @telltales.any(telltale => letters.contains(telltale))
     or @short_parts.any(part => words.has(part))
-    or @others.found_in(words).any(address => not @own.has(address))
+    or @others.found_in(words, words.size).any(phrase => not @own.has(phrase))
 }
