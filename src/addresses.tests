@@ -306,3 +306,9 @@ test "a neighbor may name the street and the place that follow a hidden number" 
   flat = hidden("Flat 3, 12", "Elm Street, Little Ashby")
   expect_kept("On Elm Street, Little Ashby.", shown("14", "Elm Street"), [flat])
 }
+
+test "Flat 1, 2 Elm Street shows its own address, but may not give a hidden number 12" {
+  (flat, home) = (shown("Flat 1, 2", "Elm Street"), hidden(each("12", "Flat 3, 12"), "Elm Street"))
+  expect cell(:street_address, flat, [home]) == "Flat 1, 2 Elm Street"
+  expect_screened("12 Elm Street", flat, [home])
+}
