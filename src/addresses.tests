@@ -312,3 +312,27 @@ test "Flat 1, 2 Elm Street shows its own address, but may not give a hidden numb
   expect cell(:street_address, flat, [home]) == "Flat 1, 2 Elm Street"
   expect_screened("12 Elm Street", flat, [home])
 }
+
+// With so few, the same digits often make different numbers.
+table Digits | typed: Str {
+  one        | "1"
+  two        | "2"
+  eleven     | "11"
+  twelve     | "12"
+  more       | "112"
+}
+
+test "a listing may give a hidden building exactly if that's where it is" {
+  (flat, number) = (each(Digits.all).typed, each(Digits.all).typed)
+  (hidden_flat, hidden_number) = (each(Digits.all).typed, each(Digits.all).typed)
+  listing = shown("Flat {flat}, {number}", "Elm Street")
+  others = [hidden("Flat {hidden_flat}, {hidden_number}", "Elm Street")]
+
+  expect cell(:street_address, listing, others) == "Flat {flat}, {number} Elm Street"
+  for (text, is_own) in [
+    ("{hidden_number} Elm St", number == hidden_number),
+    ("Flat {hidden_flat}, {hidden_number} Elm St", number == hidden_number and flat == hidden_flat),
+  ] {
+    if is_own { expect_kept(text, listing, others) } else { expect_screened(text, listing, others) }
+  }
+}
