@@ -228,7 +228,20 @@ pub fn HiddenAddresses.new(addresses: [Address]) -> HiddenAddresses {
   HiddenAddresses { sorted: hidden.map(words => words.join("")).sorted(), initials }
 }
 
+// Runs words together, but keeps numbers apart, so that "1, 2 Elm Street" isn't "12 Elm Street".
+fn spelling(words: [Text]) -> Text {
+  var spelled = ""
+  for word in words {
+    follows_digit = spelled.bytes.last() is some(byte) and byte.is_digit()
+    if follows_digit and word[0].is_digit() { spelled.push(' ') }
+    spelled.add(word)
+  }
+
+  spelled
+}
+
 // The hidden phrases that begin in the first `count` of `words`, or inside another that's found.
+// Each is returned in the spelling that it has there.
 fn HiddenAddresses.found_in(self, words: [Text], count: Size) -> List<Text> {
   var found = List<Text>(), phrase = "", reach = count
   for start in 0..words.size {
@@ -240,7 +253,7 @@ fn HiddenAddresses.found_in(self, words: [Text], count: Size) -> List<Text> {
       nearest = @sorted.get(@sorted.partition_point(address => address < phrase)) else break
       if not nearest.starts_with(phrase) { break }
       if nearest == phrase {
-        found.push(phrase)
+        found.push(spelling(words[start..last + 1]))
         reach = max(reach, last + 1)
       }
     }
@@ -253,14 +266,14 @@ fn HiddenAddresses.found_in(self, words: [Text], count: Size) -> List<Text> {
 fn own_phrases(address: Address, others: HiddenAddresses) -> List<Text> {
   // A postcode such as N1 2AB reads as a numbered part, if it was typed in a hidden `street`.
   postcode = words_of(address.postcode else "")
-  own: List<Text> = if postcode.any(is_name) { [] } else { [postcode.join("")] }
+  own: List<Text> = if postcode.any(is_name) { [] } else { [spelling(postcode)] }
   if address.is_hidden { return own }
 
   // A phrase may run on into the locality, but an address that's only given there isn't its own.
   street = street_address_words(address)
   own
     + others.found_in(street + words_of(address.locality) + postcode, street.size)
-    + phrases_of(address).map(words => words.join(""))
+    + phrases_of(address).map(spelling)
 }
 
 // What one listing's advert mustn't say.
