@@ -3,6 +3,7 @@ import csv
 import error
 import ./delivery { Action, action_due, after_sending, Delivery }
 import ./portal { fixed_headings }
+import ./staging
 import ./state { Entry, Export, State }
 
 // Returns the export, if its file may be handed out. An older file could undo a newer one.
@@ -18,6 +19,13 @@ fn downloadable(state: State, portal: Str, number: Int) -> Export {
   }
 
   batch
+}
+
+// Fails if the export was staged before an upgrade, and gives an address that's screened now.
+pub fn check_screening(state: State, portal: Str, number: Int) {
+  if staging.is_underscreened(state, portal, downloadable(state, portal, number)) {
+    fail error.conflict("it gives a hidden address, so stage another export", code: "stale")
+  }
 }
 
 // A row of a file, and its listing's delivery once the file is out.

@@ -66,7 +66,8 @@ fn inspect(
   paging: Paging,
 ) -> Inspection {
   database.read(request, state => {
-    is_stale = state.is_stale(state.current_export(portal, number))
+    batch = state.current_export(portal, number)
+    is_stale = state.is_stale(batch) or staging.is_underscreened(state, portal, batch)
     page = inspection.page(state, caller, portal, number, paging)
     Inspection { is_stale, listings: page.items, next: page.next }
   })
@@ -80,6 +81,11 @@ fn download_file(
   portal: PortalName,
   number: Int,
 ) -> Response {
+  claim before download.mark_sent(_, sent_to, sent, _) {
+    download.check_screening(portal: sent_to, number: sent) returned _
+  }
+
+  database.read(request, state => download.check_screening(state, portal, number))
   database.change(
     coordinator,
     (state, tx) => download.mark_sent(edit state, portal, number, tx.now),

@@ -3,6 +3,9 @@
 import unicode
 import ./listing { Address }
 
+// Raise this when more is screened, so that exports which are already staged are screened again.
+pub const screen_version = 1
+
 // Usual short forms. St is both Street and Saint, so those count as one word.
 const full_words: Map<Text, Text> = Map.of_pairs([
   ("av", "avenue"),

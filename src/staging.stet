@@ -7,7 +7,7 @@ import json
 import sha256
 import ./advert { Translation }
 import ./delivery { Content }
-import ./privacy { HiddenAddresses }
+import ./privacy { HiddenAddresses, Screen, screen_version }
 import ./state { Entry, Export, State }
 
 const kept_exports = 100  // for each portal
@@ -32,6 +32,10 @@ fn content_of(translation: Translation, headings: List<Text>) -> Content {
   }
 }
 
+fn hidden_addresses(state: State) -> HiddenAddresses {
+  HiddenAddresses(state.properties.all().map(row => row.value().listing.address))
+}
+
 pub fn draft(state: State, portal: Str) -> Draft {
   // No portal is to show a property that's sold or off the market.
   claim if succeeds {
@@ -45,7 +49,7 @@ pub fn draft(state: State, portal: Str) -> Draft {
 
   vocabulary = error.found(state.portals.get(portal))
   headings = vocabulary.columns.map(column => Text(column.heading))
-  hidden = HiddenAddresses(state.properties.all().map(row => row.value().listing.address))
+  hidden = hidden_addresses(state)
   var entries = Map<Text, Entry>()
   for row in state.properties.all() {
     translation = advert.translate(row.value().listing, vocabulary, hidden)
@@ -98,7 +102,30 @@ pub fn save(edit state: State, draft: Draft, id: Str, now: Moment) -> Export {
     }
   }
 
-  staged = Export { id, headings: draft.headings, recalls: draft.recalls, staged_at: now }
+  staged = Export {
+    id,
+    headings: draft.headings,
+    recalls: draft.recalls,
+    staged_at: now,
+    screen_version,
+  }
+
   state.exports.insert((portal, draft.number), staged)
   staged
+}
+
+// Whether the portal's newest export was staged by an earlier release, and gives an address that
+// this one screens. That takes as long as translating, so it can't be asked inside a change.
+pub fn is_underscreened(state: State, portal: Str, batch: Export) -> Bool {
+  if batch.screen_version >= screen_version { return false }
+
+  hidden = hidden_addresses(state)
+  for row in state.entries.all().under(portal) {
+    :advert(advert) = row.value().translation else continue
+    property = state.properties.get(row.key().1) else panic("each entry has its listing")
+    screen = Screen(property.listing.address, hidden)
+    if advert.cells.any(cell => screen.is_revealed_by(cell)) { return true }
+  }
+
+  false
 }

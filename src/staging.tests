@@ -1,4 +1,7 @@
+import ./delivery { Action }
 import ./download
+import ./listing { Sentence }
+import ./response
 import ./samples { cottage, homefind }
 import ./state { Property }
 
@@ -36,4 +39,45 @@ test "a portal's newest 100 exports are kept" {
 
   expect state.exports.size() == 100 and not state.exports.has(("homefind", 1))
   expect state.sent.size() == 100 and state.sent.get(("homefind", 101, "a")) == :add
+}
+
+// An agency whose first export was staged by a release that let any address of several parts out.
+fn agency_before_upgrade(title: Str, sentence: Str) -> State {
+  var state = agency(), listing = cottage()
+  listing.title = title
+  listing.description = [Sentence { text: sentence, is_optional: true }]
+  listing.address.street = "Quay Side"
+  listing.address.is_hidden = true
+  state.properties.put("a", Property { agent: "ann", listing })
+  first = draft(state, "homefind")
+  batch = save(edit state, first, "old", Moment.epoch())
+  state.exports.put(("homefind", 1), Export { ..batch, screen_version: 0 })
+
+  listing.address.street = "Flat 3, Elm Street"
+  state.properties.put("a", Property { agent: "ann", listing })
+  state
+}
+
+test "an export from before an upgrade is refused only if it gives a hidden address" {
+  expect download.check_screening(agency_before_upgrade("A home", "Cosy."), "homefind", 1) succeeds
+  expect download.check_screening(
+    agency_before_upgrade("A home", "At 12 Elm."),
+    "homefind",
+    1,
+  ) fails error.Error { status: 409, .. }
+}
+
+test "an advert that went out with a hidden address is changed or withdrawn by the next export" {
+  (title, sentence, action) =
+    each(("A home", "At 12 Elm.", Action.change), ("At 12 Elm", "Cosy.", Action.withdraw))
+  var state = agency_before_upgrade(title, sentence)
+  download.mark_sent(edit state, "homefind", 1, Moment.epoch())
+  rows = response.parse("export,reference,result\nold,a,accepted\n")
+  _ = response.record(edit state, "homefind", 1, rows)
+
+  next = draft(state, "homefind")
+  expect save(edit state, next, "new", Moment.epoch()).screen_version == screen_version
+  download.mark_sent(edit state, "homefind", 2, Moment.epoch())
+  expect state.sent.get(("homefind", 2, "a")) == action
+  expect not download.file(state, "homefind", 2).contains("Elm")
 }

@@ -20,6 +20,7 @@ pub data Export {
   recalls: Int,  // as State had it when the listings were translated
   staged_at: Moment,
   downloaded_at: Moment? = none,
+  screen_version: Int = 0,  // as src/privacy.stet had it at staging
 }
 
 // A listing as it was translated for a portal's newest export.
