@@ -114,8 +114,7 @@ data Part {
   number: List<Text> = [],
   name: List<Text> = [],
 
-  // The number is the flat's in "Flat 2/1, Maple Court", but the house's in "Unit 3/12, Elm
-  // Street".
+  // It's the flat's in "Flat 2/1, Maple Court", but the house's in "Unit 3/12, Elm Street".
   may_be_flat_number: Bool = false,
 }
 
@@ -225,10 +224,20 @@ pub type HiddenAddresses {
 }
 
 pub fn HiddenAddresses.new(addresses: [Address]) -> HiddenAddresses {
-  hidden = addresses.filter(address => address.is_hidden).flat_map(phrases_of)
-  var initials = [false; 256]
-  for words in hidden { initials[words[0][0]] = true }
-  HiddenAddresses { sorted: hidden.map(words => words.join("")).sorted(), initials }
+  var sorted = List<Text>(), initials = [false; 256]
+  for address in addresses {
+    if not address.is_hidden { continue }
+
+    // An agency may have over a million phrases, which is too many to keep as lists of words.
+    for words in phrases_of(address) {
+      initials[words[0][0]] = true
+      sorted.push(words.join(""))
+    }
+  }
+
+  sorted.sort()
+  sorted.dedup()
+  HiddenAddresses { sorted, initials }
 }
 
 // Runs words together, but keeps numbers apart, so that "1, 2 Elm Street" isn't "12 Elm Street".

@@ -3,6 +3,7 @@
 import csv
 import exec
 import json { Json }
+import random
 import settings
 import unix
 import web
@@ -28,6 +29,18 @@ fn start() -> exec.Child {
   server
 }
 
+// 57 short numbered parts, each of which adds three phrases to those that are screened.
+fn address_parts(seed: Int) -> Text {
+  var rng = random.new(seed)
+  var parts = List<Text>()
+  for _ in 0..57 {
+    letters = [0, 1].map(_ => "bcdfgjkqvwxz"[rng.below(12)])
+    parts.push("{rng.below(10)} {Char(letters[0])}{Char(letters[1])}")
+  }
+
+  parts.join(",")
+}
+
 // Every text is as long as it may be, and has accents, which are slower to screen.
 fn largest_listing(number: Int) -> Text {
   sentence = json.object()
@@ -37,8 +50,8 @@ fn largest_listing(number: Int) -> Text {
 
   line = "é ".repeat(100)
   address = json.object()
-    .put("house", "{number}")
-    .put("street", "Elm Street")
+    .put("house", "{address_parts(number)},{number}")
+    .put("street", "Elm Street,{address_parts(max_listings + number)}")
     .put("locality", line)
     .put("postcode", line)
     .put("is_hidden", true)
