@@ -4,13 +4,15 @@
 None.
 
 ## Rules that must always hold
-1. A seller's hidden street address never appears in an exported field.
+1. A seller's hidden street address never appears in an exported field. That goes for each part that
+   README.md's rule screens, whether it was typed in `house` or in `street`.
 2. A sold property is withdrawn in every export until that portal acknowledges it.
 3. A late response to an older export never marks a newer change as delivered.
 4. A change stays in every export until that portal acknowledges it, and then it's left out.
 5. An advert meets its portal's required fields and length limits, and loses only optional sentences
    to do so.
 6. An agent sees and changes only their own listings, and only a coordinator runs exports.
+7. Hiding one flat never holds back another flat in the building for showing its own address.
 
 ## Other rules
 - Agents inspect a staged export and correct their listings, but the download needs no approval.
@@ -25,16 +27,22 @@ None.
 - A listing is held back from a portal if none of its categories is there, a required field is empty,
   a field is too long, or a hidden address is in anything but an optional sentence. If that portal may
   have an older advert for it, that's withdrawn.
-- A hidden listing may not name its street, its house on that street ("12 Elm") or its house's name,
-  in any field. So one whose locality has its street's name is held from portals that take the locality.
-- Other listings may name the street, but not the hidden house and street together. That lasts until
-  the hidden listing is deleted.
+- A hidden listing is screened in every field. So one whose locality has its street's name, or whose
+  postcode was also typed in `street`, is held from portals that take that field.
+- A single letter counts as a house number, and a part of two letters, such as IL, is only found as a
+  whole word. "Flat" before any other word is part of a name, as in Flat Iron Lane.
+- Of two house numbers in a row, as in "3, 12 Elm Street", the second belongs to the street.
+- A locality that has commas is repeated by any one of its parts.
+- A listing's own address may run on into its locality and postcode, but a hidden address that's only
+  in one of those isn't its own. "Flat 1, 2 Elm Street" doesn't have the words "12 Elm Street".
+- Other listings are screened for a hidden address until its listing is deleted.
 - An export has the listings and the portal's description as they were at staging. Its rows are fixed
   at the first download, so a response that comes before then counts.
 - Only a portal's newest export can be inspected or downloaded (409 `superseded`). Staging again
   replaces one that wasn't downloaded, and skips its number.
 - Every export has to be staged again before it can be downloaded (409 `stale`) once any listing is
   sold or taken off the market, a hidden address is added or changed, or a hidden listing is reworded.
+  So has one that an earlier release staged, if it gives an address that's screened now.
 - A sold listing can be made available again, and is then exported again.
 - A response may be partial, late or repeated. It's refused whole if a row is malformed, repeats a
   listing, or isn't from that export. The first 500 bytes of a row's message are kept.

@@ -83,6 +83,24 @@ optionally a `message`:
 | `already_listed` | An addition again, as a change |
 | `not_found` | A change again, as an addition. For a withdrawal, no row |
 
+## Hidden addresses
+An optional sentence that gives a hidden address is dropped, and anything else that gives one holds
+the listing back. An advert that has already gone out is changed or withdrawn by the next export staged.
+
+- Commas, line breaks and the end of `house` divide an address into parts.
+- "Flat", "Apartment", "Apt" or "Unit" at the start of a part is set aside, with the number or single
+  letter after it. So is a later part of `street` that only repeats the listing's locality.
+- A part that's only a house number belongs with the part after it. A number alone isn't hidden.
+- The hidden listing may not give any remaining part, with or without its number, or as "12 Elm". Nor
+  may it give the whole of `street`, or a `house` that's a name.
+- No other listing may give a numbered part ("12 Elm Street"), a part with the next ("Rose Cottage,
+  Mill Lane", even if a number came between them), the flat with its building ("Flat 3, Maple Court")
+  or the whole address, unless its own shown address has those words too. So a shown flat in the same
+  building keeps its address, and a neighbor may name the street.
+
+**The limit:** parts that are run together with no comma count as one. If "Rose Cottage Mill Lane" is
+hidden, "On Mill Lane" is exported.
+
 ## What's proved, and what's tested
 The proofs trust the library's store.
 
@@ -96,6 +114,8 @@ The proofs trust the library's store.
 - Shortening a description keeps every required sentence in order, fits the limit if those do, and
   drops no sentence that there was still room for.
 - A hidden address leaves the street address column empty.
+- The download route records nothing until the export has passed the check for an address that an
+  earlier release let through. The check itself is only tested.
 
 **Checked on every translation,** with a proof that no advert skips the check: required fields are
 filled, limits are met, and no field has the listing's hidden street as it's written in the address.
@@ -104,12 +124,15 @@ filled, limits are met, and no field has the listing's hidden street as it's wri
 changes portals and exports, and a listing isn't deleted before it's withdrawn everywhere.
 
 **Only tested**
-- Recognizing other spellings of a hidden address, and one that's in another listing's text. It knows
-  case, accents, punctuation and English short forms such as St. It can't know a misspelling or a
-  hint such as "opposite the Red Lion", so agents should still read their adverts.
+- Recognizing the parts and other spellings of a hidden address, and one that's in another listing's
+  text, and letting a shown flat keep its address. These run on addresses that are drawn from known
+  parts and typed in many ways. The screen knows case, accents, punctuation and English short forms
+  such as St. It can't know a misspelling or a hint such as "opposite the Red Lion", so agents should
+  still read their adverts.
 - Refusing to download an export after a sale, or after an address is hidden.
 - Filling each column from its field, and choosing which sentences go on to be shortened.
 - Putting each download on record, writing the file, reading the response and matching it to its
   export. These run together against a pretend portal that loses files and answers late.
 - Who may read what, requests at the same time, and crashes and disk faults.
-- The largest agency: 5,000 listings of the greatest length are staged in about 4 seconds.
+- The largest agency: 5,000 listings of the greatest length are staged in about 4 seconds, or 8 if
+  each hides an address of over a hundred parts.
