@@ -22,14 +22,14 @@ pub type Translation = advert(Advert) | held(List<Problem>) | not_for_sale
 
 pub fn translate(listing: Listing, portal: Portal, hidden: HiddenAddresses) -> Translation {
   claim (result is :not_for_sale) == (listing.status is not :available)
-  claim if result is :advert(advert) {
-    advert.cells.size == portal.columns.size
-      and every i in 0..advert.cells.size { meets(portal.columns[i], advert.cells[i]) }
-  }
+  claim if result is :advert(advert) { fits(advert.cells, portal) }
 
   claim if result is :advert(advert) and listing.address.is_hidden {
     every cell in advert.cells { not cell.contains(listing.address.street) }
   }
+
+  // The screen is what keeps out a part of the address, its house, or another listing's address.
+  claim if result is :advert(advert) { is_screened(advert.cells, listing.address, hidden) }
 
   if listing.status is not :available { return :not_for_sale }
   matched_category =
@@ -63,9 +63,18 @@ pub fn translate(listing: Listing, portal: Portal, hidden: HiddenAddresses) -> T
   if problems.is_empty() { :advert(advert) } else { :held(problems) }
 }
 
+pub spec fn fits(cells: [Text], portal: Portal) -> Bool {
+  cells.size == portal.columns.size
+    and every i in 0..cells.size { meets(portal.columns[i], cells[i]) }
+}
+
 spec fn meets(column: Column, cell: Str) -> Bool {
   (cell.size > 0 or not column.is_required)
     and (column.max_length is not some(limit) or cell.char_count() <= limit)
+}
+
+pub spec fn is_screened(cells: [Text], address: Address, hidden: HiddenAddresses) -> Bool {
+  every cell in cells { not Screen(address, hidden).is_revealed_by(cell) }
 }
 
 // Every finished cell is screened, since the address may be in any field, or be spelled by two

@@ -5,7 +5,9 @@
 import error
 import json
 import sha256
-import ./advert { Translation }
+import ./advert { fits, is_screened, Translation }
+import ./listing { Address, Listing }
+import ./portal { Portal }
 import ./delivery { Content }
 import ./privacy { HiddenAddresses, Screen, screen_version }
 import ./state { Entry, Export, State }
@@ -32,8 +34,26 @@ fn content_of(translation: Translation, headings: List<Text>) -> Content {
   }
 }
 
-fn hidden_addresses(state: State) -> HiddenAddresses {
-  HiddenAddresses(state.properties.all().map(row => row.value().listing.address))
+fn addresses(state: State) -> List<Address> {
+  // No listing's address is left out of the screen, even once it's sold.
+  claim every reference: Text {
+    if state.properties.row(reference) is some(property) { result.has(property.listing.address) }
+  }
+
+  state.properties.all().map(row => row.value().listing.address)
+}
+
+pub fn hidden_addresses(state: State) -> HiddenAddresses { HiddenAddresses(addresses(state)) }
+
+// Whether the portal may be given this entry for the listing, as the agency's data is in `state`.
+pub spec fn is_safe(entry: Entry, listing: Listing, vocabulary: Portal, state: State) -> Bool {
+  match entry.translation {
+    :advert(advert) => entry.content is :advert(_)
+      and listing.status is :available
+      and fits(advert.cells, vocabulary)
+      and is_screened(advert.cells, listing.address, hidden_addresses(state))
+    :held(_) | :not_for_sale => entry.content is :nothing
+  }
 }
 
 pub fn draft(state: State, portal: Str) -> Draft {
@@ -43,6 +63,20 @@ pub fn draft(state: State, portal: Str) -> Draft {
       if state.properties.row(reference) is some(property)
           and property.listing.status is not :available {
         result.entries.get(reference) is some(entry) and entry.content is :nothing
+      }
+    }
+  }
+
+  claim succeeds == (state.portals.row(portal) is not none)
+  claim if succeeds { result.portal == portal and result.recalls == state.recalls }
+
+  // It has an entry for each listing and for nothing else, and each advert passed the screen.
+  claim if succeeds and state.portals.row(portal) is some(vocabulary) {
+    every reference: Text {
+      match state.properties.row(reference) {
+        some(property) => result.entries.get(reference) is some(entry)
+          and is_safe(entry, property.listing, vocabulary, state)
+        none => not result.entries.has(reference)
       }
     }
   }
