@@ -4,6 +4,7 @@ import server/saved_state { Tx }
 import server/store
 import ./advert { Translation }
 import ./delivery { Action, action_due, Content, Delivery }
+import ./history
 import ./listing { Listing }
 import ./portal { Portal }
 
@@ -148,5 +149,10 @@ pub State is saved_state.Stored {
       properties.size() <= max_listings,
       message: "The agency has 5,000 listings, which is the most that it may.",
     )
+
+    // Only tests skip this, when they break a rule on purpose.
+    if not tx.skips_proof {
+      proved require history.follows(after, before)
+    }
   }
 }
