@@ -2,6 +2,7 @@
 import csv
 import error
 import ./delivery { Action, action_due, after_sending, Delivery }
+import ./history
 import ./portal { fixed_headings }
 import ./staging
 import ./state { Entry, Export, State }
@@ -67,6 +68,8 @@ pub fn mark_sent(edit state: State, portal: Str, number: Int, now: Moment) {
       }
     }
   }
+
+  claim if succeeds { history.keeps_exports(state, old state) }
 
   batch = downloadable(state, portal, number)
   if batch.downloaded_at is not none { return }

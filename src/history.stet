@@ -7,6 +7,7 @@ import ./state { State }
 pub spec fn follows(later: State, earlier: State) -> Bool {
   later.recalls >= earlier.recalls
     and if later.recalls == earlier.recalls { has_no_recall(later, earlier) }
+    and keeps_exports(later, earlier)
 }
 
 // So what holds across each change holds across them all.
@@ -33,4 +34,48 @@ pub spec fn is_for_sale(state: State, reference: Str) -> Bool {
 
 spec fn reads_the_same(a: Listing, b: Listing) -> Bool {
   a.address == b.address and a.title == b.title and a.description == b.description
+}
+
+// Whether each portal's newest export is as it was, unless a newer one has been staged.
+pub spec fn keeps_exports(later: State, earlier: State) -> Bool {
+  every portal: Text, number: Int {
+    if not is_superseded(later, portal, number) {
+      not is_superseded(earlier, portal, number)
+        and if is_newest(earlier, portal, number) { keeps_export(later, earlier, portal, number) }
+    }
+  }
+}
+
+pub spec fn is_superseded(state: State, portal: Str, number: Int) -> Bool {
+  any newer: Int {
+    newer > number and state.exports.row((portal, newer)) is not none
+  }
+}
+
+// The number is 0 for a portal that has had no export.
+pub spec fn is_newest(state: State, portal: Str, number: Int) -> Bool {
+  (number == 0 or state.exports.row((portal, number)) is not none)
+    and not is_superseded(state, portal, number)
+}
+
+// An export's entries can only be deleted, and its rows are fixed once it's downloaded.
+spec fn keeps_export(later: State, earlier: State, portal: Str, number: Int) -> Bool {
+  (before, after) = (earlier.exports.row((portal, number)), later.exports.row((portal, number)))
+  after?.id == before?.id
+    and after?.headings == before?.headings
+    and after?.recalls == before?.recalls
+    and every reference: Text {
+      if later.entries.row((portal, reference)) is some(entry) {
+        earlier.entries.row((portal, reference)) == entry
+      }
+    }
+    and if is_downloaded(earlier, portal, number) {
+      is_downloaded(later, portal, number) and every reference: Text {
+        later.sent.row((portal, number, reference)) == earlier.sent.row((portal, number, reference))
+      }
+    }
+}
+
+pub spec fn is_downloaded(state: State, portal: Str, number: Int) -> Bool {
+  state.exports.row((portal, number)) is some(batch) and batch.downloaded_at is not none
 }

@@ -8,7 +8,8 @@ import sha256
 import ./advert { fits, is_screened, Translation }
 import ./listing { Address, Listing }
 import ./portal { Portal }
-import ./delivery { Content }
+import ./delivery { Content, ExportNumber }
+import ./history
 import ./privacy { HiddenAddresses, Screen, screen_version }
 import ./state { Entry, Export, State }
 
@@ -17,7 +18,7 @@ const kept_exports = 100  // for each portal
 // Translating takes too long to hold up other writers for, so it's done before the change.
 pub data Draft {
   portal: Text,
-  number: Int,
+  number: ExportNumber,
   headings: List<Text>,
   recalls: Int,
   entries: Map<Text, Entry>,  // by reference
@@ -99,6 +100,43 @@ pub fn draft(state: State, portal: Str) -> Draft {
   }
 }
 
+fn save_entries(edit state: State, draft: Draft) {
+  claim every name: Text, reference: Text {
+    state.entries.row((name, reference))
+      == if name == draft.portal {
+        saved_entry(old state, draft, reference)
+      } else {
+        (old state).entries.row((name, reference))
+      }
+  }
+
+  for reference, entry in draft.entries {
+    invariant every name: Text, other: Text {
+      state.entries.row((name, other))
+        == if name == draft.portal and not _rest.has(other) {
+          saved_entry(old state, draft, other)
+        } else {
+          (old state).entries.row((name, other))
+        }
+    }
+
+    if not state.properties.has(reference) { continue }  // It was deleted after the draft was made.
+
+    // Most listings are as they were in the last export, and aren't written again.
+    if state.entries.get((draft.portal, reference)) != some(entry) {
+      state.entries.put((draft.portal, reference), entry)
+    }
+  }
+}
+
+spec fn saved_entry(state: State, draft: Draft, reference: Str) -> Entry? {
+  if state.properties.row(reference) is not none and draft.entries.get(reference) is some(entry) {
+    entry
+  } else {
+    state.entries.row((draft.portal, reference))
+  }
+}
+
 // Makes the draft its portal's newest export.
 pub fn save(edit state: State, draft: Draft, id: Str, now: Moment) -> Export {
   claim if succeeds {
@@ -108,6 +146,8 @@ pub fn save(edit state: State, draft: Draft, id: Str, now: Moment) -> Export {
       }
     }
   }
+
+  claim if succeeds { history.keeps_exports(state, old state) }
 
   portal = draft.portal
   previous = state.newest_export(portal)
@@ -127,15 +167,7 @@ pub fn save(edit state: State, draft: Draft, id: Str, now: Moment) -> Export {
     _ = state.sent.remove_range(:under(oldest))
   }
 
-  for reference, entry in draft.entries {
-    if not state.properties.has(reference) { continue }  // It was deleted after the draft was made.
-
-    // Most listings are as they were in the last export, and aren't written again.
-    if state.entries.get((portal, reference)) != some(entry) {
-      state.entries.put((portal, reference), entry)
-    }
-  }
-
+  save_entries(edit state, draft)
   staged = Export {
     id,
     headings: draft.headings,

@@ -47,7 +47,9 @@ pub const database = saved_state.Database<State>.new()
 
 // The number of the portal's newest export, or 0 if it has none.
 pub fn State.newest_export(self, portal: Str) -> Int {
-  match @exports.all().under(portal).reversed().limit(1).keys().first() {
+  claim history.is_newest(self, portal, result)
+
+  match @exports.keys_in(:under(portal)).last() {
     some((_, number)) => number
     none => 0
   }
