@@ -130,3 +130,12 @@ pub fn Delivery.record(edit self, answer: Answer) {
     @last_rejection = Rejection { number, result: answer.outcome, message: answer.message }
   }
 }
+
+// `record` as a function, which a claim can call.
+pub fn after_answer(delivery: Delivery, answer: Answer) -> Delivery {
+  require answer.number <= delivery.last_sent
+
+  var answered = copy delivery
+  answered.record(answer)
+  answered
+}

@@ -2,7 +2,7 @@
 import csv
 import error
 import json { Json }
-import ./delivery { Answer, Outcome }
+import ./delivery { after_answer, Answer, Outcome }
 import ./state { State }
 
 const max_columns = 100
@@ -36,6 +36,8 @@ fn read_row(reader: csv.Reader) -> Row {
 }
 
 pub fn parse(body: [u8]) -> List<Row> {
+  claim if succeeds { result.all_distinct(row => row.reference) }
+
   text = body.utf8() else fail error.bad_request("the response isn't UTF-8", code: "bad_response")
   var reader = csv.named_reader(text, ',', max_columns) catch e { fail malformed(e.line) }
   reader.rename_columns(name => name.trim().lower_ascii()) catch e { fail malformed(e.line) }
@@ -45,6 +47,9 @@ pub fn parse(body: [u8]) -> List<Row> {
 
   var rows = List<Row>(), answered = Set<Text>()
   while reader.next() catch e { fail malformed(e.line) } {
+    invariant rows.all_distinct(earlier => earlier.reference)
+    invariant every earlier in rows { answered.has(earlier.reference) }
+
     row = read_row(reader)
     if not answered.add(row.reference) {
       fail error.bad_request("line {row.line} answers a listing again", code: "bad_response")
@@ -75,13 +80,39 @@ pub fn record(edit state: State, portal: Str, number: Int, rows: [Row]) -> Recei
     }
   }
 
+  // A response is taken exactly if each row has this export's id, and was in its file.
+  claim succeeds == answers_export(rows, old state, portal, number)
+
+  // It changes only this portal's deliveries, for the listings that it names.
+  claim identical(state, State { ..old state, deliveries: state.deliveries })
+  claim every name: Text, reference: Text {
+    if name != portal or not rows.any(row => row.reference == reference) {
+      state.deliveries.row((name, reference)) == (old state).deliveries.row((name, reference))
+    }
+  }
+
+  // Each of those records its own row, as an answer to what this export asked of it.
+  claim if succeeds and rows.all_distinct(row => row.reference) {
+    every row in rows { has_recorded(state, old state, portal, number, row) }
+  }
+
   batch = error.found(state.exports.get((portal, number)))
   if batch.downloaded_at is none {
     fail error.conflict("the export hasn't been downloaded", code: "not_downloaded")
   }
 
   var receipt = Receipt {}
-  for row in rows {
+  for at, row in rows {
+    invariant every name: Text, reference: Text {
+      if name != portal or every i in 0..at { rows[i].reference != reference } {
+        state.deliveries.row((name, reference)) == (old state).deliveries.row((name, reference))
+      }
+    }
+
+    invariant if rows.all_distinct(each_row => each_row.reference) {
+      every i in 0..at { has_recorded(state, old state, portal, number, rows[i]) }
+    }
+
     // An old response that's uploaded to a newer export would otherwise deliver that one's changes.
     if row.export_id != batch.id {
       fail error.conflict("line {row.line} answers another export", code: "wrong_export")
@@ -97,8 +128,9 @@ pub fn record(edit state: State, portal: Str, number: Int, rows: [Row]) -> Recei
       continue
     }
 
-    var delivery = state.deliveries.get((portal, row.reference)) else panic("the listing was sent")
-    delivery.record(Answer { number, action, outcome: row.outcome, message: row.message })
+    earlier = state.deliveries.get((portal, row.reference)) else panic("the listing was sent")
+    delivery =
+      after_answer(earlier, Answer { number, action, outcome: row.outcome, message: row.message })
     if number < delivery.since {
       receipt.outdated += 1
     } else if delivery.is_acknowledged() {
@@ -111,4 +143,26 @@ pub fn record(edit state: State, portal: Str, number: Int, rows: [Row]) -> Recei
   }
 
   receipt
+}
+
+spec fn answers_export(rows: [Row], state: State, portal: Str, number: Int) -> Bool {
+  state.exports.row((portal, number)) is some(batch)
+    and batch.downloaded_at is not none
+    and every row in rows {
+      row.export_id == batch.id and state.sent.row((portal, number, row.reference)) is not none
+    }
+}
+
+// A row about a listing that's been deleted is ignored.
+spec fn has_recorded(state: State, earlier: State, portal: Str, number: Int, row: Row) -> Bool {
+  key = (portal, row.reference)
+  if earlier.properties.row(row.reference) is none {
+    return state.deliveries.row(key) == earlier.deliveries.row(key)
+  }
+
+  earlier.deliveries.row(key) is some(before)
+    and earlier.sent.row((portal, number, row.reference)) is some(action)
+    and 1 <= number <= before.last_sent
+    and state.deliveries.row(key)
+      == after_answer(before, Answer { number, action, outcome: row.outcome, message: row.message })
 }
