@@ -1,5 +1,7 @@
 // What one portal has been sent about one listing, and what it has said in return. This decides
 // whether the listing is in that portal's next export.
+part acknowledgment
+
 import json { Json }
 import server/store
 

@@ -1,0 +1,126 @@
+// Proves when a listing is left out of an export, in terms of the rows that a portal was sent and
+// what it answered. A slip in `since` or `is_acknowledged` would break this proof. Nothing calls
+// it.
+part of delivery
+
+// An export is downloaded that has this content for the listing, or a response has a row about it.
+pub type Event = download(ExportNumber, Content) | upload(ExportNumber, Outcome)
+
+// All that has passed between the agency and one portal about one listing, by export.
+data Exchange {
+  sent: Map<Int, SentRow> = Map(),
+  confirmed: Set<Int> = Set(),     // The portal said that it shows what the row asked.
+  contradicted: Set<Int> = Set(),  // It said that it has no advert when it should, or the reverse.
+}
+
+data SentRow { action: Action, content: Content }
+
+// Whether the portal confirmed an export that sent `wanted`, and no export from that one on has
+// sent anything else or been contradicted.
+spec fn Exchange.has_delivered(self, wanted: Content) -> Bool {
+  any confirmed: Int {
+    @confirmed.has(confirmed) and @stands_from(confirmed, wanted)
+  }
+}
+
+spec fn Exchange.stands_from(self, first: Int, wanted: Content) -> Bool {
+  every number, row in @sent {
+    if number >= first { row.content == wanted and not @contradicted.has(number) }
+  }
+}
+
+// Whatever is downloaded, and however late or often it's answered, the next export leaves the
+// listing out exactly if that content is delivered, or there's nothing to show and nothing was ever
+// sent.
+pub fn is_left_out_once_delivered(events: [Event], wanted: Content) -> ProofOnly<Bool> {
+  claim result
+
+  var exchange = Exchange {}, delivery: Delivery? = none
+  for event in events {
+    invariant sums_up(delivery, exchange)
+
+    match event {
+      :download(number, content) => {
+        if exchange.sent.any((earlier, _) => earlier >= number) { continue }  // It's superseded.
+        action = action_due(delivery, content) else continue
+        exchange.sent[number] = SentRow { action, content }
+        delivery = after_sending(delivery, content, number)
+      }
+      :upload(number, outcome) => {
+        action = exchange.sent.get(number)?.action else continue  // The response is refused.
+        exchange.note(number, action, outcome)
+        delivery =
+          after_answer(delivery else panic("a row was sent"), Answer { number, action, outcome })
+      }
+    }
+  }
+
+  proof_only(
+    (action_due(delivery, wanted) is none)
+      == (exchange.has_delivered(wanted) or (exchange.sent.is_empty() and wanted is :nothing))
+  )
+}
+
+fn Exchange.note(edit self, number: Int, action: Action, outcome: Outcome) {
+  match (outcome, action) {
+    (:accepted, _) | (:not_found, :withdraw) => _ = @confirmed.add(number)
+    (:not_found, _) | (:already_listed, :withdraw) => _ = @contradicted.add(number)
+    (:already_listed, _) | (:rejected, _) => {}
+  }
+}
+
+// How a delivery's numbers stand for the whole exchange.
+spec fn sums_up(record: Delivery?, exchange: Exchange) -> Bool {
+  delivery = record
+    else return exchange.sent.is_empty()
+      and exchange.confirmed.is_empty()
+      and exchange.contradicted.is_empty()
+  sums_up_rows(delivery, exchange) and sums_up_answers(delivery, exchange)
+}
+
+spec fn sums_up_rows(delivery: Delivery, exchange: Exchange) -> Bool {
+  exchange.sent.get(delivery.last_sent)?.content == delivery.content
+    and every number, row in exchange.sent {
+      1 <= number <= delivery.last_sent
+        and (row.action is :withdraw) == (row.content is :nothing)
+        and if number >= delivery.since {
+          row.content == delivery.content
+        } else {
+          any other: Int {
+            other >= number
+              and other < delivery.since
+              and exchange.sent.get(other) is some(replaced)
+              and replaced.content != delivery.content
+          }
+        }
+    }
+}
+
+// `already_listed` for an advert raises `listed_in` too, so that needn't be a confirmed export.
+spec fn sums_up_answers(delivery: Delivery, exchange: Exchange) -> Bool {
+  (confirmed, contradicted) = (exchange.confirmed, exchange.contradicted)
+  (accepted_in, listed_in, unlisted_in) =
+    (delivery.accepted_in, delivery.listed_in, delivery.unlisted_in)
+  (every number in confirmed {
+    exchange.sent.get(number) is some(row)
+      and number <= if row.content is :nothing { unlisted_in } else { accepted_in }
+  })
+    and (every number in contradicted {
+      exchange.sent.get(number) is some(row)
+        and number <= if row.content is :nothing { listed_in } else { unlisted_in }
+    })
+    and (accepted_in == 0
+      or exchange.sent.get(accepted_in) is some(row)
+        and row.content is not :nothing
+        and confirmed.has(accepted_in))
+    and (listed_in == 0
+      or exchange.sent.get(listed_in) is some(row)
+        and (row.content is not :nothing or contradicted.has(listed_in)))
+    and (unlisted_in == 0
+      or exchange.sent.get(unlisted_in) is some(row)
+        and if row.content is :nothing {
+          confirmed.has(unlisted_in)
+        } else {
+          contradicted.has(unlisted_in)
+        })
+}
