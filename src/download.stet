@@ -9,7 +9,10 @@ import ./state { Entry, Export, State }
 
 // Returns the export, if its file may be handed out. An older file could undo a newer one.
 fn downloadable(state: State, portal: Str, number: Int) -> Export {
-  claim if succeeds { result.recalls == state.recalls }
+  claim succeeds == is_current(state, portal, number)
+  claim if succeeds {
+    result.recalls == state.recalls and state.exports.row((portal, number)) == result
+  }
 
   batch = state.current_export(portal, number)
   if state.is_stale(batch) {
@@ -20,6 +23,12 @@ fn downloadable(state: State, portal: Str, number: Int) -> Export {
   }
 
   batch
+}
+
+// Whether this is the portal's newest export, and nothing has been recalled since it was drafted.
+pub spec fn is_current(state: State, portal: Str, number: Int) -> Bool {
+  state.exports.row((portal, number))?.recalls == state.recalls
+    and not history.is_superseded(state, portal, number)
 }
 
 // Fails if the export was staged before an upgrade, and gives an address that's screened now.
@@ -38,12 +47,22 @@ fn rows_due(state: State, portal: Str, number: Int) -> Map<Text, Row> {
     if needs_withdrawal(state, portal, reference) { result.get(reference)?.action == :withdraw }
   }
 
+  claim every reference: Text {
+    is_due(result.get(reference), state, portal, number, reference)
+  }
+
   var rows = Map<Text, Row>()
   keys = state.entries.keys_in(:under(portal))
   for done, key in keys {
     invariant every i in 0..done {
       if needs_withdrawal(state, portal, keys[i].1) { rows.get(keys[i].1)?.action == :withdraw }
     }
+
+    invariant every i in 0..done {
+      is_due(rows.get(keys[i].1), state, portal, number, keys[i].1)
+    }
+
+    invariant every reference, row in rows { is_due(row, state, portal, number, reference) }
 
     (_, reference) = key
     entry = state.entries.get((portal, reference)) else panic("the key was just listed")
@@ -69,17 +88,89 @@ pub fn mark_sent(edit state: State, portal: Str, number: Int, now: Moment) {
     }
   }
 
+  // The first download records just the rows that are due, and a later one changes nothing.
+  claim if succeeds and not history.is_downloaded(old state, portal, number) {
+    every name: Text, reference: Text {
+      if name == portal and action_for(old state, portal, reference) is some(action) {
+        state.sent.row((portal, number, reference)) == action
+          and is_after_sending(
+            state.deliveries.row((portal, reference)),
+            old state,
+            portal,
+            number,
+            reference,
+          )
+      } else {
+        state.deliveries.row((name, reference)) == (old state).deliveries.row((name, reference))
+          and state.sent.row((name, number, reference))
+            == (old state).sent.row((name, number, reference))
+      }
+    }
+  }
+
+  claim if history.is_downloaded(old state, portal, number) { identical(state, old state) }
+  claim succeeds == is_current(old state, portal, number)
+  claim if succeeds { history.is_downloaded(state, portal, number) }
+
   claim if succeeds { history.keeps_exports(state, old state) }
+  claim if succeeds and history.is_valid(old state) { history.is_valid(state) }
 
   batch = downloadable(state, portal, number)
   if batch.downloaded_at is not none { return }
 
-  for reference, row in rows_due(state, portal, number) {
+  rows = rows_due(state, portal, number)
+  for reference, row in rows {
+    invariant every name: Text, other: Text {
+      if name == portal and not _rest.has(other) and rows.get(other) is some(done) {
+        state.deliveries.row((name, other)) == done.delivery
+      } else {
+        state.deliveries.row((name, other)) == (old state).deliveries.row((name, other))
+      }
+    }
+
+    invariant every name: Text, batch_number: Int, other: Text {
+      key = (name, batch_number, other)
+      if name == portal
+          and batch_number == number
+          and not _rest.has(other)
+          and rows.get(other) is some(done) {
+        state.sent.row(key) == done.action
+      } else {
+        state.sent.row(key) == (old state).sent.row(key)
+      }
+    }
+
     state.deliveries.put((portal, reference), row.delivery)
     state.sent.put((portal, number, reference), row.action)
   }
 
   state.exports.put((portal, number), Export { ..batch, downloaded_at: now })
+}
+
+spec fn action_for(state: State, portal: Str, reference: Str) -> Action? {
+  entry = try state.entries.row((portal, reference))
+  action_due(state.deliveries.row((portal, reference)), entry.content)
+}
+
+spec fn is_due(row: Row?, state: State, portal: Str, number: Int, reference: Str) -> Bool {
+  row?.action == action_for(state, portal, reference)
+    and if row is some(due) {
+      is_after_sending(due.delivery, state, portal, number, reference)
+    }
+}
+
+// Whether `delivery` is the listing's, once export `number` has sent its entry.
+spec fn is_after_sending(
+  delivery: Delivery?,
+  state: State,
+  portal: Str,
+  number: Int,
+  reference: Str,
+) -> Bool {
+  earlier = state.deliveries.row((portal, reference))
+  state.entries.row((portal, reference)) is some(entry)
+    and (earlier?.last_sent else 0) < number
+    and delivery == after_sending(earlier, entry.content, number)
 }
 
 spec fn needs_withdrawal(state: State, portal: Str, reference: Str) -> Bool {

@@ -8,6 +8,7 @@ pub spec fn follows(later: State, earlier: State) -> Bool {
   later.recalls >= earlier.recalls
     and if later.recalls == earlier.recalls { has_no_recall(later, earlier) }
     and keeps_exports(later, earlier)
+    and if is_valid(earlier) { is_valid(later) }
 }
 
 // So what holds across each change holds across them all.
@@ -78,4 +79,36 @@ spec fn keeps_export(later: State, earlier: State, portal: Str, number: Int) -> 
 
 pub spec fn is_downloaded(state: State, portal: Str, number: Int) -> Bool {
   state.exports.row((portal, number)) is some(batch) and batch.downloaded_at is not none
+}
+
+// Whether the tables agree with each other.
+pub spec fn is_valid(state: State) -> Bool { has_no_orphans(state) and has_sent_on_record(state) }
+
+pub proof fn new_state_is_valid() { claim is_valid(State {}) }
+
+// Each delivery has its entry, and each entry its listing and its portal.
+pub spec fn has_no_orphans(state: State) -> Bool {
+  every portal: Text, reference: Text {
+    if state.entries.row((portal, reference)) is none {
+      state.deliveries.row((portal, reference)) is none
+    } else {
+      state.properties.row(reference) is not none and state.portals.row(portal) is not none
+    }
+  }
+}
+
+// Only a downloaded export has rows. Those of the newest are what its deliveries say was last sent.
+pub spec fn has_sent_on_record(state: State) -> Bool {
+  every portal: Text, number: Int, reference: Text {
+    if state.sent.row((portal, number, reference)) is some(action) {
+      is_downloaded(state, portal, number)
+        and if not is_superseded(state, portal, number)
+            and state.entries.row((portal, reference)) is some(entry) {
+              (action is :withdraw) == (entry.content is :nothing)
+                and state.deliveries.row((portal, reference)) is some(delivery)
+                and delivery.content == entry.content
+                and delivery.last_sent == number
+            }
+    }
+  }
 }

@@ -148,8 +148,11 @@ pub fn save(edit state: State, draft: Draft, id: Str, now: Moment) -> Export {
   }
 
   claim if succeeds { history.keeps_exports(state, old state) }
+  claim if succeeds and history.has_no_orphans(old state) { history.has_no_orphans(state) }
+  claim if succeeds and history.has_sent_on_record(old state) { history.has_sent_on_record(state) }
 
   portal = draft.portal
+  if not state.portals.has(portal) { panic("portals are never deleted") }
   previous = state.newest_export(portal)
   if previous + 1 != draft.number {
     fail error.conflict("another export was staged at the same time", code: "superseded")

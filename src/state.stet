@@ -3,7 +3,7 @@ import error
 import server/saved_state { Tx }
 import server/store
 import ./advert { Translation }
-import ./delivery { Action, action_due, Content, Delivery }
+import ./delivery { Action, action_due, Content, Delivery, is_settled }
 import ./history
 import ./listing { Listing }
 import ./portal { Portal }
@@ -69,11 +69,36 @@ pub fn State.is_stale(self, batch: Export) -> Bool { batch.recalls != @recalls }
 
 // Forgets a listing, unless it's for sale or a portal may still be showing it.
 pub fn State.remove_listing(edit self, reference: Str) {
+  claim if succeeds {
+    every portal: Text, other: Text {
+      if other == reference and @portals.row(portal) is not none {
+        is_forgotten(self, old self, portal, other)
+      } else {
+        is_kept(self, old self, portal, other)
+      }
+    }
+  }
+
+  claim if succeeds {
+    @properties.differs_only_at(old @properties, reference)
+      and @properties.row(reference) is none
+      and not history.is_for_sale(old self, reference)
+  }
+
   if error.found(@properties.get(reference)).listing.status is :available {
     fail error.conflict("the property is still for sale", code: "available")
   }
 
-  for portal in @portals.all().keys() {
+  names = @portals.all().keys()
+  for done, portal in names {
+    invariant every name: Text, other: Text {
+      if other == reference and names[..done].has(name) {
+        is_forgotten(self, old self, name, other)
+      } else {
+        is_kept(self, old self, name, other)
+      }
+    }
+
     if action_due(@deliveries.get((portal, reference)), :nothing) is not none {
       fail error.conflict("a portal hasn't acknowledged its withdrawal", code: "not_withdrawn")
     }
@@ -83,6 +108,19 @@ pub fn State.remove_listing(edit self, reference: Str) {
   }
 
   @properties.remove(reference)
+}
+
+spec fn is_forgotten(after: State, before: State, portal: Str, reference: Str) -> Bool {
+  key = (portal, reference)
+  is_settled(before.deliveries.row(key), :nothing)
+    and after.deliveries.row(key) is none
+    and after.entries.row(key) is none
+}
+
+spec fn is_kept(after: State, before: State, portal: Str, reference: Str) -> Bool {
+  key = (portal, reference)
+  after.deliveries.row(key) == before.deliveries.row(key)
+    and after.entries.row(key) == before.entries.row(key)
 }
 
 // Whether this change can't wait for the next export, because one that's already staged may
