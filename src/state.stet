@@ -155,13 +155,17 @@ pub State is saved_state.Stored {
     tx.guard_rule("an agent changes only their own listings", is_coordinator or only_own)
 
     portals_unchanged = portals.all_changes(before.portals, (_, _, _) => false)
-    tx.guard_rule("only a coordinator changes portals", is_coordinator or portals_unchanged)
+    kept_portals =
+      tx.keeps_rule("only a coordinator changes portals", is_coordinator or portals_unchanged)
+    proved require kept_portals
 
     exports_unchanged = exports.all_changes(before.exports, (_, _, _) => false)
       and entries.all_changes(before.entries, (_, _, _) => false)
       and deliveries.all_changes(before.deliveries, (_, _, _) => false)
       and sent.all_changes(before.sent, (_, _, _) => false)
-    tx.guard_rule("only a coordinator runs exports", is_coordinator or exports_unchanged)
+    kept_exports =
+      tx.keeps_rule("only a coordinator runs exports", is_coordinator or exports_unchanged)
+    proved require kept_exports
 
     no_withdrawal_lost = deliveries.all_changes(before.deliveries, (_, old_row, new_row) => {
       new_row is not none or action_due(old_row, :nothing) is none
@@ -172,10 +176,12 @@ pub State is saved_state.Stored {
         or portals.all().keys().all(portal => not deliveries.has((portal, reference)))
     })
 
-    tx.guard_rule(
+    kept_listings = tx.keeps_rule(
       "a listing is kept until it's withdrawn everywhere",
       no_withdrawal_lost and no_advert_orphaned,
     )
+    proved require kept_listings
+
     tx.guard_rule("a stale export stays stale", recalls >= before.recalls)
 
     tx.guard_rule(
