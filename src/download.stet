@@ -190,18 +190,112 @@ fn cells(entry: Entry, column_count: Size) -> List<Text> {
 
 // The file of an export that `mark_sent` has been called on.
 pub fn file(state: State, portal: Str, number: Int) -> Text {
-  batch = downloadable(state, portal, number)
-  var writer = csv.Writer.for_programs(',')
-  writer.write_row(fixed_headings + batch.headings)
-  for row in state.sent.all().under((portal, number)) {
-    (_, _, reference) = row.key()
+  claim succeeds == is_current(state, portal, number)
 
-    // A listing that's been deleted since the first download is already off the portal.
-    if not state.properties.has(reference) { continue }
-    entry = state.entries.get((portal, reference)) else panic("the newest export has its entries")
-    start: List<Text> = [batch.id, reference, row.value().name]
-    writer.write_row(start + cells(entry, batch.headings.size))
+  // Read back as CSV, it has the headings, and then each row that's on record, once.
+  claim if succeeds {
+    csv.rows(result, ',') returns table and is_file_of(table, state, portal, number)
   }
 
+  batch = downloadable(state, portal, number)
+  var writer = csv.Writer.for_programs(',')
+  headings = fixed_headings + batch.headings
+  writer.write_row(headings)
+  spec var table: List<List<Text>> = [headings]
+  proof csv.written_table_grows(writer.pending_text(), "", table, 0, writer)
+  references = references_sent(state, portal, number)
+  for done, reference in references {
+    invariant writer.separator_byte() == ',' and not writer.escapes_formulas()
+    invariant csv.is_written_table(writer.pending_text(), table, ',', false)
+    invariant csv.has_valid_row_sizes(table)
+    invariant table.size == done + 1 and table[0] == headings
+    invariant every i in 0..done {
+      table[i + 1].size > 2
+        and table[i + 1][1] == references[i]
+        and is_row_on_record(table[i + 1], state, portal, number)
+    }
+
+    row = row_of(state, portal, number, batch, reference)
+    spec before = writer.pending_text()
+    writer.write_row(row)
+    spec table = table + [row]
+    proof csv.written_table_grows(writer.pending_text(), before, table, done + 1, writer)
+  }
+
+  proof csv.written_table_reads_back(writer.pending_text(), table, ',', false)
   writer.take_text()
+}
+
+// A listing that's been deleted since the first download is already off the portal.
+fn references_sent(state: State, portal: Str, number: Int) -> List<Text> {
+  claim result.all_distinct(reference => reference)
+  claim every reference: Text {
+    result.has(reference) == has_row(state, portal, number, reference)
+  }
+
+  var references = List<Text>()
+  keys = state.sent.keys_in(:under((portal, number)))
+  for done, key in keys {
+    invariant references.all_distinct(reference => reference)
+    invariant every reference in references {
+      has_row(state, portal, number, reference) and any i in 0..done { keys[i].2 == reference }
+    }
+
+    invariant every i in 0..done {
+      if has_row(state, portal, number, keys[i].2) { references.has(keys[i].2) }
+    }
+
+    if state.properties.has(key.2) { references.push(key.2) }
+  }
+
+  references
+}
+
+fn row_of(state: State, portal: Str, number: Int, batch: Export, reference: Str) -> List<Text> {
+  claim result.size > 2 and result[1] == reference
+  claim if state.exports.row((portal, number)) == batch {
+    is_row_on_record(result, state, portal, number)
+  }
+
+  action = state.sent.get((portal, number, reference)) else panic("the row was just listed")
+  entry = state.entries.get((portal, reference)) else panic("the newest export has its entries")
+  start: List<Text> = [batch.id, reference, action.name]
+  start + cells(entry, batch.headings.size)
+}
+
+pub spec fn is_file_of(table: [List<Text>], state: State, portal: Str, number: Int) -> Bool {
+  state.exports.row((portal, number)) is some(batch)
+    and table.size > 0
+    and table[0] == fixed_headings + batch.headings
+    and (every i in 1..table.size {
+      is_row_on_record(table[i], state, portal, number)
+        and has_row(state, portal, number, table[i][1])
+    })
+    and (every i in 1..table.size {
+      every j in 1..i { table[i][1] != table[j][1] }
+    })
+    and every reference: Text {
+      if has_row(state, portal, number, reference) {
+        any i in 1..table.size { table[i][1] == reference }
+      }
+    }
+}
+
+pub spec fn has_row(state: State, portal: Str, number: Int, reference: Str) -> Bool {
+  state.sent.row((portal, number, reference)) is not none
+    and state.properties.row(reference) is not none
+}
+
+spec fn is_row_on_record(row: [Text], state: State, portal: Str, number: Int) -> Bool {
+  row.size > 2
+    and state.exports.row((portal, number)) is some(batch)
+    and state.sent.row((portal, number, row[1])) is some(action)
+    and state.entries.row((portal, row[1])) is some(entry)
+    and row[0] == batch.id
+    and row[2] == action.name
+    and match entry.translation {
+      :advert(advert) => row[3..] == advert.cells
+      :held(_) | :not_for_sale => row.size == 3 + batch.headings.size
+        and every i in 3..row.size { row[i] == "" }
+    }
 }
