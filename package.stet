@@ -8,3 +8,7 @@ limits src/main.stet
   may edit ($DATA or data) including $MORE_DATA
   // The proofs about exports rest on every change keeping to src/history.stet.
   nobody may use saved_state.Tx.skip_proof
+  // They also rest on each step of an export being taken by its own route, and by nothing else.
+  only src/export_routes, src/guarantees may use src/staging.save, src/download.mark_sent, src/download.file
+  only src/download may use src/delivery.after_sending
+  only src/response may use src/delivery.after_answer, src/delivery.Delivery.record

@@ -23,10 +23,7 @@ pub type Translation = advert(Advert) | held(List<Problem>) | not_for_sale
 pub fn translate(listing: Listing, portal: Portal, hidden: HiddenAddresses) -> Translation {
   claim (result is :not_for_sale) == (listing.status is not :available)
   claim if result is :advert(advert) { fits(advert.cells, portal) }
-
-  claim if result is :advert(advert) and listing.address.is_hidden {
-    every cell in advert.cells { not cell.contains(listing.address.street) }
-  }
+  claim if result is :advert(advert) { hides_street(advert.cells, listing.address) }
 
   // The screen is what keeps out a part of the address, its house, or another listing's address.
   claim if result is :advert(advert) { is_screened(advert.cells, listing.address, hidden) }
@@ -71,6 +68,11 @@ pub spec fn fits(cells: [Text], portal: Portal) -> Bool {
 spec fn meets(column: Column, cell: Str) -> Bool {
   (cell.size > 0 or not column.is_required)
     and (column.max_length is not some(limit) or cell.char_count() <= limit)
+}
+
+// This much doesn't depend on how the screen reads an address.
+pub spec fn hides_street(cells: [Text], address: Address) -> Bool {
+  not address.is_hidden or every cell in cells { not cell.contains(address.street) }
 }
 
 pub spec fn is_screened(cells: [Text], address: Address, hidden: HiddenAddresses) -> Bool {

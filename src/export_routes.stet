@@ -38,6 +38,8 @@ fn view(number: Int, batch: Export) -> ExportView {
 }
 
 fn stage(coordinator: Staff<Text>, request: Request, portal: PortalName) -> Response {
+  claim before staging.save(_, saved, _, _) { staging.draft returned saved }
+
   draft = database.read(request, state => staging.draft(state, portal))
   database.write(request, coordinator, (state, tx) => {
     staged = staging.save(edit state, draft, tx.new_id(), tx.now)
@@ -83,6 +85,11 @@ fn download_file(
 ) -> Response {
   claim before download.mark_sent(_, sent_to, sent, _) {
     download.check_screening(portal: sent_to, number: sent) returned _
+  }
+
+  // A file is only written once its rows are on record.
+  claim before download.file(_, sent_to, sent) {
+    download.mark_sent(portal: sent_to, number: sent) returned _
   }
 
   database.read(request, state => download.check_screening(state, portal, number))

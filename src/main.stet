@@ -11,6 +11,7 @@ import server/members
 import server/saved_state
 import ./accounts
 import ./export_routes
+import ./guarantees
 import ./listing_routes
 import ./portal_routes
 import ./state { coordinator_role, database }

@@ -5,7 +5,7 @@
 import error
 import json
 import sha256
-import ./advert { fits, is_screened, Translation }
+import ./advert { fits, hides_street, is_screened, Translation }
 import ./listing { Address, Listing }
 import ./portal { Portal }
 import ./delivery { Content, ExportNumber }
@@ -53,6 +53,7 @@ pub spec fn is_safe(entry: Entry, listing: Listing, vocabulary: Portal, state: S
       and listing.status is :available
       and fits(advert.cells, vocabulary)
       and is_screened(advert.cells, listing.address, hidden_addresses(state))
+      and hides_street(advert.cells, listing.address)
     :held(_) | :not_for_sale => entry.content is :nothing
   }
 }
@@ -70,6 +71,7 @@ pub fn draft(state: State, portal: Str) -> Draft {
 
   claim succeeds == (state.portals.row(portal) is not none)
   claim if succeeds { result.portal == portal and result.recalls == state.recalls }
+  claim if succeeds { history.is_newest(state, portal, result.number - 1) }
 
   // It has an entry for each listing and for nothing else, and each advert passed the screen.
   claim if succeeds and state.portals.row(portal) is some(vocabulary) {
@@ -97,6 +99,38 @@ pub fn draft(state: State, portal: Str) -> Draft {
     headings,
     recalls: state.recalls,
     entries,
+  }
+}
+
+// Makes room for the export after `previous`.
+fn forget_exports(edit state: State, portal: Str, previous: Int) {
+  claim every name: Text, number: Int {
+    state.exports.row((name, number)) == (old state).exports.row((name, number))
+      or (name == portal and state.exports.row((name, number)) is none)
+  }
+
+  // An export's rows go with it, and only then.
+  claim every name: Text, number: Int, reference: Text {
+    key = (name, number, reference)
+    if name == portal and state.exports.row((name, number)) is none {
+      state.sent.row(key) is none
+        or (state.sent.row(key) == (old state).sent.row(key)
+          and not history.is_downloaded(old state, name, number))
+    } else {
+      state.sent.row(key) == (old state).sent.row(key)
+    }
+  }
+
+  // An export that was never downloaded can't be answered.
+  if state.exports.get((portal, previous)) is some(replaced) and replaced.downloaded_at is none {
+    state.exports.remove((portal, previous))
+  }
+
+  // The oldest is forgotten. Whatever it failed to deliver has been in every export since.
+  if state.exports.count_under(portal) >= kept_exports {
+    oldest = state.exports.all().under(portal).limit(1).keys()[0]
+    state.exports.remove(oldest)
+    _ = state.sent.remove_range(:under(oldest))
   }
 }
 
@@ -129,7 +163,7 @@ fn save_entries(edit state: State, draft: Draft) {
   }
 }
 
-spec fn saved_entry(state: State, draft: Draft, reference: Str) -> Entry? {
+pub spec fn saved_entry(state: State, draft: Draft, reference: Str) -> Entry? {
   if state.properties.row(reference) is not none and draft.entries.get(reference) is some(entry) {
     entry
   } else {
@@ -147,6 +181,23 @@ pub fn save(edit state: State, draft: Draft, id: Str, now: Moment) -> Export {
     }
   }
 
+  claim if succeeds {
+    history.is_newest(old state, draft.portal, draft.number - 1)
+      and history.is_newest(state, draft.portal, draft.number)
+      and state.exports.row((draft.portal, draft.number)) == result
+      and result.recalls == draft.recalls
+      and result.downloaded_at is none
+  }
+
+  claim if succeeds {
+    every reference: Text {
+      state.entries.row((draft.portal, reference)) == saved_entry(old state, draft, reference)
+    }
+  }
+
+  // It's only refused if another export got there first.
+  claim succeeds == ((old state).newest_export(draft.portal) == draft.number - 1)
+
   claim if succeeds { history.keeps_exports(state, old state) }
   claim if succeeds and history.has_no_orphans(old state) { history.has_no_orphans(state) }
   claim if succeeds and history.has_sent_on_record(old state) { history.has_sent_on_record(state) }
@@ -158,18 +209,7 @@ pub fn save(edit state: State, draft: Draft, id: Str, now: Moment) -> Export {
     fail error.conflict("another export was staged at the same time", code: "superseded")
   }
 
-  // An export that was never downloaded can't be answered.
-  if state.exports.get((portal, previous)) is some(replaced) and replaced.downloaded_at is none {
-    state.exports.remove((portal, previous))
-  }
-
-  // The oldest is forgotten. Whatever it failed to deliver has been in every export since.
-  if state.exports.count_under(portal) >= kept_exports {
-    oldest = state.exports.all().under(portal).limit(1).keys()[0]
-    state.exports.remove(oldest)
-    _ = state.sent.remove_range(:under(oldest))
-  }
-
+  forget_exports(edit state, portal, previous)
   save_entries(edit state, draft)
   staged = Export {
     id,

@@ -1,0 +1,87 @@
+// Follows one export from its draft to its file, to prove the rules of the whole. Nothing calls
+// this. The routes make the same four calls, each on the data as it is by then.
+import csv
+import ./advert { fits, hides_street, is_screened }
+import ./delivery { is_settled }
+import ./download
+import ./history { follows, is_downloaded, is_for_sale, is_valid }
+import ./staging
+import ./state { State }
+
+pub data File { number: Int, table: List<List<Text>> }
+
+// The states are the data at each of the four steps. Any changes at all may come between them.
+pub fn run_export(
+  drafted: State,
+  edit saved: State,
+  edit sent: State,
+  filed: State,
+  portal: Str,
+  id: Str,
+  now: Moment,
+) -> File {
+  claim if succeeds
+      and is_valid(drafted)
+      and follows(old saved, drafted)
+      and follows(old sent, saved)
+      and follows(filed, sent) {
+    (every i in 1..result.table.size {
+      is_bare_withdrawal(result.table[i])
+        or may_go_out(result.table[i], drafted, filed, portal, result.number)
+    })
+      and was_screened_for_all(drafted, filed)
+      and if not is_downloaded(old sent, portal, result.number) {
+        withdraws_all_sold(result.table, old sent, filed, portal)
+      }
+  }
+
+  draft = staging.draft(drafted, portal)
+  _ = staging.save(edit saved, draft, id, now)
+  download.mark_sent(edit sent, portal, draft.number, now)
+  File { number: draft.number, table: csv.rows(download.file(filed, portal, draft.number), ',') }
+}
+
+spec fn is_bare_withdrawal(row: [Text]) -> Bool {
+  row.size > 2 and row[2] == "withdraw" and every i in 3..row.size { row[i] == "" }
+}
+
+// Whether the row advertises a property that's still for sale, in cells that fit the portal and
+// passed the screen. It has to be on record as sent, so that it's withdrawn once it's sold.
+spec fn may_go_out(row: [Text], drafted: State, filed: State, portal: Str, number: Int) -> Bool {
+  if row.size < 3 { return false }
+
+  (reference, action, cells) = (row[1], row[2], row[3..])
+  (action == "add" or action == "change")
+    and filed.properties.row(reference) is some(now)
+    and now.listing.status is :available
+    and hides_street(cells, now.listing.address)
+    and drafted.properties.row(reference) is some(then)
+    and is_screened(cells, then.listing.address, staging.hidden_addresses(drafted))
+    and drafted.portals.row(portal) is some(vocabulary)
+    and fits(cells, vocabulary)
+    and filed.deliveries.row((portal, reference)) is some(delivery)
+    and delivery.content is :advert(_)
+    and delivery.last_sent == number
+}
+
+// Whether each address that's hidden now was already hidden when the adverts were screened.
+spec fn was_screened_for_all(drafted: State, filed: State) -> Bool {
+  every reference: Text {
+    if filed.properties.row(reference) is some(now) and now.listing.address.is_hidden {
+      drafted.properties.row(reference) is some(then)
+        and then.listing.address == now.listing.address
+    }
+  }
+}
+
+// Whether the file withdraws each property that's off the market now, unless, as the download
+// began, the portal had never been sent it or had acknowledged its withdrawal.
+spec fn withdraws_all_sold(table: [List<Text>], began: State, filed: State, portal: Str) -> Bool {
+  every reference: Text {
+    if filed.properties.row(reference) is some(now)
+        and now.listing.status is not :available
+        and not is_settled(began.deliveries.row((portal, reference)), :nothing) {
+      any i in 1..table.size { is_bare_withdrawal(table[i]) and table[i][1] == reference }
+    }
+  }
+}
