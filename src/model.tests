@@ -1,67 +1,229 @@
-// Runs random histories against a pretend portal, which loses files, refuses rows, and answers
+// Runs random histories against two pretend portals, which lose files, refuse rows, and answer
 // late, twice or never. What each file should hold is worked out here from the spec's words.
 import csv
+import error
+import random
+import server/saved_state
 import ./download
+import ./listing { Listing, Sentence, Status }
+import ./portal { Column, Portal }
 import ./response
 import ./samples { cottage, homefind }
 import ./staging
-import ./state { Property, State }
+import ./state { coordinator_role, Property, State }
+
+// Nestly takes no street and needs no price, so one portal may be due a row that the other isn't.
+type Site = homefind | nestly
 
 // With so few values, histories often come back to an earlier advert.
 type House = first | second
-type Edit = cut_price | raise_price | hide | show | sell | relist
+type Wording = plain | names_own_street | gives_neighbor
 type Fate = applied | refused | lost
-type Step = edit_listing(House, Edit) | send(Fate) | upload(age: u8)
 
-// An advert is its street and price, and "" is no advert.
+type Edit =
+  | cut_price
+  | raise_price
+  | remove_price
+  | hide
+  | show
+  | sell
+  | take_off_market
+  | relist
+  | reword(Wording)
+
+type Step =
+  | edit_listing(House, Edit)
+  | delete(House)
+  | list_again(House, is_hidden: Bool)
+  | begin_staging(Site)
+  | finish_staging(Site)
+  | download(Site, Fate)
+  | send(Site, Fate)  // the three above, with nothing between them
+  | upload(Site, age: u8)
+
+data Home {
+  reference: Text,
+  house: House,
+  is_hidden: Bool,
+  status: Status = :available,
+  price: u32? = 250_000,
+  wording: Wording = :plain,
+}
+
+fn Home.neighbor(self) -> House {
+  if @house is :first { :second } else { :first }
+}
+
+fn Home.title(self) -> Text {
+  if @wording is :names_own_street { "Gem on {@house.name} Street" } else { "A home" }
+}
+
+fn Home.sentence(self) -> Text {
+  if @wording is :gives_neighbor { "Near 12 {@neighbor().name} Street." } else { "Cosy." }
+}
+
+fn Home.listing(self) -> Listing {
+  var listing = Listing { ..cottage(), status: @status, title: @title(), price: none }
+  if @price is some(price) { listing.price = Int(price) }
+  listing.description = [Sentence { text: @sentence(), is_optional: true }]
+  listing.address.street = "{@house.name} Street"
+  listing.address.is_hidden = @is_hidden
+  listing
+}
+
+// One listing on one portal. An advert is its cells joined by "/", and "" is no advert.
 data Truth {
-  wanted: Text,
   shown: Text = "",  // on the portal
   last_sent: Text = "",
   successes: List<Int> = [],  // exports that delivered `last_sent`, since anything else was sent
   is_acknowledged: Bool = true,
 }
 
-type World { state: State, truths: Map<Text, Truth>, responses: List<Text> = [] }
+// What an export is to have a portal show, by reference.
+data Plan { number: Int, wanted: Map<Text, Text>, is_stale: Bool = false }
+
+data Reply { number: Int, text: Text }
+
+// What's passed between the agency and one portal.
+data Dealings {
+  pending: (staging.Draft, Plan)? = none,
+  staged: Plan? = none,
+  rows: List<List<Text>>? = none,  // of the staged export, once it's been downloaded
+  truths: Map<Text, Truth> = Map(),
+  replies: List<Reply> = [],
+}
+
+type World {
+  state: State = State {},
+  homes: Map<House, Home> = Map(),
+  listings_made: Int = 0,
+  sites: List<Dealings> = [Dealings {}, Dealings {}],
+}
 
 fn World.new() -> World {
-  var world = World { state: State {}, truths: Map() }
-  world.state.portals.put("p", homefind())
-  for house in House.all {
-    var listing = cottage()
-    listing.address.street = "{house.name} Street"
-    world.state.properties.put(house.name, Property { agent: "ann", listing })
-    world.truths[house.name] = Truth { wanted: "12 {house.name} Street/250000" }
-  }
+  var world = World {}
+  columns: List<Column> = [
+    Column { heading: "Price", field: :price },
+    Column { heading: "Title", field: :title },
+    Column { heading: "About", field: :description },
+  ]
 
+  world.state.portals.put("homefind", homefind())
+  world.state.portals.put("nestly", Portal { ..homefind(), columns })
+  for house in House.all { world.list_again(house, is_hidden: false) }
   world
 }
 
-fn World.truth(self, reference: Str) -> edit Truth {
-  @truths.get(reference) else panic("there's no such house")
+// Makes a change as the store does, and returns the code that it was refused with, or "".
+fn World.change(edit self, make_edit: fn(edit State) fails error.Error) -> Text {
+  var after = copy @state, tx = saved_state.fake_tx("cora", Moment.epoch(), coordinator_role)
+  make_edit(edit after) catch e { return e.code }
+  after.count_recalls(@state)
+  saved_state.run_rules(@state, after, edit tx)
+  expect tx.broken_rule is none
+  @state = after
+  ""
+}
+
+fn World.put_home(edit self, take home: Home, is_recall: Bool) {
+  property = Property { agent: "ann", listing: home.listing() }
+  expect @change(state => state.properties.put(home.reference, property)) == ""
+  @homes[home.house] = home
+  if not is_recall { return }
+
+  for edit site in @sites {
+    if edit site.pending is some((_, plan)) { plan.is_stale = true }
+    if edit site.staged is some(plan) { plan.is_stale = true }
+  }
+}
+
+fn World.list_again(edit self, house: House, is_hidden: Bool) {
+  if @homes.has(house) { return }
+  @listings_made += 1
+  @put_home(Home { reference: "r{@listings_made}", house, is_hidden }, is_recall: is_hidden)
 }
 
 fn World.edit_listing(edit self, house: House, change: Edit) {
-  var listing = @state.properties.get(house.name)?.listing else panic("there's no such house")
+  before = @homes.get(house) else return
+  var home = copy before
   match change {
-    :cut_price => listing.price = 240_000
-    :raise_price => listing.price = 250_000
-    :hide => listing.address.is_hidden = true
-    :show => listing.address.is_hidden = false
-    :sell => listing.status = :sold
-    :relist => listing.status = :available
+    :cut_price => home.price = 240_000
+    :raise_price => home.price = 250_000
+    :remove_price => home.price = none
+    :hide => home.is_hidden = true
+    :show => home.is_hidden = false
+    :sell => home.status = :sold
+    :take_off_market => home.status = :off_market
+    :relist => home.status = :available
+    :reword(wording) => home.wording = wording
   }
 
-  street: Text = if listing.address.is_hidden { "" } else { "12 {house.name} Street" }
-  wanted: Text = if listing.status is :sold { "" } else { "{street}/{listing.price else 0}" }
-  @truth(house.name).wanted = wanted
-  @state.properties.put(house.name, Property { agent: "ann", listing })
+  is_gone = before.status is :available and home.status is not :available
+  is_secret = home.is_hidden and (not before.is_hidden or home.wording != before.wording)
+  @put_home(home, is_recall: is_gone or is_secret)
+}
+
+fn World.delete(edit self, house: House) {
+  home = @homes.get(house) else return
+  truths = @sites.map(site => site.truths.get(home.reference) else Truth {})
+  refusal = @change(state => state.remove_listing(home.reference))
+  if home.status is :available {
+    expect refusal == "available"
+  } else if truths.any(truth => truth.last_sent != "" or not truth.is_acknowledged) {
+    expect refusal == "not_withdrawn"
+  } else {
+    expect refusal == "" and truths.all(truth => truth.shown == "")  // No advert is left behind.
+    _ = @homes.swap_remove(house)
+  }
+}
+
+fn World.advert(self, site: Site, home: Home) -> Text {
+  if home.status is not :available { return "" }
+  if home.is_hidden and home.wording is :names_own_street { return "" }
+
+  is_dropped = home.wording is :gives_neighbor and @homes.get(home.neighbor())?.is_hidden == true
+  text: Text = if is_dropped { "" } else { home.sentence() }
+  price: Text = if home.price is some(amount) { "{amount}" } else { "" }
+  street: Text = if home.is_hidden { "" } else { "12 {home.house.name} Street" }
+  match site {
+    :homefind => if price == "" { "" } else { "HOUSE/{home.title()}/{text}/{street}/{price}" }
+    :nestly => "{price}/{home.title()}/{text}"
+  }
+}
+
+fn World.dealings(self, site: Site) -> edit Dealings { @sites[Int(site)] }
+
+fn World.begin_staging(edit self, site: Site) {
+  plan = Plan {
+    number: (@dealings(site).staged?.number else 0) + 1,
+    wanted: Map.of(@homes.values(), home => (home.reference, @advert(site, home))),
+  }
+
+  @dealings(site).pending = (staging.draft(@state, site.name), plan)
+}
+
+fn World.save(edit self, site: Site, draft: staging.Draft, plan: Plan) {
+  refusal = @change(
+    state => _ = staging.save(edit state, draft, "{site.name}-{plan.number}", Moment.epoch())
+  )
+  if plan.number <= (@dealings(site).staged?.number else 0) {
+    expect refusal == "superseded"
+  } else {
+    expect refusal == ""
+    @dealings(site).staged = plan
+    @dealings(site).rows = none
+  }
+}
+
+fn World.finish_staging(edit self, site: Site) {
+  (draft, plan) = @dealings(site).pending.take() else return
+  @save(site, draft, plan)
 }
 
 // The portal takes one row, and returns its result.
-fn Truth.receive(edit self, action: Str, fate: Fate, number: Int) -> Text {
-  if @wanted != @last_sent {
-    @last_sent = @wanted
+fn Truth.receive(edit self, action: Str, wanted: Str, fate: Fate, number: Int) -> Text {
+  if wanted != @last_sent {
+    @last_sent = wanted
     @successes = []
     @is_acknowledged = false
   }
@@ -71,65 +233,155 @@ fn Truth.receive(edit self, action: Str, fate: Fate, number: Int) -> Text {
   if action == "change" and @shown == "" { return "not_found" }
 
   result = if action == "withdraw" and @shown == "" { "not_found" } else { "accepted" }
-  @shown = @wanted
+  @shown = wanted
   @successes.push(number)
   result
 }
 
-// Stages and downloads an export, checks it, and returns how many rows it had.
-fn World.send(edit self, fate: Fate) -> Int {
-  number = @responses.size + 1
-  draft = staging.draft(@state, "p")
-  _ = staging.save(edit @state, draft, "export-{number}", Moment.epoch())
-  download.mark_sent(edit @state, "p", number, Moment.epoch())
-  file = csv.rows(download.file(@state, "p", number), ',')
-  rows = file[1..]
+// Whatever was staged, a file does no harm to a seller as things are now.
+fn World.expect_harmless(self, site: Site, rows: [List<Text>]) {
+  for _, home in @homes {
+    own = rows.filter(row => row[1] == home.reference)
+    if home.is_hidden {
+      expect not rows.any(row => row.join(",").contains("12 {home.house.name}"))
+      expect not own.any(row => row.join(",").contains(home.house.name))
+    }
 
-  for reference, truth in @truths {
+    if home.status is not :available {
+      is_shown = (@dealings(site).truths.get(home.reference)?.shown else "") != ""
+      expect own.all(row => row[2] == "withdraw") and (own.size == 1 or not is_shown)
+    }
+  }
+}
+
+// Downloads the staged export, if there is one, and checks it.
+fn World.download(edit self, site: Site, fate: Fate) {
+  plan = @dealings(site).staged else return
+  refusal = @change(state => download.mark_sent(edit state, site.name, plan.number, Moment.epoch()))
+  expect refusal == if plan.is_stale { "stale" } else { "" }
+  if plan.is_stale { return }
+
+  rows = copy csv.rows(download.file(@state, site.name, plan.number), ',')[1..]
+  @expect_harmless(site, rows)
+  listed = @homes.values().map(home => home.reference)
+  edit dealings = @dealings(site)
+  if dealings.rows is some(first_time) {
+    expect rows == first_time.filter(row => listed.has(row[1]))
+    return
+  }
+
+  expect rows.all(row => listed.has(row[1]) and row[0] == "{site.name}-{plan.number}")
+  for reference in listed {
+    wanted = plan.wanted.get(reference) else ""
+    truth = dealings.truths.get(reference) else Truth {}
     count = rows.count(row => row[1] == reference)
-    expect count == if truth.is_acknowledged and truth.last_sent == truth.wanted { 0 } else { 1 }
-    expect count == 1 or truth.shown == truth.wanted  // The portal is never left wrong.
+    expect count == if truth.is_acknowledged and truth.last_sent == wanted { 0 } else { 1 }
+    expect count == 1 or truth.shown == wanted  // The portal is never left wrong.
   }
 
   var answers = "export,reference,result\n"
   for row in rows {
-    edit truth = @truth(row[1])
-    expect truth.wanted == if row[2] == "withdraw" { "" } else { "{row[6]}/{row[7]}" }
-    result = truth.receive(row[2], fate, number)
+    wanted = plan.wanted.get(row[1]) else panic("the listing wasn't staged")
+    expect wanted == if row[2] == "withdraw" { row[3..].join("") } else { row[3..].join("/") }
+    expect (wanted == "") == (row[2] == "withdraw")
+    result =
+      dealings.truths.get_or_insert(row[1], Truth {}).receive(row[2], wanted, fate, plan.number)
     if fate is not :lost { answers.add("{row[0]},{row[1]},{result}\n") }
   }
 
-  @responses.push(answers)
-  rows.size
+  dealings.replies.push(Reply { number: plan.number, text: answers })
+  dealings.rows = rows
 }
 
-fn World.upload(edit self, number: Int) {
-  _ = response.record(edit @state, "p", number, response.parse(@responses[number - 1]))
-  for _, edit truth in @truths {
-    if truth.successes.has(number) { truth.is_acknowledged = true }
+// Any staging that was already under way is left to finish later.
+fn World.send(edit self, site: Site, fate: Fate) {
+  overtaken = @dealings(site).pending.take()
+  @begin_staging(site)
+  @finish_staging(site)
+  @dealings(site).pending = overtaken
+  @download(site, fate)
+}
+
+// Uploads the response to the newest file, or to one of the three before it.
+fn World.upload(edit self, site: Site, age: u8) {
+  replies = @dealings(site).replies
+  reply = replies.get(replies.size - 1 - age % 4) else return
+  rows = response.parse(reply.text)
+  expect @change(state => _ = response.record(edit state, site.name, reply.number, rows)) == ""
+  for _, edit truth in @dealings(site).truths {
+    if truth.successes.has(reply.number) { truth.is_acknowledged = true }
+  }
+}
+
+fn check_history(steps: [Step]) {
+  var world = World()
+  for step in steps {
+    match step {
+      :edit_listing(house, change) => world.edit_listing(house, change)
+      :delete(house) => world.delete(house)
+      :list_again(house, is_hidden) => world.list_again(house, is_hidden)
+      :begin_staging(site) => world.begin_staging(site)
+      :finish_staging(site) => world.finish_staging(site)
+      :download(site, fate) => world.download(site, fate)
+      :send(site, fate) => world.send(site, fate)
+      :upload(site, age) => world.upload(site, age)
+    }
+  }
+
+  // Once a portal behaves, one export puts right any addition that should have been a change, or
+  // the reverse, and a second delivers everything.
+  for site in Site.all {
+    for _ in 0..2 {
+      world.send(site, :applied)
+      world.upload(site, age: 0)
+    }
+
+    world.send(site, :applied)
+    expect world.dealings(site).rows?.size == 0
   }
 }
 
 test "each export has exactly the unacknowledged changes" (steps: List<Step>) {
   set_time_limit(120s)
-  var world = World()
+  check_history(steps)
+}
 
-  for step in steps {
-    match step {
-      :edit_listing(house, change) => world.edit_listing(house, change)
-      :send(fate) => _ = world.send(fate)
-      :upload(age) => if age % 4 < world.responses.size {
-        world.upload(world.responses.size - age % 4)
-      }
-    }
+fn pick<T: Copy + Owned>(edit rng: random.Rng, choices: [T]) -> T {
+  choices[rng.below(choices.size)]
+}
+
+fn random_step(edit rng: random.Rng) -> Step {
+  (house, site) = (pick(edit rng, House.all), pick(edit rng, Site.all))
+  fate = pick(edit rng, [Fate.applied, :applied, :refused, :lost])
+  edits: List<Edit> = [
+    :cut_price,
+    :raise_price,
+    :remove_price,
+    :hide,
+    :show,
+    :sell,
+    :take_off_market,
+    :relist,
+    :relist,
+    :reword(pick(edit rng, Wording.all)),
+    :reword(pick(edit rng, Wording.all)),
+  ]
+
+  match rng.below(16) {
+    0..=3 => :edit_listing(house, pick(edit rng, edits))
+    4 => :delete(house)
+    5 => :list_again(house, rng.below(2) == 0)
+    6 | 7 => :begin_staging(site)
+    8 | 9 => :finish_staging(site)
+    10 | 11 => :download(site, fate)
+    12 => :send(site, fate)
+    else => :upload(site, pick(edit rng, [u8(0), 0, 1, 2, 3]))
   }
+}
 
-  // Once the portal behaves, one export puts right any addition that should have been a change, or
-  // the reverse, and a second delivers everything.
-  for _ in 0..2 {
-    _ = world.send(:applied)
-    world.upload(world.responses.size)
-  }
-
-  expect world.send(:applied) == 0
+// A deletion takes a sale, two withdrawals and their answers, which a short history seldom has.
+test "so does each export of a long history" (seed: u64) {
+  set_time_limit(120s)
+  var rng = random.new(seed)
+  check_history(List.filled_by(300, _ => random_step(edit rng)))
 }

@@ -133,17 +133,20 @@ fn is_recall(earlier: Listing?, after: Listing) -> Bool {
   after.address.is_hidden and (before.address != after.address or is_reworded)
 }
 
+// Ends a change that began at `before`.
+pub fn State.count_recalls(edit self, before: State) {
+  can_wait = @properties.all_changes(before.properties, (_, old_row, new_row) => {
+    new_row is not some(now) or not is_recall(old_row?.listing, now.listing)
+  })
+
+  if not can_wait { @recalls += 1 }
+}
+
 pub State is saved_state.Stored {
   keeps_members = true
 
   // Counting recalls here means that no route can forget to.
-  fn add_to_change(before: State, edit after: State, edit _tx: Tx) {
-    can_wait = after.properties.all_changes(before.properties, (_, old_row, new_row) => {
-      new_row is not some(now) or not is_recall(old_row?.listing, now.listing)
-    })
-
-    if not can_wait { after.recalls += 1 }
-  }
+  fn add_to_change(before: State, edit after: State, edit _tx: Tx) { after.count_recalls(before) }
 
   fn rules(before: State, after: State, edit tx: Tx) {
     // A new table won't compile until it's listed here.
