@@ -2,7 +2,7 @@
 import json { Json }
 import ./description
 import ./listing { Address, Listing, Sentence }
-import ./portal { Column, Portal }
+import ./portal { Column, Field, Portal }
 import ./privacy { HiddenAddresses, Screen }
 
 pub type DropReason = too_long | reveals_address
@@ -28,6 +28,18 @@ pub fn translate(listing: Listing, portal: Portal, hidden: HiddenAddresses) -> T
   // The screen is what keeps out a part of the address, its house, or another listing's address.
   claim if result is :advert(advert) { is_screened(advert.cells, listing.address, hidden) }
 
+  claim if result is :advert(advert) {
+    portal.narrowest_category(listing.category) == advert.matched_category
+      and every i in 0..advert.cells.size {
+        gives_field(
+          advert.cells[i],
+          portal.columns[i].field,
+          listing,
+          portal.categories.get(advert.matched_category),
+        )
+      }
+  }
+
   if listing.status is not :available { return :not_for_sale }
   matched_category =
     portal.narrowest_category(listing.category) else return :held([Problem { kind: :no_category }])
@@ -39,7 +51,8 @@ pub fn translate(listing: Listing, portal: Portal, hidden: HiddenAddresses) -> T
       :category =>
         portal.categories.get(matched_category) else panic("the portal has this category")
       :title => listing.title
-      :description => fit_description(listing.description, column, screen, edit advert.dropped)
+      :description =>
+        description.join(fit_description(listing.description, column, screen, edit advert.dropped))
       :street_address => street_address(listing.address)
       :locality => listing.address.locality
       :postcode => listing.address.postcode else ""
@@ -58,6 +71,30 @@ pub fn translate(listing: Listing, portal: Portal, hidden: HiddenAddresses) -> T
   }
 
   if problems.is_empty() { :advert(advert) } else { :held(problems) }
+}
+
+// Whether the cell is that field in full, apart from a description's optional sentences.
+spec fn gives_field(cell: Str, field: Field, listing: Listing, category: Text?) -> Bool {
+  address = listing.address
+  match field {
+    :category => category == cell
+    :title => cell == listing.title
+    :description => any kept: List<Sentence> {
+      description.lacks_only_optional(kept, listing.description) and cell == description.join(kept)
+    }
+    :street_address => cell == street_address(address)
+    :locality => cell == address.locality
+    :postcode => cell == (address.postcode else "")
+    :price => gives_number(cell, listing.price)
+    :bedrooms => gives_number(cell, listing.bedrooms)
+    :bathrooms => gives_number(cell, listing.bathrooms)
+    :floor_area => gives_number(cell, listing.floor_area)
+    :energy_rating => cell == (listing.energy_rating else "")
+  }
+}
+
+spec fn gives_number(cell: Str, number: Int?) -> Bool {
+  if number is some(n) { cell == signed_decimal(n) } else { cell == "" }
 }
 
 pub spec fn fits(cells: [Text], portal: Portal) -> Bool {
@@ -105,9 +142,18 @@ fn fit_description(
   column: Column,
   screen: Screen,
   edit dropped: List<DroppedSentence>,
-) -> Text {
+) -> List<Sentence> {
+  claim description.lacks_only_optional(result, sentences)
+
+  // The agent is told of each one.
+  claim result.size + dropped.size == sentences.size + old dropped.size
+
   var discreet = List<Sentence>()
-  for sentence in sentences {
+  for at, sentence in sentences {
+    invariant description.required(discreet) == description.required(sentences[..at])
+    invariant every kept in discreet { sentences.has(kept) }
+    invariant discreet.size + dropped.size == at + old dropped.size
+
     if sentence.is_optional and screen.is_revealed_by(sentence.text) {
       dropped.push(DroppedSentence { text: sentence.text, reason: :reveals_address })
     } else {
@@ -115,11 +161,10 @@ fn fit_description(
     }
   }
 
-  shortened =
-    description.shorten(discreet, column.max_length else return description.join(discreet))
+  shortened = description.shorten(discreet, column.max_length else return discreet)
   for sentence in shortened.dropped {
     dropped.push(DroppedSentence { text: sentence.text, reason: :too_long })
   }
 
-  description.join(shortened.kept)
+  shortened.kept
 }

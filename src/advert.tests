@@ -83,3 +83,50 @@ test "a portal that requires the street doesn't get a hidden one" {
   expect translate_alone(hidden_cottage(), Portal { ..homefind(), columns })
     == held_for(:missing, "Street")
 }
+
+data Drawn { extra_words: u8, is_optional: Bool, gives_street: Bool }
+type Drawings = List<Drawn> where it.size <= 12
+
+test "a listing is held only if its required sentences can't go out" (drawn: Drawings, limit: u16) {
+  var listing = hidden_cottage(), portal = homefind(), sentences = List<Sentence>()
+  for at, one in drawn {
+    ending = if one.gives_street { "on Elm St" } else { "nearby" }
+    text = "Room {at}{" é".repeat(one.extra_words % 200)} {ending}."
+    sentences.push(Sentence { text, is_optional: one.is_optional })
+  }
+
+  listing.description = sentences
+  portal.columns = [Column { heading: "Text", field: :description, max_length: Int(limit) + 1 }]
+  var is_kept = drawn.map(one => not one.is_optional)
+  translation = translate_alone(listing, portal)
+  if drawn.any(one => one.gives_street and not one.is_optional) {
+    expect translation == held_for(:reveals_address, "Text")
+  } else if kept_text(sentences, is_kept).char_count() > Int(limit) + 1 {
+    expect translation == held_for(:too_long, "Text")
+  } else {
+    // Each optional sentence is tried in turn, and taken out again if it doesn't fit.
+    var dropped = List<DroppedSentence>()
+    for at, one in drawn {
+      if not one.is_optional { continue }
+      is_kept[at] = true
+      if one.gives_street or kept_text(sentences, is_kept).char_count() > Int(limit) + 1 {
+        is_kept[at] = false
+        reason: DropReason = if one.gives_street { :reveals_address } else { :too_long }
+        dropped.push(DroppedSentence { text: sentences[at].text, reason })
+      }
+    }
+
+    advert = advert_for(listing, portal)
+    expect advert.cells == [kept_text(sentences, is_kept)]
+    expect advert.dropped.sorted_by(it => it.text) == dropped.sorted_by(it => it.text)
+  }
+}
+
+fn kept_text(sentences: [Sentence], is_kept: [Bool]) -> Text {
+  var texts = List<Text>()
+  for at, sentence in sentences {
+    if is_kept[at] { texts.push(sentence.text) }
+  }
+
+  texts.join(" ")
+}

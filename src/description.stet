@@ -14,10 +14,16 @@ pub spec fn required(sentences: [Sentence]) -> [Sentence] {
   sentences.filter(sentence => not sentence.is_optional)
 }
 
+// Whether `kept` has all of the required sentences, in order, and nothing that isn't in
+// `sentences`.
+pub spec fn lacks_only_optional(kept: [Sentence], sentences: [Sentence]) -> Bool {
+  required(kept) == required(sentences) and every sentence in kept { sentences.has(sentence) }
+}
+
 // Keeps every required sentence, and then each optional one that there's still room for, from first
 // to last. The result is only too long if the required sentences are.
 pub fn shorten(sentences: [Sentence], max_length: Int) -> Shortened {
-  claim required(result.kept) == required(sentences)
+  claim lacks_only_optional(result.kept, sentences)
   claim result.kept.size + result.dropped.size == sentences.size
   claim if joined_length(required(sentences)) <= max_length {
     joined_length(result.kept) <= max_length
