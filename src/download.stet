@@ -4,6 +4,7 @@ import error
 import ./delivery { Action, action_due, after_sending, Delivery }
 import ./history
 import ./portal { fixed_headings }
+import ./privacy { screen_version }
 import ./staging
 import ./state { Entry, Export, State }
 
@@ -33,6 +34,10 @@ pub spec fn is_current(state: State, portal: Str, number: Int) -> Bool {
 
 // Fails if the export was staged before an upgrade, and gives an address that's screened now.
 pub fn check_screening(state: State, portal: Str, number: Int) {
+  claim if succeeds and state.exports.row((portal, number)) is some(batch) {
+    batch.screen_version >= screen_version or staging.has_screened_entries(state, portal)
+  }
+
   if staging.is_underscreened(state, portal, downloadable(state, portal, number)) {
     fail error.conflict("it gives a hidden address, so stage another export", code: "stale")
   }

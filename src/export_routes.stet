@@ -67,6 +67,8 @@ fn inspect(
   number: Int,
   paging: Paging,
 ) -> Inspection {
+  claim if succeeds and not result.is_stale { staging.is_underscreened returned false }
+
   database.read(request, state => {
     batch = state.current_export(portal, number)
     is_stale = state.is_stale(batch) or staging.is_underscreened(state, portal, batch)

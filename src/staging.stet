@@ -226,15 +226,35 @@ pub fn save(edit state: State, draft: Draft, id: Str, now: Moment) -> Export {
 // Whether the portal's newest export was staged by an earlier release, and gives an address that
 // this one screens. That takes as long as translating, so it can't be asked inside a change.
 pub fn is_underscreened(state: State, portal: Str, batch: Export) -> Bool {
+  claim result
+    == (batch.screen_version < screen_version and not has_screened_entries(state, portal))
+
   if batch.screen_version >= screen_version { return false }
 
   hidden = hidden_addresses(state)
-  for row in state.entries.all().under(portal) {
-    :advert(advert) = row.value().translation else continue
-    property = state.properties.get(row.key().1) else panic("each entry has its listing")
+  keys = state.entries.keys_in(:under(portal))
+  for done, key in keys {
+    invariant every i in 0..done { has_screened_entry(state, portal, keys[i].1) }
+
+    (_, reference) = key
+    entry = state.entries.get((portal, reference)) else panic("the key was just listed")
+    :advert(advert) = entry.translation else continue
+    property = state.properties.get(reference) else panic("each entry has its listing")
     screen = Screen(property.listing.address, hidden)
     if advert.cells.any(cell => screen.is_revealed_by(cell)) { return true }
   }
 
   false
+}
+
+// Whether each advert staged for the portal passes the screen as it is now.
+pub spec fn has_screened_entries(state: State, portal: Str) -> Bool {
+  every reference: Text { has_screened_entry(state, portal, reference) }
+}
+
+spec fn has_screened_entry(state: State, portal: Str, reference: Str) -> Bool {
+  entry = state.entries.row((portal, reference)) else return true
+  :advert(advert) = entry.translation else return true
+  state.properties.row(reference) is some(property)
+    and is_screened(advert.cells, property.listing.address, hidden_addresses(state))
 }
