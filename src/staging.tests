@@ -1,3 +1,4 @@
+import ./advert { Advert }
 import ./delivery { Action }
 import ./download
 import ./listing { Sentence }
@@ -80,4 +81,20 @@ test "an advert that went out with a hidden address is changed or withdrawn by t
   download.mark_sent(edit state, "homefind", 2, Moment.epoch())
   expect state.sent.get(("homefind", 2, "a")) == action
   expect not download.file(state, "homefind", 2).contains("Elm")
+}
+
+// Otherwise a change would look as if it had already been delivered.
+test "two adverts are the same content only if each heading and cell is" {
+  texts: List<Text> = ["", "1", "11", ",", `","`]
+  var seen = List<Content>()
+  for heading in texts {
+    for first in texts {
+      for second in texts {
+        advert = Advert { cells: [first, second], matched_category: "", dropped: [] }
+        content = content_of(:advert(advert), ["Beds", heading])
+        expect not seen.has(content)
+        seen.push(content)
+      }
+    }
+  }
 }
