@@ -19,15 +19,22 @@ pub data Inspected is Json {
   problems: List<Problem> = [],
 }
 
-// Returns none for a listing that isn't for sale, and that the portal needn't be told about.
+// Returns none for another agent's listing, and for one that isn't for sale and that the portal
+// needn't be told about.
 fn inspect(
   state: State,
+  caller: SignedIn<Text>,
   portal: Str,
   number: Int,
   batch: Export,
   reference: Str,
   entry: Entry,
 ) -> Inspected? {
+  claim if result is some(inspected) { access.may_see(caller, state, inspected.reference) }
+
+  property = state.properties.get(reference) else panic("each entry has its listing")
+  if not access.looks_after(caller, property) { return none }
+
   delivery = state.deliveries.get((portal, reference))
   due = action_due(delivery, entry.content)
   action = if batch.downloaded_at is none {
@@ -66,10 +73,12 @@ pub fn page(
   number: Int,
   paging: Paging,
 ) -> Page<Inspected> {
+  claim if succeeds {
+    every item in result.items { access.may_see(caller, state, item.reference) }
+  }
+
   batch = state.current_export(portal, number)
   state.entries.all().under(portal).page(paging.from, paging.limit, ((_, reference), entry) => {
-    property = state.properties.get(reference) else panic("each entry has its listing")
-    if not access.looks_after(caller, property) { return none }
-    inspect(state, portal, number, batch, reference, entry)
+    inspect(state, caller, portal, number, batch, reference, entry)
   })
 }

@@ -7,7 +7,7 @@ import server/verbs { Verbs }
 import ./access
 import ./listing { Listing }
 import ./paging { Paging }
-import ./state { database, Property }
+import ./state { database, Property, State }
 
 pub fn add_routes(edit router: http.Router<Text>) {
   router.write("POST /listings", create)
@@ -37,13 +37,17 @@ fn create(caller: SignedIn<Text>, request: Request, new: Listing) -> Response {
 data Listings is Json { listings: List<ListingView>, next: Text? }
 
 fn list(caller: SignedIn<Text>, request: Request, paging: Paging) -> Listings {
-  database.read(request, state => {
-    page = state.properties.all().page(paging.from, paging.limit, (reference, property) => {
-      if access.looks_after(caller, property) { view(reference, property) } else { none }
-    })
+  database.read(request, state => page_of_listings(state, caller, paging))
+}
 
-    Listings { listings: page.items, next: page.next }
+fn page_of_listings(state: State, caller: SignedIn<Text>, paging: Paging) -> Listings {
+  claim every item in result.listings { access.may_see(caller, state, item.reference) }
+
+  page = state.properties.all().page(paging.from, paging.limit, (reference, property) => {
+    if access.looks_after(caller, property) { view(reference, property) } else { none }
   })
+
+  Listings { listings: page.items, next: page.next }
 }
 
 fn show(caller: SignedIn<Text>, request: Request, reference: Str) -> ListingView {

@@ -5,6 +5,7 @@ import tasks
 import server/access_test { Customer }
 import server/request_search
 import server/scenarios { Reply, TestClient, anonymous, as_user }
+import server/two_worlds
 import ./listing { Listing }
 import ./samples { cottage, homefind }
 
@@ -111,6 +112,18 @@ test "a listing is its agent's until a coordinator gives it to another" with sce
     expect cora.put("{path}/agent", `{"agent":"nobody"}`).status() == 400
     expect cora.put("{path}/agent", to_bo).status() == 200
     expect bo.get(path).status() == 200 and ann.get(path).status() == 404
+  })
+}
+
+test "an agent can't replay a change to see a listing that's been given away" with scenarios {
+  with_server(() => {
+    cora = log_in("cora")
+    (ann, bo_id) = (new_agent(cora, "ann"), add_agent(cora, "bo"))
+    (path, repeater) = ("/listings/{add_cottage(ann)}", ann.with_header("idempotency-key", "k"))
+    for _ in 0..2 { expect repeater.patch(path, hidden).contains("Elm") }
+
+    _ = cora.put("{path}/agent", json.object().put("agent", bo_id).finish())
+    expect not repeater.patch(path, hidden).contains("Elm")
   })
 }
 
@@ -490,6 +503,32 @@ test "whatever fails, a response is saved whole or not at all" with scenarios {
     expect left == "" or (left == "add add" and reply.end is not :status(200))
     expect respond(cora, file, "accepted").int_at("delivered") == 2
     expect export_file(cora).actions() == ""
+  })
+}
+
+test "no reply to Bo depends on what's in Ann's listing" with scenarios {
+  set_time_limit(5m)
+  secret = each(
+    `{"address":{"house":"3","street":"Quay Side","is_hidden":true}}`,
+    `{"title":"On Elm Street","address":{"is_hidden":true}}`,  // It's held.
+    sold,
+  )
+
+  two_worlds.run(with_server, worlds => {
+    cora = log_in("cora")
+    add_homefind(cora)
+    (ann, bo) = (new_agent(cora, "ann"), new_agent(cora, "bo"))
+    (path, _) = ("/listings/{add_cottage(ann)}", add_cottage(bo))
+    _ = respond(cora, export_file(cora), "accepted")
+    _ = worlds.secretly_either(
+      owner: ann,
+      outsiders: [bo, anonymous()],
+      () => ann.patch(path, secret),
+      () => ann.patch(path, `{"price":1}`),
+    )
+
+    staged = stage(cora)
+    worlds.also_get([path, staged, "{staged}?limit=1", "/listings?limit=1"])
   })
 }
 
