@@ -224,14 +224,22 @@ pub type HiddenAddresses {
 }
 
 pub fn HiddenAddresses.new(addresses: [Address]) -> HiddenAddresses {
+  claim every address in addresses { result.knows(address) }
+
   var sorted = List<Text>(), initials = [false; 256]
-  for address in addresses {
+  for at, address in addresses {
+    invariant every i in 0..at { has_phrases(sorted, addresses[i]) }
+
     if not address.is_hidden { continue }
 
     // An agency may have over a million phrases, which is too many to keep as lists of words.
-    for words in phrases_of(address) {
+    phrases = phrases_of(address)
+    for done, words in phrases {
+      invariant every i in 0..at { has_phrases(sorted, addresses[i]) }
+      invariant every i in 0..done { sorted.has(run_together(phrases[i])) }
+
       initials[words[0][0]] = true
-      sorted.push(words.join(""))
+      sorted.push(run_together(words))
     }
   }
 
@@ -239,6 +247,18 @@ pub fn HiddenAddresses.new(addresses: [Address]) -> HiddenAddresses {
   sorted.dedup()
   HiddenAddresses { sorted, initials }
 }
+
+// Whether each phrase that gives this address away is among those to look for, if it's hidden.
+pub spec fn HiddenAddresses.knows(self, address: Address) -> Bool {
+  opaque
+  has_phrases(@sorted, address)
+}
+
+spec fn has_phrases(phrases: [Text], address: Address) -> Bool {
+  not address.is_hidden or every words in phrases_of(address) { phrases.has(run_together(words)) }
+}
+
+fn run_together(words: [Text]) -> Text { words.join("") }
 
 // Runs words together, but keeps numbers apart, so that "1, 2 Elm Street" isn't "12 Elm Street".
 fn spelling(words: [Text]) -> Text {

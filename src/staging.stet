@@ -36,7 +36,6 @@ fn content_of(translation: Translation, headings: List<Text>) -> Content {
 }
 
 fn addresses(state: State) -> List<Address> {
-  // No listing's address is left out of the screen, even once it's sold.
   claim every reference: Text {
     if state.properties.row(reference) is some(property) { result.has(property.listing.address) }
   }
@@ -44,7 +43,14 @@ fn addresses(state: State) -> List<Address> {
   state.properties.all().map(row => row.value().listing.address)
 }
 
-pub fn hidden_addresses(state: State) -> HiddenAddresses { HiddenAddresses(addresses(state)) }
+pub fn hidden_addresses(state: State) -> HiddenAddresses {
+  // No listing's address is left out of the screen, even once it's sold.
+  claim every reference: Text {
+    if state.properties.row(reference) is some(property) { result.knows(property.listing.address) }
+  }
+
+  HiddenAddresses(addresses(state))
+}
 
 // Whether the portal may be given this entry for the listing, as the agency's data is in `state`.
 pub spec fn is_safe(entry: Entry, listing: Listing, vocabulary: Portal, state: State) -> Bool {

@@ -98,3 +98,23 @@ test "two adverts are the same content only if each heading and cell is" {
     }
   }
 }
+
+test "each of many hidden addresses is kept out of another listing's advert" {
+  var state = agency()
+  for number in 0..1_200 {
+    var home = cottage(), neighbor = cottage()
+    home.status = if number % 3 == 0 { :sold } else { :available }
+    home.address.house = "{number}"
+    home.address.street = "Mill Lane"
+    home.address.is_hidden = number % 10 != 0
+    neighbor.description = [Sentence { text: "By {number} Mill Ln.", is_optional: true }]
+    state.properties.put("home {number}", Property { agent: "ann", listing: home })
+    state.properties.put("by {number}", Property { agent: "bo", listing: neighbor })
+  }
+
+  entries = draft(state, "homefind").entries
+  for number in 0..1_200 {
+    :advert(advert) = entries["by {number}"].translation else panic("the listing should fit")
+    expect advert.cells[2] == if number % 10 == 0 { "By {number} Mill Ln." } else { "" }
+  }
+}
