@@ -150,8 +150,6 @@ fn fit_description(
 
   var discreet = List<Sentence>()
   for at, sentence in sentences {
-    invariant description.required(discreet) == description.required(sentences[..at])
-    invariant every kept in discreet { sentences.has(kept) }
     invariant discreet.size + dropped.size == at + old dropped.size
 
     if sentence.is_optional and screen.is_revealed_by(sentence.text) {

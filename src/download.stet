@@ -117,6 +117,7 @@ pub fn mark_sent(edit state: State, portal: Str, number: Int, now: Moment) {
   claim succeeds == is_current(old state, portal, number)
   claim if succeeds { history.is_downloaded(state, portal, number) }
 
+  // `State.rules` needs these of every change.
   claim if succeeds { history.keeps_exports(state, old state) }
   claim if succeeds and history.is_valid(old state) { history.is_valid(state) }
 
@@ -210,9 +211,8 @@ pub fn file(state: State, portal: Str, number: Int) -> Text {
   proof csv.written_table_grows(writer.pending_text(), "", table, 0, writer)
   references = references_sent(state, portal, number)
   for done, reference in references {
-    invariant writer.separator_byte() == ',' and not writer.escapes_formulas()
+    // `table` is what the text so far reads back as.
     invariant csv.is_written_table(writer.pending_text(), table, ',', false)
-    invariant csv.has_valid_row_sizes(table)
     invariant table.size == done + 1 and table[0] == headings
     invariant every i in 0..done {
       table[i + 1].size > 2
@@ -268,7 +268,7 @@ fn row_of(state: State, portal: Str, number: Int, batch: Export, reference: Str)
   start + cells(entry, batch.headings.size)
 }
 
-pub spec fn is_file_of(table: [List<Text>], state: State, portal: Str, number: Int) -> Bool {
+spec fn is_file_of(table: [List<Text>], state: State, portal: Str, number: Int) -> Bool {
   state.exports.row((portal, number)) is some(batch)
     and table.size > 0
     and table[0] == fixed_headings + batch.headings
@@ -286,7 +286,7 @@ pub spec fn is_file_of(table: [List<Text>], state: State, portal: Str, number: I
     }
 }
 
-pub spec fn has_row(state: State, portal: Str, number: Int, reference: Str) -> Bool {
+spec fn has_row(state: State, portal: Str, number: Int, reference: Str) -> Bool {
   state.sent.row((portal, number, reference)) is not none
     and state.properties.row(reference) is not none
 }

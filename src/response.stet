@@ -47,7 +47,6 @@ pub fn parse(body: [u8]) -> List<Row> {
 
   var rows = List<Row>(), answered = Set<Text>()
   while reader.next() catch e { fail malformed(e.line) } {
-    invariant rows.all_distinct(earlier => earlier.reference)
     invariant every earlier in rows { answered.has(earlier.reference) }
 
     row = read_row(reader)
@@ -107,10 +106,6 @@ pub fn record(edit state: State, portal: Str, number: Int, rows: [Row]) -> Recei
       if name != portal or every i in 0..at { rows[i].reference != reference } {
         state.deliveries.row((name, reference)) == (old state).deliveries.row((name, reference))
       }
-    }
-
-    invariant if rows.all_distinct(each_row => each_row.reference) {
-      every i in 0..at { has_recorded(state, old state, portal, number, rows[i]) }
     }
 
     // An old response that's uploaded to a newer export would otherwise deliver that one's changes.

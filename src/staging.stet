@@ -6,10 +6,10 @@ import error
 import json
 import sha256
 import ./advert { fits, hides_street, is_screened, Translation }
-import ./listing { Address, Listing }
-import ./portal { Portal }
 import ./delivery { Content, ExportNumber }
 import ./history
+import ./listing { Address, Listing }
+import ./portal { Portal }
 import ./privacy { HiddenAddresses, Screen, screen_version }
 import ./state { Entry, Export, State }
 
@@ -53,7 +53,7 @@ pub fn hidden_addresses(state: State) -> HiddenAddresses {
 }
 
 // Whether the portal may be given this entry for the listing, as the agency's data is in `state`.
-pub spec fn is_safe(entry: Entry, listing: Listing, vocabulary: Portal, state: State) -> Bool {
+spec fn is_safe(entry: Entry, listing: Listing, vocabulary: Portal, state: State) -> Bool {
   match entry.translation {
     :advert(advert) => entry.content is :advert(_)
       and listing.status is :available
@@ -169,7 +169,7 @@ fn save_entries(edit state: State, draft: Draft) {
   }
 }
 
-pub spec fn saved_entry(state: State, draft: Draft, reference: Str) -> Entry? {
+spec fn saved_entry(state: State, draft: Draft, reference: Str) -> Entry? {
   if state.properties.row(reference) is not none and draft.entries.get(reference) is some(entry) {
     entry
   } else {
@@ -187,6 +187,7 @@ pub fn save(edit state: State, draft: Draft, id: Str, now: Moment) -> Export {
     }
   }
 
+  // It keeps the draft's count of recalls, so one that came during staging makes it stale.
   claim if succeeds {
     history.is_newest(old state, draft.portal, draft.number - 1)
       and history.is_newest(state, draft.portal, draft.number)
@@ -204,6 +205,7 @@ pub fn save(edit state: State, draft: Draft, id: Str, now: Moment) -> Export {
   // It's only refused if another export got there first.
   claim succeeds == ((old state).newest_export(draft.portal) == draft.number - 1)
 
+  // `State.rules` needs these of every change.
   claim if succeeds { history.keeps_exports(state, old state) }
   claim if succeeds and history.has_no_orphans(old state) { history.has_no_orphans(state) }
   claim if succeeds and history.has_sent_on_record(old state) { history.has_sent_on_record(state) }
