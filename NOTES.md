@@ -1,7 +1,8 @@
 # Notes
 
 ## Open questions
-None.
+- May an agent confirm a guess at a colleague's hidden address? If they write it in their own listing,
+  the next inspection says `reveals_address`. That's kept, since they need the reason to mend the advert.
 
 ## Rules that must always hold
 1. A seller's hidden street address never appears in an exported field. That goes for each part that
@@ -43,6 +44,8 @@ None.
 - Every export has to be staged again before it can be downloaded (409 `stale`) once any listing is
   sold or taken off the market, a hidden address is added or changed, or a hidden listing is reworded.
   So has one that an earlier release staged, if it gives an address that's screened now.
+- An agent can tell two things of others' listings: that one of them made an export stale, and that a
+  hidden address is in the agent's own text. Neither says which listing it is.
 - A sold listing can be made available again, and is then exported again.
 - A response may be partial, late or repeated. It's refused whole if a row is malformed, repeats a
   listing, or isn't from that export. The first 500 bytes of a row's message are kept.

@@ -102,37 +102,63 @@ the listing back. An advert that has already gone out is changed or withdrawn by
 hidden, "On Mill Lane" is exported.
 
 ## What's proved, and what's tested
-The proofs trust the library's store.
+The proofs trust the library's store, and say nothing of a request that panics. Those about a whole
+export hold for data that began empty and was changed by these routes. Data that an earlier release
+wrote is assumed to be as consistent.
 
-**Proved**
-- Staging marks each sold listing to be taken down. A downloaded export then records a withdrawal
-  for each marked listing that's on record as sent, unless the portal has acknowledged its withdrawal.
-- No response delivers a change that's on record as first sent in a later export.
-- A listing is due a row unless the portal has acknowledged the very content that it should show, or
-  it should show nothing and was never sent the listing. A rejection never acknowledges anything.
-- The category chosen is the narrowest that the portal has for the listing.
+**Proved of a file,** read back as CSV, whatever happens between staging and the download
+(src/guarantees.stet, which rests on what src/history.stet proves of every route):
+- It advertises only properties that are still for sale. A withdrawal has no details.
+- It withdraws each property that's sold or off the market, unless by its first download the portal
+  had never been sent it, or had acknowledged its withdrawal.
+- Each advert is on record as sent. The file has each row on record once, apart from deleted listings.
+- Every cell of an advert passed the screen at staging, and the screen was given every address that's
+  hidden now. No cell has its listing's hidden `street` as it's written there. That the screen
+  recognizes anything more is only tested.
+- Each advert fills the required fields and meets the limits that the portal had at staging.
+
+The last two hold because each cell is checked on every translation. The proof is that none skips the
+check. That the routes send the text that was proved is only tested.
+
+**Proved of the steps**
+- No route can take a property off the market, add or change a hidden address, or reword a hidden
+  listing, without making every staged export stale. A newest export that isn't stale passes the
+  download's test for that.
+- Over any history of downloads and answers, a listing is left out of an export exactly if the portal
+  confirmed an export with that content, and no export from that one on has sent anything else or been
+  contradicted, or if there's nothing to show and nothing was ever sent (src/acknowledgment.stet). So
+  a late response never delivers a newer change. That follows one listing on one portal. The next two
+  say that the stored data takes the same steps.
+- A first download records just the rows that are due, and a later one changes nothing.
+- A response that's been read is taken exactly if its export was downloaded, and each row has that
+  export's id and was in its file. Each row is recorded for that listing and portal, and nothing else
+  changes.
+- Each cell is its field in full, except that a hidden address leaves the street address empty, and a
+  description may lose optional sentences. The category is the narrowest that the portal has.
 - Shortening a description keeps every required sentence in order, fits the limit if those do, and
   drops no sentence that there was still room for.
-- A hidden address leaves the street address column empty.
-- The download route records nothing until the export has passed the check for an address that an
-  earlier release let through. The check itself is only tested.
+- An export that an earlier release staged isn't put on record unless every cell passes today's screen.
+- An agent's lists and inspections have only their own listings. Looking up another's gets the same
+  refusal as if it didn't exist.
+- Only a coordinator changes portals and exports, and a listing isn't deleted before it's withdrawn
+  everywhere. These are also checked on every change.
 
-**Checked on every translation,** with a proof that no advert skips the check: required fields are
-filled, limits are met, and no field has the listing's hidden street as it's written in the address.
-
-**Checked on every change to the data:** an agent changes only their own listings, only a coordinator
-changes portals and exports, and a listing isn't deleted before it's withdrawn everywhere.
+**Checked on every change to the data:** an agent changes only their own listings, and the quotas on
+listings and portals are kept.
 
 **Only tested**
 - Recognizing the parts and other spellings of a hidden address, and one that's in another listing's
   text, and letting a shown flat keep its address. These run on addresses that are drawn from known
-  parts and typed in many ways. The screen knows case, accents, punctuation and English short forms
-  such as St. It can't know a misspelling or a hint such as "opposite the Red Lion", so agents should
-  still read their adverts.
-- Refusing to download an export after a sale, or after an address is hidden.
-- Filling each column from its field, and choosing which sentences go on to be shortened.
-- Putting each download on record, writing the file, reading the response and matching it to its
-  export. These run together against a pretend portal that loses files and answers late.
-- Who may read what, requests at the same time, and crashes and disk faults.
+  parts and typed in many ways, and on an agency with over a thousand hidden ones. The screen knows
+  case, accents, punctuation and English short forms such as St. It can't know a misspelling or a hint
+  such as "opposite the Red Lion", so agents should still read their adverts.
+- That a listing which fits isn't held back, and which optional sentences it keeps.
+- That other changes, such as to a price, don't make an export stale.
+- Telling one advert from another by its hash, the file's headings, reading a response's CSV, and
+  keeping the newest 100 exports.
+- The steps together, in drawn histories with two pretend portals that lose files and answer late.
+  Listings are held, hidden, sold and deleted, also between staging and the download.
+- That no reply to an agent depends on another's listing, apart from the two ways in NOTES.md.
+- Which routes need a coordinator, requests at the same time, and crashes and disk faults.
 - The largest agency: 5,000 listings of the greatest length are staged in about 4 seconds, or 8 if
   each hides an address of over a hundred parts.
