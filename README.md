@@ -122,8 +122,8 @@ check. That the routes send the text that was proved is only tested.
 
 **Proved of the steps**
 - No route can take a property off the market, add or change a hidden address, or reword a hidden
-  listing, without making every staged export stale. A newest export that isn't stale passes the
-  download's test for that.
+  listing, without making every staged export stale. A download is recorded exactly if its export is
+  the portal's newest and isn't stale, once it has passed the check below for an earlier release.
 - Over any history of downloads and answers, a listing is left out of an export exactly if the portal
   confirmed an export with that content, and no export from that one on has sent anything else or been
   contradicted, or if there's nothing to show and nothing was ever sent (src/acknowledgment.stet). So
@@ -133,8 +133,9 @@ check. That the routes send the text that was proved is only tested.
 - A response that's been read is taken exactly if its export was downloaded, and each row has that
   export's id and was in its file. Each row is recorded for that listing and portal, and nothing else
   changes.
-- Each cell is its field in full, except that a hidden address leaves the street address empty, and a
-  description may lose optional sentences. The category is the narrowest that the portal has.
+- Translating puts each field in its column in full, except that a hidden address leaves the street
+  address empty, and a description may lose optional sentences. Joining the sentences is only tested.
+  The category is the narrowest that the portal has.
 - Shortening a description keeps every required sentence in order, fits the limit if those do, and
   drops no sentence that there was still room for.
 - An export that an earlier release staged isn't put on record unless every cell passes today's screen.

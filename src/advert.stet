@@ -131,6 +131,8 @@ fn number_cell(number: Int?) -> Text {
 
 fn street_address(address: Address) -> Text {
   claim if address.is_hidden { result == "" }
+  claim address.is_hidden
+    or (result.starts_with(address.house else "") and result.ends_with(address.street))
 
   if address.is_hidden { return "" }
   if address.house is some(house) { "{house} {address.street}" } else { address.street }
