@@ -88,6 +88,26 @@ test "a neighbor may not give a hidden house's name with its street" {
   expect cell(:description, neighbor, [hidden("", "Rose Cottage, Mill Lane")]) == "On Mill Lane."
 }
 
+test "a house's number is found though something was typed before or after it" {
+  (house, street) = each(
+    ("No. 12", "Elm Street"),
+    ("", "No. 12 Elm Street"),
+    ("3/12", "Elm Street"),
+    ("", "Flat 2/1 12 Elm Street"),
+    ("", "Rose Cottage 12 Elm Street"),
+    ("", "12 Elm Street Apt 3"),
+  )
+
+  home = hidden(house, street, ["At 12 Elm Street.", "On Elm Street.", "Welcome to 12 Elm."])
+  expect cell(:description, home) == ""
+  neighbor = shown("14", "Elm Street", ["Next to 12 Elm Street.", "On Elm Street."])
+  expect cell(:description, neighbor, [home]) == "On Elm Street."
+}
+
+test "a house's letter isn't taken for part of its street" {
+  expect cell(:description, hidden("", "12-B Elm Street", ["On Elm Street."])) == ""
+}
+
 // The tests below put an address together from known parts, in each way that an agent might type
 // it. So they know what gives it away without having to take it apart as the screen does.
 table Flat   | typed: Str {
