@@ -125,10 +125,13 @@ table Building | typed: Str     | respelled: Str {
   cottage      | "Rose Cottage" | "RÓSE-COTTAGE"
 }
 
-table Number | typed: Str {
-  unnumbered | ""
-  digits     | "12"
-  lettered   | "7b"
+table Number | typed: Str | given: Str {
+  unnumbered | ""         | ""
+  digits     | "12"       | "12"
+  lettered   | "7b"       | "7b"
+  hyphenated | "7-B"      | "7b"
+  labeled    | "No. 12"   | "12"
+  of_a_unit  | "6/12"     | "12"
 }
 
 table Street | typed: Str       | respelled: Str   | short: Str {
@@ -150,7 +153,7 @@ table Divider | typed: Str {
   wide_comma  | "，"
 }
 
-type FlatPosition = first | run_together | after_street
+type FlatPosition = first | run_together | after_street | run_on
 
 data Home {
   flat: Flat,
@@ -183,7 +186,8 @@ fn Home.listing(self, flat: Str) -> Listing {
       // A flat's number is one word, so the rest of "2/1" would run into the building's.
       :run_together if not flat.has('/') => parts[0] = "{flat} {parts[0]}"
       :first | :run_together => parts.insert(0, flat)
-      :after_street => parts.push(flat)
+      :run_on if @number is not :unnumbered => parts[parts.size - 1].add(" {flat}")
+      :after_street | :run_on => parts.push(flat)
     }
   }
 
@@ -196,9 +200,13 @@ fn Home.listing(self, flat: Str) -> Listing {
 fn Home.giveaways(self) -> List<Text> {
   var found = List<Text>()
   for street in [@street.typed, @street.respelled] {
-    if @number is not :unnumbered { found.push("{@number.typed} {street}") }
+    if @number is not :unnumbered {
+      found.append(["{@number.typed} {street}", "{@number.given} {street}"])
+    }
+
     if @building is not :unnamed {
       found.push("{@building.typed}, {words([@number.typed, street])}")
+      found.push("{@building.typed}, {words([@number.given, street])}")
       found.push("{@building.respelled}, {street}")
     }
   }
@@ -227,7 +235,7 @@ fn expect_kept(text: Str, listing: Listing, others: [Listing]) {
 
 test "a hidden listing gives no part of its address, however that was typed" (home: Home) {
   var secrets = home.giveaways() + [Text(home.street.typed), Text(home.street.respelled)]
-  if home.number is not :unnumbered { secrets.push("{home.number.typed} {home.street.short}") }
+  if home.number is not :unnumbered { secrets.push("{home.number.given} {home.street.short}") }
   if home.building is not :unnamed {
     secrets.append([home.building.typed, home.building.respelled])
   }
