@@ -91,6 +91,8 @@ the listing back. An advert that has already gone out is changed or withdrawn by
 - "Flat", "Apartment", "Apt" or "Unit" at the start of a part is set aside, with the number or single
   letter after it. So is a later part of `street` that only repeats the listing's locality.
 - A part that's only a house number belongs with the part after it. A number alone isn't hidden.
+- A numbered part is also read as just its house and street. So "No. 12 Elm Street", "3/12 Elm
+  Street", "Rose Cottage 12 Elm Street" and "12 Elm Street Apt 3" each hide "12 Elm Street".
 - The hidden listing may not give any remaining part, with or without its number, or as "12 Elm". Nor
   may it give the whole of `street`, or a `house` that's a name.
 - No other listing may give a numbered part ("12 Elm Street"), a part with the next ("Rose Cottage,
@@ -98,8 +100,8 @@ the listing back. An advert that has already gone out is changed or withdrawn by
   or the whole address, unless its own shown address has those words too. So a shown flat in the same
   building keeps its address, and a neighbor may name the street.
 
-**The limit:** parts that are run together with no comma count as one. If "Rose Cottage Mill Lane" is
-hidden, "On Mill Lane" is exported.
+**The limit:** otherwise, parts that are run together with no comma count as one. If "Rose Cottage Mill
+Lane" is hidden, "On Mill Lane" is exported.
 
 ## What's proved, and what's tested
 The proofs trust the library's store, and say nothing of a request that panics. Those about a whole

@@ -96,6 +96,7 @@ test "a house's number is found though something was typed before or after it" {
     ("", "Flat 2/1 12 Elm Street"),
     ("", "Rose Cottage 12 Elm Street"),
     ("", "12 Elm Street Apt 3"),
+    ("12 Apt 3", "Elm Street"),
   )
 
   home = hidden(house, street, ["At 12 Elm Street.", "On Elm Street.", "Welcome to 12 Elm."])

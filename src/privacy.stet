@@ -4,7 +4,7 @@ import unicode
 import ./listing { Address }
 
 // Raise this when more is screened, so that exports which are already staged are screened again.
-pub const screen_version = 1
+pub const screen_version = 2
 
 // Usual short forms. St is both Street and Saint, so those count as one word.
 const full_words: Map<Text, Text> = Map.of_pairs([
@@ -37,6 +37,7 @@ const compass_words: Set<Text> =
   Set.of(["north", "south", "east", "west", "n", "s", "e", "w", "ne", "nw", "se", "sw"])
 
 const flat_words: Set<Text> = Set.of(["flat", "apartment", "apt", "unit"])
+const number_labels: Set<Text> = Set.of(["no", "number"])
 
 // Removes differences of case, accents and width, and characters that can't be seen.
 fn fold(text: Str) -> Text {
@@ -149,6 +150,45 @@ fn without_number(words: [Text]) -> [Text] {
   rest
 }
 
+// Leaves out the "Apt 3" that a part ends with, unless that's all of it.
+fn without_last_flat(words: [Text]) -> [Text] {
+  at = words.find_last_where(word => flat_words.has(word)) else return words
+  is_flat = 0 < at < words.size - 1 and words[at + 1..].all(is_number_or_letter)
+  if is_flat { words[..at] } else { words }
+}
+
+// Where the house's own number is in a part, as in "No. 12", "3/12" or "Rose Cottage 12 Mill Lane".
+// The number in "Route 66 North" or "London N1 2AB" isn't one.
+fn find_house_number(words: [Text]) -> Size? {
+  var at = try words.find_where(is_house_number)
+  while at + 1 < words.size and is_house_number(words[at + 1]) { at += 1 }
+
+  is_first = words[..at].all(word => is_house_number(word) or number_labels.has(word))
+  has_street = words[at + 1..].any(word => is_name(word) and not compass_words.has(word))
+  if is_first or has_street { at } else { none }
+}
+
+// A typed part, cut down to its house's number and then its street, if it has such a number.
+fn bare_parts(typed_part: [Text]) -> List<List<Text>> {
+  rest = without_flat(typed_part)
+
+  // `parts_of` knows what the 1 of "Flat 2/1" may be.
+  if rest.size == 1 { return [copy typed_part] }
+
+  words = without_last_flat(rest)
+  at = find_house_number(words) else return [copy words]
+  has_letter = at + 3 < words.size and words[at + 1].char_count() == 1  // "12 B Elm Street"
+  street = if has_letter { at + 2 } else { at + 1 }
+  [copy words[at..street], copy words[street..]]
+}
+
+// An address's parts as they were typed, and again if they're different once they're cut down.
+fn readings_of(typed: [List<Text>]) -> List<List<Part>> {
+  var readings: List<List<Part>> = [parts_of(typed)]
+  readings.push_unique(parts_of(typed.flat_map(bare_parts)))
+  readings
+}
+
 // The words by which people know a street: "12 North Main St" is "main street". An agent may have
 // put the house's number in the street's field.
 fn street_name(street: [Text]) -> [Text] {
@@ -187,19 +227,9 @@ fn flat_phrase(typed: [List<Text>]) -> List<Text>? {
   typed[..max(flat, building) + 1].flat_map(words => words)
 }
 
-// The phrases that pick out this address from its neighbors: all of it, a flat with its building,
-// a numbered part, and a part with the next.
-fn phrases_of(address: Address) -> List<List<Text>> {
-  typed = typed_parts(address)
-  parts = parts_of(typed)
+// Each numbered part, and each part with the next.
+fn phrases_of_parts(parts: [Part]) -> List<List<Text>> {
   var phrases = List<List<Text>>()
-
-  whole = street_address_words(address)
-  if whole.size > 1 and (address.house is not none or is_house_number(whole[0]) or parts.size > 1) {
-    phrases.push(whole)
-  }
-
-  if flat_phrase(typed) is some(flat) { phrases.push(flat) }
   for at, part in parts {
     if part.is_numbered() { phrases.push(part.number + part.name) }
     next = parts.get(at + 1) else break
@@ -213,6 +243,23 @@ fn phrases_of(address: Address) -> List<List<Text>> {
     }
   }
 
+  phrases
+}
+
+// The phrases that pick out this address from its neighbors: all of it, a flat with its building,
+// a numbered part, and a part with the next.
+fn phrases_of(address: Address) -> List<List<Text>> {
+  typed = typed_parts(address)
+  readings = readings_of(typed)
+  var phrases = readings.flat_map(phrases_of_parts)
+
+  whole = street_address_words(address)
+  if whole.size > 1
+      and (address.house is not none or is_house_number(whole[0]) or readings[0].size > 1) {
+    phrases.push(whole)
+  }
+
+  if flat_phrase(typed) is some(flat) { phrases.push(flat) }
   phrases
 }
 
@@ -323,8 +370,10 @@ pub fn Screen.new(address: Address, others: HiddenAddresses) -> Screen {
   own = own_phrases(address, others)
   if not address.is_hidden { return Screen { hidden_street: none, others, own } }
 
-  of_parts =
-    parts_of(typed_parts(address)).flat_map(part => street_telltales(part.number, part.name))
+  // A part that was cut down needs its number, or "Garden Flat 2" would hide the word garden.
+  readings = readings_of(typed_parts(address))
+  parts = readings[0] + readings[1..].flat_map(cut => cut.filter(part => part.is_numbered()))
+  of_parts = parts.flat_map(part => street_telltales(part.number, part.name))
   var telltales = whole_telltales(address)
   for telltale in of_parts {
     if telltale.size > 2 { telltales.push_unique(telltale) }

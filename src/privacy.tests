@@ -96,3 +96,15 @@ test "parts that are run together with no comma count as one" {
   address = hidden("Flat 3", "Rose Cottage Mill Lane")
   expect reveals(address, "Rose Cottage, Mill Lane") and not reveals(address, "On Mill Lane.")
 }
+
+test "a number that isn't the house's hides no word beside it" {
+  (house, street, text) = each(
+    ("Garden Flat 2", "12 Elm Street", "A sunny garden."),
+    ("No. 12", "Elm Street", "No chain."),
+    ("Plot 7", "Mill Lane", "A large plot."),
+    ("12", "Route 66 North", "It faces north."),
+    ("12", "Elm Street, London N1 2AB", "N1 2AB"),
+  )
+
+  expect not reveals(hidden(house, street), text)
+}
