@@ -109,6 +109,18 @@ test "a house's letter isn't taken for part of its street" {
   expect cell(:description, hidden("", "12-B Elm Street", ["On Elm Street."])) == ""
 }
 
+test "a number may follow its street with no comma" {
+  neighbor = shown("", "Calle Mayor 14", ["Next to Calle Mayor 12.", "On Calle Mayor."])
+  home = hidden("", "Calle Mayor 12", ["On Calle Mayor."])
+  expect cell(:description, neighbor, [home]) == "On Calle Mayor."
+  expect cell(:description, home) == ""
+}
+
+test "a neighbor may not give a hidden address in a script that has no spaces" {
+  neighbor = shown("", "中山路5号", ["位于中山路3号附近。", "位于中山路。"])
+  expect cell(:description, neighbor, [hidden("", "中山路3号")]) == "位于中山路。"
+}
+
 // The tests below put an address together from known parts, in each way that an agent might type
 // it. So they know what gives it away without having to take it apart as the screen does.
 table Flat   | typed: Str {
