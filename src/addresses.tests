@@ -377,3 +377,43 @@ test "a listing may give a hidden building exactly if that's where it is" {
     if is_own { expect_kept(text, listing, others) } else { expect_screened(text, listing, others) }
   }
 }
+
+// How an address is written in different places, with # for its number. `zero` is its digit 0.
+table Custom | written: Str    | street: Str   | space: Str | zero: Char {
+  english    | "# Elm Street"  | "Elm Street"  | " "        | '0'
+  spanish    | "Calle Mayor #" | "Calle Mayor" | " "        | '0'
+  german     | "Hauptstraße #" | "Hauptstraße" | " "        | '0'
+  arabic     | "# شارع النيل"  | "شارع النيل"  | " "        | '٠'
+  chinese    | "中山路#号"     | "中山路"      | ""         | '0'
+  japanese   | "さくら通り#番" | "さくら通り"  | ""         | '０'
+  thai       | "# ถนนสีลม"      | "ถนนสีลม"      | ""         | '๐'
+}
+
+fn Custom.address(self, number: u8) -> Text {
+  var digits = ""
+  for digit in "{number}".bytes {
+    digits.push_char(Char.of(u32(Int(@zero) + Int(digit - '0'))) else panic("it's a digit"))
+  }
+
+  @written.replace("#", digits)
+}
+
+test "another listing may give an address exactly if it isn't the hidden one" (
+  number: u8,
+  given: u8,
+) {
+  custom = each(Custom.all)
+  home = hidden("", custom.address(number) + each("", ", Ashby"))
+  elsewhere = shown("5", "Quay Side")
+  for near in [number, given] {
+    text = ["近", custom.address(near), "近"].join(custom.space)
+    if near == number {
+      expect_screened(text, elsewhere, [home])
+    } else {
+      expect_kept(text, elsewhere, [home])
+    }
+  }
+
+  expect_kept(custom.street, elsewhere, [home])
+  if custom.space == " " { expect_screened(custom.street, home, []) }
+}
