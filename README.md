@@ -93,6 +93,8 @@ the listing back. An advert that has already gone out is changed or withdrawn by
 - A part that's only a house number belongs with the part after it. A number alone isn't hidden.
 - A numbered part is also read as just its house and street. So "No. 12 Elm Street", "3/12 Elm
   Street", "Rose Cottage 12 Elm Street" and "12 Elm Street Apt 3" each hide "12 Elm Street".
+- The number may follow the name, as in "Calle Mayor 12", if that's all of `street` and the house has
+  no other number.
 - The hidden listing may not give any remaining part, with or without its number, or as "12 Elm". Nor
   may it give the whole of `street`, or a `house` that's a name.
 - No other listing may give a numbered part ("12 Elm Street"), a part with the next ("Rose Cottage,

@@ -39,14 +39,18 @@ const compass_words: Set<Text> =
 const flat_words: Set<Text> = Set.of(["flat", "apartment", "apt", "unit"])
 const number_labels: Set<Text> = Set.of(["no", "number"])
 
-// Removes differences of case, accents and width, and characters that can't be seen.
+// Removes differences of case, accents, width and numerals, and characters that can't be seen.
 fn fold(text: Str) -> Text {
   if text.is_ascii() { return text.lower_ascii() }
 
   var folded = ""
   for char in unicode.fold_full(unicode.nfkd(text)).chars {
     is_unseen = unicode.category(char) is :nonspacing_mark or unicode.is_default_ignorable(char)
-    if not is_unseen { folded.push_char(char) }
+    if unicode.digit_value(char) is some(digit) {
+      folded.add_int(digit)
+    } else if not is_unseen {
+      folded.push_char(char)
+    }
   }
 
   folded
@@ -62,6 +66,25 @@ fn words_of(text: Str) -> List<Text> {
   }
 
   words
+}
+
+fn is_unspaced(char: Char) -> Bool { unicode.script(char) is :han | :hiragana | :katakana | :thai }
+
+// Divides words wherever a phrase may begin or end. In a script without spaces, that's anywhere.
+fn pieces_of(take words: List<Text>) -> List<Text> {
+  if words.all(word => word.is_ascii()) { return words }
+
+  var pieces = List<Text>()
+  for word in words {
+    var is_new_piece = true
+    for char in word.chars {
+      if is_new_piece or is_unspaced(char) { pieces.push("") }
+      pieces[pieces.size - 1].push_char(char)
+      is_new_piece = is_unspaced(char)
+    }
+  }
+
+  pieces
 }
 
 // Such as 12 or 12b, but not 5th.
@@ -227,6 +250,14 @@ fn flat_phrase(typed: [List<Text>]) -> List<Text>? {
   typed[..max(flat, building) + 1].flat_map(words => words)
 }
 
+// The words of a `street` such as "Calle Mayor 12", where a number after its name has to be the
+// house's, since it's of one part and no other number comes first.
+fn street_before_number(address: Address, readings: [List<Part>]) -> List<Text>? {
+  if readings.any(parts => parts.any(part => not part.number.is_empty())) { return none }
+  [street] = parts_of(typed_parts(Address { ..address, house: none })) else return none
+  if pieces_of(street.name).any(is_house_number) { street.name } else { none }
+}
+
 // Each numbered part, and each part with the next.
 fn phrases_of_parts(parts: [Part]) -> List<List<Text>> {
   var phrases = List<List<Text>>()
@@ -260,6 +291,7 @@ fn phrases_of(address: Address) -> List<List<Text>> {
   }
 
   if flat_phrase(typed) is some(flat) { phrases.push(flat) }
+  if street_before_number(address, readings) is some(street) { phrases.push(street) }
   phrases
 }
 
@@ -349,9 +381,9 @@ fn own_phrases(address: Address, others: HiddenAddresses) -> List<Text> {
   if address.is_hidden { return own }
 
   // A phrase may run on into the locality, but an address that's only given there isn't its own.
-  street = street_address_words(address)
+  street = pieces_of(street_address_words(address))
   own
-    + others.found_in(street + words_of(address.locality) + postcode, street.size)
+    + others.found_in(street + pieces_of(words_of(address.locality) + postcode), street.size)
     + phrases_of(address).map(spelling)
 }
 
@@ -372,7 +404,12 @@ pub fn Screen.new(address: Address, others: HiddenAddresses) -> Screen {
 
   // A part that was cut down needs its number, or "Garden Flat 2" would hide the word garden.
   readings = readings_of(typed_parts(address))
-  parts = readings[0] + readings[1..].flat_map(cut => cut.filter(part => part.is_numbered()))
+  var parts = readings[0] + readings[1..].flat_map(cut => cut.filter(part => part.is_numbered()))
+  if street_before_number(address, readings) is some(street)
+      and street.find_where(is_house_number) is some(at) {
+    parts.push(Part { name: copy street[..at] })
+  }
+
   of_parts = parts.flat_map(part => street_telltales(part.number, part.name))
   var telltales = whole_telltales(address)
   for telltale in of_parts {
@@ -389,7 +426,9 @@ pub fn Screen.is_revealed_by(self, text: Str) -> Bool {
   if @hidden_street is some(street) and text.contains(street) { return true }
   words = words_of(text)
   letters = words.join("")
-  @telltales.any(telltale => letters.contains(telltale))
-    or @short_parts.any(part => words.has(part))
-    or @others.found_in(words, words.size).any(phrase => not @own.has(phrase))
+  if @telltales.any(telltale => letters.contains(telltale)) { return true }
+  if @short_parts.any(part => words.has(part)) { return true }
+
+  pieces = pieces_of(words)
+  @others.found_in(pieces, pieces.size).any(phrase => not @own.has(phrase))
 }
