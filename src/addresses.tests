@@ -121,6 +121,18 @@ test "a neighbor may not give a hidden address in a script that has no spaces" {
   expect cell(:description, neighbor, [hidden("", "中山路3号")]) == "位于中山路。"
 }
 
+test "a direction is found in its long form and its short one" {
+  street = each("North Main Street", "N. Main St")
+  text = each("12 North Main Street", "12 N Main St")
+  expect cell(:description, shown("14", street, [text]), [hidden("12", street)]) == ""
+  expect cell(:description, hidden("12", street, ["At 12 North Main.", "At 12 N Main."])) == ""
+}
+
+test "Apt is found as Apartment" {
+  upstairs = shown("Apt 5", "Maple Court", ["Above Apartment 3, Maple Court."])
+  expect cell(:description, upstairs, [hidden("Apt 3", "Maple Court")]) == ""
+}
+
 // The tests below put an address together from known parts, in each way that an agent might type
 // it. So they know what gives it away without having to take it apart as the screen does.
 table Flat   | typed: Str {
