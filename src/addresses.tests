@@ -159,10 +159,14 @@ table Number | typed: Str | given: Str {
   of_a_unit  | "6/12"     | "12"
 }
 
-table Street | typed: Str       | respelled: Str   | short: Str {
-  elm        | "Elm Street"     | "Elm St"         | "Elm"
-  saint      | "St John's Road" | "Saint Johns Rd" | "St John's"
-  flat       | "Flat Iron Lane" | "flat iron ln"   | "Flat Iron"
+table Street | typed: Str            | respelled: Str      | short: Str {
+  elm        | "Elm Street"          | "Elm St"            | "Elm"
+  saint      | "St John's Road"      | "Saint Johns Rd"    | "St John's"
+  flat       | "Flat Iron Lane"      | "flat iron ln"      | "Flat Iron"
+  north      | "North Main Street"   | "N. Main St"        | "North Main"
+  east       | "E Park Rd"           | "East Park Road"    | "East Park"
+  southwest  | "Southwest Bay Drive" | "S.W. Bay Dr"       | "SW Bay"
+  quadrant   | "Oak Avenue NW"       | "Oak Ave Northwest" | "Oak"
 }
 
 table Place | typed: Str {
