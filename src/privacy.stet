@@ -33,8 +33,24 @@ const full_words: Map<Text, Text> = Map.of_pairs([
   ("wy", "way"),
 ])
 
+const directions: List<(Text, Text)> = [
+  ("n", "north"),
+  ("s", "south"),
+  ("e", "east"),
+  ("w", "west"),
+  ("ne", "northeast"),
+  ("nw", "northwest"),
+  ("se", "southeast"),
+  ("sw", "southwest"),
+]
+
 const compass_words: Set<Text> =
-  Set.of(["north", "south", "east", "west", "n", "s", "e", "w", "ne", "nw", "se", "sw"])
+  Set.of(directions.map(pair => pair.0) + directions.map(pair => pair.1))
+
+// These short forms often mean something else, as the S of "King's" does. So a text keeps them as
+// they are, and an address is looked for in both forms.
+const long_forms: Map<Text, Text> = Map.of_pairs(directions + [("apt", "apartment")])
+const short_forms: Map<Text, Text> = Map.of_pairs(long_forms.map((short, long) => (long, short)))
 
 const flat_words: Set<Text> = Set.of(["flat", "apartment", "apt", "unit"])
 const number_labels: Set<Text> = Set.of(["no", "number"])
@@ -66,6 +82,20 @@ fn words_of(text: Str) -> List<Text> {
   }
 
   words
+}
+
+// `words`, and the same with each direction or Apt in its long form, and in its short one.
+fn forms_of(words: [Text]) -> List<List<Text>> {
+  var forms: List<List<Text>> = [copy words]
+  if words.any(word => long_forms.has(word)) {
+    forms.push(words.map(word => long_forms.get(word) else word))
+  }
+
+  if words.any(word => short_forms.has(word)) {
+    forms.push(words.map(word => short_forms.get(word) else word))
+  }
+
+  forms
 }
 
 fn is_unspaced(char: Char) -> Bool { unicode.script(char) is :han | :hiragana | :katakana | :thai }
@@ -200,7 +230,11 @@ fn bare_parts(typed_part: [Text]) -> List<List<Text>> {
 
   words = without_last_flat(rest)
   at = find_house_number(words) else return [copy words]
-  has_letter = at + 3 < words.size and words[at + 1].char_count() == 1  // "12 B Elm Street"
+
+  // The letter is the house's in "12 B Elm Street", but the street's in "12 N Main Street".
+  has_letter = words[at + 1..] is [letter, _, _, ..]
+    and letter.char_count() == 1
+    and not compass_words.has(letter)
   street = if has_letter { at + 2 } else { at + 1 }
   [copy words[at..street], copy words[street..]]
 }
@@ -221,13 +255,19 @@ fn street_name(street: [Text]) -> [Text] {
   words
 }
 
-// Each of these gives a street away: its name, and the house on it, as in "12 Elm". Their words are
-// run together, so that spaces and punctuation make no difference.
+// Each of these gives a street away: its name, and the house on it, as in "12 Elm" or "12 North
+// Main". Their words are run together, so that spaces and punctuation make no difference.
 fn street_telltales(house: [Text], street: [Text]) -> List<Text> {
   name = street_name(street)
   var found: List<Text> = [name.join("")]
   if not house.is_empty() and name.size > 1 {
-    found.push(house.join("") + name[..name.size - 1].join(""))
+    short_name = name[..name.size - 1].join("")
+    found.push(house.join("") + short_name)
+
+    direction = without_number(street)[..1]
+    if direction[0] != name[0] {
+      for form in forms_of(direction) { found.push(house.join("") + form[0] + short_name) }
+    }
   }
 
   found.filter(telltale => not telltale.is_empty())
@@ -292,7 +332,7 @@ fn phrases_of(address: Address) -> List<List<Text>> {
 
   if flat_phrase(typed) is some(flat) { phrases.push(flat) }
   if street_before_number(address, readings) is some(street) { phrases.push(street) }
-  phrases
+  phrases.flat_map(forms_of)
 }
 
 // All of the agency's hidden addresses, which no other listing may give either. There it takes the
@@ -377,14 +417,16 @@ fn HiddenAddresses.found_in(self, words: [Text], count: Size) -> List<Text> {
 fn own_phrases(address: Address, others: HiddenAddresses) -> List<Text> {
   // A postcode such as N1 2AB reads as a numbered part, if it was typed in a hidden `street`.
   postcode = words_of(address.postcode else "")
-  own: List<Text> = if postcode.any(is_name) { [] } else { [spelling(postcode)] }
+  var own: List<Text> = if postcode.any(is_name) { [] } else { [spelling(postcode)] }
   if address.is_hidden { return own }
 
   // A phrase may run on into the locality, but an address that's only given there isn't its own.
-  street = pieces_of(street_address_words(address))
-  own
-    + others.found_in(street + pieces_of(words_of(address.locality) + postcode), street.size)
-    + phrases_of(address).map(spelling)
+  for street in forms_of(pieces_of(street_address_words(address))) {
+    words = street + pieces_of(words_of("{address.locality} {address.postcode else ""}"))
+    own.append(others.found_in(words, street.size))
+  }
+
+  own + phrases_of(address).map(spelling)
 }
 
 // What one listing's advert mustn't say.
