@@ -449,6 +449,21 @@ test "a neighbor's advert loses the sentence that gives a hidden address" with s
   })
 }
 
+test "one agent's repetitive listings don't stop an export" with scenarios {
+  with_agency((cora, ann) => {
+    var listing = cottage()
+    listing.address.house = "1 ".repeat(150)
+    listing.address.is_hidden = true
+    for count in 1..=150 {
+      listing.address.street = "1 ".repeat(count)
+      expect ann.post("/listings", json.encode(listing)).status() == 201
+    }
+
+    change(ann, add_cottage(ann), `{"description":[{"text":"` + "1 ".repeat(4_000) + `"}]}`)
+    expect cora.post("/portals/homefind/exports", "").status() == 201
+  })
+}
+
 test "a listing can be deleted once it's withdrawn, and late responses are still taken"
     with scenarios {
   with_agency((cora, ann) => {
