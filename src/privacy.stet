@@ -394,6 +394,9 @@ fn spelling(words: [Text]) -> Text {
 // The hidden phrases that begin in the first `count` of `words`, or inside another that's found.
 // Each is returned in the spelling that it has there.
 fn HiddenAddresses.found_in(self, words: [Text], count: Size) -> List<Text> {
+  // What's found can't grow faster than the text, whatever is hidden.
+  claim result.size <= 8 * words.size
+
   var found = List<Text>(), phrase = "", reach = count
   for start in 0..words.size {
     if start >= reach { break }
