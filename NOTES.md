@@ -36,6 +36,8 @@
 - A locality that has commas is repeated by any one of its parts.
 - A listing's own address may run on into its locality and postcode, but a hidden address that's only
   in one of those isn't its own. "Flat 1, 2 Elm Street" doesn't have the words "12 Elm Street".
+- A text that keeps beginning a hidden address, as "1 1 1 1 …" can, counts as giving it once the search
+  passes eight steps for each word. That can't happen in 15 words or fewer.
 - Other listings are screened for a hidden address until its listing is deleted.
 - An export has the listings and the portal's description as they were at staging. Its rows are fixed
   at the first download, so a response that comes before then counts.

@@ -379,35 +379,44 @@ spec fn has_phrases(phrases: [Text], address: Address) -> Bool {
 
 fn run_together(words: [Text]) -> Text { words.join("") }
 
+fn add_to_spelling(edit spelled: Text, word: Str) {
+  follows_digit = spelled.bytes.last() is some(byte) and byte.is_digit()
+  if follows_digit and word[0].is_digit() { spelled.push(' ') }
+  spelled.add(word)
+}
+
 // Runs words together, but keeps numbers apart, so that "1, 2 Elm Street" isn't "12 Elm Street".
 fn spelling(words: [Text]) -> Text {
   var spelled = ""
-  for word in words {
-    follows_digit = spelled.bytes.last() is some(byte) and byte.is_digit()
-    if follows_digit and word[0].is_digit() { spelled.push(' ') }
-    spelled.add(word)
-  }
-
+  for word in words { add_to_spelling(edit spelled, word) }
   spelled
 }
 
-// The hidden phrases that begin in the first `count` of `words`, or inside another that's found.
-// Each is returned in the spelling that it has there.
-fn HiddenAddresses.found_in(self, words: [Text], count: Size) -> List<Text> {
-  // What's found can't grow faster than the text, whatever is hidden.
-  claim result.size <= 8 * words.size
+// Even a text that's all addresses takes about half as many.
+const max_searches_per_word = 8
 
-  var found = List<Text>(), phrase = "", reach = count
+// The hidden phrases that begin in the first `count` of `words`, or inside another that's found.
+// Each is returned in the spelling that it has there. Returns none for words so like hidden
+// addresses at every turn that searching them would hold up the export, as "1 1 1 1" can be.
+fn HiddenAddresses.found_in(self, words: [Text], count: Size) -> List<Text>? {
+  // What's found can't grow faster than the text, whatever is hidden.
+  claim if result is some(found) { found.size <= 8 * words.size }
+
+  var found = List<Text>(), phrase = "", spelled = "", reach = count, searches = 0
   for start in 0..words.size {
     if start >= reach { break }
     if not @initials[words[start][0]] { continue }
     phrase.clear()
+    spelled.clear()
     for last in start..words.size {
+      if searches >= max_searches_per_word * words.size { return none }
+      searches += 1
       phrase.add(words[last])
       nearest = @sorted.get(@sorted.partition_point(address => address < phrase)) else break
       if not nearest.starts_with(phrase) { break }
+      add_to_spelling(edit spelled, words[last])
       if nearest == phrase {
-        found.push(spelling(words[start..last + 1]))
+        found.push(spelled)
         reach = max(reach, last + 1)
       }
     }
@@ -417,19 +426,19 @@ fn HiddenAddresses.found_in(self, words: [Text], count: Size) -> List<Text> {
 }
 
 // What a listing may say though it's in `others`, since its own shown address has those words too.
-fn own_phrases(address: Address, others: HiddenAddresses) -> List<Text> {
+fn own_phrases(address: Address, others: HiddenAddresses) -> Set<Text> {
   // A postcode such as N1 2AB reads as a numbered part, if it was typed in a hidden `street`.
   postcode = words_of(address.postcode else "")
   var own: List<Text> = if postcode.any(is_name) { [] } else { [spelling(postcode)] }
-  if address.is_hidden { return own }
+  if address.is_hidden { return Set.of(own) }
 
   // A phrase may run on into the locality, but an address that's only given there isn't its own.
   for street in forms_of(pieces_of(street_address_words(address))) {
     words = street + pieces_of(words_of("{address.locality} {address.postcode else ""}"))
-    own.append(others.found_in(words, street.size))
+    own.append(others.found_in(words, street.size) else [])
   }
 
-  own + phrases_of(address).map(spelling)
+  Set.of(own + phrases_of(address).map(spelling))
 }
 
 // What one listing's advert mustn't say.
@@ -438,7 +447,7 @@ pub type Screen {
   telltales: List<Text> = [],
   short_parts: List<Text> = [],  // Such as IL. They're in too many words, so only count as one.
   others: read HiddenAddresses,
-  own: List<Text>,  // What this seller shows as their own, as in the same building or another town.
+  own: Set<Text>,  // What this seller shows as their own, as in the same building or another town.
 }
 
 pub fn Screen.new(address: Address, others: HiddenAddresses) -> Screen {
@@ -475,5 +484,6 @@ pub fn Screen.is_revealed_by(self, text: Str) -> Bool {
   if @short_parts.any(part => words.has(part)) { return true }
 
   pieces = pieces_of(words)
-  @others.found_in(pieces, pieces.size).any(phrase => not @own.has(phrase))
+  found = @others.found_in(pieces, pieces.size) else return true  // It can't be shown to be safe.
+  found.any(phrase => not @own.has(phrase))
 }

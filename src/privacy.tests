@@ -108,3 +108,9 @@ test "a number that isn't the house's hides no word beside it" {
 
   expect not reveals(hidden(house, street), text)
 }
+
+test "a text that would take too long to search counts as giving an address" {
+  addresses = [hidden("1 ".repeat(100), "Elm Street")]
+  expect neighbor_reveals(addresses, "1 ".repeat(99))
+  expect not neighbor_reveals(addresses, "1 ".repeat(15))
+}
