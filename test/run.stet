@@ -41,6 +41,14 @@ fn address_parts(seed: Int) -> Text {
   parts.join(",")
 }
 
+// A change to the address with the most phrases, since each part is read two ways and in two forms.
+fn wordiest_address(seed: Int) -> Text {
+  var rng = random.new(seed)
+  lines = [0, 1].map(_ => List.filled_by(43, _ => "{rng.below(10)}/{rng.below(10)} ne").join(","))
+  address = json.object().put("house", lines[0]).put("street", lines[1])
+  json.object().object("address", address).finish()
+}
+
 // Every text is as long as it may be, and has accents, which are slower to screen.
 fn largest_listing(number: Int) -> Text {
   sentence = json.object()
@@ -134,6 +142,15 @@ fn main() {
   _ = exec.stop(server, :kill, 0s)
   server = start()
   if export_rows(api, 2).size != max_listings - 1 { panic("only the accepted row should be gone") }
+
+  for at, row in rows {
+    _ = api.request("/listings/{row[1]}", web.Request {
+      method: "PATCH",
+      body: :bytes("application/json", wordiest_address(at)),
+    })
+  }
+
+  if export_rows(api, 3).size != max_listings - 1 { panic("no advert should have changed") }
 
   // On Windows, :term is a kill.
   stopped = exec.stop(server, :term, 10s)
