@@ -11,13 +11,14 @@ import ./response
 import ./staging
 import ./state { database, Export, State }
 
-// For the routes that go through every listing.
-const whole_agency = http.Options { cpu: 5s, time_limit: 120s }
+// For the routes that go through every listing, as inspecting does after an upgrade. The memory is
+// for the phrases of 5,000 hidden addresses that each have as many as fit.
+const whole_agency = http.Options { cpu: 5s, time_limit: 120s, memory: 1 << 30 }
 
 pub fn add_routes(edit router: http.Router<Text>) {
   router.read("GET /portals/:portal/exports", list)
-  router.read("GET /portals/:portal/exports/:number", inspect)
   router.with(whole_agency, group => {
+    group.read("GET /portals/:portal/exports/:number", inspect)
     group.write("POST /portals/:portal/exports", stage)
     group.write("POST /portals/:portal/exports/:number/download", download_file)
     group.with(http.Options { max_body: 8 << 20 }, uploads => {

@@ -42,11 +42,12 @@ fn address_parts(seed: Int) -> Text {
 }
 
 // A change to the address with the most phrases, since each part is read two ways and in two forms.
+// It clears the description, which would only slow the script.
 fn wordiest_address(seed: Int) -> Text {
   var rng = random.new(seed)
   lines = [0, 1].map(_ => List.filled_by(43, _ => "{rng.below(10)}/{rng.below(10)} ne").join(","))
   address = json.object().put("house", lines[0]).put("street", lines[1])
-  json.object().object("address", address).finish()
+  json.object().object("address", address).put("description", List<Text>()).finish()
 }
 
 // Every text is as long as it may be, and has accents, which are slower to screen.
@@ -150,7 +151,7 @@ fn main() {
     })
   }
 
-  if export_rows(api, 3).size != max_listings - 1 { panic("no advert should have changed") }
+  if export_rows(api, 3).size != max_listings { panic("every advert should have changed") }
 
   // On Windows, :term is a kill.
   stopped = exec.stop(server, :term, 10s)
