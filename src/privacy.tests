@@ -114,3 +114,8 @@ test "a text that would take too long to search counts as giving an address" {
   expect neighbor_reveals(addresses, "1 ".repeat(99))
   expect not neighbor_reveals(addresses, "1 ".repeat(15))
 }
+
+test "a street that's named for a direction is found without the one after it" {
+  expect reveals(hidden("12", "North Road East"), "On North Rd.")
+  expect reveals(hidden("12", "Northwest Highway E"), "On Northwest Highway.")
+}
