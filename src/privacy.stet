@@ -270,6 +270,11 @@ fn street_telltales(house: [Text], street: [Text]) -> List<Text> {
     }
   }
 
+  // In "North Road East", it's the first direction that's part of the name.
+  if without_number(street) is [first, second, last] and compass_words.has(last) {
+    found.push(first + second)
+  }
+
   found.filter(telltale => not telltale.is_empty())
 }
 
