@@ -3,6 +3,22 @@
 ## Open questions
 - May an agent confirm a guess at a colleague's hidden address? If they write it in their own listing,
   the next inspection says `reveals_address`. That's kept, since they need the reason to mend the advert.
+- Should an address stay hidden once its listing is deleted? Today a neighbor's dropped "Next to 12 Elm
+  Street" then goes out in the next export. The alternative is to keep deleted listings' addresses.
+- Should other listings be screened for more? They may say "12 Elm", "12 Main St" for 12 North Main
+  Street, "12 Elm Street" for 12-14 or for "12 Elm Street Ashby" with no comma, "Hauptstraße 3" if the
+  3 is in `house`, and "The Old Rectory" if that's all of `street`. Screening those would also hold
+  innocent adverts, such as "Elm Street, 3 bedrooms".
+- Should a place in a hidden `street` count against other listings' localities? Hiding "Elm Street,
+  Camden, London" in the locality "NW1" holds and withdraws every listing whose locality is "Camden,
+  London". An agent could do that on purpose. Leaving localities unscreened would let one leak instead.
+- Should a hidden listing's own address be matched only as whole words? With `house` "Flat A", "a flat
+  above a shop" counts as giving it, and so does "lovely" with a part "Ely". That's kept, since it also
+  catches "#ElmStreetLiving".
+- Should any correction make a staged export stale? If an agent inspects a shown listing and mends its
+  price or wording, the file still has the old one, and nothing tells the coordinator to stage again.
+- Should cells that begin with "=" be refused? They're exported as typed, so an agent's formula would
+  run if a coordinator opened the file in a spreadsheet.
 
 ## Rules that must always hold
 1. A seller's hidden street address never appears in an exported field. That goes for each part that
@@ -44,8 +60,9 @@
 - Only a portal's newest export can be inspected or downloaded (409 `superseded`). Staging again
   replaces one that wasn't downloaded, and skips its number.
 - Every export has to be staged again before it can be downloaded (409 `stale`) once any listing is
-  sold or taken off the market, a hidden address is added or changed, or a hidden listing is reworded.
-  So has one that an earlier release staged, if it gives an address that's screened now.
+  sold or taken off the market, a hidden address is added or changed, or a hidden listing's title or
+  description is changed. So has one that an earlier release staged, if it gives an address that's
+  screened now.
 - An agent can tell two things of others' listings: that one of them made an export stale, and that a
   hidden address is in the agent's own text. Neither says which listing it is.
 - A sold listing can be made available again, and is then exported again.

@@ -100,10 +100,12 @@ the listing back. An advert that has already gone out is changed or withdrawn by
 - No other listing may give a numbered part ("12 Elm Street"), a part with the next ("Rose Cottage,
   Mill Lane", even if a number came between them), the flat with its building ("Flat 3, Maple Court")
   or the whole address, unless its own shown address has those words too. So a shown flat in the same
-  building keeps its address, and a neighbor may name the street.
+  building keeps its address, and a neighbor may name the street. Any listing may give an address of
+  one part that has no number, since "The Old Rectory" can't be told from a street.
 
 **The limit:** otherwise, parts that are run together with no comma count as one. If "Rose Cottage Mill
-Lane" is hidden, "On Mill Lane" is exported.
+Lane" is hidden, "On Mill Lane" is exported. Other listings are only screened for the words in the
+order that they were typed, so they may say "12 Elm" or "Elm Street 12".
 
 ## What's proved, and what's tested
 The proofs trust the library's store, and say nothing of a request that panics. Those about a whole
@@ -125,9 +127,10 @@ The last two hold because each cell is checked on every translation. The proof i
 check. That the routes send the text that was proved is only tested.
 
 **Proved of the steps**
-- No route can take a property off the market, add or change a hidden address, or reword a hidden
-  listing, without making every staged export stale. A download is recorded exactly if its export is
-  the portal's newest and isn't stale, once it has passed the check below for an earlier release.
+- No route can take a property off the market, add or change a hidden address, or change a hidden
+  listing's title or description, without making every staged export stale. A download is recorded
+  exactly if its export is the portal's newest and isn't stale, once it has passed the check below for
+  an earlier release.
 - Over any history of downloads and answers, a listing is left out of an export exactly if the portal
   confirmed an export with that content, and no export from that one on has sent anything else or been
   contradicted, or if there's nothing to show and nothing was ever sent (src/acknowledgment.stet). So
@@ -155,8 +158,9 @@ listings and portals are kept.
 - Recognizing the parts and other spellings of a hidden address, and one that's in another listing's
   text, and letting a shown flat keep its address. These run on addresses that are drawn from known
   parts and typed in many ways, and on an agency with over a thousand hidden ones. The screen knows
-  case, accents, punctuation and English short forms such as St. It can't know a misspelling or a hint
-  such as "opposite the Red Lion", so agents should still read their adverts.
+  case, accents, punctuation and the usual English short forms, such as St and N. It doesn't know "5th"
+  for "Fifth" or "and" for "&", a misspelling, or a hint such as "opposite the Red Lion", so agents
+  should still read their adverts.
 - That a listing which fits isn't held back, and which optional sentences it keeps.
 - That other changes, such as to a price, don't make an export stale.
 - Telling one advert from another by its hash, the file's headings, reading a response's CSV, and
@@ -166,4 +170,5 @@ listings and portals are kept.
 - That no reply to an agent depends on another's listing, apart from the two ways in NOTES.md.
 - Which routes need a coordinator, requests at the same time, and crashes and disk faults.
 - The largest agency: 5,000 listings of the greatest length are staged in about 4 seconds, or 8 if
-  each hides an address of over a hundred parts.
+  each hides an address of over a hundred parts, which may also take 600 MB of memory. One agent's
+  repetitive listings don't stop an export.
