@@ -4,9 +4,10 @@ import json
 import tasks
 import server/access_test { Customer }
 import server/request_search
-import server/scenarios { Reply, TestClient, anonymous, as_user }
+import server/scenarios { Reply, TestClient, anonymous, as_user, kill, start }
 import server/two_worlds
-import ./listing { Listing }
+import ./listing { Address, Listing, Sentence }
+import ./portal { Column, Field, Portal }
 import ./samples { cottage, homefind }
 
 fn with_server(scene: fn()) {
@@ -479,6 +480,79 @@ test "a listing can be deleted once it's withdrawn, and late responses are still
     expect ann.get(path).status() == 404 and ann.get(withdrawal.path).int_at("listings.size") == 0
     expect respond(cora, addition, "accepted").int_at("outdated") == 1
     expect download(cora, withdrawal.path).actions() == "" and export_file(cora).actions() == ""
+  })
+}
+
+// Describes a portal that requires nothing and has no limits.
+fn add_plain_portal(cora: TestClient, name: Str = "homefind") {
+  fields: List<Field> = [:title, :description, :street_address, :locality, :price]
+  columns = fields.map(field => Column { heading: field.name, field })
+  expect cora.put("/portals/{name}", json.encode(Portal { ..homefind(), columns })).status() is 200
+    | 201
+}
+
+fn home(house: Str, street: Str, locality: Str = "Ashby", is_hidden: Bool = false) -> Listing {
+  address = Address { house, street, locality, postcode: none, is_hidden }
+  Listing { ..cottage(), title: "A home", description: [], address }
+}
+
+fn optional(text: Str) -> Sentence { Sentence { text, is_optional: true } }
+
+// Returns the new listing's reference.
+fn add(agent: TestClient, listing: Listing) -> Text {
+  agent.post("/listings", json.encode(listing)).text_at("reference")
+}
+
+// Each row from its action on, with its cells joined by "|".
+fn File.adverts(self) -> List<Text> { @rows.map(row => row[2..].join("|")) }
+
+fn sell_and_delete(cora: TestClient, reference: Str) {
+  change(cora, reference, sold)
+  expect respond(cora, export_file(cora), "accepted").status() == 200
+  expect cora.delete("/listings/{reference}").status() == 204
+}
+
+const dropped_neighbor = `[{"text":"Next to 12 Elm Street.","reason":"reveals_address"}]`
+
+test "a hidden address is still screened once its listing is deleted" with scenarios {
+  with_agency((cora, ann) => {
+    add_plain_portal(cora)
+    twelve = add(ann, home("12", "Elm Street", is_hidden: true))
+    description: List<Sentence> = [
+      Sentence { text: "Two bedrooms." },
+      optional("Next to 12 Elm Street."),
+    ]
+    _ = add(ann, Listing { ..home("14", "Elm Street"), description })
+    _ = respond(cora, export_file(cora), "accepted")
+    sell_and_delete(cora, twelve)
+    kill()
+    start([])
+
+    file = export_file(cora)
+    expect file.rows.is_empty()
+    expect ann.get(file.path).json_at("listings.0.dropped") == dropped_neighbor
+    expect cora.get("/listings").int_at("listings.size") == 1
+
+    _ = add(ann, Listing { ..home("16", "Elm Street"), title: "We sold 12 Elm St" })
+    _ = add(ann, home("12", "Elm Street"))
+    next = export_file(cora)
+    expect next.adverts() == ["add|A home||12 Elm Street|Ashby|250000"]
+    expect ann.get(next.path).json_at("listings.1.problems")
+      == `[{"kind":"reveals_address","column":"title"}]`
+  })
+}
+
+test "an address that's shown when its listing is deleted may be given" with scenarios {
+  with_agency((cora, ann) => {
+    add_plain_portal(cora)
+    twelve = add(ann, home("12", "Elm Street", is_hidden: each(false, true)))
+    change(ann, twelve, `{"address":{"is_hidden":false}}`)
+    sell_and_delete(cora, twelve)
+
+    description: List<Sentence> = [optional("Next to 12 Elm Street.")]
+    _ = add(ann, Listing { ..home("14", "Elm Street"), description })
+    expect export_file(cora).adverts()
+      == ["add|A home|Next to 12 Elm Street.|14 Elm Street|Ashby|250000"]
   })
 }
 
