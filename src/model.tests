@@ -96,6 +96,7 @@ data Dealings {
 type World {
   state: State = State {},
   homes: Map<House, Home> = Map(),
+  deleted_while_hidden: Set<House> = Set(),
   listings_made: Int = 0,
   sites: List<Dealings> = [Dealings {}, Dealings {}],
 }
@@ -173,15 +174,21 @@ fn World.delete(edit self, house: House) {
     expect refusal == "not_withdrawn"
   } else {
     expect refusal == "" and truths.all(truth => truth.shown == "")  // No advert is left behind.
+    if home.is_hidden { _ = @deleted_while_hidden.add(house) }
     _ = @homes.swap_remove(house)
   }
+}
+
+// Whether a seller has asked for this address to be kept out of other listings.
+fn World.is_secret(self, house: House) -> Bool {
+  @homes.get(house)?.is_hidden == true or @deleted_while_hidden.has(house)
 }
 
 fn World.advert(self, site: Site, home: Home) -> Text {
   if home.status is not :available { return "" }
   if home.is_hidden and home.wording is :names_own_street { return "" }
 
-  is_dropped = home.wording is :gives_neighbor and @homes.get(home.neighbor())?.is_hidden == true
+  is_dropped = home.wording is :gives_neighbor and @is_secret(home.neighbor())
   text: Text = if is_dropped { "" } else { home.sentence() }
   price: Text = if home.price is some(amount) { "{amount}" } else { "" }
   street: Text = if home.is_hidden { "" } else { "12 {home.house.name} Street" }
@@ -242,6 +249,10 @@ fn Truth.receive(edit self, action: Str, wanted: Str, fate: Fate, number: Int) -
 fn World.expect_harmless(self, site: Site, rows: [List<Text>]) {
   for _, home in @homes {
     own = rows.filter(row => row[1] == home.reference)
+    if @is_secret(home.neighbor()) {
+      expect not own.any(row => row.join(",").contains(home.neighbor().name))
+    }
+
     if home.is_hidden {
       expect not rows.any(row => row.join(",").contains("12 {home.house.name}"))
       expect not own.any(row => row.join(",").contains(home.house.name))
