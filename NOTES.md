@@ -3,8 +3,6 @@
 ## Open questions
 - May an agent confirm a guess at a colleague's hidden address? If they write it in their own listing,
   the next inspection says `reveals_address`. That's kept, since they need the reason to mend the advert.
-- Should an address stay hidden once its listing is deleted? Today a neighbor's dropped "Next to 12 Elm
-  Street" then goes out in the next export. The alternative is to keep deleted listings' addresses.
 - Should other listings be screened for more? They may say "12 Elm", "12 Main St" for 12 North Main
   Street, "12 Elm Street" for 12-14 or for "12 Elm Street Ashby" with no comma, "Hauptstraße 3" if the
   3 is in `house`, and "The Old Rectory" if that's all of `street`. Screening those would also hold
@@ -30,6 +28,8 @@
    to do so.
 6. An agent sees and changes only their own listings, and only a coordinator runs exports.
 7. Hiding one flat never holds back another flat in the building for showing its own address.
+8. Deleting a listing never lets its hidden address into an export, while it's among the last 5,000
+   deleted with one.
 
 ## Other rules
 - Agents inspect a staged export and correct their listings, but the download needs no approval.
@@ -54,7 +54,8 @@
   in one of those isn't its own. "Flat 1, 2 Elm Street" doesn't have the words "12 Elm Street".
 - A text that keeps beginning a hidden address, as "1 1 1 1 …" can, counts as giving it once the search
   passes eight steps for each word. That can't happen in 15 words or fewer.
-- Other listings are screened for a hidden address until its listing is deleted.
+- An address that's deleted twice takes two of the 5,000 places. One that was deleted before the service
+  kept them isn't screened. Deleting doesn't make an export stale.
 - An export has the listings and the portal's description as they were at staging. Its rows are fixed
   at the first download, so a response that comes before then counts.
 - Only a portal's newest export can be inspected or downloaded (409 `superseded`). Staging again

@@ -103,6 +103,10 @@ the listing back. An advert that has already gone out is changed or withdrawn by
   building keeps its address, and a neighbor may name the street. Any listing may give an address of
   one part that has no number, since "The Old Rectory" can't be told from a street.
 
+An address that's hidden when its listing is deleted goes on being screened in other listings. **The
+last 5,000** such addresses are kept. They don't count towards the quota of listings, and no route shows
+them. A new listing may still show the same address as its own.
+
 **The limit:** otherwise, parts that are run together with no comma count as one. If "Rose Cottage Mill
 Lane" is hidden, "On Mill Lane" is exported. Other listings are only screened for the words in the
 order that they were typed, so they may say "12 Elm" or "Elm Street 12".

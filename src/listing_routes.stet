@@ -10,6 +10,7 @@ import ./paging { Paging }
 import ./state { database, Property, State }
 
 pub fn add_routes(edit router: http.Router<Text>) {
+  // allow(mass-assignment): an Address holds only what its agent chooses.
   router.write("POST /listings", create)
   router.read("GET /listings", list)
   router.read("GET /listings/:reference", show)
@@ -63,6 +64,8 @@ fn change(
 ) -> Response {
   database.write(request, caller, (state, _) => {
     var property = access.property(state, caller, reference)
+
+    // allow(mass-assignment): an Address holds only what its agent chooses.
     property.listing = patch.applied_to(property.listing)
     state.properties.put(reference, property)
     http.json_of(200, view(reference, property))

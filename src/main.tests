@@ -542,6 +542,19 @@ test "a hidden address is still screened once its listing is deleted" with scena
   })
 }
 
+test "deleting a listing doesn't stop a staged export" with scenarios {
+  with_agency((cora, ann) => {
+    twelve = add(ann, home("12", "Elm Street", is_hidden: true))
+    _ = add(ann, Listing { ..home("14", "Elm Street"), description: [optional("By 12 Elm St.")] })
+    change(ann, twelve, sold)
+    path = stage(cora)
+    expect cora.delete("/listings/{twelve}").status() == 204
+
+    file = download(cora, path)
+    expect file.actions() == "add" and not file.text.contains("12 Elm")
+  })
+}
+
 test "an address that's shown when its listing is deleted may be given" with scenarios {
   with_agency((cora, ann) => {
     add_plain_portal(cora)

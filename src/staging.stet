@@ -40,13 +40,23 @@ fn addresses(state: State) -> List<Address> {
     if state.properties.row(reference) is some(property) { result.has(property.listing.address) }
   }
 
+  claim every count: Int {
+    if state.deleted_addresses.row(count) is some(address) { result.has(address) }
+  }
+
   state.properties.all().map(row => row.value().listing.address)
+    + state.deleted_addresses.all().values()
 }
 
 pub fn hidden_addresses(state: State) -> HiddenAddresses {
   // No listing's address is left out of the screen, even once it's sold.
   claim every reference: Text {
     if state.properties.row(reference) is some(property) { result.knows(property.listing.address) }
+  }
+
+  // Nor is one that was kept when its listing was deleted.
+  claim every count: Int {
+    if state.deleted_addresses.row(count) is some(address) { result.knows(address) }
   }
 
   HiddenAddresses(addresses(state))

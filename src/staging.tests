@@ -118,3 +118,22 @@ test "each of many hidden addresses is kept out of another listing's advert" {
     expect advert.cells[2] == if number % 10 == 0 { "By {number} Mill Ln." } else { "" }
   }
 }
+
+test "the last 5,000 addresses that were hidden at deletion are screened" {
+  var state = agency(), neighbor = cottage()
+  for number in 1..=5_002 {
+    var home = Listing { ..cottage(), status: :sold }
+    home.address.house = "{number}"
+    home.address.street = "Mill Lane"
+    home.address.is_hidden = number != 3  // A shown one takes no room.
+    state.properties.put("home", Property { agent: "ann", listing: home })
+    state.remove_listing("home")
+  }
+
+  neighbor.description =
+    [1, 2, 3, 5_002].map(number => Sentence { text: "By {number} Mill Ln.", is_optional: true })
+  state.properties.put("a", Property { agent: "ann", listing: neighbor })
+  :advert(advert) = draft(state, "homefind").entries["a"].translation else panic("it should fit")
+  expect advert.cells[2] == "By 1 Mill Ln. By 3 Mill Ln."
+  expect state.deleted_addresses.size() == 5_000
+}

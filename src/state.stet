@@ -5,12 +5,13 @@ import server/store
 import ./advert { Translation }
 import ./delivery { Action, action_due, Content, Delivery, is_settled }
 import ./history
-import ./listing { Listing }
+import ./listing { Address, Listing }
 import ./portal { Portal }
 
 pub const coordinator_role = 1
 pub const max_listings = 5_000
 pub const max_portals = 50
+const max_deleted_addresses = 5_000
 
 // A listing, and the id of the member who looks after it.
 pub data Property { agent: Text, listing: Listing }
@@ -39,6 +40,11 @@ pub type State {
 
   // Counts the changes after which no earlier export may be downloaded (see `is_recall`).
   pub recalls: Int = 0,
+
+  // The last addresses that were hidden when their listings were deleted, which are still screened.
+  // Each is keyed by the count of such deletions, up to its own.
+  pub deleted_addresses: store.Table<Int, Address> = store.Table(),
+  pub hidden_deletions: Int = 0,
 }
 
 pub State is store.Tables
@@ -67,7 +73,8 @@ pub fn State.current_export(self, portal: Str, number: Int) -> Export {
 
 pub fn State.is_stale(self, batch: Export) -> Bool { batch.recalls != @recalls }
 
-// Forgets a listing, unless it's for sale or a portal may still be showing it.
+// Forgets a listing, apart from a hidden address, unless it's for sale or a portal may still be
+// showing it.
 pub fn State.remove_listing(edit self, reference: Str) {
   claim if succeeds {
     every portal: Text, other: Text {
@@ -85,7 +92,8 @@ pub fn State.remove_listing(edit self, reference: Str) {
       and not history.is_for_sale(old self, reference)
   }
 
-  if error.found(@properties.get(reference)).listing.status is :available {
+  listing = error.found(@properties.get(reference)).listing
+  if listing.status is :available {
     fail error.conflict("the property is still for sale", code: "available")
   }
 
@@ -105,6 +113,12 @@ pub fn State.remove_listing(edit self, reference: Str) {
 
     @deliveries.remove((portal, reference))
     @entries.remove((portal, reference))
+  }
+
+  if listing.address.is_hidden {
+    @hidden_deletions += 1
+    @deleted_addresses.insert(@hidden_deletions, listing.address)
+    @deleted_addresses.remove(@hidden_deletions - max_deleted_addresses)
   }
 
   @properties.remove(reference)
@@ -150,7 +164,18 @@ pub State is saved_state.Stored {
 
   fn rules(before: State, after: State, edit tx: Tx) {
     // A new table won't compile until it's listed here.
-    State { properties, portals, exports, entries, deliveries, sent, recalls } = after
+    State {
+      properties,
+      portals,
+      exports,
+      entries,
+      deliveries,
+      sent,
+      recalls,
+      deleted_addresses,
+      hidden_deletions,
+    } = after
+
     is_coordinator = tx.role >= coordinator_role
 
     only_own = properties.all_old_rows(before.properties, row => row.agent == tx.user_id)
@@ -184,6 +209,27 @@ pub State is saved_state.Stored {
       no_withdrawal_lost and no_advert_orphaned,
     )
     proved require kept_listings
+
+    no_address_lost = properties.all_changes(before.properties, (_, old_row, new_row) => {
+      new_row is not none
+        or old_row is not some(gone)
+        or not gone.listing.address.is_hidden
+        or (hidden_deletions == before.hidden_deletions + 1
+          and deleted_addresses.get(hidden_deletions) == gone.listing.address)
+    })
+
+    only_oldest_forgotten = deleted_addresses.all_changes(
+      before.deleted_addresses,
+      (count, old_row, _) => {
+        old_row is none or count <= hidden_deletions - max_deleted_addresses
+      },
+    )
+
+    kept_addresses = tx.keeps_rule(
+      "a deleted listing's hidden address is kept until 5,000 more have been",
+      no_address_lost and only_oldest_forgotten,
+    )
+    proved require kept_addresses
 
     tx.guard_rule("a stale export stays stale", recalls >= before.recalls)
 

@@ -57,3 +57,23 @@ test "a listing is kept until it's withdrawn everywhere" {
   expect not is_allowed("cora", state => state.properties.remove("a"))
   expect not is_allowed("cora", state => state.deliveries.remove(("0", "a")))
 }
+
+// Whether the rules let a coordinator make this edit, when the sold listing "a" has a hidden
+// address, and another was the first to be deleted with one.
+fn is_allowed_of_hidden(make_edit: fn(edit State)) -> Bool {
+  var before = State { hidden_deletions: 1 }, listing = Listing { ..cottage(), status: :sold }
+  listing.address.is_hidden = true
+  before.properties.put("a", Property { agent: "ann", listing })
+  before.deleted_addresses.put(1, listing.address)
+  var after = copy before, tx = saved_state.fake_tx("cora", Moment.epoch(), coordinator_role)
+  make_edit(edit after)
+  saved_state.run_rules(before, after, edit tx)
+  tx.broken_rule is none
+}
+
+test "a deleted listing's hidden address is kept until 5,000 more have been" {
+  expect is_allowed_of_hidden(state => state.remove_listing("a") catch _ { panic("it's sold") })
+  expect not is_allowed_of_hidden(state => state.properties.remove("a"))
+  expect not is_allowed_of_hidden(state => state.deleted_addresses.remove(1))
+  expect not is_allowed_of_hidden(state => state.deleted_addresses.put(1, cottage().address))
+}
