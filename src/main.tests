@@ -569,6 +569,47 @@ test "an address that's shown when its listing is deleted may be given" with sce
   })
 }
 
+fn hidden_in_camden() -> Listing {
+  home("12", "Elm Street, Camden, London", "NW1", is_hidden: true)
+}
+
+test "a district that's typed in a hidden street doesn't withdraw the listings in it"
+    with scenarios {
+  with_agency((cora, ann) => {
+    add_plain_portal(cora)
+    _ = add(ann, Listing {
+      ..home("7", "Oak Road", "Camden, London"),
+      title: "Flat in Camden, London",
+    })
+
+    _ = add(ann, home("9", "Oak Road", "Camden, London", is_hidden: true))
+    expect respond(cora, export_file(cora), "accepted").int_at("delivered") == 2
+
+    _ = add(ann, hidden_in_camden())
+    expect export_file(cora).adverts() == ["add|A home|||NW1|250000"]
+  })
+}
+
+test "a listing may name its district, but not a hidden house in it" with scenarios {
+  with_agency((cora, ann) => {
+    add_plain_portal(cora)
+    description: List<Sentence> = [
+      optional("In Camden, London."),
+      optional("Near 12 Elm Street, Camden, London."),
+    ]
+    seven = add(ann, Listing { ..home("7", "Oak Road", "Camden, London"), description })
+    _ = add(ann, hidden_in_camden())
+    inspected = ann.get(stage(cora))
+    expect inspected.text_at("listings.0.fields.description") == "In Camden, London."
+    expect inspected.json_at("listings.0.dropped")
+      == `[{"text":"Near 12 Elm Street, Camden, London.","reason":"reveals_address"}]`
+
+    change(ann, seven, `{"address":{"locality":"12 Elm Street, Camden"}}`)
+    expect ann.get(stage(cora)).json_at("listings.0.problems")
+      == `[{"kind":"reveals_address","column":"locality"}]`
+  })
+}
+
 test "a late response, a sale and a new export can come at the same time" with scenarios {
   with_agency((cora, ann) => {
     reference = add_cottage(ann)
