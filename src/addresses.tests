@@ -433,3 +433,86 @@ test "another listing may give an address exactly if it isn't the hidden one" (
   expect_kept(custom.street, elsewhere, [home])
   if custom.space == " " { expect_screened(custom.street, home, []) }
 }
+
+// Two places that an agent may type after the street, and that are other listings' locality.
+table District | typed: Str              | respelled: Str {
+  borough      | "Camden, London"        | "CAMDEN (London)"
+  saint        | "St Albans, Herts"      | "Saint Albans, Herts."
+  northern     | "North Shields, Tyne"   | "N. Shields, Tyne"
+  postal       | "Ballsbridge, Dublin 4" | "Ballsbridge Dublin 4"
+  unspaced     | "朝阳区，北京"          | "朝阳区北京"
+}
+
+fn in_locality(listing: Listing, locality: Str) -> Listing {
+  Listing { ..listing, address: Address { ..listing.address, locality } }
+}
+
+fn Home.listing_in(self, district: District) -> Listing {
+  var listing = @listing(@flat.typed)
+  listing.address.street = "{listing.address.street}{@divider.typed}{district.typed}"
+  listing
+}
+
+// The title and the other fields aren't held back for `text` either.
+fn expect_allowed(text: Str, listing: Listing, others: [Listing]) {
+  expect_kept(text, Listing { ..listing, title: text, energy_rating: text }, others)
+}
+
+test "a hidden address costs no listing the name of its own locality" (
+  home: Home,
+  district: District,
+  is_hidden: Bool,
+) {
+  others = [home.listing_in(district)]
+  var elsewhere = shown("5", "Quay Side")
+  elsewhere.address.is_hidden = is_hidden
+  for locality in [Text(district.typed), Text(district.respelled), "By {district.typed}, UK"] {
+    local = in_locality(elsewhere, locality)
+    expect cell(:locality, local, others) == locality
+    for text in [district.typed, district.respelled] { expect_allowed("In {text}.", local, others) }
+    for text in home.giveaways() { expect_screened(text, local, others) }
+  }
+
+  expect_screened(district.typed, elsewhere, others)
+}
+
+test "a numbered part or a whole address counts even in a locality" (
+  home: Home,
+  district: District,
+  is_hidden: Bool,
+) {
+  secret = home.listing_in(district)
+  var texts: List<Text> = [words([secret.address.house else "", secret.address.street])]
+  if home.number is not :unnumbered { texts.append(home.giveaways()) }
+
+  var elsewhere = shown("5", "Quay Side")
+  elsewhere.address.is_hidden = is_hidden
+  for text in texts {
+    expect exported(in_locality(elsewhere, text), [secret]) == held_for(:locality)
+  }
+}
+
+test "two parts count in a locality if they're a whole address, or have its flat or number" {
+  (house, street, locality) = each(
+    ("Rose Cottage", "Mill Lane", "Rose Cottage, Mill Lane"),
+    ("", "Rose Cottage, Mill Lane", "Near Rose Cottage, Mill Ln"),
+    ("", "Rose Cottage, Mill Lane, Ashby", "Rose Cottage, Mill Lane"),
+    ("Flat 3, Maple Court", "Elm Street, Camden", "Flat 3, Maple Court"),
+    ("Maple Court Apt 3", "Elm Street, Camden", "Maple Court Apt 3, Elm Street"),
+    ("Casa Rosa", "Calle Mayor, 12", "Calle Mayor 12"),
+  )
+
+  // For this one they're only two unnumbered parts, which mustn't let the other's address out.
+  longer = hidden("The Annex", "Rose Cottage, Mill Lane, Camden")
+  others = each([hidden(house, street), longer], [longer, hidden(house, street)])
+  expect exported(in_locality(shown("5", "Quay Side"), locality), others) == held_for(:locality)
+}
+
+test "a hidden listing's locality doesn't let it give its own address" {
+  (street, locality) = each(
+    ("Elm Street, Camden, London", "Greater Camden, London"),
+    ("Elm Street, N Shields, S Tyne", "North Shields, South Tyne"),
+  )
+
+  expect exported(in_locality(hidden("12", street), locality)) == held_for(:locality)
+}
