@@ -7,9 +7,6 @@
   Street, "12 Elm Street" for 12-14 or for "12 Elm Street Ashby" with no comma, "Hauptstraße 3" if the
   3 is in `house`, and "The Old Rectory" if that's all of `street`. Screening those would also hold
   innocent adverts, such as "Elm Street, 3 bedrooms".
-- Should a place in a hidden `street` count against other listings' localities? Hiding "Elm Street,
-  Camden, London" in the locality "NW1" holds and withdraws every listing whose locality is "Camden,
-  London". An agent could do that on purpose. Leaving localities unscreened would let one leak instead.
 - Should a hidden listing's own address be matched only as whole words? With `house` "Flat A", "a flat
   above a shop" counts as giving it, and so does "lovely" with a part "Ely". That's kept, since it also
   catches "#ElmStreetLiving".
@@ -30,6 +27,8 @@
 7. Hiding one flat never holds back another flat in the building for showing its own address.
 8. Deleting a listing never lets its hidden address into an export, while it's among the last 5,000
    deleted with one.
+9. Another seller's hidden address never holds a listing back for two unnumbered parts in that
+   listing's own locality, unless they're that whole address, or its flat and building.
 
 ## Other rules
 - Agents inspect a staged export and correct their listings, but the download needs no approval.
@@ -50,6 +49,8 @@
   whole word. "Flat" before any other word is part of a name, as in Flat Iron Lane.
 - Of two house numbers in a row, as in "3, 12 Elm Street", the second belongs to the street.
 - A locality that has commas is repeated by any one of its parts.
+- Two parts are a whole address even if its `street` goes on to repeat its locality. So a hidden "Rose
+  Cottage, Mill Lane, Ashby" in Ashby holds a listing whose locality is "Rose Cottage, Mill Lane".
 - A listing's own address may run on into its locality and postcode, but a hidden address that's only
   in one of those isn't its own. "Flat 1, 2 Elm Street" doesn't have the words "12 Elm Street".
 - A text that keeps beginning a hidden address, as "1 1 1 1 …" can, counts as giving it once the search

@@ -102,6 +102,10 @@ the listing back. An advert that has already gone out is changed or withdrawn by
   or the whole address, unless its own shown address has those words too. So a shown flat in the same
   building keeps its address, and a neighbor may name the street. Any listing may give an address of
   one part that has no number, since "The Old Rectory" can't be told from a street.
+- A part with the next, where neither is numbered, doesn't count against another listing whose own
+  locality has those words, in that order. That goes for all of its fields, whether it's shown or
+  hidden. So hiding 12 "Elm Street, Camden, London" doesn't stop a listing in "Camden, London" from
+  saying so. A numbered part, a flat with its building and a whole address count even in a locality.
 
 An address that's hidden when its listing is deleted goes on being screened in other listings. **The
 last 5,000** such addresses are kept. They don't count towards the quota of listings, and no route shows
@@ -110,6 +114,11 @@ them. A new listing may still show the same address as its own.
 **The limit:** otherwise, parts that are run together with no comma count as one. If "Rose Cottage Mill
 Lane" is hidden, "On Mill Lane" is exported. Other listings are only screened for the words in the
 order that they were typed, so they may say "12 Elm" or "Elm Street 12".
+
+**The limit for localities:** two unnumbered parts can't be told from a district. If "Rose Cottage, Mill
+Lane, Camden" is hidden in NW1, a listing whose locality is "Rose Cottage, Mill Lane" exports that. And a
+district's listings are still held if it's the whole of a hidden address, or reads as a numbered part,
+as "Camden, London" or "1 Camden" would be.
 
 ## What's proved, and what's tested
 The proofs trust the library's store, and say nothing of a request that panics. Those about a whole

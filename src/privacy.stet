@@ -303,19 +303,35 @@ fn street_before_number(address: Address, readings: [List<Part>]) -> List<Text>?
   if pieces_of(street.name).any(is_house_number) { street.name } else { none }
 }
 
+// Words that give an address away.
+data Phrase {
+  words: List<Text>,
+  may_be_place: Bool = false,  // It's just two parts with no number, as "Camden, London" is.
+}
+
+// Whether a part's name has a house or a flat run into it, as "Maple Court Apt 3" has.
+fn has_house_or_flat(name: [Text]) -> Bool {
+  find_house_number(name) is not none or without_last_flat(name).size < name.size
+}
+
 // Each numbered part, and each part with the next.
-fn phrases_of_parts(parts: [Part]) -> List<List<Text>> {
-  var phrases = List<List<Text>>()
+fn phrases_of_parts(parts: [Part]) -> List<Phrase> {
+  var phrases = List<Phrase>()
   for at, part in parts {
-    if part.is_numbered() { phrases.push(part.number + part.name) }
+    if part.is_numbered() { phrases.push(Phrase { words: part.number + part.name }) }
     next = parts.get(at + 1) else break
 
     // "Rose Cottage, Mill Lane" is enough to find "Rose Cottage, 12 Mill Lane".
     var pairs: List<List<Text>> = [part.name + next.number + next.name]
     if next.is_numbered() { pairs.push(part.name + next.name) }
+    may_be_place = next.number.is_empty()
+      and not has_house_or_flat(part.name)
+      and not has_house_or_flat(next.name)
     for pair in pairs {
-      phrases.push(part.number + pair)
-      if part.may_be_flat_number { phrases.push(pair) }
+      if not part.number.is_empty() { phrases.push(Phrase { words: part.number + pair }) }
+      if part.number.is_empty() or part.may_be_flat_number {
+        phrases.push(Phrase { words: pair, may_be_place })
+      }
     }
   }
 
@@ -324,33 +340,49 @@ fn phrases_of_parts(parts: [Part]) -> List<List<Text>> {
 
 // The phrases that pick out this address from its neighbors: all of it, a flat with its building,
 // a numbered part, and a part with the next.
-fn phrases_of(address: Address) -> List<List<Text>> {
+fn phrases_of(address: Address) -> List<Phrase> {
   typed = typed_parts(address)
   readings = readings_of(typed)
   var phrases = readings.flat_map(phrases_of_parts)
 
+  // Two parts are the whole address if only its locality follows them.
+  all_parts = typed.flat_map(words => words)
+  for edit phrase in phrases {
+    if phrase.words == all_parts { phrase.may_be_place = false }
+  }
+
   whole = street_address_words(address)
   if whole.size > 1
       and (address.house is not none or is_house_number(whole[0]) or readings[0].size > 1) {
-    phrases.push(whole)
+    phrases.push(Phrase { words: whole })
   }
 
-  if flat_phrase(typed) is some(flat) { phrases.push(flat) }
-  if street_before_number(address, readings) is some(street) { phrases.push(street) }
-  phrases.flat_map(forms_of)
+  if flat_phrase(typed) is some(flat) { phrases.push(Phrase { words: flat }) }
+  if street_before_number(address, readings) is some(street) {
+    phrases.push(Phrase { words: street })
+  }
+
+  phrases.flat_map(phrase => {
+    forms_of(phrase.words).map(words => Phrase { words, may_be_place: phrase.may_be_place })
+  })
 }
+
+// A phrase with its words run together. Of two with the same letters, one that can't be a place
+// sorts first, so it's the one that a search finds.
+data Joined { letters: Text, may_be_place: Bool }
+Joined is Ordered
 
 // All of the agency's hidden addresses, which no other listing may give either. There it takes the
 // house as well as the street, since a neighbor is free to name the street that they share.
 pub type HiddenAddresses {
-  sorted: List<Text>,     // their phrases, each with its words run together
+  sorted: List<Joined>,   // their phrases
   initials: [Bool; 256],  // Their first bytes. Most are digits, so most words need no search.
 }
 
 pub fn HiddenAddresses.new(addresses: [Address]) -> HiddenAddresses {
   claim every address in addresses { result.knows(address) }
 
-  var sorted = List<Text>(), initials = [false; 256]
+  var sorted = List<Joined>(), initials = [false; 256]
   for at, address in addresses {
     invariant every i in 0..at { has_phrases(sorted, addresses[i]) }
 
@@ -358,12 +390,12 @@ pub fn HiddenAddresses.new(addresses: [Address]) -> HiddenAddresses {
 
     // An agency may have over a million phrases, which is too many to keep as lists of words.
     phrases = phrases_of(address)
-    for done, words in phrases {
+    for done, phrase in phrases {
       invariant every i in 0..at { has_phrases(sorted, addresses[i]) }
       invariant every i in 0..done { sorted.has(run_together(phrases[i])) }
 
-      initials[words[0][0]] = true
-      sorted.push(run_together(words))
+      initials[phrase.words[0][0]] = true
+      sorted.push(run_together(phrase))
     }
   }
 
@@ -378,11 +410,13 @@ pub spec fn HiddenAddresses.knows(self, address: Address) -> Bool {
   has_phrases(@sorted, address)
 }
 
-spec fn has_phrases(phrases: [Text], address: Address) -> Bool {
-  not address.is_hidden or every words in phrases_of(address) { phrases.has(run_together(words)) }
+spec fn has_phrases(phrases: [Joined], address: Address) -> Bool {
+  not address.is_hidden or every phrase in phrases_of(address) { phrases.has(run_together(phrase)) }
 }
 
-fn run_together(words: [Text]) -> Text { words.join("") }
+fn run_together(phrase: Phrase) -> Joined {
+  Joined { letters: phrase.words.join(""), may_be_place: phrase.may_be_place }
+}
 
 fn add_to_spelling(edit spelled: Text, word: Str) {
   follows_digit = spelled.bytes.last() is some(byte) and byte.is_digit()
@@ -403,11 +437,11 @@ const max_searches_per_word = 8
 // The hidden phrases that begin in the first `count` of `words`, or inside another that's found.
 // Each is returned in the spelling that it has there. Returns none for words so like hidden
 // addresses at every turn that searching them would hold up the export, as "1 1 1 1" can be.
-fn HiddenAddresses.found_in(self, words: [Text], count: Size) -> List<Text>? {
+fn HiddenAddresses.found_in(self, words: [Text], count: Size) -> List<Joined>? {
   // What's found can't grow faster than the text, whatever is hidden.
   claim if result is some(found) { found.size <= 8 * words.size }
 
-  var found = List<Text>(), phrase = "", spelled = "", reach = count, searches = 0
+  var found = List<Joined>(), phrase = "", spelled = "", reach = count, searches = 0
   for start in 0..words.size {
     if start >= reach { break }
     if not @initials[words[start][0]] { continue }
@@ -417,11 +451,11 @@ fn HiddenAddresses.found_in(self, words: [Text], count: Size) -> List<Text>? {
       if searches >= max_searches_per_word * words.size { return none }
       searches += 1
       phrase.add(words[last])
-      nearest = @sorted.get(@sorted.partition_point(address => address < phrase)) else break
-      if not nearest.starts_with(phrase) { break }
+      nearest = @sorted.get(@sorted.partition_point(known => known.letters < phrase)) else break
+      if not nearest.letters.starts_with(phrase) { break }
       add_to_spelling(edit spelled, words[last])
-      if nearest == phrase {
-        found.push(spelled)
+      if nearest.letters == phrase {
+        found.push(Joined { letters: spelled, may_be_place: nearest.may_be_place })
         reach = max(reach, last + 1)
       }
     }
@@ -430,20 +464,38 @@ fn HiddenAddresses.found_in(self, words: [Text], count: Size) -> List<Text>? {
   found
 }
 
-// What a listing may say though it's in `others`, since its own shown address has those words too.
+// The phrases in `others` that only name the place where this listing is, as its locality does.
+fn local_places(address: Address, others: HiddenAddresses) -> List<Text> {
+  var places = List<Text>()
+  for locality in forms_of(pieces_of(words_of(address.locality))) {
+    for phrase in others.found_in(locality, locality.size) else [] {
+      if phrase.may_be_place { places.push(phrase.letters) }
+    }
+  }
+
+  if places.is_empty() or not address.is_hidden { return places }
+
+  // Its own hidden address is in `others` too, and its locality is no excuse for giving that.
+  secrets = Set.of(phrases_of(address).map(phrase => phrase.words.join("")))
+  places.filter(place => not secrets.has(place.replace(" ", "")))
+}
+
+// What a listing may say though it's in `others`, since its own locality, postcode or shown address
+// has those words too.
 fn own_phrases(address: Address, others: HiddenAddresses) -> Set<Text> {
   // A postcode such as N1 2AB reads as a numbered part, if it was typed in a hidden `street`.
   postcode = words_of(address.postcode else "")
   var own: List<Text> = if postcode.any(is_name) { [] } else { [spelling(postcode)] }
+  own.append(local_places(address, others))
   if address.is_hidden { return Set.of(own) }
 
   // A phrase may run on into the locality, but an address that's only given there isn't its own.
   for street in forms_of(pieces_of(street_address_words(address))) {
     words = street + pieces_of(words_of("{address.locality} {address.postcode else ""}"))
-    own.append(others.found_in(words, street.size) else [])
+    for phrase in others.found_in(words, street.size) else [] { own.push(phrase.letters) }
   }
 
-  Set.of(own + phrases_of(address).map(spelling))
+  Set.of(own + phrases_of(address).map(phrase => spelling(phrase.words)))
 }
 
 // What one listing's advert mustn't say.
@@ -490,5 +542,5 @@ pub fn Screen.is_revealed_by(self, text: Str) -> Bool {
 
   pieces = pieces_of(words)
   found = @others.found_in(pieces, pieces.size) else return true  // It can't be shown to be safe.
-  found.any(phrase => not @own.has(phrase))
+  found.any(phrase => not @own.has(phrase.letters))
 }
