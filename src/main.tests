@@ -277,6 +277,43 @@ test "rewording a listing whose address is hidden stops the staged export" with 
   })
 }
 
+test "a correction stops each export that hasn't been downloaded, and no other" with scenarios {
+  with_agency((cora, ann) => {
+    for portal in ["homefind", "nestly"] { add_plain_portal(cora, portal) }
+    reference = add(ann, Listing { ..home("12", "Elm Street"), price: 25_000 })
+    paths = [stage(cora), stage(cora, "nestly")]
+    change(ann, reference, `{"price":250000}`)
+    for path in paths {
+      refused = cora.post("{path}/download", "")
+      expect refused.status() == 409 and refused.text_at("error") == "stale"
+      expect ann.get(path).json_at("is_stale") == "true"
+    }
+
+    second = export_file(cora)
+    expect second.adverts() == ["add|A home||12 Elm Street|Ashby|250000"]
+
+    change(ann, reference, `{"price":240000}`)
+    expect download(cora, second.path) == second
+    expect ann.get(second.path).json_at("is_stale") == "false"
+    expect export_file(cora).adverts() == ["add|A home||12 Elm Street|Ashby|240000"]
+  })
+}
+
+test "a staged export outlasts whatever changes no listing's details" with scenarios {
+  with_agency((cora, ann) => {
+    add_plain_portal(cora)
+    reference = add(ann, home("12", "Elm Street"))
+    path = stage(cora)
+
+    _ = add(ann, home("14", "Elm Street"))
+    change(ann, reference, `{"price":250000}`)
+    to_bo = json.object().put("agent", add_agent(cora, "bo")).finish()
+    expect cora.put("/listings/{reference}/agent", to_bo).status() == 200
+    add_homefind(cora)
+    expect download(cora, path).adverts() == ["add|A home||12 Elm Street|Ashby|250000"]
+  })
+}
+
 test "an address that's hidden while an export is being staged isn't exported" with scenarios {
   with_agency((cora, ann) => {
     reference = add_cottage(ann)
