@@ -30,14 +30,7 @@ pub fn translate(listing: Listing, portal: Portal, hidden: HiddenAddresses) -> T
 
   claim if result is :advert(advert) {
     portal.narrowest_category(listing.category) == advert.matched_category
-      and every i in 0..advert.cells.size {
-        gives_field(
-          advert.cells[i],
-          portal.columns[i].field,
-          listing,
-          portal.categories.get(advert.matched_category),
-        )
-      }
+      and gives_fields(advert.cells, listing, portal)
   }
 
   if listing.status is not :available { return :not_for_sale }
@@ -71,6 +64,15 @@ pub fn translate(listing: Listing, portal: Portal, hidden: HiddenAddresses) -> T
   }
 
   if problems.is_empty() { :advert(advert) } else { :held(problems) }
+}
+
+// Whether each cell gives its column's field of this listing.
+pub spec fn gives_fields(cells: [Text], listing: Listing, portal: Portal) -> Bool {
+  cells.size == portal.columns.size
+    and portal.narrowest_category(listing.category) is some(matched)
+    and every i in 0..cells.size {
+      gives_field(cells[i], portal.columns[i].field, listing, portal.categories.get(matched))
+    }
 }
 
 // Whether the cell is that field in full, apart from a description's optional sentences.

@@ -1,7 +1,7 @@
 // Follows one export from its draft to its file, to prove the rules of the whole. Nothing calls
 // this. The routes make the same four calls, each on the data as it is by then.
 import csv
-import ./advert { fits, hides_street, is_screened }
+import ./advert { fits, gives_fields, hides_street, is_screened }
 import ./delivery { is_settled }
 import ./download
 import ./history { follows, is_downloaded, is_for_sale, is_valid }
@@ -35,6 +35,18 @@ pub fn run_export(
       }
   }
 
+  // At its first download, each advert gives its listing as that is at that moment.
+  claim if succeeds
+      and is_valid(drafted)
+      and follows(old saved, drafted)
+      and follows(old sent, saved)
+      and follows(filed, sent)
+      and not is_downloaded(old sent, portal, result.number) {
+    every i in 1..result.table.size {
+      is_bare_withdrawal(result.table[i]) or is_up_to_date(result.table[i], drafted, old sent, portal)
+    }
+  }
+
   draft = staging.draft(drafted, portal)
   _ = staging.save(edit saved, draft, id, now)
   download.mark_sent(edit sent, portal, draft.number, now)
@@ -62,6 +74,15 @@ spec fn may_go_out(row: [Text], drafted: State, filed: State, portal: Str, numbe
     and filed.deliveries.row((portal, reference)) is some(delivery)
     and delivery.content is :advert(_)
     and delivery.last_sent == number
+}
+
+// Whether the row gives its listing as that was when the download began, in the portal's words as
+// they were at staging.
+spec fn is_up_to_date(row: [Text], drafted: State, began: State, portal: Str) -> Bool {
+  row.size > 2
+    and began.properties.row(row[1]) is some(now)
+    and drafted.portals.row(portal) is some(vocabulary)
+    and gives_fields(row[3..], now.listing, vocabulary)
 }
 
 // Whether each address that's hidden now was already hidden when the adverts were screened.

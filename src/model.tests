@@ -80,7 +80,17 @@ data Truth {
 }
 
 // What an export is to have a portal show, by reference.
-data Plan { number: Int, wanted: Map<Text, Text>, is_stale: Bool = false }
+data Plan {
+  number: Int,
+  wanted: Map<Text, Text>,
+  is_recalled: Bool = false,
+  is_corrected: Bool = false,  // A listing has changed since, which only stops a first download.
+}
+
+fn Plan.note(edit self, is_recall: Bool, is_correction: Bool) {
+  if is_recall { @is_recalled = true }
+  if is_correction { @is_corrected = true }
+}
 
 data Reply { number: Int, text: Text }
 
@@ -129,12 +139,12 @@ fn World.change(edit self, make_edit: fn(edit State) fails error.Error) -> Text 
 fn World.put_home(edit self, take home: Home, is_recall: Bool) {
   property = Property { agent: "ann", listing: home.listing() }
   expect @change(state => state.properties.put(home.reference, property)) == ""
+  is_correction = @homes.get(home.house) is some(before) and before != home
   @homes[home.house] = home
-  if not is_recall { return }
 
   for edit site in @sites {
-    if edit site.pending is some((_, plan)) { plan.is_stale = true }
-    if edit site.staged is some(plan) { plan.is_stale = true }
+    if edit site.pending is some((_, plan)) { plan.note(is_recall, is_correction) }
+    if edit site.staged is some(plan) { plan.note(is_recall, is_correction) }
   }
 }
 
@@ -265,15 +275,26 @@ fn World.expect_harmless(self, site: Site, rows: [List<Text>]) {
   }
 }
 
+// Whatever was staged, a new file has each of its listings as that listing is now.
+fn World.expect_up_to_date(self, site: Site, rows: [List<Text>]) {
+  for _, home in @homes {
+    row = rows.first_where(row => row[1] == home.reference) else continue
+    expect @advert(site, home) == if row[2] == "withdraw" { "" } else { row[3..].join("/") }
+  }
+}
+
 // Downloads the staged export, if there is one, and checks it.
 fn World.download(edit self, site: Site, fate: Fate) {
   plan = @dealings(site).staged else return
   refusal = @change(state => download.mark_sent(edit state, site.name, plan.number, Moment.epoch()))
-  expect refusal == if plan.is_stale { "stale" } else { "" }
-  if plan.is_stale { return }
+  is_first = @dealings(site).rows is none
+  is_stale = plan.is_recalled or (plan.is_corrected and is_first)
+  expect refusal == if is_stale { "stale" } else { "" }
+  if is_stale { return }
 
   rows = copy csv.rows(download.file(@state, site.name, plan.number), ',')[1..]
   @expect_harmless(site, rows)
+  if is_first { @expect_up_to_date(site, rows) }
   listed = @homes.values().map(home => home.reference)
   edit dealings = @dealings(site)
   if dealings.rows is some(first_time) {

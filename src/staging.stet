@@ -5,7 +5,7 @@
 import error
 import json
 import sha256
-import ./advert { fits, hides_street, is_screened, Translation }
+import ./advert { fits, gives_fields, hides_street, is_screened, Translation }
 import ./delivery { Content, ExportNumber }
 import ./history
 import ./listing { Address, Listing }
@@ -68,6 +68,7 @@ spec fn is_safe(entry: Entry, listing: Listing, vocabulary: Portal, state: State
     :advert(advert) => entry.content is :advert(_)
       and listing.status is :available
       and fits(advert.cells, vocabulary)
+      and gives_fields(advert.cells, listing, vocabulary)
       and is_screened(advert.cells, listing.address, hidden_addresses(state))
       and hides_street(advert.cells, listing.address)
     :held(_) | :not_for_sale => entry.content is :nothing
