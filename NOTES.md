@@ -10,8 +10,6 @@
 - Should a hidden listing's own address be matched only as whole words? With `house` "Flat A", "a flat
   above a shop" counts as giving it, and so does "lovely" with a part "Ely". That's kept, since it also
   catches "#ElmStreetLiving".
-- Should any correction make a staged export stale? If an agent inspects a shown listing and mends its
-  price or wording, the file still has the old one, and nothing tells the coordinator to stage again.
 - Should cells that begin with "=" be refused? They're exported as typed, so an agent's formula would
   run if a coordinator opened the file in a spreadsheet.
 
@@ -29,6 +27,7 @@
    deleted with one.
 9. Another seller's hidden address never holds a listing back for two unnumbered parts in that
    listing's own locality, unless they're that whole address, or its flat and building.
+10. At its first download, a file has each of its listings as that listing is at that moment.
 
 ## Other rules
 - Agents inspect a staged export and correct their listings, but the download needs no approval.
@@ -61,10 +60,13 @@
   at the first download, so a response that comes before then counts.
 - Only a portal's newest export can be inspected or downloaded (409 `superseded`). Staging again
   replaces one that wasn't downloaded, and skips its number.
-- Every export has to be staged again before it can be downloaded (409 `stale`) once any listing is
-  sold or taken off the market, a hidden address is added or changed, or a hidden listing's title or
-  description is changed. So has one that an earlier release staged, if it gives an address that's
-  screened now.
+- Any change to a listing's details or status makes stale every export, on every portal, that hasn't
+  been downloaded, even if the change is undone. It's shown as stale, and gets 409 `stale` until it's
+  staged again. Adding a shown listing, giving one to another agent, a change that leaves it as it was
+  and describing a portal don't count.
+- Every export, even one that's been downloaded, is stale once any listing is sold or taken off the
+  market, a hidden address is added or changed, or a hidden listing's title or description is changed.
+  So is one that an earlier release staged, if it gives an address that's screened now.
 - An agent can tell two things of others' listings: that one of them made an export stale, and that a
   hidden address is in the agent's own text. Neither says which listing it is.
 - A sold listing can be made available again, and is then exported again.

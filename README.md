@@ -83,6 +83,10 @@ optionally a `message`:
 | `already_listed` | An addition again, as a change |
 | `not_found` | A change again, as an addition. For a withdrawal, no row |
 
+Correcting a listing makes **stale** every export that hasn't been downloaded: it gets 409 `stale`, and
+has to be staged again. A file that's been downloaded can be fetched again after a change of price, but
+not after a sale or a newly hidden address.
+
 ## Hidden addresses
 An optional sentence that gives a hidden address is dropped, and anything else that gives one holds
 the listing back. An advert that has already gone out is changed or withdrawn by the next export staged.

@@ -68,6 +68,7 @@ pub fn translate(listing: Listing, portal: Portal, hidden: HiddenAddresses) -> T
 
 // Whether each cell gives its column's field of this listing.
 pub spec fn gives_fields(cells: [Text], listing: Listing, portal: Portal) -> Bool {
+  opaque
   cells.size == portal.columns.size
     and portal.narrowest_category(listing.category) is some(matched)
     and every i in 0..cells.size {

@@ -17,18 +17,18 @@ fn downloadable(state: State, portal: Str, number: Int) -> Export {
 
   batch = state.current_export(portal, number)
   if state.is_stale(batch) {
-    fail error.conflict(
-      "a property was taken off the market or a hidden address changed since, so stage another export",
-      code: "stale",
-    )
+    fail error.conflict("the listings have changed since, so stage another export", code: "stale")
   }
 
   batch
 }
 
 // Whether this is the portal's newest export, and nothing has been recalled since it was drafted.
+// Until it's been downloaded, no listing may have been edited either.
 pub spec fn is_current(state: State, portal: Str, number: Int) -> Bool {
-  state.exports.row((portal, number))?.recalls == state.recalls
+  state.exports.row((portal, number)) is some(batch)
+    and batch.recalls == state.recalls
+    and (batch.downloaded_at is not none or (batch.edits else 0) == state.edits)
     and not history.is_superseded(state, portal, number)
 }
 

@@ -43,7 +43,8 @@ pub fn run_export(
       and follows(filed, sent)
       and not is_downloaded(old sent, portal, result.number) {
     every i in 1..result.table.size {
-      is_bare_withdrawal(result.table[i]) or is_up_to_date(result.table[i], drafted, old sent, portal)
+      is_bare_withdrawal(result.table[i])
+        or is_up_to_date(result.table[i], drafted, old sent, portal)
     }
   }
 

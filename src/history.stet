@@ -7,6 +7,8 @@ import ./state { State }
 pub spec fn follows(later: State, earlier: State) -> Bool {
   later.recalls >= earlier.recalls
     and if later.recalls == earlier.recalls { has_no_recall(later, earlier) }
+    and later.edits >= earlier.edits
+    and if later.edits == earlier.edits { has_no_edit(later, earlier) }
     and keeps_exports(later, earlier)
     and if is_valid(earlier) { is_valid(later) }
 }
@@ -26,6 +28,15 @@ spec fn has_no_recall(later: State, earlier: State) -> Bool {
         earlier.properties.row(reference) is some(then)
           and reads_the_same(then.listing, now.listing)
       }
+  }
+}
+
+// Whether each listing that was for sale is just as it was. Any other may have been deleted.
+spec fn has_no_edit(later: State, earlier: State) -> Bool {
+  every reference: Text {
+    if is_for_sale(earlier, reference) {
+      later.properties.row(reference)?.listing == earlier.properties.row(reference)?.listing
+    }
   }
 }
 
@@ -65,6 +76,7 @@ spec fn keeps_export(later: State, earlier: State, portal: Str, number: Int) -> 
   after?.id == before?.id
     and after?.headings == before?.headings
     and after?.recalls == before?.recalls
+    and after?.edits == before?.edits
     and every reference: Text {
       if later.entries.row((portal, reference)) is some(entry) {
         earlier.entries.row((portal, reference)) == entry

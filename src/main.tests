@@ -203,7 +203,6 @@ test "a file has the portal's headings and words, and is the same each time" wit
     id = cora.get("/portals/homefind/exports").text_at("exports.0.id")
     expect ann.post("{path}/download", "").status() == 403
 
-    change(ann, reference, `{"price":1}`)  // This waits for the next export.
     file = download(cora, path)
     expect file.text.lines() == [
       "export,reference,action,Type,Headline,Text,Street,Price",
@@ -211,6 +210,7 @@ test "a file has the portal's headings and words, and is the same each time" wit
         + `"""Dunroamin"", Ashby",Two bedrooms. Roses climb over the porch. Freehold.,12 Elm Street,250000`,
     ]
 
+    change(ann, reference, `{"price":1}`)  // This waits for the next export.
     expect download(cora, path) == file
   })
 }
@@ -264,11 +264,11 @@ test "an export can't be downloaded after a sale, or after an address is hidden"
   })
 }
 
-test "rewording a listing whose address is hidden stops the staged export" with scenarios {
+test "rewording a listing whose address is hidden stops even a downloaded export" with scenarios {
   with_agency((cora, ann) => {
     reference = add_cottage(ann)
     change(ann, reference, hidden)
-    path = stage(cora)
+    path = export_file(cora).path
     change(ann, reference, `{"price":1}`)
     expect download(cora, path).actions() == "add"
 
@@ -296,6 +296,44 @@ test "a correction stops each export that hasn't been downloaded, and no other" 
     expect download(cora, second.path) == second
     expect ann.get(second.path).json_at("is_stale") == "false"
     expect export_file(cora).adverts() == ["add|A home||12 Elm Street|Ashby|240000"]
+  })
+}
+
+test "a change to any detail, or to the status, stops a first download" with scenarios {
+  with_agency((cora, ann) => {
+    reference = add(ann, Listing { ..cottage(), status: :sold })
+    for patch in [
+      `{"status":"off_market"}`,
+      `{"status":"available"}`,
+      `{"category":"residential"}`,
+      `{"title":"Cottage"}`,
+      `{"description":[{"text":"Cosy."}]}`,
+      `{"description":[{"text":"Cosy.","is_optional":true}]}`,
+      `{"address":{"house":"14"}}`,
+      `{"address":{"postcode":null}}`,
+      `{"address":{"is_hidden":true}}`,
+      `{"address":{"is_hidden":false}}`,
+      `{"bedrooms":3}`,
+      `{"bathrooms":1}`,
+      `{"floor_area":85}`,
+      `{"energy_rating":"C"}`,
+    ] {
+      path = stage(cora)
+      change(ann, reference, patch)
+      expect cora.post("{path}/download", "").text_at("error") == "stale"
+    }
+  })
+}
+
+test "a correction that's made while an export is being staged isn't missed" with scenarios {
+  with_agency((cora, ann) => {
+    reference = add_cottage(ann)
+    _ = simulate(only: [], () => tasks.map_index(2, task => {
+      if task == 0 { _ = stage(cora) } else { change(ann, reference, `{"price":1}`) }
+    }))
+
+    reply = cora.post("/portals/homefind/exports/1/download", "")
+    expect reply.status() == 409 or reply.body.lines()[1].ends_with(",1")
   })
 }
 

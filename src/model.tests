@@ -129,7 +129,7 @@ fn World.new() -> World {
 fn World.change(edit self, make_edit: fn(edit State) fails error.Error) -> Text {
   var after = copy @state, tx = saved_state.fake_tx("cora", Moment.epoch(), coordinator_role)
   make_edit(edit after) catch e { return e.code }
-  after.count_recalls(@state)
+  after.count_changes(@state)
   saved_state.run_rules(@state, after, edit tx)
   expect tx.broken_rule is none
   @state = after

@@ -21,6 +21,7 @@ pub data Draft {
   number: ExportNumber,
   headings: List<Text>,
   recalls: Int,
+  edits: Int,
   entries: Map<Text, Entry>,  // by reference
 }
 
@@ -87,7 +88,10 @@ pub fn draft(state: State, portal: Str) -> Draft {
   }
 
   claim succeeds == (state.portals.row(portal) is not none)
-  claim if succeeds { result.portal == portal and result.recalls == state.recalls }
+  claim if succeeds {
+    result.portal == portal and result.recalls == state.recalls and result.edits == state.edits
+  }
+
   claim if succeeds { history.is_newest(state, portal, result.number - 1) }
 
   // It has an entry for each listing and for nothing else, and each advert passed the screen.
@@ -115,6 +119,7 @@ pub fn draft(state: State, portal: Str) -> Draft {
     number: state.newest_export(portal) + 1,
     headings,
     recalls: state.recalls,
+    edits: state.edits,
     entries,
   }
 }
@@ -198,12 +203,13 @@ pub fn save(edit state: State, draft: Draft, id: Str, now: Moment) -> Export {
     }
   }
 
-  // It keeps the draft's count of recalls, so one that came during staging makes it stale.
+  // It keeps the draft's counts, so a recall or an edit during staging makes it stale.
   claim if succeeds {
     history.is_newest(old state, draft.portal, draft.number - 1)
       and history.is_newest(state, draft.portal, draft.number)
       and state.exports.row((draft.portal, draft.number)) == result
       and result.recalls == draft.recalls
+      and result.edits == draft.edits
       and result.downloaded_at is none
   }
 
@@ -234,6 +240,7 @@ pub fn save(edit state: State, draft: Draft, id: Str, now: Moment) -> Export {
     id,
     headings: draft.headings,
     recalls: draft.recalls,
+    edits: draft.edits,
     staged_at: now,
     screen_version,
   }

@@ -23,6 +23,7 @@ pub data Export {
   staged_at: Moment,
   downloaded_at: Moment? = none,
   screen_version: Int = 0,  // as src/privacy.stet had it at staging
+  edits: Int? = none,       // like `recalls`, or none if an earlier release staged it
 }
 
 // A listing as it was translated for a portal's newest export.
@@ -40,6 +41,9 @@ pub type State {
 
   // Counts the changes after which no earlier export may be downloaded (see `is_recall`).
   pub recalls: Int = 0,
+
+  // Counts the changes to listings, after which no earlier export may have its first download.
+  pub edits: Int = 0,
 
   // The last addresses that were hidden when their listings were deleted, which are still screened.
   // Each is keyed by the count of such deletions, up to its own.
@@ -71,7 +75,9 @@ pub fn State.current_export(self, portal: Str, number: Int) -> Export {
   batch
 }
 
-pub fn State.is_stale(self, batch: Export) -> Bool { batch.recalls != @recalls }
+pub fn State.is_stale(self, batch: Export) -> Bool {
+  batch.recalls != @recalls or (batch.downloaded_at is none and (batch.edits else 0) != @edits)
+}
 
 // Forgets a listing, apart from a hidden address, unless it's for sale or a portal may still be
 // showing it.
@@ -137,9 +143,9 @@ spec fn is_kept(after: State, before: State, portal: Str, reference: Str) -> Boo
     and after.entries.row(key) == before.entries.row(key)
 }
 
-// Whether this change can't wait for the next export, because one that's already staged may
-// advertise a property that's gone, or give an address that's hidden. That includes rewording a
-// listing whose address is hidden, since its agent may have seen a hint that the screen missed.
+// Whether this change stops even an export that's been downloaded, because that may advertise a
+// property that's gone, or give an address that's hidden. That includes rewording a listing whose
+// address is hidden, since its agent may have seen a hint that the screen missed.
 fn is_recall(earlier: Listing?, after: Listing) -> Bool {
   before = earlier else return after.address.is_hidden  // Another listing may give its address.
   if before.status is :available and after.status is not :available { return true }
@@ -148,19 +154,32 @@ fn is_recall(earlier: Listing?, after: Listing) -> Bool {
 }
 
 // Ends a change that began at `before`.
-pub fn State.count_recalls(edit self, before: State) {
+pub fn State.count_changes(edit self, before: State) {
+  // It counts an edit exactly if a listing that was already there is now different.
+  claim (@edits == old @edits) == every reference: Text {
+    if before.properties.row(reference) is some(then) and @properties.row(reference) is some(now) {
+      then.listing == now.listing
+    }
+  }
+
   can_wait = @properties.all_changes(before.properties, (_, old_row, new_row) => {
     new_row is not some(now) or not is_recall(old_row?.listing, now.listing)
   })
 
   if not can_wait { @recalls += 1 }
+
+  is_unedited = @properties.all_changes(before.properties, (_, old_row, new_row) => {
+    old_row is none or new_row is none or old_row?.listing == new_row?.listing
+  })
+
+  if not is_unedited { @edits += 1 }
 }
 
 pub State is saved_state.Stored {
   keeps_members = true
 
-  // Counting recalls here means that no route can forget to.
-  fn add_to_change(before: State, edit after: State, edit _tx: Tx) { after.count_recalls(before) }
+  // Counting recalls and edits here means that no route can forget to.
+  fn add_to_change(before: State, edit after: State, edit _tx: Tx) { after.count_changes(before) }
 
   fn rules(before: State, after: State, edit tx: Tx) {
     // A new table won't compile until it's listed here.
@@ -172,6 +191,7 @@ pub State is saved_state.Stored {
       deliveries,
       sent,
       recalls,
+      edits,
       deleted_addresses,
       hidden_deletions,
     } = after
@@ -231,7 +251,7 @@ pub State is saved_state.Stored {
     )
     proved require kept_addresses
 
-    tx.guard_rule("a stale export stays stale", recalls >= before.recalls)
+    tx.guard_rule("a stale export stays stale", recalls >= before.recalls and edits >= before.edits)
 
     tx.guard_rule(
       "the portals are within their quota",

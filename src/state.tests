@@ -51,7 +51,10 @@ test "only a coordinator runs exports" {
   expect is_allowed(user, state => state.deliveries.put(("p", "a"), delivery)) == (user == "cora")
 }
 
-test "a stale export stays stale" { expect not is_allowed("cora", state => state.recalls -= 1) }
+test "a stale export stays stale" {
+  expect not is_allowed("cora", state => state.recalls -= 1)
+  expect not is_allowed("cora", state => state.edits -= 1)
+}
 
 test "a listing is kept until it's withdrawn everywhere" {
   expect not is_allowed("cora", state => state.properties.remove("a"))
