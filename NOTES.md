@@ -67,6 +67,8 @@
 - Every export, even one that's been downloaded, is stale once any listing is sold or taken off the
   market, a hidden address is added or changed, or a hidden listing's title or description is changed.
   So is one that an earlier release staged, if it gives an address that's screened now.
+- An export that was staged before edits were counted, and hasn't been downloaded, is stale if any of
+  its adverts would now be different, even if that's only because its portal was described again.
 - An agent can tell two things of others' listings: that one of them made an export stale, and that a
   hidden address is in the agent's own text. Neither says which listing it is.
 - A sold listing can be made available again, and is then exported again.

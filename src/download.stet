@@ -32,14 +32,20 @@ pub spec fn is_current(state: State, portal: Str, number: Int) -> Bool {
     and not history.is_superseded(state, portal, number)
 }
 
-// Fails if the export was staged before an upgrade, and gives an address that's screened now.
-pub fn check_screening(state: State, portal: Str, number: Int) {
+// Fails if the export was staged before an upgrade, and gives an address that's screened now, or
+// misses a correction.
+pub fn check_upgrade(state: State, portal: Str, number: Int) {
   claim if succeeds and state.exports.row((portal, number)) is some(batch) {
     batch.screen_version >= screen_version or staging.has_screened_entries(state, portal)
   }
 
-  if staging.is_underscreened(state, portal, downloadable(state, portal, number)) {
+  staged = downloadable(state, portal, number)
+  if staging.is_underscreened(state, portal, staged) {
     fail error.conflict("it gives a hidden address, so stage another export", code: "stale")
+  }
+
+  if staging.is_outdated(state, portal, staged) {
+    fail error.conflict("its adverts are out of date, so stage another export", code: "stale")
   }
 }
 

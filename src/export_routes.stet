@@ -69,10 +69,13 @@ fn inspect(
   paging: Paging,
 ) -> Inspection {
   claim if succeeds and not result.is_stale { staging.is_underscreened returned false }
+  claim if succeeds and not result.is_stale { staging.is_outdated returned false }
 
   database.read(request, state => {
     batch = state.current_export(portal, number)
-    is_stale = state.is_stale(batch) or staging.is_underscreened(state, portal, batch)
+    is_stale = state.is_stale(batch)
+      or staging.is_underscreened(state, portal, batch)
+      or staging.is_outdated(state, portal, batch)
     page = inspection.page(state, caller, portal, number, paging)
     Inspection { is_stale, listings: page.items, next: page.next }
   })
@@ -87,7 +90,7 @@ fn download_file(
   number: Int,
 ) -> Response {
   claim before download.mark_sent(_, sent_to, sent, _) {
-    download.check_screening(portal: sent_to, number: sent) returned _
+    download.check_upgrade(portal: sent_to, number: sent) returned _
   }
 
   // A file is only written once its rows are on record.
@@ -95,7 +98,7 @@ fn download_file(
     download.mark_sent(portal: sent_to, number: sent) returned _
   }
 
-  database.read(request, state => download.check_screening(state, portal, number))
+  database.read(request, state => download.check_upgrade(state, portal, number))
   database.change(
     coordinator,
     (state, tx) => download.mark_sent(edit state, portal, number, tx.now),

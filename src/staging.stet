@@ -249,6 +249,16 @@ pub fn save(edit state: State, draft: Draft, id: Str, now: Moment) -> Export {
   staged
 }
 
+// Whether the portal's newest export is yet to be downloaded, and may have missed a correction that
+// an earlier release didn't count. That's found by translating, so it can't be asked inside a
+// change.
+pub fn is_outdated(state: State, portal: Str, batch: Export) -> Bool {
+  if batch.edits is not none or batch.downloaded_at is not none { return false }
+
+  fresh = draft(state, portal).entries
+  state.entries.all().under(portal).any(row => fresh[row.key().1].content != row.value().content)
+}
+
 // Whether the portal's newest export was staged by an earlier release, and gives an address that
 // this one screens. That takes as long as translating, so it can't be asked inside a change.
 pub fn is_underscreened(state: State, portal: Str, batch: Export) -> Bool {

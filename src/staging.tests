@@ -60,8 +60,8 @@ fn agency_before_upgrade(title: Str, sentence: Str) -> State {
 }
 
 test "an export from before an upgrade is refused only if it gives a hidden address" {
-  expect download.check_screening(agency_before_upgrade("A home", "Cosy."), "homefind", 1) succeeds
-  expect download.check_screening(
+  expect download.check_upgrade(agency_before_upgrade("A home", "Cosy."), "homefind", 1) succeeds
+  expect download.check_upgrade(
     agency_before_upgrade("A home", "At 12 Elm."),
     "homefind",
     1,
@@ -81,6 +81,30 @@ test "an advert that went out with a hidden address is changed or withdrawn by t
   download.mark_sent(edit state, "homefind", 2, Moment.epoch())
   expect state.sent.get(("homefind", 2, "a")) == action
   expect not download.file(state, "homefind", 2).contains("Elm")
+}
+
+test "an export from before edits were counted is refused only if it misses one" {
+  var state = agency()
+  first = draft(state, "homefind")
+  batch = save(edit state, first, "old", Moment.epoch())
+  state.exports.put(("homefind", 1), Export { ..batch, edits: none })
+  state.properties.put("b", Property { agent: "ann", listing: cottage() })
+  expect download.check_upgrade(state, "homefind", 1) succeeds
+
+  is_downloaded = each(false, true)
+  if is_downloaded {
+    download.mark_sent(edit state, "homefind", 1, Moment.epoch())
+  }
+
+  // The correction is only counted if it's made after the upgrade.
+  before = copy state
+  expect state.properties.update("a", property => { property.listing.price = 1 })
+  if each(false, true) { state.count_changes(before) }
+  if is_downloaded {
+    expect download.check_upgrade(state, "homefind", 1) succeeds
+  } else {
+    expect download.check_upgrade(state, "homefind", 1) fails error.Error { status: 409, .. }
+  }
 }
 
 // Otherwise a change would look as if it had already been delivered.
