@@ -12,8 +12,8 @@ import ./staging
 import ./state { database, Export, State }
 
 // For the routes that go through every listing, as inspecting does after an upgrade. The memory is
-// for the phrases of 5,000 hidden addresses that each have as many as fit.
-const whole_agency = http.Options { cpu: 5s, time_limit: 120s, memory: 1 << 30 }
+// for the phrases of 10,000 hidden addresses, half of them deleted, that each have as many as fit.
+const whole_agency = http.Options { cpu: 5s, time_limit: 120s, memory: 2 << 30 }
 
 pub fn add_routes(edit router: http.Router<Text>) {
   router.read("GET /portals/:portal/exports", list)

@@ -8,12 +8,12 @@ import settings
 import unix
 import web
 
-const max_listings = 5_000
+pub const max_listings = 5_000
 
 data Session is Json { token: Text }
 
 // Starts the server, and waits until it says that it's ready.
-fn start() -> exec.Child {
+pub fn start() -> exec.Child {
   program = settings.program("PROGRAM") else panic("PROGRAM isn't set")
   options = exec.Start {
     output: :pipe,
@@ -43,7 +43,7 @@ fn address_parts(seed: Int) -> Text {
 
 // A change to the address with the most phrases, since each part is read two ways and in two forms.
 // It clears the description, which would only slow the script.
-fn wordiest_address(seed: Int) -> Text {
+pub fn wordiest_address(seed: Int) -> Text {
   var rng = random.new(seed)
   lines = [0, 1].map(_ => List.filled_by(43, _ => "{rng.below(10)}/{rng.below(10)} ne").join(","))
   address = json.object().put("house", lines[0]).put("street", lines[1])
@@ -51,7 +51,7 @@ fn wordiest_address(seed: Int) -> Text {
 }
 
 // Every text is as long as it may be, and has accents, which are slower to screen.
-fn largest_listing(number: Int) -> Text {
+pub fn largest_listing(number: Int) -> Text {
   sentence = json.object()
     .put("text", "A café is 12 m up the hill. ".repeat(3).first_bytes(80))
     .put("is_optional", true)
@@ -107,16 +107,17 @@ fn timed_post(api: web.Client, path: Url, body: Str) -> Text {
 }
 
 // Stages and downloads an export, and returns the rows after its headings.
-fn export_rows(api: web.Client, number: Int) -> List<List<Text>> {
+pub fn export_rows(api: web.Client, number: Int) -> List<List<Text>> {
   _ = timed_post(api, "/portals/homefind/exports", "")
   file = timed_post(api, "/portals/homefind/exports/{number}/download", "")
   if file.contains("Elm") { panic("a hidden address was exported") }
   copy csv.rows(file, ',')[1..]
 }
 
-fn main() {
+// Logs in as the coordinator, and describes the portal.
+pub fn open_agency() -> web.Client {
   url = settings.url("URL") else panic("URL isn't set")
-  var api = web.Client { site: web.site(url) }, server = start()
+  var api = web.Client { site: web.site(url) }
   token = api.post_json<Session>("/login", `{"name":"cora","password":"a long password"}`).token
   api.auth = web.bearer_from_secret(copy token, url)
   _ = api.request("/portals/homefind", web.Request {
@@ -124,6 +125,12 @@ fn main() {
     body: :bytes("application/json", portal()),
   })
 
+  api
+}
+
+fn main() {
+  var server = start()
+  api = open_agency()
   for number in 0..max_listings {
     _ = api.post("/listings", :bytes("application/json", largest_listing(number)))
   }
