@@ -367,41 +367,43 @@ fn phrases_of(address: Address) -> List<Phrase> {
   })
 }
 
-// A phrase with its words run together. Of two with the same letters, one that can't be a place
-// sorts first, so it's the one that a search finds.
-data Joined { letters: Text, may_be_place: Bool }
-Joined is Ordered
-
 // All of the agency's hidden addresses, which no other listing may give either. There it takes the
 // house as well as the street, since a neighbor is free to name the street that they share.
 pub type HiddenAddresses {
-  sorted: List<Joined>,   // their phrases
+  sorted: List<Text>,     // their phrases, each with its words run together
+  places: Set<Text>,      // those that may be just a place, in every address that has them
   initials: [Bool; 256],  // Their first bytes. Most are digits, so most words need no search.
 }
 
 pub fn HiddenAddresses.new(addresses: [Address]) -> HiddenAddresses {
   claim every address in addresses { result.knows(address) }
 
-  var sorted = List<Joined>(), initials = [false; 256]
+  var sorted = List<Text>(), pairs = List<Text>(), initials = [false; 256]
   for at, address in addresses {
-    invariant every i in 0..at { has_phrases(sorted, addresses[i]) }
+    invariant every i in 0..at { has_phrases(sorted + pairs, addresses[i]) }
 
     if not address.is_hidden { continue }
 
     // An agency may have over a million phrases, which is too many to keep as lists of words.
     phrases = phrases_of(address)
     for done, phrase in phrases {
-      invariant every i in 0..at { has_phrases(sorted, addresses[i]) }
-      invariant every i in 0..done { sorted.has(run_together(phrases[i])) }
+      invariant every i in 0..at { has_phrases(sorted + pairs, addresses[i]) }
+      invariant every i in 0..done { (sorted + pairs).has(run_together(phrases[i])) }
 
       initials[phrase.words[0][0]] = true
-      sorted.push(run_together(phrase))
+      letters = run_together(phrase)
+      if phrase.may_be_place { pairs.push(letters) } else { sorted.push(letters) }
     }
   }
 
+  // One seller's two parts may be another's whole address.
+  var places = Set.of(pairs)
+  for letters in sorted { _ = places.swap_remove(letters) }
+
+  sorted.append(pairs)
   sorted.sort()
   sorted.dedup()
-  HiddenAddresses { sorted, initials }
+  HiddenAddresses { sorted, places, initials }
 }
 
 // Whether each phrase that gives this address away is among those to look for, if it's hidden.
@@ -410,13 +412,11 @@ pub spec fn HiddenAddresses.knows(self, address: Address) -> Bool {
   has_phrases(@sorted, address)
 }
 
-spec fn has_phrases(phrases: [Joined], address: Address) -> Bool {
+spec fn has_phrases(phrases: [Text], address: Address) -> Bool {
   not address.is_hidden or every phrase in phrases_of(address) { phrases.has(run_together(phrase)) }
 }
 
-fn run_together(phrase: Phrase) -> Joined {
-  Joined { letters: phrase.words.join(""), may_be_place: phrase.may_be_place }
-}
+fn run_together(phrase: Phrase) -> Text { phrase.words.join("") }
 
 fn add_to_spelling(edit spelled: Text, word: Str) {
   follows_digit = spelled.bytes.last() is some(byte) and byte.is_digit()
@@ -431,17 +431,20 @@ fn spelling(words: [Text]) -> Text {
   spelled
 }
 
+// The phrase that has this spelling, as `run_together` gives it.
+fn letters_of(spelled: Str) -> Text { spelled.replace(" ", "") }
+
 // Even a text that's all addresses takes about half as many.
 const max_searches_per_word = 8
 
 // The hidden phrases that begin in the first `count` of `words`, or inside another that's found.
 // Each is returned in the spelling that it has there. Returns none for words so like hidden
 // addresses at every turn that searching them would hold up the export, as "1 1 1 1" can be.
-fn HiddenAddresses.found_in(self, words: [Text], count: Size) -> List<Joined>? {
+fn HiddenAddresses.found_in(self, words: [Text], count: Size) -> List<Text>? {
   // What's found can't grow faster than the text, whatever is hidden.
   claim if result is some(found) { found.size <= 8 * words.size }
 
-  var found = List<Joined>(), phrase = "", spelled = "", reach = count, searches = 0
+  var found = List<Text>(), phrase = "", spelled = "", reach = count, searches = 0
   for start in 0..words.size {
     if start >= reach { break }
     if not @initials[words[start][0]] { continue }
@@ -451,11 +454,11 @@ fn HiddenAddresses.found_in(self, words: [Text], count: Size) -> List<Joined>? {
       if searches >= max_searches_per_word * words.size { return none }
       searches += 1
       phrase.add(words[last])
-      nearest = @sorted.get(@sorted.partition_point(known => known.letters < phrase)) else break
-      if not nearest.letters.starts_with(phrase) { break }
+      nearest = @sorted.get(@sorted.partition_point(address => address < phrase)) else break
+      if not nearest.starts_with(phrase) { break }
       add_to_spelling(edit spelled, words[last])
-      if nearest.letters == phrase {
-        found.push(Joined { letters: spelled, may_be_place: nearest.may_be_place })
+      if nearest == phrase {
+        found.push(spelled)
         reach = max(reach, last + 1)
       }
     }
@@ -468,16 +471,15 @@ fn HiddenAddresses.found_in(self, words: [Text], count: Size) -> List<Joined>? {
 fn local_places(address: Address, others: HiddenAddresses) -> List<Text> {
   var places = List<Text>()
   for locality in forms_of(pieces_of(words_of(address.locality))) {
-    for phrase in others.found_in(locality, locality.size) else [] {
-      if phrase.may_be_place { places.push(phrase.letters) }
-    }
+    found = others.found_in(locality, locality.size) else continue
+    places.append(found.filter(spelled => others.places.has(letters_of(spelled))))
   }
 
   if places.is_empty() or not address.is_hidden { return places }
 
   // Its own hidden address is in `others` too, and its locality is no excuse for giving that.
-  secrets = Set.of(phrases_of(address).map(phrase => phrase.words.join("")))
-  places.filter(place => not secrets.has(place.replace(" ", "")))
+  secrets = Set.of(phrases_of(address).map(run_together))
+  places.filter(place => not secrets.has(letters_of(place)))
 }
 
 // What a listing may say though it's in `others`, since its own locality, postcode or shown address
@@ -492,7 +494,7 @@ fn own_phrases(address: Address, others: HiddenAddresses) -> Set<Text> {
   // A phrase may run on into the locality, but an address that's only given there isn't its own.
   for street in forms_of(pieces_of(street_address_words(address))) {
     words = street + pieces_of(words_of("{address.locality} {address.postcode else ""}"))
-    for phrase in others.found_in(words, street.size) else [] { own.push(phrase.letters) }
+    own.append(others.found_in(words, street.size) else [])
   }
 
   Set.of(own + phrases_of(address).map(phrase => spelling(phrase.words)))
@@ -542,5 +544,5 @@ pub fn Screen.is_revealed_by(self, text: Str) -> Bool {
 
   pieces = pieces_of(words)
   found = @others.found_in(pieces, pieces.size) else return true  // It can't be shown to be safe.
-  found.any(phrase => not @own.has(phrase.letters))
+  found.any(phrase => not @own.has(phrase))
 }
