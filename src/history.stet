@@ -40,6 +40,17 @@ spec fn has_no_edit(later: State, earlier: State) -> Bool {
   }
 }
 
+// Whether one change counts as an edit exactly if a listing that was already there is different,
+// whatever its status.
+pub spec fn counts_edits(after: State, before: State) -> Bool {
+  (after.edits == before.edits) == every reference: Text {
+    if before.properties.row(reference) is some(then)
+        and after.properties.row(reference) is some(now) {
+      then.listing == now.listing
+    }
+  }
+}
+
 pub spec fn is_for_sale(state: State, reference: Str) -> Bool {
   state.properties.row(reference) is some(property) and property.listing.status is :available
 }

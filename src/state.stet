@@ -155,13 +155,6 @@ fn is_recall(earlier: Listing?, after: Listing) -> Bool {
 
 // Ends a change that began at `before`.
 pub fn State.count_changes(edit self, before: State) {
-  // It counts an edit exactly if a listing that was already there is now different.
-  claim (@edits == old @edits) == every reference: Text {
-    if before.properties.row(reference) is some(then) and @properties.row(reference) is some(now) {
-      then.listing == now.listing
-    }
-  }
-
   can_wait = @properties.all_changes(before.properties, (_, old_row, new_row) => {
     new_row is not some(now) or not is_recall(old_row?.listing, now.listing)
   })
@@ -268,6 +261,7 @@ pub State is saved_state.Stored {
     // Only tests skip this, when they break a rule on purpose.
     if not tx.skips_proof {
       proved require history.follows(after, before)
+      proved require history.counts_edits(after, before)
     }
   }
 }
