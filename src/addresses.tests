@@ -440,6 +440,7 @@ table District | typed: Str              | respelled: Str {
   saint        | "St Albans, Herts"      | "Saint Albans, Herts."
   northern     | "North Shields, Tyne"   | "N. Shields, Tyne"
   postal       | "Ballsbridge, Dublin 4" | "Ballsbridge Dublin 4"
+  initials     | "Washington, D.C."      | "Washington DC"
   unspaced     | "朝阳区，北京"          | "朝阳区北京"
 }
 
