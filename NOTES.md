@@ -50,6 +50,7 @@
 - A locality that has commas is repeated by any one of its parts.
 - Two parts are a whole address even if its `street` goes on to repeat its locality. So a hidden "Rose
   Cottage, Mill Lane, Ashby" in Ashby holds a listing whose locality is "Rose Cottage, Mill Lane".
+- Initials that end an address, as in "Washington, D.C.", don't make two parts numbered.
 - A listing's own address may run on into its locality and postcode, but a hidden address that's only
   in one of those isn't its own. "Flat 1, 2 Elm Street" doesn't have the words "12 Elm Street".
 - A text that keeps beginning a hidden address, as "1 1 1 1 …" can, counts as giving it once the search

@@ -501,6 +501,8 @@ test "two parts count in a locality if they're a whole address, or have its flat
     ("Flat 3, Maple Court", "Elm Street, Camden", "Flat 3, Maple Court"),
     ("Maple Court Apt 3", "Elm Street, Camden", "Maple Court Apt 3, Elm Street"),
     ("Casa Rosa", "Calle Mayor, 12", "Calle Mayor 12"),
+    ("Casa Rosa", "Calle Mayor, 12 B", "Calle Mayor 12 B"),
+    ("Casa Rosa", "Calle Mayor, B", "Calle Mayor B"),
   )
 
   // For this one they're only two unnumbered parts, which mustn't let the other's address out.

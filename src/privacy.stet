@@ -174,6 +174,11 @@ data Part {
 
 fn Part.is_numbered(self) -> Bool { not @number.is_empty() and not @name.is_empty() }
 
+// Such as the D.C. that ends an address. One letter alone may be a house's.
+fn Part.is_initials(self) -> Bool {
+  @name.is_empty() and @number.size > 1 and not @number.any(is_house_number)
+}
+
 fn parts_of(typed: [List<Text>]) -> List<Part> {
   var parts = List<Part>(), part = Part {}
   for typed_part in typed {
@@ -324,7 +329,7 @@ fn phrases_of_parts(parts: [Part]) -> List<Phrase> {
     // "Rose Cottage, Mill Lane" is enough to find "Rose Cottage, 12 Mill Lane".
     var pairs: List<List<Text>> = [part.name + next.number + next.name]
     if next.is_numbered() { pairs.push(part.name + next.name) }
-    may_be_place = next.number.is_empty()
+    may_be_place = (next.number.is_empty() or next.is_initials())
       and not has_house_or_flat(part.name)
       and not has_house_or_flat(next.name)
     for pair in pairs {
