@@ -1,17 +1,9 @@
 # Notes
 
 ## Open questions
-- May an agent confirm a guess at a colleague's hidden address? If they write it in their own listing,
-  the next inspection says `reveals_address`. That's kept, since they need the reason to mend the advert.
-- Should other listings be screened for more? They may say "12 Elm", "12 Main St" for 12 North Main
-  Street, "12 Elm Street" for 12-14 or for "12 Elm Street Ashby" with no comma, "Hauptstraße 3" if the
-  3 is in `house`, and "The Old Rectory" if that's all of `street`. Screening those would also hold
-  innocent adverts, such as "Elm Street, 3 bedrooms".
-- Should a hidden listing's own address be matched only as whole words? With `house` "Flat A", "a flat
-  above a shop" counts as giving it, and so does "lovely" with a part "Ely". That's kept, since it also
-  catches "#ElmStreetLiving".
-- Should cells that begin with "=" be refused? They're exported as typed, so an agent's formula would
-  run if a coordinator opened the file in a spreadsheet.
+- Should a coordinator be able to forget a deleted address? One that was hidden by mistake goes on
+  holding other listings until 5,000 more are deleted, and no route shows or removes it. Today it has to
+  be corrected, or shown, before its listing is deleted.
 
 ## Rules that must always hold
 1. A seller's hidden street address never appears in an exported field. That goes for each part that
@@ -44,6 +36,8 @@
   have an older advert for it, that's withdrawn.
 - A hidden listing is screened in every field. So one whose locality has its street's name, or whose
   postcode was also typed in `street`, is held from portals that take that field.
+- Other listings aren't screened for more than README.md says. They may say "12 Main St" for 12 North
+  Main Street, "12 Elm Street" for 12-14, and "Hauptstraße 3" if the 3 is in `house`.
 - A single letter counts as a house number, and a part of two letters, such as IL, is only found as a
   whole word. "Flat" before any other word is part of a name, as in Flat Iron Lane.
 - Of two house numbers in a row, as in "3, 12 Elm Street", the second belongs to the street.
@@ -71,7 +65,7 @@
 - An export that was staged before edits were counted, and hasn't been downloaded, is stale if any of
   its adverts would now be different, even if that's only because its portal was described again.
 - An agent can tell two things of others' listings: that one of them made an export stale, and that a
-  hidden address is in the agent's own text. Neither says which listing it is.
+  hidden address is in the agent's own text (`reveals_address`). Neither says which listing it is.
 - A sold listing can be made available again, and is then exported again.
 - A response may be partial, late or repeated. It's refused whole if a row is malformed, repeats a
   listing, or isn't from that export. The first 500 bytes of a row's message are kept.
@@ -79,7 +73,7 @@
   later `rejected` doesn't undo an acceptance. A `not_found` for an advert, or an `already_listed`
   for a withdrawal, does, unless it's about an older export.
 - Each portal's newest 100 exports are kept. A response to an older one gets 404.
-- A file is for the portal's importer, so cells aren't altered to stop a spreadsheet running formulas.
+- Cells that begin with "=" are exported as typed, since a file is for the portal's importer.
 - A disabled agent's listings go on being exported. An agent who forgets their password gets a new
   account, and a coordinator gives it their listings.
 - The quotas are 5,000 listings, 50 portals and 500 categories for each. Portals can't be deleted. A

@@ -100,7 +100,9 @@ the listing back. An advert that has already gone out is changed or withdrawn by
 - The number may follow the name, as in "Calle Mayor 12", if that's all of `street` and the house has
   no other number.
 - The hidden listing may not give any remaining part, with or without its number, or as "12 Elm". Nor
-  may it give the whole of `street`, or a `house` that's a name.
+  may it give the whole of `street`, or a `house` that's a name. These are also matched inside longer
+  words, as in "#ElmStreetLiving". **That can hold a harmless advert:** with `house` "Flat A", "a flat
+  above a shop" counts as giving it, and so does "lovely" with a part "Ely".
 - No other listing may give a numbered part ("12 Elm Street"), a part with the next ("Rose Cottage,
   Mill Lane", even if a number came between them), the flat with its building ("Flat 3, Maple Court")
   or the whole address, unless its own shown address has those words too. So a shown flat in the same
@@ -121,8 +123,8 @@ order that they were typed, so they may say "12 Elm" or "Elm Street 12".
 
 **The limit for localities:** two unnumbered parts can't be told from a district. If "Rose Cottage, Mill
 Lane, Camden" is hidden in NW1, a listing whose locality is "Rose Cottage, Mill Lane" exports that. And a
-district's listings are still held if it's the whole of a hidden address, or reads as a numbered part,
-as "Camden, London" or "1 Camden" would be.
+district's listings are still held if it's the whole of a hidden address, or has what reads as a house
+number, as "London, N1" does.
 
 ## What's proved, and what's tested
 The proofs trust the library's store, and say nothing of a request that panics. Those about a whole
@@ -134,9 +136,10 @@ wrote is assumed to be as consistent.
 - It advertises only properties that are still for sale. A withdrawal has no details.
 - It withdraws each property that's sold or off the market, unless by its first download the portal
   had never been sent it, or had acknowledged its withdrawal.
+- At its first download, each advert gives its listing's fields as they are at that moment.
 - Each advert is on record as sent. The file has each row on record once, apart from deleted listings.
 - Every cell of an advert passed the screen at staging, and the screen was given every address that's
-  hidden now. No cell has its listing's hidden `street` as it's written there. That the screen
+  hidden in a listing now. No cell has its listing's hidden `street` as it's written there. That the screen
   recognizes anything more is only tested.
 - Each advert fills the required fields and meets the limits that the portal had at staging.
 
@@ -146,8 +149,12 @@ check. That the routes send the text that was proved is only tested.
 **Proved of the steps**
 - No route can take a property off the market, add or change a hidden address, or change a hidden
   listing's title or description, without making every staged export stale. A download is recorded
-  exactly if its export is the portal's newest and isn't stale, once it has passed the check below for
+  exactly if its export is the portal's newest and isn't stale, once it has passed the checks below for
   an earlier release.
+- Every route counts an edit, which makes stale each export that hasn't been downloaded, exactly if it
+  changes the details or status of a listing that's already there.
+- No route can delete a listing without keeping its hidden address, or forget that before 5,000 more
+  have been kept. This is also checked on every change. The screen is given each one that's kept.
 - Over any history of downloads and answers, a listing is left out of an export exactly if the portal
   confirmed an export with that content, and no export from that one on has sent anything else or been
   contradicted, or if there's nothing to show and nothing was ever sent (src/acknowledgment.stet). So
@@ -179,7 +186,10 @@ listings and portals are kept.
   for "Fifth" or "and" for "&", a misspelling, or a hint such as "opposite the Red Lion", so agents
   should still read their adverts.
 - That a listing which fits isn't held back, and which optional sentences it keeps.
-- That other changes, such as to a price, don't make an export stale.
+- Which hidden phrases are just two unnumbered parts, and letting a listing name its own locality.
+- That other changes don't make an export stale, such as a deletion, or a new price after the download.
+- That an export which an earlier release staged is refused if it missed a correction.
+- That only 5,000 deleted addresses are kept.
 - Telling one advert from another by its hash, the file's headings, reading a response's CSV, and
   keeping the newest 100 exports.
 - The steps together, in drawn histories with two pretend portals that lose files and answer late.
@@ -187,5 +197,6 @@ listings and portals are kept.
 - That no reply to an agent depends on another's listing, apart from the two ways in NOTES.md.
 - Which routes need a coordinator, requests at the same time, and crashes and disk faults.
 - The largest agency: 5,000 listings of the greatest length are staged in about 4 seconds, or 8 if
-  each hides an address of over a hundred parts, which may also take 600 MB of memory. One agent's
+  each hides an address of over a hundred parts, which may also take 600 MB of memory. With 5,000 more
+  of those kept from deleted listings, it's about 15 seconds and 950 MB (slow/deleted.stet). One agent's
   repetitive listings don't stop an export.
