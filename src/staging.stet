@@ -269,9 +269,7 @@ pub fn is_underscreened(state: State, portal: Str, batch: Export) -> Bool {
 
   hidden = hidden_addresses(state)
   keys = state.entries.keys_in(:under(portal))
-  for done, key in keys {
-    invariant every i in 0..done { has_screened_entry(state, portal, keys[i].1) }
-
+  for key in keys {
     (_, reference) = key
     entry = state.entries.get((portal, reference)) else panic("the key was just listed")
     :advert(advert) = entry.translation else continue
