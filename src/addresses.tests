@@ -493,11 +493,12 @@ test "a numbered part or a whole address counts even in a locality" (
   }
 }
 
-test "two parts count in a locality if they're a whole address, or have its flat or number" {
+test "parts count in a locality if they're a whole address, or have its flat or number" {
   (house, street, locality) = each(
     ("Rose Cottage", "Mill Lane", "Rose Cottage, Mill Lane"),
     ("", "Rose Cottage, Mill Lane", "Near Rose Cottage, Mill Ln"),
     ("", "Rose Cottage, Mill Lane, Ashby", "Rose Cottage, Mill Lane"),
+    ("The Barn", "Oak Farm, Mill Lane, Ashby", "The Barn, Oak Farm, Mill Lane"),
     ("Flat 3, Maple Court", "Elm Street, Camden", "Flat 3, Maple Court"),
     ("Maple Court Apt 3", "Elm Street, Camden", "Maple Court Apt 3, Elm Street"),
     ("Casa Rosa", "Calle Mayor, 12", "Calle Mayor 12"),
