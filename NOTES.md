@@ -42,8 +42,8 @@
   whole word. "Flat" before any other word is part of a name, as in Flat Iron Lane.
 - Of two house numbers in a row, as in "3, 12 Elm Street", the second belongs to the street.
 - A locality that has commas is repeated by any one of its parts.
-- Two parts are a whole address even if its `street` goes on to repeat its locality. So a hidden "Rose
-  Cottage, Mill Lane, Ashby" in Ashby holds a listing whose locality is "Rose Cottage, Mill Lane".
+- An address is still whole without the locality that its `street` repeats. So a hidden "Rose Cottage,
+  Mill Lane, Ashby" in Ashby holds a listing whose locality is "Rose Cottage, Mill Lane".
 - Initials that end an address, as in "Washington, D.C.", don't make two parts numbered.
 - A listing's own address may run on into its locality and postcode, but a hidden address that's only
   in one of those isn't its own. "Flat 1, 2 Elm Street" doesn't have the words "12 Elm Street".

@@ -350,10 +350,9 @@ fn phrases_of(address: Address) -> List<Phrase> {
   readings = readings_of(typed)
   var phrases = readings.flat_map(phrases_of_parts)
 
-  // Two parts are the whole address if only its locality follows them.
-  all_parts = typed.flat_map(words => words)
-  for edit phrase in phrases {
-    if phrase.words == all_parts { phrase.may_be_place = false }
+  // Parts that may all be places are still the whole address, without the locality that follows.
+  if not phrases.is_empty() and phrases.all(phrase => phrase.may_be_place) {
+    phrases.push(Phrase { words: typed.flat_map(words => words) })
   }
 
   whole = street_address_words(address)
