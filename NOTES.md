@@ -1,9 +1,9 @@
 # Notes
 
 ## Open questions
-- Should a coordinator be able to forget a deleted address? One that was hidden by mistake goes on
-  holding other listings until 5,000 more are deleted, and no route shows or removes it. Today it has to
-  be corrected, or shown, before its listing is deleted.
+- Should a refusal undo a closing row that was uploaded before it? Today it doesn't, since a later
+  `rejected` never undoes an acceptance. So if a portal's failures come in several files, and the one
+  with the closing row is uploaded first, a withdrawal that failed counts as delivered.
 
 ## Rules that must always hold
 1. A seller's hidden street address never appears in an exported field. That goes for each part that
@@ -20,6 +20,12 @@
 9. Another seller's hidden address never holds a listing back for two unnumbered parts in that
    listing's own locality, unless they're that whole address, or its flat and building.
 10. At its first download, a file has each of its listings as that listing is at that moment.
+11. An upload never delivers a listing for which it has a row that's `rejected`, `already_listed` or
+    unknown, whatever its other rows say.
+12. A closing row delivers only what its own export's file sent, and nothing that the portal has already
+    refused in that export.
+13. In any format, a file has the same rows and cells as in ours, and a withdrawal can't be read as an
+    advert.
 
 ## Other rules
 - Agents inspect a staged export and correct their listings, but the download needs no approval.
@@ -27,8 +33,13 @@
   answered or not.
 - The locality and the postcode aren't hidden. Where a postcode would give the house away, leave it out.
 - A listing may show its own address though another hides the same one.
-- Every portal gets CSV with its own headings, and answers in one CSV format. A portal applies files
-  in the order that they were downloaded, however late it answers them.
+- A portal applies files in the order that they were downloaded, however late it answers them.
+- A file's headings are compared exactly, so "Price" and "price" differ. A column may be headed `export`,
+  `reference` or `action` once that heading has been renamed.
+- Where case is ignored, that goes for every alphabet, and outer spaces are ignored too. So the word for
+  `withdraw` can't be "NEW " if that for `add` is "new".
+- Reading a portal shows `file` or `response` only if it was given, with our delimiter, headings and
+  actions for those that were left out.
 - Optional sentences are kept from first to last, each if there's still room. Nothing else is ever
   shortened. Lengths count Unicode code points, with one space between sentences.
 - A listing is held back from a portal if none of its categories is there, a required field is empty,
@@ -51,8 +62,8 @@
   passes eight steps for each word. That can't happen in 15 words or fewer.
 - An address that's deleted twice takes two of the 5,000 places. One that was deleted before the service
   kept them isn't screened. Deleting doesn't make an export stale.
-- An export has the listings and the portal's description as they were at staging. Its rows are fixed
-  at the first download, so a response that comes before then counts.
+- An export has the listings and the portal's description, with its file's format, as they were at
+  staging. Its rows are fixed at the first download, so a response that comes before then counts.
 - Only a portal's newest export can be inspected or downloaded (409 `superseded`). Staging again
   replaces one that wasn't downloaded, and skips its number.
 - Any change to a listing's details or status makes stale every export, on every portal, that hasn't
@@ -67,8 +78,16 @@
 - An agent can tell two things of others' listings: that one of them made an export stale, and that a
   hidden address is in the agent's own text (`reveals_address`). Neither says which listing it is.
 - A sold listing can be made available again, and is then exported again.
-- A response may be partial, late or repeated. It's refused whole if a row is malformed, repeats a
-  listing, or isn't from that export. The first 500 bytes of a row's message are kept.
+- A response may be partial, late or repeated. It's read by the portal's description as it is at the
+  upload, and refused whole if any row, even a closing one, is malformed or isn't from that export.
+- A response's other columns may share a heading. Its four own may each come only once.
+- Every receipt has `unknown_results`, whose words have no outer spaces. A portal with no `results` has
+  no closing row, and an unknown word from it is malformed.
+- A second closing row adds nothing. One counts a deleted listing as `outdated`, as that listing's own
+  row would. It passes over a listing that was ever given another result in that export, even if a row
+  has accepted it since.
+- Earlier releases kept only a listing's latest refusal. So for a file that one of them handed out, a
+  closing row also passes over a listing that the portal has refused in any later export.
 - Accepting an older export delivers a change if every export since has sent the same content. A
   later `rejected` doesn't undo an acceptance. A `not_found` for an advert, or an `already_listed`
   for a withdrawal, does, unless it's about an older export.
