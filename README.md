@@ -115,7 +115,8 @@ the listing back. An advert that has already gone out is changed or withdrawn by
 
 An address that's hidden when its listing is deleted goes on being screened in other listings. **The
 last 5,000** such addresses are kept. They don't count towards the quota of listings, and no route shows
-them. A new listing may still show the same address as its own.
+them. A new listing may still show the same address as its own. A coordinator can't forget a deleted
+address, so **if one was hidden by mistake, correct it or show it before you delete its listing.**
 
 **The limit:** otherwise, parts that are run together with no comma count as one. If "Rose Cottage Mill
 Lane" is hidden, "On Mill Lane" is exported. Other listings are only screened for the words in the
