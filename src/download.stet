@@ -3,7 +3,6 @@ import csv
 import error
 import ./delivery { Action, action_due, after_sending, Delivery }
 import ./history
-import ./portal { fixed_headings }
 import ./privacy { screen_version }
 import ./staging
 import ./state { Entry, Export, State }
@@ -206,19 +205,22 @@ pub fn file(state: State, portal: Str, number: Int) -> Text {
 
   // Read back as CSV, it has the headings, and then each row that's on record, once.
   claim if succeeds {
-    csv.rows(result, ',') returns table and is_file_of(table, state, portal, number)
+    state.exports.row((portal, number)) is some(staged)
+      and csv.rows(result, staged.format.delimiter.separator) returns table
+      and is_file_of(table, state, portal, number)
   }
 
   batch = downloadable(state, portal, number)
-  var writer = csv.Writer.for_programs(',')
-  headings = fixed_headings + batch.headings
+  separator = batch.format.delimiter.separator
+  var writer = csv.Writer.for_programs(separator)
+  headings = batch.format.headings.list() + batch.headings
   writer.write_row(headings)
   spec var table: List<List<Text>> = [headings]
   proof csv.written_table_grows(writer.pending_text(), "", table, 0, writer)
   references = references_sent(state, portal, number)
   for done, reference in references {
     // `table` is what the text so far reads back as.
-    invariant csv.is_written_table(writer.pending_text(), table, ',', false)
+    invariant csv.is_written_table(writer.pending_text(), table, separator, false)
     invariant table.size == done + 1 and table[0] == headings
     invariant every i in 0..done {
       table[i + 1].size > 2
@@ -233,7 +235,7 @@ pub fn file(state: State, portal: Str, number: Int) -> Text {
     proof csv.written_table_grows(writer.pending_text(), before, table, done + 1, writer)
   }
 
-  proof csv.written_table_reads_back(writer.pending_text(), table, ',', false)
+  proof csv.written_table_reads_back(writer.pending_text(), table, separator, false)
   writer.take_text()
 }
 
@@ -270,14 +272,14 @@ fn row_of(state: State, portal: Str, number: Int, batch: Export, reference: Str)
 
   action = state.sent.get((portal, number, reference)) else panic("the row was just listed")
   entry = state.entries.get((portal, reference)) else panic("the newest export has its entries")
-  start: List<Text> = [batch.id, reference, action.name]
+  start: List<Text> = [batch.id, reference, batch.format.actions.word_for(action)]
   start + cells(entry, batch.headings.size)
 }
 
 spec fn is_file_of(table: [List<Text>], state: State, portal: Str, number: Int) -> Bool {
   state.exports.row((portal, number)) is some(batch)
     and table.size > 0
-    and table[0] == fixed_headings + batch.headings
+    and table[0] == batch.format.headings.list() + batch.headings
     and (every i in 1..table.size {
       is_row_on_record(table[i], state, portal, number)
         and has_row(state, portal, number, table[i][1])
@@ -303,7 +305,7 @@ spec fn is_row_on_record(row: [Text], state: State, portal: Str, number: Int) ->
     and state.sent.row((portal, number, row[1])) is some(action)
     and state.entries.row((portal, row[1])) is some(entry)
     and row[0] == batch.id
-    and row[2] == action.name
+    and row[2] == batch.format.actions.word_for(action)
     and match entry.translation {
       :advert(advert) => row[3..] == advert.cells
       :held(_) | :not_for_sale => row.size == 3 + batch.headings.size

@@ -1,14 +1,16 @@
 // Follows one export from its draft to its file, to prove the rules of the whole. Nothing calls
 // this. The routes make the same four calls, each on the data as it is by then.
 import csv
+import unicode { name_key }
 import ./advert { fits, gives_fields, hides_street, is_screened }
 import ./delivery { is_settled }
+import ./dialect { ActionWords }
 import ./download
 import ./history { follows, is_downloaded, is_for_sale, is_valid }
 import ./staging
 import ./state { State }
 
-pub data File { number: Int, table: List<List<Text>> }
+pub data File { number: Int, words: ActionWords, table: List<List<Text>> }
 
 // The states are the data at each of the four steps. Any changes at all may come between them.
 pub fn run_export(
@@ -26,12 +28,12 @@ pub fn run_export(
       and follows(old sent, saved)
       and follows(filed, sent) {
     (every i in 1..result.table.size {
-      is_bare_withdrawal(result.table[i])
+      is_bare_withdrawal(result.table[i], result.words)
         or may_go_out(result.table[i], drafted, filed, portal, result.number)
     })
       and was_screened_for_all(drafted, filed)
       and if not is_downloaded(old sent, portal, result.number) {
-        withdraws_all_sold(result.table, old sent, filed, portal)
+        withdraws_all_sold(result, old sent, filed, portal)
       }
   }
 
@@ -43,19 +45,30 @@ pub fn run_export(
       and follows(filed, sent)
       and not is_downloaded(old sent, portal, result.number) {
     every i in 1..result.table.size {
-      is_bare_withdrawal(result.table[i])
+      is_bare_withdrawal(result.table[i], result.words)
         or is_up_to_date(result.table[i], drafted, old sent, portal)
     }
+  }
+
+  // Its words are those that the portal had at staging.
+  claim if succeeds {
+    drafted.portals.row(portal)?.file_format().actions == result.words
   }
 
   draft = staging.draft(drafted, portal)
   _ = staging.save(edit saved, draft, id, now)
   download.mark_sent(edit sent, portal, draft.number, now)
-  File { number: draft.number, table: csv.rows(download.file(filed, portal, draft.number), ',') }
+  table = csv.rows(download.file(filed, portal, draft.number), draft.format.delimiter.separator)
+  File { number: draft.number, words: draft.format.actions, table }
 }
 
-spec fn is_bare_withdrawal(row: [Text]) -> Bool {
-  row.size > 2 and row[2] == "withdraw" and every i in 3..row.size { row[i] == "" }
+// Not even a portal that ignores case could take it for an advert.
+spec fn is_bare_withdrawal(row: [Text], words: ActionWords) -> Bool {
+  row.size > 2
+    and row[2] == words.withdraw
+    and name_key(row[2]) != name_key(words.add)
+    and name_key(row[2]) != name_key(words.change)
+    and every i in 3..row.size { row[i] == "" }
 }
 
 // Whether the row advertises a property that's still for sale, in cells that fit the portal and
@@ -64,13 +77,14 @@ spec fn may_go_out(row: [Text], drafted: State, filed: State, portal: Str, numbe
   if row.size < 3 { return false }
 
   (reference, action, cells) = (row[1], row[2], row[3..])
-  (action == "add" or action == "change")
-    and filed.properties.row(reference) is some(now)
+  filed.properties.row(reference) is some(now)
     and now.listing.status is :available
     and hides_street(cells, now.listing.address)
     and drafted.properties.row(reference) is some(then)
     and is_screened(cells, then.listing.address, staging.hidden_addresses(drafted))
     and drafted.portals.row(portal) is some(vocabulary)
+    and (action == vocabulary.file_format().actions.add
+      or action == vocabulary.file_format().actions.change)
     and fits(cells, vocabulary)
     and filed.deliveries.row((portal, reference)) is some(delivery)
     and delivery.content is :advert(_)
@@ -98,12 +112,14 @@ spec fn was_screened_for_all(drafted: State, filed: State) -> Bool {
 
 // Whether the file withdraws each property that's off the market now, unless, as the download
 // began, the portal had never been sent it or had acknowledged its withdrawal.
-spec fn withdraws_all_sold(table: [List<Text>], began: State, filed: State, portal: Str) -> Bool {
+spec fn withdraws_all_sold(file: File, began: State, filed: State, portal: Str) -> Bool {
   every reference: Text {
     if filed.properties.row(reference) is some(now)
         and now.listing.status is not :available
         and not is_settled(began.deliveries.row((portal, reference)), :nothing) {
-      any i in 1..table.size { is_bare_withdrawal(table[i]) and table[i][1] == reference }
+      any i in 1..file.table.size {
+        is_bare_withdrawal(file.table[i], file.words) and file.table[i][1] == reference
+      }
     }
   }
 }

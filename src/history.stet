@@ -86,6 +86,7 @@ spec fn keeps_export(later: State, earlier: State, portal: Str, number: Int) -> 
   (before, after) = (earlier.exports.row((portal, number)), later.exports.row((portal, number)))
   after?.id == before?.id
     and after?.headings == before?.headings
+    and after?.format == before?.format
     and after?.recalls == before?.recalls
     and after?.edits == before?.edits
     and every reference: Text {

@@ -175,10 +175,10 @@ test "staging again replaces an export that wasn't downloaded" with scenarios {
 // A downloaded export. `rows` leaves out the headings.
 data File { path: Text, text: Text, rows: List<List<Text>> }
 
-fn download(cora: TestClient, path: Str) -> File {
+fn download(cora: TestClient, path: Str, separator: csv.Separator = ',') -> File {
   reply = cora.post("{path}/download", "")
   expect reply.status() == 200
-  rows = csv.rows(reply.body, ',') catch _ { panic("the file isn't CSV") }
+  rows = csv.rows(reply.body, separator) catch _ { panic("the file isn't CSV") }
   File { path, text: reply.body, rows: copy rows[1..] }
 }
 
@@ -682,6 +682,87 @@ test "a listing may name its district, but not a hidden house in it" with scenar
     change(ann, seven, `{"address":{"locality":"12 Elm Street, Camden"}}`)
     expect ann.get(stage(cora)).json_at("listings.0.problems")
       == `[{"kind":"reveals_address","column":"locality"}]`
+  })
+}
+
+// A portal that has its own format.
+const casa = `{"categories":{"residential":"HOME"},`
+  + `"columns":[{"heading":"Title","field":"title"},{"heading":"Price","field":"price"}],`
+  + casa_file
+  + "}"
+
+const casa_file = `"file":{"delimiter":";",`
+  + `"headings":{"export":"Batch","reference":"Ref","action":"Op"},`
+  + `"actions":{"add":"NEW","change":"UPD","withdraw":"DEL"}}`
+
+fn with_casa(scene: fn(TestClient)) {
+  with_server(() => {
+    cora = log_in("cora")
+    expect cora.put("/portals/casa", casa).status() == 201
+    scene(cora)
+  })
+}
+
+fn casa_export(cora: TestClient) -> File { download(cora, stage(cora, "casa"), ';') }
+
+fn File.id(self) -> Text { @rows[0][0] }
+
+// Each row's action and reference.
+fn File.orders(self) -> List<Text> { @rows.map(row => "{row[2]} {row[1]}") }
+
+test "a file is in its portal's format, and inspection keeps our words" with scenarios {
+  with_casa(cora => {
+    a = add(cora, Listing { ..cottage(), title: "Big; bright, airy" })
+    first = casa_export(cora)
+    expect first.text.lines()
+      == ["Batch;Ref;Op;Title;Price", "{first.id()};{a};NEW;\"Big; bright, airy\";250000"]
+    expect cora.get(first.path).text_at("listings.0.action") == "add"
+    expect respond(cora, first, "accepted").int_at("delivered") == 1
+
+    change(cora, a, `{"price":240000}`)
+    expect casa_export(cora).orders() == ["UPD {a}"]
+
+    change(cora, a, sold)
+    last = casa_export(cora)
+    expect last.text.lines()[1..] == ["{last.id()};{a};DEL;;"]
+  })
+}
+
+test "a new format changes no export that's been staged, and sends nothing again" with scenarios {
+  with_casa(cora => {
+    expect cora.put("/portals/casa", casa.replace(",{casa_file}", "")).status() == 200
+    _ = add_cottage(cora)
+    _ = respond(cora, export_file(cora, "casa"), "accepted")
+    b = add_cottage(cora)
+    path = stage(cora, "casa")
+    early: File? = if each(true, false) { download(cora, path) } else { none }
+
+    expect cora.put("/portals/casa", casa).status() == 200
+    second = download(cora, path)
+    expect early is none or early == second
+    expect second.text.lines()
+      == ["export,reference,action,Title,Price", "{second.id()},{b},add,Stone cottage,250000"]
+
+    expect respond(cora, second, "accepted").int_at("delivered") == 1
+    expect casa_export(cora).text.lines() == ["Batch;Ref;Op;Title;Price"]
+  })
+}
+
+test "a portal's format is shown, and one that breaks a rule changes nothing" with scenarios {
+  with_casa(cora => {
+    shown = cora.get("/portals/casa").body
+    expect shown.contains(casa_file)
+    for (good, bad) in [
+      (`";"`, `":"`),
+      (`"DEL"`, `"new"`),
+      (`"Ref","action"`, `"Price","action"`),
+    ] {
+      expect cora.put("/portals/casa", casa.replace(good, bad)).status() == 400
+      expect cora.get("/portals/casa").body == shown
+    }
+
+    upserts = casa.replace("NEW", "UPSERT").replace("UPD", "UPSERT")
+    expect cora.put("/portals/casa", upserts).status() == 200
   })
 }
 

@@ -1,5 +1,6 @@
-// A portal's vocabulary: its categories, and the columns of the file that it takes.
+// A portal's vocabulary: its categories, and the columns and format of the file that it takes.
 import json { Json }
+import ./dialect { FileFormat }
 import ./listing { Category, is_slug, Line }
 
 pub type PortalName = Text where it.size <= 40 and is_slug(it)
@@ -28,25 +29,29 @@ pub data Column is Json {
   max_length: Length? = none,
 }
 
-// Every file begins with these columns.
-pub const fixed_headings: List<Text> = ["export", "reference", "action"]
-
 fn are_distinct(columns: [Column]) -> Bool {
   columns.size <= Field.all.size and columns.all(column => {
-    not fixed_headings.has(column.heading)
-      and columns.count(other => other.heading == column.heading or other.field == column.field)
-        == 1
+    columns.count(other => other.heading == column.heading or other.field == column.field) == 1
   })
 }
 
 pub type Columns = List<Column>
   where not it.is_empty() and are_distinct(it),
-    "must be one or more, each with a field and a heading of its own, apart from export, reference and action"
+    "must be one or more, each with a field and a heading of its own"
 
 // The portal's word for each of the agency's categories that it has one for.
 pub type Categories = Map<Category, Line> where it.size <= 500, "must be at most 500"
 
-pub data Portal is Json { categories: Categories, columns: Columns }
+fn have_own_headings(columns: [Column], file: FileFormat?) -> Bool {
+  first = (file else FileFormat {}).headings.list()
+  columns.all(column => not first.has(column.heading))
+}
+
+pub data Portal is Json { categories: Categories, columns: Columns, file: FileFormat? = none }
+  where have_own_headings(columns, file),
+    "can't give a column the file's heading for export, reference or action"
+
+pub fn Portal.file_format(self) -> FileFormat { @file else FileFormat {} }
 
 // Whether the first `size` bytes of `category` are whole levels, so that "house" covers
 // "house/cottage" but not "houseboat".

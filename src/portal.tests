@@ -1,3 +1,4 @@
+import json
 import ./samples { homefind }
 
 test "a category falls back to the narrowest one that the portal has" {
@@ -14,5 +15,48 @@ test "columns can't share a heading or a field, or take a fixed heading" {
   expect are_distinct([title, Column { heading: "Price", field: :price }])
   expect not are_distinct([title, Column { heading: "Title", field: :price }])
   expect not are_distinct([title, Column { heading: "Name", field: :title }])
-  expect not are_distinct([Column { heading: "action", field: :title }])
+  expect not have_own_headings([Column { heading: "action", field: :title }], none)
+}
+
+// Whether a description is taken that has this member, and a column headed `heading`.
+fn is_taken(member: Str, heading: Str = "Price") -> Bool {
+  columns = `"columns":[{"field":"price","heading":` + json.quote(heading) + "}]"
+  json.try_decode<Portal>(`{"categories":{},` + "{columns},{member}}") is not none
+}
+
+test "a file's format may leave out any part" {
+  expect is_taken(
+    each(
+      `"file":{}`,
+      `"file":{"delimiter":","}`,
+      `"file":{"delimiter":"\t"}`,
+      `"file":{"delimiter":"|"}`,
+      `"file":{"headings":{"reference":"price"}}`,
+      `"file":{"headings":{"export":"reference","reference":"export"}}`,
+      `"file":{"actions":{"change":"add"}}`,
+    )
+  )
+}
+
+test "a column may take one of our headings once that's been renamed" {
+  expect is_taken(`"file":{"headings":{"action":"Op"}}`, heading: "action")
+  expect not is_taken(`"file":{"headings":{"action":"Op"}}`, heading: "export")
+}
+
+test "a file's format is refused if the file could be misread" {
+  expect not is_taken(
+    each(
+      `"file":{"delimiter":""}`,
+      `"file":{"delimiter":";;"}`,
+      `"file":{"delimiter":"comma"}`,
+      `"file":{"headings":{"export":" "}}`,
+      `"file":{"headings":{"export":"action"}}`,
+      `"file":{"headings":{"action":"Price"}}`,
+      `"file":{"actions":{"withdraw":""}}`,
+      `"file":{"actions":{"withdraw":"Change"}}`,
+      `"file":{"actions":{"add":"WITHDRAW"}}`,
+      `"file":{"actions":{"add":"new","withdraw":"NEW "}}`,
+      `"file":{"actions":{"change":"ändern","withdraw":"ÄNDERN"}}`,
+    )
+  )
 }

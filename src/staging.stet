@@ -7,6 +7,7 @@ import json
 import sha256
 import ./advert { fits, gives_fields, hides_street, is_screened, Translation }
 import ./delivery { Content, ExportNumber }
+import ./dialect { FileFormat }
 import ./history
 import ./listing { Address, Listing }
 import ./portal { Portal }
@@ -20,6 +21,7 @@ pub data Draft {
   portal: Text,
   number: ExportNumber,
   headings: List<Text>,
+  format: FileFormat,
   recalls: Int,
   edits: Int,
   entries: Map<Text, Entry>,  // by reference
@@ -93,6 +95,9 @@ pub fn draft(state: State, portal: Str) -> Draft {
   }
 
   claim if succeeds { history.is_newest(state, portal, result.number - 1) }
+  claim if succeeds and state.portals.row(portal) is some(vocabulary) {
+    result.format == vocabulary.file_format()
+  }
 
   // It has an entry for each listing and for nothing else, and each advert passed the screen.
   claim if succeeds and state.portals.row(portal) is some(vocabulary) {
@@ -118,6 +123,7 @@ pub fn draft(state: State, portal: Str) -> Draft {
     portal,
     number: state.newest_export(portal) + 1,
     headings,
+    format: vocabulary.file_format(),
     recalls: state.recalls,
     edits: state.edits,
     entries,
@@ -210,6 +216,7 @@ pub fn save(edit state: State, draft: Draft, id: Str, now: Moment) -> Export {
       and state.exports.row((draft.portal, draft.number)) == result
       and result.recalls == draft.recalls
       and result.edits == draft.edits
+      and result.format == draft.format
       and result.downloaded_at is none
   }
 
@@ -239,6 +246,7 @@ pub fn save(edit state: State, draft: Draft, id: Str, now: Moment) -> Export {
   staged = Export {
     id,
     headings: draft.headings,
+    format: draft.format,
     recalls: draft.recalls,
     edits: draft.edits,
     staged_at: now,

@@ -1,7 +1,9 @@
+import csv
 import ./advert { Advert }
 import ./delivery { Action }
+import ./dialect { ActionWords, Delimiter, FileFormat, FileHeadings }
 import ./download
-import ./listing { Sentence }
+import ./listing { Line, Sentence, Status }
 import ./response
 import ./samples { cottage, homefind }
 import ./state { Property }
@@ -40,6 +42,36 @@ test "a portal's newest 100 exports are kept" {
 
   expect state.exports.size() == 100 and not state.exports.has(("homefind", 1))
   expect state.sent.size() == 100 and state.sent.get(("homefind", 101, "a")) == :add
+}
+
+// The file that adds "a" with this title and withdraws "b".
+fn file_in(format: FileFormat?, title: Line) -> Text {
+  var state = agency()
+  state.portals.put("homefind", Portal { ..homefind(), file: format })
+  state.properties.put("a", Property { agent: "ann", listing: Listing { ..cottage(), title } })
+  for at, status in [Status.available, :sold] {
+    state.properties.put("b", Property { agent: "ann", listing: Listing { ..cottage(), status } })
+    next = draft(state, "homefind")
+    _ = save(edit state, next, "id", Moment.epoch())
+    download.mark_sent(edit state, "homefind", at + 1, Moment.epoch())
+  }
+
+  download.file(state, "homefind", 2)
+}
+
+test "in any format, a file has the same rows and cells as in ours" {
+  title: Line = each("a,b", "a;b", "a|b", `"a" b`, "a\nb;DEL")
+  format = FileFormat {
+    delimiter: each(Delimiter.all),
+    headings: FileHeadings { export: "Lot; \"no\"", reference: "Ref|", action: "Op,\n" },
+    actions: ActionWords { add: "new;|,", withdraw: "\"gone" },
+  }
+
+  var expected = csv.rows(file_in(none, title), ',')
+  expect expected.map(row => row[2]) == ["action", "add", "withdraw"] and expected[1][4] == title
+  expected[0] = format.headings.list() + expected[0][3..]
+  (expected[1][2], expected[2][2]) = ("new;|,", "\"gone")
+  expect csv.rows(file_in(format, title), format.delimiter.symbol[0]) == expected
 }
 
 // An agency whose first export was staged by a release that let any address of several parts out.

@@ -4,6 +4,7 @@ import server/saved_state { Tx }
 import server/store
 import ./advert { Translation }
 import ./delivery { Action, action_due, Content, Delivery, is_settled }
+import ./dialect { FileFormat }
 import ./history
 import ./listing { Address, Listing }
 import ./portal { Portal }
@@ -22,8 +23,9 @@ pub data Export {
   recalls: Int,  // as State had it when the listings were translated
   staged_at: Moment,
   downloaded_at: Moment? = none,
-  screen_version: Int = 0,  // as src/privacy.stet had it at staging
-  edits: Int? = none,       // like `recalls`, or none if an earlier release staged it
+  screen_version: Int = 0,             // as src/privacy.stet had it at staging
+  edits: Int? = none,                  // like `recalls`, or none if an earlier release staged it
+  format: FileFormat = FileFormat {},  // as the portal had it at staging
 }
 
 // A listing as it was translated for a portal's newest export.

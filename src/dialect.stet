@@ -1,0 +1,46 @@
+// How a portal writes its CSV: the delimiter, and its own headings and words for ours. Whatever a
+// description leaves out is ours.
+import csv
+import json { Json }
+import unicode { name_key }
+import ./delivery { Action }
+import ./listing { Line }
+
+pub table Delimiter | symbol: Str | separator: csv.Separator {
+  comma             | ","         | ','
+  semicolon         | ";"         | ';'
+  tab               | "\t"        | '\t'
+  bar               | "|"         | '|'
+}
+
+pub Delimiter is Json {
+  fn written_as(self) -> Text { @symbol }
+}
+
+// Every file begins with these columns.
+pub data FileHeadings {
+  export: Line = "export",
+  reference: Line = "reference",
+  action: Line = "action",
+} where export != reference and export != action and reference != action, "must all differ"
+
+pub fn FileHeadings.list(self) -> List<Text> { [@export, @reference, @action] }
+
+// A portal may ignore case and outer spaces, and must still tell a withdrawal from an advert.
+pub data ActionWords { add: Line = "add", change: Line = "change", withdraw: Line = "withdraw" }
+  where name_key(withdraw) != name_key(add) and name_key(withdraw) != name_key(change),
+    "must have a word for withdraw that differs from those for add and change, ignoring case"
+
+pub fn ActionWords.word_for(self, action: Action) -> Text {
+  match action {
+    :add => @add
+    :change => @change
+    :withdraw => @withdraw
+  }
+}
+
+pub data FileFormat is Json {
+  delimiter: Delimiter = :comma,
+  headings: FileHeadings = FileHeadings {},
+  actions: ActionWords = ActionWords {},
+}
