@@ -44,3 +44,23 @@ pub data FileFormat is Json {
   headings: FileHeadings = FileHeadings {},
   actions: ActionWords = ActionWords {},
 }
+
+// A response's headings and words are compared by their keys, so that case and outer spaces don't
+// count.
+fn have_distinct_keys(words: [Text]) -> Bool {
+  Set.of(words.map(word => name_key(word))).size == words.size
+}
+
+pub data ResponseHeadings {
+  export: Line = "export",
+  reference: Line = "reference",
+  result: Line = "result",
+  message: Line = "message",
+}
+  where have_distinct_keys([export, reference, result, message]),
+    "must all differ, ignoring case and outer spaces"
+
+pub data ResponseFormat is Json {
+  delimiter: Delimiter = :comma,
+  headings: ResponseHeadings = ResponseHeadings {},
+}

@@ -115,7 +115,8 @@ fn upload_response(
   number: Int,
   body: http.Body,
 ) -> Response {
-  rows = request.compute(() => response.parse(body.bytes))
+  format = database.read(request, state => error.found(state.portals.get(portal)).response_format())
+  rows = request.compute(() => response.parse(body.bytes, format))
   database.write(request, coordinator, (state, _) => {
     http.json_of(200, response.record(edit state, portal, number, rows))
   })

@@ -688,12 +688,14 @@ test "a listing may name its district, but not a hidden house in it" with scenar
 // A portal that has its own format.
 const casa = `{"categories":{"residential":"HOME"},`
   + `"columns":[{"heading":"Title","field":"title"},{"heading":"Price","field":"price"}],`
-  + casa_file
-  + "}"
+  + "{casa_file},{casa_response}}"
 
 const casa_file = `"file":{"delimiter":";",`
   + `"headings":{"export":"Batch","reference":"Ref","action":"Op"},`
   + `"actions":{"add":"NEW","change":"UPD","withdraw":"DEL"}}`
+
+const casa_response = `"response":{"delimiter":";",`
+  + `"headings":{"export":"Batch","reference":"Ref","result":"Code","message":"Text"}}`
 
 fn with_casa(scene: fn(TestClient)) {
   with_server(() => {
@@ -710,6 +712,12 @@ fn File.id(self) -> Text { @rows[0][0] }
 // Each row's action and reference.
 fn File.orders(self) -> List<Text> { @rows.map(row => "{row[2]} {row[1]}") }
 
+// Uploads a response in Casa's format. Each of `rows` begins with its reference.
+fn answer(cora: TestClient, file: File, rows: [Text]) -> Reply {
+  lines = rows.map(row => "{file.id()};{row}\n").join("")
+  cora.post("{file.path}/response", "Batch;Ref;Code;Text\n{lines}", :text)
+}
+
 test "a file is in its portal's format, and inspection keeps our words" with scenarios {
   with_casa(cora => {
     a = add(cora, Listing { ..cottage(), title: "Big; bright, airy" })
@@ -717,7 +725,7 @@ test "a file is in its portal's format, and inspection keeps our words" with sce
     expect first.text.lines()
       == ["Batch;Ref;Op;Title;Price", "{first.id()};{a};NEW;\"Big; bright, airy\";250000"]
     expect cora.get(first.path).text_at("listings.0.action") == "add"
-    expect respond(cora, first, "accepted").int_at("delivered") == 1
+    expect answer(cora, first, ["{a}; accepted ;"]).int_at("delivered") == 1
 
     change(cora, a, `{"price":240000}`)
     expect casa_export(cora).orders() == ["UPD {a}"]
@@ -730,7 +738,8 @@ test "a file is in its portal's format, and inspection keeps our words" with sce
 
 test "a new format changes no export that's been staged, and sends nothing again" with scenarios {
   with_casa(cora => {
-    expect cora.put("/portals/casa", casa.replace(",{casa_file}", "")).status() == 200
+    expect cora.put("/portals/casa", casa.replace(",{casa_file},{casa_response}", "")).status()
+      == 200
     _ = add_cottage(cora)
     _ = respond(cora, export_file(cora, "casa"), "accepted")
     b = add_cottage(cora)
@@ -743,7 +752,9 @@ test "a new format changes no export that's been staged, and sends nothing again
     expect second.text.lines()
       == ["export,reference,action,Title,Price", "{second.id()},{b},add,Stone cottage,250000"]
 
-    expect respond(cora, second, "accepted").int_at("delivered") == 1
+    refused = respond(cora, second, "accepted")
+    expect refused.status() == 400 and refused.text_at("error") == "bad_response"
+    expect answer(cora, second, ["{b};accepted;"]).int_at("delivered") == 1
     expect casa_export(cora).text.lines() == ["Batch;Ref;Op;Title;Price"]
   })
 }
@@ -751,7 +762,7 @@ test "a new format changes no export that's been staged, and sends nothing again
 test "a portal's format is shown, and one that breaks a rule changes nothing" with scenarios {
   with_casa(cora => {
     shown = cora.get("/portals/casa").body
-    expect shown.contains(casa_file)
+    expect shown.contains(casa_file) and shown.contains(casa_response)
     for (good, bad) in [
       (`";"`, `":"`),
       (`"DEL"`, `"new"`),

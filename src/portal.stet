@@ -1,6 +1,6 @@
-// A portal's vocabulary: its categories, and the columns and format of the file that it takes.
+// A portal's vocabulary: its categories, the columns of the file that it takes, and its formats.
 import json { Json }
-import ./dialect { FileFormat }
+import ./dialect { FileFormat, ResponseFormat }
 import ./listing { Category, is_slug, Line }
 
 pub type PortalName = Text where it.size <= 40 and is_slug(it)
@@ -47,11 +47,17 @@ fn have_own_headings(columns: [Column], file: FileFormat?) -> Bool {
   columns.all(column => not first.has(column.heading))
 }
 
-pub data Portal is Json { categories: Categories, columns: Columns, file: FileFormat? = none }
+pub data Portal is Json {
+  categories: Categories,
+  columns: Columns,
+  file: FileFormat? = none,
+  response: ResponseFormat? = none,
+}
   where have_own_headings(columns, file),
     "can't give a column the file's heading for export, reference or action"
 
 pub fn Portal.file_format(self) -> FileFormat { @file else FileFormat {} }
+pub fn Portal.response_format(self) -> ResponseFormat { @response else ResponseFormat {} }
 
 // Whether the first `size` bytes of `category` are whole levels, so that "house" covers
 // "house/cottage" but not "houseboat".

@@ -60,3 +60,10 @@ test "a file's format is refused if the file could be misread" {
     )
   )
 }
+
+test "a response's format may leave out any part, and its headings have to differ" {
+  expect is_taken(`"response":{}`) and is_taken(`"response":{"delimiter":"\t"}`)
+  expect is_taken(`"response":{"headings":{"export":"Price"}}`)
+  expect not is_taken(`"response":{"delimiter":":"}`)
+  expect not is_taken(`"response":{"headings":{"result":" MESSAGE"}}`)
+}

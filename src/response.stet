@@ -2,7 +2,9 @@
 import csv
 import error
 import json { Json }
+import unicode { name_key }
 import ./delivery { after_answer, Answer, Outcome }
+import ./dialect { ResponseFormat, ResponseHeadings }
 import ./state { State }
 
 const max_columns = 100
@@ -14,42 +16,64 @@ fn malformed(line: Int) -> error.Error {
   error.bad_request("line {line} isn't well-formed CSV", code: "bad_response")
 }
 
-fn required_cell(reader: csv.Reader, column: Str) -> Text {
-  (reader.get(column) else panic("the header was checked")).trim()
-}
+// Where a row has each of its cells. Any other column is ignored.
+data Layout { width: Size, export: Size, reference: Size, result: Size, message: Size? }
 
-fn read_row(reader: csv.Reader) -> Row {
-  line: Int = reader.line
-  outcome = Outcome.from_name(required_cell(reader, "result").lower_ascii())
+fn read_header(cells: [Text], headings: ResponseHeadings) -> Layout {
+  keys = cells.map(cell => name_key(cell))
+  (some(export), some(reference), some(result)) = (
+    find_column(keys, headings.export),
+    find_column(keys, headings.reference),
+    find_column(keys, headings.result),
+  )
     else fail error.bad_request(
-      "line {line}: the result must be accepted, rejected, not_found or already_listed",
+      "the header needs the portal's delimiter, and its headings for export, reference and result",
       code: "bad_response",
     )
 
+  message = find_column(keys, headings.message)
+  Layout { width: cells.size, export, reference, result, message }
+}
+
+fn find_column(keys: [Text], heading: Str) -> Size? {
+  key = name_key(heading)
+  if keys.count(other => other == key) > 1 {
+    fail error.bad_request("the header repeats a heading", code: "bad_response")
+  }
+
+  keys.find(key)
+}
+
+fn read_row(cells: [Text], line: Int, layout: Layout) -> Row {
+  if cells.size != layout.width { fail malformed(line) }
+  outcome = Outcome.from_name(name_key(cells[layout.result])) else fail error.bad_request(
+    "line {line}: the result must be accepted, rejected, not_found or already_listed",
+    code: "bad_response",
+  )
+
   Row {
     line,
-    export_id: required_cell(reader, "export"),
-    reference: required_cell(reader, "reference"),
+    export_id: cells[layout.export].trim(),
+    reference: cells[layout.reference].trim(),
     outcome,
-    message: (reader.get("message") else "").first_bytes(max_message_bytes),
+    message: if layout.message is some(at) { cells[at].first_bytes(max_message_bytes) } else { "" },
   }
 }
 
-pub fn parse(body: [u8]) -> List<Row> {
+pub fn parse(body: [u8], format: ResponseFormat) -> List<Row> {
   claim if succeeds { result.all_distinct(row => row.reference) }
 
   text = body.utf8() else fail error.bad_request("the response isn't UTF-8", code: "bad_response")
-  var reader = csv.named_reader(text, ',', max_columns) catch e { fail malformed(e.line) }
-  reader.rename_columns(name => name.trim().lower_ascii()) catch e { fail malformed(e.line) }
-  if not ["export", "reference", "result"].all(column => reader.names.has(column)) {
-    fail error.bad_request("the header needs export, reference and result", code: "bad_response")
-  }
+  var reader = csv.reader(text, format.delimiter.separator)
+  reader.max_cells = max_columns
+  _ = reader.next() catch e { fail malformed(e.line) }
+  layout = read_header(reader.row, format.headings)
 
   var rows = List<Row>(), answered = Set<Text>()
   while reader.next() catch e { fail malformed(e.line) } {
     invariant every earlier in rows { answered.has(earlier.reference) }
 
-    row = read_row(reader)
+    row = read_row(reader.row, reader.line, layout)
     if not answered.add(row.reference) {
       fail error.bad_request("line {row.line} answers a listing again", code: "bad_response")
     }

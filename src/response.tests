@@ -1,11 +1,27 @@
+import ./dialect { Delimiter }
+
+const ours = ResponseFormat {}
+
 test "a response may come from a spreadsheet" {
-  rows = parse("\u{feff}Result, Reference ,EXPORT,Other\r\nAccepted , r1,e1,x\r\n\r\n")
+  rows = parse("\u{feff}Result, Reference ,EXPORT,Other\r\nAccepted , r1,e1,x\r\n\r\n", ours)
   expect rows
     == [Row { line: 2, export_id: "e1", reference: "r1", outcome: :accepted, message: "" }]
 }
 
+test "a response is read in its portal's delimiter and headings, and other columns are ignored" {
+  format = ResponseFormat {
+    delimiter: each(Delimiter.all),
+    headings: ResponseHeadings { reference: "Référence ", result: "message", message: "Text" },
+  }
+
+  text = "result/text/ RÉFÉRENCE/Note/Note/Message/export\naccepted/\"a/b\"/r1/x/y/rejected/e1"
+  message = "a{format.delimiter.symbol}b"
+  expect parse(text.replace("/", format.delimiter.symbol), format)
+    == [Row { line: 2, export_id: "e1", reference: "r1", outcome: :rejected, message }]
+}
+
 test "only the start of a long message is kept" {
-  rows = parse("export,reference,result,message\ne1,r1,rejected,{"é".repeat(300)}")
+  rows = parse("export,reference,result,message\ne1,r1,rejected,{"é".repeat(300)}", ours)
   expect rows[0].message == "é".repeat(250)
 }
 
@@ -15,15 +31,18 @@ test "a response that can't be understood is refused" {
     "e1,r1,accepted",
     "export,reference,result\ne1,r1,maybe",
     "export,reference,result\ne1,r1",
+    "export,reference,result\ne1,r1,accepted,more",
+    "export;reference;result\ne1;r1;accepted",
+    "export,reference,result{",".repeat(98)}",
     "export,reference,result\ne1,\"r1,accepted",
     "reference,result\nr1,accepted",
     "export,reference,result,Result\ne1,r1,accepted,rejected",
     "export,reference,result\ne1,r1,accepted\ne1,r1,rejected",
   )
 
-  expect parse(text) fails error.Error { status: 400, .. }
+  expect parse(text, ours) fails error.Error { status: 400, .. }
 }
 
 test "no upload crashes the parser" (body: List<u8>) {
-  _ = parse(concat([each("", "export,reference,result\n"), body])) catch _ { return }
+  _ = parse(concat([each("", "export,reference,result\n"), body]), ours) catch _ { return }
 }
