@@ -3,7 +3,7 @@
 import csv
 import json { Json }
 import unicode { name_key }
-import ./delivery { Action }
+import ./delivery { Action, Outcome }
 import ./listing { Line }
 
 pub table Delimiter | symbol: Str | separator: csv.Separator {
@@ -60,7 +60,18 @@ pub data ResponseHeadings {
   where have_distinct_keys([export, reference, result, message]),
     "must all differ, ignoring case and outer spaces"
 
+pub type ResultWords = Map<Line, Outcome>
+  where 1 <= it.size <= 500 and have_distinct_keys(it.map((word, _) => Text(word))),
+    "must have 1 to 500 words that all differ, ignoring case and outer spaces"
+
 pub data ResponseFormat is Json {
   delimiter: Delimiter = :comma,
   headings: ResponseHeadings = ResponseHeadings {},
+  results: ResultWords? = none,  // These replace our words.
+}
+
+// What each word that the portal may answer with means, by the word's key.
+pub fn ResponseFormat.meanings(self) -> Map<Text, Outcome> {
+  words = @results else return Map.of(Outcome.all, outcome => (Text(outcome.name), outcome))
+  Map.of_pairs(words.map((word, meaning) => (name_key(word), meaning)))
 }

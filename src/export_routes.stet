@@ -116,8 +116,8 @@ fn upload_response(
   body: http.Body,
 ) -> Response {
   format = database.read(request, state => error.found(state.portals.get(portal)).response_format())
-  rows = request.compute(() => response.parse(body.bytes, format))
+  upload = request.compute(() => response.parse(body.bytes, format))
   database.write(request, coordinator, (state, _) => {
-    http.json_of(200, response.record(edit state, portal, number, rows))
+    http.json_of(200, response.record(edit state, portal, number, upload))
   })
 }

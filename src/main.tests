@@ -382,7 +382,7 @@ test "the next export has only the rows that weren't accepted" with scenarios {
     body = "export,reference,result\n{id},{accepted},accepted\n{id},{rejected},rejected\n"
     expect ann.post("{file.path}/response", body, :text).status() == 403
     expect cora.post("{file.path}/response", body, :text).body
-      == `{"delivered":1,"undelivered":1,"outdated":0}`
+      == `{"delivered":1,"undelivered":1,"outdated":0,"unknown_results":[]}`
     expect export_file(cora).rows.map(row => row[1]) == [rejected, unanswered]
   })
 }
@@ -695,7 +695,9 @@ const casa_file = `"file":{"delimiter":";",`
   + `"actions":{"add":"NEW","change":"UPD","withdraw":"DEL"}}`
 
 const casa_response = `"response":{"delimiter":";",`
-  + `"headings":{"export":"Batch","reference":"Ref","result":"Code","message":"Text"}}`
+  + `"headings":{"export":"Batch","reference":"Ref","result":"Code","message":"Text"},`
+  + `"results":{"OK":"accepted","WARN":"accepted","E1":"rejected","E404":"not_found",`
+  + `"DUP":"already_listed"}}`
 
 fn with_casa(scene: fn(TestClient)) {
   with_server(() => {
@@ -725,7 +727,7 @@ test "a file is in its portal's format, and inspection keeps our words" with sce
     expect first.text.lines()
       == ["Batch;Ref;Op;Title;Price", "{first.id()};{a};NEW;\"Big; bright, airy\";250000"]
     expect cora.get(first.path).text_at("listings.0.action") == "add"
-    expect answer(cora, first, ["{a}; accepted ;"]).int_at("delivered") == 1
+    expect answer(cora, first, ["{a}; ok ;"]).int_at("delivered") == 1
 
     change(cora, a, `{"price":240000}`)
     expect casa_export(cora).orders() == ["UPD {a}"]
@@ -754,7 +756,7 @@ test "a new format changes no export that's been staged, and sends nothing again
 
     refused = respond(cora, second, "accepted")
     expect refused.status() == 400 and refused.text_at("error") == "bad_response"
-    expect answer(cora, second, ["{b};accepted;"]).int_at("delivered") == 1
+    expect answer(cora, second, ["{b};OK;"]).int_at("delivered") == 1
     expect casa_export(cora).text.lines() == ["Batch;Ref;Op;Title;Price"]
   })
 }
@@ -767,6 +769,8 @@ test "a portal's format is shown, and one that breaks a rule changes nothing" wi
       (`";"`, `":"`),
       (`"DEL"`, `"new"`),
       (`"Ref","action"`, `"Price","action"`),
+      (`"WARN"`, `"ok"`),
+      (`"OK":"accepted"`, `"OK":"fine"`),
     ] {
       expect cora.put("/portals/casa", casa.replace(good, bad)).status() == 400
       expect cora.get("/portals/casa").body == shown

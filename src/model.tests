@@ -338,8 +338,8 @@ fn World.send(edit self, site: Site, fate: Fate) {
 fn World.upload(edit self, site: Site, age: u8) {
   replies = @dealings(site).replies
   reply = replies.get(replies.size - 1 - age % 4) else return
-  rows = response.parse(reply.text, homefind().response_format())
-  expect @change(state => _ = response.record(edit state, site.name, reply.number, rows)) == ""
+  upload = response.parse(reply.text, homefind().response_format())
+  expect @change(state => _ = response.record(edit state, site.name, reply.number, upload)) == ""
   for _, edit truth in @dealings(site).truths {
     if truth.successes.has(reply.number) { truth.is_acknowledged = true }
   }

@@ -67,3 +67,13 @@ test "a response's format may leave out any part, and its headings have to diffe
   expect not is_taken(`"response":{"delimiter":":"}`)
   expect not is_taken(`"response":{"headings":{"result":" MESSAGE"}}`)
 }
+
+fn has_results(members: Str) -> Bool { is_taken(`"response":{"results":{` + members + "}}") }
+
+test "a portal has 1 to 500 words for its results, which have to differ" {
+  count = each(0, 1, 500, 501)
+  words = List.filled_by(count, at => "\"E{at}\":\"rejected\"")
+  expect has_results(words.join(",")) == (1 <= count <= 500)
+  expect not has_results(`" ":"accepted"`)
+  expect not has_results(`"OK":"accepted",` + each(`"OK"`, `" ok"`) + `:"rejected"`)
+}

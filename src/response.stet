@@ -9,8 +9,11 @@ import ./state { State }
 
 const max_columns = 100
 const max_message_bytes = 500
+const max_unknown_results = 20
 
 pub data Row { line: Int, export_id: Text, reference: Text, outcome: Outcome, message: Text }
+
+pub data Upload { rows: List<Row>, unknown_results: List<Text> }
 
 fn malformed(line: Int) -> error.Error {
   error.bad_request("line {line} isn't well-formed CSV", code: "bad_response")
@@ -44,24 +47,47 @@ fn find_column(keys: [Text], heading: Str) -> Size? {
   keys.find(key)
 }
 
-fn read_row(cells: [Text], line: Int, layout: Layout) -> Row {
-  if cells.size != layout.width { fail malformed(line) }
-  outcome = Outcome.from_name(name_key(cells[layout.result])) else fail error.bad_request(
-    "line {line}: the result must be accepted, rejected, not_found or already_listed",
-    code: "bad_response",
-  )
+// Reads the portal's words for its results, and notes those that its description lacks.
+type Glossary {
+  meanings: Map<Text, Outcome>,
+  allows_unknown: Bool,
+  unknown: Map<Text, Text> = Map(),  // each word as it was first written, by its key
+}
 
+fn Glossary.look_up(edit self, word: Str, line: Int) -> Outcome {
+  key = name_key(word)
+  if key.is_empty() {
+    fail error.bad_request("line {line} has no result", code: "bad_response")
+  }
+
+  if @meanings.get(key) is some(meaning) { return meaning }
+  if not @allows_unknown {
+    fail error.bad_request(
+      "line {line}: the result must be accepted, rejected, not_found or already_listed",
+      code: "bad_response",
+    )
+  }
+
+  if @unknown.size < max_unknown_results and not @unknown.has(key) {
+    @unknown[key] = unicode.trim(word)
+  }
+
+  :rejected
+}
+
+fn read_row(cells: [Text], line: Int, layout: Layout, edit glossary: Glossary) -> Row {
+  if cells.size != layout.width { fail malformed(line) }
   Row {
     line,
     export_id: cells[layout.export].trim(),
     reference: cells[layout.reference].trim(),
-    outcome,
+    outcome: glossary.look_up(cells[layout.result], line),
     message: if layout.message is some(at) { cells[at].first_bytes(max_message_bytes) } else { "" },
   }
 }
 
-pub fn parse(body: [u8], format: ResponseFormat) -> List<Row> {
-  claim if succeeds { result.all_distinct(row => row.reference) }
+pub fn parse(body: [u8], format: ResponseFormat) -> Upload {
+  claim if succeeds { result.rows.all_distinct(row => row.reference) }
 
   text = body.utf8() else fail error.bad_request("the response isn't UTF-8", code: "bad_response")
   var reader = csv.reader(text, format.delimiter.separator)
@@ -69,11 +95,16 @@ pub fn parse(body: [u8], format: ResponseFormat) -> List<Row> {
   _ = reader.next() catch e { fail malformed(e.line) }
   layout = read_header(reader.row, format.headings)
 
+  var glossary = Glossary {
+    meanings: format.meanings(),
+    allows_unknown: format.results is not none,
+  }
+
   var rows = List<Row>(), answered = Set<Text>()
   while reader.next() catch e { fail malformed(e.line) } {
     invariant every earlier in rows { answered.has(earlier.reference) }
 
-    row = read_row(reader.row, reader.line, layout)
+    row = read_row(reader.row, reader.line, layout, edit glossary)
     if not answered.add(row.reference) {
       fail error.bad_request("line {row.line} answers a listing again", code: "bad_response")
     }
@@ -81,7 +112,7 @@ pub fn parse(body: [u8], format: ResponseFormat) -> List<Row> {
     rows.push(row)
   }
 
-  rows
+  Upload { rows, unknown_results: glossary.unknown.values() }
 }
 
 // How many of a response's rows came to each end.
@@ -89,10 +120,11 @@ pub data Receipt is Json {
   delivered: Int = 0,
   undelivered: Int = 0,
   outdated: Int = 0,  // A later export has sent something else, or the listing is deleted.
+  unknown_results: List<Text>,
 }
 
 // This may fail partway, so call it in a change, which is then undone.
-pub fn record(edit state: State, portal: Str, number: Int, rows: [Row]) -> Receipt {
+pub fn record(edit state: State, portal: Str, number: Int, upload: Upload) -> Receipt {
   // Whatever the rows say, they don't deliver a change that was first sent in a later export.
   claim every reference: Text {
     if (old state).deliveries.row((portal, reference)) is some(before) and number < before.since {
@@ -104,19 +136,19 @@ pub fn record(edit state: State, portal: Str, number: Int, rows: [Row]) -> Recei
   }
 
   // A response is taken exactly if each row has this export's id, and was in its file.
-  claim succeeds == answers_export(rows, old state, portal, number)
+  claim succeeds == answers_export(upload.rows, old state, portal, number)
 
   // It changes only this portal's deliveries, for the listings that it names.
   claim identical(state, State { ..old state, deliveries: state.deliveries })
   claim every name: Text, reference: Text {
-    if name != portal or not rows.any(row => row.reference == reference) {
+    if name != portal or not upload.rows.any(row => row.reference == reference) {
       state.deliveries.row((name, reference)) == (old state).deliveries.row((name, reference))
     }
   }
 
   // Each of those records its own row, as an answer to what this export asked of it.
-  claim if succeeds and rows.all_distinct(row => row.reference) {
-    every row in rows { has_recorded(state, old state, portal, number, row) }
+  claim if succeeds and upload.rows.all_distinct(row => row.reference) {
+    every row in upload.rows { has_recorded(state, old state, portal, number, row) }
   }
 
   batch = error.found(state.exports.get((portal, number)))
@@ -124,10 +156,10 @@ pub fn record(edit state: State, portal: Str, number: Int, rows: [Row]) -> Recei
     fail error.conflict("the export hasn't been downloaded", code: "not_downloaded")
   }
 
-  var receipt = Receipt {}
-  for at, row in rows {
+  var receipt = Receipt { unknown_results: upload.unknown_results }
+  for at, row in upload.rows {
     invariant every name: Text, reference: Text {
-      if name != portal or every i in 0..at { rows[i].reference != reference } {
+      if name != portal or every i in 0..at { upload.rows[i].reference != reference } {
         state.deliveries.row((name, reference)) == (old state).deliveries.row((name, reference))
       }
     }

@@ -105,8 +105,8 @@ test "an advert that went out with a hidden address is changed or withdrawn by t
     each(("A home", "At 12 Elm.", Action.change), ("At 12 Elm", "Cosy.", Action.withdraw))
   var state = agency_before_upgrade(title, sentence)
   download.mark_sent(edit state, "homefind", 1, Moment.epoch())
-  rows = response.parse("export,reference,result\nold,a,accepted\n", homefind().response_format())
-  _ = response.record(edit state, "homefind", 1, rows)
+  upload = response.parse("export,reference,result\nold,a,accepted\n", homefind().response_format())
+  _ = response.record(edit state, "homefind", 1, upload)
 
   next = draft(state, "homefind")
   expect save(edit state, next, "new", Moment.epoch()).screen_version == screen_version
