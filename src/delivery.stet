@@ -14,7 +14,7 @@ pub type Content = advert([u8; 32]) | nothing
 pub type Action = add | change | withdraw
 pub type Outcome = accepted | rejected | not_found | already_listed
 
-// One row of a portal's response, with what the export had asked of it.
+// What one of a portal's responses says about a listing, with what the export had asked of it.
 pub data Answer { number: ExportNumber, action: Action, outcome: Outcome, message: Text = "" }
 
 // An answer that didn't deliver its row.

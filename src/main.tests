@@ -781,6 +781,68 @@ test "a portal's format is shown, and one that breaks a rule changes nothing" wi
   })
 }
 
+// The receipt's counts of delivered, undelivered and outdated listings.
+fn counts(receipt: Reply) -> (Int, Int, Int) {
+  (receipt.int_at("delivered"), receipt.int_at("undelivered"), receipt.int_at("outdated"))
+}
+
+test "a listing's rows count as one answer, and a mended description reads them afresh"
+    with scenarios {
+  with_casa(cora => {
+    (a, b, c) = (add_cottage(cora), add_cottage(cora), add_cottage(cora))
+    first = casa_export(cora)
+    var rows: List<Text> = [
+      "{a};WARN;Short text",
+      "{a};OK;",
+      "{b};OK;Received",
+      "{b};E1;No photo",
+      "{b};E1;No rating",
+      "{c};OK;",
+      "{c};E77;Bad postcode",
+    ]
+
+    (is_reversed, message) = each((false, "No photo; No rating"), (true, "No rating; No photo"))
+    if is_reversed { rows.reverse() }
+    receipt = answer(cora, first, rows)
+    expect counts(receipt) == (1, 2, 0) and receipt.json_at("unknown_results") == `["E77"]`
+    expect cora.get(first.path).text_at("listings.1.rejection.message") == message
+    expect casa_export(cora).orders() == ["NEW {b}", "NEW {c}"]
+
+    mended = casa.replace(`"WARN"`, `"E77":"accepted","WARN"`)
+    expect cora.put("/portals/casa", mended).status() == 200
+    again = answer(cora, first, rows)
+    expect counts(again) == (2, 1, 0) and again.json_at("unknown_results") == "[]"
+    expect casa_export(cora).orders() == ["NEW {b}"]
+  })
+}
+
+test "a withdrawal that any row rejects is sent again" with scenarios {
+  with_casa(cora => {
+    (a, b, c) = (add_cottage(cora), add_cottage(cora), add_cottage(cora))
+    _ = answer(cora, casa_export(cora), ["{a};OK;", "{b};OK;", "{c};OK;"])
+    change(cora, a, `{"price":1}`)
+    for reference in [b, c] { change(cora, reference, sold) }
+
+    rows: List<Text> = ["{a};OK;", "{a};E404;", "{b};E404;", "{b};E1;", "{c};OK;", "{c};E404;"]
+    expect counts(answer(cora, casa_export(cora), rows)) == (1, 2, 0)
+    expect casa_export(cora).orders() == ["NEW {a}", "DEL {b}"]
+  })
+}
+
+test "a listing may have several rows in our format too, but each needs its export's id"
+    with scenarios {
+  with_agency((cora, ann) => {
+    reference = add_cottage(ann)
+    file = export_file(cora)
+    (path, accepted) = ("{file.path}/response", file.response("accepted"))
+    stray = cora.post(path, "{accepted}other,{reference},accepted,", :text)
+    expect stray.text_at("error") == "wrong_export" and stray.contains("line 3")
+
+    receipt = cora.post(path, "{accepted}{file.id()},{reference},already_listed,", :text)
+    expect counts(receipt) == (0, 1, 0) and export_file(cora).actions() == "change"
+  })
+}
+
 test "a late response, a sale and a new export can come at the same time" with scenarios {
   with_agency((cora, ann) => {
     reference = add_cottage(ann)

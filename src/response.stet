@@ -3,15 +3,13 @@ import csv
 import error
 import json { Json }
 import unicode { name_key }
-import ./delivery { after_answer, Answer, Outcome }
+import ./delivery { after_answer, Outcome }
 import ./dialect { ResponseFormat, ResponseHeadings }
 import ./state { State }
+import ./verdict { combine, Row, Verdict }
 
 const max_columns = 100
-const max_message_bytes = 500
 const max_unknown_results = 20
-
-pub data Row { line: Int, export_id: Text, reference: Text, outcome: Outcome, message: Text }
 
 pub data Upload { rows: List<Row>, unknown_results: List<Text> }
 
@@ -82,13 +80,11 @@ fn read_row(cells: [Text], line: Int, layout: Layout, edit glossary: Glossary) -
     export_id: cells[layout.export].trim(),
     reference: cells[layout.reference].trim(),
     outcome: glossary.look_up(cells[layout.result], line),
-    message: if layout.message is some(at) { cells[at].first_bytes(max_message_bytes) } else { "" },
+    message: if layout.message is some(at) { cells[at] } else { "" },
   }
 }
 
 pub fn parse(body: [u8], format: ResponseFormat) -> Upload {
-  claim if succeeds { result.rows.all_distinct(row => row.reference) }
-
   text = body.utf8() else fail error.bad_request("the response isn't UTF-8", code: "bad_response")
   var reader = csv.reader(text, format.delimiter.separator)
   reader.max_cells = max_columns
@@ -100,22 +96,15 @@ pub fn parse(body: [u8], format: ResponseFormat) -> Upload {
     allows_unknown: format.results is not none,
   }
 
-  var rows = List<Row>(), answered = Set<Text>()
+  var rows = List<Row>()
   while reader.next() catch e { fail malformed(e.line) } {
-    invariant every earlier in rows { answered.has(earlier.reference) }
-
-    row = read_row(reader.row, reader.line, layout, edit glossary)
-    if not answered.add(row.reference) {
-      fail error.bad_request("line {row.line} answers a listing again", code: "bad_response")
-    }
-
-    rows.push(row)
+    rows.push(read_row(reader.row, reader.line, layout, edit glossary))
   }
 
   Upload { rows, unknown_results: glossary.unknown.values() }
 }
 
-// How many of a response's rows came to each end.
+// How many of the listings that a response answers came to each end.
 pub data Receipt is Json {
   delivered: Int = 0,
   undelivered: Int = 0,
@@ -123,7 +112,29 @@ pub data Receipt is Json {
   unknown_results: List<Text>,
 }
 
-// This may fail partway, so call it in a change, which is then undone.
+fn check_export(state: State, portal: Str, number: Int, upload: Upload) {
+  claim succeeds == answers_export(upload, state, portal, number)
+
+  batch = error.found(state.exports.get((portal, number)))
+  if batch.downloaded_at is none {
+    fail error.conflict("the export hasn't been downloaded", code: "not_downloaded")
+  }
+
+  for row in upload.rows {
+    // An old response that's uploaded to a newer export would otherwise deliver that one's changes.
+    if row.export_id != batch.id {
+      fail error.conflict("line {row.line} answers another export", code: "wrong_export")
+    }
+
+    if not state.sent.has((portal, number, row.reference)) {
+      fail error.conflict(
+        "line {row.line} names a listing that wasn't in the file",
+        code: "not_in_export",
+      )
+    }
+  }
+}
+
 pub fn record(edit state: State, portal: Str, number: Int, upload: Upload) -> Receipt {
   // Whatever the rows say, they don't deliver a change that was first sent in a later export.
   claim every reference: Text {
@@ -136,7 +147,7 @@ pub fn record(edit state: State, portal: Str, number: Int, upload: Upload) -> Re
   }
 
   // A response is taken exactly if each row has this export's id, and was in its file.
-  claim succeeds == answers_export(upload.rows, old state, portal, number)
+  claim succeeds == answers_export(upload, old state, portal, number)
 
   // It changes only this portal's deliveries, for the listings that it names.
   claim identical(state, State { ..old state, deliveries: state.deliveries })
@@ -146,42 +157,40 @@ pub fn record(edit state: State, portal: Str, number: Int, upload: Upload) -> Re
     }
   }
 
-  // Each of those records its own row, as an answer to what this export asked of it.
-  claim if succeeds and upload.rows.all_distinct(row => row.reference) {
-    every row in upload.rows { has_recorded(state, old state, portal, number, row) }
+  // Each of those records its verdict, as an answer to what this export asked of it.
+  claim if succeeds {
+    every reference, verdict in combine(upload.rows) {
+      has_recorded(state, old state, portal, number, reference, verdict)
+    }
   }
 
-  batch = error.found(state.exports.get((portal, number)))
-  if batch.downloaded_at is none {
-    fail error.conflict("the export hasn't been downloaded", code: "not_downloaded")
+  // A listing that any row refuses isn't delivered, whatever its other rows say.
+  claim every row in upload.rows {
+    if row.outcome is :rejected | :already_listed {
+      not is_newly_delivered(state, old state, portal, row.reference)
+    }
   }
 
+  check_export(state, portal, number, upload)
+  verdicts = combine(upload.rows)
   var receipt = Receipt { unknown_results: upload.unknown_results }
-  for at, row in upload.rows {
-    invariant every name: Text, reference: Text {
-      if name != portal or every i in 0..at { upload.rows[i].reference != reference } {
-        state.deliveries.row((name, reference)) == (old state).deliveries.row((name, reference))
+  for reference, verdict in verdicts {
+    invariant every name: Text, other: Text {
+      if name == portal and not _rest.has(other) and verdicts.get(other) is some(done) {
+        has_recorded(state, old state, portal, number, other, done)
+      } else {
+        state.deliveries.row((name, other)) == (old state).deliveries.row((name, other))
       }
     }
 
-    // An old response that's uploaded to a newer export would otherwise deliver that one's changes.
-    if row.export_id != batch.id {
-      fail error.conflict("line {row.line} answers another export", code: "wrong_export")
-    }
-
-    action = state.sent.get((portal, number, row.reference)) else fail error.conflict(
-      "line {row.line} names a listing that wasn't in the file",
-      code: "not_in_export",
-    )
-
-    if not state.properties.has(row.reference) {
+    if not state.properties.has(reference) {
       receipt.outdated += 1
       continue
     }
 
-    earlier = state.deliveries.get((portal, row.reference)) else panic("the listing was sent")
-    delivery =
-      after_answer(earlier, Answer { number, action, outcome: row.outcome, message: row.message })
+    action = state.sent.get((portal, number, reference)) else panic("it was in the file")
+    earlier = state.deliveries.get((portal, reference)) else panic("the listing was sent")
+    delivery = after_answer(earlier, verdict.answer(number, action))
     if number < delivery.since {
       receipt.outdated += 1
     } else if delivery.is_acknowledged() {
@@ -190,30 +199,41 @@ pub fn record(edit state: State, portal: Str, number: Int, upload: Upload) -> Re
       receipt.undelivered += 1
     }
 
-    state.deliveries.put((portal, row.reference), delivery)
+    state.deliveries.put((portal, reference), delivery)
   }
 
   receipt
 }
 
-spec fn answers_export(rows: [Row], state: State, portal: Str, number: Int) -> Bool {
+spec fn answers_export(upload: Upload, state: State, portal: Str, number: Int) -> Bool {
   state.exports.row((portal, number)) is some(batch)
     and batch.downloaded_at is not none
-    and every row in rows {
+    and every row in upload.rows {
       row.export_id == batch.id and state.sent.row((portal, number, row.reference)) is not none
     }
 }
 
-// A row about a listing that's been deleted is ignored.
-spec fn has_recorded(state: State, earlier: State, portal: Str, number: Int, row: Row) -> Bool {
-  key = (portal, row.reference)
-  if earlier.properties.row(row.reference) is none {
+spec fn is_newly_delivered(state: State, earlier: State, portal: Str, reference: Str) -> Bool {
+  state.deliveries.row((portal, reference))?.is_acknowledged() == true
+    and earlier.deliveries.row((portal, reference))?.is_acknowledged() != true
+}
+
+// A verdict on a listing that's been deleted is ignored.
+spec fn has_recorded(
+  state: State,
+  earlier: State,
+  portal: Str,
+  number: Int,
+  reference: Str,
+  verdict: Verdict,
+) -> Bool {
+  key = (portal, reference)
+  if earlier.properties.row(reference) is none {
     return state.deliveries.row(key) == earlier.deliveries.row(key)
   }
 
   earlier.deliveries.row(key) is some(before)
-    and earlier.sent.row((portal, number, row.reference)) is some(action)
+    and earlier.sent.row((portal, number, reference)) is some(action)
     and 1 <= number <= before.last_sent
-    and state.deliveries.row(key)
-      == after_answer(before, Answer { number, action, outcome: row.outcome, message: row.message })
+    and state.deliveries.row(key) == after_answer(before, verdict.answer(number, action))
 }

@@ -45,11 +45,6 @@ test "only the first 20 unknown words are reported" {
   expect upload.rows.size == 50 and upload.rows.all(row => row.outcome is :rejected)
 }
 
-test "only the start of a long message is kept" {
-  rows = parse("export,reference,result,message\ne1,r1,rejected,{"é".repeat(300)}", ours).rows
-  expect rows[0].message == "é".repeat(250)
-}
-
 test "a response that can't be understood is refused" {
   text = each(
     "",
@@ -63,7 +58,6 @@ test "a response that can't be understood is refused" {
     "export,reference,result\ne1,\"r1,accepted",
     "reference,result\nr1,accepted",
     "export,reference,result,Result\ne1,r1,accepted,rejected",
-    "export,reference,result\ne1,r1,accepted\ne1,r1,rejected",
   )
 
   expect parse(text, ours) fails error.Error { status: 400, .. }
