@@ -60,7 +60,16 @@ pub data ResponseHeadings {
   where have_distinct_keys([export, reference, result, message]),
     "must all differ, ignoring case and outer spaces"
 
-pub type ResultWords = Map<Line, Outcome>
+// What a word for a result means. The last marks a closing row, which is about no one listing.
+pub table Meaning | outcome: Outcome? {
+  accepted        | :accepted
+  rejected        | :rejected
+  not_found       | :not_found
+  already_listed  | :already_listed
+  rest_accepted   | none
+}
+
+pub type ResultWords = Map<Line, Meaning>
   where 1 <= it.size <= 500 and have_distinct_keys(it.map((word, _) => Text(word))),
     "must have 1 to 500 words that all differ, ignoring case and outer spaces"
 
@@ -71,7 +80,11 @@ pub data ResponseFormat is Json {
 }
 
 // What each word that the portal may answer with means, by the word's key.
-pub fn ResponseFormat.meanings(self) -> Map<Text, Outcome> {
-  words = @results else return Map.of(Outcome.all, outcome => (Text(outcome.name), outcome))
+pub fn ResponseFormat.meanings(self) -> Map<Text, Meaning> {
+  words = @results else {
+    ours = Meaning.all.filter(meaning => meaning is not :rest_accepted)
+    return Map.of(ours, meaning => (Text(meaning.name), meaning))
+  }
+
   Map.of_pairs(words.map((word, meaning) => (name_key(word), meaning)))
 }

@@ -697,7 +697,7 @@ const casa_file = `"file":{"delimiter":";",`
 const casa_response = `"response":{"delimiter":";",`
   + `"headings":{"export":"Batch","reference":"Ref","result":"Code","message":"Text"},`
   + `"results":{"OK":"accepted","WARN":"accepted","E1":"rejected","E404":"not_found",`
-  + `"DUP":"already_listed"}}`
+  + `"DUP":"already_listed","DONE":"rest_accepted"}}`
 
 fn with_casa(scene: fn(TestClient)) {
   with_server(() => {
@@ -840,6 +840,93 @@ test "a listing may have several rows in our format too, but each needs its expo
 
     receipt = cora.post(path, "{accepted}{file.id()},{reference},already_listed,", :text)
     expect counts(receipt) == (0, 1, 0) and export_file(cora).actions() == "change"
+  })
+}
+
+const closing_row = ";DONE;"
+
+test "a closing row delivers all but what an earlier upload refused" with scenarios {
+  with_casa(cora => {
+    (_, b, _) = (add_cottage(cora), add_cottage(cora), add_cottage(cora))
+    file = casa_export(cora)
+    expect counts(answer(cora, file, [])) == (0, 0, 0)
+    expect counts(answer(cora, file, ["{b};E1;No photo"])) == (0, 1, 0)
+    kill()
+    start([])
+
+    expect counts(answer(cora, file, [closing_row])) == (2, 0, 0)
+    expect casa_export(cora).orders() == ["NEW {b}"]
+  })
+}
+
+test "a closing row passes over the listings in its own upload, wherever it stands" with scenarios {
+  with_casa(cora => {
+    (_, b, _) = (add_cottage(cora), add_cottage(cora), add_cottage(cora))
+    rows = each<List<Text>>(
+      [closing_row, "{b};E1;"],
+      ["{b};E1;", closing_row],
+      [closing_row, "{b};E77;", " {closing_row}"],
+    )
+
+    expect counts(answer(cora, casa_export(cora), rows)) == (2, 1, 0)
+    expect casa_export(cora).orders() == ["NEW {b}"]
+  })
+}
+
+test "a late closing row delivers no newer change" with scenarios {
+  with_casa(cora => {
+    (a, b) = (add_cottage(cora), add_cottage(cora))
+    first = casa_export(cora)
+    change(cora, a, `{"price":1}`)
+    change(cora, b, sold)
+    c = add_cottage(cora)
+    second = casa_export(cora)
+    expect second.orders() == ["NEW {a}", "DEL {b}", "NEW {c}"]
+
+    misplaced = answer(cora, File { ..first, path: second.path }, [closing_row])
+    expect misplaced.status() == 409 and misplaced.text_at("error") == "wrong_export"
+    expect counts(answer(cora, first, [closing_row])) == (0, 0, 2)
+    expect casa_export(cora).orders() == ["UPD {a}", "DEL {b}", "NEW {c}"]
+  })
+}
+
+test "a closing row goes by the refusals in its own export, and no other" with scenarios {
+  with_casa(cora => {
+    (a, b) = (add_cottage(cora), add_cottage(cora))
+    (first, second) = (casa_export(cora), casa_export(cora))
+    _ = answer(cora, first, ["{a};{each("E1", "E77", "E404")};"])
+    _ = answer(cora, second, ["{a};E1;", "{b};E1;"])
+    expect counts(answer(cora, first, [closing_row])) == (1, 0, 0)
+
+    third = casa_export(cora)
+    expect third.orders() == ["NEW {a}"] and counts(answer(cora, third, [closing_row])) == (1, 0, 0)
+  })
+}
+
+test "a closing row with a reference is refused, with all of its upload" with scenarios {
+  with_casa(cora => {
+    (a, b) = (add_cottage(cora), add_cottage(cora))
+    file = casa_export(cora)
+    refused = answer(cora, file, ["{a};OK;", "{b};E1;", "{a};DONE;"])
+    expect refused.status() == 400 and refused.text_at("error") == "bad_response"
+    expect casa_export(cora).actions() == "NEW NEW"
+    expect counts(answer(cora, file, [closing_row])) == (2, 0, 0)
+  })
+}
+
+test "a refusal and a closing row can come at the same time" with scenarios {
+  with_casa(cora => {
+    (a, _) = (add_cottage(cora), add_cottage(cora))
+    file = casa_export(cora)
+    receipts = simulate(only: [], () => tasks.map_index(2, task => {
+      counts(answer(cora, file, [if task == 0 { "{a};E1;" } else { Text(closing_row) }]))
+    }))
+
+    // Whichever is saved first decides, and both receipts say so.
+    expect receipts == match casa_export(cora).orders() {
+      [] => [(1, 0, 0), (2, 0, 0)]
+      else => [(0, 1, 0), (1, 0, 0)]
+    }
   })
 }
 

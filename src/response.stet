@@ -3,15 +3,22 @@ import csv
 import error
 import json { Json }
 import unicode { name_key }
-import ./delivery { after_answer, Outcome }
-import ./dialect { ResponseFormat, ResponseHeadings }
+import ./delivery { after_answer }
+import ./dialect { Meaning, ResponseFormat, ResponseHeadings }
 import ./state { State }
 import ./verdict { combine, Row, Verdict }
 
 const max_columns = 100
 const max_unknown_results = 20
 
-pub data Upload { rows: List<Row>, unknown_results: List<Text> }
+// A row which says that the portal accepted whatever it hasn't refused.
+pub data ClosingRow { line: Int, export_id: Text }
+
+pub data Upload {
+  rows: List<Row> = [],
+  closing_rows: List<ClosingRow> = [],
+  unknown_results: List<Text> = [],
+}
 
 fn malformed(line: Int) -> error.Error {
   error.bad_request("line {line} isn't well-formed CSV", code: "bad_response")
@@ -47,12 +54,12 @@ fn find_column(keys: [Text], heading: Str) -> Size? {
 
 // Reads the portal's words for its results, and notes those that its description lacks.
 type Glossary {
-  meanings: Map<Text, Outcome>,
+  meanings: Map<Text, Meaning>,
   allows_unknown: Bool,
   unknown: Map<Text, Text> = Map(),  // each word as it was first written, by its key
 }
 
-fn Glossary.look_up(edit self, word: Str, line: Int) -> Outcome {
+fn Glossary.look_up(edit self, word: Str, line: Int) -> Meaning {
   key = name_key(word)
   if key.is_empty() {
     fail error.bad_request("line {line} has no result", code: "bad_response")
@@ -73,14 +80,19 @@ fn Glossary.look_up(edit self, word: Str, line: Int) -> Outcome {
   :rejected
 }
 
-fn read_row(cells: [Text], line: Int, layout: Layout, edit glossary: Glossary) -> Row {
+fn Upload.add_row(edit self, cells: [Text], line: Int, layout: Layout, edit glossary: Glossary) {
   if cells.size != layout.width { fail malformed(line) }
-  Row {
-    line,
-    export_id: cells[layout.export].trim(),
-    reference: cells[layout.reference].trim(),
-    outcome: glossary.look_up(cells[layout.result], line),
-    message: if layout.message is some(at) { cells[at] } else { "" },
+  (export_id, reference) = (cells[layout.export].trim(), cells[layout.reference].trim())
+  if glossary.look_up(cells[layout.result], line).outcome is some(outcome) {
+    message: Text = if layout.message is some(at) { cells[at] } else { "" }
+    @rows.push(Row { line, export_id, reference, outcome, message })
+  } else if reference.is_empty() {
+    @closing_rows.push(ClosingRow { line, export_id })
+  } else {
+    fail error.bad_request(
+      "line {line} is a closing row, but has a reference",
+      code: "bad_response",
+    )
   }
 }
 
@@ -96,12 +108,13 @@ pub fn parse(body: [u8], format: ResponseFormat) -> Upload {
     allows_unknown: format.results is not none,
   }
 
-  var rows = List<Row>()
+  var upload = Upload {}
   while reader.next() catch e { fail malformed(e.line) } {
-    rows.push(read_row(reader.row, reader.line, layout, edit glossary))
+    upload.add_row(reader.row, reader.line, layout, edit glossary)
   }
 
-  Upload { rows, unknown_results: glossary.unknown.values() }
+  upload.unknown_results = glossary.unknown.values()
+  upload
 }
 
 // How many of the listings that a response answers came to each end.
@@ -112,6 +125,11 @@ pub data Receipt is Json {
   unknown_results: List<Text>,
 }
 
+// An old response that's uploaded to a newer export would otherwise deliver that one's changes.
+fn wrong_export(line: Int) -> error.Error {
+  error.conflict("line {line} answers another export", code: "wrong_export")
+}
+
 fn check_export(state: State, portal: Str, number: Int, upload: Upload) {
   claim succeeds == answers_export(upload, state, portal, number)
 
@@ -120,12 +138,12 @@ fn check_export(state: State, portal: Str, number: Int, upload: Upload) {
     fail error.conflict("the export hasn't been downloaded", code: "not_downloaded")
   }
 
-  for row in upload.rows {
-    // An old response that's uploaded to a newer export would otherwise deliver that one's changes.
-    if row.export_id != batch.id {
-      fail error.conflict("line {row.line} answers another export", code: "wrong_export")
-    }
+  for row in upload.closing_rows {
+    if row.export_id != batch.id { fail wrong_export(row.line) }
+  }
 
+  for row in upload.rows {
+    if row.export_id != batch.id { fail wrong_export(row.line) }
     if not state.sent.has((portal, number, row.reference)) {
       fail error.conflict(
         "line {row.line} names a listing that wasn't in the file",
@@ -133,6 +151,25 @@ fn check_export(state: State, portal: Str, number: Int, upload: Upload) {
       )
     }
   }
+}
+
+// The upload's verdicts by reference, with those that a closing row stands for.
+fn verdicts_of(state: State, portal: Str, number: Int, upload: Upload) -> Map<Text, Verdict> {
+  claim every reference: Text {
+    result.get(reference) == verdict_on(reference, upload, state, portal, number)
+  }
+
+  var verdicts = combine(upload.rows)
+  if upload.closing_rows.is_empty() { return verdicts }
+
+  for key in state.sent.keys_in(:under((portal, number))) {
+    (_, _, reference) = key
+    if not verdicts.has(reference) and not state.refusals.has(key) {
+      verdicts[reference] = Verdict { outcome: :accepted }
+    }
+  }
+
+  verdicts
 }
 
 pub fn record(edit state: State, portal: Str, number: Int, upload: Upload) -> Receipt {
@@ -149,18 +186,44 @@ pub fn record(edit state: State, portal: Str, number: Int, upload: Upload) -> Re
   // A response is taken exactly if each row has this export's id, and was in its file.
   claim succeeds == answers_export(upload, old state, portal, number)
 
-  // It changes only this portal's deliveries, for the listings that it names.
-  claim identical(state, State { ..old state, deliveries: state.deliveries })
-  claim every name: Text, reference: Text {
-    if name != portal or not upload.rows.any(row => row.reference == reference) {
-      state.deliveries.row((name, reference)) == (old state).deliveries.row((name, reference))
+  // It changes only this portal's deliveries, for the listings that it has a verdict on. Each of
+  // those records its verdict, as an answer to what this export asked of it.
+  claim identical(state, State {
+    ..old state,
+    deliveries: state.deliveries,
+    refusals: state.refusals,
+  })
+
+  claim if fails { identical(state, old state) }
+  claim if succeeds {
+    every name: Text, reference: Text {
+      if name == portal
+          and verdict_on(reference, upload, old state, portal, number) is some(verdict) {
+        has_recorded(state, old state, portal, number, reference, verdict)
+      } else {
+        state.deliveries.row((name, reference)) == (old state).deliveries.row((name, reference))
+      }
     }
   }
 
-  // Each of those records its verdict, as an answer to what this export asked of it.
+  // It adds just its own refusals to those that are remembered.
   claim if succeeds {
-    every reference, verdict in combine(upload.rows) {
-      has_recorded(state, old state, portal, number, reference, verdict)
+    every name: Text, batch: Int, reference: Text {
+      key = (name, batch, reference)
+      (state.refusals.row(key) is not none)
+        == ((old state).refusals.row(key) is not none
+          or (name == portal and batch == number and refuses(upload, reference)))
+    }
+  }
+
+  // A listing that no row names is only delivered by a closing row, and then only if it was in this
+  // export's file and no earlier upload refused it.
+  claim every reference: Text {
+    if is_newly_delivered(state, old state, portal, reference)
+        and not upload.rows.any(row => row.reference == reference) {
+      not upload.closing_rows.is_empty()
+        and (old state).sent.row((portal, number, reference)) is not none
+        and (old state).refusals.row((portal, number, reference)) is none
     }
   }
 
@@ -172,7 +235,13 @@ pub fn record(edit state: State, portal: Str, number: Int, upload: Upload) -> Re
   }
 
   check_export(state, portal, number, upload)
-  verdicts = combine(upload.rows)
+  verdicts = verdicts_of(state, portal, number, upload)
+  for reference, verdict in verdicts {
+    if verdict.outcome is not :accepted {
+      state.refusals.put((portal, number, reference), verdict.outcome)
+    }
+  }
+
   var receipt = Receipt { unknown_results: upload.unknown_results }
   for reference, verdict in verdicts {
     invariant every name: Text, other: Text {
@@ -208,9 +277,32 @@ pub fn record(edit state: State, portal: Str, number: Int, upload: Upload) -> Re
 spec fn answers_export(upload: Upload, state: State, portal: Str, number: Int) -> Bool {
   state.exports.row((portal, number)) is some(batch)
     and batch.downloaded_at is not none
+    and (every row in upload.closing_rows { row.export_id == batch.id })
     and every row in upload.rows {
       row.export_id == batch.id and state.sent.row((portal, number, row.reference)) is not none
     }
+}
+
+spec fn verdict_on(
+  reference: Str,
+  upload: Upload,
+  state: State,
+  portal: Str,
+  number: Int,
+) -> Verdict? {
+  if combine(upload.rows).get(reference) is some(verdict) { return verdict }
+
+  key = (portal, number, reference)
+  is_closed = not upload.closing_rows.is_empty()
+  if is_closed and state.sent.row(key) is not none and state.refusals.row(key) is none {
+    Verdict { outcome: :accepted }
+  } else {
+    none
+  }
+}
+
+spec fn refuses(upload: Upload, reference: Str) -> Bool {
+  any row in upload.rows { row.reference == reference and row.outcome is not :accepted }
 }
 
 spec fn is_newly_delivered(state: State, earlier: State, portal: Str, reference: Str) -> Bool {

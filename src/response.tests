@@ -51,6 +51,7 @@ test "a response that can't be understood is refused" {
     "e1,r1,accepted",
     "export,reference,result\ne1,r1,maybe",
     "export,reference,result\ne1,r1, ",
+    "export,reference,result\ne1,,rest_accepted",
     "export,reference,result\ne1,r1",
     "export,reference,result\ne1,r1,accepted,more",
     "export;reference;result\ne1;r1;accepted",

@@ -159,6 +159,7 @@ fn forget_exports(edit state: State, portal: Str, previous: Int) {
     oldest = state.exports.all().under(portal).limit(1).keys()[0]
     state.exports.remove(oldest)
     _ = state.sent.remove_range(:under(oldest))
+    _ = state.refusals.remove_range(:under(oldest))
   }
 }
 

@@ -38,10 +38,13 @@ test "a portal's newest 100 exports are kept" {
     next = draft(state, "homefind")
     _ = save(edit state, next, "id", Moment.epoch())
     download.mark_sent(edit state, "homefind", number, Moment.epoch())
+    upload = response.parse("export,reference,result\nid,a,rejected", homefind().response_format())
+    _ = response.record(edit state, "homefind", number, upload)
   }
 
   expect state.exports.size() == 100 and not state.exports.has(("homefind", 1))
   expect state.sent.size() == 100 and state.sent.get(("homefind", 101, "a")) == :add
+  expect state.refusals.size() == 100 and not state.refusals.has(("homefind", 1, "a"))
 }
 
 // The file that adds "a" with this title and withdraws "b".

@@ -3,7 +3,7 @@ import error
 import server/saved_state { Tx }
 import server/store
 import ./advert { Translation }
-import ./delivery { Action, action_due, Content, Delivery, is_settled }
+import ./delivery { Action, action_due, Content, Delivery, is_settled, Outcome }
 import ./dialect { FileFormat }
 import ./history
 import ./listing { Address, Listing }
@@ -40,6 +40,9 @@ pub type State {
 
   // The rows of each downloaded file, by portal, export number and reference.
   pub sent: store.Table<(Text, Int, Text), Action> = store.Table(),
+
+  // Those of the rows that an upload has given a result other than `accepted`, with the last such.
+  pub refusals: store.Table<(Text, Int, Text), Outcome> = store.Table(),
 
   // Counts the changes after which no earlier export may be downloaded (see `is_recall`).
   pub recalls: Int = 0,
@@ -185,6 +188,7 @@ pub State is saved_state.Stored {
       entries,
       deliveries,
       sent,
+      refusals,
       recalls,
       edits,
       deleted_addresses,
@@ -206,9 +210,17 @@ pub State is saved_state.Stored {
       and entries.all_changes(before.entries, (_, _, _) => false)
       and deliveries.all_changes(before.deliveries, (_, _, _) => false)
       and sent.all_changes(before.sent, (_, _, _) => false)
+      and refusals.all_changes(before.refusals, (_, _, _) => false)
     kept_exports =
       tx.keeps_rule("only a coordinator runs exports", is_coordinator or exports_unchanged)
     proved require kept_exports
+
+    no_refusal_lost = refusals.all_changes(before.refusals, ((portal, number, _), _, new_row) => {
+      new_row is not none or not exports.has((portal, number))
+    })
+
+    kept_refusals = tx.keeps_rule("a refusal is kept for as long as its export", no_refusal_lost)
+    proved require kept_refusals
 
     no_withdrawal_lost = deliveries.all_changes(before.deliveries, (_, old_row, new_row) => {
       new_row is not none or action_due(old_row, :nothing) is none

@@ -4,12 +4,20 @@ import ./delivery { after_sending }
 import ./samples { cottage, homefind }
 
 // Whether the rules let `user` make this edit, when Ann's listing "a" has been sent to the portal
-// "0". Cora is a coordinator.
+// "0", which refused it. Cora is a coordinator.
 fn is_allowed(user: Str, make_edit: fn(edit State)) -> Bool {
   var before = State {}
   put_listing(edit before, "a", "ann")
   before.portals.put("0", homefind())
   before.deliveries.put(("0", "a"), after_sending(none, :advert([0; 32]), 1))
+  before.exports.put(("0", 1), Export {
+    id: "x",
+    headings: [],
+    recalls: 0,
+    staged_at: Moment.epoch(),
+  })
+
+  before.refusals.put(("0", 1, "a"), :rejected)
   role = if user == "cora" { coordinator_role } else { 0 }
   var after = copy before, tx = saved_state.fake_tx(user, Moment.epoch(), role)
   make_edit(edit after)
@@ -46,9 +54,18 @@ test "only a coordinator runs exports" {
   expect is_allowed(user, state => state.exports.put(("p", 1), batch)) == (user == "cora")
   expect is_allowed(user, state => state.entries.put(("p", "a"), entry)) == (user == "cora")
   expect is_allowed(user, state => state.sent.put(("p", 1, "a"), :add)) == (user == "cora")
+  expect is_allowed(user, state => state.refusals.put(("p", 1, "a"), :rejected)) == (user == "cora")
 
   delivery = after_sending(none, :advert([0; 32]), 1)
   expect is_allowed(user, state => state.deliveries.put(("p", "a"), delivery)) == (user == "cora")
+}
+
+test "a refusal is kept for as long as its export" {
+  expect not is_allowed("cora", state => state.refusals.remove(("0", 1, "a")))
+  expect is_allowed("cora", state => {
+    state.exports.remove(("0", 1))
+    state.refusals.remove(("0", 1, "a"))
+  })
 }
 
 test "a stale export stays stale" {
