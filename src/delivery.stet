@@ -52,6 +52,11 @@ pub fn Delivery.rejection(self) -> Rejection? {
   if last.number >= @since and not @is_acknowledged() { last } else { none }
 }
 
+// Whether the portal has refused its row in this export or a later one.
+pub fn Delivery.was_refused_since(self, number: Int) -> Bool {
+  @last_rejection is some(last) and last.number >= number
+}
+
 // Returns the row that an export needs for the portal to show `wanted`, if any. `delivery` is none
 // if the portal has never been sent this listing.
 //

@@ -155,7 +155,7 @@ pub fn mark_sent(edit state: State, portal: Str, number: Int, now: Moment) {
     state.sent.put((portal, number, reference), row.action)
   }
 
-  state.exports.put((portal, number), Export { ..batch, downloaded_at: now })
+  state.exports.put((portal, number), Export { ..batch, downloaded_at: now, keeps_refusals: true })
 }
 
 spec fn action_for(state: State, portal: Str, reference: Str) -> Action? {

@@ -164,7 +164,7 @@ fn verdicts_of(state: State, portal: Str, number: Int, upload: Upload) -> Map<Te
 
   for key in state.sent.keys_in(:under((portal, number))) {
     (_, _, reference) = key
-    if not verdicts.has(reference) and not state.refusals.has(key) {
+    if not verdicts.has(reference) and not state.may_have_refused(portal, number, reference) {
       verdicts[reference] = Verdict { outcome: :accepted }
     }
   }
@@ -292,9 +292,9 @@ spec fn verdict_on(
 ) -> Verdict? {
   if combine(upload.rows).get(reference) is some(verdict) { return verdict }
 
-  key = (portal, number, reference)
-  is_closed = not upload.closing_rows.is_empty()
-  if is_closed and state.sent.row(key) is not none and state.refusals.row(key) is none {
+  if not upload.closing_rows.is_empty()
+      and state.sent.row((portal, number, reference)) is not none
+      and not state.may_have_refused(portal, number, reference) {
     Verdict { outcome: :accepted }
   } else {
     none

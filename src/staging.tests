@@ -142,6 +142,28 @@ test "an export from before edits were counted is refused only if it misses one"
   }
 }
 
+test "a closing row passes over what the portal refused before an upgrade" {
+  var state = agency()
+  state.properties.put("b", Property { agent: "ann", listing: cottage() })
+  refusal = response.parse("export,reference,result\nid,a,rejected", homefind().response_format())
+
+  // The second export's refusal replaces the first's.
+  for number in 1..=each(1, 2) {
+    next = draft(state, "homefind")
+    staged = save(edit state, next, "id", Moment.epoch())
+    download.mark_sent(edit state, "homefind", number, Moment.epoch())
+    _ = response.record(edit state, "homefind", number, refusal)
+
+    // This is all that the last release would have saved.
+    state.exports.put(("homefind", number), Export { ..staged, downloaded_at: Moment.epoch() })
+    state.refusals.remove(("homefind", number, "a"))
+  }
+
+  closing = response.Upload { closing_rows: [response.ClosingRow { line: 2, export_id: "id" }] }
+  expect response.record(edit state, "homefind", 1, closing).delivered == 1
+  expect state.deliveries.get(("homefind", "a"))?.is_acknowledged() == false
+}
+
 // Otherwise a change would look as if it had already been delivered.
 test "two adverts are the same content only if each heading and cell is" {
   texts: List<Text> = ["", "1", "11", ",", `","`]

@@ -23,9 +23,10 @@ pub data Export {
   recalls: Int,  // as State had it when the listings were translated
   staged_at: Moment,
   downloaded_at: Moment? = none,
-  screen_version: Int = 0,             // as src/privacy.stet had it at staging
-  edits: Int? = none,                  // like `recalls`, or none if an earlier release staged it
+  screen_version: Int = 0,  // as src/privacy.stet had it at staging
+  edits: Int? = none,  // like `recalls`, or none if an earlier release staged it
   format: FileFormat = FileFormat {},  // as the portal had it at staging
+  keeps_refusals: Bool = false,  // It's been downloaded, and not first from an earlier release.
 }
 
 // A listing as it was translated for a portal's newest export.
@@ -82,6 +83,15 @@ pub fn State.current_export(self, portal: Str, number: Int) -> Export {
 
 pub fn State.is_stale(self, batch: Export) -> Bool {
   batch.recalls != @recalls or (batch.downloaded_at is none and (batch.edits else 0) != @edits)
+}
+
+// Whether an upload for this export may have given the listing a result other than `accepted`.
+pub fn State.may_have_refused(self, portal: Str, number: Int, reference: Str) -> Bool {
+  if @refusals.has((portal, number, reference)) { return true }
+  if @exports.get((portal, number))?.keeps_refusals == true { return false }
+
+  // Earlier releases kept only the latest refusal, which may have replaced one in this export.
+  @deliveries.get((portal, reference)) is some(delivery) and delivery.was_refused_since(number)
 }
 
 // Forgets a listing, apart from a hidden address, unless it's for sale or a portal may still be
