@@ -2,6 +2,7 @@
 // late, twice or never. What each file should hold is worked out here from the spec's words.
 import csv
 import error
+import json
 import random
 import server/saved_state
 import ./download
@@ -13,6 +14,7 @@ import ./staging
 import ./state { coordinator_role, Property, State }
 
 // Nestly takes no street and needs no price, so one portal may be due a row that the other isn't.
+// It also has its own format, and lists only its failures, and then a closing row.
 type Site = homefind | nestly
 
 // With so few values, histories often come back to an earlier advert.
@@ -92,7 +94,37 @@ fn Plan.note(edit self, is_recall: Bool, is_correction: Bool) {
   if is_correction { @is_corrected = true }
 }
 
-data Reply { number: Int, text: Text }
+// A file's rows after its headings, with our words for the actions.
+fn Site.read_file(self, file: Str) -> List<List<Text>> {
+  var rows = copy csv.rows(file, if self is :nestly { '|' } else { ',' })[1..]
+  if self is :nestly {
+    words = Map.of_pairs([("withdraw", "add"), ("upd", "change"), ("add", "withdraw")])
+    for edit row in rows { row[2] = words[row[2]] }
+  }
+
+  rows
+}
+
+// Nestly's words for adding and withdrawing are ours the other way round, so ours would do harm.
+const nestly_formats = `"file":{"delimiter":"|",`
+  + `"actions":{"add":"withdraw","change":"upd","withdraw":"add"}},`
+  + `"response":{"delimiter":";","headings":{"result":"code"},"results":{"warn":"accepted",`
+  + `"404":"not_found","dup":"already_listed","end":"rest_accepted"}}`
+
+// The lines by which the portal gives one row's result.
+fn Site.report(self, id: Str, reference: Str, result: Str) -> Text {
+  if self is :homefind { return "{id},{reference},{result}\n" }
+  codes: List<Text> = match result {
+    "accepted" => []
+    "not_found" => ["404", "warn"]
+    "already_listed" => ["warn", "404", "dup", "E9"]
+    else => ["404", "E9", "warn"]
+  }
+
+  codes.map(code => "{id};{reference};{code}\n").join("")
+}
+
+data Reply { number: Int, lines: Text = "", closing_line: Text = "" }
 
 // What's passed between the agency and one portal.
 data Dealings {
@@ -120,7 +152,8 @@ fn World.new() -> World {
   ]
 
   world.state.portals.put("homefind", homefind())
-  world.state.portals.put("nestly", Portal { ..homefind(), columns })
+  nestly = json.encode(Portal { ..homefind(), columns }).trim_suffix("}") + ",{nestly_formats}}"
+  world.state.portals.put("nestly", json.try_decode<Portal>(nestly) else panic("it's valid"))
   for house in House.all { world.list_again(house, is_hidden: false) }
   world
 }
@@ -292,7 +325,7 @@ fn World.download(edit self, site: Site, fate: Fate) {
   expect refusal == if is_stale { "stale" } else { "" }
   if is_stale { return }
 
-  rows = copy csv.rows(download.file(@state, site.name, plan.number), ',')[1..]
+  rows = site.read_file(download.file(@state, site.name, plan.number))
   @expect_harmless(site, rows)
   if is_first { @expect_up_to_date(site, rows) }
   listed = @homes.values().map(home => home.reference)
@@ -311,17 +344,18 @@ fn World.download(edit self, site: Site, fate: Fate) {
     expect count == 1 or truth.shown == wanted  // The portal is never left wrong.
   }
 
-  var answers = "export,reference,result\n"
+  var reply = Reply { number: plan.number }
   for row in rows {
     wanted = plan.wanted.get(row[1]) else panic("the listing wasn't staged")
     expect wanted == if row[2] == "withdraw" { row[3..].join("") } else { row[3..].join("/") }
     expect (wanted == "") == (row[2] == "withdraw")
     result =
       dealings.truths.get_or_insert(row[1], Truth {}).receive(row[2], wanted, fate, plan.number)
-    if fate is not :lost { answers.add("{row[0]},{row[1]},{result}\n") }
+    if fate is not :lost { reply.lines.add(site.report(row[0], row[1], result)) }
   }
 
-  dealings.replies.push(Reply { number: plan.number, text: answers })
+  if site is :nestly and fate is not :lost { reply.closing_line = "nestly-{plan.number};;end\n" }
+  dealings.replies.push(reply)
   dealings.rows = rows
 }
 
@@ -334,12 +368,25 @@ fn World.send(edit self, site: Site, fate: Fate) {
   @download(site, fate)
 }
 
-// Uploads the response to the newest file, or to one of the three before it.
+fn World.post_response(edit self, site: Site, number: Int, lines: Str) {
+  header = if site is :nestly { "export;reference;code" } else { "export,reference,result" }
+  portal = @state.portals.get(site.name) else panic("the portal was described")
+  upload = response.parse("{header}\n{lines}", portal.response_format())
+  expect @change(state => _ = response.record(edit state, site.name, number, upload)) == ""
+}
+
+// Uploads the response to the newest file, or to one of the three before it. An odd age sends any
+// closing row by itself, after the rest.
 fn World.upload(edit self, site: Site, age: u8) {
   replies = @dealings(site).replies
   reply = replies.get(replies.size - 1 - age % 4) else return
-  upload = response.parse(reply.text, homefind().response_format())
-  expect @change(state => _ = response.record(edit state, site.name, reply.number, upload)) == ""
+  if age % 2 == 0 {
+    @post_response(site, reply.number, reply.closing_line + reply.lines)
+  } else {
+    @post_response(site, reply.number, reply.lines)
+    @post_response(site, reply.number, reply.closing_line)
+  }
+
   for _, edit truth in @dealings(site).truths {
     if truth.successes.has(reply.number) { truth.is_acknowledged = true }
   }
