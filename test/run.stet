@@ -11,6 +11,7 @@ import web
 pub const max_listings = 5_000
 
 data Session is Json { token: Text }
+data Receipt is Json { delivered: Int, undelivered: Int, unknown_results: List<Text> }
 
 // Starts the server, and waits until it says that it's ready.
 pub fn start() -> exec.Child {
@@ -76,7 +77,7 @@ pub fn largest_listing(number: Int) -> Text {
   head.trim_suffix("}") + `,"description":[` + List.filled(100, sentence).join(",") + "]}"
 }
 
-fn portal() -> Text {
+fn portal(formats: Str) -> Text {
   fields = [
     "category", "title", "description", "street_address", "locality", "postcode", "energy_rating",
   ]
@@ -89,7 +90,37 @@ fn portal() -> Text {
     categories = categories.put("residential/{i}", "X".repeat(300))
   }
 
-  `{"categories":` + categories.finish() + `,"columns":[` + columns.join(",") + "]}"
+  `{"categories":` + categories.finish() + `,"columns":[` + columns.join(",") + "]{formats}}"
+}
+
+fn describe_portal(api: web.Client, formats: Str = "") {
+  _ = api.request("/portals/homefind", web.Request {
+    method: "PUT",
+    body: :bytes("application/json", portal(formats)),
+  })
+}
+
+// Uploads as many rows as fit, with an unknown word in each, to a portal that has the most words.
+// They refuse all but the first listing, which is left to a closing row.
+fn answer_in_own_words(api: web.Client, number: Int, rows: [List<Text>]) {
+  var results = json.object().put("done", "rest_accepted")
+  for i in 1..500 { results = results.put("{"É".repeat(148)}{i}", "accepted") }
+  describe_portal(api, `,"response":{"delimiter":"|","results":` + results.finish() + "}")
+
+  var response = "export|reference|result|message\n{rows[0][0]}||done|\n", count = 0
+  while response.size < (8 << 20) - 200 {
+    row = rows[1 + count % (rows.size - 1)]
+    response.add("{row[0]}|{row[1]}|É{count}|x\n")
+    count += 1
+  }
+
+  reply = timed_post(api, "/portals/homefind/exports/{number}/response", response)
+  receipt = json.decode<Receipt>(reply)
+  if receipt.delivered != 1 or receipt.undelivered != rows.size - 1 {
+    panic("the closing row should deliver just the first listing")
+  }
+
+  if receipt.unknown_results.size != 20 { panic("20 unknown words should be reported") }
 }
 
 fn timed_post(api: web.Client, path: Url, body: Str) -> Text {
@@ -120,11 +151,7 @@ pub fn open_agency() -> web.Client {
   var api = web.Client { site: web.site(url) }
   token = api.post_json<Session>("/login", `{"name":"cora","password":"a long password"}`).token
   api.auth = web.bearer_from_secret(copy token, url)
-  _ = api.request("/portals/homefind", web.Request {
-    method: "PUT",
-    body: :bytes("application/json", portal()),
-  })
-
+  describe_portal(api)
   api
 }
 
@@ -149,7 +176,9 @@ fn main() {
   // The response is really on the disk.
   _ = exec.stop(server, :kill, 0s)
   server = start()
-  if export_rows(api, 2).size != max_listings - 1 { panic("only the accepted row should be gone") }
+  left = export_rows(api, 2)
+  if left.size != max_listings - 1 { panic("only the accepted row should be gone") }
+  answer_in_own_words(api, 2, left)
 
   for at, row in rows {
     _ = api.request("/listings/{row[1]}", web.Request {
