@@ -2,7 +2,7 @@
 // description leaves out is ours.
 import csv
 import json { Json }
-import unicode { name_key }
+import unicode
 import ./delivery { Action, Outcome }
 import ./listing { Line }
 
@@ -17,6 +17,14 @@ pub Delimiter is Json {
   fn written_as(self) -> Text { @symbol }
 }
 
+// Two words have the same key if they differ only in case and outer spaces.
+pub fn key_of(word: Str) -> Text { unicode.fold_simple(unicode.trim(word)) }
+
+// This builds no text. If it did, proofs couldn't rely on a stored type whose `where` calls it.
+pub fn is_same_word(a: Str, b: Str) -> Bool {
+  unicode.equals_no_case(unicode.trim(a), unicode.trim(b))
+}
+
 // Every file begins with these columns.
 pub data FileHeadings {
   export: Line = "export",
@@ -28,7 +36,7 @@ pub fn FileHeadings.list(self) -> List<Text> { [@export, @reference, @action] }
 
 // A portal may ignore case and outer spaces, and must still tell a withdrawal from an advert.
 pub data ActionWords { add: Line = "add", change: Line = "change", withdraw: Line = "withdraw" }
-  where name_key(withdraw) != name_key(add) and name_key(withdraw) != name_key(change),
+  where not is_same_word(withdraw, add) and not is_same_word(withdraw, change),
     "must have a word for withdraw that differs from those for add and change, ignoring case"
 
 pub fn ActionWords.word_for(self, action: Action) -> Text {
@@ -45,10 +53,8 @@ pub data FileFormat is Json {
   actions: ActionWords = ActionWords {},
 }
 
-// A response's headings and words are compared by their keys, so that case and outer spaces don't
-// count.
 fn have_distinct_keys(words: [Text]) -> Bool {
-  Set.of(words.map(word => name_key(word))).size == words.size
+  Set.of(words.map(word => key_of(word))).size == words.size
 }
 
 pub data ResponseHeadings {
@@ -86,5 +92,5 @@ pub fn ResponseFormat.meanings(self) -> Map<Text, Meaning> {
     return Map.of(ours, meaning => (Text(meaning.name), meaning))
   }
 
-  Map.of_pairs(words.map((word, meaning) => (name_key(word), meaning)))
+  Map.of_pairs(words.map((word, meaning) => (key_of(word), meaning)))
 }

@@ -1,10 +1,9 @@
 // Follows one export from its draft to its file, to prove the rules of the whole. Nothing calls
 // this. The routes make the same four calls, each on the data as it is by then.
 import csv
-import unicode { name_key }
 import ./advert { fits, gives_fields, hides_street, is_screened }
 import ./delivery { is_settled }
-import ./dialect { ActionWords }
+import ./dialect { ActionWords, is_same_word }
 import ./download
 import ./history { follows, is_downloaded, is_for_sale, is_valid }
 import ./staging
@@ -66,8 +65,8 @@ pub fn run_export(
 spec fn is_bare_withdrawal(row: [Text], words: ActionWords) -> Bool {
   row.size > 2
     and row[2] == words.withdraw
-    and name_key(row[2]) != name_key(words.add)
-    and name_key(row[2]) != name_key(words.change)
+    and not is_same_word(row[2], words.add)
+    and not is_same_word(row[2], words.change)
     and every i in 3..row.size { row[i] == "" }
 }
 

@@ -2,11 +2,11 @@
 import csv
 import error
 import json { Json }
-import unicode { name_key }
-import ./delivery { after_answer }
-import ./dialect { Meaning, ResponseFormat, ResponseHeadings }
+import unicode
+import ./delivery { after_answer, Outcome }
+import ./dialect { key_of, Meaning, ResponseFormat, ResponseHeadings }
 import ./state { State }
-import ./verdict { combine, Row, Verdict }
+import ./verdict { combine, first_given, Row, Verdict }
 
 const max_columns = 100
 const max_unknown_results = 20
@@ -28,7 +28,7 @@ fn malformed(line: Int) -> error.Error {
 data Layout { width: Size, export: Size, reference: Size, result: Size, message: Size? }
 
 fn read_header(cells: [Text], headings: ResponseHeadings) -> Layout {
-  keys = cells.map(cell => name_key(cell))
+  keys = cells.map(cell => key_of(cell))
   (some(export), some(reference), some(result)) = (
     find_column(keys, headings.export),
     find_column(keys, headings.reference),
@@ -44,7 +44,7 @@ fn read_header(cells: [Text], headings: ResponseHeadings) -> Layout {
 }
 
 fn find_column(keys: [Text], heading: Str) -> Size? {
-  key = name_key(heading)
+  key = key_of(heading)
   if keys.count(other => other == key) > 1 {
     fail error.bad_request("the header repeats a heading", code: "bad_response")
   }
@@ -60,7 +60,7 @@ type Glossary {
 }
 
 fn Glossary.look_up(edit self, word: Str, line: Int) -> Meaning {
-  key = name_key(word)
+  key = key_of(word)
   if key.is_empty() {
     fail error.bad_request("line {line} has no result", code: "bad_response")
   }
@@ -156,13 +156,23 @@ fn check_export(state: State, portal: Str, number: Int, upload: Upload) {
 // The upload's verdicts by reference, with those that a closing row stands for.
 fn verdicts_of(state: State, portal: Str, number: Int, upload: Upload) -> Map<Text, Verdict> {
   claim every reference: Text {
-    result.get(reference) == verdict_on(reference, upload, state, portal, number)
+    result.get(reference)?.outcome == outcome_for(reference, upload, state, portal, number)
   }
 
   var verdicts = combine(upload.rows)
   if upload.closing_rows.is_empty() { return verdicts }
 
-  for key in state.sent.keys_in(:under((portal, number))) {
+  keys = state.sent.keys_in(:under((portal, number)))
+  for done, key in keys {
+    invariant every other: Text {
+      verdicts.get(other)?.outcome
+        == if keys[..done].has((portal, number, other)) {
+          outcome_for(other, upload, state, portal, number)
+        } else {
+          first_given(upload.rows, other)
+        }
+    }
+
     (_, _, reference) = key
     if not verdicts.has(reference) and not state.may_have_refused(portal, number, reference) {
       verdicts[reference] = Verdict { outcome: :accepted }
@@ -170,6 +180,27 @@ fn verdicts_of(state: State, portal: Str, number: Int, upload: Upload) -> Map<Te
   }
 
   verdicts
+}
+
+fn note_refusals(edit state: State, portal: Str, number: Int, verdicts: Map<Text, Verdict>) {
+  for reference, verdict in verdicts {
+    invariant every name: Text, batch: Int, other: Text {
+      key = (name, batch, other)
+      if name == portal
+          and batch == number
+          and not _rest.has(other)
+          and verdicts.get(other) is some(done)
+          and done.outcome is not :accepted {
+        state.refusals.row(key) == done.outcome
+      } else {
+        state.refusals.row(key) == (old state).refusals.row(key)
+      }
+    }
+
+    if verdict.outcome is not :accepted {
+      state.refusals.put((portal, number, reference), verdict.outcome)
+    }
+  }
 }
 
 pub fn record(edit state: State, portal: Str, number: Int, upload: Upload) -> Receipt {
@@ -195,10 +226,9 @@ pub fn record(edit state: State, portal: Str, number: Int, upload: Upload) -> Re
   })
 
   claim if fails { identical(state, old state) }
-  claim if succeeds {
+  claim if succeeds and verdicts_of(old state, portal, number, upload) returns given {
     every name: Text, reference: Text {
-      if name == portal
-          and verdict_on(reference, upload, old state, portal, number) is some(verdict) {
+      if name == portal and given.get(reference) is some(verdict) {
         has_recorded(state, old state, portal, number, reference, verdict)
       } else {
         state.deliveries.row((name, reference)) == (old state).deliveries.row((name, reference))
@@ -236,12 +266,7 @@ pub fn record(edit state: State, portal: Str, number: Int, upload: Upload) -> Re
 
   check_export(state, portal, number, upload)
   verdicts = verdicts_of(state, portal, number, upload)
-  for reference, verdict in verdicts {
-    if verdict.outcome is not :accepted {
-      state.refusals.put((portal, number, reference), verdict.outcome)
-    }
-  }
-
+  note_refusals(edit state, portal, number, verdicts)
   var receipt = Receipt { unknown_results: upload.unknown_results }
   for reference, verdict in verdicts {
     invariant every name: Text, other: Text {
@@ -283,19 +308,19 @@ spec fn answers_export(upload: Upload, state: State, portal: Str, number: Int) -
     }
 }
 
-spec fn verdict_on(
+spec fn outcome_for(
   reference: Str,
   upload: Upload,
   state: State,
   portal: Str,
   number: Int,
-) -> Verdict? {
-  if combine(upload.rows).get(reference) is some(verdict) { return verdict }
+) -> Outcome? {
+  if first_given(upload.rows, reference) is some(outcome) { return outcome }
 
   if not upload.closing_rows.is_empty()
       and state.sent.row((portal, number, reference)) is not none
       and not state.may_have_refused(portal, number, reference) {
-    Verdict { outcome: :accepted }
+    :accepted
   } else {
     none
   }

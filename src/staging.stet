@@ -149,6 +149,8 @@ fn forget_exports(edit state: State, portal: Str, previous: Int) {
     }
   }
 
+  claim keeps_refusals(state, old state)
+
   // An export that was never downloaded can't be answered.
   if state.exports.get((portal, previous)) is some(replaced) and replaced.downloaded_at is none {
     state.exports.remove((portal, previous))
@@ -160,6 +162,16 @@ fn forget_exports(edit state: State, portal: Str, previous: Int) {
     state.exports.remove(oldest)
     _ = state.sent.remove_range(:under(oldest))
     _ = state.refusals.remove_range(:under(oldest))
+  }
+}
+
+// Whether the only refusals to have gone are those of exports that are gone too.
+spec fn keeps_refusals(later: State, earlier: State) -> Bool {
+  every portal: Text, number: Int, reference: Text {
+    key = (portal, number, reference)
+    later.refusals.row(key) == earlier.refusals.row(key)
+      or (later.exports.row((portal, number)) is none
+        and earlier.exports.row((portal, number)) is not none)
   }
 }
 
@@ -232,6 +244,7 @@ pub fn save(edit state: State, draft: Draft, id: Str, now: Moment) -> Export {
 
   // `State.rules` needs these of every change.
   claim if succeeds { history.keeps_exports(state, old state) }
+  claim if succeeds { keeps_refusals(state, old state) }
   claim if succeeds and history.has_no_orphans(old state) { history.has_no_orphans(state) }
   claim if succeeds and history.has_sent_on_record(old state) { history.has_sent_on_record(state) }
 

@@ -7,7 +7,7 @@ const max_message_bytes = 500
 pub data Row { line: Int, export_id: Text, reference: Text, outcome: Outcome, message: Text }
 
 // What all of one listing's rows come to.
-pub data Verdict { outcome: Outcome = :accepted, messages: List<Text> = [] }
+pub data Verdict { outcome: Outcome = :accepted, message: Text = "" }
 
 // Of a listing's rows, the one with the highest rank decides.
 table rank(outcome: Outcome) -> Int {
@@ -32,14 +32,15 @@ pub fn combine(rows: [Row]) -> Map<Text, Verdict> {
     edit verdict = verdicts.get_or_insert(row.reference, Verdict {})
     if rank(row.outcome) > rank(verdict.outcome) { verdict.outcome = row.outcome }
     if row.outcome is not :accepted and not unicode.trim(row.message).is_empty() {
-      verdict.messages.push(row.message)
+      if not verdict.message.is_empty() { verdict.message.add("; ") }
+      verdict.message.add(row.message)
     }
   }
 
   verdicts
 }
 
-spec fn first_given(rows: [Row], reference: Str) -> Outcome? {
+pub spec fn first_given(rows: [Row], reference: Str) -> Outcome? {
   if gives(rows, reference, :already_listed) { return :already_listed }
   if gives(rows, reference, :rejected) { return :rejected }
   if gives(rows, reference, :not_found) { return :not_found }
@@ -52,6 +53,5 @@ spec fn gives(rows: [Row], reference: Str, outcome: Outcome) -> Bool {
 
 // The verdict as an answer to what export `number` asked of the portal.
 pub fn Verdict.answer(self, number: ExportNumber, action: Action) -> Answer {
-  message = @messages.join("; ")
-  Answer { number, action, outcome: @outcome, message: message.first_bytes(max_message_bytes) }
+  Answer { number, action, outcome: @outcome, message: @message.first_bytes(max_message_bytes) }
 }
