@@ -903,6 +903,22 @@ test "a closing row goes by the refusals in its own export, and no other" with s
   })
 }
 
+test "a closing row delivers a withdrawal, and counts a deleted listing as outdated"
+    with scenarios {
+  with_casa(cora => {
+    (a, b) = (add_cottage(cora), add_cottage(cora))
+    additions = casa_export(cora)
+    _ = answer(cora, additions, ["{b};E1;"])
+    expect counts(answer(cora, additions, ["{b};OK;"])) == (1, 0, 0)
+    change(cora, a, sold)
+    expect counts(answer(cora, casa_export(cora), [closing_row])) == (1, 0, 0)
+    expect cora.delete("/listings/{a}").status() == 204
+
+    // B was once refused in that export, so it's still passed over.
+    expect counts(answer(cora, additions, [closing_row])) == (0, 0, 1)
+  })
+}
+
 test "a closing row with a reference is refused, with all of its upload" with scenarios {
   with_casa(cora => {
     (a, b) = (add_cottage(cora), add_cottage(cora))
