@@ -74,7 +74,7 @@ A **column**'s `field` is `category`, `title`, `description`, `street_address`, 
 
 A **file** is CSV, with `export`, `reference` and `action` (`add`, `change` or `withdraw`) before the
 portal's columns. A **response** is CSV that repeats `export` and `reference`, and adds a `result` and
-optionally a `message`:
+optionally a `message`. Any other column is ignored. A portal may have its own format for both (below).
 
 | `result` | What the next export has |
 |-|-|
@@ -83,9 +83,52 @@ optionally a `message`:
 | `already_listed` | An addition again, as a change |
 | `not_found` | A change again, as an addition. For a withdrawal, no row |
 
+A listing may have several rows. They count as the first of `already_listed`, `rejected`, `not_found` and
+`accepted` that any of them gives. The messages of those that aren't `accepted` are joined with "; ", and
+the first 500 bytes are kept. The **receipt** counts each listing once, as `delivered`, `undelivered` or
+`outdated` (a later export has sent something else, or it's been deleted).
+
 Correcting a listing makes **stale** every export that hasn't been downloaded: it gets 409 `stale`, and
 has to be staged again. A file that's been downloaded can be fetched again after a change of price, but
 not after a sale or a newly hidden address.
+
+## A portal's own format
+A description may have `file` and `response`. Either, and any of their parts, may be left out.
+
+```sh
+api /portals/casa -X PUT --json '{
+  "categories": {"residential": "HOME"},
+  "columns": [{"heading": "Title", "field": "title"}, {"heading": "Price", "field": "price"}],
+  "file": {"delimiter": ";",
+    "headings": {"export": "Batch", "reference": "Ref", "action": "Op"},
+    "actions": {"add": "NEW", "change": "UPD", "withdraw": "DEL"}},
+  "response": {"delimiter": ";",
+    "headings": {"export": "Batch", "reference": "Ref", "result": "Code", "message": "Text"},
+    "results": {"OK": "accepted", "WARN": "accepted", "E1": "rejected", "E404": "not_found",
+      "DUP": "already_listed", "DONE": "rest_accepted"}}}'
+```
+
+With ID for the export's id, and A and B for references, this response delivers A's advert, and the
+next export withdraws B again:
+
+    The file                                  The response
+    Batch;Ref;Op;Title;Price                  Batch;Ref;Code;Text
+    ID;A;NEW;"Big; bright, airy";250000       ID;B;E77;Try later
+    ID;B;DEL;;                                ID;;DONE;
+
+- A `delimiter` is `","`, `";"`, `"\t"` or `"|"`.
+- All of a file's headings must differ. `add` and `change` may have the same word, but that for
+  `withdraw` must differ from both, ignoring case. Inspection keeps our words.
+- An export keeps the format that it was staged with. A new format doesn't make it stale, or send an
+  acknowledged advert again.
+- A response is read by the description as it is at the upload, so you can mend that and upload again.
+  Its headings and words are compared ignoring case and outer spaces, and must differ when they are.
+- `results` has 1 to 500 words, which replace ours. Any other word then counts as `rejected`, and the
+  receipt's `unknown_results` lists the first 20 such. A blank result is malformed.
+- A **closing row** has the export's id, no reference, and a word for `rest_accepted`. It accepts each
+  listing in that export's file that the upload doesn't name, unless an earlier upload for that export
+  gave it another result. Without one, silence delivers nothing. **If a response comes in several files,
+  upload the one with the closing row last,** since a later `rejected` doesn't undo an acceptance.
 
 ## Hidden addresses
 An optional sentence that gives a hidden address is dropped, and anything else that gives one holds
@@ -132,9 +175,11 @@ The proofs trust the library's store, and say nothing of a request that panics. 
 export hold for data that began empty and was changed by these routes. Data that an earlier release
 wrote is assumed to be as consistent.
 
-**Proved of a file,** read back as CSV, whatever happens between staging and the download
-(src/guarantees.stet, which rests on what src/history.stet proves of every route):
-- It advertises only properties that are still for sale. A withdrawal has no details.
+**Proved of a file,** read back as CSV in the format that its portal had at staging, whatever happens
+between that and the download (src/guarantees.stet, which rests on what src/history.stet proves of every
+route):
+- It advertises only properties that are still for sale. A withdrawal has no details, and its word isn't
+  one for an advert, even ignoring case and outer spaces. That's checked whenever a format is read.
 - It withdraws each property that's sold or off the market, unless by its first download the portal
   had never been sent it, or had acknowledged its withdrawal.
 - At its first download, each advert gives its listing's fields as they are at that moment.
@@ -162,9 +207,14 @@ check. That the routes send the text that was proved is only tested.
   a late response never delivers a newer change. That follows one listing on one portal. The next two
   say that the stored data takes the same steps.
 - A first download records just the rows that are due, and a later one changes nothing.
-- A response that's been read is taken exactly if its export was downloaded, and each row has that
-  export's id and was in its file. Each row is recorded for that listing and portal, and nothing else
-  changes.
+- A response that's been read is taken exactly if its export was downloaded, each row has that export's
+  id, and each listing that it names was in its file. One result is recorded for each of those listings,
+  by the order above, and `accepted` for each that a closing row answers. No other delivery changes.
+- An upload never delivers a listing for which it has a row that was read as `rejected` or
+  `already_listed`. That an unknown word is read as `rejected` is only tested.
+- A listing that an upload doesn't name is only delivered by a closing row, and only if it was in that
+  export's file and has no refusal on record for that export. Each result but `accepted` is put on
+  record, and no route forgets one while its export is kept. That last is also checked on every change.
 - Translating puts each field in its column in full, except that a hidden address leaves the street
   address empty, and a description may lose optional sentences. Joining the sentences is only tested.
   The category is the narrowest that the portal has.
@@ -191,9 +241,13 @@ listings and portals are kept.
 - That other changes don't make an export stale, such as a deletion, or a new price after the download.
 - That an export which an earlier release staged is refused if it missed a correction.
 - That only 5,000 deleted addresses are kept.
-- Telling one advert from another by its hash, the file's headings, reading a response's CSV, and
-  keeping the newest 100 exports.
-- The steps together, in drawn histories with two pretend portals that lose files and answer late.
+- Telling one advert from another by its hash, the file's headings, and keeping the newest 100 exports.
+- That a file's rows are in the same order in any format, which of a portal's words is for `add` and which
+  for `change`, and that a new format sends nothing again.
+- Reading a response's CSV, headings and words, joining its messages, and the receipt.
+- That a closing row passes over what was refused before the upgrade.
+- The steps together, in drawn histories with two pretend portals that lose files and answer late. One
+  has its own format, and lists only its failures.
   Listings are held, hidden, sold and deleted, also between staging and the download.
 - That no reply to an agent depends on another's listing, apart from the two ways in NOTES.md.
 - Which routes need a coordinator, requests at the same time, and crashes and disk faults.
