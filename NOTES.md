@@ -1,16 +1,20 @@
 # Notes
 
 ## Open questions
-- Should a refusal undo a closing row that was uploaded before it? Today it doesn't, since a later
-  `rejected` never undoes an acceptance. So if a portal's failures come in several files, and the one
-  with the closing row is uploaded first, a withdrawal that failed counts as delivered.
+- Should a sold property's rejected withdrawal be parked? The ticket for `resends_rejected` would park
+  any row, but rule 2 forbids that, and the ticket only makes an exception to rule 4. So it's still sent
+  in every export, even to a portal that may suspend a feed for repeating it.
+- Should other withdrawals be exempt too? Rule 2 is only about sales, so one for a listing that's off the
+  market or held is parked, as the ticket says. Its old advert then stays on the portal, even if that
+  gives an address that's since been hidden. So does the old advert of a parked change.
 
 ## Rules that must always hold
 1. A seller's hidden street address never appears in an exported field. That goes for each part that
    README.md's rule screens, whether it was typed in `house` or in `street`.
-2. A sold property is withdrawn in every export until that portal acknowledges it.
+2. A sold property is withdrawn in every export until that portal acknowledges it. It's never parked.
 3. A late response to an older export never marks a newer change as delivered.
-4. A change stays in every export until that portal acknowledges it, and then it's left out.
+4. A change stays in every export until that portal acknowledges it, and then it's left out. The one
+   exception is a parked row, which a portal whose `resends_rejected` is false has rejected as it stands.
 5. An advert meets its portal's required fields and length limits, and loses only optional sentences
    to do so.
 6. An agent sees and changes only their own listings, and only a coordinator runs exports.
@@ -26,6 +30,9 @@
     refused in that export.
 13. In any format, a file has the same rows and cells as in ours, and a withdrawal can't be read as an
     advert.
+14. Parking never counts as delivery. Only the portal's answer to a file that had the row delivers it.
+15. A parked listing whose cells are corrected is in the next export.
+16. Nothing is parked for a portal that resends rejected rows.
 
 ## Other rules
 - Agents inspect a staged export and correct their listings, but the download needs no approval.
@@ -62,8 +69,13 @@
   passes eight steps for each word. That can't happen in 15 words or fewer.
 - An address that's deleted twice takes two of the 5,000 places. One that was deleted before the service
   kept them isn't screened. Deleting doesn't make an export stale.
-- An export has the listings and the portal's description, with its file's format, as they were at
-  staging. Its rows are fixed at the first download, so a response that comes before then counts.
+- An export has the listings and the portal's description, with its file's format and `resends_rejected`,
+  as they were at staging. Its rows are fixed at the first download, so a response that comes before then
+  counts.
+- A cell is known by its column's heading, so renaming or reordering a portal's columns sends its parked
+  adverts again. A new `file` format doesn't. All of a listing's withdrawals count as the same row.
+- A parked row that's tried again, and isn't answered, is parked again once the setting is false.
+- Inspection shows a parked withdrawal, with no fields. Its listing can't be deleted until that's delivered.
 - Only a portal's newest export can be inspected or downloaded (409 `superseded`). Staging again
   replaces one that wasn't downloaded, and skips its number.
 - Any change to a listing's details or status makes stale every export, on every portal, that hasn't
@@ -72,7 +84,8 @@
   and describing a portal don't count.
 - Every export, even one that's been downloaded, is stale once any listing is sold or taken off the
   market, a hidden address is added or changed, or a hidden listing's title or description is changed.
-  So is one that an earlier release staged, if it gives an address that's screened now.
+  So is one that an earlier release staged, if it gives an address that's screened now. Selling a listing
+  that was already off the market only counts if a portal's last file left it out as parked.
 - An export that was staged before edits were counted, and hasn't been downloaded, is stale if any of
   its adverts would now be different, even if that's only because its portal was described again.
 - An agent can tell two things of others' listings: that one of them made an export stale, and that a
@@ -91,7 +104,11 @@
 - Accepting an older export delivers a change if every export since has sent the same content. A
   later `rejected` doesn't undo an acceptance. A `not_found` for an advert, or an `already_listed`
   for a withdrawal, does, unless it's about an older export.
-- Each portal's newest 100 exports are kept. A response to an older one gets 404.
+- **A known limit:** the owner has decided that a refusal should outrank a closing row, whichever is
+  uploaded first, but that isn't built yet. So if a portal's failures come in several files, and the one
+  with the closing row is uploaded first, a withdrawal that failed counts as delivered.
+- Each portal's newest 100 exports are kept. A response to an older one gets 404, but a row that it
+  rejected stays parked.
 - Cells that begin with "=" are exported as typed, since a file is for the portal's importer.
 - A disabled agent's listings go on being exported. An agent who forgets their password gets a new
   account, and a coordinator gives it their listings.
