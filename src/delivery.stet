@@ -52,6 +52,12 @@ pub fn Delivery.rejection(self) -> Rejection? {
   if last.number >= @since and not @is_acknowledged() { last } else { none }
 }
 
+// Whether `wanted` is the last content that the portal was sent, and it has rejected that. Its
+// other refusals only ask for a different action.
+pub fn Delivery.is_rejected(self, wanted: Content) -> Bool {
+  @content == wanted and @rejection()?.result == :rejected
+}
+
 // Whether the portal has refused its row in this export or a later one.
 pub fn Delivery.was_refused_since(self, number: Int) -> Bool {
   @last_rejection is some(last) and last.number >= number

@@ -52,7 +52,7 @@ pub fn check_upgrade(state: State, portal: Str, number: Int) {
 data Row { action: Action, delivery: Delivery }
 
 // Returns the rows by reference.
-fn rows_due(state: State, portal: Str, number: Int) -> Map<Text, Row> {
+fn rows_due(state: State, portal: Str, number: Int, batch: Export) -> Map<Text, Row> {
   claim every reference: Text {
     if needs_withdrawal(state, portal, reference) { result.get(reference)?.action == :withdraw }
   }
@@ -78,6 +78,7 @@ fn rows_due(state: State, portal: Str, number: Int) -> Map<Text, Row> {
     entry = state.entries.get((portal, reference)) else panic("the key was just listed")
     earlier = state.deliveries.get((portal, reference))
     action = action_due(earlier, entry.content) else continue
+    if state.parks(portal, batch, reference, entry.content) { continue }
     rows[reference] = Row { action, delivery: after_sending(earlier, entry.content, number) }
   }
 
@@ -129,7 +130,7 @@ pub fn mark_sent(edit state: State, portal: Str, number: Int, now: Moment) {
   batch = downloadable(state, portal, number)
   if batch.downloaded_at is not none { return }
 
-  rows = rows_due(state, portal, number)
+  rows = rows_due(state, portal, number, batch)
   for reference, row in rows {
     invariant every name: Text, other: Text {
       if name == portal and not _rest.has(other) and rows.get(other) is some(done) {

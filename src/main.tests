@@ -930,6 +930,160 @@ test "a closing row with a reference is refused, with all of its upload" with sc
   })
 }
 
+// A portal that takes a title and a price in our format. `more` adds members to its description.
+fn describe(cora: TestClient, more: Str, portal: Str = "homefind") -> Int {
+  body = `{"categories":{"residential":"HOME"},`
+    + `"columns":[{"heading":"Title","field":"title"},{"heading":"Price","field":"price"}]`
+    + "{more}}"
+  Int(cora.put("/portals/{portal}", body).status())
+}
+
+const no_resends = `,"resends_rejected":false`
+const resends = `,"resends_rejected":true`
+
+fn with_parking(scene: fn(TestClient)) {
+  with_server(() => {
+    cora = log_in("cora")
+    expect describe(cora, no_resends) == 201
+    scene(cora)
+  })
+}
+
+// Uploads a response in our format, and returns its receipt's counts. Each of `rows` has a
+// reference, a result and a message.
+fn report(cora: TestClient, file: File, rows: [Text]) -> (Int, Int, Int) {
+  lines = rows.map(row => "{file.id()},{row}\n").join("")
+  counts(cora.post("{file.path}/response", "export,reference,result,message\n{lines}", :text))
+}
+
+test "a rejected row is parked until its cells change" with scenarios {
+  with_parking(cora => {
+    (a, b) = (add_cottage(cora), add_cottage(cora))
+    _ = report(cora, export_file(cora), ["{a},accepted,", "{b},rejected,No photo"])
+    expect export_file(cora).rows.is_empty()
+    kill()
+    start([])
+    expect export_file(cora).rows.is_empty()
+
+    change(cora, b, `{"bedrooms":3}`)
+    expect export_file(cora).rows.is_empty()
+    change(cora, b, `{"price":1}`)
+    for _ in 0..2 { expect export_file(cora).orders() == ["add {b}"] }
+  })
+}
+
+test "a portal resends rejected rows unless it's described otherwise" with scenarios {
+  with_parking(cora => {
+    expect describe(cora, each("", resends)) == 200
+    expect cora.get("/portals/homefind").json_at("resends_rejected") == "true"
+    (a, b) = (add_cottage(cora), add_cottage(cora))
+    _ = report(cora, export_file(cora), ["{a},accepted,", "{b},rejected,No photo"])
+    expect export_file(cora).orders() == ["add {b}"]
+  })
+}
+
+test "silence, not_found and already_listed park nothing" with scenarios {
+  with_parking(cora => {
+    (a, b, c) = (add_cottage(cora), add_cottage(cora), add_cottage(cora))
+    _ = report(cora, export_file(cora), ["{a},already_listed,", "{b},rejected,"])
+    second = export_file(cora)
+    expect second.orders() == ["change {a}", "add {c}"]
+    _ = report(cora, second, ["{a},not_found,"])
+    expect export_file(cora).orders() == ["add {a}", "add {c}"]
+  })
+}
+
+test "a late rejection of something older parks nothing" with scenarios {
+  with_parking(cora => {
+    a = add_cottage(cora)
+    first = export_file(cora)
+    change(cora, a, `{"price":1}`)
+    expect export_file(cora).orders() == ["add {a}"]
+    _ = respond(cora, first, "rejected")
+    expect export_file(cora).orders() == ["add {a}"]
+  })
+}
+
+test "an export goes by its setting at staging, and by the responses before its first download"
+    with scenarios {
+  with_parking(cora => {
+    a = add_cottage(cora)
+    first = export_file(cora)
+    second = stage(cora)
+    _ = respond(cora, first, "rejected")
+    expect describe(cora, resends) == 200
+    expect download(cora, second).rows.is_empty()
+
+    third = stage(cora)
+    expect describe(cora, no_resends) == 200
+    expect download(cora, third).orders() == ["add {a}"]
+    expect export_file(cora).rows.is_empty()
+  })
+}
+
+test "an unknown word parks a row, and only an answer to a file that had it delivers it"
+    with scenarios {
+  with_parking(cora => {
+    words = no_resends + `,"response":{"results":{"OK":"accepted","DONE":"rest_accepted"}}`
+    expect describe(cora, words) == 200
+    a = add_cottage(cora)
+    first = export_file(cora)
+    _ = report(cora, first, ["{a},E77,"])
+    b = add_cottage(cora)
+    second = export_file(cora)
+    expect second.orders() == ["add {b}"]
+    expect report(cora, second, [",DONE,"]) == (1, 0, 0)
+    stray = respond(cora, File { ..second, rows: [[second.id(), a]] }, "OK")
+    expect stray.text_at("error") == "not_in_export"
+
+    expect describe(cora, words.replace(`"OK"`, `"E77":"accepted","OK"`)) == 200
+    expect report(cora, first, ["{a},E77,"]) == (1, 0, 0)
+    expect export_file(cora).rows.is_empty()
+  })
+}
+
+test "each portal parks only its own rejections, and its setting is true or false" with scenarios {
+  with_parking(cora => {
+    expect describe(cora, no_resends, "nestly") == 201
+    a = add_cottage(cora)
+    _ = respond(cora, export_file(cora), "rejected")
+    _ = export_file(cora, "nestly")
+    for portal in ["homefind", "nestly"] {
+      for bad in [`"no"`, `"false"`, "0", "null"] {
+        expect describe(cora, `,"resends_rejected":` + bad, portal) == 400
+      }
+
+      expect cora.get("/portals/{portal}").json_at("resends_rejected") == "false"
+    }
+
+    expect export_file(cora).rows.is_empty()
+    expect export_file(cora, "nestly").orders() == ["add {a}"]
+  })
+}
+
+const off_market = `{"status":"off_market"}`
+const uncategorized = `{"category":"land"}`  // The listing is held.
+
+test "a rejected withdrawal is parked, unless the property is sold" with scenarios {
+  with_parking(cora => {
+    (a, b) = (add_cottage(cora), add_cottage(cora))
+    _ = respond(cora, export_file(cora), "accepted")
+    change(cora, a, sold)
+    change(cora, b, each(off_market, uncategorized))
+    expect counts(respond(cora, export_file(cora), "rejected")) == (0, 2, 0)
+    expect export_file(cora).orders() == ["withdraw {a}"]
+
+    change(cora, b, sold)
+    for result in ["rejected", "accepted"] {
+      file = export_file(cora)
+      expect file.orders() == ["withdraw {a}", "withdraw {b}"]
+      _ = respond(cora, file, result)
+    }
+
+    expect export_file(cora).rows.is_empty()
+  })
+}
+
 test "a refusal and a closing row can come at the same time" with scenarios {
   with_casa(cora => {
     (a, _) = (add_cottage(cora), add_cottage(cora))

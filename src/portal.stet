@@ -52,6 +52,7 @@ pub data Portal is Json {
   columns: Columns,
   file: FileFormat? = none,
   response: ResponseFormat? = none,
+  resends_rejected: Bool = true,
 }
   where have_own_headings(columns, file),
     "can't give a column the file's heading for export, reference or action"

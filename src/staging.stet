@@ -22,6 +22,7 @@ pub data Draft {
   number: ExportNumber,
   headings: List<Text>,
   format: FileFormat,
+  resends_rejected: Bool,
   recalls: Int,
   edits: Int,
   entries: Map<Text, Entry>,  // by reference
@@ -124,6 +125,7 @@ pub fn draft(state: State, portal: Str) -> Draft {
     number: state.newest_export(portal) + 1,
     headings,
     format: vocabulary.file_format(),
+    resends_rejected: vocabulary.resends_rejected,
     recalls: state.recalls,
     edits: state.edits,
     entries,
@@ -156,7 +158,7 @@ fn forget_exports(edit state: State, portal: Str, previous: Int) {
     state.exports.remove((portal, previous))
   }
 
-  // The oldest is forgotten. Whatever it failed to deliver has been in every export since.
+  // The oldest is forgotten. Whatever it failed to deliver has been sent again, or is parked.
   if state.exports.count_under(portal) >= kept_exports {
     oldest = state.exports.all().under(portal).limit(1).keys()[0]
     state.exports.remove(oldest)
@@ -261,6 +263,7 @@ pub fn save(edit state: State, draft: Draft, id: Str, now: Moment) -> Export {
     id,
     headings: draft.headings,
     format: draft.format,
+    resends_rejected: draft.resends_rejected,
     recalls: draft.recalls,
     edits: draft.edits,
     staged_at: now,

@@ -4,6 +4,7 @@ import ./delivery { Action }
 import ./dialect { ActionWords, Delimiter, FileFormat, FileHeadings }
 import ./download
 import ./listing { Line, Sentence, Status }
+import ./portal { Column }
 import ./response
 import ./samples { cottage, homefind }
 import ./state { Property }
@@ -45,6 +46,31 @@ test "a portal's newest 100 exports are kept" {
   expect state.exports.size() == 100 and not state.exports.has(("homefind", 1))
   expect state.sent.size() == 100 and state.sent.get(("homefind", 101, "a")) == :add
   expect state.refusals.size() == 100 and not state.refusals.has(("homefind", 1, "a"))
+}
+
+// Stages and downloads an export, and returns the action that it has for "a".
+fn send(edit state: State) -> Action? {
+  next = draft(state, "homefind")
+  _ = save(edit state, next, "id", Moment.epoch())
+  download.mark_sent(edit state, "homefind", next.number, Moment.epoch())
+  state.sent.get(("homefind", next.number, "a"))
+}
+
+test "a parked row outlasts its export and a new format, but not a new heading" {
+  var state = agency(), strict = Portal { ..homefind(), resends_rejected: false }
+  state.portals.put("homefind", strict)
+  expect send(edit state) == :add
+  upload = response.parse("export,reference,result\nid,a,rejected", strict.response_format())
+  _ = response.record(edit state, "homefind", 1, upload)
+
+  strict.file = FileFormat { delimiter: :bar }
+  state.portals.put("homefind", strict)
+  for _ in 0..101 { expect send(edit state) is none }
+  expect not state.exports.has(("homefind", 1))
+
+  columns = strict.columns.map(column => Column { ..column, heading: "Our {column.heading}" })
+  state.portals.put("homefind", Portal { ..strict, columns })
+  expect send(edit state) == :add
 }
 
 // The file that adds "a" with this title and withdraws "b".

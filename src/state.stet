@@ -27,6 +27,7 @@ pub data Export {
   edits: Int? = none,  // like `recalls`, or none if an earlier release staged it
   format: FileFormat = FileFormat {},  // as the portal had it at staging
   keeps_refusals: Bool = false,  // It's been downloaded, and not first from an earlier release.
+  resends_rejected: Bool = true,  // as the portal had it at staging
 }
 
 // A listing as it was translated for a portal's newest export.
@@ -83,6 +84,14 @@ pub fn State.current_export(self, portal: Str, number: Int) -> Export {
 
 pub fn State.is_stale(self, batch: Export) -> Bool {
   batch.recalls != @recalls or (batch.downloaded_at is none and (batch.edits else 0) != @edits)
+}
+
+// Whether this export's first download would leave out the row that has the portal show `wanted`.
+// A sold property is withdrawn in every export, however often the portal rejects that.
+pub fn State.parks(self, portal: Str, batch: Export, reference: Str, wanted: Content) -> Bool {
+  not batch.resends_rejected
+    and @deliveries.get((portal, reference))?.is_rejected(wanted) == true
+    and @properties.get(reference)?.listing.status != :sold
 }
 
 // Whether an upload for this export may have given the listing a result other than `accepted`.
