@@ -51,17 +51,21 @@ pub fn check_upgrade(state: State, portal: Str, number: Int) {
 // A row of a file, and its listing's delivery once the file is out.
 data Row { action: Action, delivery: Delivery }
 
-// Returns the rows by reference.
-fn rows_due(state: State, portal: Str, number: Int, batch: Export) -> Map<Text, Row> {
+// The rows that a portal is due, by reference. Those that are parked stay out of its file.
+data Due { rows: Map<Text, Row>, parked: Map<Text, Action> }
+
+fn rows_due(state: State, portal: Str, number: Int, batch: Export) -> Due {
   claim every reference: Text {
-    if needs_withdrawal(state, portal, reference) { result.get(reference)?.action == :withdraw }
+    if needs_withdrawal(state, portal, reference) {
+      result.rows.get(reference)?.action == :withdraw
+    }
   }
 
   claim every reference: Text {
-    is_due(result.get(reference), state, portal, number, reference)
+    is_due(result.rows.get(reference), state, portal, number, reference)
   }
 
-  var rows = Map<Text, Row>()
+  var rows = Map<Text, Row>(), parked = Map<Text, Action>()
   keys = state.entries.keys_in(:under(portal))
   for done, key in keys {
     invariant every i in 0..done {
@@ -78,11 +82,19 @@ fn rows_due(state: State, portal: Str, number: Int, batch: Export) -> Map<Text, 
     entry = state.entries.get((portal, reference)) else panic("the key was just listed")
     earlier = state.deliveries.get((portal, reference))
     action = action_due(earlier, entry.content) else continue
-    if state.parks(portal, batch, reference, entry.content) { continue }
-    rows[reference] = Row { action, delivery: after_sending(earlier, entry.content, number) }
+    if state.parks(portal, batch, reference, entry.content) {
+      parked[reference] = action
+    } else {
+      rows[reference] = Row { action, delivery: after_sending(earlier, entry.content, number) }
+    }
   }
 
-  rows
+  Due { rows, parked }
+}
+
+fn note_parked(edit state: State, portal: Str, parked: Map<Text, Action>) {
+  _ = state.parked.remove_range(:under(portal))
+  for reference, action in parked { state.parked.put((portal, reference), action) }
 }
 
 // Fixes the export's rows the first time that it's downloaded. From then on the portal may have
@@ -130,7 +142,8 @@ pub fn mark_sent(edit state: State, portal: Str, number: Int, now: Moment) {
   batch = downloadable(state, portal, number)
   if batch.downloaded_at is not none { return }
 
-  rows = rows_due(state, portal, number, batch)
+  Due { rows, parked } = rows_due(state, portal, number, batch)
+  note_parked(edit state, portal, parked)
   for reference, row in rows {
     invariant every name: Text, other: Text {
       if name == portal and not _rest.has(other) and rows.get(other) is some(done) {

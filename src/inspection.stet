@@ -12,6 +12,7 @@ pub data Inspected is Json {
   reference: Text,
   action: Action?,     // none if the file has no row for this listing
   is_delivered: Bool,  // The portal has acknowledged what this export would have it show.
+  is_parked: Bool,     // Its row is left out because it was rejected, and is still undelivered.
   rejection: Rejection?,
   fields: Map<Text, Text>? = none,  // by heading
   matched_category: Text? = none,
@@ -37,7 +38,15 @@ fn inspect(
 
   delivery = state.deliveries.get((portal, reference))
   due = action_due(delivery, entry.content)
-  action = if batch.downloaded_at is none {
+  is_parked = if batch.downloaded_at is none {
+    state.parks(portal, batch, reference, entry.content)
+  } else {
+    state.parked.has((portal, reference)) and due is not none
+  }
+
+  action: Action? = if is_parked {
+    none
+  } else if batch.downloaded_at is none {
     due
   } else {
     state.sent.get((portal, number, reference))
@@ -47,6 +56,7 @@ fn inspect(
     reference,
     action,
     is_delivered: due is none and delivery is not none,
+    is_parked,
     rejection: delivery?.rejection(),
   }
 
@@ -59,7 +69,7 @@ fn inspect(
       inspected.dropped = advert.dropped
     }
     :held(problems) => inspected.problems = problems
-    :not_for_sale => if action is none { return none }
+    :not_for_sale => if action is none and not is_parked { return none }
   }
 
   inspected

@@ -956,19 +956,43 @@ fn report(cora: TestClient, file: File, rows: [Text]) -> (Int, Int, Int) {
   counts(cora.post("{file.path}/response", "export,reference,result,message\n{lines}", :text))
 }
 
+// What inspection says of each listing: its action, and whether it's parked or delivered.
+fn standings(cora: TestClient, path: Str) -> List<Text> {
+  inspection = json.try_decode<Standings>(cora.get(path).body) else panic("it's an inspection")
+  inspection.listings.map(listing => {
+    var words = List<Text>()
+    if listing.action is some(action) { words.push(action) }
+    if listing.is_parked { words.push("parked") }
+    if listing.is_delivered { words.push("delivered") }
+    words.join(" ")
+  })
+}
+
+data Standing { action: Text?, is_parked: Bool, is_delivered: Bool }
+data Standings is json.Json { listings: List<Standing> }
+
 test "a rejected row is parked until its cells change" with scenarios {
   with_parking(cora => {
     (a, b) = (add_cottage(cora), add_cottage(cora))
     _ = report(cora, export_file(cora), ["{a},accepted,", "{b},rejected,No photo"])
-    expect export_file(cora).rows.is_empty()
+    second = stage(cora)
+    expect standings(cora, second) == ["delivered", "parked"]
+    expect download(cora, second).rows.is_empty()
     kill()
     start([])
+    expect standings(cora, second) == ["delivered", "parked"]
+    shown = cora.get(second)
+    expect shown.json_at("listings.1.fields") == `{"Title":"Stone cottage","Price":"250000"}`
+    expect shown.text_at("listings.1.rejection.message") == "No photo"
     expect export_file(cora).rows.is_empty()
 
     change(cora, b, `{"bedrooms":3}`)
     expect export_file(cora).rows.is_empty()
     change(cora, b, `{"price":1}`)
-    for _ in 0..2 { expect export_file(cora).orders() == ["add {b}"] }
+    for _ in 0..2 {
+      file = export_file(cora)
+      expect file.orders() == ["add {b}"] and standings(cora, file.path) == ["delivered", "add"]
+    }
   })
 }
 
@@ -978,7 +1002,10 @@ test "a portal resends rejected rows unless it's described otherwise" with scena
     expect cora.get("/portals/homefind").json_at("resends_rejected") == "true"
     (a, b) = (add_cottage(cora), add_cottage(cora))
     _ = report(cora, export_file(cora), ["{a},accepted,", "{b},rejected,No photo"])
-    expect export_file(cora).orders() == ["add {b}"]
+    second = stage(cora)
+    expect standings(cora, second) == ["delivered", "add"]
+    expect download(cora, second).orders() == ["add {b}"]
+    expect standings(cora, second) == ["delivered", "add"]
   })
 }
 
@@ -1000,7 +1027,8 @@ test "a late rejection of something older parks nothing" with scenarios {
     change(cora, a, `{"price":1}`)
     expect export_file(cora).orders() == ["add {a}"]
     _ = respond(cora, first, "rejected")
-    expect export_file(cora).orders() == ["add {a}"]
+    third = export_file(cora)
+    expect third.orders() == ["add {a}"] and standings(cora, third.path) == ["add"]
   })
 }
 
@@ -1035,10 +1063,30 @@ test "an unknown word parks a row, and only an answer to a file that had it deli
     expect report(cora, second, [",DONE,"]) == (1, 0, 0)
     stray = respond(cora, File { ..second, rows: [[second.id(), a]] }, "OK")
     expect stray.text_at("error") == "not_in_export"
+    expect standings(cora, second.path) == ["parked", "add delivered"]
 
     expect describe(cora, words.replace(`"OK"`, `"E77":"accepted","OK"`)) == 200
     expect report(cora, first, ["{a},E77,"]) == (1, 0, 0)
-    expect export_file(cora).rows.is_empty()
+    expect standings(cora, second.path) == ["delivered", "add delivered"]
+    third = export_file(cora)
+    expect third.rows.is_empty() and standings(cora, third.path) == ["delivered", "delivered"]
+  })
+}
+
+test "inspection says what a downloaded file parked, whatever is answered later" with scenarios {
+  with_parking(cora => {
+    (a, b, c) = (add_cottage(cora), add_cottage(cora), add_cottage(cora))
+    (first, second) = (export_file(cora), export_file(cora))
+    _ = report(cora, first, ["{a},rejected,", "{b},accepted,"])
+    third = export_file(cora)
+    expect standings(cora, third.path) == ["parked", "delivered", "add"]
+
+    // The next export would now send A, and park B and C.
+    _ = report(cora, second, ["{a},already_listed,", "{b},not_found,"])
+    _ = report(cora, second, ["{b},rejected,", "{c},rejected,"])
+    expect standings(cora, third.path) == ["parked", "", "add"]
+    expect download(cora, third.path) == third
+    expect standings(cora, export_file(cora).path) == ["change", "parked", "parked"]
   })
 }
 
@@ -1071,7 +1119,10 @@ test "a rejected withdrawal is parked, unless the property is sold" with scenari
     change(cora, a, sold)
     change(cora, b, each(off_market, uncategorized))
     expect counts(respond(cora, export_file(cora), "rejected")) == (0, 2, 0)
-    expect export_file(cora).orders() == ["withdraw {a}"]
+    parking = export_file(cora)
+    expect parking.orders() == ["withdraw {a}"]
+    expect standings(cora, parking.path) == ["withdraw", "parked"]
+    expect cora.delete("/listings/{b}").status() == 409
 
     change(cora, b, sold)
     for result in ["rejected", "accepted"] {
@@ -1080,6 +1131,23 @@ test "a rejected withdrawal is parked, unless the property is sold" with scenari
       _ = respond(cora, file, result)
     }
 
+    expect export_file(cora).rows.is_empty()
+  })
+}
+
+test "a rejection and a download can come at the same time" with scenarios {
+  with_parking(cora => {
+    _ = add_cottage(cora)
+    first = export_file(cora)
+    path = stage(cora)
+    _ = simulate(only: [], () => tasks.map_index(3, task => match task {
+      0 => expect respond(cora, first, "rejected").status() == 200
+      else => _ = download(cora, path)
+    }))
+
+    // Whichever is saved first decides, and inspection agrees with the file.
+    is_left_out = download(cora, path).rows.is_empty()
+    expect standings(cora, path) == [if is_left_out { "parked" } else { "add" }]
     expect export_file(cora).rows.is_empty()
   })
 }

@@ -46,6 +46,10 @@ pub type State {
   // Those of the rows that an upload has given a result other than `accepted`, with the last such.
   pub refusals: store.Table<(Text, Int, Text), Outcome> = store.Table(),
 
+  // The rows that each portal's last downloaded file left out as parked, by portal and reference.
+  // A later response may change what would be parked, but not what was.
+  pub parked: store.Table<(Text, Text), Action> = store.Table(),
+
   // Counts the changes after which no earlier export may be downloaded (see `is_recall`).
   pub recalls: Int = 0,
 
@@ -208,6 +212,7 @@ pub State is saved_state.Stored {
       deliveries,
       sent,
       refusals,
+      parked,
       recalls,
       edits,
       deleted_addresses,
@@ -230,6 +235,7 @@ pub State is saved_state.Stored {
       and deliveries.all_changes(before.deliveries, (_, _, _) => false)
       and sent.all_changes(before.sent, (_, _, _) => false)
       and refusals.all_changes(before.refusals, (_, _, _) => false)
+      and parked.all_changes(before.parked, (_, _, _) => false)
     kept_exports =
       tx.keeps_rule("only a coordinator runs exports", is_coordinator or exports_unchanged)
     proved require kept_exports

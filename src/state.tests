@@ -55,6 +55,7 @@ test "only a coordinator runs exports" {
   expect is_allowed(user, state => state.entries.put(("p", "a"), entry)) == (user == "cora")
   expect is_allowed(user, state => state.sent.put(("p", 1, "a"), :add)) == (user == "cora")
   expect is_allowed(user, state => state.refusals.put(("p", 1, "a"), :rejected)) == (user == "cora")
+  expect is_allowed(user, state => state.parked.put(("p", "a"), :add)) == (user == "cora")
 
   delivery = after_sending(none, :advert([0; 32]), 1)
   expect is_allowed(user, state => state.deliveries.put(("p", "a"), delivery)) == (user == "cora")
