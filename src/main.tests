@@ -1135,6 +1135,24 @@ test "a rejected withdrawal is parked, unless the property is sold" with scenari
   })
 }
 
+test "a file that parked a withdrawal can't be fetched again after the sale" with scenarios {
+  with_parking(cora => {
+    (a, b) = (add_cottage(cora), add_cottage(cora))
+    _ = export_file(cora)
+    for reference in [a, b] { change(cora, reference, off_market) }
+    _ = report(cora, export_file(cora), ["{a},rejected,"])
+    file = export_file(cora)
+    expect file.orders() == ["withdraw {b}"]
+
+    change(cora, b, sold)
+    change(cora, a, `{"price":1}`)
+    expect download(cora, file.path) == file
+    change(cora, a, sold)
+    expect cora.post("{file.path}/download", "").text_at("error") == "stale"
+    expect export_file(cora).orders() == ["withdraw {a}", "withdraw {b}"]
+  })
+}
+
 test "a rejection and a download can come at the same time" with scenarios {
   with_parking(cora => {
     _ = add_cottage(cora)

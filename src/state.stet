@@ -181,10 +181,20 @@ fn is_recall(earlier: Listing?, after: Listing) -> Bool {
   after.address.is_hidden and (before.address != after.address or is_reworded)
 }
 
+// Whether this change sells a listing that a downloaded file has parked. That file may lack its
+// withdrawal, so this stops it even if the listing was already off the market.
+fn State.sells_parked(self, reference: Str, earlier: Listing?, after: Listing) -> Bool {
+  earlier?.status != :sold
+    and after.status is :sold
+    and @portals.all().keys().any(portal => @parked.has((portal, reference)))
+}
+
 // Ends a change that began at `before`.
 pub fn State.count_changes(edit self, before: State) {
-  can_wait = @properties.all_changes(before.properties, (_, old_row, new_row) => {
-    new_row is not some(now) or not is_recall(old_row?.listing, now.listing)
+  can_wait = @properties.all_changes(before.properties, (reference, old_row, new_row) => {
+    now = new_row else return true
+    not is_recall(old_row?.listing, now.listing)
+      and not @sells_parked(reference, old_row?.listing, now.listing)
   })
 
   if not can_wait { @recalls += 1 }
