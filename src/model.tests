@@ -37,6 +37,7 @@ type Step =
   | edit_listing(House, Edit)
   | delete(House)
   | list_again(House, is_hidden: Bool)
+  | describe(Site, resends: Bool)
   | begin_staging(Site)
   | finish_staging(Site)
   | download(Site, Fate)
@@ -79,12 +80,21 @@ data Truth {
   last_sent: Text = "",
   successes: List<Int> = [],  // exports that delivered `last_sent`, since anything else was sent
   is_acknowledged: Bool = true,
+  failures: Map<Int, Text> = Map(),  // the result of each export that failed to, likewise
+  latest_failure_heard: Int = 0,
+}
+
+fn Truth.has_rejected(self, wanted: Str) -> Bool {
+  wanted == @last_sent
+    and not @is_acknowledged
+    and @failures.get(@latest_failure_heard) == "rejected"
 }
 
 // What an export is to have a portal show, by reference.
 data Plan {
   number: Int,
   wanted: Map<Text, Text>,
+  resends: Bool,
   is_recalled: Bool = false,
   is_corrected: Bool = false,  // A listing has changed since, which only stops a first download.
 }
@@ -128,6 +138,8 @@ data Reply { number: Int, lines: Text = "", closing_line: Text = "" }
 
 // What's passed between the agency and one portal.
 data Dealings {
+  resends: Bool = true,
+  parked: Set<Text> = Set(),  // what the last file left out for having been rejected
   pending: (staging.Draft, Plan)? = none,
   staged: Plan? = none,
   rows: List<List<Text>>? = none,  // of the staged export, once it's been downloaded
@@ -204,7 +216,19 @@ fn World.edit_listing(edit self, house: House, change: Edit) {
 
   is_gone = before.status is :available and home.status is not :available
   is_secret = home.is_hidden and (not before.is_hidden or home.wording != before.wording)
-  @put_home(home, is_recall: is_gone or is_secret)
+  is_sale = before.status is not :sold and home.status is :sold
+  misses_sale = is_sale and @sites.any(site => site.parked.has(home.reference))
+  @put_home(home, is_recall: is_gone or is_secret or misses_sale)
+}
+
+fn World.describe(edit self, site: Site, resends: Bool) {
+  portal = @state.portals.get(site.name) else panic("the portal was described")
+  expect @change(state => state.portals.put(site.name, Portal {
+    ..portal,
+    resends_rejected: resends,
+  })) == ""
+
+  @dealings(site).resends = resends
 }
 
 fn World.delete(edit self, house: House) {
@@ -247,6 +271,7 @@ fn World.begin_staging(edit self, site: Site) {
   plan = Plan {
     number: (@dealings(site).staged?.number else 0) + 1,
     wanted: Map.of(@homes.values(), home => (home.reference, @advert(site, home))),
+    resends: @dealings(site).resends,
   }
 
   @dealings(site).pending = (staging.draft(@state, site.name), plan)
@@ -275,6 +300,7 @@ fn Truth.receive(edit self, action: Str, wanted: Str, fate: Fate, number: Int) -
   if wanted != @last_sent {
     @last_sent = wanted
     @successes = []
+    @failures = Map()
     @is_acknowledged = false
   }
 
@@ -303,7 +329,8 @@ fn World.expect_harmless(self, site: Site, rows: [List<Text>]) {
 
     if home.status is not :available {
       is_shown = (@dealings(site).truths.get(home.reference)?.shown else "") != ""
-      expect own.all(row => row[2] == "withdraw") and (own.size == 1 or not is_shown)
+      may_stay = home.status is :off_market and @dealings(site).parked.has(home.reference)
+      expect own.all(row => row[2] == "withdraw") and (own.size == 1 or not is_shown or may_stay)
     }
   }
 }
@@ -316,6 +343,16 @@ fn World.expect_up_to_date(self, site: Site, rows: [List<Text>]) {
   }
 }
 
+fn World.to_park(self, site: Site, plan: Plan) -> Set<Text> {
+  if plan.resends { return Set() }
+  parked = @homes.values().filter(home => {
+    truth = @dealings(site).truths.get(home.reference) else Truth {}
+    home.status is not :sold and truth.has_rejected(plan.wanted.get(home.reference) else "")
+  })
+
+  Set.of(parked.map(home => home.reference))
+}
+
 // Downloads the staged export, if there is one, and checks it.
 fn World.download(edit self, site: Site, fate: Fate) {
   plan = @dealings(site).staged else return
@@ -326,6 +363,7 @@ fn World.download(edit self, site: Site, fate: Fate) {
   if is_stale { return }
 
   rows = site.read_file(download.file(@state, site.name, plan.number))
+  if is_first { @dealings(site).parked = @to_park(site, plan) }
   @expect_harmless(site, rows)
   if is_first { @expect_up_to_date(site, rows) }
   listed = @homes.values().map(home => home.reference)
@@ -340,8 +378,15 @@ fn World.download(edit self, site: Site, fate: Fate) {
     wanted = plan.wanted.get(reference) else ""
     truth = dealings.truths.get(reference) else Truth {}
     count = rows.count(row => row[1] == reference)
+    is_parked = dealings.parked.has(reference)
+    expect @state.parked.has((site.name, reference)) == is_parked
+    if is_parked {
+      expect count == 0
+      continue
+    }
+
     expect count == if truth.is_acknowledged and truth.last_sent == wanted { 0 } else { 1 }
-    expect count == 1 or truth.shown == wanted  // The portal is never left wrong.
+    expect count == 1 or truth.shown == wanted  // The portal is never left wrong otherwise.
   }
 
   var reply = Reply { number: plan.number }
@@ -349,9 +394,11 @@ fn World.download(edit self, site: Site, fate: Fate) {
     wanted = plan.wanted.get(row[1]) else panic("the listing wasn't staged")
     expect wanted == if row[2] == "withdraw" { row[3..].join("") } else { row[3..].join("/") }
     expect (wanted == "") == (row[2] == "withdraw")
-    result =
-      dealings.truths.get_or_insert(row[1], Truth {}).receive(row[2], wanted, fate, plan.number)
-    if fate is not :lost { reply.lines.add(site.report(row[0], row[1], result)) }
+    edit truth = dealings.truths.get_or_insert(row[1], Truth {})
+    result = truth.receive(row[2], wanted, fate, plan.number)
+    if fate is :lost { continue }
+    reply.lines.add(site.report(row[0], row[1], result))
+    if not truth.successes.has(plan.number) { truth.failures[plan.number] = result }
   }
 
   if site is :nestly and fate is not :lost { reply.closing_line = "nestly-{plan.number};;end\n" }
@@ -389,6 +436,9 @@ fn World.upload(edit self, site: Site, age: u8) {
 
   for _, edit truth in @dealings(site).truths {
     if truth.successes.has(reply.number) { truth.is_acknowledged = true }
+    if truth.failures.has(reply.number) {
+      truth.latest_failure_heard = max(truth.latest_failure_heard, reply.number)
+    }
   }
 }
 
@@ -399,6 +449,7 @@ fn check_history(steps: [Step]) {
       :edit_listing(house, change) => world.edit_listing(house, change)
       :delete(house) => world.delete(house)
       :list_again(house, is_hidden) => world.list_again(house, is_hidden)
+      :describe(site, resends) => world.describe(site, resends)
       :begin_staging(site) => world.begin_staging(site)
       :finish_staging(site) => world.finish_staging(site)
       :download(site, fate) => world.download(site, fate)
@@ -407,9 +458,10 @@ fn check_history(steps: [Step]) {
     }
   }
 
-  // Once a portal behaves, one export puts right any addition that should have been a change, or
-  // the reverse, and a second delivers everything.
+  // Once a portal behaves, and parked rows are tried again, one export puts right any addition that
+  // should have been a change, or the reverse, and a second delivers everything.
   for site in Site.all {
+    world.describe(site, resends: true)
     for _ in 0..2 {
       world.send(site, :applied)
       world.upload(site, age: 0)
@@ -420,7 +472,7 @@ fn check_history(steps: [Step]) {
   }
 }
 
-test "each export has exactly the unacknowledged changes" (steps: List<Step>) {
+test "each export has exactly the unacknowledged changes that aren't parked" (steps: List<Step>) {
   set_time_limit(120s)
   check_history(steps)
 }
@@ -446,7 +498,7 @@ fn random_step(edit rng: random.Rng) -> Step {
     :reword(pick(edit rng, Wording.all)),
   ]
 
-  match rng.below(16) {
+  match rng.below(17) {
     0..=3 => :edit_listing(house, pick(edit rng, edits))
     4 => :delete(house)
     5 => :list_again(house, rng.below(2) == 0)
@@ -454,6 +506,7 @@ fn random_step(edit rng: random.Rng) -> Step {
     8 | 9 => :finish_staging(site)
     10 | 11 => :download(site, fate)
     12 => :send(site, fate)
+    13 => :describe(site, rng.below(3) == 0)
     else => :upload(site, pick(edit rng, [u8(0), 0, 1, 2, 3]))
   }
 }
