@@ -11,6 +11,7 @@ data Exchange {
   sent: Map<Int, SentRow> = Map(),
   confirmed: Set<Int> = Set(),     // The portal said that it shows what the row asked.
   contradicted: Set<Int> = Set(),  // It said that it has no advert when it should, or the reverse.
+  rejected: Set<Int> = Set(),      // It gave the result `rejected`.
 }
 
 data SentRow { action: Action, content: Content }
@@ -23,21 +24,34 @@ spec fn Exchange.has_delivered(self, wanted: Content) -> Bool {
   }
 }
 
+// Whether the portal rejected an export that sent `wanted`, and none since has sent anything else.
+spec fn Exchange.has_rejected(self, wanted: Content) -> Bool {
+  any rejected: Int {
+    @rejected.has(rejected) and @sent.has(rejected) and every number, row in @sent {
+      if number >= rejected { row.content == wanted }
+    }
+  }
+}
+
 spec fn Exchange.stands_from(self, first: Int, wanted: Content) -> Bool {
   every number, row in @sent {
     if number >= first { row.content == wanted and not @contradicted.has(number) }
   }
 }
 
-// Whatever is downloaded, and however late or often it's answered, the next export leaves the
-// listing out exactly if that content is delivered, or there's nothing to show and nothing was ever
-// sent.
+// Whatever is downloaded, and however late or often it's answered, no row is due for the
+// listing exactly if that content is delivered, or there's nothing to show and nothing was ever
+// sent. A row that's due can only be parked if the portal has rejected it as it stands. An export
+// that parks it is no event here, since that leaves its delivery as it was.
 pub fn is_left_out_once_delivered(events: [Event], wanted: Content) -> ProofOnly<Bool> {
   claim result
 
   var exchange = Exchange {}, delivery: Delivery? = none
   for event in events {
     invariant sums_up(delivery, exchange)
+    invariant if delivery?.last_rejection is some(last) and last.result is :rejected {
+      exchange.rejected.has(last.number) and exchange.sent.has(last.number)
+    }
 
     match event {
       :download(number, content) => {
@@ -57,7 +71,8 @@ pub fn is_left_out_once_delivered(events: [Event], wanted: Content) -> ProofOnly
 
   proof_only(
     (action_due(delivery, wanted) is none)
-      == (exchange.has_delivered(wanted) or (exchange.sent.is_empty() and wanted is :nothing))
+        == (exchange.has_delivered(wanted) or (exchange.sent.is_empty() and wanted is :nothing))
+      and (delivery?.is_rejected(wanted) != true or exchange.has_rejected(wanted))
   )
 }
 
@@ -65,7 +80,8 @@ fn Exchange.note(edit self, number: Int, action: Action, outcome: Outcome) {
   match (outcome, action) {
     (:accepted, _) | (:not_found, :withdraw) => _ = @confirmed.add(number)
     (:not_found, _) | (:already_listed, :withdraw) => _ = @contradicted.add(number)
-    (:already_listed, _) | (:rejected, _) => {}
+    (:rejected, _) => _ = @rejected.add(number)
+    (:already_listed, _) => {}
   }
 }
 

@@ -1,7 +1,7 @@
 // Turns a staged export into its file, and records what the portal is being sent.
 import csv
 import error
-import ./delivery { Action, action_due, after_sending, Delivery }
+import ./delivery { Action, action_due, after_sending, Delivery, is_settled }
 import ./history
 import ./privacy { screen_version }
 import ./staging
@@ -55,8 +55,9 @@ data Row { action: Action, delivery: Delivery }
 data Due { rows: Map<Text, Row>, parked: Map<Text, Action> }
 
 fn rows_due(state: State, portal: Str, number: Int, batch: Export) -> Due {
+  proved require state.exports.row((portal, number)) == batch
   claim every reference: Text {
-    if needs_withdrawal(state, portal, reference) {
+    if needs_withdrawal(state, portal, number, reference) {
       result.rows.get(reference)?.action == :withdraw
     }
   }
@@ -69,7 +70,9 @@ fn rows_due(state: State, portal: Str, number: Int, batch: Export) -> Due {
   keys = state.entries.keys_in(:under(portal))
   for done, key in keys {
     invariant every i in 0..done {
-      if needs_withdrawal(state, portal, keys[i].1) { rows.get(keys[i].1)?.action == :withdraw }
+      if needs_withdrawal(state, portal, number, keys[i].1) {
+        rows.get(keys[i].1)?.action == :withdraw
+      }
     }
 
     invariant every i in 0..done {
@@ -100,21 +103,23 @@ fn note_parked(edit state: State, portal: Str, parked: Map<Text, Action>) {
 // Fixes the export's rows the first time that it's downloaded. From then on the portal may have
 // them.
 pub fn mark_sent(edit state: State, portal: Str, number: Int, now: Moment) {
-  // A listing that the portal may have, and isn't to show, is withdrawn unless that's acknowledged.
+  // A listing that the portal may have, and isn't to show, is withdrawn unless that's acknowledged
+  // or parked.
   claim if succeeds
       and (old state).exports.row((portal, number)) is some(staged)
       and staged.downloaded_at is none {
     every reference: Text {
-      if needs_withdrawal(old state, portal, reference) {
+      if needs_withdrawal(old state, portal, number, reference) {
         state.sent.row((portal, number, reference)) == :withdraw
       }
     }
   }
 
-  // The first download records just the rows that are due, and a later one changes nothing.
+  // The first download records just the rows that are due and aren't parked, and a later one
+  // changes nothing.
   claim if succeeds and not history.is_downloaded(old state, portal, number) {
     every name: Text, reference: Text {
-      if name == portal and action_for(old state, portal, reference) is some(action) {
+      if name == portal and action_for(old state, portal, number, reference) is some(action) {
         state.sent.row((portal, number, reference)) == action
           and is_after_sending(
             state.deliveries.row((portal, reference)),
@@ -127,6 +132,15 @@ pub fn mark_sent(edit state: State, portal: Str, number: Int, now: Moment) {
         state.deliveries.row((name, reference)) == (old state).deliveries.row((name, reference))
           and state.sent.row((name, number, reference))
             == (old state).sent.row((name, number, reference))
+      }
+    }
+  }
+
+  // Whether it sends a row or parks it, a download delivers nothing.
+  claim if succeeds {
+    every name: Text, reference: Text {
+      if state.deliveries.row((name, reference)) is some(after) and after.is_acknowledged() {
+        is_settled((old state).deliveries.row((name, reference)), after.content)
       }
     }
   }
@@ -172,13 +186,24 @@ pub fn mark_sent(edit state: State, portal: Str, number: Int, now: Moment) {
   state.exports.put((portal, number), Export { ..batch, downloaded_at: now, keeps_refusals: true })
 }
 
-spec fn action_for(state: State, portal: Str, reference: Str) -> Action? {
+spec fn is_parked(state: State, portal: Str, number: Int, reference: Str) -> Bool {
+  state.exports.row((portal, number))?.resends_rejected == false
+    and state.entries.row((portal, reference)) is some(entry)
+    and state.deliveries.row((portal, reference)) is some(delivery)
+    and delivery.content == entry.content
+    and delivery.rejection() is some(rejection)
+    and rejection.result is :rejected
+    and not history.is_sold(state, reference)
+}
+
+spec fn action_for(state: State, portal: Str, number: Int, reference: Str) -> Action? {
+  if is_parked(state, portal, number, reference) { return none }
   entry = try state.entries.row((portal, reference))
   action_due(state.deliveries.row((portal, reference)), entry.content)
 }
 
 spec fn is_due(row: Row?, state: State, portal: Str, number: Int, reference: Str) -> Bool {
-  row?.action == action_for(state, portal, reference)
+  row?.action == action_for(state, portal, number, reference)
     and if row is some(due) {
       is_after_sending(due.delivery, state, portal, number, reference)
     }
@@ -198,11 +223,12 @@ spec fn is_after_sending(
     and delivery == after_sending(earlier, entry.content, number)
 }
 
-spec fn needs_withdrawal(state: State, portal: Str, reference: Str) -> Bool {
+spec fn needs_withdrawal(state: State, portal: Str, number: Int, reference: Str) -> Bool {
   state.entries.row((portal, reference)) is some(entry)
     and entry.content is :nothing
     and state.deliveries.row((portal, reference)) is some(delivery)
     and not (delivery.content is :nothing and delivery.is_acknowledged())
+    and not is_parked(state, portal, number, reference)
 }
 
 // A withdrawal has no details.

@@ -2,10 +2,10 @@
 // this. The routes make the same four calls, each on the data as it is by then.
 import csv
 import ./advert { fits, gives_fields, hides_street, is_screened }
-import ./delivery { is_settled }
+import ./delivery { Content, is_settled }
 import ./dialect { ActionWords, is_same_word }
 import ./download
-import ./history { follows, is_downloaded, is_for_sale, is_valid }
+import ./history { follows, is_downloaded, is_for_sale, is_sold, is_valid }
 import ./staging
 import ./state { State }
 
@@ -32,7 +32,8 @@ pub fn run_export(
     })
       and was_screened_for_all(drafted, filed)
       and if not is_downloaded(old sent, portal, result.number) {
-        withdraws_all_sold(result, old sent, filed, portal)
+        withdraws_all_gone(result, drafted, old sent, filed, portal)
+          and has_all_undelivered(result, drafted, old sent, filed, portal)
       }
   }
 
@@ -110,15 +111,57 @@ spec fn was_screened_for_all(drafted: State, filed: State) -> Bool {
 }
 
 // Whether the file withdraws each property that's off the market now, unless, as the download
-// began, the portal had never been sent it or had acknowledged its withdrawal.
-spec fn withdraws_all_sold(file: File, began: State, filed: State, portal: Str) -> Bool {
+// began, the portal had never been sent it or had acknowledged its withdrawal, or that may be
+// parked.
+spec fn withdraws_all_gone(
+  file: File,
+  drafted: State,
+  began: State,
+  filed: State,
+  portal: Str,
+) -> Bool {
   every reference: Text {
     if filed.properties.row(reference) is some(now)
         and now.listing.status is not :available
-        and not is_settled(began.deliveries.row((portal, reference)), :nothing) {
+        and not is_settled(began.deliveries.row((portal, reference)), :nothing)
+        and not may_be_parked(reference, :nothing, drafted, began, portal) {
       any i in 1..file.table.size {
         is_bare_withdrawal(file.table[i], file.words) and file.table[i][1] == reference
       }
     }
   }
+}
+
+// Whether the file has a row for each listing that's still there, and that was undelivered as the
+// download began, unless that may be parked.
+spec fn has_all_undelivered(
+  file: File,
+  drafted: State,
+  began: State,
+  filed: State,
+  portal: Str,
+) -> Bool {
+  every reference: Text {
+    if filed.properties.row(reference) is not none
+        and began.entries.row((portal, reference)) is some(entry)
+        and not is_settled(began.deliveries.row((portal, reference)), entry.content)
+        and not may_be_parked(reference, entry.content, drafted, began, portal) {
+      any i in 1..file.table.size { file.table[i][1] == reference }
+    }
+  }
+}
+
+// That excuses no sold property, no corrected row, and no portal that resends rejected rows.
+spec fn may_be_parked(
+  reference: Str,
+  wanted: Content,
+  drafted: State,
+  began: State,
+  portal: Str,
+) -> Bool {
+  not is_sold(began, reference)
+    and drafted.portals.row(portal)?.resends_rejected == false
+    and began.deliveries.row((portal, reference)) is some(delivery)
+    and delivery.content == wanted
+    and delivery.rejection()?.result == :rejected
 }

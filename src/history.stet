@@ -55,6 +55,10 @@ pub spec fn is_for_sale(state: State, reference: Str) -> Bool {
   state.properties.row(reference) is some(property) and property.listing.status is :available
 }
 
+pub spec fn is_sold(state: State, reference: Str) -> Bool {
+  state.properties.row(reference) is some(property) and property.listing.status is :sold
+}
+
 spec fn reads_the_same(a: Listing, b: Listing) -> Bool {
   a.address == b.address and a.title == b.title and a.description == b.description
 }
@@ -87,6 +91,7 @@ spec fn keeps_export(later: State, earlier: State, portal: Str, number: Int) -> 
   after?.id == before?.id
     and after?.headings == before?.headings
     and after?.format == before?.format
+    and after?.resends_rejected == before?.resends_rejected
     and after?.recalls == before?.recalls
     and after?.edits == before?.edits
     and every reference: Text {

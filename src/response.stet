@@ -257,6 +257,13 @@ pub fn record(edit state: State, portal: Str, number: Int, upload: Upload) -> Re
     }
   }
 
+  // Nor does any row deliver a listing that this export's file left out, as it does a parked one.
+  claim every reference: Text {
+    if is_newly_delivered(state, old state, portal, reference) {
+      (old state).sent.row((portal, number, reference)) is not none
+    }
+  }
+
   // A listing that any row refuses isn't delivered, whatever its other rows say.
   claim every row in upload.rows {
     if row.outcome is :rejected | :already_listed {

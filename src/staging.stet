@@ -98,6 +98,7 @@ pub fn draft(state: State, portal: Str) -> Draft {
   claim if succeeds { history.is_newest(state, portal, result.number - 1) }
   claim if succeeds and state.portals.row(portal) is some(vocabulary) {
     result.format == vocabulary.file_format()
+      and result.resends_rejected == vocabulary.resends_rejected
   }
 
   // It has an entry for each listing and for nothing else, and each advert passed the screen.
@@ -232,6 +233,7 @@ pub fn save(edit state: State, draft: Draft, id: Str, now: Moment) -> Export {
       and result.recalls == draft.recalls
       and result.edits == draft.edits
       and result.format == draft.format
+      and result.resends_rejected == draft.resends_rejected
       and result.downloaded_at is none
   }
 

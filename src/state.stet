@@ -191,13 +191,15 @@ fn State.sells_parked(self, reference: Str, earlier: Listing?, after: Listing) -
 
 // Ends a change that began at `before`.
 pub fn State.count_changes(edit self, before: State) {
-  can_wait = @properties.all_changes(before.properties, (reference, old_row, new_row) => {
-    now = new_row else return true
-    not is_recall(old_row?.listing, now.listing)
-      and not @sells_parked(reference, old_row?.listing, now.listing)
+  can_wait = @properties.all_changes(before.properties, (_, old_row, new_row) => {
+    new_row is not some(now) or not is_recall(old_row?.listing, now.listing)
   })
 
-  if not can_wait { @recalls += 1 }
+  no_parked_sale = @properties.all_changes(before.properties, (reference, old_row, new_row) => {
+    new_row is not some(now) or not @sells_parked(reference, old_row?.listing, now.listing)
+  })
+
+  if not can_wait or not no_parked_sale { @recalls += 1 }
 
   is_unedited = @properties.all_changes(before.properties, (_, old_row, new_row) => {
     old_row is none or new_row is none or old_row?.listing == new_row?.listing
