@@ -187,7 +187,17 @@ fn main() {
     })
   }
 
-  if export_rows(api, 3).size != max_listings { panic("every advert should have changed") }
+  describe_portal(api, `,"resends_rejected":false`)
+  changed = export_rows(api, 3)
+  if changed.size != max_listings { panic("every advert should have changed") }
+
+  rejections = changed.map(row => "{row[0]},{row[1]},rejected\n").join("")
+  _ = timed_post(
+    api,
+    "/portals/homefind/exports/3/response",
+    "export,reference,result\n{rejections}",
+  )
+  if not export_rows(api, 4).is_empty() { panic("every rejected row should be parked") }
 
   // On Windows, :term is a kill.
   stopped = exec.stop(server, :term, 10s)
