@@ -60,7 +60,7 @@ and exports come in pages: pass `limit`, and a page's `next` as `from`.
 | `GET /portals`, `GET /portals/:portal` | agent | Reads the portals |
 | `POST /portals/:portal/exports` | coordinator | Stages an export |
 | `GET /portals/:portal/exports` | agent | Lists the exports, newest first |
-| `GET /portals/:portal/exports/:number` | agent | Shows each listing's action, fields, dropped sentences, problems and rejection |
+| `GET /portals/:portal/exports/:number` | agent | Shows each listing's action, fields, dropped sentences, problems and rejection, and whether it's delivered or parked |
 | `POST /portals/:portal/exports/:number/download` | coordinator | Returns the file |
 | `POST /portals/:portal/exports/:number/response` | coordinator | Records the portal's response |
 
@@ -79,7 +79,8 @@ optionally a `message`. Any other column is ignored. A portal may have its own f
 | `result` | What the next export has |
 |-|-|
 | `accepted` | No row, unless the listing has changed again |
-| `rejected`, or no row | The row again |
+| `rejected` | The row again, unless it's parked (below) |
+| no row | The row again |
 | `already_listed` | An addition again, as a change |
 | `not_found` | A change again, as an addition. For a withdrawal, no row |
 
@@ -91,6 +92,23 @@ the first 500 bytes are kept. The **receipt** counts each listing once, as `deli
 Correcting a listing makes **stale** every export that hasn't been downloaded: it gets 409 `stale`, and
 has to be staged again. A file that's been downloaded can be fetched again after a change of price, but
 not after a sale or a newly hidden address.
+
+## Parking rejected rows
+Some portals suspend a feed that keeps repeating rows that they've rejected. Describe one of those with
+`"resends_rejected": false`. It's true if it's left out. A row is then **parked**, and left out of that
+portal's files, while both of these are so:
+- It would have the same cells, under the same headings, as the row last sent for that listing.
+- The rejection that inspection shows for it has the result `rejected`, as one for an unknown word does.
+  Silence, `not_found`, `already_listed` and a late rejection of something older park nothing.
+
+Inspection gives a listing that the export parks no action, and `is_parked` true until it's delivered. It
+still shows its fields and its rejection. Once its agent corrects a field that the portal takes, it's in the
+next export. To try all parked rows again, set `resends_rejected` to true and stage an export.
+
+- An export goes by the setting that it was staged with, and by the responses uploaded before its first
+  download. Changing the setting doesn't make it stale.
+- A parked row isn't delivered, so **the portal goes on showing any older advert.**
+- **A sold property's withdrawal is never parked.** One for a listing that's off the market or held can be.
 
 ## A portal's own format
 A description may have `file` and `response`. Either, and any of their parts, may be left out.
@@ -128,11 +146,13 @@ next export withdraws B again:
 - A **closing row** has the export's id, no reference, and a word for `rest_accepted`. It accepts each
   listing in that export's file that the upload doesn't name, unless an earlier upload for that export
   gave it another result. Without one, silence delivers nothing. **If a response comes in several files,
-  upload the one with the closing row last,** since a later `rejected` doesn't undo an acceptance.
+  upload the one with the closing row last,** since a later `rejected` doesn't undo an acceptance. That's
+  a known limit.
 
 ## Hidden addresses
 An optional sentence that gives a hidden address is dropped, and anything else that gives one holds
 the listing back. An advert that has already gone out is changed or withdrawn by the next export staged.
+If the portal rejects that row, it can be parked like any other.
 
 - Commas, line breaks and the end of `house` divide an address into parts.
 - "Flat", "Apartment", "Apt" or "Unit" at the start of a part is set aside, with the number or single
@@ -181,7 +201,10 @@ route):
 - It advertises only properties that are still for sale. A withdrawal has no details, and its word isn't
   one for an advert, even ignoring case and outer spaces. That's checked whenever a format is read.
 - It withdraws each property that's sold or off the market, unless by its first download the portal
-  had never been sent it, or had acknowledged its withdrawal.
+  had never been sent it, or had acknowledged its withdrawal, or that's parked.
+- It has a row for each staged listing that was undelivered at its first download, unless that's parked.
+  In both cases, that takes a portal that was staged with `resends_rejected` false, a property that isn't
+  sold, and a rejection of the very content that would be sent.
 - At its first download, each advert gives its listing's fields as they are at that moment.
 - Each advert is on record as sent. The file has each row on record once, apart from deleted listings.
 - Every cell of an advert passed the screen at staging, and the screen was given every address that's
@@ -201,15 +224,18 @@ check. That the routes send the text that was proved is only tested.
   changes the details or status of a listing that's already there.
 - No route can delete a listing without keeping its hidden address, or forget that before 5,000 more
   have been kept. This is also checked on every change. The screen is given each one that's kept.
-- Over any history of downloads and answers, a listing is left out of an export exactly if the portal
+- Over any history of downloads and answers, no row is due for a listing exactly if the portal
   confirmed an export with that content, and no export from that one on has sent anything else or been
   contradicted, or if there's nothing to show and nothing was ever sent (src/acknowledgment.stet). So
-  a late response never delivers a newer change. That follows one listing on one portal. The next two
-  say that the stored data takes the same steps.
-- A first download records just the rows that are due, and a later one changes nothing.
+  a late response never delivers a newer change. A row can only be parked if the portal rejected an
+  export with that content, and none since has sent anything else. That follows one listing on one portal.
+  The next two say that the stored data takes the same steps.
+- A first download records just the rows that are due and aren't parked, and a later one changes nothing.
+  No download delivers anything.
 - A response that's been read is taken exactly if its export was downloaded, each row has that export's
   id, and each listing that it names was in its file. One result is recorded for each of those listings,
   by the order above, and `accepted` for each that a closing row answers. No other delivery changes.
+- An upload never delivers a listing that its export's file left out, as it does a parked one.
 - An upload never delivers a listing for which it has a row that was read as `rejected` or
   `already_listed`. That an unknown word is read as `rejected` is only tested.
 - A listing that an upload doesn't name is only delivered by a closing row, and only if it was in that
@@ -240,14 +266,17 @@ listings and portals are kept.
 - Which hidden phrases are just two unnumbered parts, and letting a listing name its own locality.
 - That other changes don't make an export stale, such as a deletion, or a new price after the download.
 - That an export which an earlier release staged is refused if it missed a correction.
+- What inspection says is parked, and that a downloaded file is stale once a listing that it parked while
+  off the market is sold.
 - That only 5,000 deleted addresses are kept.
-- Telling one advert from another by its hash, the file's headings, and keeping the newest 100 exports.
+- Telling one advert from another by its hash, and so a corrected row from a parked one.
+- The file's headings, and keeping the newest 100 exports.
 - That a file's rows are in the same order in any format, which of a portal's words is for `add` and which
   for `change`, and that a new format sends nothing again.
 - Reading a response's CSV, headings and words, joining its messages, and the receipt.
 - That a closing row passes over what was refused before the upgrade.
 - The steps together, in drawn histories with two pretend portals that lose files and answer late. One
-  has its own format, and lists only its failures.
+  has its own format, and lists only its failures. Each has resending turned off and on.
   Listings are held, hidden, sold and deleted, also between staging and the download.
 - That no reply to an agent depends on another's listing, apart from the two ways in NOTES.md.
 - Which routes need a coordinator, requests at the same time, and crashes and disk faults.
