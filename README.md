@@ -203,8 +203,8 @@ route):
 - It withdraws each property that's sold or off the market, unless by its first download the portal
   had never been sent it, or had acknowledged its withdrawal, or that's parked.
 - It has a row for each staged listing that was undelivered at its first download, unless that's parked.
-  In both cases, that takes a portal that was staged with `resends_rejected` false, a property that isn't
-  sold, and a rejection of the very content that would be sent.
+- In those two, a row only counts as parked if the export was staged with `resends_rejected` false, and at
+  its first download the property wasn't sold and the portal had rejected that very content.
 - At its first download, each advert gives its listing's fields as they are at that moment.
 - Each advert is on record as sent. The file has each row on record once, apart from deleted listings.
 - Every cell of an advert passed the screen at staging, and the screen was given every address that's
@@ -266,8 +266,8 @@ listings and portals are kept.
 - Which hidden phrases are just two unnumbered parts, and letting a listing name its own locality.
 - That other changes don't make an export stale, such as a deletion, or a new price after the download.
 - That an export which an earlier release staged is refused if it missed a correction.
-- What inspection says is parked, and that a downloaded file is stale once a listing that it parked while
-  off the market is sold.
+- That a rejection stays on record, and so parks its row, and what inspection says is parked.
+- That a downloaded file is stale once an off-market listing that it parked is sold.
 - That only 5,000 deleted addresses are kept.
 - Telling one advert from another by its hash, and so a corrected row from a parked one.
 - The file's headings, and keeping the newest 100 exports.
