@@ -195,62 +195,71 @@ The proofs trust the library's store, and say nothing of a request that panics. 
 export hold for data that began empty and was changed by these routes. Data that an earlier release
 wrote is assumed to be as consistent.
 
-**Proved of a file,** read back as CSV in the format that its portal had at staging, whatever happens
-between that and the download (src/guarantees.stet, which rests on what src/history.stet proves of every
-route):
-- It advertises only properties that are still for sale. A withdrawal has no details, and its word isn't
-  one for an advert, even ignoring case and outer spaces. That's checked whenever a format is read.
+**Proved of a file,** whatever happens between staging and the download. The file is read back as CSV,
+in the format that its portal had at staging (src/guarantees.stet and src/history.stet).
+- It advertises only properties that are still for sale.
 - It withdraws each property that's sold or off the market, unless by its first download the portal
-  had never been sent it, or had acknowledged its withdrawal, or that's parked.
-- It has a row for each staged listing that was undelivered at its first download, unless that's parked.
-- In those two, a row only counts as parked if the export was staged with `resends_rejected` false, and at
-  its first download the property wasn't sold and the portal had rejected that very content.
+  had never been sent it, or had acknowledged its withdrawal, or the withdrawal was parked.
+- It has each staged advert or withdrawal that was undelivered at its first download, unless it's parked.
+- A row is only left out as parked if the export was staged with `resends_rejected` false, and at its
+  first download the property wasn't sold and the portal had rejected that very content.
+- A withdrawal has no details. Its word differs from those for an advert, even ignoring case and outer
+  spaces, which is checked whenever a format is read.
 - At its first download, each advert gives its listing's fields as they are at that moment.
-- Each advert is on record as sent. The file has each row on record once, apart from deleted listings.
-- Every cell of an advert passed the screen at staging, and the screen was given every address that's
-  hidden in a listing now. No cell has its listing's hidden `street` as it's written there. That the screen
-  recognizes anything more is only tested.
+- It has exactly the rows that are on record as sent, once each, apart from deleted listings.
+- Every cell of an advert passed the *screen*, which is the search for hidden addresses, and the screen was
+  given every address that's hidden in a listing now. No cell has its own listing's hidden `street`,
+  letter for letter. **That the screen recognizes anything more is only tested.**
 - Each advert fills the required fields and meets the limits that the portal had at staging.
 
-The last two hold because each cell is checked on every translation. The proof is that none skips the
-check. That the routes send the text that was proved is only tested.
+The last two hold because each cell is checked at every staging. The proof is that none skips the
+check. That the download route sends the text that was proved is only tested.
 
-**Proved of the steps**
-- No route can take a property off the market, add or change a hidden address, or change a hidden
-  listing's title or description, without making every staged export stale. A download is recorded
-  exactly if its export is the portal's newest and isn't stale, once it has passed the checks below for
-  an earlier release.
-- Every route counts an edit, which makes stale each export that hasn't been downloaded, exactly if it
-  changes the details or status of a listing that's already there.
-- No route can delete a listing without keeping its hidden address, or forget that before 5,000 more
-  have been kept. This is also checked on every change. The screen is given each one that's kept.
-- Over any history of downloads and answers, no row is due for a listing exactly if the portal
-  confirmed an export with that content, and no export from that one on has sent anything else or been
-  contradicted, or if there's nothing to show and nothing was ever sent (src/acknowledgment.stet). So
-  a late response never delivers a newer change. A row can only be parked if the portal rejected an
-  export with that content, and none since has sent anything else. That follows one listing on one portal.
-  The next two say that the stored data takes the same steps.
+**Proved of stale exports and deletions**
+- Every export becomes stale when a property that's for sale is sold or taken off the market, a hidden
+  address is added or changed, or a hidden listing's title or description is changed.
+- Any change to a listing's details or status makes stale each export that hasn't been downloaded.
+- Only a portal's newest export can be downloaded, and only if it isn't stale. If it was staged with an
+  older version of the screen, every cell must also pass today's.
+- A listing isn't deleted before it's withdrawn everywhere, and deleting it keeps its hidden address. Both
+  are also checked on every change. The screen is given each address that's kept. Keeping exactly the
+  last 5,000 is only tested.
+
+**Proved of downloads and responses**
+- A listing needs no row in just two cases, whatever the order of downloads and responses
+  (src/acknowledgment.stet):
+  - There's nothing to show, and the portal was never sent it.
+  - The portal acknowledged that content in some export, no later export sent anything else, and no answer
+    to that export or a later one contradicted it. Only `not_found` contradicts an advert, and only
+    `already_listed` a withdrawal. **A `rejected` doesn't undo an acknowledgment.**
+- So a late response never delivers a newer change.
+- A row can only be parked if the portal rejected that content, and has been sent nothing else since.
 - A first download records just the rows that are due and aren't parked, and a later one changes nothing.
   No download delivers anything.
-- A response that's been read is taken exactly if its export was downloaded, each row has that export's
-  id, and each listing that it names was in its file. One result is recorded for each of those listings,
-  by the order above, and `accepted` for each that a closing row answers. No other delivery changes.
-- An upload never delivers a listing that its export's file left out, as it does a parked one.
-- An upload never delivers a listing for which it has a row that was read as `rejected` or
+- Once a response has been read, it's taken exactly if its export was downloaded, each row has that
+  export's id, and each listing that it names was in the file.
+- Each listing that a response names gets one result, by the order under "Routes", unless it's been
+  deleted. Each that a closing row answers gets `accepted`. No other listing is affected.
+- A response only delivers listings that were in its own export's file. So a parked row can only be
+  delivered by a response to a file that had it.
+- A response never delivers a listing for which it has a row that was read as `rejected` or
   `already_listed`. That an unknown word is read as `rejected` is only tested.
-- A listing that an upload doesn't name is only delivered by a closing row, and only if it was in that
-  export's file and has no refusal on record for that export. Each result but `accepted` is put on
-  record, and no route forgets one while its export is kept. That last is also checked on every change.
-- Translating puts each field in its column in full, except that a hidden address leaves the street
-  address empty, and a description may lose optional sentences. Joining the sentences is only tested.
-  The category is the narrowest that the portal has.
+- A listing that a response doesn't name is only delivered by a closing row, and only if no earlier upload
+  for that export gave it a result other than `accepted`. Those results are remembered for as long as
+  their export is, which is also checked on every change.
+
+**Proved of translating a listing**
+- Each field goes in its column in full, except that a hidden address leaves the street address empty,
+  and a description may lose optional sentences. Joining the sentences is only tested.
+- The category is the narrowest of the portal's that covers the listing's.
 - Shortening a description keeps every required sentence in order, fits the limit if those do, and
   drops no sentence that there was still room for.
-- An export that an earlier release staged isn't put on record unless every cell passes today's screen.
+
+**Proved of who may do what**
 - An agent's lists and inspections have only their own listings. Looking up another's gets the same
-  refusal as if it didn't exist.
-- Only a coordinator changes portals and exports, and a listing isn't deleted before it's withdrawn
-  everywhere. These are also checked on every change.
+  refusal as if it didn't exist. That the routes reply with just those answers is only tested.
+- Only a coordinator changes portals and exports. This is also checked on every change. That an agent
+  can't fetch a file is only tested.
 
 **Checked on every change to the data:** an agent changes only their own listings, and the quotas on
 listings and portals are kept.
@@ -268,7 +277,6 @@ listings and portals are kept.
 - That an export which an earlier release staged is refused if it missed a correction.
 - That a rejection stays on record, and so parks its row, and what inspection says is parked.
 - That a downloaded file is stale once an off-market listing that it parked is sold.
-- That only 5,000 deleted addresses are kept.
 - Telling one advert from another by its hash, and so a corrected row from a parked one.
 - The file's headings, and keeping the newest 100 exports.
 - That a file's rows are in the same order in any format, which of a portal's words is for `add` and which
