@@ -91,3 +91,107 @@ The program does each of these as README.md or NOTES.md says. Each was seen, and
    "Elm Street Ashby" or 12-14 Elm Street, "12 Main St" for 12 North Main Street, "Hauptstraße 3" where the
    3 is in `house`, and "The Old Rectory". A hidden listing itself exports "12 5th Avenue" for 12 Fifth
    Avenue, and "On Mill Lane" for "Rose Cottage Mill Lane".
+
+## 2027-01-07, of f7d6122
+This is a second review of the same code, in places that the one above didn't try. Its four bugs are
+still open. There are five more: four put a hidden address in a downloaded file, and one withdraws a
+harmless advert. The numbering goes on from above.
+
+### What was tried
+All of it ran against the built server, over HTTP. Only the first item found bugs.
+- About 90 more addresses and sentences: numbered streets, Indian, East Asian and other scripts, text in
+  two scripts, and pasted links and HTML.
+- Upgrading data that five earlier releases wrote (15597a7, 1203fb3, 8166e50, 8254bdc and bb252e0), with
+  exports that were staged, partly answered, out of date or less well screened. Each old release then
+  refuses to start on the upgraded data.
+- 30,000 listings with random addresses of numbers, marks, symbols and unseen characters. None made
+  staging panic or slow.
+- 5,000 listings with every column full, of quotes alone (a 100 MB file), with every sentence dropped,
+  and in Korean. The slowest to stage, at 21 seconds, were filled with a ligature that unfolds to 18
+  characters. Then 110 exports of 5,000 rejected rows each, and a restart.
+- Patches of part of an address, repeated JSON keys, made-up page cursors, a second coordinator, an
+  agent's name in `COORDINATOR_NAME`, and an old session after a change of password.
+- Responses in UTF-16, as multipart, with CR alone, with short or empty rows, and with 101 columns. Each is
+  refused, though nothing documents the limit of 100 columns.
+
+### Bugs, worst first
+Set up 5 to 8 as in the review above: a hidden listing in Ashby, and another shown at 1 Oak Road, each with
+the sentence as a required one. The right answer is that the listing named is held with `reveals_address`,
+since SPEC.md says that a hidden street address never appears in an exported field. Instead, the file has
+the sentence as it was typed.
+
+**5. A street whose name is only numbers and initials isn't hidden, once the address has a flat or a
+town.** Much of Utah is addressed like this. The sentence has the house and street letter for letter, and
+README.md says that a flat and a repeated locality are set aside. Both listings are rightly held with just
+"E 200 S" in `street`, or with East and South written out everywhere.
+
+| `house` | `street` | Sentence | Exported by |
+|-|-|-|-|
+| 350 | E 200 S, Apt 4 | View 350 E 200 S today. | both |
+| 350 | E 200 S Apt 4 | View 350 E 200 S today. | both |
+| 1200 | I-35, Unit 4 | View 1200 I-35 today. | both |
+| Apt 4 | 350 E 200 S | View 350 E 200 S today. | the other listing |
+| 350 | E 200 S, Ashby | View 350 E 200 S today. | the other listing |
+
+**6. Some streets in Hindi or Tamil aren't hidden, once a district follows them.** Again the sentence has
+the house and street letter for letter, and README.md lets neither listing give a numbered part. The first
+is "Gandhi Road, Karol Bagh", which is rightly held in Latin letters.
+
+| `house` | `street` | Sentence | Exported by |
+|-|-|-|-|
+| 12 | गांधी रोड, करोल बाग | 12 गांधी रोड पर घर। | both |
+| 12 | लोधी रोड, जोर बाग | 12 लोधी रोड पर घर। | both |
+| 12 | நேரு சாலை, அடையாறு | 12 நேரு சாலை | both |
+
+**7. The plainest address gets out in a pasted link, or in pasted HTML.** A link to a map or a brochure is
+the likely case. With "+" for its spaces, the first is rightly held. README.md's limits don't mention these.
+
+| `house` | `street` | Sentence | Exported by |
+|-|-|-|-|
+| 12 | Elm Street | `https://maps.example/?q=12%20Elm%20Street` | both |
+| 12 | Elm Street | `https://agency.example/12%20Elm%20Street.pdf` | both |
+| 12 | Elm Street | `12&nbsp;Elm&nbsp;Street` | both |
+| 12 | King's Road | `12 King&#39;s Road` | both |
+
+**8. A whole address gets out if a number sign, Chinese text or a Korean particle touches it.** Each is
+usually written with no space. README.md lets no other listing give the whole address. "No. 12 Elm Street"
+and "靠近12 Elm Street的房子" are rightly held.
+
+| `house` | `street` | Sentence | Exported by |
+|-|-|-|-|
+| 12 | Elm Street | Next to №12 Elm Street. | the other listing, also with Nº12 or No12 |
+| 12 | Elm St | 靠近12 Elm St的房子 | the other listing |
+| | 세종대로 110 | 세종대로 110에 위치한 집 | the other listing |
+| 12 | Elm Street | 位于Elm St附近 | the hidden listing |
+
+**9. A new price withdraws a hidden listing on a numbered street.** Give a portal `price` and `postcode`
+columns. Hide `house` "5", `street` "E 75 St", at 600000, export it and have it accepted. Cut the price to
+575000. The next file should have a `change`, since a price gives no address and README.md says that a
+number alone isn't hidden. It has a `withdraw`, and inspection says `reveals_address` for the price. With
+"E 75th St" it's right. Likewise, a hidden 100 "W 23 St" is held for the postcode 10023.
+
+### For the owner to decide
+Each of these was seen, and could hurt a user, though it may be meant.
+
+7. **Should there be a way to remove a coordinator?** One who has left, or whose password was stolen, can
+   read every hidden address for good. `DELETE /agents/:id` from a second coordinator gets 403 `outranked`,
+   and starting with another `COORDINATOR_PASSWORD` leaves the old one working. README.md doesn't say so.
+8. **Is it safe to assume that a portal applies files in order?** NOTES.md does. Export 1 adds A, A is
+   sold, and export 2 withdraws it. If the portal gets the second file first, it answers `not_found`, and
+   then `accepted` to the first. No later export withdraws A, and it can be deleted while it's advertised.
+9. **Should a portal be able to be retired?** Once one stops answering, no listing that's advertised there
+   can be deleted (409 `not_withdrawn`), so each counts towards the 5,000. The only way out is to write the
+   portal's response by hand.
+10. **Should staging warn of mass withdrawals?** One misspelled key in a portal's `categories` withdrew
+    every advert. The reply to staging has no counts, so only inspection or the file shows it.
+11. **Should correcting a neighbor's text stop a downloaded file?** If the screen misses a hidden address
+    in a shown listing, as in bug 8, and its agent takes it out, the file can still be fetched with the
+    address in it. Rewording the hidden listing would have stopped it.
+12. **Are these holds of harmless adverts acceptable?** A hidden 200 "8 Mile Road" withdraws another's
+    advert for "Close to 8 Mile Road.", though a neighbor may name the street. A hidden 3 Park Road is held
+    for "Sleeps 3." followed by "Parking for two.", though both are optional and one could be dropped.
+13. **Are these further limits of the screen acceptable?** Other listings export "12 Elm Street" for a hidden
+    12 "2nd Floor, Elm Street", and "Calle Mayor, 12" for "Calle Mayor, 12, Centro". With `house` "3B" and
+    `street` "Calle Mayor 12", they export "Calle Mayor 12", and the hidden listing exports "En Calle Mayor."
+14. **Will anyone open a file in a spreadsheet?** An agent's title of `=HYPERLINK(…)` is exported as typed,
+    as NOTES.md says, and a spreadsheet would take it for a formula.
