@@ -6,6 +6,7 @@ import server/access_test { Customer }
 import server/request_search
 import server/scenarios { Reply, TestClient, anonymous, as_user, kill, start }
 import server/two_worlds
+import ./dialect { Meaning, ResponseFormat, ResultWords }
 import ./listing { Address, Listing, Sentence }
 import ./portal { Column, Field, Portal }
 import ./samples { cottage, homefind }
@@ -1150,6 +1151,116 @@ test "a file that parked a withdrawal can't be fetched again after the sale" wit
     change(cora, a, sold)
     expect cora.post("{file.path}/download", "").text_at("error") == "stale"
     expect export_file(cora).orders() == ["withdraw {a}", "withdraw {b}"]
+  })
+}
+
+// A portal that takes our headings, and has its own words for results.
+fn describe_plaza(
+  cora: TestClient,
+  resends_rejected: Bool = true,
+  warn_means: Meaning = :accepted,
+) {
+  fields: List<Field> = [:title, :description, :street_address, :postcode, :price]
+  results: ResultWords = Map.of_pairs([
+    ("OK", :accepted),
+    ("WARN", warn_means),
+    ("E1", :rejected),
+    ("DUP", :already_listed),
+    ("DONE", :rest_accepted),
+  ])
+
+  columns = fields.map(field => Column { heading: field.name, field })
+  plaza = Portal { ..homefind(), columns, response: ResponseFormat { results }, resends_rejected }
+  expect cora.put("/portals/homefind", json.encode(plaza)).status() is 200 | 201
+}
+
+fn with_plaza(scene: fn(TestClient)) {
+  with_server(() => {
+    cora = log_in("cora")
+    describe_plaza(cora)
+    scene(cora)
+  })
+}
+
+// Adds a listing, has it accepted and sells it. Returns its reference, and the file that withdraws
+// it.
+fn sell_advertised(cora: TestClient) -> (Text, File) {
+  reference = add_cottage(cora)
+  _ = respond(cora, export_file(cora), "OK")
+  change(cora, reference, sold)
+  file = export_file(cora)
+  expect file.orders() == ["withdraw {reference}"]
+  (reference, file)
+}
+
+test "a refusal outranks a closing row that was uploaded first" with scenarios {
+  with_plaza(cora => {
+    (b, second) = sell_advertised(cora)
+    expect report(cora, second, [",DONE,"]) == (1, 0, 0)
+    kill()
+    start([])
+    expect report(cora, second, ["{b},E1,Locked"]) == (0, 1, 0)
+    expect cora.get(second.path).json_at("listings.0.rejection")
+      == `{"number":2,"result":"rejected","message":"Locked"}`
+    expect cora.delete("/listings/{b}").status() == 409
+    expect report(cora, second, [",DONE,"]) == (0, 0, 0)
+
+    third = export_file(cora)
+    expect third.orders() == ["withdraw {b}"] and report(cora, third, ["{b},OK,"]) == (1, 0, 0)
+    expect export_file(cora).rows.is_empty()
+  })
+}
+
+test "mending a word that was described as accepted undoes what it delivered" with scenarios {
+  with_plaza(cora => {
+    (b, second) = sell_advertised(cora)
+    expect report(cora, second, ["{b},WARN,"]) == (1, 0, 0)
+    describe_plaza(cora, warn_means: :rejected)
+    expect report(cora, second, ["{b},WARN,"]) == (0, 1, 0)
+    expect export_file(cora).orders() == ["withdraw {b}"]
+  })
+}
+
+test "a refusal leaves another export's acknowledgment standing" with scenarios {
+  with_plaza(cora => {
+    (b, second) = sell_advertised(cora)
+    third = export_file(cora)
+    expect third.orders() == ["withdraw {b}"]
+    (accepted, refused) = each((third, second), (second, third))
+    for (file, row) in [(accepted, "{b},OK,"), (refused, ",DONE,"), (refused, "{b},E1,")] {
+      expect report(cora, file, [row]) == (1, 0, 0)
+    }
+
+    expect export_file(cora).rows.is_empty()
+  })
+}
+
+test "an advert that's refused after a closing row is due as if that had never come"
+    with scenarios {
+  with_plaza(cora => {
+    resends_rejected = each(true, false)
+    describe_plaza(cora, resends_rejected)
+    (a, b, _) = (add_cottage(cora), add_cottage(cora), add_cottage(cora))
+    first = export_file(cora)
+    expect report(cora, first, [",DONE,"]) == (3, 0, 0)
+    expect report(cora, first, ["{a},E1,", "{b},DUP,"]) == (0, 2, 0)
+
+    second = export_file(cora)
+    if resends_rejected {
+      expect second.orders() == ["add {a}", "change {b}"]
+    } else {
+      expect second.orders() == ["change {b}"]
+      expect standings(cora, second.path) == ["parked", "change", "delivered"]
+    }
+  })
+}
+
+test "a refusal is outdated once its listing is deleted" with scenarios {
+  with_plaza(cora => {
+    (b, second) = sell_advertised(cora)
+    _ = report(cora, second, [",DONE,"])
+    expect cora.delete("/listings/{b}").status() == 204
+    expect report(cora, second, ["{b},E1,"]) == (0, 0, 1) and export_file(cora).rows.is_empty()
   })
 }
 
