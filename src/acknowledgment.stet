@@ -9,7 +9,7 @@ pub type Event = download(ExportNumber, Content) | upload(ExportNumber, Outcome)
 // All that has passed between the agency and one portal about one listing, by export.
 data Exchange {
   sent: Map<Int, SentRow> = Map(),
-  confirmed: Set<Int> = Set(),     // The portal said that it shows what the row asked.
+  confirmed: Set<Int> = Set(),     // The portal last said that it shows what the row asked.
   contradicted: Set<Int> = Set(),  // It said that it has no advert when it should, or the reverse.
   rejected: Set<Int> = Set(),      // It gave the result `rejected`.
 }
@@ -77,6 +77,7 @@ pub fn is_left_out_once_delivered(events: [Event], wanted: Content) -> ProofOnly
 }
 
 fn Exchange.note(edit self, number: Int, action: Action, outcome: Outcome) {
+  _ = @confirmed.swap_remove(number)
   match (outcome, action) {
     (:accepted, _) | (:not_found, :withdraw) => _ = @confirmed.add(number)
     (:not_found, _) | (:already_listed, :withdraw) => _ = @contradicted.add(number)

@@ -60,3 +60,42 @@ test "a rejection is shown until its content is delivered or replaced" {
   expect rejected.answered(2, :add, :accepted).rejection() is none
   expect after_sending(rejected, cheap, 3).rejection() is none
 }
+
+type Advert = dear | cheap | withdrawn
+type Adverts = List<Advert> where 1 <= it.size <= 5
+
+fn Advert.content(self) -> Content {
+  match self {
+    :dear => dear
+    :cheap => cheap
+    :withdrawn => :nothing
+  }
+}
+
+// The claim in src/acknowledgment.stet says whether a row is due. This also covers its action.
+test "an acknowledgment that its export goes on to refuse might as well never have come" (
+  adverts: Adverts,
+  drawn: List<(u8, Outcome)>,
+) {
+  answers = drawn.map(((pick, outcome)) => {
+    at = Int(pick) % adverts.size
+    Answer {
+      number: at + 1,
+      action: if adverts[at] is :withdrawn { :withdraw } else { :add },
+      outcome,
+    }
+  })
+
+  var actual = sent(adverts.map(advert => advert.content())), expected = copy actual
+  for at, answer in answers {
+    actual.record(answer)
+    is_refused =
+      answers[at..].any(later => later.number == answer.number and not later.is_success())
+    if not (answer.is_success() and is_refused) { expected.record(answer) }
+  }
+
+  expect actual.rejection() == expected.rejection()
+  for advert in Advert.all {
+    expect action_due(actual, advert.content()) == action_due(expected, advert.content())
+  }
+}

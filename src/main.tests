@@ -1289,11 +1289,8 @@ test "a refusal and a closing row can come at the same time" with scenarios {
       counts(answer(cora, file, [if task == 0 { "{a};E1;" } else { Text(closing_row) }]))
     }))
 
-    // Whichever is saved first decides, and both receipts say so.
-    expect receipts == match casa_export(cora).orders() {
-      [] => [(1, 0, 0), (2, 0, 0)]
-      else => [(0, 1, 0), (1, 0, 0)]
-    }
+    // The refusal stands in either order. The closing row only counts A if it's saved first.
+    expect receipts is [(0, 1, 0), (1 | 2, 0, 0)] and casa_export(cora).orders() == ["NEW {a}"]
   })
 }
 

@@ -43,6 +43,7 @@ type Step =
   | download(Site, Fate)
   | send(Site, Fate)  // the three above, with nothing between them
   | upload(Site, age: u8)
+  | misread(Site, age: u8)  // like `upload`, once an earlier one has accepted every row
 
 data Home {
   reference: Text,
@@ -134,7 +135,12 @@ fn Site.report(self, id: Str, reference: Str, result: Str) -> Text {
   codes.map(code => "{id};{reference};{code}\n").join("")
 }
 
-data Reply { number: Int, lines: Text = "", closing_line: Text = "" }
+data Reply {
+  number: Int,
+  lines: Text = "",
+  closing_line: Text = "",
+  misread_lines: Text = "",  // as they'd be read if each of the portal's words meant accepted
+}
 
 // What's passed between the agency and one portal.
 data Dealings {
@@ -398,6 +404,7 @@ fn World.download(edit self, site: Site, fate: Fate) {
     result = truth.receive(row[2], wanted, fate, plan.number)
     if fate is :lost { continue }
     reply.lines.add(site.report(row[0], row[1], result))
+    reply.misread_lines.add(site.report(row[0], row[1], "accepted"))
     if not truth.successes.has(plan.number) { truth.failures[plan.number] = result }
   }
 
@@ -442,6 +449,15 @@ fn World.upload(edit self, site: Site, age: u8) {
   }
 }
 
+// Homefind's words are misread, and Nestly's closing row is uploaded before its failures. Once the
+// true response follows, that has made no difference.
+fn World.misread(edit self, site: Site, age: u8) {
+  replies = @dealings(site).replies
+  reply = replies.get(replies.size - 1 - age % 4) else return
+  @post_response(site, reply.number, reply.misread_lines + reply.closing_line)
+  @upload(site, age)
+}
+
 fn check_history(steps: [Step]) {
   var world = World()
   for step in steps {
@@ -455,6 +471,7 @@ fn check_history(steps: [Step]) {
       :download(site, fate) => world.download(site, fate)
       :send(site, fate) => world.send(site, fate)
       :upload(site, age) => world.upload(site, age)
+      :misread(site, age) => world.misread(site, age)
     }
   }
 
@@ -498,7 +515,7 @@ fn random_step(edit rng: random.Rng) -> Step {
     :reword(pick(edit rng, Wording.all)),
   ]
 
-  match rng.below(17) {
+  match rng.below(19) {
     0..=3 => :edit_listing(house, pick(edit rng, edits))
     4 => :delete(house)
     5 => :list_again(house, rng.below(2) == 0)
@@ -507,6 +524,7 @@ fn random_step(edit rng: random.Rng) -> Step {
     10 | 11 => :download(site, fate)
     12 => :send(site, fate)
     13 => :describe(site, rng.below(3) == 0)
+    14 | 15 => :misread(site, pick(edit rng, [u8(0), 0, 1, 2, 3]))
     else => :upload(site, pick(edit rng, [u8(0), 0, 1, 2, 3]))
   }
 }
