@@ -1,6 +1,8 @@
 # Notes
 
 ## Open questions
+- Should a refusal that an earlier release ignored now undo its export's acknowledgment? Old data doesn't
+  say which of the two came first, so the acknowledgment stands until the refusal is uploaded again.
 - Should a sold property's rejected withdrawal be parked? The ticket for `resends_rejected` would park
   any row, but rule 2 forbids that, and the ticket only makes an exception to rule 4. So it's still sent
   in every export, even to a portal that may suspend a feed for repeating it.
@@ -12,7 +14,8 @@
 1. A seller's hidden street address never appears in an exported field. That goes for each part that
    README.md's rule screens, whether it was typed in `house` or in `street`.
 2. A sold property is withdrawn in every export until that portal acknowledges it. It's never parked.
-3. A late response to an older export never marks a newer change as delivered.
+3. A late response to an older export never marks a newer change as delivered, or undoes a newer
+   export's acknowledgment.
 4. A change stays in every export until that portal acknowledges it, and then it's left out. The one
    exception is a parked row, which a portal whose `resends_rejected` is false has rejected as it stands.
 5. An advert meets its portal's required fields and length limits, and loses only optional sentences
@@ -26,8 +29,8 @@
 10. At its first download, a file has each of its listings as that listing is at that moment.
 11. An upload never delivers a listing for which it has a row that's `rejected`, `already_listed` or
     unknown, whatever its other rows say.
-12. A closing row delivers only what its own export's file sent, and nothing that the portal has already
-    refused in that export.
+12. A closing row delivers only what its own export's file sent, and never outranks a refusal in that
+    export, in either order.
 13. In any format, a file has the same rows and cells as in ours, and a withdrawal can't be read as an
     advert.
 14. Parking never counts as delivery. Only the portal's answer to a file that had the row delivers it.
@@ -102,11 +105,10 @@
 - Earlier releases kept only a listing's latest refusal. So for a file that one of them handed out, a
   closing row also passes over a listing that the portal has refused in any later export.
 - Accepting an older export delivers a change if every export since has sent the same content. A
-  later `rejected` doesn't undo an acceptance. A `not_found` for an advert, or an `already_listed`
-  for a withdrawal, does, unless it's about an older export.
-- **A known limit:** the owner has decided that a refusal should outrank a closing row, whichever is
-  uploaded first, but that isn't built yet. So if a portal's failures come in several files, and the one
-  with the closing row is uploaded first, a withdrawal that failed counts as delivered.
+  `rejected` in another export doesn't undo that. A `not_found` for an advert, or an `already_listed` for a
+  withdrawal, does, unless it's about an older export. Either also outranks a later acceptance in its own.
+- Earlier releases kept only a listing's latest acknowledgment. If a refusal undoes one of those, the row
+  is sent again, even if an older export had delivered it too.
 - Each portal's newest 100 exports are kept. A response to an older one gets 404, but a row that it
   rejected stays parked.
 - Cells that begin with "=" are exported as typed, since a file is for the portal's importer.

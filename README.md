@@ -89,6 +89,11 @@ A listing may have several rows. They count as the first of `already_listed`, `r
 the first 500 bytes are kept. The **receipt** counts each listing once, as `delivered`, `undelivered` or
 `outdated` (a later export has sent something else, or it's been deleted).
 
+A **refusal** is any result that doesn't deliver its row. It undoes an earlier upload's acknowledgment of
+that listing for the same export, as if that had never come. Another export's acknowledgment stands, and a
+later upload's row can still accept the listing. A listing that's been deleted meanwhile stays `outdated`,
+so **upload all of a response before you delete a listing.**
+
 Correcting a listing makes **stale** every export that hasn't been downloaded: it gets 409 `stale`, and
 has to be staged again. A file that's been downloaded can be fetched again after a change of price, but
 not after a sale or a newly hidden address.
@@ -145,9 +150,8 @@ next export withdraws B again:
   receipt's `unknown_results` lists the first 20 such. A blank result is malformed.
 - A **closing row** has the export's id, no reference, and a word for `rest_accepted`. It accepts each
   listing in that export's file that the upload doesn't name, unless an earlier upload for that export
-  gave it another result. Without one, silence delivers nothing. **If a response comes in several files,
-  upload the one with the closing row last,** since a later `rejected` doesn't undo an acceptance. That's
-  a known limit.
+  gave it another result. Without one, silence delivers nothing. A response may come in several files, in any
+  order, since a later refusal undoes what the closing row accepted.
 
 ## Hidden addresses
 An optional sentence that gives a hidden address is dropped, and anything else that gives one holds
@@ -229,10 +233,11 @@ check. That the download route sends the text that was proved is only tested.
 - A listing needs no row in just two cases, whatever the order of downloads and responses
   (src/acknowledgment.stet):
   - There's nothing to show, and the portal was never sent it.
-  - The portal acknowledged that content in some export, no later export sent anything else, and no answer
-    to that export or a later one contradicted it. Only `not_found` contradicts an advert, and only
-    `already_listed` a withdrawal. **A `rejected` doesn't undo an acknowledgment.**
-- So a late response never delivers a newer change.
+  - The portal's last answer to some export acknowledged that content, no later export sent anything else,
+    and no answer to that export or a later one contradicted it. Only `not_found` contradicts an advert, and
+    only `already_listed` a withdrawal.
+- So a refusal undoes its own export's acknowledgment. A late response never delivers a newer change, or
+  undoes a newer export's acknowledgment.
 - A row can only be parked if the portal rejected that content, and has been sent nothing else since.
 - A first download records just the rows that are due and aren't parked, and a later one changes nothing.
   No download delivers anything.
@@ -282,8 +287,10 @@ listings and portals are kept.
 - That a file's rows are in the same order in any format, which of a portal's words is for `add` and which
   for `change`, and that a new format sends nothing again.
 - Reading a response's CSV, headings and words, joining its messages, and the receipt.
-- That a closing row passes over what was refused before the upgrade.
-- The steps together, in drawn histories with two pretend portals that lose files and answer late. One
+- That a closing row passes over what was refused before the upgrade, and that a refusal undoes what was
+  acknowledged before it.
+- Whether a row is an `add` or a `change`, also once an acknowledgment has been undone.
+- The steps together, in drawn histories with two pretend portals that lose files, answer late and are misread. One
   has its own format, and lists only its failures. Each has resending turned off and on.
   Listings are held, hidden, sold and deleted, also between staging and the download.
 - That no reply to an agent depends on another's listing, apart from the two ways in NOTES.md.

@@ -11,4 +11,4 @@ limits src/main.stet
   // They also rest on each step of an export being taken by its own route, and by nothing else.
   only src/export_routes, src/guarantees may use src/staging.save, src/download.mark_sent, src/download.file
   only src/download may use src/delivery.after_sending
-  only src/response may use src/delivery.after_answer, src/delivery.Delivery.record
+  only src/response may use src/delivery.after_answer, src/delivery.after_forgetting, src/delivery.Delivery.record

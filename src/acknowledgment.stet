@@ -3,8 +3,12 @@
 // it.
 part of delivery
 
-// An export is downloaded that has this content for the listing, or a response has a row about it.
-pub type Event = download(ExportNumber, Content) | upload(ExportNumber, Outcome)
+// An export is downloaded that has this content for the listing, a response has a row about it, or
+// the exports before some number are forgotten.
+pub type Event =
+  | download(ExportNumber, Content)
+  | upload(ExportNumber, Outcome)
+  | forget(ExportNumber)
 
 // All that has passed between the agency and one portal about one listing, by export.
 data Exchange {
@@ -12,6 +16,7 @@ data Exchange {
   confirmed: Set<Int> = Set(),     // The portal last said that it shows what the row asked.
   contradicted: Set<Int> = Set(),  // It said that it has no advert when it should, or the reverse.
   rejected: Set<Int> = Set(),      // It gave the result `rejected`.
+  oldest: ExportNumber = 1,        // No export before this can still be answered.
 }
 
 data SentRow { action: Action, content: Content }
@@ -61,11 +66,13 @@ pub fn is_left_out_once_delivered(events: [Event], wanted: Content) -> ProofOnly
         delivery = after_sending(delivery, content, number)
       }
       :upload(number, outcome) => {
+        if number < exchange.oldest { continue }
         action = exchange.sent.get(number)?.action else continue  // The response is refused.
-        exchange.note(number, action, outcome)
-        delivery =
-          after_answer(delivery else panic("a row was sent"), Answer { number, action, outcome })
+        earlier = delivery else panic("a row was sent")
+        answered = note_answer(earlier, edit exchange, Answer { number, action, outcome })
+        delivery = note_oldest(answered, exchange)
       }
+      :forget(number) => exchange.oldest = max(exchange.oldest, number)
     }
   }
 
@@ -74,6 +81,23 @@ pub fn is_left_out_once_delivered(events: [Event], wanted: Content) -> ProofOnly
         == (exchange.has_delivered(wanted) or (exchange.sent.is_empty() and wanted is :nothing))
       and (delivery?.is_rejected(wanted) != true or exchange.has_rejected(wanted))
   )
+}
+
+// These two take the steps that src/response.stet does, and keep their proofs apart.
+fn note_answer(delivery: Delivery, edit exchange: Exchange, answer: Answer) -> Delivery {
+  proved require sums_up(delivery, exchange) and answer.number >= exchange.oldest
+  proved require exchange.sent.get(answer.number)?.action == answer.action
+  claim sums_up(result, exchange)
+
+  exchange.note(answer.number, answer.action, answer.outcome)
+  after_answer(delivery, answer)
+}
+
+fn note_oldest(delivery: Delivery, exchange: Exchange) -> Delivery {
+  proved require sums_up(delivery, exchange)
+  claim sums_up(result, exchange)
+
+  after_forgetting(delivery, exchange.oldest)
 }
 
 fn Exchange.note(edit self, number: Int, action: Action, outcome: Outcome) {
@@ -120,8 +144,21 @@ spec fn sums_up_answers(delivery: Delivery, exchange: Exchange) -> Bool {
     (delivery.accepted_in, delivery.listed_in, delivery.unlisted_in)
   (every number in confirmed {
     exchange.sent.get(number) is some(row)
-      and number <= if row.content is :nothing { unlisted_in } else { accepted_in }
+      and if row.content is :nothing {
+        delivery.removals.has(number) or (number <= unlisted_in and number < exchange.oldest)
+      } else {
+        delivery.acceptances.has(number) or number <= accepted_in
+      }
   })
+    and (every number in delivery.acceptances {
+      confirmed.has(number)
+        and exchange.sent.get(number) is some(row)
+        and row.content is not :nothing
+    })
+    and (every number in delivery.removals {
+      confirmed.has(number) and exchange.sent.get(number)?.content == :nothing
+    })
+    and accepted_in < exchange.oldest
     and (every number in contradicted {
       exchange.sent.get(number) is some(row)
         and number <= if row.content is :nothing { listed_in } else { unlisted_in }
@@ -136,7 +173,7 @@ spec fn sums_up_answers(delivery: Delivery, exchange: Exchange) -> Bool {
     and (unlisted_in == 0
       or exchange.sent.get(unlisted_in) is some(row)
         and if row.content is :nothing {
-          confirmed.has(unlisted_in)
+          confirmed.has(unlisted_in) and unlisted_in < exchange.oldest
         } else {
           contradicted.has(unlisted_in)
         })

@@ -21,7 +21,7 @@ pub data Answer { number: ExportNumber, action: Action, outcome: Outcome, messag
 pub data Rejection is Json { number: ExportNumber, result: Outcome, message: Text }
 
 // An answer is kept as the number of the export that it's about, or 0 for none, and the highest
-// number wins. So it doesn't matter in which order responses come, or how often.
+// number wins. So it doesn't matter in which order different exports are answered.
 pub type Delivery {
   pub readonly content: Content,     // the last that was sent
   pub readonly since: ExportNumber,  // the first export to send it, with nothing else sent after
@@ -30,19 +30,37 @@ pub type Delivery {
   listed_in: Int = 0,    // It had an advert, though perhaps not the one in that export.
   unlisted_in: Int = 0,  // It had none.
   last_rejection: Rejection? = none,
+
+  // The exports that acknowledged an advert, and a withdrawal. A refusal may undo one, so it only
+  // goes into the three numbers above once its export can no longer be answered.
+  acceptances: List<Int> = [],
+  removals: List<Int> = [],
 }
   where since <= last_sent
     and accepted_in <= last_sent
     and listed_in <= last_sent
     and unlisted_in <= last_sent
+    and acceptances.all(number => number <= last_sent)
+    and removals.all(number => number <= last_sent)
 
 pub Delivery is store.Row
+
+fn highest(first: Int, others: [Int]) -> Int {
+  claim result >= first and every other in others { result >= other }
+  claim result == first or others.has(result)
+
+  max(first, others.max() else first)
+}
+
+fn Delivery.last_accepted(self) -> Int { highest(@accepted_in, @acceptances) }
+fn Delivery.last_listed(self) -> Int { highest(@listed_in, @acceptances) }
+fn Delivery.last_unlisted(self) -> Int { highest(@unlisted_in, @removals) }
 
 // Whether the portal has confirmed the last content that it was sent, and not contradicted that.
 pub fn Delivery.is_acknowledged(self) -> Bool {
   match @content {
-    :advert(_) => @accepted_in >= @since and @accepted_in > @unlisted_in
-    :nothing => @unlisted_in >= @since and @unlisted_in > @listed_in
+    :advert(_) => @last_accepted() >= @since and @last_accepted() > @last_unlisted()
+    :nothing => @last_unlisted() >= @since and @last_unlisted() > @last_listed()
   }
 }
 
@@ -75,7 +93,7 @@ pub fn action_due(delivery: Delivery?, wanted: Content) -> Action? {
   sent = delivery else return if wanted is :nothing { none } else { :add }
   if sent.content == wanted and sent.is_acknowledged() { return none }
   if wanted is :nothing { return :withdraw }
-  if sent.listed_in > sent.unlisted_in { :change } else { :add }
+  if sent.last_listed() > sent.last_unlisted() { :change } else { :add }
 }
 
 pub spec fn is_settled(delivery: Delivery?, wanted: Content) -> Bool {
@@ -86,7 +104,7 @@ pub spec fn is_settled(delivery: Delivery?, wanted: Content) -> Bool {
 }
 
 // Returns the delivery once export `number` has sent `content`.
-pub fn after_sending(delivery: Delivery?, content: Content, number: ExportNumber) -> Delivery {
+pub fn after_sending(take delivery: Delivery?, content: Content, number: ExportNumber) -> Delivery {
   require delivery is not some(earlier) or earlier.last_sent < number
   claim result.content == content and result.last_sent == number
   claim match delivery {
@@ -106,8 +124,14 @@ pub fn Answer.is_success(self) -> Bool {
   @outcome is :accepted or (@outcome is :not_found and @action is :withdraw)
 }
 
+// Whether the export that this answers can have sent the listing such a row.
+pub fn Delivery.can_take(self, answer: Answer) -> Bool {
+  answer.number < @since
+    or (answer.number <= @last_sent and (answer.action is :withdraw) == (@content is :nothing))
+}
+
 pub fn Delivery.record(edit self, answer: Answer) {
-  require answer.number <= @last_sent
+  require @can_take(answer)
   claim @content == old @content and @since == old @since and @last_sent == old @last_sent
 
   // A late response to an older export says nothing about a newer change.
@@ -120,35 +144,68 @@ pub fn Delivery.record(edit self, answer: Answer) {
 
   // An acceptance of this content delivers it, unless the portal has answered as new an export.
   claim if answer.outcome is :accepted
-      and (answer.action is :withdraw) == (@content is :nothing)
       and answer.number >= @since
-      and answer.number > max(old @listed_in, old @unlisted_in) {
+      and answer.number > max((old self).last_listed(), (old self).last_unlisted()) {
     @is_acknowledged()
   }
 
   number = answer.number
-  match answer.outcome {
-    :accepted if answer.action is :withdraw => @unlisted_in = max(@unlisted_in, number)
-    :accepted => {
-      @accepted_in = max(@accepted_in, number)
-      @listed_in = max(@listed_in, number)
+  if answer.is_success() {
+    if answer.action is :withdraw {
+      @removals.push_unique(number)
+    } else {
+      @acceptances.push_unique(number)
     }
-    :already_listed => @listed_in = max(@listed_in, number)
-    :not_found => @unlisted_in = max(@unlisted_in, number)
-    :rejected => {}
+
+    return
   }
 
-  is_newest = @last_rejection is not some(last) or last.number <= number
-  if is_newest and not answer.is_success() {
+  @undo_acknowledgment(number, answer.action)
+  if answer.outcome is :already_listed { @listed_in = max(@listed_in, number) }
+  if answer.outcome is :not_found { @unlisted_in = max(@unlisted_in, number) }
+  if @last_rejection is not some(last) or last.number <= number {
     @last_rejection = Rejection { number, result: answer.outcome, message: answer.message }
+  }
+}
+
+// Earlier releases put an acknowledgment straight into the three numbers, and lost those before it.
+// But a change was only sent to a portal that already had the listing.
+fn Delivery.undo_acknowledgment(edit self, number: Int, action: Action) {
+  if action is :withdraw {
+    @removals.retain(other => other != number)
+    if @unlisted_in == number { @unlisted_in = 0 }
+  } else {
+    @acceptances.retain(other => other != number)
+    if @accepted_in != number { return }
+    @accepted_in = 0
+    if action is :add and @listed_in == number { @listed_in = 0 }
   }
 }
 
 // `record` as a function, which a claim can call.
 pub fn after_answer(delivery: Delivery, answer: Answer) -> Delivery {
-  require answer.number <= delivery.last_sent
+  require delivery.can_take(answer)
 
   var answered = copy delivery
   answered.record(answer)
   answered
+}
+
+// Returns the delivery once no export before `oldest` can be answered. Their acknowledgments are
+// made final, so that the lists stay short.
+pub fn after_forgetting(delivery: Delivery, oldest: Int) -> Delivery {
+  claim result.last_accepted() == delivery.last_accepted()
+  claim result.last_listed() == delivery.last_listed()
+  claim result.last_unlisted() == delivery.last_unlisted()
+
+  accepted = delivery.acceptances.filter(number => number < oldest)
+  removed = delivery.removals.filter(number => number < oldest)
+  Delivery {
+    ..delivery,
+    accepted_in: highest(delivery.accepted_in, accepted),
+    listed_in: highest(delivery.listed_in, accepted),
+    unlisted_in: highest(delivery.unlisted_in, removed),
+    acceptances: delivery.acceptances.filter(number => number >= oldest),
+    removals: delivery.removals.filter(number => number >= oldest),
+  }
 }

@@ -99,3 +99,38 @@ test "an acknowledgment that its export goes on to refuse might as well never ha
     expect action_due(actual, advert.content()) == action_due(expected, advert.content())
   }
 }
+
+test "an acknowledgment is only kept apart while its export can be answered" {
+  var delivery = sent(List.filled(300, dear))
+  for number in 1..=300 {
+    delivery = after_forgetting(delivery.answered(number, :add, :accepted), number - 99)
+  }
+
+  expect delivery.acceptances.size == 100
+  for number in 201..=300 { delivery = delivery.answered(number, :add, :rejected) }
+  expect delivery.is_acknowledged() and action_due(delivery, cheap) == :change
+}
+
+test "a refusal undoes an acknowledgment that an earlier release recorded" {
+  added = Delivery { ..sent([dear]), accepted_in: 1, listed_in: 1 }
+  expect action_due(added.answered(1, :add, :rejected), dear) == :add
+  expect action_due(added.answered(1, :add, :already_listed), dear) == :change
+
+  changed = Delivery { ..sent([dear, cheap]), accepted_in: 2, listed_in: 2 }
+  expect action_due(changed.answered(2, :change, :rejected), cheap) == :change
+  expect action_due(changed.answered(2, :change, :not_found), cheap) == :add
+  expect changed.answered(1, :add, each(Outcome.all)).is_acknowledged()
+
+  withdrawn = Delivery {
+    ..sent([dear, :nothing, :nothing]),
+    accepted_in: 1,
+    listed_in: 1,
+    unlisted_in: 2,
+  }
+
+  expect action_due(withdrawn.answered(2, :withdraw, :rejected), :nothing) == :withdraw
+  expect withdrawn
+    .answered(3, :withdraw, :accepted)
+    .answered(3, :withdraw, :rejected)
+    .is_acknowledged()
+}

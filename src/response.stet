@@ -3,7 +3,7 @@ import csv
 import error
 import json { Json }
 import unicode
-import ./delivery { after_answer, Outcome }
+import ./delivery { after_answer, after_forgetting, Outcome }
 import ./dialect { key_of, Meaning, ResponseFormat, ResponseHeadings }
 import ./state { State }
 import ./verdict { combine, first_given, Row, Verdict }
@@ -274,6 +274,7 @@ pub fn record(edit state: State, portal: Str, number: Int, upload: Upload) -> Re
   check_export(state, portal, number, upload)
   verdicts = verdicts_of(state, portal, number, upload)
   note_refusals(edit state, portal, number, verdicts)
+  oldest = state.oldest_export(portal)
   var receipt = Receipt { unknown_results: upload.unknown_results }
   for reference, verdict in verdicts {
     invariant every name: Text, other: Text {
@@ -291,7 +292,7 @@ pub fn record(edit state: State, portal: Str, number: Int, upload: Upload) -> Re
 
     action = state.sent.get((portal, number, reference)) else panic("it was in the file")
     earlier = state.deliveries.get((portal, reference)) else panic("the listing was sent")
-    delivery = after_answer(earlier, verdict.answer(number, action))
+    delivery = after_forgetting(after_answer(earlier, verdict.answer(number, action)), oldest)
     if number < delivery.since {
       receipt.outdated += 1
     } else if delivery.is_acknowledged() {
@@ -358,6 +359,10 @@ spec fn has_recorded(
 
   earlier.deliveries.row(key) is some(before)
     and earlier.sent.row((portal, number, reference)) is some(action)
-    and 1 <= number <= before.last_sent
-    and state.deliveries.row(key) == after_answer(before, verdict.answer(number, action))
+    and number >= 1
+    and before.can_take(verdict.answer(number, action))
+    and state.deliveries.row(key) == after_forgetting(
+      after_answer(before, verdict.answer(number, action)),
+      earlier.oldest_export(portal),
+    )
 }

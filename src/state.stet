@@ -76,6 +76,18 @@ pub fn State.newest_export(self, portal: Str) -> Int {
   }
 }
 
+// The number of the portal's oldest export that's still kept, or 0 if it has none.
+pub fn State.oldest_export(self, portal: Str) -> Int {
+  claim every number: Int {
+    if @exports.row((portal, number)) is not none { number >= result }
+  }
+
+  match @exports.keys_in(:under(portal)).first() {
+    some((_, number)) => number
+    none => 0
+  }
+}
+
 // Fails unless this is the portal's newest export, which is the one that `entries` describes.
 pub fn State.current_export(self, portal: Str, number: Int) -> Export {
   batch = error.found(@exports.get((portal, number)))
