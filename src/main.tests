@@ -1264,6 +1264,43 @@ test "a refusal is outdated once its listing is deleted" with scenarios {
   })
 }
 
+test "a row that takes an advert or an address down isn't parked" with scenarios {
+  with_plaza(cora => {
+    describe_plaza(cora, resends_rejected: false)
+    a = add(cora, home("12", "Elm Street"))
+    description: List<Sentence> = [optional("Next door to 12 Elm Street.")]
+    b = add(cora, Listing { ..home("1", "Oak Road"), description })
+    c = add(cora, home("2", "Oak Road"))
+    d = add(cora, home("3", "Oak Road"))
+    e = add(cora, home("4", "Oak Road"))
+    expect counts(respond(cora, export_file(cora), "OK")) == (5, 0, 0)
+
+    for (reference, patch) in [
+      (a, hidden),
+      (c, off_market),
+      (d, uncategorized),
+      (e, `{"price":1}`),
+    ] {
+      change(cora, reference, patch)
+    }
+
+    f = add(cora, home("9", "Yew Lane", is_hidden: true))
+    urgent: List<Text> = ["change {a}", "change {b}", "withdraw {c}", "withdraw {d}"]
+    second = export_file(cora)
+    expect second.orders() == urgent + ["change {e}", "add {f}"]
+    _ = respond(cora, second, "E1")
+
+    expected: List<Text> = ["change", "change", "withdraw", "withdraw", "parked", "parked"]
+    for _ in 0..2 {
+      path = stage(cora)
+      expect standings(cora, path) == expected
+      file = download(cora, path)
+      expect file.orders() == urgent and standings(cora, path) == expected
+      _ = respond(cora, file, "E1")
+    }
+  })
+}
+
 test "a rejection and a download can come at the same time" with scenarios {
   with_parking(cora => {
     _ = add_cottage(cora)
