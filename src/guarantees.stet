@@ -5,7 +5,7 @@ import ./advert { fits, gives_fields, hides_street, is_screened }
 import ./delivery { Content, is_settled }
 import ./dialect { ActionWords, is_same_word }
 import ./download
-import ./history { follows, is_downloaded, is_for_sale, is_sold, is_valid }
+import ./history { follows, is_downloaded, is_for_sale, is_valid }
 import ./staging
 import ./state { State }
 
@@ -32,7 +32,7 @@ pub fn run_export(
     })
       and was_screened_for_all(drafted, filed)
       and if not is_downloaded(old sent, portal, result.number) {
-        withdraws_all_gone(result, drafted, old sent, filed, portal)
+        withdraws_all_gone(result, old sent, filed, portal)
           and has_all_undelivered(result, drafted, old sent, filed, portal)
       }
   }
@@ -111,20 +111,12 @@ spec fn was_screened_for_all(drafted: State, filed: State) -> Bool {
 }
 
 // Whether the file withdraws each property that's off the market now, unless, as the download
-// began, the portal had never been sent it or had acknowledged its withdrawal, or that may be
-// parked.
-spec fn withdraws_all_gone(
-  file: File,
-  drafted: State,
-  began: State,
-  filed: State,
-  portal: Str,
-) -> Bool {
+// began, the portal had never been sent it or had acknowledged its withdrawal.
+spec fn withdraws_all_gone(file: File, began: State, filed: State, portal: Str) -> Bool {
   every reference: Text {
     if filed.properties.row(reference) is some(now)
         and now.listing.status is not :available
-        and not is_settled(began.deliveries.row((portal, reference)), :nothing)
-        and not may_be_parked(reference, :nothing, drafted, began, portal) {
+        and not is_settled(began.deliveries.row((portal, reference)), :nothing) {
       any i in 1..file.table.size {
         is_bare_withdrawal(file.table[i], file.words) and file.table[i][1] == reference
       }
@@ -151,7 +143,7 @@ spec fn has_all_undelivered(
   }
 }
 
-// That excuses no sold property, no corrected row, and no portal that resends rejected rows.
+// That excuses no withdrawal, no corrected row, and no portal that resends rejected rows.
 spec fn may_be_parked(
   reference: Str,
   wanted: Content,
@@ -159,7 +151,7 @@ spec fn may_be_parked(
   began: State,
   portal: Str,
 ) -> Bool {
-  not is_sold(began, reference)
+  wanted is :advert(_)
     and drafted.portals.row(portal)?.resends_rejected == false
     and began.deliveries.row((portal, reference)) is some(delivery)
     and delivery.content == wanted

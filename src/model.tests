@@ -79,6 +79,7 @@ fn Home.listing(self) -> Listing {
 data Truth {
   shown: Text = "",  // on the portal
   last_sent: Text = "",
+  ever_sent: Set<Text> = Set(),
   successes: List<Int> = [],  // exports that delivered `last_sent`, since anything else was sent
   is_acknowledged: Bool = true,
   failures: Map<Int, Text> = Map(),  // the result of each export that failed to, likewise
@@ -257,12 +258,15 @@ fn World.is_secret(self, house: House) -> Bool {
   @homes.get(house)?.is_hidden == true or @deleted_while_hidden.has(house)
 }
 
+fn World.loses_sentence(self, home: Home) -> Bool {
+  home.wording is :gives_neighbor and @is_secret(home.neighbor())
+}
+
 fn World.advert(self, site: Site, home: Home) -> Text {
   if home.status is not :available { return "" }
   if home.is_hidden and home.wording is :names_own_street { return "" }
 
-  is_dropped = home.wording is :gives_neighbor and @is_secret(home.neighbor())
-  text: Text = if is_dropped { "" } else { home.sentence() }
+  text: Text = if @loses_sentence(home) { "" } else { home.sentence() }
   price: Text = if home.price is some(amount) { "{amount}" } else { "" }
   street: Text = if home.is_hidden { "" } else { "12 {home.house.name} Street" }
   match site {
@@ -303,6 +307,7 @@ fn World.finish_staging(edit self, site: Site) {
 
 // The portal takes one row, and returns its result.
 fn Truth.receive(edit self, action: Str, wanted: Str, fate: Fate, number: Int) -> Text {
+  _ = @ever_sent.add(wanted)
   if wanted != @last_sent {
     @last_sent = wanted
     @successes = []
@@ -320,23 +325,24 @@ fn Truth.receive(edit self, action: Str, wanted: Str, fate: Fate, number: Int) -
   result
 }
 
-// Whatever was staged, a file does no harm to a seller as things are now.
+// Whatever was staged, a file does no harm to a seller as things are now, and leaves none standing.
 fn World.expect_harmless(self, site: Site, rows: [List<Text>]) {
   for _, home in @homes {
     own = rows.filter(row => row[1] == home.reference)
+    shown = @dealings(site).truths.get(home.reference)?.shown else ""
     if @is_secret(home.neighbor()) {
       expect not own.any(row => row.join(",").contains(home.neighbor().name))
+      expect own.size == 1 or not shown.contains(home.neighbor().name)
     }
 
     if home.is_hidden {
       expect not rows.any(row => row.join(",").contains("12 {home.house.name}"))
       expect not own.any(row => row.join(",").contains(home.house.name))
+      expect own.size == 1 or not shown.contains(home.house.name)
     }
 
     if home.status is not :available {
-      is_shown = (@dealings(site).truths.get(home.reference)?.shown else "") != ""
-      may_stay = home.status is :off_market and @dealings(site).parked.has(home.reference)
-      expect own.all(row => row[2] == "withdraw") and (own.size == 1 or not is_shown or may_stay)
+      expect own.all(row => row[2] == "withdraw") and (own.size == 1 or shown == "")
     }
   }
 }
@@ -353,7 +359,9 @@ fn World.to_park(self, site: Site, plan: Plan) -> Set<Text> {
   if plan.resends { return Set() }
   parked = @homes.values().filter(home => {
     truth = @dealings(site).truths.get(home.reference) else Truth {}
-    home.status is not :sold and truth.has_rejected(plan.wanted.get(home.reference) else "")
+    wanted = plan.wanted.get(home.reference) else ""
+    is_discreet = home.is_hidden or @loses_sentence(home)
+    wanted != "" and truth.has_rejected(wanted) and (not is_discreet or truth.ever_sent.size == 1)
   })
 
   Set.of(parked.map(home => home.reference))
