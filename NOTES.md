@@ -3,17 +3,12 @@
 ## Open questions
 - Should a refusal that an earlier release ignored now undo its export's acknowledgment? Old data doesn't
   say which of the two came first, so the acknowledgment stands until the refusal is uploaded again.
-- Should a sold property's rejected withdrawal be parked? The ticket for `resends_rejected` would park
-  any row, but rule 2 forbids that, and the ticket only makes an exception to rule 4. So it's still sent
-  in every export, even to a portal that may suspend a feed for repeating it.
-- Should other withdrawals be exempt too? Rule 2 is only about sales, so one for a listing that's off the
-  market or held is parked, as the ticket says. Its old advert then stays on the portal, even if that
-  gives an address that's since been hidden. So does the old advert of a parked change.
 
 ## Rules that must always hold
 1. A seller's hidden street address never appears in an exported field. That goes for each part that
    README.md's rule screens, whether it was typed in `house` or in `street`.
-2. A sold property is withdrawn in every export until that portal acknowledges it. It's never parked.
+2. A withdrawal is in every export until that portal acknowledges it, whether the listing is sold, off the
+   market or held. It's never parked.
 3. A late response to an older export never marks a newer change as delivered, or undoes a newer
    export's acknowledgment.
 4. A change stays in every export until that portal acknowledges it, and then it's left out. The one
@@ -36,6 +31,8 @@
 14. Parking never counts as delivery. Only the portal's answer to a file that had the row delivers it.
 15. A parked listing whose cells are corrected is in the next export.
 16. Nothing is parked for a portal that resends rejected rows.
+17. A row isn't parked if its listing is hidden, or it lost a sentence for giving a hidden address, unless
+    that portal was never sent other cells for that listing.
 
 ## Other rules
 - Agents inspect a staged export and correct their listings, but the download needs no approval.
@@ -76,9 +73,12 @@
   as they were at staging. Its rows are fixed at the first download, so a response that comes before then
   counts.
 - A cell is known by its column's heading, so renaming or reordering a portal's columns sends its parked
-  adverts again. A new `file` format doesn't. All of a listing's withdrawals count as the same row.
+  adverts again. A new `file` format doesn't. All of a listing's withdrawals count as the same row, which
+  has other cells than any advert.
 - A parked row that's tried again, and isn't answered, is parked again once the setting is false.
-- Inspection shows a parked withdrawal, with no fields. Its listing can't be deleted until that's delivered.
+- For a listing that an earlier release first sent, only the kept exports tell whether it was sent other
+  cells. Once any is forgotten, it's taken to have been, unless its row dates from export 1.
+- A file that an earlier release handed out keeps its rows, and inspection still says what it parked.
 - Only a portal's newest export can be inspected or downloaded (409 `superseded`). Staging again
   replaces one that wasn't downloaded, and skips its number.
 - Any change to a listing's details or status makes stale every export, on every portal, that hasn't

@@ -113,7 +113,10 @@ next export. To try all parked rows again, set `resends_rejected` to true and st
 - An export goes by the setting that it was staged with, and by the responses uploaded before its first
   download. Changing the setting doesn't make it stale.
 - A parked row isn't delivered, so **the portal goes on showing any older advert.**
-- **A sold property's withdrawal is never parked.** One for a listing that's off the market or held can be.
+- **A withdrawal is never parked.**
+- **Nor is a row whose listing is hidden, or that lost a sentence for giving a hidden address,** unless that
+  portal was never sent other cells for that listing. Where old data can't tell, the row is sent. A row
+  that an agent reworded to take out another listing's address is parked like any other.
 
 ## A portal's own format
 A description may have `file` and `response`. Either, and any of their parts, may be left out.
@@ -156,7 +159,7 @@ next export withdraws B again:
 ## Hidden addresses
 An optional sentence that gives a hidden address is dropped, and anything else that gives one holds
 the listing back. An advert that has already gone out is changed or withdrawn by the next export staged.
-If the portal rejects that row, it can be parked like any other.
+That row is sent until the portal acknowledges it.
 
 - Commas, line breaks and the end of `house` divide an address into parts.
 - "Flat", "Apartment", "Apt" or "Unit" at the start of a part is set aside, with the number or single
@@ -203,10 +206,11 @@ wrote is assumed to be as consistent.
 in the format that its portal had at staging (src/guarantees.stet and src/history.stet).
 - It advertises only properties that are still for sale.
 - It withdraws each property that's sold or off the market, unless by its first download the portal
-  had never been sent it, or had acknowledged its withdrawal, or the withdrawal was parked.
+  had never been sent it, or had acknowledged its withdrawal.
 - It has each staged advert or withdrawal that was undelivered at its first download, unless it's parked.
-- A row is only left out as parked if the export was staged with `resends_rejected` false, and at its
-  first download the property wasn't sold and the portal had rejected that very content.
+- A row is only left out as parked if it's an advert, the export was staged with `resends_rejected` false,
+  and at its first download the portal had rejected that very content. If the portal was ever sent other
+  cells for it, its listing also isn't hidden, and no sentence is on record as dropped for giving an address.
 - A withdrawal has no details. Its word differs from those for an advert, even ignoring case and outer
   spaces, which is checked whenever a format is read.
 - At its first download, each advert gives its listing's fields as they are at that moment.
@@ -281,7 +285,8 @@ listings and portals are kept.
 - That other changes don't make an export stale, such as a deletion, or a new price after the download.
 - That an export which an earlier release staged is refused if it missed a correction.
 - That a rejection stays on record, and so parks its row, and what inspection says is parked.
-- That a downloaded file is stale once an off-market listing that it parked is sold.
+- Whether an earlier release sent a listing other cells, and that a file of its own is stale once an
+  off-market listing that it parked is sold.
 - Telling one advert from another by its hash, and so a corrected row from a parked one.
 - The file's headings, and keeping the newest 100 exports.
 - That a file's rows are in the same order in any format, which of a portal's words is for `add` and which

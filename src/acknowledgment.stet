@@ -38,6 +38,10 @@ spec fn Exchange.has_rejected(self, wanted: Content) -> Bool {
   }
 }
 
+spec fn Exchange.has_sent_other(self, content: Content) -> Bool {
+  any _, row in @sent { row.content != content }
+}
+
 spec fn Exchange.stands_from(self, first: Int, wanted: Content) -> Bool {
   every number, row in @sent {
     if number >= first { row.content == wanted and not @contradicted.has(number) }
@@ -47,7 +51,8 @@ spec fn Exchange.stands_from(self, first: Int, wanted: Content) -> Bool {
 // Whatever is downloaded, and however late or often it's answered, no row is due for the
 // listing exactly if that content is delivered, or there's nothing to show and nothing was ever
 // sent. A row that's due can only be parked if the portal has rejected it as it stands. An export
-// that parks it is no event here, since that leaves its delivery as it was.
+// that parks it is no event here, since that leaves its delivery as it was. The delivery also
+// knows whether the portal was ever sent anything else.
 pub fn is_left_out_once_delivered(events: [Event], wanted: Content) -> ProofOnly<Bool> {
   claim result
 
@@ -80,6 +85,8 @@ pub fn is_left_out_once_delivered(events: [Event], wanted: Content) -> ProofOnly
     (action_due(delivery, wanted) is none)
         == (exchange.has_delivered(wanted) or (exchange.sent.is_empty() and wanted is :nothing))
       and (delivery?.is_rejected(wanted) != true or exchange.has_rejected(wanted))
+      and (delivery is not some(last)
+        or last.was_sent_other == exchange.has_sent_other(last.content))
   )
 }
 
@@ -121,6 +128,7 @@ spec fn sums_up(record: Delivery?, exchange: Exchange) -> Bool {
 
 spec fn sums_up_rows(delivery: Delivery, exchange: Exchange) -> Bool {
   exchange.sent.get(delivery.last_sent)?.content == delivery.content
+    and delivery.was_sent_other == exchange.has_sent_other(delivery.content)
     and every number, row in exchange.sent {
       1 <= number <= delivery.last_sent
         and (row.action is :withdraw) == (row.content is :nothing)

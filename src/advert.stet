@@ -20,6 +20,11 @@ pub data Problem is Json { kind: ProblemKind, column: Text? = none }
 // A listing is held back from a portal if it can't be made to fit.
 pub type Translation = advert(Advert) | held(List<Problem>) | not_for_sale
 
+// Whether this is an advert that lost a sentence for giving a hidden address.
+pub fn Translation.is_redacted(self) -> Bool {
+  self is :advert(advert) and advert.dropped.any(sentence => sentence.reason is :reveals_address)
+}
+
 pub fn translate(listing: Listing, portal: Portal, hidden: HiddenAddresses) -> Translation {
   claim (result is :not_for_sale) == (listing.status is not :available)
   claim if result is :advert(advert) { fits(advert.cells, portal) }

@@ -35,6 +35,10 @@ pub type Delivery {
   // goes into the three numbers above once its export can no longer be answered.
   acceptances: List<Int> = [],
   removals: List<Int> = [],
+
+  // Whether it was ever sent anything but `content`, or none if an earlier release didn't note
+  // that.
+  pub readonly was_sent_other: Bool? = none,
 }
   where since <= last_sent
     and accepted_in <= last_sent
@@ -113,9 +117,10 @@ pub fn after_sending(take delivery: Delivery?, content: Content, number: ExportN
     else => result.since == number and not result.is_acknowledged()
   }
 
-  sent = delivery else return Delivery { content, since: number, last_sent: number }
-  since = if sent.content == content { sent.since } else { number }
-  Delivery { ..sent, content, since, last_sent: number }
+  sent = delivery
+    else return Delivery { content, since: number, last_sent: number, was_sent_other: false }
+  if sent.content == content { return Delivery { ..sent, last_sent: number } }
+  Delivery { ..sent, content, since: number, last_sent: number, was_sent_other: true }
 }
 
 // Whether the answer says that its row took effect. Nothing is left to withdraw from a portal that

@@ -134,3 +134,8 @@ test "a refusal undoes an acknowledgment that an earlier release recorded" {
     .answered(3, :withdraw, :rejected)
     .is_acknowledged()
 }
+
+// The delivery without what earlier releases didn't note of its rows.
+pub fn before_upgrade(delivery: Delivery) -> Delivery {
+  Delivery { ..delivery, was_sent_other: none }
+}

@@ -57,7 +57,7 @@ data Due { rows: Map<Text, Row>, parked: Map<Text, Action> }
 fn rows_due(state: State, portal: Str, number: Int, batch: Export) -> Due {
   proved require state.exports.row((portal, number)) == batch
   claim every reference: Text {
-    if needs_withdrawal(state, portal, number, reference) {
+    if needs_withdrawal(state, portal, reference) {
       result.rows.get(reference)?.action == :withdraw
     }
   }
@@ -70,9 +70,7 @@ fn rows_due(state: State, portal: Str, number: Int, batch: Export) -> Due {
   keys = state.entries.keys_in(:under(portal))
   for done, key in keys {
     invariant every i in 0..done {
-      if needs_withdrawal(state, portal, number, keys[i].1) {
-        rows.get(keys[i].1)?.action == :withdraw
-      }
+      if needs_withdrawal(state, portal, keys[i].1) { rows.get(keys[i].1)?.action == :withdraw }
     }
 
     invariant every i in 0..done {
@@ -85,7 +83,7 @@ fn rows_due(state: State, portal: Str, number: Int, batch: Export) -> Due {
     entry = state.entries.get((portal, reference)) else panic("the key was just listed")
     earlier = state.deliveries.get((portal, reference))
     action = action_due(earlier, entry.content) else continue
-    if state.parks(portal, batch, reference, entry.content) {
+    if state.parks(portal, batch, reference, entry) {
       parked[reference] = action
     } else {
       rows[reference] = Row { action, delivery: after_sending(earlier, entry.content, number) }
@@ -103,13 +101,12 @@ fn note_parked(edit state: State, portal: Str, parked: Map<Text, Action>) {
 // Fixes the export's rows the first time that it's downloaded. From then on the portal may have
 // them.
 pub fn mark_sent(edit state: State, portal: Str, number: Int, now: Moment) {
-  // A listing that the portal may have, and isn't to show, is withdrawn unless that's acknowledged
-  // or parked.
+  // A listing that the portal may have, and isn't to show, is withdrawn unless that's acknowledged.
   claim if succeeds
       and (old state).exports.row((portal, number)) is some(staged)
       and staged.downloaded_at is none {
     every reference: Text {
-      if needs_withdrawal(old state, portal, number, reference) {
+      if needs_withdrawal(old state, portal, reference) {
         state.sent.row((portal, number, reference)) == :withdraw
       }
     }
@@ -193,7 +190,13 @@ spec fn is_parked(state: State, portal: Str, number: Int, reference: Str) -> Boo
     and delivery.content == entry.content
     and delivery.rejection() is some(rejection)
     and rejection.result is :rejected
-    and not history.is_sold(state, reference)
+    and entry.content is :advert(_)
+    and if history.is_hidden(state, reference) or entry.translation.is_redacted() {
+      match delivery.was_sent_other {
+        some(was_sent_other) => not was_sent_other
+        none => not state.may_have_sent_before(portal, reference, delivery.since)
+      }
+    }
 }
 
 spec fn action_for(state: State, portal: Str, number: Int, reference: Str) -> Action? {
@@ -223,12 +226,11 @@ spec fn is_after_sending(
     and delivery == after_sending(earlier, entry.content, number)
 }
 
-spec fn needs_withdrawal(state: State, portal: Str, number: Int, reference: Str) -> Bool {
+spec fn needs_withdrawal(state: State, portal: Str, reference: Str) -> Bool {
   state.entries.row((portal, reference)) is some(entry)
     and entry.content is :nothing
     and state.deliveries.row((portal, reference)) is some(delivery)
     and not (delivery.content is :nothing and delivery.is_acknowledged())
-    and not is_parked(state, portal, number, reference)
 }
 
 // A withdrawal has no details.

@@ -2,12 +2,12 @@
 // this. The routes make the same four calls, each on the data as it is by then.
 import csv
 import ./advert { fits, gives_fields, hides_street, is_screened }
-import ./delivery { Content, is_settled }
+import ./delivery { is_settled }
 import ./dialect { ActionWords, is_same_word }
 import ./download
-import ./history { follows, is_downloaded, is_for_sale, is_valid }
+import ./history { follows, is_downloaded, is_for_sale, is_hidden, is_valid }
 import ./staging
-import ./state { State }
+import ./state { Entry, State }
 
 pub data File { number: Int, words: ActionWords, table: List<List<Text>> }
 
@@ -137,23 +137,27 @@ spec fn has_all_undelivered(
     if filed.properties.row(reference) is not none
         and began.entries.row((portal, reference)) is some(entry)
         and not is_settled(began.deliveries.row((portal, reference)), entry.content)
-        and not may_be_parked(reference, entry.content, drafted, began, portal) {
+        and not may_be_parked(reference, entry, drafted, began, portal) {
       any i in 1..file.table.size { file.table[i][1] == reference }
     }
   }
 }
 
-// That excuses no withdrawal, no corrected row, and no portal that resends rejected rows.
+// That excuses no withdrawal, no corrected row, and no portal that resends rejected rows. Nor does
+// it excuse an advert that keeps back an address, if the portal was ever sent another.
 spec fn may_be_parked(
   reference: Str,
-  wanted: Content,
+  entry: Entry,
   drafted: State,
   began: State,
   portal: Str,
 ) -> Bool {
-  wanted is :advert(_)
+  entry.content is :advert(_)
     and drafted.portals.row(portal)?.resends_rejected == false
     and began.deliveries.row((portal, reference)) is some(delivery)
-    and delivery.content == wanted
+    and delivery.content == entry.content
     and delivery.rejection()?.result == :rejected
+    and if delivery.was_sent_other == true {
+      not is_hidden(began, reference) and not entry.translation.is_redacted()
+    }
 }

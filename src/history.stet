@@ -55,8 +55,8 @@ pub spec fn is_for_sale(state: State, reference: Str) -> Bool {
   state.properties.row(reference) is some(property) and property.listing.status is :available
 }
 
-pub spec fn is_sold(state: State, reference: Str) -> Bool {
-  state.properties.row(reference) is some(property) and property.listing.status is :sold
+pub spec fn is_hidden(state: State, reference: Str) -> Bool {
+  state.properties.row(reference) is some(property) and property.listing.address.is_hidden
 }
 
 spec fn reads_the_same(a: Listing, b: Listing) -> Bool {

@@ -39,7 +39,7 @@ fn inspect(
   delivery = state.deliveries.get((portal, reference))
   due = action_due(delivery, entry.content)
   is_parked = if batch.downloaded_at is none {
-    state.parks(portal, batch, reference, entry.content)
+    state.parks(portal, batch, reference, entry)
   } else {
     state.parked.has((portal, reference)) and due is not none
   }

@@ -1113,44 +1113,19 @@ test "each portal parks only its own rejections, and its setting is true or fals
 const off_market = `{"status":"off_market"}`
 const uncategorized = `{"category":"land"}`  // The listing is held.
 
-test "a rejected withdrawal is parked, unless the property is sold" with scenarios {
+test "a rejected withdrawal is never parked" with scenarios {
   with_parking(cora => {
-    (a, b) = (add_cottage(cora), add_cottage(cora))
+    a = add_cottage(cora)
     _ = respond(cora, export_file(cora), "accepted")
-    change(cora, a, sold)
-    change(cora, b, each(off_market, uncategorized))
-    expect counts(respond(cora, export_file(cora), "rejected")) == (0, 2, 0)
-    parking = export_file(cora)
-    expect parking.orders() == ["withdraw {a}"]
-    expect standings(cora, parking.path) == ["withdraw", "parked"]
-    expect cora.delete("/listings/{b}").status() == 409
-
-    change(cora, b, sold)
-    for result in ["rejected", "accepted"] {
+    change(cora, a, each(sold, off_market, uncategorized))
+    for result in ["rejected", "rejected", "accepted"] {
+      expect cora.delete("/listings/{a}").status() == 409
       file = export_file(cora)
-      expect file.orders() == ["withdraw {a}", "withdraw {b}"]
+      expect file.orders() == ["withdraw {a}"] and standings(cora, file.path) == ["withdraw"]
       _ = respond(cora, file, result)
     }
 
     expect export_file(cora).rows.is_empty()
-  })
-}
-
-test "a file that parked a withdrawal can't be fetched again after the sale" with scenarios {
-  with_parking(cora => {
-    (a, b) = (add_cottage(cora), add_cottage(cora))
-    _ = export_file(cora)
-    for reference in [a, b] { change(cora, reference, off_market) }
-    _ = report(cora, export_file(cora), ["{a},rejected,"])
-    file = export_file(cora)
-    expect file.orders() == ["withdraw {b}"]
-
-    change(cora, b, sold)
-    change(cora, a, `{"price":1}`)
-    expect download(cora, file.path) == file
-    change(cora, a, sold)
-    expect cora.post("{file.path}/download", "").text_at("error") == "stale"
-    expect export_file(cora).orders() == ["withdraw {a}", "withdraw {b}"]
   })
 }
 

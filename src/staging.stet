@@ -12,9 +12,7 @@ import ./history
 import ./listing { Address, Listing }
 import ./portal { Portal }
 import ./privacy { HiddenAddresses, Screen, screen_version }
-import ./state { Entry, Export, State }
-
-const kept_exports = 100  // for each portal
+import ./state { Entry, Export, max_exports, State }
 
 // Translating takes too long to hold up other writers for, so it's done before the change.
 pub data Draft {
@@ -160,7 +158,7 @@ fn forget_exports(edit state: State, portal: Str, previous: Int) {
   }
 
   // The oldest is forgotten. Whatever it failed to deliver has been sent again, or is parked.
-  if state.exports.count_under(portal) >= kept_exports {
+  if state.exports.count_under(portal) >= max_exports {
     oldest = state.exports.all().under(portal).limit(1).keys()[0]
     state.exports.remove(oldest)
     _ = state.sent.remove_range(:under(oldest))

@@ -1,6 +1,6 @@
 import csv
 import ./advert { Advert }
-import ./delivery { Action }
+import ./delivery { Action, before_upgrade }
 import ./dialect { ActionWords, Delimiter, FileFormat, FileHeadings }
 import ./download
 import ./listing { Line, Sentence, Status }
@@ -243,4 +243,84 @@ test "the last 5,000 addresses that were hidden at deletion are screened" {
   :advert(advert) = draft(state, "homefind").entries["a"].translation else panic("it should fit")
   expect advert.cells[2] == "By 1 Mill Ln. By 3 Mill Ln."
   expect state.deleted_addresses.size() == 5_000
+}
+
+// An agency whose portal parks rejected rows, and was sent `empty_files` before it had "a".
+fn strict_agency(empty_files: Int = 0) -> State {
+  var state = State {}
+  state.portals.put("homefind", Portal { ..homefind(), resends_rejected: false })
+  for _ in 0..empty_files { _ = send(edit state) }
+  state.properties.put("a", Property { agent: "ann", listing: cottage() })
+  state
+}
+
+// Sends an export that has a row for "a", and has the portal reject that.
+fn send_and_reject(edit state: State) {
+  expect send(edit state) is not none
+  upload = response.parse("export,reference,result\nid,a,rejected", homefind().response_format())
+  _ = response.record(edit state, "homefind", state.newest_export("homefind"), upload)
+}
+
+fn hide(edit state: State) {
+  expect state.properties.update("a", property => { property.listing.address.is_hidden = true })
+}
+
+test "a hidden listing's row is parked only if it's all that was sent, however long ago" {
+  var state = strict_agency(empty_files: 1)
+  was_shown = each(false, true)
+  if was_shown { _ = send(edit state) }
+  hide(edit state)
+  send_and_reject(edit state)
+  for _ in 0..102 { expect (send(edit state) is none) == not was_shown }
+}
+
+test "a hidden listing's row from before the upgrade is parked only if the files on record allow" {
+  (empty_files, was_shown, later_files, is_parked) = each(
+    (0, false, 101, true),
+    (3, false, 0, true),
+    (98, false, 0, true),
+    (99, false, 0, false),  // The first file is now forgotten, and may have had the address.
+    (3, false, 101, false),
+    (0, true, 0, false),
+    (0, true, 101, false),
+  )
+
+  var state = strict_agency(empty_files)
+  if was_shown { _ = send(edit state) }
+  hide(edit state)
+  send_and_reject(edit state)
+  for _ in 0..later_files { _ = send(edit state) }
+
+  expect state.deliveries.update(("homefind", "a"), delivery => {
+    delivery = before_upgrade(delivery)
+  })
+
+  expect (send(edit state) is none) == is_parked
+}
+
+test "a file that parked a withdrawal before the upgrade can't be fetched again after the sale" {
+  var state = strict_agency()
+  _ = send(edit state)
+  expect state.properties.update("a", property => { property.listing.status = :off_market })
+  send_and_reject(edit state)
+
+  // This is what the last release would have saved for the third file.
+  _ = save(edit state, draft(state, "homefind"), "id", Moment.epoch())
+  expect state.exports.update(("homefind", 3), batch => { batch.downloaded_at = Moment.epoch() })
+  state.parked.put(("homefind", "a"), :withdraw)
+
+  before = copy state
+  is_sold = each(false, true)
+  expect state.properties.update("a", property => {
+    if is_sold { property.listing.status = :sold } else { property.listing.price = 1 }
+  })
+
+  state.count_changes(before)
+  if is_sold {
+    expect download.file(state, "homefind", 3) fails error.Error { status: 409, .. }
+  } else {
+    expect download.file(state, "homefind", 3) succeeds
+  }
+
+  expect send(edit state) == :withdraw
 }

@@ -12,6 +12,7 @@ import ./portal { Portal }
 pub const coordinator_role = 1
 pub const max_listings = 5_000
 pub const max_portals = 50
+pub const max_exports = 100  // for each portal
 const max_deleted_addresses = 5_000
 
 // A listing, and the id of the member who looks after it.
@@ -102,12 +103,26 @@ pub fn State.is_stale(self, batch: Export) -> Bool {
   batch.recalls != @recalls or (batch.downloaded_at is none and (batch.edits else 0) != @edits)
 }
 
-// Whether this export's first download would leave out the row that has the portal show `wanted`.
-// A sold property is withdrawn in every export, however often the portal rejects that.
-pub fn State.parks(self, portal: Str, batch: Export, reference: Str, wanted: Content) -> Bool {
-  not batch.resends_rejected
-    and @deliveries.get((portal, reference))?.is_rejected(wanted) == true
-    and @properties.get(reference)?.listing.status != :sold
+// Whether this export's first download would leave out the listing's row. However often the portal
+// rejects it, a row goes out if it takes down an advert, or may take down a hidden address.
+pub fn State.parks(self, portal: Str, batch: Export, reference: Str, entry: Entry) -> Bool {
+  if batch.resends_rejected or entry.content is :nothing { return false }
+  delivery = @deliveries.get((portal, reference)) else return false
+  if not delivery.is_rejected(entry.content) { return false }
+
+  is_hidden = @properties.get(reference)?.listing.address.is_hidden == true
+  if not is_hidden and not entry.translation.is_redacted() { return true }
+  not (delivery.was_sent_other else @may_have_sent_before(portal, reference, delivery.since))
+}
+
+// Whether a file before export `number` may have had a row for the listing.
+pub fn State.may_have_sent_before(self, portal: Str, reference: Str, number: Int) -> Bool {
+  if number == 1 { return false }
+
+  // No export is forgotten until a portal has as many as are kept, and from then on it always has.
+  keys = @exports.keys_in(:under(portal))
+  if keys.size >= max_exports and not @exports.has((portal, 1)) { return true }
+  keys.any(((_, earlier)) => earlier < number and @sent.has((portal, earlier, reference)))
 }
 
 // Whether an upload for this export may have given the listing a result other than `accepted`.
@@ -193,8 +208,8 @@ fn is_recall(earlier: Listing?, after: Listing) -> Bool {
   after.address.is_hidden and (before.address != after.address or is_reworded)
 }
 
-// Whether this change sells a listing that a downloaded file has parked. That file may lack its
-// withdrawal, so this stops it even if the listing was already off the market.
+// Whether this change sells a listing that a downloaded file has parked. An earlier release's file
+// may lack its withdrawal, so this stops it even if the listing was already off the market.
 fn State.sells_parked(self, reference: Str, earlier: Listing?, after: Listing) -> Bool {
   earlier?.status != :sold
     and after.status is :sold
