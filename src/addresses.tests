@@ -520,3 +520,33 @@ test "a hidden listing's locality doesn't let it give its own address" {
 
   expect exported(in_locality(hidden("12", street), locality)) == held_for(:locality)
 }
+
+test "a house and its street are hidden, whatever else was typed with them" {
+  (house, street, text) = each(
+    ("12", "Elm Street Suite 3", "View 12 Elm Street today."),
+    ("12", "Elm Street #3", "View 12 Elm St today."),
+    ("Plot 12", "Elm Street", "Next door to 12 Elm Street."),
+    ("12, Top Floor", "Elm Street", "Next door to 12 Elm Street."),
+    ("350", "E 200 S, Apt 4", "View 350 E 200 S today."),
+    ("Apt 4", "350 E 200 S", "View 350 E 200 S today."),
+    ("12", "गांधी रोड, करोल बाग", "12 गांधी रोड पर घर।"),
+  )
+
+  home = hidden(house, street)
+  expect_screened(text, home, [])
+  expect_screened(text, shown("1", "Oak Road"), [home])
+}
+
+test "a hidden listing may not give its house and street in a web address" {
+  expect_screened("www.7StJohnsRoad.example", hidden("7", "St Johns Road"), [])
+}
+
+test "a house and its street hide no other house, and no flat's number" {
+  others = [hidden("12", "Elm Street Suite 3"), hidden("Flat 3", "Elm Street")]
+  upstairs = shown("12", "Elm Street Suite 5")
+  expect cell(:street_address, upstairs, others) == "12 Elm Street Suite 5"
+  expect_kept("View 12 Elm Street today.", upstairs, others)
+  for text in ["Close to Elm Street.", "Opposite 112 Elm Street.", "Opposite 3 Elm Street."] {
+    expect_kept(text, shown("1", "Oak Road"), others)
+  }
+}
