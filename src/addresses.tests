@@ -550,3 +550,82 @@ test "a house and its street hide no other house, and no flat's number" {
     expect_kept(text, shown("1", "Oak Road"), others)
   }
 }
+
+// The tests below put any words around a house's number and its street's first two, so the screen
+// can't tell where the street's name ends. `other` differs in its second word.
+table Opening | typed: Str  | in_full: Str    | other: Str {
+  plain       | "Elm St"    | "Elm Street"    | "Elm Grove"
+  saint       | "St Johns"  | "Saint Johns"   | "St Marys"
+  both_short  | "Mt Pl"     | "Mount Place"   | "Mt Rd"
+  half_short  | "N Mt"      | "North Mount"   | "N Gate"
+  grid        | "E 200"     | "East 200"      | "E 2000"
+  numbered    | "75 St"     | "75 Street"     | "75 Ave"
+  possessive  | "King’s Rd" | "Kings Road"    | "King's Lane"
+  initials    | "S.W. Bay"  | "Southwest Bay" | "S.W. Oak"
+  hindi       | "गांधी रोड"  | "गांधी रोड"      | "गांधी नगर"
+  tamil       | "நேரு சாலை" | "நேரு சாலை"     | "நேரு நகர்"
+}
+
+// How the number, which is #, may be typed in `house`. With no #, `street` begins with it.
+const house_forms: List<Text> = [
+  "#", "Plot #", "Rose Cottage #", "Top Flat #", "# (rear)", "#, Top Floor", "Block 9, #",
+  "Flat 9, #", "#, Apt 9", "# Apt 9", "#, Flat 9/1", "Unit 9/#", "", "Apt 9", "Garden Flat 9",
+  "Rose Cottage",
+]
+
+const endings: List<Text> = [
+  "", " Suite 9", " #9", " Apt PH1", " S, Apt 9", " Flat GF", " Ashby", " East Wing", ", करोल बाग",
+]
+
+data Premises {
+  number: u8,
+  has_letter: Bool,
+  opening: Opening,
+  house: u8,
+  ending: u8,
+  has_flat: Bool,
+}
+
+fn Premises.given(self) -> Text { "{@number}{if @has_letter { "b" } else { "" }}" }
+
+fn Premises.listing(self) -> Listing {
+  house = house_forms[Int(@house) % house_forms.size]
+  street = words([
+    if @has_flat { "Unit C," } else { "" },
+    if house.has('#') { "" } else { @given() },
+    @opening.typed + endings[Int(@ending) % endings.size],
+  ])
+
+  hidden(house.replace("#", @given()), street)
+}
+
+fn Premises.giveaways(self) -> List<Text> {
+  ["{@given()} {@opening.typed}", "{@given()}, {@opening.in_full}"]
+}
+
+test "no listing gives a hidden number with its street's first two words" (premises: Premises) {
+  home = premises.listing()
+  for text in premises.giveaways() {
+    expect_screened(text, shown("1", "Oak Road"), [home])
+    expect_screened(text, hidden("1", "Oak Road"), [home])
+    expect_screened(text, home, [])
+    expect_screened("#See{text.replace(" ", "").replace(",", "")}Today", home, [])
+  }
+
+  (number, opening) = (premises.given(), premises.opening)
+  for text in ["{number} {opening.other}", "999{number} {opening.typed}"] {
+    expect_kept(text, shown("1", "Oak Road"), [home])
+  }
+}
+
+test "a listing whose shown address has a hidden number and street may give them" (
+  premises: Premises,
+  house: u8,
+) {
+  var next_door = premises.listing()
+  next_door.address.is_hidden = false
+  others = [Premises { ..premises, house, ending: 1 }.listing()]  // It's Suite 9.
+  typed = words([next_door.address.house else "", next_door.address.street])
+  expect cell(:street_address, next_door, others) == typed
+  for text in premises.giveaways() { expect_kept(text, next_door, others) }
+}
