@@ -1,6 +1,9 @@
 # Notes
 
 ## Open questions
+- Should another listing be held if a letter touches a hidden number or street, as in "№12 Elm Street" or
+  "12 Elm Streetview"? Rule 18 could be read so, but the ticket only looks inside longer words for the hidden
+  listing, and leaves the reviews' eighth bug as it is. So those are exported.
 - Should a refusal that an earlier release ignored now undo its export's acknowledgment? Old data doesn't
   say which of the two came first, so the acknowledgment stands until the refusal is uploaded again.
 
@@ -33,6 +36,8 @@
 16. Nothing is parked for a portal that resends rejected rows.
 17. A row isn't parked if its listing is hidden, or it lost a sentence for giving a hidden address, unless
     that portal was never sent other cells for that listing.
+18. No exported field has a hidden address's number with its street's first two words, unless that listing's
+    own shown address has them. README.md says how those are read.
 
 ## Other rules
 - Agents inspect a staged export and correct their listings, but the download needs no approval.
@@ -59,6 +64,10 @@
 - A single letter counts as a house number, and a part of two letters, such as IL, is only found as a
   whole word. "Flat" before any other word is part of a name, as in Flat Iron Lane.
 - Of two house numbers in a row, as in "3, 12 Elm Street", the second belongs to the street.
+- Among a street's first two words, "King's" and "S.W." count as one each, and "Saint-Denis" as two. They
+  may run past a comma. A street of one word counts with just that.
+- The last number of a `house` such as "Top Flat 12" or "Unit 3/12" counts with those words, unless `house`
+  has one that's clearly not a flat's, as "12 Apt 3" has. "12-B" counts both as 12 and as 12b.
 - A locality that has commas is repeated by any one of its parts.
 - An address is still whole without the locality that its `street` repeats. So a hidden "Rose Cottage,
   Mill Lane, Ashby" in Ashby holds a listing whose locality is "Rose Cottage, Mill Lane".

@@ -182,6 +182,11 @@ That row is sent until the portal acknowledges it.
   locality has those words, in that order. That goes for all of its fields, whether it's shown or
   hidden. So hiding 12 "Elm Street, Camden, London" doesn't stop a listing in "Camden, London" from
   saying so. A numbered part, a flat with its building and a whole address count even in a locality.
+- **No listing may give the number followed by the street's first two words,** unless its own shown address
+  has them. The number is the last in `house`, such as 12 or 12b, or else the one that `street` begins with,
+  and then the words are the next two. A flat that's set aside is passed over. So 12 "Elm Street Suite 3"
+  and "Plot 12" "Elm Street" each hide "12 Elm Street". The hidden listing may not give them even inside a
+  longer word, whether short forms are as typed or in full, as in "www.7StJohnsRoad.example".
 
 An address that's hidden when its listing is deleted goes on being screened in other listings. **The
 last 5,000** such addresses are kept. They don't count towards the quota of listings, and no route shows

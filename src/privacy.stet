@@ -1,10 +1,12 @@
 // Recognizes a hidden street address in free text. It errs towards finding one, since a false alarm
 // costs a sentence, and a miss can't be taken back.
+part openings
+
 import unicode
 import ./listing { Address }
 
 // Raise this when more is screened, so that exports which are already staged are screened again.
-pub const screen_version = 2
+pub const screen_version = 3
 
 // Usual short forms. St is both Street and Saint, so those count as one word.
 const full_words: Map<Text, Text> = Map.of_pairs([
@@ -74,11 +76,21 @@ fn fold(text: Str) -> Text {
 
 fn is_in_word(char: Char) -> Bool { unicode.is_letter(char) or unicode.is_digit(char) }
 
-// The words of `text`, folded and written out in full.
-fn words_of(text: Str) -> List<Text> {
+// The words of `text`, folded.
+fn typed_words(text: Str) -> List<Text> {
   var words = List<Text>()
   for word in unicode.split_where(fold(text), char => not is_in_word(char)) {
-    if not word.is_empty() { words.push(full_words.get(word) else word) }
+    if not word.is_empty() { words.push(word) }
+  }
+
+  words
+}
+
+// The same, written out in full.
+fn words_of(text: Str) -> List<Text> {
+  var words = typed_words(text)
+  for edit word in words {
+    if full_words.get(word) is some(full) { word = full }
   }
 
   words
@@ -376,6 +388,7 @@ fn phrases_of(address: Address) -> List<Phrase> {
 pub type HiddenAddresses {
   sorted: List<Text>,     // their phrases, each with its words run together
   places: Set<Text>,      // those that may be just a place, in every address that has them
+  openings: List<Text>,   // Their openings, which are sorted too.
   initials: [Bool; 256],  // Their first bytes. Most are digits, so most words need no search.
 }
 
@@ -407,13 +420,16 @@ pub fn HiddenAddresses.new(addresses: [Address]) -> HiddenAddresses {
   sorted.append(pairs)
   sorted.sort()
   sorted.dedup()
-  HiddenAddresses { sorted, places, initials }
+
+  openings = sorted_openings(addresses)
+  for opening in openings { initials[opening[0]] = true }
+  HiddenAddresses { sorted, places, openings, initials }
 }
 
-// Whether each phrase that gives this address away is among those to look for, if it's hidden.
+// Whether each phrase and opening of this address is among those to look for, if it's hidden.
 pub spec fn HiddenAddresses.knows(self, address: Address) -> Bool {
   opaque
-  has_phrases(@sorted, address)
+  has_phrases(@sorted, address) and has_openings(@openings, address)
 }
 
 spec fn has_phrases(phrases: [Text], address: Address) -> Bool {
@@ -441,13 +457,16 @@ fn letters_of(spelled: Str) -> Text { spelled.replace(" ", "") }
 // Even a text that's all addresses takes about half as many.
 const max_searches_per_word = 8
 
-// The hidden phrases that begin in the first `count` of `words`, or inside another that's found.
-// Each is returned in the spelling that it has there. Returns none for words so like hidden
-// addresses at every turn that searching them would hold up the export, as "1 1 1 1" can be.
-fn HiddenAddresses.found_in(self, words: [Text], count: Size) -> List<Text>? {
+type Sought = phrases | openings
+
+// The hidden phrases or openings that begin in the first `count` of `words`, or inside another
+// that's found. Each is returned in the spelling that it has there. Returns none for words so like
+// hidden addresses at every turn that searching them would hold up the export, as "1 1 1 1" can be.
+fn HiddenAddresses.found_in(self, words: [Text], count: Size, sought: Sought) -> List<Text>? {
   // What's found can't grow faster than the text, whatever is hidden.
   claim if result is some(found) { found.size <= 8 * words.size }
 
+  sorted = if sought is :openings { @openings[..] } else { @sorted[..] }
   var found = List<Text>(), phrase = "", spelled = "", reach = count, searches = 0
   for start in 0..words.size {
     if start >= reach { break }
@@ -458,10 +477,11 @@ fn HiddenAddresses.found_in(self, words: [Text], count: Size) -> List<Text>? {
       if searches >= max_searches_per_word * words.size { return none }
       searches += 1
       phrase.add(words[last])
-      nearest = @sorted.get(@sorted.partition_point(address => address < phrase)) else break
-      if not nearest.starts_with(phrase) { break }
       add_to_spelling(edit spelled, words[last])
-      if nearest == phrase {
+      key = if sought is :openings { spelled[..] } else { phrase[..] }
+      nearest = sorted.get(sorted.partition_point(address => address < key)) else break
+      if not nearest.starts_with(key) { break }
+      if nearest == key {
         found.push(spelled)
         reach = max(reach, last + 1)
       }
@@ -471,11 +491,19 @@ fn HiddenAddresses.found_in(self, words: [Text], count: Size) -> List<Text>? {
   found
 }
 
+// A phrase may run on into the locality, but one that's only given there isn't in the address.
+fn HiddenAddresses.found_in_address(self, address: Address, sought: Sought) -> List<Text> {
+  forms_of(pieces_of(street_address_words(address))).flat_map(street => {
+    words = street + pieces_of(words_of("{address.locality} {address.postcode else ""}"))
+    @found_in(words, street.size, sought) else []
+  })
+}
+
 // The phrases in `others` that only name the place where this listing is, as its locality does.
 fn local_places(address: Address, others: HiddenAddresses) -> List<Text> {
   var places = List<Text>()
   for locality in forms_of(pieces_of(words_of(address.locality))) {
-    found = others.found_in(locality, locality.size) else continue
+    found = others.found_in(locality, locality.size, :phrases) else continue
     places.append(found.filter(spelled => others.places.has(letters_of(spelled))))
   }
 
@@ -495,12 +523,7 @@ fn own_phrases(address: Address, others: HiddenAddresses) -> Set<Text> {
   own.append(local_places(address, others))
   if address.is_hidden { return Set.of(own) }
 
-  // A phrase may run on into the locality, but an address that's only given there isn't its own.
-  for street in forms_of(pieces_of(street_address_words(address))) {
-    words = street + pieces_of(words_of("{address.locality} {address.postcode else ""}"))
-    own.append(others.found_in(words, street.size) else [])
-  }
-
+  own.append(others.found_in_address(address, :phrases))
   Set.of(own + phrases_of(address).map(phrase => spelling(phrase.words)))
 }
 
@@ -511,13 +534,16 @@ pub type Screen {
   short_parts: List<Text> = [],  // Such as IL. They're in too many words, so only count as one.
   others: read HiddenAddresses,
   own: Set<Text>,  // What this seller shows as their own, as in the same building or another town.
+  own_openings: Set<Text> = Set(),
 }
 
 pub fn Screen.new(address: Address, others: HiddenAddresses) -> Screen {
   claim if address.is_hidden { result.hidden_street == address.street }
 
   own = own_phrases(address, others)
-  if not address.is_hidden { return Screen { hidden_street: none, others, own } }
+  if not address.is_hidden {
+    return Screen { hidden_street: none, others, own, own_openings: own_openings(address, others) }
+  }
 
   // A part that was cut down needs its number, or "Garden Flat 2" would hide the word garden.
   readings = readings_of(typed_parts(address))
@@ -528,7 +554,7 @@ pub fn Screen.new(address: Address, others: HiddenAddresses) -> Screen {
   }
 
   of_parts = parts.flat_map(part => street_telltales(part.number, part.name))
-  var telltales = whole_telltales(address)
+  var telltales = whole_telltales(address) + openings_of(address).map(words => words.join(""))
   for telltale in of_parts {
     if telltale.size > 2 { telltales.push_unique(telltale) }
   }
@@ -547,6 +573,10 @@ pub fn Screen.is_revealed_by(self, text: Str) -> Bool {
   if @short_parts.any(part => words.has(part)) { return true }
 
   pieces = pieces_of(words)
-  found = @others.found_in(pieces, pieces.size) else return true  // It can't be shown to be safe.
-  found.any(phrase => not @own.has(phrase))
+  @gives_another(pieces, :phrases, @own) or @gives_another(pieces, :openings, @own_openings)
+}
+
+fn Screen.gives_another(self, pieces: [Text], sought: Sought, own: Set<Text>) -> Bool {
+  found = @others.found_in(pieces, pieces.size, sought) else return true  // It may not be safe.
+  found.any(phrase => not own.has(phrase))
 }
