@@ -629,3 +629,20 @@ test "a listing whose shown address has a hidden number and street may give them
   expect cell(:street_address, next_door, others) == typed
   for text in premises.giveaways() { expect_kept(text, next_door, others) }
 }
+
+test "a pasted link or HTML may not give a hidden address" {
+  (street, text) = each(
+    ("Elm Street", "https://maps.example/?q=12%20Elm%20Street"),
+    ("Elm Street", "12&nbsp;Elm&nbsp;Street"),
+    ("King's Road", "12 King&#39;s Road"),
+  )
+
+  home = hidden("12", street)
+  for listing in [home, shown("1", "Oak Road")] { expect_screened(text, listing, [home]) }
+}
+
+test "other escapes are exported as they were typed, even malformed ones" {
+  text = "100% new, see https://agency.example/Spring%20Brochure.pdf &amp; %ZZ %FF &#99999999;"
+  home = hidden("12", each("Elm Street", "King's Road"))
+  for listing in [home, shown("1", "Oak Road")] { expect_allowed(text, listing, [home]) }
+}
