@@ -646,3 +646,58 @@ test "other escapes are exported as they were typed, even malformed ones" {
   home = hidden("12", each("Elm Street", "King's Road"))
   for listing in [home, shown("1", "Oak Road")] { expect_allowed(text, listing, [home]) }
 }
+
+type Escape = unescaped | percent | lower_percent | decimal | padded | hex | named
+
+fn Escape.apply(self, char: Char) -> Text {
+  plain = "{char}"
+  match self {
+    :unescaped => plain
+    :percent => plain.bytes.map(byte => "%{Int(byte).hex(2).upper_ascii()}").join("")
+    :lower_percent => Escape.percent.apply(char).lower_ascii()
+    :decimal => "&#{Int(char)};"
+    :padded => "&#{Int(char).zero_pad(25)};"
+    :hex => "&#X{Int(char).hex(1)};"
+    :named => plain.replace("&", "&amp;").replace(" ", "&nbsp;").replace("'", "&apos;")
+  }
+}
+
+type Escapes = List<Escape> where not it.is_empty()
+
+// Writes each character of `text` with the next of `escapes`.
+fn escaped(text: Str, escapes: Escapes) -> Text {
+  var written = ""
+  for at, char in text.char_list() { written.add(escapes[at % escapes.size].apply(char)) }
+  written
+}
+
+test "a text gives an address however it's escaped, and whatever is malformed beside it" (
+  escapes: Escapes,
+) {
+  street =
+    each("Elm Street", "King's Road", "Bell & Book Lane", "Rue Émile Zola", "中山路", "𠮷田町")
+  (home, malformed) =
+    (hidden("12", street), each("", "100%", "%FF", "%E4%B8", "&#xD800;", "&#", "&"))
+  for (number, is_held) in [("12", true), ("13", false)] {
+    text = malformed + escaped(" {number} {street} ", escapes) + malformed
+    expect (cell(:description, shown("1", "Oak Road", [text]), [home]) == "") == is_held
+    expect cell(:description, hidden("12", street, [text])) == ""
+  }
+}
+
+test "a text is only decoded once" {
+  space =
+    each("%2520", "&amp;nbsp;", "%26nbsp;", "&#37;20", "&amp;#32;", "&#32", "&#+32;", "&emsp;")
+  home = hidden("12", "Elm Street")
+  for listing in [home, shown("1", "Oak Road")] {
+    expect_kept("12{space}Elm{space}Street", listing, [home])
+  }
+}
+
+test "a listing keeps its own address and locality, though they were pasted with escapes" {
+  escapes: Escapes = [each(Escape.percent, :decimal, :named)]
+  street = escaped("King's Road", escapes)
+  upstairs = in_locality(shown("Flat 5, 12", street), escaped("Camden, London", escapes))
+  others = [hidden("Flat 3, 12", "King's Road, Camden, London")]
+  expect cell(:street_address, upstairs, others) == "Flat 5, 12 {street}"
+}
