@@ -68,6 +68,9 @@
   may run past a comma. A street of one word counts with just that.
 - The last number of a `house` such as "Top Flat 12" or "Unit 3/12" counts with those words, unless `house`
   has one that's clearly not a flat's, as "12 Apt 3" has. "12-B" counts both as 12 and as 12b.
+- A reference is malformed without its semicolon, or if its number is no character's. So is a percent escape
+  that isn't part of a UTF-8 character. A listing's own shown address and locality count as its own once
+  they're decoded too, but a hidden address is only looked for as it was typed.
 - A locality that has commas is repeated by any one of its parts.
 - An address is still whole without the locality that its `street` repeats. So a hidden "Rose Cottage,
   Mill Lane, Ashby" in Ashby holds a listing whose locality is "Rose Cottage, Mill Lane".

@@ -107,6 +107,6 @@ spec fn has_openings(openings: [Text], address: Address) -> Bool {
 }
 
 // The openings that a listing may give though they're in `others`, if it shows this address.
-fn own_openings(address: Address, others: HiddenAddresses) -> Set<Text> {
-  Set.of(others.found_in_address(address, :openings) + spelled_openings(address))
+fn own_openings(address: Address, others: HiddenAddresses) -> List<Text> {
+  others.found_in_address(address, :openings) + spelled_openings(address)
 }

@@ -3,7 +3,8 @@
 part openings
 
 import unicode
-import ./listing { Address }
+import ./escapes
+import ./listing { Address, Line }
 
 // Raise this when more is screened, so that exports which are already staged are screened again.
 pub const screen_version = 3
@@ -516,15 +517,30 @@ fn local_places(address: Address, others: HiddenAddresses) -> List<Text> {
 
 // What a listing may say though it's in `others`, since its own locality, postcode or shown address
 // has those words too.
-fn own_phrases(address: Address, others: HiddenAddresses) -> Set<Text> {
+fn own_phrases(address: Address, others: HiddenAddresses) -> List<Text> {
   // A postcode such as N1 2AB reads as a numbered part, if it was typed in a hidden `street`.
   postcode = words_of(address.postcode else "")
   var own: List<Text> = if postcode.any(is_name) { [] } else { [spelling(postcode)] }
   own.append(local_places(address, others))
-  if address.is_hidden { return Set.of(own) }
+  if address.is_hidden { return own }
 
   own.append(others.found_in_address(address, :phrases))
-  Set.of(own + phrases_of(address).map(phrase => spelling(phrase.words)))
+  own + phrases_of(address).map(phrase => spelling(phrase.words))
+}
+
+fn decoded_line(line: Line) -> Line { Line.of(escapes.decode(line)) else line }
+
+// The address, and again if its cells read differently once they're decoded. A listing would
+// otherwise be held for showing its own, if that was pasted.
+fn exported_forms(address: Address) -> List<Address> {
+  var decoded = copy address
+  decoded.locality = decoded_line(address.locality)
+  if not address.is_hidden {
+    decoded.house = address.house.map(decoded_line)
+    decoded.street = decoded_line(address.street)
+  }
+
+  if decoded == address { [address] } else { [address, decoded] }
 }
 
 // What one listing's advert mustn't say.
@@ -540,9 +556,11 @@ pub type Screen {
 pub fn Screen.new(address: Address, others: HiddenAddresses) -> Screen {
   claim if address.is_hidden { result.hidden_street == address.street }
 
-  own = own_phrases(address, others)
+  forms = exported_forms(address)
+  own = Set.of(forms.flat_map(form => own_phrases(form, others)))
   if not address.is_hidden {
-    return Screen { hidden_street: none, others, own, own_openings: own_openings(address, others) }
+    openings = Set.of(forms.flat_map(form => own_openings(form, others)))
+    return Screen { hidden_street: none, others, own, own_openings: openings }
   }
 
   // A part that was cut down needs its number, or "Garden Flat 2" would hide the word garden.
@@ -564,6 +582,14 @@ pub fn Screen.new(address: Address, others: HiddenAddresses) -> Screen {
 }
 
 pub fn Screen.is_revealed_by(self, text: Str) -> Bool {
+  claim if @hidden_street is some(street) and text.contains(street) { result }
+
+  if @is_revealed_as_written(text) { return true }
+  decoded = escapes.decode(text)
+  decoded != text and @is_revealed_as_written(decoded)
+}
+
+fn Screen.is_revealed_as_written(self, text: Str) -> Bool {
   claim if @hidden_street is some(street) and text.contains(street) { result }
 
   if @hidden_street is some(street) and text.contains(street) { return true }
