@@ -1276,6 +1276,27 @@ test "a row that takes an advert or an address down isn't parked" with scenarios
   })
 }
 
+test "a price that has a hidden house's and street's digits withdraws nothing" with scenarios {
+  with_plaza(cora => {
+    a = add(cora, Listing { ..home("5", "E 75 St", is_hidden: true), price: 600_000 })
+    expect report(cora, export_file(cora), ["{a},OK,"]) == (1, 0, 0)
+    change(cora, a, `{"price":575000,"description":[{"text":"Now 575000."}]}`)
+    expect export_file(cora).adverts() == ["change|A home|Now 575000.|||575000"]
+
+    change(cora, a, `{"description":[{"text":"View 5 E 75 St today."}]}`)
+    expect export_file(cora).actions() == "withdraw"
+  })
+}
+
+test "a postcode that has a hidden house's and street's digits is exported" with scenarios {
+  with_plaza(cora => {
+    var listing = home("100", "W 23 St", is_hidden: true)
+    listing.address.postcode = "10023"
+    _ = add(cora, listing)
+    expect export_file(cora).adverts() == ["add|A home|||10023|250000"]
+  })
+}
+
 test "a rejection and a download can come at the same time" with scenarios {
   with_parking(cora => {
     _ = add_cottage(cora)
