@@ -701,3 +701,38 @@ test "a listing keeps its own address and locality, though they were pasted with
   others = [hidden("Flat 3, 12", "King's Road, Camden, London")]
   expect cell(:street_address, upstairs, others) == "Flat 5, 12 {street}"
 }
+
+test "one number gives no address, however it runs a house's and a street's digits together" (
+  house: u8,
+  block: u8,
+  before: u8,
+  after: u8,
+) {
+  street = each("E # St", "# St", "E # S, Apt 4", "#", "# 1", "#-1").replace("#", "{block}")
+  home = Listing {
+    ..hidden(each("{house}", "Flat 3, {house}"), street),
+    price: none,
+    bedrooms: none,
+  }
+
+  for digits in ["{house}{block}", "{house}{block}1", "{before}{house}{block}{after}"] {
+    price = digits.to_int() else panic("it's a number")
+    (pointed, grouped) = ("{digits[..1]}.{digits[1..]}", price.with_commas())
+    for number in [digits, pointed, grouped, "{house},{block}"] {
+      text = "Now £{number}!"
+      expect_allowed(text, Listing { ..shown("1", "Oak Road"), price }, [home])
+      if text.contains(street) {
+        expect_screened(text, home, [])
+      } else {
+        expect_allowed(text, home, [])
+      }
+    }
+  }
+}
+
+test "two numbers may still give an address, even beside one that has their digits" {
+  text = each("5 75", "5/75", "5, 75", "5 75 for 575000", "5,75 or 5-75")
+  expect_screened(text, hidden("5", "E 75 St"), [])
+  expect_screened(text, shown("1", "Oak Road"), [hidden("5", "75")])
+  expect_screened("5 1.2", shown("1", "Oak Road"), [hidden("5", "1.2")])
+}
