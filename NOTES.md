@@ -71,6 +71,7 @@
 - A reference is malformed without its semicolon, or if its number is no character's. So is a percent escape
   that isn't part of a UTF-8 character. A listing's own shown address and locality count as its own once
   they're decoded too, but a hidden address is only looked for as it was typed.
+- "5,750" and "5.75" are each one number in a text, but "5 75" and "5/75" are two.
 - A locality that has commas is repeated by any one of its parts.
 - An address is still whole without the locality that its `street` repeats. So a hidden "Rose Cottage,
   Mill Lane, Ashby" in Ashby holds a listing whose locality is "Rose Cottage, Mill Lane".

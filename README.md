@@ -187,6 +187,8 @@ That row is sent until the portal acknowledges it.
   and then the words are the next two. A flat that's set aside is passed over. So 12 "Elm Street Suite 3"
   and "Plot 12" "Elm Street" each hide "12 Elm Street". The hidden listing may not give them even inside a
   longer word, whether short forms are as typed or in full, as in "www.7StJohnsRoad.example".
+- One number in a text gives no address, even if it has the house's and the street's digits run together.
+  So a hidden 5 "E 75 St" may cost 575000. Only the whole of `street`, letter for letter, still counts there.
 - A text also gives whatever it gives once these are decoded, one time: percent escapes, HTML's numeric
   references, `&nbsp;`, `&amp;` and `&apos;`. A malformed escape is plain text. What's exported stays as typed.
 

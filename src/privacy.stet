@@ -274,23 +274,23 @@ fn street_name(street: [Text]) -> [Text] {
 }
 
 // Each of these gives a street away: its name, and the house on it, as in "12 Elm" or "12 North
-// Main". Their words are run together, so that spaces and punctuation make no difference.
+// Main". Each is returned as its spelling.
 fn street_telltales(house: [Text], street: [Text]) -> List<Text> {
   name = street_name(street)
-  var found: List<Text> = [name.join("")]
+  var found: List<Text> = [spelling(name)]
   if not house.is_empty() and name.size > 1 {
-    short_name = name[..name.size - 1].join("")
-    found.push(house.join("") + short_name)
+    short_name = name[..name.size - 1]
+    found.push(spelling(house + short_name))
 
     direction = without_number(street)[..1]
     if direction[0] != name[0] {
-      for form in forms_of(direction) { found.push(house.join("") + form[0] + short_name) }
+      for form in forms_of(direction) { found.push(spelling(house + form + short_name)) }
     }
   }
 
   // In "North Road East", it's the first direction that's part of the name.
   if without_number(street) is [first, second, last] and compass_words.has(last) {
-    found.push(first + second)
+    found.push(spelling([first, second]))
   }
 
   found.filter(telltale => not telltale.is_empty())
@@ -298,7 +298,7 @@ fn street_telltales(house: [Text], street: [Text]) -> List<Text> {
 
 // What gives away `house` and `street` when each is read whole, whatever commas are in it.
 fn whole_telltales(address: Address) -> List<Text> {
-  house: List<Text> = if address.house is some(typed) { [words_of(typed).join("")] } else { [] }
+  house: List<Text> = if address.house is some(typed) { [spelling(words_of(typed))] } else { [] }
   street_telltales(house, words_of(address.street)) + house.filter(is_name)
 }
 
@@ -441,7 +441,7 @@ fn run_together(phrase: Phrase) -> Text { phrase.words.join("") }
 
 fn add_to_spelling(edit spelled: Text, word: Str) {
   follows_digit = spelled.bytes.last() is some(byte) and byte.is_digit()
-  if follows_digit and word[0].is_digit() { spelled.push(' ') }
+  if follows_digit and word.bytes.first()?.is_digit() == true { spelled.push(' ') }
   spelled.add(word)
 }
 
@@ -454,6 +454,34 @@ fn spelling(words: [Text]) -> Text {
 
 // The phrase that has this spelling, as `run_together` gives it.
 fn letters_of(spelled: Str) -> Text { spelled.replace(" ", "") }
+
+fn is_only_numbers(spelled: Str) -> Bool {
+  spelled.bytes.all(byte => byte.is_digit() or byte == ' ')
+}
+
+// The spelling of `text`, with "5,750" or "5.75" as one number.
+fn spelling_by_numbers(text: Str) -> Text {
+  folded = fold(text)
+  var joined = "", from = 0
+  for at in 1..folded.size - 1 {
+    if folded[at] is ',' | '.' and folded[at - 1].is_digit() and folded[at + 1].is_digit() {
+      joined.add(folded[from..at])
+      from = at + 1
+    }
+  }
+
+  spelling(words_of(joined + folded[from..]))
+}
+
+// Whether any of the spellings that were found in `text` is more than a piece of one number there.
+fn has_more_than_a_number(text: Str, found: [Text]) -> Bool {
+  if found.is_empty() { return false }
+  if not found.all(is_only_numbers) { return true }
+  spelled = spelling_by_numbers(text)
+  Set.of(found).any(numbers => {
+    numbers.has(' ') and (spelled.contains(numbers) or not spelled.contains(letters_of(numbers)))
+  })
+}
 
 // Even a text that's all addresses takes about half as many.
 const max_searches_per_word = 8
@@ -546,7 +574,9 @@ fn exported_forms(address: Address) -> List<Address> {
 // What one listing's advert mustn't say.
 pub type Screen {
   pub readonly hidden_street: Text?,
+  // Their words are run together, so that punctuation makes no difference.
   telltales: List<Text> = [],
+  numbers: List<Text> = [],      // The spellings of those that have no letters, such as "5 75".
   short_parts: List<Text> = [],  // Such as IL. They're in too many words, so only count as one.
   others: read HiddenAddresses,
   own: Set<Text>,  // What this seller shows as their own, as in the same building or another town.
@@ -572,13 +602,19 @@ pub fn Screen.new(address: Address, others: HiddenAddresses) -> Screen {
   }
 
   of_parts = parts.flat_map(part => street_telltales(part.number, part.name))
-  var telltales = whole_telltales(address) + openings_of(address).map(words => words.join(""))
+  var telltales = whole_telltales(address) + openings_of(address).map(spelling)
   for telltale in of_parts {
-    if telltale.size > 2 { telltales.push_unique(telltale) }
+    if letters_of(telltale).size > 2 { telltales.push_unique(telltale) }
   }
 
-  short_parts = of_parts.filter(telltale => telltale.size <= 2)
-  Screen { hidden_street: address.street, telltales, short_parts, others, own }
+  Screen {
+    hidden_street: address.street,
+    telltales: telltales.filter(telltale => not is_only_numbers(telltale)).map(letters_of),
+    numbers: telltales.filter(is_only_numbers),
+    short_parts: of_parts.filter(telltale => telltale.size <= 2 and not is_only_numbers(telltale)),
+    others,
+    own,
+  }
 }
 
 pub fn Screen.is_revealed_by(self, text: Str) -> Bool {
@@ -598,11 +634,16 @@ fn Screen.is_revealed_as_written(self, text: Str) -> Bool {
   if @telltales.any(telltale => letters.contains(telltale)) { return true }
   if @short_parts.any(part => words.has(part)) { return true }
 
+  // A text that can't be searched can't be shown to be safe.
   pieces = pieces_of(words)
-  @gives_another(pieces, :phrases, @own) or @gives_another(pieces, :openings, @own_openings)
-}
+  phrases = @others.found_in(pieces, pieces.size, :phrases) else return true
+  openings = @others.found_in(pieces, pieces.size, :openings) else return true
+  var found = phrases.filter(phrase => not @own.has(phrase))
+  found.append(openings.filter(opening => not @own_openings.has(opening)))
+  if not @numbers.is_empty() {
+    spelled = spelling(words)
+    found.append(@numbers.filter(numbers => spelled.contains(numbers)))
+  }
 
-fn Screen.gives_another(self, pieces: [Text], sought: Sought, own: Set<Text>) -> Bool {
-  found = @others.found_in(pieces, pieces.size, sought) else return true  // It may not be safe.
-  found.any(phrase => not own.has(phrase))
+  has_more_than_a_number(text, found)
 }
