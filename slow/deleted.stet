@@ -6,17 +6,10 @@ import exec
 import json { Json }
 import web
 import ../test/run {
-  export_rows, largest_listing, max_listings, open_agency, start, wordiest_address,
+  export_rows, largest_listing, max_listings, open_agency, patch, start, wordiest_address,
 }
 
 data Added is Json { reference: Text }
-
-fn patch(api: web.Client, reference: Str, body: Str) {
-  _ = api.request("/listings/{reference}", web.Request {
-    method: "PATCH",
-    body: :bytes("application/json", body),
-  })
-}
 
 fn main() {
   server = start()

@@ -145,6 +145,18 @@ pub fn export_rows(api: web.Client, number: Int) -> List<List<Text>> {
   copy csv.rows(file, ',')[1..]
 }
 
+fn reject_all(api: web.Client, number: Int, rows: [List<Text>]) {
+  response = "export,reference,result\n" + rows.map(row => "{row[0]},{row[1]},rejected\n").join("")
+  _ = timed_post(api, "/portals/homefind/exports/{number}/response", response)
+}
+
+pub fn patch(api: web.Client, reference: Str, body: Str) {
+  _ = api.request("/listings/{reference}", web.Request {
+    method: "PATCH",
+    body: :bytes("application/json", body),
+  })
+}
+
 // Logs in as the coordinator, and describes the portal.
 pub fn open_agency() -> web.Client {
   url = settings.url("URL") else panic("URL isn't set")
@@ -180,24 +192,22 @@ fn main() {
   if left.size != max_listings - 1 { panic("only the accepted row should be gone") }
   answer_in_own_words(api, 2, left)
 
-  for at, row in rows {
-    _ = api.request("/listings/{row[1]}", web.Request {
-      method: "PATCH",
-      body: :bytes("application/json", wordiest_address(at)),
-    })
-  }
+  for at, row in rows { patch(api, row[1], wordiest_address(at)) }
 
   describe_portal(api, `,"resends_rejected":false`)
   changed = export_rows(api, 3)
   if changed.size != max_listings { panic("every advert should have changed") }
 
-  rejections = changed.map(row => "{row[0]},{row[1]},rejected\n").join("")
-  _ = timed_post(
-    api,
-    "/portals/homefind/exports/3/response",
-    "export,reference,result\n{rejections}",
-  )
-  if not export_rows(api, 4).is_empty() { panic("every rejected row should be parked") }
+  reject_all(api, 3, changed)
+  if export_rows(api, 4).size != max_listings {
+    panic("no hidden listing's change should be parked")
+  }
+
+  for row in rows { patch(api, row[1], `{"address":{"is_hidden":false}}`) }
+  shown = export_rows(api, 5)
+  if shown.size != max_listings { panic("every address should be shown") }
+  reject_all(api, 5, shown)
+  if not export_rows(api, 6).is_empty() { panic("every rejected row should be parked") }
 
   // On Windows, :term is a kill.
   stopped = exec.stop(server, :term, 10s)
