@@ -45,7 +45,6 @@
   answered or not.
 - The locality and the postcode aren't hidden. Where a postcode would give the house away, leave it out.
 - A listing may show its own address though another hides the same one.
-- A portal applies files in the order that they were downloaded, however late it answers them.
 - A file's headings are compared exactly, so "Price" and "price" differ. A column may be headed `export`,
   `reference` or `action` once that heading has been renamed.
 - Where case is ignored, that goes for every alphabet, and outer spaces are ignored too. So the word for

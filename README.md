@@ -9,7 +9,9 @@ only the changes that the portal hasn't yet acknowledged.
     COORDINATOR_NAME=cora COORDINATOR_PASSWORD='a long password' tmp/main
 
 It listens on `HOST` and `PORT` (127.0.0.1:8080), and keeps its data in the folder `DATA` (data/).
-The two settings above add a coordinator; start it with another name to add another.
+The two settings above add a coordinator; start it with another name to add another. **A coordinator
+can't be removed,** and starting with another password leaves the old one working. So one who has left
+can still read every hidden address.
 
 In a second shell, describe a portal, add a listing, export it, and upload the portal's response:
 
@@ -74,7 +76,12 @@ A **column**'s `field` is `category`, `title`, `description`, `street_address`, 
 
 A **file** is CSV, with `export`, `reference` and `action` (`add`, `change` or `withdraw`) before the
 portal's columns. A **response** is CSV that repeats `export` and `reference`, and adds a `result` and
-optionally a `message`. Any other column is ignored. A portal may have its own format for both (below).
+optionally a `message`. Any other column is ignored, and it may have 100 in all. A portal may have its
+own format for both (below).
+
+**Files must reach a portal in the order that they were downloaded,** though it may answer them in any.
+If it applies an addition after the withdrawal that followed it, the advert stays up, and no later export
+withdraws it.
 
 | `result` | What the next export has |
 |-|-|
@@ -92,7 +99,8 @@ the first 500 bytes are kept. The **receipt** counts each listing once, as `deli
 A **refusal** is any result that doesn't deliver its row. It undoes an earlier upload's acknowledgment of
 that listing for the same export, as if that had never come. Another export's acknowledgment stands, and a
 later upload's row can still accept the listing. A listing that's been deleted meanwhile stays `outdated`,
-so **upload all of a response before you delete a listing.**
+so **upload all of a response before you delete a listing.** A refusal that an earlier release let an
+acknowledgment outrank only counts once it's uploaded again.
 
 Correcting a listing makes **stale** every export that hasn't been downloaded: it gets 409 `stale`, and
 has to be staged again. A file that's been downloaded can be fetched again after a change of price, but
@@ -101,7 +109,7 @@ not after a sale or a newly hidden address.
 ## Parking rejected rows
 Some portals suspend a feed that keeps repeating rows that they've rejected. Describe one of those with
 `"resends_rejected": false`. It's true if it's left out. A row is then **parked**, and left out of that
-portal's files, while both of these are so:
+portal's files, while both of these are so, unless it takes something down (below):
 - It would have the same cells, under the same headings, as the row last sent for that listing.
 - The rejection that inspection shows for it has the result `rejected`, as one for an unknown word does.
   Silence, `not_found`, `already_listed` and a late rejection of something older park nothing.
@@ -153,19 +161,20 @@ next export withdraws B again:
   receipt's `unknown_results` lists the first 20 such. A blank result is malformed.
 - A **closing row** has the export's id, no reference, and a word for `rest_accepted`. It accepts each
   listing in that export's file that the upload doesn't name, unless an earlier upload for that export
-  gave it another result. Without one, silence delivers nothing. A response may come in several files, in any
-  order, since a later refusal undoes what the closing row accepted.
+  gave it another result. Without one, silence delivers nothing. If a response comes in several files, the
+  closing row may be in any of them, since a later refusal undoes what the closing row accepted.
 
 ## Hidden addresses
 An optional sentence that gives a hidden address is dropped, and anything else that gives one holds
 the listing back. An advert that has already gone out is changed or withdrawn by the next export staged.
-That row is sent until the portal acknowledges it.
+That row isn't parked. **These rules miss some ways of giving an address** (see the limits below), so
+agents should still read their adverts.
 
 - Commas, line breaks and the end of `house` divide an address into parts.
 - "Flat", "Apartment", "Apt" or "Unit" at the start of a part is set aside, with the number or single
   letter after it. So is a later part of `street` that only repeats the listing's locality.
 - A part that's only a house number belongs with the part after it. A number alone isn't hidden.
-- A numbered part is also read as just its house and street. So "No. 12 Elm Street", "3/12 Elm
+- A numbered part is also read from its number on, without a flat at its end. So "No. 12 Elm Street", "3/12 Elm
   Street", "Rose Cottage 12 Elm Street" and "12 Elm Street Apt 3" each hide "12 Elm Street".
 - The number may follow the name, as in "Calle Mayor 12", if that's all of `street` and the house has
   no other number.
@@ -197,9 +206,25 @@ last 5,000** such addresses are kept. They don't count towards the quota of list
 them. A new listing may still show the same address as its own. A coordinator can't forget a deleted
 address, so **if one was hidden by mistake, correct it or show it before you delete its listing.**
 
-**The limit:** otherwise, parts that are run together with no comma count as one. If "Rose Cottage Mill
-Lane" is hidden, "On Mill Lane" is exported. Other listings are only screened for the words in the
-order that they were typed, so they may say "12 Elm" or "Elm Street 12".
+**The limits.** Each of these is exported:
+- Parts that are run together with no comma count as one. So a hidden "Rose Cottage Mill Lane" may say
+  "On Mill Lane", and 12 "Elm Street Suite 3" may say "On Elm Street". So may it name a street of only
+  numbers and initials, or of a few Hindi or Tamil syllables, if `street` has a flat or a district too.
+- The rule of two words takes just that number and those words. It doesn't hide "12 Elm Street" for a
+  `street` of "3 Maple Court 12 Elm Street" or "No. 12 Elm Street Suite 3", or "12 Broadway" for 12
+  "Broadway Suite 3". Other listings may give it for 12 "2nd Floor, Elm Street", or a `house` of "12-14"
+  or "12, Suite 3". And a hidden "Plot 12" "Elm Street" may say "12 Elm".
+- Other listings are only screened for whole words, in the order that they were typed. So they may say
+  "12 Elm", "Elm Street 12" or "www.12ElmStreet.example". They may give the whole address if "№", "No" or
+  a Korean particle touches it, or if Chinese text touches a short form.
+- Without its number, a short form isn't found inside a longer word. So a hidden 12 "Elm St" may say
+  "#ElmStLiving", and 12 "Elm Street" may say "位于Elm St附近".
+- The screen ignores most differences of case, accent and punctuation, and knows the usual English short
+  forms, such as St and N. But it doesn't take "I" for "ı", "l" for "ł", "o" for "ø" or an apostrophe for
+  "ʻ", or "West Broadway" with no number for "W Broadway". Nor does it know "5th" for "Fifth", "and" for
+  "&", a misspelling, or a hint such as "opposite the Red Lion".
+- No other escape is decoded, such as `&eacute;`, or `%2520`, which was escaped twice. Nor is one that was
+  typed in the hidden address itself.
 
 **The limit for localities:** two unnumbered parts can't be told from a district. If "Rose Cottage, Mill
 Lane, Camden" is hidden in NW1, a listing whose locality is "Rose Cottage, Mill Lane" exports that. And a
@@ -285,10 +310,9 @@ listings and portals are kept.
 **Only tested**
 - Recognizing the parts and other spellings of a hidden address, and one that's in another listing's
   text, and letting a shown flat keep its address. These run on addresses that are drawn from known
-  parts and typed in many ways, and on an agency with over a thousand hidden ones. The screen knows
-  case, accents, punctuation and the usual English short forms, such as St and N. It doesn't know "5th"
-  for "Fifth" or "and" for "&", a misspelling, or a hint such as "opposite the Red Lion", so agents
-  should still read their adverts.
+  parts and typed in many ways, and on an agency with over a thousand hidden ones.
+- Finding a number with its street's first two words, decoding escapes, and letting one number through.
+  Each runs on drawn addresses and texts.
 - That a listing which fits isn't held back, and which optional sentences it keeps.
 - Which hidden phrases are just two unnumbered parts, and letting a listing name its own locality.
 - That other changes don't make an export stale, such as a deletion, or a new price after the download.
@@ -304,12 +328,12 @@ listings and portals are kept.
 - That a closing row passes over what was refused before the upgrade, and that a refusal undoes what was
   acknowledged before it.
 - Whether a row is an `add` or a `change`, also once an acknowledgment has been undone.
-- The steps together, in drawn histories with two pretend portals that lose files, answer late and are misread. One
-  has its own format, and lists only its failures. Each has resending turned off and on.
+- The steps together, in drawn histories with two pretend portals that lose files, answer late and are
+  misread. One has its own format, and lists only its failures. Each has resending turned off and on.
   Listings are held, hidden, sold and deleted, also between staging and the download.
 - That no reply to an agent depends on another's listing, apart from the two ways in NOTES.md.
 - Which routes need a coordinator, requests at the same time, and crashes and disk faults.
-- The largest agency: 5,000 listings of the greatest length are staged in about 4 seconds, or 8 if
+- The largest agency, on one portal: 5,000 listings of the greatest length are staged in about 4 seconds, or 8 if
   each hides an address of over a hundred parts, which may also take 600 MB of memory. With 5,000 more
   of those kept from deleted listings, it's about 15 seconds and 950 MB (slow/deleted.stet). One agent's
   repetitive listings don't stop an export.
