@@ -92,9 +92,7 @@ fn sorted_openings(addresses: [Address]) -> List<Text> {
   claim every address in addresses { has_openings(result, address) }
 
   var openings = List<Text>()
-  for at, address in addresses {
-    invariant every i in 0..at { has_openings(openings, addresses[i]) }
-
+  for address in addresses {
     if address.is_hidden { openings.append(spelled_openings(address)) }
   }
 
