@@ -1428,3 +1428,140 @@ test "no sequence of requests breaks a rule" (seed: request_search.Seed) with sc
   set_time_limit(5m)
   request_search.run(with_server, seed, set_up_agent)
 }
+
+// Uploads a response that accepts the listing, with a message that's given as bytes.
+fn accept_with(cora: TestClient, file: File, reference: Str, message: [u8]) -> Reply {
+  body = concat(["export,reference,result,message\n{file.id()},{reference},accepted,", message])
+  cora.call_with_bytes("POST", "{file.path}/response", body)
+}
+
+test "a disabled agent's listing is exported, and can't be given back to them" with scenarios {
+  with_agency((cora, _) => {
+    expect describe(cora, "") == 200
+    (bo_id, di_id) = (add_agent(cora, "bo"), add_agent(cora, "di"))
+    a = add_cottage(log_in("bo"))
+    expect cora.delete("/agents/{bo_id}").status() == 204
+    first = export_file(cora)
+    expect first.orders() == ["add {a}"]
+    _ = respond(cora, first, "accepted")
+
+    expect assign(cora, a, di_id).status() == 200
+    expect standings(log_in("di"), first.path) == ["add delivered"]
+    refused = assign(cora, a, bo_id)
+    expect refused.status() == 400 and refused.text_at("error") == "unknown_agent"
+    expect export_file(cora).rows.is_empty()
+  })
+}
+
+// Gives a listing to the agent who has this id.
+fn assign(caller: TestClient, reference: Str, agent: Str) -> Reply {
+  caller.put("/listings/{reference}/agent", json.object().put("agent", agent).finish())
+}
+
+test "exports are listed in pages, newest first" with scenarios {
+  with_agency((cora, _) => {
+    expect describe(cora, "") == 200
+    for _ in 0..3 { _ = export_file(cora) }
+    path = "/portals/homefind/exports"
+    first = cora.get("{path}?limit=2")
+    expect first.int_at("exports.size") == 2
+    expect first.int_at("exports.0.number") == 3 and first.int_at("exports.1.number") == 2
+
+    last = cora.get("{path}?limit=2&from={first.text_at("next")}")
+    expect last.int_at("exports.size") == 1 and last.int_at("exports.0.number") == 1
+    expect not last.contains(`"next"`)
+    for (limit, status) in [(500, 200), (0, 400), (501, 400)] {
+      expect cora.get("{path}?limit={limit}").status() == status
+    }
+  })
+}
+
+test "a file is an attachment, and has its headings even with no rows" with scenarios {
+  with_agency((cora, _) => {
+    expect describe(cora, "") == 200
+    (first, second) = (stage(cora), stage(cora))
+    reply = cora.post("{second}/download", "")
+    expect reply.header("content-disposition")
+      == `attachment; filename="homefind-2.csv"; filename*=UTF-8''homefind-2.csv`
+    expect reply.header("content-type") == "text/csv; charset=utf-8"
+    expect reply.body == "export,reference,action,Title,Price\r\n"
+    expect cora.post("{first}/download", "").status() == 404
+  })
+}
+
+test "a response has to be in UTF-8" with scenarios {
+  with_agency((cora, ann) => {
+    expect describe(cora, "") == 200
+    a = add_cottage(ann)
+    file = export_file(cora)
+    in_latin_1 = accept_with(cora, file, a, ['R', 'e', 0xe7, 'u'])
+    expect in_latin_1.status() == 400 and in_latin_1.text_at("error") == "bad_response"
+    expect standings(cora, file.path) == ["add"]
+    expect accept_with(cora, file, a, "Reçu").int_at("delivered") == 1
+  })
+}
+
+test "a later acceptance outranks its export's rejection, but not its not_found" with scenarios {
+  with_agency((cora, ann) => {
+    expect describe(cora, "") == 200
+    _ = add_cottage(ann)
+    file = export_file(cora)
+    (refusal, delivered, left) = each(("rejected", 1, ""), ("not_found", 0, "add"))
+    expect respond(cora, file, "accepted").int_at("delivered") == 1
+    expect respond(cora, file, refusal).int_at("delivered") == 0
+    expect respond(cora, file, "accepted").int_at("delivered") == delivered
+    expect export_file(cora).actions() == left
+  })
+}
+
+test "a sold listing that's available again is added under the same reference" with scenarios {
+  with_agency((cora, ann) => {
+    expect describe(cora, "") == 200
+    a = add_cottage(ann)
+    _ = respond(cora, export_file(cora), "accepted")
+    change(ann, a, sold)
+    _ = respond(cora, export_file(cora), "accepted")
+
+    change(ann, a, `{"status":"available"}`)
+    third = export_file(cora)
+    expect third.orders() == ["add {a}"]
+    _ = respond(cora, third, "accepted")
+    expect export_file(cora).rows.is_empty()
+  })
+}
+
+test "only the newest 100 exports can be answered" with scenarios {
+  with_agency((cora, ann) => {
+    expect describe(cora, "") == 200
+    a = add_cottage(ann)
+    files = List.filled_by(101, _ => export_file(cora))
+    expect files.all(file => file.orders() == ["add {a}"])
+    expect respond(cora, files[0], "accepted").status() == 404
+    expect respond(cora, files[1], "accepted").int_at("delivered") == 1
+    expect export_file(cora).rows.is_empty()
+  })
+}
+
+test "selling an off-market listing stops a downloaded file only if some portal has parked it"
+    with scenarios {
+  with_agency((cora, ann) => {
+    is_parked = each(true, false)
+    expect describe(cora, if is_parked { no_resends } else { resends }) == 200
+    expect describe(cora, "", "nestly") == 201
+    a = add_cottage(ann)
+    _ = respond(cora, export_file(cora, "nestly"), "accepted")
+    _ = respond(cora, export_file(cora), "rejected")
+    expect export_file(cora).rows.is_empty() == is_parked
+
+    change(ann, a, off_market)
+    withdrawal = export_file(cora, "nestly")
+    expect withdrawal.orders() == ["withdraw {a}"]
+    change(ann, a, sold)
+    if is_parked {
+      refused = cora.post("{withdrawal.path}/download", "")
+      expect refused.status() == 409 and refused.text_at("error") == "stale"
+    } else {
+      expect download(cora, withdrawal.path) == withdrawal
+    }
+  })
+}
