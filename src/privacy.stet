@@ -1,268 +1,18 @@
 // Recognizes a hidden street address in free text. It errs towards finding one, since a false alarm
 // costs a sentence, and a miss can't be taken back.
-part openings
-
-import unicode
-import ./escapes
 import ./listing { Address, Line }
+import ./privacy/escapes
+import ./privacy/folding { compass_words, fold, forms_of, pieces_of, words_of }
+import ./privacy/joining { add_to_spelling, is_only_numbers, letters_of, spelling }
+import ./privacy/openings { openings_of, spelled_openings }
+import ./privacy/parts {
+  is_house_number, is_name, Part, readings_of, street_address_words, street_before_number,
+  typed_parts, without_number,
+}
+import ./privacy/phrases { phrases_of, run_together }
 
 // Raise this when more is screened, so that exports which are already staged are screened again.
 pub const screen_version = 3
-
-// Usual short forms. St is both Street and Saint, so those count as one word.
-const full_words: Map<Text, Text> = Map.of_pairs([
-  ("av", "avenue"),
-  ("ave", "avenue"),
-  ("blvd", "boulevard"),
-  ("cl", "close"),
-  ("cres", "crescent"),
-  ("ct", "court"),
-  ("dr", "drive"),
-  ("gdns", "gardens"),
-  ("gr", "grove"),
-  ("hwy", "highway"),
-  ("ln", "lane"),
-  ("mt", "mount"),
-  ("pde", "parade"),
-  ("pkwy", "parkway"),
-  ("pl", "place"),
-  ("rd", "road"),
-  ("saint", "street"),
-  ("sq", "square"),
-  ("st", "street"),
-  ("str", "street"),
-  ("tce", "terrace"),
-  ("ter", "terrace"),
-  ("wy", "way"),
-])
-
-const directions: List<(Text, Text)> = [
-  ("n", "north"),
-  ("s", "south"),
-  ("e", "east"),
-  ("w", "west"),
-  ("ne", "northeast"),
-  ("nw", "northwest"),
-  ("se", "southeast"),
-  ("sw", "southwest"),
-]
-
-const compass_words: Set<Text> =
-  Set.of(directions.map(pair => pair.0) + directions.map(pair => pair.1))
-
-// These short forms often mean something else, as the S of "King's" does. So a text keeps them as
-// they are, and an address is looked for in both forms.
-const long_forms: Map<Text, Text> = Map.of_pairs(directions + [("apt", "apartment")])
-const short_forms: Map<Text, Text> = Map.of_pairs(long_forms.map((short, long) => (long, short)))
-
-const flat_words: Set<Text> = Set.of(["flat", "apartment", "apt", "unit"])
-const number_labels: Set<Text> = Set.of(["no", "number"])
-
-// Removes differences of case, accents, width and numerals, and characters that can't be seen.
-fn fold(text: Str) -> Text {
-  if text.is_ascii() { return text.lower_ascii() }
-
-  var folded = ""
-  for char in unicode.fold_full(unicode.nfkd(text)).chars {
-    is_unseen = unicode.category(char) is :nonspacing_mark or unicode.is_default_ignorable(char)
-    if unicode.digit_value(char) is some(digit) {
-      folded.add_int(digit)
-    } else if not is_unseen {
-      folded.push_char(char)
-    }
-  }
-
-  folded
-}
-
-fn is_in_word(char: Char) -> Bool { unicode.is_letter(char) or unicode.is_digit(char) }
-
-// The words of `text`, folded.
-fn typed_words(text: Str) -> List<Text> {
-  var words = List<Text>()
-  for word in unicode.split_where(fold(text), char => not is_in_word(char)) {
-    if not word.is_empty() { words.push(word) }
-  }
-
-  words
-}
-
-// The same, written out in full.
-fn words_of(text: Str) -> List<Text> {
-  var words = typed_words(text)
-  for edit word in words {
-    if full_words.get(word) is some(full) { word = full }
-  }
-
-  words
-}
-
-// `words`, and the same with each direction or Apt in its long form, and in its short one.
-fn forms_of(words: [Text]) -> List<List<Text>> {
-  var forms: List<List<Text>> = [copy words]
-  if words.any(word => long_forms.has(word)) {
-    forms.push(words.map(word => long_forms.get(word) else word))
-  }
-
-  if words.any(word => short_forms.has(word)) {
-    forms.push(words.map(word => short_forms.get(word) else word))
-  }
-
-  forms
-}
-
-fn is_unspaced(char: Char) -> Bool { unicode.script(char) is :han | :hiragana | :katakana | :thai }
-
-// Divides words wherever a phrase may begin or end. In a script without spaces, that's anywhere.
-fn pieces_of(take words: List<Text>) -> List<Text> {
-  if words.all(word => word.is_ascii()) { return words }
-
-  var pieces = List<Text>()
-  for word in words {
-    var is_new_piece = true
-    for char in word.chars {
-      if is_new_piece or is_unspaced(char) { pieces.push("") }
-      pieces[pieces.size - 1].push_char(char)
-      is_new_piece = is_unspaced(char)
-    }
-  }
-
-  pieces
-}
-
-// Such as 12 or 12b, but not 5th.
-fn is_house_number(word: Str) -> Bool {
-  digits = word.bytes.count(byte => byte.is_digit())
-  digits > 0 and word.size <= digits + 1
-}
-
-// Such as Elm or Dunroamin, but not a number, a letter or a piece of a postcode.
-fn is_name(word: Str) -> Bool {
-  word.char_count() > 2 and not word.chars.any(unicode.is_digit)
-}
-
-// A house or a flat may have a letter in place of a number.
-fn is_number_or_letter(word: Str) -> Bool { is_house_number(word) or word.char_count() == 1 }
-
-// Commas and line breaks. Folding has already turned the wide commas into these.
-fn is_divider(char: Char) -> Bool {
-  char is ',' | '、' | '،' | '\n' | '\u{85}' | '\u{2028}' | '\u{2029}'
-}
-
-// The words of each stretch of `text` between dividers, for those that have any.
-fn divide(text: Str) -> List<List<Text>> {
-  unicode.split_where(fold(text), is_divider).map(words_of).filter(words => not words.is_empty())
-}
-
-// The parts of an address as they were typed, without the later ones that repeat its locality.
-fn typed_parts(address: Address) -> List<List<Text>> {
-  localities =
-    (divide(address.locality) + [words_of(address.locality)]).map(words => words.join(""))
-  var parts = divide(address.house else "")
-  for at, words in divide(address.street) {
-    if at == 0 or not localities.has(words.join("")) { parts.push(words) }
-  }
-
-  parts
-}
-
-// Sets aside the "Flat 3" that a part begins with. Flat Iron Lane is a street, and stays whole.
-fn without_flat(words: [Text]) -> [Text] {
-  match words {
-    [first] if flat_words.has(first) => words[1..]
-    [first, second, ..] if flat_words.has(first) and is_number_or_letter(second) => words[2..]
-    else => words
-  }
-}
-
-// A street, a building or a place, with its house number if it has one. Only a number that ends the
-// address has no name.
-data Part {
-  number: List<Text> = [],
-  name: List<Text> = [],
-
-  // It's the flat's in "Flat 2/1, Maple Court", but the house's in "Unit 3/12, Elm Street".
-  may_be_flat_number: Bool = false,
-}
-
-fn Part.is_numbered(self) -> Bool { not @number.is_empty() and not @name.is_empty() }
-
-// Such as the D.C. that ends an address. One letter alone may be a house's.
-fn Part.is_initials(self) -> Bool {
-  @name.is_empty() and @number.size > 1 and not @number.any(is_house_number)
-}
-
-fn parts_of(typed: [List<Text>]) -> List<Part> {
-  var parts = List<Part>(), part = Part {}
-  for typed_part in typed {
-    words = without_flat(typed_part)
-    is_only_number = words.all(is_number_or_letter)
-    name = if is_only_number { words[words.size..] } else { without_number(words) }
-    number = words[..words.size - name.size]
-    follows_flat = is_only_number and 0 < words.size < typed_part.size
-    if follows_flat and not part.number.is_empty() { continue }  // as in "12, Flat 2/1"
-
-    // Of two numbers, as in "3, 12 Elm Street", it's the second that people give.
-    if number.any(is_house_number) { part = Part {} }
-    if follows_flat { part.may_be_flat_number = true }
-    part.number.extend(number)
-    part.name.extend(name)
-    if not is_only_number { parts.push(replace(edit part, Part {})) }
-  }
-
-  if not part.number.is_empty() { parts.push(part) }
-  parts
-}
-
-// Leaves out the house numbers that `words` begin with, but never the last word.
-fn without_number(words: [Text]) -> [Text] {
-  var rest = words
-  while rest.size > 1 and is_house_number(rest[0]) { rest = rest[1..] }
-  rest
-}
-
-// Leaves out the "Apt 3" that a part ends with, unless that's all of it.
-fn without_last_flat(words: [Text]) -> [Text] {
-  at = words.find_last_where(word => flat_words.has(word)) else return words
-  is_flat = 0 < at < words.size - 1 and words[at + 1..].all(is_number_or_letter)
-  if is_flat { words[..at] } else { words }
-}
-
-// Where the house's own number is in a part, as in "No. 12", "3/12" or "Rose Cottage 12 Mill Lane".
-// The number in "Route 66 North" or "London N1 2AB" isn't one.
-fn find_house_number(words: [Text]) -> Size? {
-  var at = try words.find_where(is_house_number)
-  while at + 1 < words.size and is_house_number(words[at + 1]) { at += 1 }
-
-  is_first = words[..at].all(word => is_house_number(word) or number_labels.has(word))
-  has_street = words[at + 1..].any(word => is_name(word) and not compass_words.has(word))
-  if is_first or has_street { at } else { none }
-}
-
-// A typed part, cut down to its house's number and then its street, if it has such a number.
-fn bare_parts(typed_part: [Text]) -> List<List<Text>> {
-  rest = without_flat(typed_part)
-
-  // `parts_of` knows what the 1 of "Flat 2/1" may be.
-  if rest.size == 1 { return [copy typed_part] }
-
-  words = without_last_flat(rest)
-  at = find_house_number(words) else return [copy words]
-
-  // The letter is the house's in "12 B Elm Street", but the street's in "12 N Main Street".
-  has_letter = words[at + 1..] is [letter, _, _, ..]
-    and letter.char_count() == 1
-    and not compass_words.has(letter)
-  street = if has_letter { at + 2 } else { at + 1 }
-  [copy words[at..street], copy words[street..]]
-}
-
-// An address's parts as they were typed, and again if they're different once they're cut down.
-fn readings_of(typed: [List<Text>]) -> List<List<Part>> {
-  var readings: List<List<Part>> = [parts_of(typed)]
-  readings.push_unique(parts_of(typed.flat_map(bare_parts)))
-  readings
-}
 
 // The words by which people know a street: "12 North Main St" is "main street". An agent may have
 // put the house's number in the street's field.
@@ -300,88 +50,6 @@ fn street_telltales(house: [Text], street: [Text]) -> List<Text> {
 fn whole_telltales(address: Address) -> List<Text> {
   house: List<Text> = if address.house is some(typed) { [spelling(words_of(typed))] } else { [] }
   street_telltales(house, words_of(address.street)) + house.filter(is_name)
-}
-
-fn street_address_words(address: Address) -> List<Text> {
-  words_of("{address.house else ""} {address.street}")
-}
-
-// A flat with its building, as in "Flat 3, Maple Court" or "12 Elm Street, Apt 3".
-fn flat_phrase(typed: [List<Text>]) -> List<Text>? {
-  flat = try typed.find_where(words => without_flat(words).size < words.size)
-  building = try typed.find_where(words => not without_flat(words).all(is_number_or_letter))
-  typed[..max(flat, building) + 1].flat_map(words => words)
-}
-
-// The words of a `street` such as "Calle Mayor 12", where a number after its name has to be the
-// house's, since it's of one part and no other number comes first.
-fn street_before_number(address: Address, readings: [List<Part>]) -> List<Text>? {
-  if readings.any(parts => parts.any(part => not part.number.is_empty())) { return none }
-  [street] = parts_of(typed_parts(Address { ..address, house: none })) else return none
-  if pieces_of(street.name).any(is_house_number) { street.name } else { none }
-}
-
-// Words that give an address away.
-data Phrase {
-  words: List<Text>,
-  may_be_place: Bool = false,  // It's just two parts with no number, as "Camden, London" is.
-}
-
-// Whether a part's name has a house or a flat run into it, as "Maple Court Apt 3" has.
-fn has_house_or_flat(name: [Text]) -> Bool {
-  find_house_number(name) is not none or without_last_flat(name).size < name.size
-}
-
-// Each numbered part, and each part with the next.
-fn phrases_of_parts(parts: [Part]) -> List<Phrase> {
-  var phrases = List<Phrase>()
-  for at, part in parts {
-    if part.is_numbered() { phrases.push(Phrase { words: part.number + part.name }) }
-    next = parts.get(at + 1) else break
-
-    // "Rose Cottage, Mill Lane" is enough to find "Rose Cottage, 12 Mill Lane".
-    var pairs: List<List<Text>> = [part.name + next.number + next.name]
-    if next.is_numbered() { pairs.push(part.name + next.name) }
-    may_be_place = (next.number.is_empty() or next.is_initials())
-      and not has_house_or_flat(part.name)
-      and not has_house_or_flat(next.name)
-    for pair in pairs {
-      if not part.number.is_empty() { phrases.push(Phrase { words: part.number + pair }) }
-      if part.number.is_empty() or part.may_be_flat_number {
-        phrases.push(Phrase { words: pair, may_be_place })
-      }
-    }
-  }
-
-  phrases
-}
-
-// The phrases that pick out this address from its neighbors: all of it, a flat with its building,
-// a numbered part, and a part with the next.
-fn phrases_of(address: Address) -> List<Phrase> {
-  typed = typed_parts(address)
-  readings = readings_of(typed)
-  var phrases = readings.flat_map(phrases_of_parts)
-
-  // Parts that may all be places are still the whole address, without the locality that follows.
-  if not phrases.is_empty() and phrases.all(phrase => phrase.may_be_place) {
-    phrases.push(Phrase { words: typed.flat_map(words => words) })
-  }
-
-  whole = street_address_words(address)
-  if whole.size > 1
-      and (address.house is not none or is_house_number(whole[0]) or readings[0].size > 1) {
-    phrases.push(Phrase { words: whole })
-  }
-
-  if flat_phrase(typed) is some(flat) { phrases.push(Phrase { words: flat }) }
-  if street_before_number(address, readings) is some(street) {
-    phrases.push(Phrase { words: street })
-  }
-
-  phrases.flat_map(phrase => {
-    forms_of(phrase.words).map(words => Phrase { words, may_be_place: phrase.may_be_place })
-  })
 }
 
 // All of the agency's hidden addresses, which no other listing may give either. There it takes the
@@ -435,28 +103,6 @@ pub spec fn HiddenAddresses.knows(self, address: Address) -> Bool {
 
 spec fn has_phrases(phrases: [Text], address: Address) -> Bool {
   not address.is_hidden or every phrase in phrases_of(address) { phrases.has(run_together(phrase)) }
-}
-
-fn run_together(phrase: Phrase) -> Text { phrase.words.join("") }
-
-fn add_to_spelling(edit spelled: Text, word: Str) {
-  follows_digit = spelled.bytes.last() is some(byte) and byte.is_digit()
-  if follows_digit and word.bytes.first()?.is_digit() == true { spelled.push(' ') }
-  spelled.add(word)
-}
-
-// Runs words together, but keeps numbers apart, so that "1, 2 Elm Street" isn't "12 Elm Street".
-fn spelling(words: [Text]) -> Text {
-  var spelled = ""
-  for word in words { add_to_spelling(edit spelled, word) }
-  spelled
-}
-
-// The phrase that has this spelling, as `run_together` gives it.
-fn letters_of(spelled: Str) -> Text { spelled.replace(" ", "") }
-
-fn is_only_numbers(spelled: Str) -> Bool {
-  spelled.bytes.all(byte => byte.is_digit() or byte == ' ')
 }
 
 // The spelling of `text`, with "5,750" or "5.75" as one number.
@@ -646,4 +292,26 @@ fn Screen.is_revealed_as_written(self, text: Str) -> Bool {
   }
 
   has_more_than_a_number(text, found)
+}
+
+// Those of each hidden address.
+fn sorted_openings(addresses: [Address]) -> List<Text> {
+  claim every address in addresses { has_openings(result, address) }
+
+  var openings = List<Text>()
+  for address in addresses {
+    if address.is_hidden { openings.append(spelled_openings(address)) }
+  }
+
+  openings.sort()
+  openings
+}
+
+spec fn has_openings(openings: [Text], address: Address) -> Bool {
+  not address.is_hidden or every opening in spelled_openings(address) { openings.has(opening) }
+}
+
+// The openings that a listing may give though they're in `others`, if it shows this address.
+fn own_openings(address: Address, others: HiddenAddresses) -> List<Text> {
+  others.found_in_address(address, :openings) + spelled_openings(address)
 }

@@ -1,6 +1,10 @@
 // An address's opening is its number with the first two words of its street. That gives it away,
 // and can be found without knowing where the street's name ends.
-part of privacy
+import unicode
+import ../listing { Address }
+import ./folding { fold, forms_of, is_in_word, long_forms, typed_words, words_of }
+import ./joining { spelling }
+import ./parts { is_divider, is_house_number, is_number_or_letter, without_flat, without_last_flat }
 
 // Apostrophes, and the vowel signs of Hindi or Tamil. `words_of` divides a word at these.
 fn joins_word(char: Char) -> Bool {
@@ -66,7 +70,7 @@ fn openings_from(number: Str, street: [Text]) -> List<List<Text>> {
   openings
 }
 
-fn openings_of(address: Address) -> List<List<Text>> {
+pub fn openings_of(address: Address) -> List<List<Text>> {
   (house, street) = (set_flats_aside(address.house else ""), set_flats_aside(address.street))
   has_number = house.certain.any(is_house_number)
   numbers = last_number(if has_number { house.certain } else { house.with_doubtful })
@@ -83,28 +87,6 @@ fn openings_of(address: Address) -> List<List<Text>> {
 }
 
 // These keep their numbers apart, so that hiding 200 "8 Mile Road" doesn't hide "2008, mile".
-fn spelled_openings(address: Address) -> List<Text> {
+pub fn spelled_openings(address: Address) -> List<Text> {
   openings_of(address).flat_map(forms_of).map(spelling)
-}
-
-// Those of each hidden address.
-fn sorted_openings(addresses: [Address]) -> List<Text> {
-  claim every address in addresses { has_openings(result, address) }
-
-  var openings = List<Text>()
-  for address in addresses {
-    if address.is_hidden { openings.append(spelled_openings(address)) }
-  }
-
-  openings.sort()
-  openings
-}
-
-spec fn has_openings(openings: [Text], address: Address) -> Bool {
-  not address.is_hidden or every opening in spelled_openings(address) { openings.has(opening) }
-}
-
-// The openings that a listing may give though they're in `others`, if it shows this address.
-fn own_openings(address: Address, others: HiddenAddresses) -> List<Text> {
-  others.found_in_address(address, :openings) + spelled_openings(address)
 }
