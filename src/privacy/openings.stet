@@ -3,7 +3,7 @@
 import unicode
 import ../listing { Address }
 import ./folding { fold, forms_of, is_in_word, long_forms, typed_words, words_of }
-import ./joining { spelling }
+import ./joining { Spelling }
 import ./parts { is_divider, is_house_number, is_number_or_letter, without_flat, without_last_flat }
 
 // Apostrophes, and the vowel signs of Hindi or Tamil. `words_of` divides a word at these.
@@ -51,7 +51,7 @@ fn last_number(house: [Text]) -> List<Text> {
 }
 
 // A whole word as it was typed, and with its short forms in full.
-fn spellings_of(word: Str) -> List<List<Text>> {
+fn variants_of(word: Str) -> List<List<Text>> {
   var found: List<List<Text>> = [typed_words(word)]
   found.push_unique(words_of(word))
   found.push_unique(words_of(word).map(piece => long_forms.get(piece) else piece))
@@ -59,12 +59,12 @@ fn spellings_of(word: Str) -> List<List<Text>> {
   found
 }
 
-// The number with the first two words of `street`, in each of their spellings.
+// The number with the first two words of `street`, in each of their variants.
 fn openings_from(number: Str, street: [Text]) -> List<List<Text>> {
   if street.is_empty() { return [] }
   var openings: List<List<Text>> = [typed_words(number)]
   for word in street.first_items(2) {
-    openings = openings.flat_map(start => spellings_of(word).map(spelled => start + spelled))
+    openings = openings.flat_map(start => variants_of(word).map(variant => start + variant))
   }
 
   openings
@@ -87,6 +87,6 @@ pub fn openings_of(address: Address) -> List<List<Text>> {
 }
 
 // These keep their numbers apart, so that hiding 200 "8 Mile Road" doesn't hide "2008, mile".
-pub fn spelled_openings(address: Address) -> List<Text> {
-  openings_of(address).flat_map(forms_of).map(spelling)
+pub fn spelled_openings(address: Address) -> List<Spelling> {
+  openings_of(address).flat_map(forms_of).map(words => Spelling(words))
 }

@@ -1,6 +1,7 @@
 // An address's phrases are the runs of words that pick it out from its neighbors.
 import ../listing { Address }
 import ./folding { forms_of }
+import ./joining { Letters }
 import ./parts {
   find_house_number, is_house_number, is_number_or_letter, Part, readings_of, street_address_words,
   street_before_number, typed_parts, without_flat, without_last_flat,
@@ -76,4 +77,4 @@ fn flat_phrase(typed: [List<Text>]) -> List<Text>? {
   typed[..max(flat, building) + 1].flat_map(words => words)
 }
 
-pub fn run_together(phrase: Phrase) -> Text { phrase.words.join("") }
+pub fn Phrase.letters(self) -> Letters { Letters(@words) }
