@@ -2,7 +2,7 @@
 import ./advert { Advert, Problem, translate, Translation }
 import ./listing { Address, Listing, Sentence }
 import ./portal { Column, Field, Portal }
-import ./privacy { HiddenAddresses }
+import ./privacy/hidden_addresses { HiddenAddresses }
 import ./samples { cottage, homefind }
 
 // Its sentences are optional, and an empty `house` is none.

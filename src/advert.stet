@@ -3,7 +3,8 @@ import json { Json }
 import ./description
 import ./listing { Address, Listing, Sentence }
 import ./portal { Column, Field, Portal }
-import ./privacy { HiddenAddresses, Screen }
+import ./privacy { Screen }
+import ./privacy/hidden_addresses { HiddenAddresses }
 
 pub type DropReason = too_long | reveals_address
 pub data DroppedSentence is Json { text: Text, reason: DropReason }

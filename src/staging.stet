@@ -11,7 +11,8 @@ import ./dialect { FileFormat }
 import ./history
 import ./listing { Address, Listing }
 import ./portal { Portal }
-import ./privacy { HiddenAddresses, Screen, screen_version }
+import ./privacy { Screen, screen_version }
+import ./privacy/hidden_addresses { HiddenAddresses }
 import ./state { Entry, Export, max_exports, State }
 
 // Translating takes too long to hold up other writers for, so it's done before the change.
@@ -115,6 +116,11 @@ pub fn draft(state: State, portal: Str) -> Draft {
   hidden = hidden_addresses(state)
   var entries = Map<Text, Entry>()
   for row in state.properties.all() {
+    invariant every reference, entry in entries {
+      state.properties.row(reference) is some(property)
+        and is_safe(entry, property.listing, vocabulary, state)
+    }
+
     translation = advert.translate(row.value().listing, vocabulary, hidden)
     entries[row.key()] = Entry { content: content_of(translation, headings), translation }
   }

@@ -13,14 +13,14 @@ pub fn has_more_than_a_number(text: Str, found: [Spelling]) -> Bool {
 
 // Whether these numbers are still more than one in a text whose spelling is `as_read`.
 fn reads_as_several(numbers: Spelling, as_read: Spelling) -> Bool {
-  if not numbers.text.has(' ') { return false }
+  if not numbers.text().has(' ') { return false }
 
   // They stand apart somewhere, which counts even beside a price, as in "5 75 for 575000".
-  if as_read.text.contains(numbers.text) { return true }
+  if as_read.text().contains(numbers.text()) { return true }
 
   // Otherwise a comma or a point has joined some of them, and that's only harmless if it joined
   // them all. "5 1.2" is found as "5 1 2" and read as "5 12", which is still two numbers.
-  not as_read.text.contains(numbers.letters().text)
+  not as_read.text().contains(numbers.letters().text())
 }
 
 // The spelling of `text` as a person reads it, with "5,750" or "5.75" as one number.

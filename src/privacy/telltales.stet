@@ -24,7 +24,7 @@ pub fn Telltales.new(address: Address) -> Telltales {
   for telltale in telling_parts(address)
       .flat_map(part => street_telltales(part.number, part.name)) {
     letters = telltale.letters()
-    if letters.text.size > 2 {
+    if letters.text().size > 2 {
       found.push_unique(telltale)
     } else if not telltale.is_only_numbers() {
       short_names.push(letters)
@@ -40,14 +40,14 @@ pub fn Telltales.new(address: Address) -> Telltales {
 
 pub fn Telltales.has_name_in(self, words: [Text]) -> Bool {
   letters = Letters(words)
-  @names.any(name => letters.text.contains(name.text))
-    or @short_names.any(name => words.has(name.text))
+  @names.any(name => letters.text().contains(name.text()))
+    or @short_names.any(name => words.has(name.text()))
 }
 
 pub fn Telltales.numbers_in(self, words: [Text]) -> List<Spelling> {
   if @numbers.is_empty() { return [] }
   spelling = Spelling(words)
-  @numbers.filter(numbers => spelling.text.contains(numbers.text))
+  @numbers.filter(numbers => spelling.text().contains(numbers.text()))
 }
 
 // The parts that each give the address away.
@@ -68,8 +68,8 @@ fn telling_parts(address: Address) -> List<Part> {
 fn whole_telltales(address: Address) -> List<Spelling> {
   street = words_of(address.street)
   house = Spelling(words_of(address.house else return street_telltales([], street)))
-  var found = street_telltales([house.text], street)
-  if is_name(house.text) { found.push(house) }
+  var found = street_telltales([house.text()], street)
+  if is_name(house.text()) { found.push(house) }
   found
 }
 
@@ -93,7 +93,7 @@ fn street_telltales(house: [Text], street: [Text]) -> List<Spelling> {
     found.push(Spelling([first, second]))
   }
 
-  found.filter(telltale => not telltale.text.is_empty())
+  found.filter(telltale => not telltale.text().is_empty())
 }
 
 // The words by which people know a street: "12 North Main St" is "main street". An agent may have
