@@ -1,24 +1,25 @@
 // These tests run the real server on a simulated network, disk and clock.
-import csv
 import json
 import tasks
 import server/access_test { Customer }
 import server/request_search
-import server/scenarios { Reply, TestClient, anonymous, as_user, kill, start }
+import server/scenarios { anonymous, kill, Reply, start, TestClient }
 import server/two_worlds
-import ./dialect { Meaning, ResponseFormat, ResultWords }
 import ./listing { Address, Listing, Sentence }
-import ./portal { Column, Field, Portal }
-import ./samples { cottage, homefind }
-
-fn with_server(scene: fn()) {
-  settings: List<Text> = ["COORDINATOR_NAME=cora", "COORDINATOR_PASSWORD=cora password"]
-  scenarios.run(main, settings: settings, scene)
+import ./samples { cottage }
+import ./scenes/agency {
+  add, add_agent, add_cottage, assign, casa_export, change, counts, describe, download, export_file,
+  File, log_in, new_agent, respond, respond_to_all, stage, standings, to_hidden, to_off_market,
+  to_sold, to_uncategorized, with_agency,
+}
+import ./scenes/portals {
+  casa_file, casa_response, in_casa_format, parks_rejected, resends_all, title_and_price,
+  with_codes, with_limits, without_limits,
 }
 
-fn log_in(name: Str) -> TestClient {
-  as_user(name)
-    .with_login(anonymous().post("/login", "name={name}&password={name}+password", :form))
+pub fn with_server(scene: fn()) {
+  settings: List<Text> = ["COORDINATOR_NAME=cora", "COORDINATOR_PASSWORD=cora password"]
+  scenarios.run(main, settings: settings, scene)
 }
 
 test "a listing is given a reference, and needs a login" with scenarios {
@@ -45,12 +46,6 @@ test "a listing that's malformed is refused" with scenarios {
   })
 }
 
-// Has the coordinator add an agent, and returns the agent's id.
-fn add_agent(cora: TestClient, name: Str) -> Text {
-  cora.post("/agents", json.object().put("name", name).put("password", "{name} password").finish())
-    .text_at("id")
-}
-
 test "only a coordinator adds and disables agents" with scenarios {
   with_server(() => {
     cora = log_in("cora")
@@ -75,16 +70,6 @@ test "an agent replaces the password that they were given" with scenarios {
   })
 }
 
-fn new_agent(cora: TestClient, name: Str) -> TestClient {
-  _ = add_agent(cora, name)
-  log_in(name)
-}
-
-// Adds the sample cottage, and returns its reference.
-fn add_cottage(agent: TestClient) -> Text {
-  agent.post("/listings", json.encode(cottage())).text_at("reference")
-}
-
 test "a change to a listing keeps what it leaves out" with scenarios {
   with_server(() => {
     ann = new_agent(log_in("cora"), "ann")
@@ -103,16 +88,16 @@ test "a listing is its agent's until a coordinator gives it to another" with sce
   with_server(() => {
     cora = log_in("cora")
     (ann, bo_id) = (new_agent(cora, "ann"), add_agent(cora, "bo"))
-    (bo, path) = (log_in("bo"), "/listings/{add_cottage(ann)}")
+    (bo, reference) = (log_in("bo"), add_cottage(ann))
+    path = "/listings/{reference}"
     expect bo.get(path).status() == 404 and bo.patch(path, `{"price":1}`).status() == 404
     expect bo.get("/listings").int_at("listings.size") == 0
     expect ann.get("/listings").int_at("listings.size") == 1
     expect cora.get("/listings").int_at("listings.size") == 1
 
-    to_bo = json.object().put("agent", bo_id).finish()
-    expect bo.put("{path}/agent", to_bo).status() == 403
-    expect cora.put("{path}/agent", `{"agent":"nobody"}`).status() == 400
-    expect cora.put("{path}/agent", to_bo).status() == 200
+    expect assign(bo, reference, bo_id).status() == 403
+    expect assign(cora, reference, "nobody").status() == 400
+    expect assign(cora, reference, bo_id).status() == 200
     expect bo.get(path).status() == 200 and ann.get(path).status() == 404
   })
 }
@@ -121,22 +106,19 @@ test "an agent can't replay a change to see a listing that's been given away" wi
   with_server(() => {
     cora = log_in("cora")
     (ann, bo_id) = (new_agent(cora, "ann"), add_agent(cora, "bo"))
-    (path, repeater) = ("/listings/{add_cottage(ann)}", ann.with_header("idempotency-key", "k"))
-    for _ in 0..2 { expect repeater.patch(path, hidden).contains("Elm") }
+    reference = add_cottage(ann)
+    (path, repeater) = ("/listings/{reference}", ann.with_header("idempotency-key", "k"))
+    for _ in 0..2 { expect repeater.patch(path, to_hidden).contains("Elm") }
 
-    _ = cora.put("{path}/agent", json.object().put("agent", bo_id).finish())
-    expect not repeater.patch(path, hidden).contains("Elm")
+    _ = assign(cora, reference, bo_id)
+    expect not repeater.patch(path, to_hidden).contains("Elm")
   })
-}
-
-fn add_homefind(cora: TestClient) {
-  expect cora.put("/portals/homefind", json.encode(homefind())).status() is 200 | 201
 }
 
 test "a coordinator describes a portal, and agents can read it" with scenarios {
   with_server(() => {
     cora = log_in("cora")
-    (ann, body) = (new_agent(cora, "ann"), json.encode(homefind()))
+    (ann, body) = (new_agent(cora, "ann"), with_limits())
     expect ann.put("/portals/homefind", body).status() == 403
     expect cora.put("/portals/homefind", body).status() == 201
     expect cora.put("/portals/homefind", body).status() == 200
@@ -146,23 +128,8 @@ test "a coordinator describes a portal, and agents can read it" with scenarios {
   })
 }
 
-// Starts a server that has the portal homefind, and passes `scene` its coordinator and an agent.
-fn with_agency(scene: fn(TestClient, TestClient)) {
-  with_server(() => {
-    cora = log_in("cora")
-    add_homefind(cora)
-    scene(cora, new_agent(cora, "ann"))
-  })
-}
-
-// Stages an export, and returns its path.
-fn stage(cora: TestClient, portal: Str = "homefind") -> Text {
-  number = cora.post("/portals/{portal}/exports", "").int_at("number")
-  "/portals/{portal}/exports/{number}"
-}
-
 test "staging again replaces an export that wasn't downloaded" with scenarios {
-  with_agency((cora, ann) => {
+  with_agency(with_limits(), (cora, ann) => {
     _ = add_cottage(ann)
     expect ann.post("/portals/homefind/exports", "").status() == 403
     expect cora.post("/portals/nowhere/exports", "").status() == 404
@@ -173,31 +140,8 @@ test "staging again replaces an export that wasn't downloaded" with scenarios {
   })
 }
 
-// A downloaded export. `rows` leaves out the headings.
-data File { path: Text, text: Text, rows: List<List<Text>> }
-
-fn download(cora: TestClient, path: Str, separator: csv.Separator = ',') -> File {
-  reply = cora.post("{path}/download", "")
-  expect reply.status() == 200
-  rows = csv.rows(reply.body, separator) catch _ { panic("the file isn't CSV") }
-  File { path, text: reply.body, rows: copy rows[1..] }
-}
-
-fn export_file(cora: TestClient, portal: Str = "homefind") -> File {
-  download(cora, stage(cora, portal))
-}
-
-fn File.actions(self) -> Text { @rows.map(row => row[2]).join(" ") }
-
-fn change(agent: TestClient, reference: Str, patch: Str) {
-  expect agent.patch("/listings/{reference}", patch).status() == 200
-}
-
-const sold = `{"status":"sold"}`
-const hidden = `{"address":{"is_hidden":true}}`
-
 test "a file has the portal's headings and words, and is the same each time" with scenarios {
-  with_agency((cora, ann) => {
+  with_agency(with_limits(), (cora, ann) => {
     reference = add_cottage(ann)
     change(ann, reference, `{"title":"\"Dunroamin\", Ashby"}`)
     path = stage(cora)
@@ -217,7 +161,7 @@ test "a file has the portal's headings and words, and is the same each time" wit
 }
 
 test "only the newest export can be downloaded" with scenarios {
-  with_agency((cora, ann) => {
+  with_agency(with_limits(), (cora, ann) => {
     _ = add_cottage(ann)
     first = export_file(cora)
     expect export_file(cora).actions() == "add"
@@ -227,12 +171,12 @@ test "only the newest export can be downloaded" with scenarios {
 
 test "a sold property is withdrawn, with no details, only from a portal that may have it"
     with scenarios {
-  with_agency((cora, ann) => {
-    _ = cora.put("/portals/nestly", json.encode(homefind()))
+  with_agency(with_limits(), (cora, ann) => {
+    expect describe(cora, with_limits(), "nestly") == 201
     reference = add_cottage(ann)
     _ = export_file(cora)
     _ = stage(cora, "nestly")
-    change(ann, reference, sold)
+    change(ann, reference, to_sold)
 
     file = export_file(cora)
     expect file.rows.size == 1 and file.rows[0][1..].join(",") == "{reference},withdraw,,,,,"
@@ -241,17 +185,17 @@ test "a sold property is withdrawn, with no details, only from a portal that may
 }
 
 test "an advert is withdrawn if its listing no longer fits" with scenarios {
-  with_agency((cora, ann) => {
+  with_agency(with_limits(), (cora, ann) => {
     reference = add_cottage(ann)
     change(ann, reference, `{"title":"Gem on Elm Street"}`)
     expect export_file(cora).actions() == "add"
-    change(ann, reference, hidden)
+    change(ann, reference, to_hidden)
     expect export_file(cora).actions() == "withdraw"
   })
 }
 
 test "an export can't be downloaded after a sale, or after an address is hidden" with scenarios {
-  with_agency((cora, ann) => {
+  with_agency(with_limits(), (cora, ann) => {
     reference = add_cottage(ann)
     downloader = cora.with_header("idempotency-key", "k")
     path = stage(cora)
@@ -259,16 +203,16 @@ test "an export can't be downloaded after a sale, or after an address is hidden"
       expect downloader.post("{path}/download", "").contains("Elm")
     }
 
-    change(ann, reference, each(sold, hidden, `{"status":"off_market"}`))
+    change(ann, reference, each(to_sold, to_hidden, `{"status":"off_market"}`))
     expect downloader.post("{path}/download", "").text_at("error") == "stale"
     expect not export_file(cora).text.contains("Elm")
   })
 }
 
 test "rewording a listing whose address is hidden stops even a downloaded export" with scenarios {
-  with_agency((cora, ann) => {
+  with_agency(with_limits(), (cora, ann) => {
     reference = add_cottage(ann)
-    change(ann, reference, hidden)
+    change(ann, reference, to_hidden)
     path = export_file(cora).path
     change(ann, reference, `{"price":1}`)
     expect download(cora, path).actions() == "add"
@@ -279,8 +223,8 @@ test "rewording a listing whose address is hidden stops even a downloaded export
 }
 
 test "a correction stops each export that hasn't been downloaded, and no other" with scenarios {
-  with_agency((cora, ann) => {
-    for portal in ["homefind", "nestly"] { add_plain_portal(cora, portal) }
+  with_agency(without_limits(), (cora, ann) => {
+    expect describe(cora, without_limits(), "nestly") == 201
     reference = add(ann, Listing { ..home("12", "Elm Street"), price: 25_000 })
     paths = [stage(cora), stage(cora, "nestly")]
     change(ann, reference, `{"price":250000}`)
@@ -301,7 +245,7 @@ test "a correction stops each export that hasn't been downloaded, and no other" 
 }
 
 test "a change to any detail, or to the status, stops a first download" with scenarios {
-  with_agency((cora, ann) => {
+  with_agency(with_limits(), (cora, ann) => {
     reference = add(ann, Listing { ..cottage(), status: :sold })
     for patch in [
       `{"status":"off_market"}`,
@@ -327,7 +271,7 @@ test "a change to any detail, or to the status, stops a first download" with sce
 }
 
 test "a correction that's made while an export is being staged isn't missed" with scenarios {
-  with_agency((cora, ann) => {
+  with_agency(with_limits(), (cora, ann) => {
     reference = add_cottage(ann)
     _ = simulate(only: [], () => tasks.map_index(2, task => {
       if task == 0 { _ = stage(cora) } else { change(ann, reference, `{"price":1}`) }
@@ -339,25 +283,23 @@ test "a correction that's made while an export is being staged isn't missed" wit
 }
 
 test "a staged export outlasts whatever changes no listing's details" with scenarios {
-  with_agency((cora, ann) => {
-    add_plain_portal(cora)
+  with_agency(without_limits(), (cora, ann) => {
     reference = add(ann, home("12", "Elm Street"))
     path = stage(cora)
 
     _ = add(ann, home("14", "Elm Street"))
     change(ann, reference, `{"price":250000}`)
-    to_bo = json.object().put("agent", add_agent(cora, "bo")).finish()
-    expect cora.put("/listings/{reference}/agent", to_bo).status() == 200
-    add_homefind(cora)
+    expect assign(cora, reference, add_agent(cora, "bo")).status() == 200
+    expect describe(cora, with_limits()) == 200
     expect download(cora, path).adverts() == ["add|A home||12 Elm Street|Ashby|250000"]
   })
 }
 
 test "an address that's hidden while an export is being staged isn't exported" with scenarios {
-  with_agency((cora, ann) => {
+  with_agency(with_limits(), (cora, ann) => {
     reference = add_cottage(ann)
     _ = simulate(only: [], () => tasks.map_index(2, task => {
-      if task == 0 { _ = stage(cora) } else { change(ann, reference, hidden) }
+      if task == 0 { _ = stage(cora) } else { change(ann, reference, to_hidden) }
     }))
 
     reply = cora.post("/portals/homefind/exports/1/download", "")
@@ -365,18 +307,8 @@ test "an address that's hidden while an export is being staged isn't exported" w
   })
 }
 
-// A response that gives every row of the file the same result.
-fn File.response(self, result: Str) -> Text {
-  "export,reference,result,message\n"
-    + @rows.map(row => "{row[0]},{row[1]},{result},why\n").join("")
-}
-
-fn respond(cora: TestClient, file: File, result: Str) -> Reply {
-  cora.post("{file.path}/response", file.response(result), :text)
-}
-
 test "the next export has only the rows that weren't accepted" with scenarios {
-  with_agency((cora, ann) => {
+  with_agency(with_limits(), (cora, ann) => {
     (accepted, rejected, unanswered) = (add_cottage(ann), add_cottage(ann), add_cottage(ann))
     file = export_file(cora)
     id = file.rows[0][0]
@@ -389,77 +321,77 @@ test "the next export has only the rows that weren't accepted" with scenarios {
 }
 
 test "a change is exported only if it alters the portal's advert" with scenarios {
-  with_agency((cora, ann) => {
+  with_agency(with_limits(), (cora, ann) => {
     reference = add_cottage(ann)
-    _ = respond(cora, export_file(cora), "accepted")
+    _ = respond_to_all(cora, export_file(cora), "accepted")
     change(ann, reference, `{"bedrooms":3}`)
     expect export_file(cora).actions() == ""
 
-    _ = cora.put("/portals/homefind", json.encode(homefind()).replace("Headline", "Title"))
+    expect describe(cora, with_limits().replace("Headline", "Title")) == 200
     expect export_file(cora).actions() == "change"
   })
 }
 
 test "a sold property is withdrawn in every export until that portal acknowledges it"
     with scenarios {
-  with_agency((cora, ann) => {
-    _ = cora.put("/portals/nestly", json.encode(homefind()))
+  with_agency(with_limits(), (cora, ann) => {
+    expect describe(cora, with_limits(), "nestly") == 201
     reference = add_cottage(ann)
     (addition, _) = (export_file(cora), export_file(cora, "nestly"))
-    change(ann, reference, sold)
+    change(ann, reference, to_sold)
 
-    _ = respond(cora, export_file(cora), "rejected")
-    expect respond(cora, addition, "accepted").int_at("outdated") == 1
+    _ = respond_to_all(cora, export_file(cora), "rejected")
+    expect respond_to_all(cora, addition, "accepted").int_at("outdated") == 1
     withdrawal = export_file(cora)
     expect withdrawal.actions() == "withdraw" and export_file(cora).actions() == "withdraw"
 
-    _ = respond(cora, withdrawal, each("accepted", "not_found"))
+    _ = respond_to_all(cora, withdrawal, each("accepted", "not_found"))
     expect export_file(cora).actions() == "" and export_file(cora, "nestly").actions() == "withdraw"
   })
 }
 
 test "a late response doesn't deliver a newer change, even if it's sent to the newer export"
     with scenarios {
-  with_agency((cora, ann) => {
+  with_agency(with_limits(), (cora, ann) => {
     reference = add_cottage(ann)
     older = export_file(cora)
     change(ann, reference, `{"price":1}`)
     newer = export_file(cora)
 
-    expect respond(cora, File { ..older, path: newer.path }, "accepted").text_at("error")
+    expect respond_to_all(cora, File { ..older, path: newer.path }, "accepted").text_at("error")
       == "wrong_export"
-    expect respond(cora, older, "accepted").int_at("outdated") == 1
+    expect respond_to_all(cora, older, "accepted").int_at("outdated") == 1
     expect export_file(cora).rows.map(row => "{row[2]} {row[7]}") == ["change 1"]
   })
 }
 
 test "a response that comes between staging and the download counts" with scenarios {
-  with_agency((cora, ann) => {
+  with_agency(with_limits(), (cora, ann) => {
     _ = add_cottage(ann)
     first = export_file(cora)
     path = stage(cora)
-    expect respond(cora, File { ..first, path }, "accepted").text_at("error") == "not_downloaded"
-    _ = respond(cora, first, "accepted")
+    expect respond_to_all(cora, File { ..first, path }, "accepted").text_at("error")
+      == "not_downloaded"
+    _ = respond_to_all(cora, first, "accepted")
     expect download(cora, path).actions() == ""
   })
 }
 
 test "a response with a row that wasn't in the file changes nothing" with scenarios {
-  with_agency((cora, ann) => {
-    _ = add_cottage(ann)
+  with_agency(with_limits(), (cora, ann) => {
+    sent = add_cottage(ann)
     file = export_file(cora)
-    body = file.response("accepted") + "{file.rows[0][0]},{add_cottage(ann)},accepted,\n"
-    refused = cora.post("{file.path}/response", body, :text)
+    refused = respond(cora, file, ["{sent},accepted,", "{add_cottage(ann)},accepted,"])
     expect refused.text_at("error") == "not_in_export" and refused.contains("line 3")
     expect export_file(cora).actions() == "add add"
   })
 }
 
 test "an agent inspects how their own listings were fitted" with scenarios {
-  with_agency((cora, ann) => {
+  with_agency(with_limits(), (cora, ann) => {
     bo = new_agent(cora, "bo")
     (fitted, held) = (add_cottage(ann), add_cottage(bo))
-    change(ann, fitted, hidden)
+    change(ann, fitted, to_hidden)
     change(
       ann,
       fitted,
@@ -488,20 +420,20 @@ test "an agent inspects how their own listings were fitted" with scenarios {
 }
 
 test "an agent sees what the portal answered" with scenarios {
-  with_agency((cora, ann) => {
+  with_agency(with_limits(), (cora, ann) => {
     reference = add_cottage(ann)
-    _ = respond(cora, export_file(cora), "rejected")
+    _ = respond_to_all(cora, export_file(cora), "rejected")
     file = export_file(cora)
     expect ann.get(file.path).json_at("listings.0.rejection")
       == `{"number":1,"result":"rejected","message":"why"}`
     expect ann.get(file.path).json_at("listings.0.is_delivered") == "false"
 
-    _ = respond(cora, file, "accepted")
+    _ = respond_to_all(cora, file, "accepted")
     after = ann.get(file.path)
     expect after.json_at("listings.0.is_delivered") == "true" and not after.contains("rejection")
     expect after.text_at("listings.0.action") == "add" and after.json_at("is_stale") == "false"
 
-    change(ann, reference, sold)
+    change(ann, reference, to_sold)
     expect ann.get(file.path).json_at("is_stale") == "true"
     expect ann.get(stage(cora)).text_at("listings.0.action") == "withdraw"
     expect ann.get(file.path).status() == 409
@@ -509,7 +441,7 @@ test "an agent sees what the portal answered" with scenarios {
 }
 
 test "a neighbor's advert loses the sentence that gives a hidden address" with scenarios {
-  with_agency((cora, ann) => {
+  with_agency(with_limits(), (cora, ann) => {
     neighbor = add_cottage(ann)
     change(ann, neighbor, `{"address":{"house":"14"}}`)
     change(ann, neighbor, `{"description":[{"text":"Next to 12 Elm St.","is_optional":true}]}`)
@@ -527,7 +459,7 @@ test "a neighbor's advert loses the sentence that gives a hidden address" with s
 }
 
 test "one agent's repetitive listings don't stop an export" with scenarios {
-  with_agency((cora, ann) => {
+  with_agency(with_limits(), (cora, ann) => {
     var listing = cottage()
     listing.address.house = "1 ".repeat(150)
     listing.address.is_hidden = true
@@ -543,28 +475,20 @@ test "one agent's repetitive listings don't stop an export" with scenarios {
 
 test "a listing can be deleted once it's withdrawn, and late responses are still taken"
     with scenarios {
-  with_agency((cora, ann) => {
+  with_agency(with_limits(), (cora, ann) => {
     reference = add_cottage(ann)
     (path, addition) = ("/listings/{reference}", export_file(cora))
     expect cora.delete(path).text_at("error") == "available"
-    change(ann, reference, sold)
+    change(ann, reference, to_sold)
     withdrawal = export_file(cora)
     expect cora.delete(path).text_at("error") == "not_withdrawn"
 
-    _ = respond(cora, withdrawal, "accepted")
+    _ = respond_to_all(cora, withdrawal, "accepted")
     expect ann.delete(path).status() == 403 and cora.delete(path).status() == 204
     expect ann.get(path).status() == 404 and ann.get(withdrawal.path).int_at("listings.size") == 0
-    expect respond(cora, addition, "accepted").int_at("outdated") == 1
+    expect respond_to_all(cora, addition, "accepted").int_at("outdated") == 1
     expect download(cora, withdrawal.path).actions() == "" and export_file(cora).actions() == ""
   })
-}
-
-// Describes a portal that requires nothing and has no limits.
-fn add_plain_portal(cora: TestClient, name: Str = "homefind") {
-  fields: List<Field> = [:title, :description, :street_address, :locality, :price]
-  columns = fields.map(field => Column { heading: field.name, field })
-  expect cora.put("/portals/{name}", json.encode(Portal { ..homefind(), columns })).status() is 200
-    | 201
 }
 
 fn home(house: Str, street: Str, locality: Str = "Ashby", is_hidden: Bool = false) -> Listing {
@@ -574,32 +498,23 @@ fn home(house: Str, street: Str, locality: Str = "Ashby", is_hidden: Bool = fals
 
 fn optional(text: Str) -> Sentence { Sentence { text, is_optional: true } }
 
-// Returns the new listing's reference.
-fn add(agent: TestClient, listing: Listing) -> Text {
-  agent.post("/listings", json.encode(listing)).text_at("reference")
-}
-
-// Each row from its action on, with its cells joined by "|".
-fn File.adverts(self) -> List<Text> { @rows.map(row => row[2..].join("|")) }
-
 fn sell_and_delete(cora: TestClient, reference: Str) {
-  change(cora, reference, sold)
-  expect respond(cora, export_file(cora), "accepted").status() == 200
+  change(cora, reference, to_sold)
+  expect respond_to_all(cora, export_file(cora), "accepted").status() == 200
   expect cora.delete("/listings/{reference}").status() == 204
 }
 
 const dropped_neighbor = `[{"text":"Next to 12 Elm Street.","reason":"reveals_address"}]`
 
 test "a hidden address is still screened once its listing is deleted" with scenarios {
-  with_agency((cora, ann) => {
-    add_plain_portal(cora)
+  with_agency(without_limits(), (cora, ann) => {
     twelve = add(ann, home("12", "Elm Street", is_hidden: true))
     description: List<Sentence> = [
       Sentence { text: "Two bedrooms." },
       optional("Next to 12 Elm Street."),
     ]
     _ = add(ann, Listing { ..home("14", "Elm Street"), description })
-    _ = respond(cora, export_file(cora), "accepted")
+    _ = respond_to_all(cora, export_file(cora), "accepted")
     sell_and_delete(cora, twelve)
     kill()
     start([])
@@ -619,10 +534,10 @@ test "a hidden address is still screened once its listing is deleted" with scena
 }
 
 test "deleting a listing doesn't stop a staged export" with scenarios {
-  with_agency((cora, ann) => {
+  with_agency(with_limits(), (cora, ann) => {
     twelve = add(ann, home("12", "Elm Street", is_hidden: true))
     _ = add(ann, Listing { ..home("14", "Elm Street"), description: [optional("By 12 Elm St.")] })
-    change(ann, twelve, sold)
+    change(ann, twelve, to_sold)
     path = stage(cora)
     expect cora.delete("/listings/{twelve}").status() == 204
 
@@ -632,8 +547,7 @@ test "deleting a listing doesn't stop a staged export" with scenarios {
 }
 
 test "an address that's shown when its listing is deleted may be given" with scenarios {
-  with_agency((cora, ann) => {
-    add_plain_portal(cora)
+  with_agency(without_limits(), (cora, ann) => {
     twelve = add(ann, home("12", "Elm Street", is_hidden: each(false, true)))
     change(ann, twelve, `{"address":{"is_hidden":false}}`)
     sell_and_delete(cora, twelve)
@@ -651,15 +565,14 @@ fn hidden_in_camden() -> Listing {
 
 test "a district that's typed in a hidden street doesn't withdraw the listings in it"
     with scenarios {
-  with_agency((cora, ann) => {
-    add_plain_portal(cora)
+  with_agency(without_limits(), (cora, ann) => {
     _ = add(ann, Listing {
       ..home("7", "Oak Road", "Camden, London"),
       title: "Flat in Camden, London",
     })
 
     _ = add(ann, home("9", "Oak Road", "Camden, London", is_hidden: true))
-    expect respond(cora, export_file(cora), "accepted").int_at("delivered") == 2
+    expect respond_to_all(cora, export_file(cora), "accepted").int_at("delivered") == 2
 
     _ = add(ann, hidden_in_camden())
     expect export_file(cora).adverts() == ["add|A home|||NW1|250000"]
@@ -667,8 +580,7 @@ test "a district that's typed in a hidden street doesn't withdraw the listings i
 }
 
 test "a listing may name its district, but not a hidden house in it" with scenarios {
-  with_agency((cora, ann) => {
-    add_plain_portal(cora)
+  with_agency(without_limits(), (cora, ann) => {
     description: List<Sentence> = [
       optional("In Camden, London."),
       optional("Near 12 Elm Street, Camden, London."),
@@ -686,85 +598,49 @@ test "a listing may name its district, but not a hidden house in it" with scenar
   })
 }
 
-// A portal that has its own format.
-const casa = `{"categories":{"residential":"HOME"},`
-  + `"columns":[{"heading":"Title","field":"title"},{"heading":"Price","field":"price"}],`
-  + "{casa_file},{casa_response}}"
-
-const casa_file = `"file":{"delimiter":";",`
-  + `"headings":{"export":"Batch","reference":"Ref","action":"Op"},`
-  + `"actions":{"add":"NEW","change":"UPD","withdraw":"DEL"}}`
-
-const casa_response = `"response":{"delimiter":";",`
-  + `"headings":{"export":"Batch","reference":"Ref","result":"Code","message":"Text"},`
-  + `"results":{"OK":"accepted","WARN":"accepted","E1":"rejected","E404":"not_found",`
-  + `"DUP":"already_listed","DONE":"rest_accepted"}}`
-
-fn with_casa(scene: fn(TestClient)) {
-  with_server(() => {
-    cora = log_in("cora")
-    expect cora.put("/portals/casa", casa).status() == 201
-    scene(cora)
-  })
-}
-
-fn casa_export(cora: TestClient) -> File { download(cora, stage(cora, "casa"), ';') }
-
-fn File.id(self) -> Text { @rows[0][0] }
-
-// Each row's action and reference.
-fn File.orders(self) -> List<Text> { @rows.map(row => "{row[2]} {row[1]}") }
-
-// Uploads a response in Casa's format. Each of `rows` begins with its reference.
-fn answer(cora: TestClient, file: File, rows: [Text]) -> Reply {
-  lines = rows.map(row => "{file.id()};{row}\n").join("")
-  cora.post("{file.path}/response", "Batch;Ref;Code;Text\n{lines}", :text)
-}
-
 test "a file is in its portal's format, and inspection keeps our words" with scenarios {
-  with_casa(cora => {
+  with_agency(in_casa_format, (cora, _) => {
     a = add(cora, Listing { ..cottage(), title: "Big; bright, airy" })
     first = casa_export(cora)
     expect first.text.lines()
       == ["Batch;Ref;Op;Title;Price", "{first.id()};{a};NEW;\"Big; bright, airy\";250000"]
     expect cora.get(first.path).text_at("listings.0.action") == "add"
-    expect answer(cora, first, ["{a}; ok ;"]).int_at("delivered") == 1
+    expect respond(cora, first, ["{a}; ok ;"]).int_at("delivered") == 1
 
     change(cora, a, `{"price":240000}`)
     expect casa_export(cora).orders() == ["UPD {a}"]
 
-    change(cora, a, sold)
+    change(cora, a, to_sold)
     last = casa_export(cora)
     expect last.text.lines()[1..] == ["{last.id()};{a};DEL;;"]
   })
 }
 
 test "a new format changes no export that's been staged, and sends nothing again" with scenarios {
-  with_casa(cora => {
-    expect cora.put("/portals/casa", casa.replace(",{casa_file},{casa_response}", "")).status()
-      == 200
+  with_agency(in_casa_format, (cora, _) => {
+    expect describe(cora, title_and_price()) == 200
     _ = add_cottage(cora)
-    _ = respond(cora, export_file(cora, "casa"), "accepted")
+    _ = respond_to_all(cora, export_file(cora), "accepted")
     b = add_cottage(cora)
-    path = stage(cora, "casa")
+    path = stage(cora)
     early: File? = if each(true, false) { download(cora, path) } else { none }
 
-    expect cora.put("/portals/casa", casa).status() == 200
+    expect describe(cora, in_casa_format) == 200
     second = download(cora, path)
     expect early is none or early == second
     expect second.text.lines()
       == ["export,reference,action,Title,Price", "{second.id()},{b},add,Stone cottage,250000"]
 
-    refused = respond(cora, second, "accepted")
+    refused = respond_to_all(cora, second, "accepted")
     expect refused.status() == 400 and refused.text_at("error") == "bad_response"
-    expect answer(cora, second, ["{b};OK;"]).int_at("delivered") == 1
+    expect respond(cora, File { ..second, dialect: :casa }, ["{b};OK;"]).int_at("delivered") == 1
     expect casa_export(cora).text.lines() == ["Batch;Ref;Op;Title;Price"]
   })
 }
 
 test "a portal's format is shown, and one that breaks a rule changes nothing" with scenarios {
-  with_casa(cora => {
-    shown = cora.get("/portals/casa").body
+  with_agency(in_casa_format, (cora, _) => {
+    shown = cora.get("/portals/homefind").body
     expect shown.contains(casa_file) and shown.contains(casa_response)
     for (good, bad) in [
       (`";"`, `":"`),
@@ -773,23 +649,18 @@ test "a portal's format is shown, and one that breaks a rule changes nothing" wi
       (`"WARN"`, `"ok"`),
       (`"OK":"accepted"`, `"OK":"fine"`),
     ] {
-      expect cora.put("/portals/casa", casa.replace(good, bad)).status() == 400
-      expect cora.get("/portals/casa").body == shown
+      expect describe(cora, in_casa_format.replace(good, bad)) == 400
+      expect cora.get("/portals/homefind").body == shown
     }
 
-    upserts = casa.replace("NEW", "UPSERT").replace("UPD", "UPSERT")
-    expect cora.put("/portals/casa", upserts).status() == 200
+    upserts = in_casa_format.replace("NEW", "UPSERT").replace("UPD", "UPSERT")
+    expect describe(cora, upserts) == 200
   })
-}
-
-// The receipt's counts of delivered, undelivered and outdated listings.
-fn counts(receipt: Reply) -> (Int, Int, Int) {
-  (receipt.int_at("delivered"), receipt.int_at("undelivered"), receipt.int_at("outdated"))
 }
 
 test "a listing's rows count as one answer, and a mended description reads them afresh"
     with scenarios {
-  with_casa(cora => {
+  with_agency(in_casa_format, (cora, _) => {
     (a, b, c) = (add_cottage(cora), add_cottage(cora), add_cottage(cora))
     first = casa_export(cora)
     var rows: List<Text> = [
@@ -804,38 +675,38 @@ test "a listing's rows count as one answer, and a mended description reads them 
 
     (is_reversed, message) = each((false, "No photo; No rating"), (true, "No rating; No photo"))
     if is_reversed { rows.reverse() }
-    receipt = answer(cora, first, rows)
+    receipt = respond(cora, first, rows)
     expect counts(receipt) == (1, 2, 0) and receipt.json_at("unknown_results") == `["E77"]`
     expect cora.get(first.path).text_at("listings.1.rejection.message") == message
     expect casa_export(cora).orders() == ["NEW {b}", "NEW {c}"]
 
-    mended = casa.replace(`"WARN"`, `"E77":"accepted","WARN"`)
-    expect cora.put("/portals/casa", mended).status() == 200
-    again = answer(cora, first, rows)
+    mended = in_casa_format.replace(`"WARN"`, `"E77":"accepted","WARN"`)
+    expect describe(cora, mended) == 200
+    again = respond(cora, first, rows)
     expect counts(again) == (2, 1, 0) and again.json_at("unknown_results") == "[]"
     expect casa_export(cora).orders() == ["NEW {b}"]
   })
 }
 
 test "a withdrawal that any row rejects is sent again" with scenarios {
-  with_casa(cora => {
+  with_agency(in_casa_format, (cora, _) => {
     (a, b, c) = (add_cottage(cora), add_cottage(cora), add_cottage(cora))
-    _ = answer(cora, casa_export(cora), ["{a};OK;", "{b};OK;", "{c};OK;"])
+    _ = respond(cora, casa_export(cora), ["{a};OK;", "{b};OK;", "{c};OK;"])
     change(cora, a, `{"price":1}`)
-    for reference in [b, c] { change(cora, reference, sold) }
+    for reference in [b, c] { change(cora, reference, to_sold) }
 
     rows: List<Text> = ["{a};OK;", "{a};E404;", "{b};E404;", "{b};E1;", "{c};OK;", "{c};E404;"]
-    expect counts(answer(cora, casa_export(cora), rows)) == (1, 2, 0)
+    expect counts(respond(cora, casa_export(cora), rows)) == (1, 2, 0)
     expect casa_export(cora).orders() == ["NEW {a}", "DEL {b}"]
   })
 }
 
 test "a listing may have several rows in our format too, but each needs its export's id"
     with scenarios {
-  with_agency((cora, ann) => {
+  with_agency(with_limits(), (cora, ann) => {
     reference = add_cottage(ann)
     file = export_file(cora)
-    (path, accepted) = ("{file.path}/response", file.response("accepted"))
+    (path, accepted) = ("{file.path}/response", file.response(["{reference},accepted,"]))
     stray = cora.post(path, "{accepted}other,{reference},accepted,", :text)
     expect stray.text_at("error") == "wrong_export" and stray.contains("line 3")
 
@@ -847,21 +718,21 @@ test "a listing may have several rows in our format too, but each needs its expo
 const closing_row = ";DONE;"
 
 test "a closing row delivers all but what an earlier upload refused" with scenarios {
-  with_casa(cora => {
+  with_agency(in_casa_format, (cora, _) => {
     (_, b, _) = (add_cottage(cora), add_cottage(cora), add_cottage(cora))
     file = casa_export(cora)
-    expect counts(answer(cora, file, [])) == (0, 0, 0)
-    expect counts(answer(cora, file, ["{b};E1;No photo"])) == (0, 1, 0)
+    expect counts(respond(cora, file, [])) == (0, 0, 0)
+    expect counts(respond(cora, file, ["{b};E1;No photo"])) == (0, 1, 0)
     kill()
     start([])
 
-    expect counts(answer(cora, file, [closing_row])) == (2, 0, 0)
+    expect counts(respond(cora, file, [closing_row])) == (2, 0, 0)
     expect casa_export(cora).orders() == ["NEW {b}"]
   })
 }
 
 test "a closing row passes over the listings in its own upload, wherever it stands" with scenarios {
-  with_casa(cora => {
+  with_agency(in_casa_format, (cora, _) => {
     (_, b, _) = (add_cottage(cora), add_cottage(cora), add_cottage(cora))
     rows = each<List<Text>>(
       [closing_row, "{b};E1;"],
@@ -869,113 +740,73 @@ test "a closing row passes over the listings in its own upload, wherever it stan
       [closing_row, "{b};E77;", " {closing_row}"],
     )
 
-    expect counts(answer(cora, casa_export(cora), rows)) == (2, 1, 0)
+    expect counts(respond(cora, casa_export(cora), rows)) == (2, 1, 0)
     expect casa_export(cora).orders() == ["NEW {b}"]
   })
 }
 
 test "a late closing row delivers no newer change" with scenarios {
-  with_casa(cora => {
+  with_agency(in_casa_format, (cora, _) => {
     (a, b) = (add_cottage(cora), add_cottage(cora))
     first = casa_export(cora)
     change(cora, a, `{"price":1}`)
-    change(cora, b, sold)
+    change(cora, b, to_sold)
     c = add_cottage(cora)
     second = casa_export(cora)
     expect second.orders() == ["NEW {a}", "DEL {b}", "NEW {c}"]
 
-    misplaced = answer(cora, File { ..first, path: second.path }, [closing_row])
+    misplaced = respond(cora, File { ..first, path: second.path }, [closing_row])
     expect misplaced.status() == 409 and misplaced.text_at("error") == "wrong_export"
-    expect counts(answer(cora, first, [closing_row])) == (0, 0, 2)
+    expect counts(respond(cora, first, [closing_row])) == (0, 0, 2)
     expect casa_export(cora).orders() == ["UPD {a}", "DEL {b}", "NEW {c}"]
   })
 }
 
 test "a closing row goes by the refusals in its own export, and no other" with scenarios {
-  with_casa(cora => {
+  with_agency(in_casa_format, (cora, _) => {
     (a, b) = (add_cottage(cora), add_cottage(cora))
     (first, second) = (casa_export(cora), casa_export(cora))
-    _ = answer(cora, first, ["{a};{each("E1", "E77", "E404")};"])
-    _ = answer(cora, second, ["{a};E1;", "{b};E1;"])
-    expect counts(answer(cora, first, [closing_row])) == (1, 0, 0)
+    _ = respond(cora, first, ["{a};{each("E1", "E77", "E404")};"])
+    _ = respond(cora, second, ["{a};E1;", "{b};E1;"])
+    expect counts(respond(cora, first, [closing_row])) == (1, 0, 0)
 
     third = casa_export(cora)
-    expect third.orders() == ["NEW {a}"] and counts(answer(cora, third, [closing_row])) == (1, 0, 0)
+    expect third.orders() == ["NEW {a}"]
+      and counts(respond(cora, third, [closing_row])) == (1, 0, 0)
   })
 }
 
 test "a closing row delivers a withdrawal, and counts a deleted listing as outdated"
     with scenarios {
-  with_casa(cora => {
+  with_agency(in_casa_format, (cora, _) => {
     (a, b) = (add_cottage(cora), add_cottage(cora))
     additions = casa_export(cora)
-    _ = answer(cora, additions, ["{b};E1;"])
-    expect counts(answer(cora, additions, ["{b};OK;"])) == (1, 0, 0)
-    change(cora, a, sold)
-    expect counts(answer(cora, casa_export(cora), [closing_row])) == (1, 0, 0)
+    _ = respond(cora, additions, ["{b};E1;"])
+    expect counts(respond(cora, additions, ["{b};OK;"])) == (1, 0, 0)
+    change(cora, a, to_sold)
+    expect counts(respond(cora, casa_export(cora), [closing_row])) == (1, 0, 0)
     expect cora.delete("/listings/{a}").status() == 204
 
     // B was once refused in that export, so it's still passed over.
-    expect counts(answer(cora, additions, [closing_row])) == (0, 0, 1)
+    expect counts(respond(cora, additions, [closing_row])) == (0, 0, 1)
   })
 }
 
 test "a closing row with a reference is refused, with all of its upload" with scenarios {
-  with_casa(cora => {
+  with_agency(in_casa_format, (cora, _) => {
     (a, b) = (add_cottage(cora), add_cottage(cora))
     file = casa_export(cora)
-    refused = answer(cora, file, ["{a};OK;", "{b};E1;", "{a};DONE;"])
+    refused = respond(cora, file, ["{a};OK;", "{b};E1;", "{a};DONE;"])
     expect refused.status() == 400 and refused.text_at("error") == "bad_response"
     expect casa_export(cora).actions() == "NEW NEW"
-    expect counts(answer(cora, file, [closing_row])) == (2, 0, 0)
+    expect counts(respond(cora, file, [closing_row])) == (2, 0, 0)
   })
 }
-
-// A portal that takes a title and a price in our format. `more` adds members to its description.
-fn describe(cora: TestClient, more: Str, portal: Str = "homefind") -> Int {
-  body = `{"categories":{"residential":"HOME"},`
-    + `"columns":[{"heading":"Title","field":"title"},{"heading":"Price","field":"price"}]`
-    + "{more}}"
-  Int(cora.put("/portals/{portal}", body).status())
-}
-
-const no_resends = `,"resends_rejected":false`
-const resends = `,"resends_rejected":true`
-
-fn with_parking(scene: fn(TestClient)) {
-  with_server(() => {
-    cora = log_in("cora")
-    expect describe(cora, no_resends) == 201
-    scene(cora)
-  })
-}
-
-// Uploads a response in our format, and returns its receipt's counts. Each of `rows` has a
-// reference, a result and a message.
-fn report(cora: TestClient, file: File, rows: [Text]) -> (Int, Int, Int) {
-  lines = rows.map(row => "{file.id()},{row}\n").join("")
-  counts(cora.post("{file.path}/response", "export,reference,result,message\n{lines}", :text))
-}
-
-// What inspection says of each listing: its action, and whether it's parked or delivered.
-fn standings(cora: TestClient, path: Str) -> List<Text> {
-  inspection = json.try_decode<Standings>(cora.get(path).body) else panic("it's an inspection")
-  inspection.listings.map(listing => {
-    var words = List<Text>()
-    if listing.action is some(action) { words.push(action) }
-    if listing.is_parked { words.push("parked") }
-    if listing.is_delivered { words.push("delivered") }
-    words.join(" ")
-  })
-}
-
-data Standing { action: Text?, is_parked: Bool, is_delivered: Bool }
-data Standings is json.Json { listings: List<Standing> }
 
 test "a rejected row is parked until its cells change" with scenarios {
-  with_parking(cora => {
+  with_agency(parks_rejected, (cora, _) => {
     (a, b) = (add_cottage(cora), add_cottage(cora))
-    _ = report(cora, export_file(cora), ["{a},accepted,", "{b},rejected,No photo"])
+    _ = respond(cora, export_file(cora), ["{a},accepted,", "{b},rejected,No photo"])
     second = stage(cora)
     expect standings(cora, second) == ["delivered", "parked"]
     expect download(cora, second).rows.is_empty()
@@ -998,11 +829,11 @@ test "a rejected row is parked until its cells change" with scenarios {
 }
 
 test "a portal resends rejected rows unless it's described otherwise" with scenarios {
-  with_parking(cora => {
-    expect describe(cora, each("", resends)) == 200
+  with_agency(parks_rejected, (cora, _) => {
+    expect describe(cora, each(title_and_price(), resends_all)) == 200
     expect cora.get("/portals/homefind").json_at("resends_rejected") == "true"
     (a, b) = (add_cottage(cora), add_cottage(cora))
-    _ = report(cora, export_file(cora), ["{a},accepted,", "{b},rejected,No photo"])
+    _ = respond(cora, export_file(cora), ["{a},accepted,", "{b},rejected,No photo"])
     second = stage(cora)
     expect standings(cora, second) == ["delivered", "add"]
     expect download(cora, second).orders() == ["add {b}"]
@@ -1011,23 +842,23 @@ test "a portal resends rejected rows unless it's described otherwise" with scena
 }
 
 test "silence, not_found and already_listed park nothing" with scenarios {
-  with_parking(cora => {
+  with_agency(parks_rejected, (cora, _) => {
     (a, b, c) = (add_cottage(cora), add_cottage(cora), add_cottage(cora))
-    _ = report(cora, export_file(cora), ["{a},already_listed,", "{b},rejected,"])
+    _ = respond(cora, export_file(cora), ["{a},already_listed,", "{b},rejected,"])
     second = export_file(cora)
     expect second.orders() == ["change {a}", "add {c}"]
-    _ = report(cora, second, ["{a},not_found,"])
+    _ = respond(cora, second, ["{a},not_found,"])
     expect export_file(cora).orders() == ["add {a}", "add {c}"]
   })
 }
 
 test "a late rejection of something older parks nothing" with scenarios {
-  with_parking(cora => {
+  with_agency(parks_rejected, (cora, _) => {
     a = add_cottage(cora)
     first = export_file(cora)
     change(cora, a, `{"price":1}`)
     expect export_file(cora).orders() == ["add {a}"]
-    _ = respond(cora, first, "rejected")
+    _ = respond_to_all(cora, first, "rejected")
     third = export_file(cora)
     expect third.orders() == ["add {a}"] and standings(cora, third.path) == ["add"]
   })
@@ -1035,16 +866,16 @@ test "a late rejection of something older parks nothing" with scenarios {
 
 test "an export goes by its setting at staging, and by the responses before its first download"
     with scenarios {
-  with_parking(cora => {
+  with_agency(parks_rejected, (cora, _) => {
     a = add_cottage(cora)
     first = export_file(cora)
     second = stage(cora)
-    _ = respond(cora, first, "rejected")
-    expect describe(cora, resends) == 200
+    _ = respond_to_all(cora, first, "rejected")
+    expect describe(cora, resends_all) == 200
     expect download(cora, second).rows.is_empty()
 
     third = stage(cora)
-    expect describe(cora, no_resends) == 200
+    expect describe(cora, parks_rejected) == 200
     expect download(cora, third).orders() == ["add {a}"]
     expect export_file(cora).rows.is_empty()
   })
@@ -1052,22 +883,24 @@ test "an export goes by its setting at staging, and by the responses before its 
 
 test "an unknown word parks a row, and only an answer to a file that had it delivers it"
     with scenarios {
-  with_parking(cora => {
-    words = no_resends + `,"response":{"results":{"OK":"accepted","DONE":"rest_accepted"}}`
+  with_agency(parks_rejected, (cora, _) => {
+    words = title_and_price(
+      `,"resends_rejected":false,"response":{"results":{"OK":"accepted","DONE":"rest_accepted"}}`
+    )
     expect describe(cora, words) == 200
     a = add_cottage(cora)
     first = export_file(cora)
-    _ = report(cora, first, ["{a},E77,"])
+    _ = respond(cora, first, ["{a},E77,"])
     b = add_cottage(cora)
     second = export_file(cora)
     expect second.orders() == ["add {b}"]
-    expect report(cora, second, [",DONE,"]) == (1, 0, 0)
-    stray = respond(cora, File { ..second, rows: [[second.id(), a]] }, "OK")
+    expect counts(respond(cora, second, [",DONE,"])) == (1, 0, 0)
+    stray = respond_to_all(cora, File { ..second, rows: [[second.id(), a]] }, "OK")
     expect stray.text_at("error") == "not_in_export"
     expect standings(cora, second.path) == ["parked", "add delivered"]
 
     expect describe(cora, words.replace(`"OK"`, `"E77":"accepted","OK"`)) == 200
-    expect report(cora, first, ["{a},E77,"]) == (1, 0, 0)
+    expect counts(respond(cora, first, ["{a},E77,"])) == (1, 0, 0)
     expect standings(cora, second.path) == ["delivered", "add delivered"]
     third = export_file(cora)
     expect third.rows.is_empty() and standings(cora, third.path) == ["delivered", "delivered"]
@@ -1075,16 +908,16 @@ test "an unknown word parks a row, and only an answer to a file that had it deli
 }
 
 test "inspection says what a downloaded file parked, whatever is answered later" with scenarios {
-  with_parking(cora => {
+  with_agency(parks_rejected, (cora, _) => {
     (a, b, c) = (add_cottage(cora), add_cottage(cora), add_cottage(cora))
     (first, second) = (export_file(cora), export_file(cora))
-    _ = report(cora, first, ["{a},rejected,", "{b},accepted,"])
+    _ = respond(cora, first, ["{a},rejected,", "{b},accepted,"])
     third = export_file(cora)
     expect standings(cora, third.path) == ["parked", "delivered", "add"]
 
     // The next export would now send A, and park B and C.
-    _ = report(cora, second, ["{a},already_listed,", "{b},not_found,"])
-    _ = report(cora, second, ["{b},rejected,", "{c},rejected,"])
+    _ = respond(cora, second, ["{a},already_listed,", "{b},not_found,"])
+    _ = respond(cora, second, ["{b},rejected,", "{c},rejected,"])
     expect standings(cora, third.path) == ["parked", "", "add"]
     expect download(cora, third.path) == third
     expect standings(cora, export_file(cora).path) == ["change", "parked", "parked"]
@@ -1092,14 +925,14 @@ test "inspection says what a downloaded file parked, whatever is answered later"
 }
 
 test "each portal parks only its own rejections, and its setting is true or false" with scenarios {
-  with_parking(cora => {
-    expect describe(cora, no_resends, "nestly") == 201
+  with_agency(parks_rejected, (cora, _) => {
+    expect describe(cora, parks_rejected, "nestly") == 201
     a = add_cottage(cora)
-    _ = respond(cora, export_file(cora), "rejected")
+    _ = respond_to_all(cora, export_file(cora), "rejected")
     _ = export_file(cora, "nestly")
     for portal in ["homefind", "nestly"] {
       for bad in [`"no"`, `"false"`, "0", "null"] {
-        expect describe(cora, `,"resends_rejected":` + bad, portal) == 400
+        expect describe(cora, title_and_price(`,"resends_rejected":` + bad), portal) == 400
       }
 
       expect cora.get("/portals/{portal}").json_at("resends_rejected") == "false"
@@ -1110,50 +943,19 @@ test "each portal parks only its own rejections, and its setting is true or fals
   })
 }
 
-const off_market = `{"status":"off_market"}`
-const uncategorized = `{"category":"land"}`  // The listing is held.
-
 test "a rejected withdrawal is never parked" with scenarios {
-  with_parking(cora => {
+  with_agency(parks_rejected, (cora, _) => {
     a = add_cottage(cora)
-    _ = respond(cora, export_file(cora), "accepted")
-    change(cora, a, each(sold, off_market, uncategorized))
+    _ = respond_to_all(cora, export_file(cora), "accepted")
+    change(cora, a, each(to_sold, to_off_market, to_uncategorized))
     for result in ["rejected", "rejected", "accepted"] {
       expect cora.delete("/listings/{a}").status() == 409
       file = export_file(cora)
       expect file.orders() == ["withdraw {a}"] and standings(cora, file.path) == ["withdraw"]
-      _ = respond(cora, file, result)
+      _ = respond_to_all(cora, file, result)
     }
 
     expect export_file(cora).rows.is_empty()
-  })
-}
-
-// A portal that takes our headings, and has its own words for results.
-fn describe_plaza(
-  cora: TestClient,
-  resends_rejected: Bool = true,
-  warn_means: Meaning = :accepted,
-) {
-  fields: List<Field> = [:title, :description, :street_address, :postcode, :price]
-  results: ResultWords = Map.of_pairs([
-    ("OK", :accepted),
-    ("WARN", warn_means),
-    ("E1", :rejected),
-    ("DUP", :already_listed),
-    ("DONE", :rest_accepted),
-  ])
-
-  columns = fields.map(field => Column { heading: field.name, field })
-  plaza = Portal { ..homefind(), columns, response: ResponseFormat { results }, resends_rejected }
-  expect cora.put("/portals/homefind", json.encode(plaza)).status() is 200 | 201
-}
-
-fn with_plaza(scene: fn(TestClient)) {
-  with_server(() => {
-    cora = log_in("cora")
-    describe_plaza(cora)
-    scene(cora)
   })
 }
 
@@ -1161,49 +963,50 @@ fn with_plaza(scene: fn(TestClient)) {
 // it.
 fn sell_advertised(cora: TestClient) -> (Text, File) {
   reference = add_cottage(cora)
-  _ = respond(cora, export_file(cora), "OK")
-  change(cora, reference, sold)
+  _ = respond_to_all(cora, export_file(cora), "OK")
+  change(cora, reference, to_sold)
   file = export_file(cora)
   expect file.orders() == ["withdraw {reference}"]
   (reference, file)
 }
 
 test "a refusal outranks a closing row that was uploaded first" with scenarios {
-  with_plaza(cora => {
+  with_agency(with_codes(), (cora, _) => {
     (b, second) = sell_advertised(cora)
-    expect report(cora, second, [",DONE,"]) == (1, 0, 0)
+    expect counts(respond(cora, second, [",DONE,"])) == (1, 0, 0)
     kill()
     start([])
-    expect report(cora, second, ["{b},E1,Locked"]) == (0, 1, 0)
+    expect counts(respond(cora, second, ["{b},E1,Locked"])) == (0, 1, 0)
     expect cora.get(second.path).json_at("listings.0.rejection")
       == `{"number":2,"result":"rejected","message":"Locked"}`
     expect cora.delete("/listings/{b}").status() == 409
-    expect report(cora, second, [",DONE,"]) == (0, 0, 0)
+    expect counts(respond(cora, second, [",DONE,"])) == (0, 0, 0)
 
     third = export_file(cora)
-    expect third.orders() == ["withdraw {b}"] and report(cora, third, ["{b},OK,"]) == (1, 0, 0)
+    expect third.orders() == ["withdraw {b}"]
+      and counts(respond(cora, third, ["{b},OK,"])) == (1, 0, 0)
     expect export_file(cora).rows.is_empty()
   })
 }
 
 test "mending a word that was described as accepted undoes what it delivered" with scenarios {
-  with_plaza(cora => {
+  with_agency(with_codes(), (cora, _) => {
     (b, second) = sell_advertised(cora)
-    expect report(cora, second, ["{b},WARN,"]) == (1, 0, 0)
-    describe_plaza(cora, warn_means: :rejected)
-    expect report(cora, second, ["{b},WARN,"]) == (0, 1, 0)
+    expect counts(respond(cora, second, ["{b},WARN,"])) == (1, 0, 0)
+    expect describe(cora, with_codes(warn_means: :rejected)) == 200
+    expect counts(respond(cora, second, ["{b},WARN,"])) == (0, 1, 0)
     expect export_file(cora).orders() == ["withdraw {b}"]
   })
 }
 
 test "a refusal leaves another export's acknowledgment standing" with scenarios {
-  with_plaza(cora => {
+  with_agency(with_codes(), (cora, _) => {
     (b, second) = sell_advertised(cora)
     third = export_file(cora)
     expect third.orders() == ["withdraw {b}"]
     (accepted, refused) = each((third, second), (second, third))
     for (file, row) in [(accepted, "{b},OK,"), (refused, ",DONE,"), (refused, "{b},E1,")] {
-      expect report(cora, file, [row]) == (1, 0, 0)
+      expect counts(respond(cora, file, [row])) == (1, 0, 0)
     }
 
     expect export_file(cora).rows.is_empty()
@@ -1212,13 +1015,12 @@ test "a refusal leaves another export's acknowledgment standing" with scenarios 
 
 test "an advert that's refused after a closing row is due as if that had never come"
     with scenarios {
-  with_plaza(cora => {
-    resends_rejected = each(true, false)
-    describe_plaza(cora, resends_rejected)
+  resends_rejected = each(true, false)
+  with_agency(with_codes(resends_rejected), (cora, _) => {
     (a, b, _) = (add_cottage(cora), add_cottage(cora), add_cottage(cora))
     first = export_file(cora)
-    expect report(cora, first, [",DONE,"]) == (3, 0, 0)
-    expect report(cora, first, ["{a},E1,", "{b},DUP,"]) == (0, 2, 0)
+    expect counts(respond(cora, first, [",DONE,"])) == (3, 0, 0)
+    expect counts(respond(cora, first, ["{a},E1,", "{b},DUP,"])) == (0, 2, 0)
 
     second = export_file(cora)
     if resends_rejected {
@@ -1231,29 +1033,29 @@ test "an advert that's refused after a closing row is due as if that had never c
 }
 
 test "a refusal is outdated once its listing is deleted" with scenarios {
-  with_plaza(cora => {
+  with_agency(with_codes(), (cora, _) => {
     (b, second) = sell_advertised(cora)
-    _ = report(cora, second, [",DONE,"])
+    _ = respond(cora, second, [",DONE,"])
     expect cora.delete("/listings/{b}").status() == 204
-    expect report(cora, second, ["{b},E1,"]) == (0, 0, 1) and export_file(cora).rows.is_empty()
+    expect counts(respond(cora, second, ["{b},E1,"])) == (0, 0, 1)
+      and export_file(cora).rows.is_empty()
   })
 }
 
 test "a row that takes an advert or an address down isn't parked" with scenarios {
-  with_plaza(cora => {
-    describe_plaza(cora, resends_rejected: false)
+  with_agency(with_codes(resends_rejected: false), (cora, _) => {
     a = add(cora, home("12", "Elm Street"))
     description: List<Sentence> = [optional("Next door to 12 Elm Street.")]
     b = add(cora, Listing { ..home("1", "Oak Road"), description })
     c = add(cora, home("2", "Oak Road"))
     d = add(cora, home("3", "Oak Road"))
     e = add(cora, home("4", "Oak Road"))
-    expect counts(respond(cora, export_file(cora), "OK")) == (5, 0, 0)
+    expect counts(respond_to_all(cora, export_file(cora), "OK")) == (5, 0, 0)
 
     for (reference, patch) in [
-      (a, hidden),
-      (c, off_market),
-      (d, uncategorized),
+      (a, to_hidden),
+      (c, to_off_market),
+      (d, to_uncategorized),
       (e, `{"price":1}`),
     ] {
       change(cora, reference, patch)
@@ -1263,7 +1065,7 @@ test "a row that takes an advert or an address down isn't parked" with scenarios
     urgent: List<Text> = ["change {a}", "change {b}", "withdraw {c}", "withdraw {d}"]
     second = export_file(cora)
     expect second.orders() == urgent + ["change {e}", "add {f}"]
-    _ = respond(cora, second, "E1")
+    _ = respond_to_all(cora, second, "E1")
 
     expected: List<Text> = ["change", "change", "withdraw", "withdraw", "parked", "parked"]
     for _ in 0..2 {
@@ -1271,15 +1073,15 @@ test "a row that takes an advert or an address down isn't parked" with scenarios
       expect standings(cora, path) == expected
       file = download(cora, path)
       expect file.orders() == urgent and standings(cora, path) == expected
-      _ = respond(cora, file, "E1")
+      _ = respond_to_all(cora, file, "E1")
     }
   })
 }
 
 test "a price that has a hidden house's and street's digits withdraws nothing" with scenarios {
-  with_plaza(cora => {
+  with_agency(with_codes(), (cora, _) => {
     a = add(cora, Listing { ..home("5", "E 75 St", is_hidden: true), price: 600_000 })
-    expect report(cora, export_file(cora), ["{a},OK,"]) == (1, 0, 0)
+    expect counts(respond(cora, export_file(cora), ["{a},OK,"])) == (1, 0, 0)
     change(cora, a, `{"price":575000,"description":[{"text":"Now 575000."}]}`)
     expect export_file(cora).adverts() == ["change|A home|Now 575000.|||575000"]
 
@@ -1289,7 +1091,7 @@ test "a price that has a hidden house's and street's digits withdraws nothing" w
 }
 
 test "a postcode that has a hidden house's and street's digits is exported" with scenarios {
-  with_plaza(cora => {
+  with_agency(with_codes(), (cora, _) => {
     var listing = home("100", "W 23 St", is_hidden: true)
     listing.address.postcode = "10023"
     _ = add(cora, listing)
@@ -1298,12 +1100,12 @@ test "a postcode that has a hidden house's and street's digits is exported" with
 }
 
 test "a rejection and a download can come at the same time" with scenarios {
-  with_parking(cora => {
+  with_agency(parks_rejected, (cora, _) => {
     _ = add_cottage(cora)
     first = export_file(cora)
     path = stage(cora)
     _ = simulate(only: [], () => tasks.map_index(3, task => match task {
-      0 => expect respond(cora, first, "rejected").status() == 200
+      0 => expect respond_to_all(cora, first, "rejected").status() == 200
       else => _ = download(cora, path)
     }))
 
@@ -1315,11 +1117,11 @@ test "a rejection and a download can come at the same time" with scenarios {
 }
 
 test "a refusal and a closing row can come at the same time" with scenarios {
-  with_casa(cora => {
+  with_agency(in_casa_format, (cora, _) => {
     (a, _) = (add_cottage(cora), add_cottage(cora))
     file = casa_export(cora)
     receipts = simulate(only: [], () => tasks.map_index(2, task => {
-      counts(answer(cora, file, [if task == 0 { "{a};E1;" } else { Text(closing_row) }]))
+      counts(respond(cora, file, [if task == 0 { "{a};E1;" } else { Text(closing_row) }]))
     }))
 
     // The refusal stands in either order. The closing row only counts A if it's saved first.
@@ -1328,12 +1130,12 @@ test "a refusal and a closing row can come at the same time" with scenarios {
 }
 
 test "a late response, a sale and a new export can come at the same time" with scenarios {
-  with_agency((cora, ann) => {
+  with_agency(with_limits(), (cora, ann) => {
     reference = add_cottage(ann)
     addition = export_file(cora)
     _ = simulate(only: [], () => tasks.map_index(3, task => match task {
-      0 => expect respond(cora, addition, "accepted").status() == 200
-      1 => change(ann, reference, sold)
+      0 => expect respond_to_all(cora, addition, "accepted").status() == 200
+      1 => change(ann, reference, to_sold)
       else => expect cora.post("{stage(cora)}/download", "").status() is 200 | 409
     }))
 
@@ -1343,25 +1145,25 @@ test "a late response, a sale and a new export can come at the same time" with s
 
 // This runs many times, with a crash, a power loss or a disk fault at each point in `simulate`.
 test "whatever fails, a file that was handed out is remembered" with scenarios {
-  with_agency((cora, ann) => {
+  with_agency(with_limits(), (cora, ann) => {
     reference = add_cottage(ann)
     path = stage(cora)
     reply = simulate(() => cora.post("{path}/download", ""))
 
-    change(ann, reference, sold)
+    change(ann, reference, to_sold)
     if reply.end is :status(200) { expect export_file(cora).actions() == "withdraw" }
   })
 }
 
 test "whatever fails, a response is saved whole or not at all" with scenarios {
-  with_agency((cora, ann) => {
+  with_agency(with_limits(), (cora, ann) => {
     for _ in 0..2 { _ = add_cottage(ann) }
     file = export_file(cora)
-    reply = simulate(() => respond(cora, file, "accepted"))
+    reply = simulate(() => respond_to_all(cora, file, "accepted"))
 
     left = export_file(cora).actions()
     expect left == "" or (left == "add add" and reply.end is not :status(200))
-    expect respond(cora, file, "accepted").int_at("delivered") == 2
+    expect respond_to_all(cora, file, "accepted").int_at("delivered") == 2
     expect export_file(cora).actions() == ""
   })
 }
@@ -1371,15 +1173,15 @@ test "no reply to Bo depends on what's in Ann's listing" with scenarios {
   secret = each(
     `{"address":{"house":"3","street":"Quay Side","is_hidden":true}}`,
     `{"title":"On Elm Street","address":{"is_hidden":true}}`,  // It's held.
-    sold,
+    to_sold,
   )
 
   two_worlds.run(with_server, worlds => {
     cora = log_in("cora")
-    add_homefind(cora)
+    expect describe(cora, with_limits()) == 201
     (ann, bo) = (new_agent(cora, "ann"), new_agent(cora, "bo"))
     (path, _) = ("/listings/{add_cottage(ann)}", add_cottage(bo))
-    _ = respond(cora, export_file(cora), "accepted")
+    _ = respond_to_all(cora, export_file(cora), "accepted")
     _ = worlds.secretly_either(
       owner: ann,
       outsiders: [bo, anonymous()],
@@ -1397,11 +1199,10 @@ fn set_up_agent(name: Str) -> Customer {
   cora = log_in("cora")
   id = add_agent(cora, name)
   (agent, spare) = (log_in(name), log_in(name))
-  listing = Listing { ..cottage(), title: "Cottage of {name}" }
-  reference = agent.post("/listings", json.encode(listing)).text_at("reference")
-  add_homefind(cora)
-  _ = respond(cora, export_file(cora), "accepted")
-  _ = cora.put("/listings/{reference}/agent", json.object().put("agent", id).finish())
+  reference = add(agent, Listing { ..cottage(), title: "Cottage of {name}" })
+  expect describe(cora, with_limits()) is 200 | 201
+  _ = respond_to_all(cora, export_file(cora), "accepted")
+  _ = assign(cora, reference, id)
 
   Customer {
     people: [agent],
@@ -1436,14 +1237,13 @@ fn accept_with(cora: TestClient, file: File, reference: Str, message: [u8]) -> R
 }
 
 test "a disabled agent's listing is exported, and can't be given back to them" with scenarios {
-  with_agency((cora, _) => {
-    expect describe(cora, "") == 200
+  with_agency(title_and_price(), (cora, _) => {
     (bo_id, di_id) = (add_agent(cora, "bo"), add_agent(cora, "di"))
     a = add_cottage(log_in("bo"))
     expect cora.delete("/agents/{bo_id}").status() == 204
     first = export_file(cora)
     expect first.orders() == ["add {a}"]
-    _ = respond(cora, first, "accepted")
+    _ = respond_to_all(cora, first, "accepted")
 
     expect assign(cora, a, di_id).status() == 200
     expect standings(log_in("di"), first.path) == ["add delivered"]
@@ -1453,14 +1253,8 @@ test "a disabled agent's listing is exported, and can't be given back to them" w
   })
 }
 
-// Gives a listing to the agent who has this id.
-fn assign(caller: TestClient, reference: Str, agent: Str) -> Reply {
-  caller.put("/listings/{reference}/agent", json.object().put("agent", agent).finish())
-}
-
 test "exports are listed in pages, newest first" with scenarios {
-  with_agency((cora, _) => {
-    expect describe(cora, "") == 200
+  with_agency(title_and_price(), (cora, _) => {
     for _ in 0..3 { _ = export_file(cora) }
     path = "/portals/homefind/exports"
     first = cora.get("{path}?limit=2")
@@ -1477,8 +1271,7 @@ test "exports are listed in pages, newest first" with scenarios {
 }
 
 test "a file is an attachment, and has its headings even with no rows" with scenarios {
-  with_agency((cora, _) => {
-    expect describe(cora, "") == 200
+  with_agency(title_and_price(), (cora, _) => {
     (first, second) = (stage(cora), stage(cora))
     reply = cora.post("{second}/download", "")
     expect reply.header("content-disposition")
@@ -1490,8 +1283,7 @@ test "a file is an attachment, and has its headings even with no rows" with scen
 }
 
 test "a response has to be in UTF-8" with scenarios {
-  with_agency((cora, ann) => {
-    expect describe(cora, "") == 200
+  with_agency(title_and_price(), (cora, ann) => {
     a = add_cottage(ann)
     file = export_file(cora)
     in_latin_1 = accept_with(cora, file, a, ['R', 'e', 0xe7, 'u'])
@@ -1502,61 +1294,57 @@ test "a response has to be in UTF-8" with scenarios {
 }
 
 test "a later acceptance outranks its export's rejection, but not its not_found" with scenarios {
-  with_agency((cora, ann) => {
-    expect describe(cora, "") == 200
+  with_agency(title_and_price(), (cora, ann) => {
     _ = add_cottage(ann)
     file = export_file(cora)
     (refusal, delivered, left) = each(("rejected", 1, ""), ("not_found", 0, "add"))
-    expect respond(cora, file, "accepted").int_at("delivered") == 1
-    expect respond(cora, file, refusal).int_at("delivered") == 0
-    expect respond(cora, file, "accepted").int_at("delivered") == delivered
+    expect respond_to_all(cora, file, "accepted").int_at("delivered") == 1
+    expect respond_to_all(cora, file, refusal).int_at("delivered") == 0
+    expect respond_to_all(cora, file, "accepted").int_at("delivered") == delivered
     expect export_file(cora).actions() == left
   })
 }
 
 test "a sold listing that's available again is added under the same reference" with scenarios {
-  with_agency((cora, ann) => {
-    expect describe(cora, "") == 200
+  with_agency(title_and_price(), (cora, ann) => {
     a = add_cottage(ann)
-    _ = respond(cora, export_file(cora), "accepted")
-    change(ann, a, sold)
-    _ = respond(cora, export_file(cora), "accepted")
+    _ = respond_to_all(cora, export_file(cora), "accepted")
+    change(ann, a, to_sold)
+    _ = respond_to_all(cora, export_file(cora), "accepted")
 
     change(ann, a, `{"status":"available"}`)
     third = export_file(cora)
     expect third.orders() == ["add {a}"]
-    _ = respond(cora, third, "accepted")
+    _ = respond_to_all(cora, third, "accepted")
     expect export_file(cora).rows.is_empty()
   })
 }
 
 test "only the newest 100 exports can be answered" with scenarios {
-  with_agency((cora, ann) => {
-    expect describe(cora, "") == 200
+  with_agency(title_and_price(), (cora, ann) => {
     a = add_cottage(ann)
     files = List.filled_by(101, _ => export_file(cora))
     expect files.all(file => file.orders() == ["add {a}"])
-    expect respond(cora, files[0], "accepted").status() == 404
-    expect respond(cora, files[1], "accepted").int_at("delivered") == 1
+    expect respond_to_all(cora, files[0], "accepted").status() == 404
+    expect respond_to_all(cora, files[1], "accepted").int_at("delivered") == 1
     expect export_file(cora).rows.is_empty()
   })
 }
 
 test "selling an off-market listing stops a downloaded file only if some portal has parked it"
     with scenarios {
-  with_agency((cora, ann) => {
-    is_parked = each(true, false)
-    expect describe(cora, if is_parked { no_resends } else { resends }) == 200
-    expect describe(cora, "", "nestly") == 201
+  is_parked = each(true, false)
+  with_agency(if is_parked { parks_rejected } else { resends_all }, (cora, ann) => {
+    expect describe(cora, title_and_price(), "nestly") == 201
     a = add_cottage(ann)
-    _ = respond(cora, export_file(cora, "nestly"), "accepted")
-    _ = respond(cora, export_file(cora), "rejected")
+    _ = respond_to_all(cora, export_file(cora, "nestly"), "accepted")
+    _ = respond_to_all(cora, export_file(cora), "rejected")
     expect export_file(cora).rows.is_empty() == is_parked
 
-    change(ann, a, off_market)
+    change(ann, a, to_off_market)
     withdrawal = export_file(cora, "nestly")
     expect withdrawal.orders() == ["withdraw {a}"]
-    change(ann, a, sold)
+    change(ann, a, to_sold)
     if is_parked {
       refused = cora.post("{withdrawal.path}/download", "")
       expect refused.status() == 409 and refused.text_at("error") == "stale"
