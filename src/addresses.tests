@@ -3,21 +3,7 @@ import ./advert { Advert, Problem, translate, Translation }
 import ./listing { Address, Listing, Sentence }
 import ./portal { Column, Field, Portal }
 import ./privacy/hidden_addresses { HiddenAddresses }
-import ./samples { cottage, homefind }
-
-// Its sentences are optional, and an empty `house` is none.
-fn shown(house: Str, street: Str, sentences: [Str] = []) -> Listing {
-  var address = Address { house: none, street, locality: "Ashby", postcode: none, is_hidden: false }
-  if not house.is_empty() { address.house = house }
-  description = sentences.map(text => Sentence { text, is_optional: true })
-  Listing { ..cottage(), title: "A home", address, description }
-}
-
-fn hidden(house: Str, street: Str, sentences: [Str] = []) -> Listing {
-  var listing = shown(house, street, sentences)
-  listing.address.is_hidden = true
-  listing
-}
+import ./samples { hidden_home, homefind, in_locality, shown_home }
 
 // Translates `listing` for a portal that takes every field, in an agency that also has `others`.
 fn exported(listing: Listing, others: [Listing] = []) -> Translation {
@@ -42,50 +28,51 @@ fn held_for(field: Field) -> Translation {
 
 test "a flat is held if its title gives the building" {
   street = each("Flat 3, 12 Elm Street", "Flat 3 12 Elm Street", "Apt B, 12, Elm Street")
-  flat = Listing { ..hidden("", street), title: "Flat at 12 Elm Street" }
+  flat = Listing { ..hidden_home("", street), title: "Flat at 12 Elm Street" }
   expect exported(flat) == held_for(:title)
 }
 
 test "a flat may give its own number, but not the building's" {
-  flat = hidden("Flat 3, 12", "Elm Street", ["Welcome to 12 Elm.", "Flat 3 has a balcony."])
+  flat = hidden_home("Flat 3, 12", "Elm Street", ["Welcome to 12 Elm.", "Flat 3 has a balcony."])
   expect cell(:description, flat) == "Flat 3 has a balcony."
 }
 
 test "a flat may not name its block" {
   sentences = ["Flat 3, Maple Court is on the first floor.", "A maple shades the lawn."]
-  var flat = hidden("Flat 3, Maple Court", "Elm Street", sentences)
+  var flat = hidden_home("Flat 3, Maple Court", "Elm Street", sentences)
   flat.description = [Sentence { text: "Two bedrooms." }] + flat.description
   expect cell(:description, flat) == "Two bedrooms. A maple shades the lawn."
 }
 
 test "a house's name and its street are each hidden, wherever they were typed" {
   (house, street) = each(("", "Rose Cottage, Mill Lane"), ("Rose Cottage, 12", "Mill Lane"))
-  home = hidden(house, street, ["Rose Cottage sits on a bend.", "It is on Mill Ln."])
+  home = hidden_home(house, street, ["Rose Cottage sits on a bend.", "It is on Mill Ln."])
   expect cell(:description, home) == ""
 }
 
 test "a place after the street hides neither less of the street nor the locality" {
   street = each("Elm Street, Ashby", "Elm Street, Little Ashby")
-  home = hidden("12", street, ["At 12 Elm Street.", "In the heart of Ashby."])
+  home = hidden_home("12", street, ["At 12 Elm Street.", "In the heart of Ashby."])
   expect cell(:description, home) == "In the heart of Ashby." and cell(:locality, home) == "Ashby"
 }
 
 test "a neighbor may not give a hidden flat's building" {
-  neighbor = shown("14", "Elm Street", ["Next to 12 Elm St, also for sale.", "On Elm Street."])
-  expect cell(:description, neighbor, [hidden("Flat 3, 12", "Elm Street")]) == "On Elm Street."
+  neighbor = shown_home("14", "Elm Street", ["Next to 12 Elm St, also for sale.", "On Elm Street."])
+  expect cell(:description, neighbor, [hidden_home("Flat 3, 12", "Elm Street")]) == "On Elm Street."
 }
 
 test "a shown flat keeps its address, but may not give the hidden flat's" {
   upstairs =
-    shown("Flat 5, 12", "Elm Street", ["At 12 Elm Street.", "Above Flat 3, 12 Elm Street."])
-  flat = each(hidden("Flat 3, 12", "Elm Street"), hidden("", "Flat 3, 12 Elm Street"))
+    shown_home("Flat 5, 12", "Elm Street", ["At 12 Elm Street.", "Above Flat 3, 12 Elm Street."])
+  flat = each(hidden_home("Flat 3, 12", "Elm Street"), hidden_home("", "Flat 3, 12 Elm Street"))
   expect cell(:street_address, upstairs, [flat]) == "Flat 5, 12 Elm Street"
   expect cell(:description, upstairs, [flat]) == "At 12 Elm Street."
 }
 
 test "a neighbor may not give a hidden house's name with its street" {
-  neighbor = shown("14", "Mill Lane", ["Next to Rose Cottage, Mill Lane.", "On Mill Lane."])
-  expect cell(:description, neighbor, [hidden("", "Rose Cottage, Mill Lane")]) == "On Mill Lane."
+  neighbor = shown_home("14", "Mill Lane", ["Next to Rose Cottage, Mill Lane.", "On Mill Lane."])
+  expect cell(:description, neighbor, [hidden_home("", "Rose Cottage, Mill Lane")])
+    == "On Mill Lane."
 }
 
 test "a house's number is found though something was typed before or after it" {
@@ -99,38 +86,38 @@ test "a house's number is found though something was typed before or after it" {
     ("12 Apt 3", "Elm Street"),
   )
 
-  home = hidden(house, street, ["At 12 Elm Street.", "On Elm Street.", "Welcome to 12 Elm."])
+  home = hidden_home(house, street, ["At 12 Elm Street.", "On Elm Street.", "Welcome to 12 Elm."])
   expect cell(:description, home) == ""
-  neighbor = shown("14", "Elm Street", ["Next to 12 Elm Street.", "On Elm Street."])
+  neighbor = shown_home("14", "Elm Street", ["Next to 12 Elm Street.", "On Elm Street."])
   expect cell(:description, neighbor, [home]) == "On Elm Street."
 }
 
 test "a house's letter isn't taken for part of its street" {
-  expect cell(:description, hidden("", "12-B Elm Street", ["On Elm Street."])) == ""
+  expect cell(:description, hidden_home("", "12-B Elm Street", ["On Elm Street."])) == ""
 }
 
 test "a number may follow its street with no comma" {
-  neighbor = shown("", "Calle Mayor 14", ["Next to Calle Mayor 12.", "On Calle Mayor."])
-  home = hidden("", "Calle Mayor 12", ["On Calle Mayor."])
+  neighbor = shown_home("", "Calle Mayor 14", ["Next to Calle Mayor 12.", "On Calle Mayor."])
+  home = hidden_home("", "Calle Mayor 12", ["On Calle Mayor."])
   expect cell(:description, neighbor, [home]) == "On Calle Mayor."
   expect cell(:description, home) == ""
 }
 
 test "a neighbor may not give a hidden address in a script that has no spaces" {
-  neighbor = shown("", "中山路5号", ["位于中山路3号附近。", "位于中山路。"])
-  expect cell(:description, neighbor, [hidden("", "中山路3号")]) == "位于中山路。"
+  neighbor = shown_home("", "中山路5号", ["位于中山路3号附近。", "位于中山路。"])
+  expect cell(:description, neighbor, [hidden_home("", "中山路3号")]) == "位于中山路。"
 }
 
 test "a direction is found in its long form and its short one" {
   street = each("North Main Street", "N. Main St")
   text = each("12 North Main Street", "12 N Main St")
-  expect cell(:description, shown("14", street, [text]), [hidden("12", street)]) == ""
-  expect cell(:description, hidden("12", street, ["At 12 North Main.", "At 12 N Main."])) == ""
+  expect cell(:description, shown_home("14", street, [text]), [hidden_home("12", street)]) == ""
+  expect cell(:description, hidden_home("12", street, ["At 12 North Main.", "At 12 N Main."])) == ""
 }
 
 test "Apt is found as Apartment" {
-  upstairs = shown("Apt 5", "Maple Court", ["Above Apartment 3, Maple Court."])
-  expect cell(:description, upstairs, [hidden("Apt 3", "Maple Court")]) == ""
+  upstairs = shown_home("Apt 5", "Maple Court", ["Above Apartment 3, Maple Court."])
+  expect cell(:description, upstairs, [hidden_home("Apt 3", "Maple Court")]) == ""
 }
 
 // The tests below put an address together from known parts, in each way that an agent might type
@@ -222,7 +209,7 @@ fn Home.listing(self, flat: Str) -> Listing {
 
   split = Int(@parts_in_house) % parts.size
   if @place is not :no_place { parts.push(@place.typed) }
-  hidden(parts[..split].join(@divider.typed), parts[split..].join(@divider.typed))
+  hidden_home(parts[..split].join(@divider.typed), parts[split..].join(@divider.typed))
 }
 
 // What no advert may say, unless it's showing its own address in the same building.
@@ -286,10 +273,10 @@ test "a hidden listing gives no part of its address, however that was typed" (ho
 
 test "no other listing gives a hidden building, however that was typed" (home: Home) {
   others = [home.listing(home.flat.typed)]
-  neighbor = shown("14", home.street.typed)
+  neighbor = shown_home("14", home.street.typed)
   for text in home.giveaways() {
     expect_screened(text, neighbor, others)
-    expect_screened(text, hidden("5", "Quay Side"), others)
+    expect_screened(text, hidden_home("5", "Quay Side"), others)
   }
 
   expect_kept("On {home.street.typed}.", neighbor, others)
@@ -318,21 +305,22 @@ test "hiding one flat never holds back another for showing its own address" (
 }
 
 test "a flat keeps its locality and postcode, though they were typed in a hidden street" {
-  flat = hidden("", "Flat 3, 12 Elm Street, Camden, London, N1 2AB")
-  var upstairs = shown("Flat 5, 12", "Elm Street")
+  flat = hidden_home("", "Flat 3, 12 Elm Street, Camden, London, N1 2AB")
+  var upstairs = shown_home("Flat 5, 12", "Elm Street")
   upstairs.address.locality = "Camden, London"
   upstairs.address.postcode = "N1 2AB"
   expect_kept("At 12 Elm Street, Camden, London.", upstairs, [flat])
 
-  var neighbor = each(shown("14", "Elm Street"), hidden("14", "Elm Street"))
+  var neighbor = each(shown_home("14", "Elm Street"), hidden_home("14", "Elm Street"))
   neighbor.address.postcode = "N1 2AB"
   expect cell(:postcode, neighbor, [flat]) == "N1 2AB"
 }
 
 test "a hidden address isn't a listing's own for being in its locality" {
-  var neighbor = shown("14", "Elm Street")
+  var neighbor = shown_home("14", "Elm Street")
   neighbor.address.locality = each("12 Elm Street", "Next to 12 Elm Street")
-  expect exported(neighbor, [hidden(each("12", "Flat 3, 12"), "Elm Street")]) == held_for(:locality)
+  expect exported(neighbor, [hidden_home(each("12", "Flat 3, 12"), "Elm Street")])
+    == held_for(:locality)
 }
 
 test "no other listing gives a hidden flat with its building" {
@@ -343,29 +331,32 @@ test "no other listing gives a hidden flat with its building" {
     ("12 Elm Street, Apt 3, Ashby", "12 Elm St, Apt 3"),
   )
 
-  expect_screened(text, shown("", street.replace("3", "5")), [hidden("", street)])
+  expect_screened(text, shown_home("", street.replace("3", "5")), [hidden_home("", street)])
 }
 
 test "a number that ends an address is only hidden with the part before it" {
-  (neighbor, home) = (shown("", "Calle Mayor, 14"), hidden("", "Calle Mayor, 12, Ashby"))
+  (neighbor, home) = (shown_home("", "Calle Mayor, 14"), hidden_home("", "Calle Mayor, 12, Ashby"))
   expect_screened("Calle Mayor 12", neighbor, [home])
   expect_kept("On Calle Mayor, with 12 windows.", neighbor, [home])
 }
 
 test "a flat's number of two pieces is read both ways" {
-  neighbor = shown("14", "Elm Street")
-  expect_screened("Maple Court, Elm St", neighbor, [hidden("Flat 2/1, Maple Court", "Elm Street")])
+  neighbor = shown_home("14", "Elm Street")
+  expect_screened("Maple Court, Elm St", neighbor, [
+    hidden_home("Flat 2/1, Maple Court", "Elm Street"),
+  ])
   house = each("Unit 3/12", "12, Flat 2/1", "Flat 2/1, 12", "3, 12")
-  expect_screened("12 Elm St", neighbor, [hidden(house, "Elm Street")])
+  expect_screened("12 Elm St", neighbor, [hidden_home(house, "Elm Street")])
 }
 
 test "a neighbor may name the street and the place that follow a hidden number" {
-  flat = hidden("Flat 3, 12", "Elm Street, Little Ashby")
-  expect_kept("On Elm Street, Little Ashby.", shown("14", "Elm Street"), [flat])
+  flat = hidden_home("Flat 3, 12", "Elm Street, Little Ashby")
+  expect_kept("On Elm Street, Little Ashby.", shown_home("14", "Elm Street"), [flat])
 }
 
 test "Flat 1, 2 Elm Street shows its own address, but may not give a hidden number 12" {
-  (flat, home) = (shown("Flat 1, 2", "Elm Street"), hidden(each("12", "Flat 3, 12"), "Elm Street"))
+  (flat, home) =
+    (shown_home("Flat 1, 2", "Elm Street"), hidden_home(each("12", "Flat 3, 12"), "Elm Street"))
   expect cell(:street_address, flat, [home]) == "Flat 1, 2 Elm Street"
   expect_screened("12 Elm Street", flat, [home])
 }
@@ -382,8 +373,8 @@ table Digits | typed: Str {
 test "a listing may give a hidden building exactly if that's where it is" {
   (flat, number) = (each(Digits.all).typed, each(Digits.all).typed)
   (hidden_flat, hidden_number) = (each(Digits.all).typed, each(Digits.all).typed)
-  listing = shown("Flat {flat}, {number}", "Elm Street")
-  others = [hidden("Flat {hidden_flat}, {hidden_number}", "Elm Street")]
+  listing = shown_home("Flat {flat}, {number}", "Elm Street")
+  others = [hidden_home("Flat {hidden_flat}, {hidden_number}", "Elm Street")]
 
   expect cell(:street_address, listing, others) == "Flat {flat}, {number} Elm Street"
   for (text, is_own) in [
@@ -419,8 +410,8 @@ test "another listing may give an address exactly if it isn't the hidden one" (
   given: u8,
 ) {
   custom = each(Custom.all)
-  home = hidden("", custom.address(number) + each("", ", Ashby"))
-  elsewhere = shown("5", "Quay Side")
+  home = hidden_home("", custom.address(number) + each("", ", Ashby"))
+  elsewhere = shown_home("5", "Quay Side")
   for near in [number, given] {
     text = ["近", custom.address(near), "近"].join(custom.space)
     if near == number {
@@ -444,10 +435,6 @@ table District | typed: Str              | respelled: Str {
   unspaced     | "朝阳区，北京"          | "朝阳区北京"
 }
 
-fn in_locality(listing: Listing, locality: Str) -> Listing {
-  Listing { ..listing, address: Address { ..listing.address, locality } }
-}
-
 fn Home.listing_in(self, district: District) -> Listing {
   var listing = @listing(@flat.typed)
   listing.address.street = "{listing.address.street}{@divider.typed}{district.typed}"
@@ -465,7 +452,7 @@ test "a hidden address costs no listing the name of its own locality" (
   is_hidden: Bool,
 ) {
   others = [home.listing_in(district)]
-  var elsewhere = shown("5", "Quay Side")
+  var elsewhere = shown_home("5", "Quay Side")
   elsewhere.address.is_hidden = is_hidden
   for locality in [Text(district.typed), Text(district.respelled), "By {district.typed}, UK"] {
     local = in_locality(elsewhere, locality)
@@ -486,7 +473,7 @@ test "a numbered part or a whole address counts even in a locality" (
   var texts: List<Text> = [words([secret.address.house else "", secret.address.street])]
   if home.number is not :unnumbered { texts.append(home.giveaways()) }
 
-  var elsewhere = shown("5", "Quay Side")
+  var elsewhere = shown_home("5", "Quay Side")
   elsewhere.address.is_hidden = is_hidden
   for text in texts {
     expect exported(in_locality(elsewhere, text), [secret]) == held_for(:locality)
@@ -507,9 +494,10 @@ test "parts count in a locality if they're a whole address, or have its flat or 
   )
 
   // For this one they're only two unnumbered parts, which mustn't let the other's address out.
-  longer = hidden("The Annex", "Rose Cottage, Mill Lane, Camden")
-  others = each([hidden(house, street), longer], [longer, hidden(house, street)])
-  expect exported(in_locality(shown("5", "Quay Side"), locality), others) == held_for(:locality)
+  longer = hidden_home("The Annex", "Rose Cottage, Mill Lane, Camden")
+  others = each([hidden_home(house, street), longer], [longer, hidden_home(house, street)])
+  expect exported(in_locality(shown_home("5", "Quay Side"), locality), others)
+    == held_for(:locality)
 }
 
 test "a hidden listing's locality doesn't let it give its own address" {
@@ -518,7 +506,7 @@ test "a hidden listing's locality doesn't let it give its own address" {
     ("Elm Street, N Shields, S Tyne", "North Shields, South Tyne"),
   )
 
-  expect exported(in_locality(hidden("12", street), locality)) == held_for(:locality)
+  expect exported(in_locality(hidden_home("12", street), locality)) == held_for(:locality)
 }
 
 test "a house and its street are hidden, whatever else was typed with them" {
@@ -532,22 +520,22 @@ test "a house and its street are hidden, whatever else was typed with them" {
     ("12", "गांधी रोड, करोल बाग", "12 गांधी रोड पर घर।"),
   )
 
-  home = hidden(house, street)
+  home = hidden_home(house, street)
   expect_screened(text, home, [])
-  expect_screened(text, shown("1", "Oak Road"), [home])
+  expect_screened(text, shown_home("1", "Oak Road"), [home])
 }
 
 test "a hidden listing may not give its house and street in a web address" {
-  expect_screened("www.7StJohnsRoad.example", hidden("7", "St Johns Road"), [])
+  expect_screened("www.7StJohnsRoad.example", hidden_home("7", "St Johns Road"), [])
 }
 
 test "a house and its street hide no other house, and no flat's number" {
-  others = [hidden("12", "Elm Street Suite 3"), hidden("Flat 3", "Elm Street")]
-  upstairs = shown("12", "Elm Street Suite 5")
+  others = [hidden_home("12", "Elm Street Suite 3"), hidden_home("Flat 3", "Elm Street")]
+  upstairs = shown_home("12", "Elm Street Suite 5")
   expect cell(:street_address, upstairs, others) == "12 Elm Street Suite 5"
   expect_kept("View 12 Elm Street today.", upstairs, others)
   for text in ["Close to Elm Street.", "Opposite 112 Elm Street.", "Opposite 3 Elm Street."] {
-    expect_kept(text, shown("1", "Oak Road"), others)
+    expect_kept(text, shown_home("1", "Oak Road"), others)
   }
 }
 
@@ -596,7 +584,7 @@ fn Premises.listing(self) -> Listing {
     @opening.typed + endings[Int(@ending) % endings.size],
   ])
 
-  hidden(house.replace("#", @given()), street)
+  hidden_home(house.replace("#", @given()), street)
 }
 
 fn Premises.giveaways(self) -> List<Text> {
@@ -606,13 +594,13 @@ fn Premises.giveaways(self) -> List<Text> {
 test "no listing gives a hidden number with its street's first two words" (premises: Premises) {
   home = premises.listing()
   for text in premises.giveaways() {
-    expect_screened(text, shown("1", "Oak Road"), [home])
-    expect_screened(text, hidden("1", "Oak Road"), [home])
+    expect_screened(text, shown_home("1", "Oak Road"), [home])
+    expect_screened(text, hidden_home("1", "Oak Road"), [home])
     expect_screened(text, home, [])
     expect_screened("#See{text.replace(" ", "").replace(",", "")}Today", home, [])
   }
 
-  (number, opening, neighbor) = (premises.given(), premises.opening, shown("1", "Oak Road"))
+  (number, opening, neighbor) = (premises.given(), premises.opening, shown_home("1", "Oak Road"))
   expect_kept("{number} {opening.other}", neighbor, [home])
 
   // Where "75 St" is all of a part, it reads as a house and its street, whatever comes before it.
@@ -643,14 +631,14 @@ test "a pasted link or HTML may not give a hidden address" {
     ("King's Road", "12 King&#39;s Road"),
   )
 
-  home = hidden("12", street)
-  for listing in [home, shown("1", "Oak Road")] { expect_screened(text, listing, [home]) }
+  home = hidden_home("12", street)
+  for listing in [home, shown_home("1", "Oak Road")] { expect_screened(text, listing, [home]) }
 }
 
 test "other escapes are exported as they were typed, even malformed ones" {
   text = "100% new, see https://agency.example/Spring%20Brochure.pdf &amp; %ZZ %FF &#99999999;"
-  home = hidden("12", each("Elm Street", "King's Road"))
-  for listing in [home, shown("1", "Oak Road")] { expect_allowed(text, listing, [home]) }
+  home = hidden_home("12", each("Elm Street", "King's Road"))
+  for listing in [home, shown_home("1", "Oak Road")] { expect_allowed(text, listing, [home]) }
 }
 
 type Escape = unescaped | percent | lower_percent | decimal | padded | hex | named
@@ -683,19 +671,19 @@ test "a text gives an address however it's escaped, and whatever is malformed be
   street =
     each("Elm Street", "King's Road", "Bell & Book Lane", "Rue Émile Zola", "中山路", "𠮷田町")
   (home, malformed) =
-    (hidden("12", street), each("", "100%", "%FF", "%E4%B8", "&#xD800;", "&#", "&"))
+    (hidden_home("12", street), each("", "100%", "%FF", "%E4%B8", "&#xD800;", "&#", "&"))
   for (number, is_held) in [("12", true), ("13", false)] {
     text = malformed + escaped(" {number} {street} ", escapes) + malformed
-    expect (cell(:description, shown("1", "Oak Road", [text]), [home]) == "") == is_held
-    expect cell(:description, hidden("12", street, [text])) == ""
+    expect (cell(:description, shown_home("1", "Oak Road", [text]), [home]) == "") == is_held
+    expect cell(:description, hidden_home("12", street, [text])) == ""
   }
 }
 
 test "a text is only decoded once" {
   space =
     each("%2520", "&amp;nbsp;", "%26nbsp;", "&#37;20", "&amp;#32;", "&#32", "&#+32;", "&emsp;")
-  home = hidden("12", "Elm Street")
-  for listing in [home, shown("1", "Oak Road")] {
+  home = hidden_home("12", "Elm Street")
+  for listing in [home, shown_home("1", "Oak Road")] {
     expect_kept("12{space}Elm{space}Street", listing, [home])
   }
 }
@@ -703,8 +691,8 @@ test "a text is only decoded once" {
 test "a listing keeps its own address and locality, though they were pasted with escapes" {
   escapes: Escapes = [each(Escape.percent, :decimal, :named)]
   street = escaped("King's Road", escapes)
-  upstairs = in_locality(shown("Flat 5, 12", street), escaped("Camden, London", escapes))
-  others = [hidden("Flat 3, 12", "King's Road, Camden, London")]
+  upstairs = in_locality(shown_home("Flat 5, 12", street), escaped("Camden, London", escapes))
+  others = [hidden_home("Flat 3, 12", "King's Road, Camden, London")]
   expect cell(:street_address, upstairs, others) == "Flat 5, 12 {street}"
 }
 
@@ -716,7 +704,7 @@ test "one number gives no address, however it runs a house's and a street's digi
 ) {
   street = each("E # St", "# St", "E # S, Apt 4", "#", "# 1", "#-1").replace("#", "{block}")
   home = Listing {
-    ..hidden(each("{house}", "Flat 3, {house}"), street),
+    ..hidden_home(each("{house}", "Flat 3, {house}"), street),
     price: none,
     bedrooms: none,
   }
@@ -726,7 +714,7 @@ test "one number gives no address, however it runs a house's and a street's digi
     (pointed, grouped) = ("{digits[..1]}.{digits[1..]}", price.with_commas())
     for number in [digits, pointed, grouped, "{house},{block}"] {
       text = "Now £{number}!"
-      expect_allowed(text, Listing { ..shown("1", "Oak Road"), price }, [home])
+      expect_allowed(text, Listing { ..shown_home("1", "Oak Road"), price }, [home])
       if text.contains(street) {
         expect_screened(text, home, [])
       } else {
@@ -738,7 +726,7 @@ test "one number gives no address, however it runs a house's and a street's digi
 
 test "two numbers may still give an address, even beside one that has their digits" {
   text = each("5 75", "5/75", "5, 75", "5 75 for 575000", "5,75 or 5-75")
-  expect_screened(text, hidden("5", "E 75 St"), [])
-  expect_screened(text, shown("1", "Oak Road"), [hidden("5", "75")])
-  expect_screened("5 1.2", shown("1", "Oak Road"), [hidden("5", "1.2")])
+  expect_screened(text, hidden_home("5", "E 75 St"), [])
+  expect_screened(text, shown_home("1", "Oak Road"), [hidden_home("5", "75")])
+  expect_screened("5 1.2", shown_home("1", "Oak Road"), [hidden_home("5", "1.2")])
 }

@@ -63,18 +63,18 @@ test "a hidden address is left out, with any optional sentence that gives it" {
 }
 
 test "a listing is held if its hidden address is in anything else" {
-  hidden = hidden_cottage()
-  expect translate_alone(Listing { ..hidden, title: "Gem on elm st" }, homefind())
+  listing = hidden_cottage()
+  expect translate_alone(Listing { ..listing, title: "Gem on elm st" }, homefind())
     == held_for(:reveals_address, "Headline")
   expect translate_alone(
-    Listing { ..hidden, description: [Sentence { text: "On Elm St." }] },
+    Listing { ..listing, description: [Sentence { text: "On Elm St." }] },
     homefind(),
   ) == held_for(:reveals_address, "Text")
-  expect translate_alone(Listing { ..hidden, energy_rating: "C (12 Elm)" }, every_field())
+  expect translate_alone(Listing { ..listing, energy_rating: "C (12 Elm)" }, every_field())
     == held_for(:reveals_address, "energy_rating")
 
   halves = ["See the elm.", "Street parking."].map(text => Sentence { text, is_optional: true })
-  expect translate_alone(Listing { ..hidden, description: halves }, homefind())
+  expect translate_alone(Listing { ..listing, description: halves }, homefind())
     == held_for(:reveals_address, "Text")
 }
 

@@ -5,8 +5,8 @@ import server/access_test { Customer }
 import server/request_search
 import server/scenarios { anonymous, kill, Reply, start, TestClient }
 import server/two_worlds
-import ./listing { Address, Listing, Sentence }
-import ./samples { cottage }
+import ./listing { Listing, Sentence }
+import ./samples { cottage, hidden_home, in_locality, optional, shown_home }
 import ./scenes/agency {
   add, add_agent, add_cottage, assign, casa_export, change, counts, describe, download, export_file,
   File, log_in, new_agent, respond, respond_to_all, stage, standings, to_hidden, to_off_market,
@@ -225,7 +225,7 @@ test "rewording a listing whose address is hidden stops even a downloaded export
 test "a correction stops each export that hasn't been downloaded, and no other" with scenarios {
   with_agency(without_limits(), (cora, ann) => {
     expect describe(cora, without_limits(), "nestly") == 201
-    reference = add(ann, Listing { ..home("12", "Elm Street"), price: 25_000 })
+    reference = add(ann, Listing { ..shown_home("12", "Elm Street"), price: 25_000 })
     paths = [stage(cora), stage(cora, "nestly")]
     change(ann, reference, `{"price":250000}`)
     for path in paths {
@@ -284,10 +284,10 @@ test "a correction that's made while an export is being staged isn't missed" wit
 
 test "a staged export outlasts whatever changes no listing's details" with scenarios {
   with_agency(without_limits(), (cora, ann) => {
-    reference = add(ann, home("12", "Elm Street"))
+    reference = add(ann, shown_home("12", "Elm Street"))
     path = stage(cora)
 
-    _ = add(ann, home("14", "Elm Street"))
+    _ = add(ann, shown_home("14", "Elm Street"))
     change(ann, reference, `{"price":250000}`)
     expect assign(cora, reference, add_agent(cora, "bo")).status() == 200
     expect describe(cora, with_limits()) == 200
@@ -491,13 +491,6 @@ test "a listing can be deleted once it's withdrawn, and late responses are still
   })
 }
 
-fn home(house: Str, street: Str, locality: Str = "Ashby", is_hidden: Bool = false) -> Listing {
-  address = Address { house, street, locality, postcode: none, is_hidden }
-  Listing { ..cottage(), title: "A home", description: [], address }
-}
-
-fn optional(text: Str) -> Sentence { Sentence { text, is_optional: true } }
-
 fn sell_and_delete(cora: TestClient, reference: Str) {
   change(cora, reference, to_sold)
   expect respond_to_all(cora, export_file(cora), "accepted").status() == 200
@@ -508,12 +501,12 @@ const dropped_neighbor = `[{"text":"Next to 12 Elm Street.","reason":"reveals_ad
 
 test "a hidden address is still screened once its listing is deleted" with scenarios {
   with_agency(without_limits(), (cora, ann) => {
-    twelve = add(ann, home("12", "Elm Street", is_hidden: true))
+    twelve = add(ann, hidden_home("12", "Elm Street"))
     description: List<Sentence> = [
       Sentence { text: "Two bedrooms." },
       optional("Next to 12 Elm Street."),
     ]
-    _ = add(ann, Listing { ..home("14", "Elm Street"), description })
+    _ = add(ann, Listing { ..shown_home("14", "Elm Street"), description })
     _ = respond_to_all(cora, export_file(cora), "accepted")
     sell_and_delete(cora, twelve)
     kill()
@@ -524,8 +517,8 @@ test "a hidden address is still screened once its listing is deleted" with scena
     expect ann.get(file.path).json_at("listings.0.dropped") == dropped_neighbor
     expect cora.get("/listings").int_at("listings.size") == 1
 
-    _ = add(ann, Listing { ..home("16", "Elm Street"), title: "We sold 12 Elm St" })
-    _ = add(ann, home("12", "Elm Street"))
+    _ = add(ann, Listing { ..shown_home("16", "Elm Street"), title: "We sold 12 Elm St" })
+    _ = add(ann, shown_home("12", "Elm Street"))
     next = export_file(cora)
     expect next.adverts() == ["add|A home||12 Elm Street|Ashby|250000"]
     expect ann.get(next.path).json_at("listings.1.problems")
@@ -535,8 +528,12 @@ test "a hidden address is still screened once its listing is deleted" with scena
 
 test "deleting a listing doesn't stop a staged export" with scenarios {
   with_agency(with_limits(), (cora, ann) => {
-    twelve = add(ann, home("12", "Elm Street", is_hidden: true))
-    _ = add(ann, Listing { ..home("14", "Elm Street"), description: [optional("By 12 Elm St.")] })
+    twelve = add(ann, hidden_home("12", "Elm Street"))
+    _ = add(ann, Listing {
+      ..shown_home("14", "Elm Street"),
+      description: [optional("By 12 Elm St.")],
+    })
+
     change(ann, twelve, to_sold)
     path = stage(cora)
     expect cora.delete("/listings/{twelve}").status() == 204
@@ -548,30 +545,30 @@ test "deleting a listing doesn't stop a staged export" with scenarios {
 
 test "an address that's shown when its listing is deleted may be given" with scenarios {
   with_agency(without_limits(), (cora, ann) => {
-    twelve = add(ann, home("12", "Elm Street", is_hidden: each(false, true)))
+    twelve = add(ann, each(shown_home("12", "Elm Street"), hidden_home("12", "Elm Street")))
     change(ann, twelve, `{"address":{"is_hidden":false}}`)
     sell_and_delete(cora, twelve)
 
     description: List<Sentence> = [optional("Next to 12 Elm Street.")]
-    _ = add(ann, Listing { ..home("14", "Elm Street"), description })
+    _ = add(ann, Listing { ..shown_home("14", "Elm Street"), description })
     expect export_file(cora).adverts()
       == ["add|A home|Next to 12 Elm Street.|14 Elm Street|Ashby|250000"]
   })
 }
 
 fn hidden_in_camden() -> Listing {
-  home("12", "Elm Street, Camden, London", "NW1", is_hidden: true)
+  in_locality(hidden_home("12", "Elm Street, Camden, London"), "NW1")
 }
 
 test "a district that's typed in a hidden street doesn't withdraw the listings in it"
     with scenarios {
   with_agency(without_limits(), (cora, ann) => {
     _ = add(ann, Listing {
-      ..home("7", "Oak Road", "Camden, London"),
+      ..in_locality(shown_home("7", "Oak Road"), "Camden, London"),
       title: "Flat in Camden, London",
     })
 
-    _ = add(ann, home("9", "Oak Road", "Camden, London", is_hidden: true))
+    _ = add(ann, in_locality(hidden_home("9", "Oak Road"), "Camden, London"))
     expect respond_to_all(cora, export_file(cora), "accepted").int_at("delivered") == 2
 
     _ = add(ann, hidden_in_camden())
@@ -585,7 +582,11 @@ test "a listing may name its district, but not a hidden house in it" with scenar
       optional("In Camden, London."),
       optional("Near 12 Elm Street, Camden, London."),
     ]
-    seven = add(ann, Listing { ..home("7", "Oak Road", "Camden, London"), description })
+    seven = add(ann, Listing {
+      ..in_locality(shown_home("7", "Oak Road"), "Camden, London"),
+      description,
+    })
+
     _ = add(ann, hidden_in_camden())
     inspected = ann.get(stage(cora))
     expect inspected.text_at("listings.0.fields.description") == "In Camden, London."
@@ -1044,12 +1045,12 @@ test "a refusal is outdated once its listing is deleted" with scenarios {
 
 test "a row that takes an advert or an address down isn't parked" with scenarios {
   with_agency(with_codes(resends_rejected: false), (cora, _) => {
-    a = add(cora, home("12", "Elm Street"))
+    a = add(cora, shown_home("12", "Elm Street"))
     description: List<Sentence> = [optional("Next door to 12 Elm Street.")]
-    b = add(cora, Listing { ..home("1", "Oak Road"), description })
-    c = add(cora, home("2", "Oak Road"))
-    d = add(cora, home("3", "Oak Road"))
-    e = add(cora, home("4", "Oak Road"))
+    b = add(cora, Listing { ..shown_home("1", "Oak Road"), description })
+    c = add(cora, shown_home("2", "Oak Road"))
+    d = add(cora, shown_home("3", "Oak Road"))
+    e = add(cora, shown_home("4", "Oak Road"))
     expect counts(respond_to_all(cora, export_file(cora), "OK")) == (5, 0, 0)
 
     for (reference, patch) in [
@@ -1061,7 +1062,7 @@ test "a row that takes an advert or an address down isn't parked" with scenarios
       change(cora, reference, patch)
     }
 
-    f = add(cora, home("9", "Yew Lane", is_hidden: true))
+    f = add(cora, hidden_home("9", "Yew Lane"))
     urgent: List<Text> = ["change {a}", "change {b}", "withdraw {c}", "withdraw {d}"]
     second = export_file(cora)
     expect second.orders() == urgent + ["change {e}", "add {f}"]
@@ -1080,7 +1081,7 @@ test "a row that takes an advert or an address down isn't parked" with scenarios
 
 test "a price that has a hidden house's and street's digits withdraws nothing" with scenarios {
   with_agency(with_codes(), (cora, _) => {
-    a = add(cora, Listing { ..home("5", "E 75 St", is_hidden: true), price: 600_000 })
+    a = add(cora, Listing { ..hidden_home("5", "E 75 St"), price: 600_000 })
     expect counts(respond(cora, export_file(cora), ["{a},OK,"])) == (1, 0, 0)
     change(cora, a, `{"price":575000,"description":[{"text":"Now 575000."}]}`)
     expect export_file(cora).adverts() == ["change|A home|Now 575000.|||575000"]
@@ -1092,7 +1093,7 @@ test "a price that has a hidden house's and street's digits withdraws nothing" w
 
 test "a postcode that has a hidden house's and street's digits is exported" with scenarios {
   with_agency(with_codes(), (cora, _) => {
-    var listing = home("100", "W 23 St", is_hidden: true)
+    var listing = hidden_home("100", "W 23 St")
     listing.address.postcode = "10023"
     _ = add(cora, listing)
     expect export_file(cora).adverts() == ["add|A home|||10023|250000"]

@@ -38,3 +38,23 @@ pub fn homefind() -> Portal {
     ],
   }
 }
+
+// Its sentences are optional, and an empty `house` is none.
+pub fn shown_home(house: Str, street: Str, sentences: [Str] = []) -> Listing {
+  var address = Address { house: none, street, locality: "Ashby", postcode: none, is_hidden: false }
+  if not house.is_empty() { address.house = house }
+  description = sentences.map(text => Sentence { text, is_optional: true })
+  Listing { ..cottage(), title: "A home", address, description }
+}
+
+pub fn hidden_home(house: Str, street: Str, sentences: [Str] = []) -> Listing {
+  var listing = shown_home(house, street, sentences)
+  listing.address.is_hidden = true
+  listing
+}
+
+pub fn in_locality(listing: Listing, locality: Str) -> Listing {
+  Listing { ..listing, address: Address { ..listing.address, locality } }
+}
+
+pub fn optional(text: Str) -> Sentence { Sentence { text, is_optional: true } }
