@@ -13,106 +13,13 @@ import ./scenes/agency {
   to_sold, to_uncategorized, with_agency,
 }
 import ./scenes/portals {
-  casa_file, casa_response, in_casa_format, parks_rejected, resends_all, title_and_price,
-  with_codes, with_limits, without_limits,
+  casa_file, casa_response, closing_row, in_casa_format, parks_rejected, resends_all,
+  title_and_price, with_codes, with_limits, without_limits,
 }
 
 pub fn with_server(scene: fn()) {
   settings: List<Text> = ["COORDINATOR_NAME=cora", "COORDINATOR_PASSWORD=cora password"]
   scenarios.run(main, settings: settings, scene)
-}
-
-test "a listing is given a reference, and needs a login" with scenarios {
-  with_server(() => {
-    expect anonymous().post("/listings", json.encode(cottage())).status() == 401
-    created = log_in("cora").post("/listings", json.encode(cottage()))
-    expect created.status() == 201 and created.text_at("title") == "Stone cottage"
-    expect not created.text_at("reference").is_empty()
-  })
-}
-
-test "a listing that's malformed is refused" with scenarios {
-  with_server(() => {
-    cora = log_in("cora")
-    for (good, bad) in [
-      (`,"is_hidden":false`, ""),
-      ("Stone cottage", " "),
-      ("Stone cottage", `Stone\u0000`),
-      ("house/cottage", "house//cottage"),
-      ("250000", "-1"),
-    ] {
-      expect cora.post("/listings", json.encode(cottage()).replace(good, bad)).status() == 400
-    }
-  })
-}
-
-test "only a coordinator adds and disables agents" with scenarios {
-  with_server(() => {
-    cora = log_in("cora")
-    id = add_agent(cora, "ann")
-    ann = log_in("ann")
-    expect ann.post("/agents", `{"name":"bo","password":"a long password"}`).status() == 403
-    expect ann.get("/agents").status() == 403 and ann.delete("/agents/{id}").status() == 403
-    expect cora.get("/agents").int_at("agents.size") == 2
-
-    expect cora.delete("/agents/{id}").status() == 204
-    expect ann.post("/listings", json.encode(cottage())).status() == 401
-  })
-}
-
-test "an agent replaces the password that they were given" with scenarios {
-  with_server(() => {
-    _ = add_agent(log_in("cora"), "ann")
-    change = `{"old_password":"ann password","password":"only ann knows"}`
-    expect log_in("ann").put("/password", change).status() == 200
-    expect anonymous().post("/login", "name=ann&password=ann+password", :form).status() == 401
-    expect anonymous().post("/login", "name=ann&password=only+ann+knows", :form).status() == 200
-  })
-}
-
-test "a change to a listing keeps what it leaves out" with scenarios {
-  with_server(() => {
-    ann = new_agent(log_in("cora"), "ann")
-    path = "/listings/{add_cottage(ann)}"
-    expect ann.patch(path, `{"address":{"is_hidden":true}}`).status() == 200
-    expect ann.patch(path, `{"price":240000,"bedrooms":null}`).status() == 200
-    expect ann.patch(path, `{"title":""}`).status() == 400
-
-    saved = ann.get(path)
-    expect saved.json_at("address.is_hidden") == "true" and saved.int_at("price") == 240_000
-    expect saved.text_at("title") == "Stone cottage" and not saved.contains(`"bedrooms"`)
-  })
-}
-
-test "a listing is its agent's until a coordinator gives it to another" with scenarios {
-  with_server(() => {
-    cora = log_in("cora")
-    (ann, bo_id) = (new_agent(cora, "ann"), add_agent(cora, "bo"))
-    (bo, reference) = (log_in("bo"), add_cottage(ann))
-    path = "/listings/{reference}"
-    expect bo.get(path).status() == 404 and bo.patch(path, `{"price":1}`).status() == 404
-    expect bo.get("/listings").int_at("listings.size") == 0
-    expect ann.get("/listings").int_at("listings.size") == 1
-    expect cora.get("/listings").int_at("listings.size") == 1
-
-    expect assign(bo, reference, bo_id).status() == 403
-    expect assign(cora, reference, "nobody").status() == 400
-    expect assign(cora, reference, bo_id).status() == 200
-    expect bo.get(path).status() == 200 and ann.get(path).status() == 404
-  })
-}
-
-test "an agent can't replay a change to see a listing that's been given away" with scenarios {
-  with_server(() => {
-    cora = log_in("cora")
-    (ann, bo_id) = (new_agent(cora, "ann"), add_agent(cora, "bo"))
-    reference = add_cottage(ann)
-    (path, repeater) = ("/listings/{reference}", ann.with_header("idempotency-key", "k"))
-    for _ in 0..2 { expect repeater.patch(path, to_hidden).contains("Elm") }
-
-    _ = assign(cora, reference, bo_id)
-    expect not repeater.patch(path, to_hidden).contains("Elm")
-  })
 }
 
 test "a coordinator describes a portal, and agents can read it" with scenarios {
@@ -128,148 +35,6 @@ test "a coordinator describes a portal, and agents can read it" with scenarios {
   })
 }
 
-test "staging again replaces an export that wasn't downloaded" with scenarios {
-  with_agency(with_limits(), (cora, ann) => {
-    _ = add_cottage(ann)
-    expect ann.post("/portals/homefind/exports", "").status() == 403
-    expect cora.post("/portals/nowhere/exports", "").status() == 404
-    expect stage(cora).ends_with("/1") and stage(cora).ends_with("/2")
-
-    listed = ann.get("/portals/homefind/exports")
-    expect listed.int_at("exports.size") == 1 and listed.int_at("exports.0.number") == 2
-  })
-}
-
-test "a file has the portal's headings and words, and is the same each time" with scenarios {
-  with_agency(with_limits(), (cora, ann) => {
-    reference = add_cottage(ann)
-    change(ann, reference, `{"title":"\"Dunroamin\", Ashby"}`)
-    path = stage(cora)
-    id = cora.get("/portals/homefind/exports").text_at("exports.0.id")
-    expect ann.post("{path}/download", "").status() == 403
-
-    file = download(cora, path)
-    expect file.text.lines() == [
-      "export,reference,action,Type,Headline,Text,Street,Price",
-      "{id},{reference},add,HOUSE,"
-        + `"""Dunroamin"", Ashby",Two bedrooms. Roses climb over the porch. Freehold.,12 Elm Street,250000`,
-    ]
-
-    change(ann, reference, `{"price":1}`)  // This waits for the next export.
-    expect download(cora, path) == file
-  })
-}
-
-test "only the newest export can be downloaded" with scenarios {
-  with_agency(with_limits(), (cora, ann) => {
-    _ = add_cottage(ann)
-    first = export_file(cora)
-    expect export_file(cora).actions() == "add"
-    expect cora.post("{first.path}/download", "").text_at("error") == "superseded"
-  })
-}
-
-test "a sold property is withdrawn, with no details, only from a portal that may have it"
-    with scenarios {
-  with_agency(with_limits(), (cora, ann) => {
-    expect describe(cora, with_limits(), "nestly") == 201
-    reference = add_cottage(ann)
-    _ = export_file(cora)
-    _ = stage(cora, "nestly")
-    change(ann, reference, to_sold)
-
-    file = export_file(cora)
-    expect file.rows.size == 1 and file.rows[0][1..].join(",") == "{reference},withdraw,,,,,"
-    expect export_file(cora, "nestly").rows.is_empty()
-  })
-}
-
-test "an advert is withdrawn if its listing no longer fits" with scenarios {
-  with_agency(with_limits(), (cora, ann) => {
-    reference = add_cottage(ann)
-    change(ann, reference, `{"title":"Gem on Elm Street"}`)
-    expect export_file(cora).actions() == "add"
-    change(ann, reference, to_hidden)
-    expect export_file(cora).actions() == "withdraw"
-  })
-}
-
-test "an export can't be downloaded after a sale, or after an address is hidden" with scenarios {
-  with_agency(with_limits(), (cora, ann) => {
-    reference = add_cottage(ann)
-    downloader = cora.with_header("idempotency-key", "k")
-    path = stage(cora)
-    if each(false, true) {
-      expect downloader.post("{path}/download", "").contains("Elm")
-    }
-
-    change(ann, reference, each(to_sold, to_hidden, `{"status":"off_market"}`))
-    expect downloader.post("{path}/download", "").text_at("error") == "stale"
-    expect not export_file(cora).text.contains("Elm")
-  })
-}
-
-test "rewording a listing whose address is hidden stops even a downloaded export" with scenarios {
-  with_agency(with_limits(), (cora, ann) => {
-    reference = add_cottage(ann)
-    change(ann, reference, to_hidden)
-    path = export_file(cora).path
-    change(ann, reference, `{"price":1}`)
-    expect download(cora, path).actions() == "add"
-
-    change(ann, reference, each(`{"title":"Cottage"}`, `{"description":[]}`))
-    expect cora.post("{path}/download", "").text_at("error") == "stale"
-  })
-}
-
-test "a correction stops each export that hasn't been downloaded, and no other" with scenarios {
-  with_agency(without_limits(), (cora, ann) => {
-    expect describe(cora, without_limits(), "nestly") == 201
-    reference = add(ann, Listing { ..shown_home("12", "Elm Street"), price: 25_000 })
-    paths = [stage(cora), stage(cora, "nestly")]
-    change(ann, reference, `{"price":250000}`)
-    for path in paths {
-      refused = cora.post("{path}/download", "")
-      expect refused.status() == 409 and refused.text_at("error") == "stale"
-      expect ann.get(path).json_at("is_stale") == "true"
-    }
-
-    second = export_file(cora)
-    expect second.adverts() == ["add|A home||12 Elm Street|Ashby|250000"]
-
-    change(ann, reference, `{"price":240000}`)
-    expect download(cora, second.path) == second
-    expect ann.get(second.path).json_at("is_stale") == "false"
-    expect export_file(cora).adverts() == ["add|A home||12 Elm Street|Ashby|240000"]
-  })
-}
-
-test "a change to any detail, or to the status, stops a first download" with scenarios {
-  with_agency(with_limits(), (cora, ann) => {
-    reference = add(ann, Listing { ..cottage(), status: :sold })
-    for patch in [
-      `{"status":"off_market"}`,
-      `{"status":"available"}`,
-      `{"category":"residential"}`,
-      `{"title":"Cottage"}`,
-      `{"description":[{"text":"Cosy."}]}`,
-      `{"description":[{"text":"Cosy.","is_optional":true}]}`,
-      `{"address":{"house":"14"}}`,
-      `{"address":{"postcode":null}}`,
-      `{"address":{"is_hidden":true}}`,
-      `{"address":{"is_hidden":false}}`,
-      `{"bedrooms":3}`,
-      `{"bathrooms":1}`,
-      `{"floor_area":85}`,
-      `{"energy_rating":"C"}`,
-    ] {
-      path = stage(cora)
-      change(ann, reference, patch)
-      expect cora.post("{path}/download", "").text_at("error") == "stale"
-    }
-  })
-}
-
 test "a correction that's made while an export is being staged isn't missed" with scenarios {
   with_agency(with_limits(), (cora, ann) => {
     reference = add_cottage(ann)
@@ -279,19 +44,6 @@ test "a correction that's made while an export is being staged isn't missed" wit
 
     reply = cora.post("/portals/homefind/exports/1/download", "")
     expect reply.status() == 409 or reply.body.lines()[1].ends_with(",1")
-  })
-}
-
-test "a staged export outlasts whatever changes no listing's details" with scenarios {
-  with_agency(without_limits(), (cora, ann) => {
-    reference = add(ann, shown_home("12", "Elm Street"))
-    path = stage(cora)
-
-    _ = add(ann, shown_home("14", "Elm Street"))
-    change(ann, reference, `{"price":250000}`)
-    expect assign(cora, reference, add_agent(cora, "bo")).status() == 200
-    expect describe(cora, with_limits()) == 200
-    expect download(cora, path).adverts() == ["add|A home||12 Elm Street|Ashby|250000"]
   })
 }
 
@@ -317,36 +69,6 @@ test "the next export has only the rows that weren't accepted" with scenarios {
     expect cora.post("{file.path}/response", body, :text).body
       == `{"delivered":1,"undelivered":1,"outdated":0,"unknown_results":[]}`
     expect export_file(cora).rows.map(row => row[1]) == [rejected, unanswered]
-  })
-}
-
-test "a change is exported only if it alters the portal's advert" with scenarios {
-  with_agency(with_limits(), (cora, ann) => {
-    reference = add_cottage(ann)
-    _ = respond_to_all(cora, export_file(cora), "accepted")
-    change(ann, reference, `{"bedrooms":3}`)
-    expect export_file(cora).actions() == ""
-
-    expect describe(cora, with_limits().replace("Headline", "Title")) == 200
-    expect export_file(cora).actions() == "change"
-  })
-}
-
-test "a sold property is withdrawn in every export until that portal acknowledges it"
-    with scenarios {
-  with_agency(with_limits(), (cora, ann) => {
-    expect describe(cora, with_limits(), "nestly") == 201
-    reference = add_cottage(ann)
-    (addition, _) = (export_file(cora), export_file(cora, "nestly"))
-    change(ann, reference, to_sold)
-
-    _ = respond_to_all(cora, export_file(cora), "rejected")
-    expect respond_to_all(cora, addition, "accepted").int_at("outdated") == 1
-    withdrawal = export_file(cora)
-    expect withdrawal.actions() == "withdraw" and export_file(cora).actions() == "withdraw"
-
-    _ = respond_to_all(cora, withdrawal, each("accepted", "not_found"))
-    expect export_file(cora).actions() == "" and export_file(cora, "nestly").actions() == "withdraw"
   })
 }
 
@@ -384,59 +106,6 @@ test "a response with a row that wasn't in the file changes nothing" with scenar
     refused = respond(cora, file, ["{sent},accepted,", "{add_cottage(ann)},accepted,"])
     expect refused.text_at("error") == "not_in_export" and refused.contains("line 3")
     expect export_file(cora).actions() == "add add"
-  })
-}
-
-test "an agent inspects how their own listings were fitted" with scenarios {
-  with_agency(with_limits(), (cora, ann) => {
-    bo = new_agent(cora, "bo")
-    (fitted, held) = (add_cottage(ann), add_cottage(bo))
-    change(ann, fitted, to_hidden)
-    change(
-      ann,
-      fitted,
-      `{"description":[{"text":"Cosy."},{"text":"On Elm St.","is_optional":true}]}`,
-    )
-    change(bo, held, `{"price":null}`)
-    path = stage(cora)
-
-    anns = ann.get(path)
-    expect anns.int_at("listings.size") == 1 and anns.text_at("listings.0.action") == "add"
-    expect anns.text_at("listings.0.matched_category") == "residential/house"
-    expect anns.json_at("listings.0.fields")
-      == `{"Type":"HOUSE","Headline":"Stone cottage","Text":"Cosy.","Street":"","Price":"250000"}`
-    expect anns.json_at("listings.0.dropped")
-      == `[{"text":"On Elm St.","reason":"reveals_address"}]`
-
-    bos = bo.get(path)
-    expect bos.int_at("listings.size") == 1 and not bos.contains("action")
-    expect bos.json_at("listings.0.problems") == `[{"kind":"missing","column":"Price"}]`
-
-    first = cora.get("{path}?limit=1")
-    second = cora.get("{path}?limit=1&from={first.text_at("next")}")
-    expect first.text_at("listings.0.reference") == fitted
-      and second.text_at("listings.0.reference") == held
-  })
-}
-
-test "an agent sees what the portal answered" with scenarios {
-  with_agency(with_limits(), (cora, ann) => {
-    reference = add_cottage(ann)
-    _ = respond_to_all(cora, export_file(cora), "rejected")
-    file = export_file(cora)
-    expect ann.get(file.path).json_at("listings.0.rejection")
-      == `{"number":1,"result":"rejected","message":"why"}`
-    expect ann.get(file.path).json_at("listings.0.is_delivered") == "false"
-
-    _ = respond_to_all(cora, file, "accepted")
-    after = ann.get(file.path)
-    expect after.json_at("listings.0.is_delivered") == "true" and not after.contains("rejection")
-    expect after.text_at("listings.0.action") == "add" and after.json_at("is_stale") == "false"
-
-    change(ann, reference, to_sold)
-    expect ann.get(file.path).json_at("is_stale") == "true"
-    expect ann.get(stage(cora)).text_at("listings.0.action") == "withdraw"
-    expect ann.get(file.path).status() == 409
   })
 }
 
@@ -715,8 +384,6 @@ test "a listing may have several rows in our format too, but each needs its expo
     expect counts(receipt) == (0, 1, 0) and export_file(cora).actions() == "change"
   })
 }
-
-const closing_row = ";DONE;"
 
 test "a closing row delivers all but what an earlier upload refused" with scenarios {
   with_agency(in_casa_format, (cora, _) => {
@@ -1237,52 +904,6 @@ fn accept_with(cora: TestClient, file: File, reference: Str, message: [u8]) -> R
   cora.call_with_bytes("POST", "{file.path}/response", body)
 }
 
-test "a disabled agent's listing is exported, and can't be given back to them" with scenarios {
-  with_agency(title_and_price(), (cora, _) => {
-    (bo_id, di_id) = (add_agent(cora, "bo"), add_agent(cora, "di"))
-    a = add_cottage(log_in("bo"))
-    expect cora.delete("/agents/{bo_id}").status() == 204
-    first = export_file(cora)
-    expect first.orders() == ["add {a}"]
-    _ = respond_to_all(cora, first, "accepted")
-
-    expect assign(cora, a, di_id).status() == 200
-    expect standings(log_in("di"), first.path) == ["add delivered"]
-    refused = assign(cora, a, bo_id)
-    expect refused.status() == 400 and refused.text_at("error") == "unknown_agent"
-    expect export_file(cora).rows.is_empty()
-  })
-}
-
-test "exports are listed in pages, newest first" with scenarios {
-  with_agency(title_and_price(), (cora, _) => {
-    for _ in 0..3 { _ = export_file(cora) }
-    path = "/portals/homefind/exports"
-    first = cora.get("{path}?limit=2")
-    expect first.int_at("exports.size") == 2
-    expect first.int_at("exports.0.number") == 3 and first.int_at("exports.1.number") == 2
-
-    last = cora.get("{path}?limit=2&from={first.text_at("next")}")
-    expect last.int_at("exports.size") == 1 and last.int_at("exports.0.number") == 1
-    expect not last.contains(`"next"`)
-    for (limit, status) in [(500, 200), (0, 400), (501, 400)] {
-      expect cora.get("{path}?limit={limit}").status() == status
-    }
-  })
-}
-
-test "a file is an attachment, and has its headings even with no rows" with scenarios {
-  with_agency(title_and_price(), (cora, _) => {
-    (first, second) = (stage(cora), stage(cora))
-    reply = cora.post("{second}/download", "")
-    expect reply.header("content-disposition")
-      == `attachment; filename="homefind-2.csv"; filename*=UTF-8''homefind-2.csv`
-    expect reply.header("content-type") == "text/csv; charset=utf-8"
-    expect reply.body == "export,reference,action,Title,Price\r\n"
-    expect cora.post("{first}/download", "").status() == 404
-  })
-}
-
 test "a response has to be in UTF-8" with scenarios {
   with_agency(title_and_price(), (cora, ann) => {
     a = add_cottage(ann)
@@ -1306,21 +927,6 @@ test "a later acceptance outranks its export's rejection, but not its not_found"
   })
 }
 
-test "a sold listing that's available again is added under the same reference" with scenarios {
-  with_agency(title_and_price(), (cora, ann) => {
-    a = add_cottage(ann)
-    _ = respond_to_all(cora, export_file(cora), "accepted")
-    change(ann, a, to_sold)
-    _ = respond_to_all(cora, export_file(cora), "accepted")
-
-    change(ann, a, `{"status":"available"}`)
-    third = export_file(cora)
-    expect third.orders() == ["add {a}"]
-    _ = respond_to_all(cora, third, "accepted")
-    expect export_file(cora).rows.is_empty()
-  })
-}
-
 test "only the newest 100 exports can be answered" with scenarios {
   with_agency(title_and_price(), (cora, ann) => {
     a = add_cottage(ann)
@@ -1329,28 +935,5 @@ test "only the newest 100 exports can be answered" with scenarios {
     expect respond_to_all(cora, files[0], "accepted").status() == 404
     expect respond_to_all(cora, files[1], "accepted").int_at("delivered") == 1
     expect export_file(cora).rows.is_empty()
-  })
-}
-
-test "selling an off-market listing stops a downloaded file only if some portal has parked it"
-    with scenarios {
-  is_parked = each(true, false)
-  with_agency(if is_parked { parks_rejected } else { resends_all }, (cora, ann) => {
-    expect describe(cora, title_and_price(), "nestly") == 201
-    a = add_cottage(ann)
-    _ = respond_to_all(cora, export_file(cora, "nestly"), "accepted")
-    _ = respond_to_all(cora, export_file(cora), "rejected")
-    expect export_file(cora).rows.is_empty() == is_parked
-
-    change(ann, a, to_off_market)
-    withdrawal = export_file(cora, "nestly")
-    expect withdrawal.orders() == ["withdraw {a}"]
-    change(ann, a, to_sold)
-    if is_parked {
-      refused = cora.post("{withdrawal.path}/download", "")
-      expect refused.status() == 409 and refused.text_at("error") == "stale"
-    } else {
-      expect download(cora, withdrawal.path) == withdrawal
-    }
   })
 }

@@ -51,3 +51,6 @@ pub const casa_response = `"response":{"delimiter":";",`
   + `"headings":{"export":"Batch","reference":"Ref","result":"Code","message":"Text"},`
   + `"results":{"OK":"accepted","WARN":"accepted","E1":"rejected","E404":"not_found",`
   + `"DUP":"already_listed","DONE":"rest_accepted"}}`
+
+// A closing row in that format, without its export's id.
+pub const closing_row = ";DONE;"
