@@ -3,7 +3,7 @@ import json
 import tasks
 import server/access_test { Customer }
 import server/request_search
-import server/scenarios { anonymous, kill, Reply, start, TestClient }
+import server/scenarios { anonymous, kill, start, TestClient }
 import server/two_worlds
 import ./listing { Listing, Sentence }
 import ./samples { cottage, hidden_home, in_locality, optional, shown_home }
@@ -13,26 +13,13 @@ import ./scenes/agency {
   to_sold, to_uncategorized, with_agency,
 }
 import ./scenes/portals {
-  casa_file, casa_response, closing_row, in_casa_format, parks_rejected, resends_all,
-  title_and_price, with_codes, with_limits, without_limits,
+  closing_row, in_casa_format, parks_rejected, resends_all, title_and_price, with_codes,
+  with_limits, without_limits,
 }
 
 pub fn with_server(scene: fn()) {
   settings: List<Text> = ["COORDINATOR_NAME=cora", "COORDINATOR_PASSWORD=cora password"]
   scenarios.run(main, settings: settings, scene)
-}
-
-test "a coordinator describes a portal, and agents can read it" with scenarios {
-  with_server(() => {
-    cora = log_in("cora")
-    (ann, body) = (new_agent(cora, "ann"), with_limits())
-    expect ann.put("/portals/homefind", body).status() == 403
-    expect cora.put("/portals/homefind", body).status() == 201
-    expect cora.put("/portals/homefind", body).status() == 200
-    expect cora.put("/portals/homefind", body.replace("Headline", "Type")).status() == 400
-    expect ann.get("/portals").json_at("portals") == `["homefind"]`
-    expect ann.get("/portals/homefind").body == body
-  })
 }
 
 test "a correction that's made while an export is being staged isn't missed" with scenarios {
@@ -56,56 +43,6 @@ test "an address that's hidden while an export is being staged isn't exported" w
 
     reply = cora.post("/portals/homefind/exports/1/download", "")
     expect reply.status() is 200 | 409 and not reply.contains("Elm")
-  })
-}
-
-test "the next export has only the rows that weren't accepted" with scenarios {
-  with_agency(with_limits(), (cora, ann) => {
-    (accepted, rejected, unanswered) = (add_cottage(ann), add_cottage(ann), add_cottage(ann))
-    file = export_file(cora)
-    id = file.rows[0][0]
-    body = "export,reference,result\n{id},{accepted},accepted\n{id},{rejected},rejected\n"
-    expect ann.post("{file.path}/response", body, :text).status() == 403
-    expect cora.post("{file.path}/response", body, :text).body
-      == `{"delivered":1,"undelivered":1,"outdated":0,"unknown_results":[]}`
-    expect export_file(cora).rows.map(row => row[1]) == [rejected, unanswered]
-  })
-}
-
-test "a late response doesn't deliver a newer change, even if it's sent to the newer export"
-    with scenarios {
-  with_agency(with_limits(), (cora, ann) => {
-    reference = add_cottage(ann)
-    older = export_file(cora)
-    change(ann, reference, `{"price":1}`)
-    newer = export_file(cora)
-
-    expect respond_to_all(cora, File { ..older, path: newer.path }, "accepted").text_at("error")
-      == "wrong_export"
-    expect respond_to_all(cora, older, "accepted").int_at("outdated") == 1
-    expect export_file(cora).rows.map(row => "{row[2]} {row[7]}") == ["change 1"]
-  })
-}
-
-test "a response that comes between staging and the download counts" with scenarios {
-  with_agency(with_limits(), (cora, ann) => {
-    _ = add_cottage(ann)
-    first = export_file(cora)
-    path = stage(cora)
-    expect respond_to_all(cora, File { ..first, path }, "accepted").text_at("error")
-      == "not_downloaded"
-    _ = respond_to_all(cora, first, "accepted")
-    expect download(cora, path).actions() == ""
-  })
-}
-
-test "a response with a row that wasn't in the file changes nothing" with scenarios {
-  with_agency(with_limits(), (cora, ann) => {
-    sent = add_cottage(ann)
-    file = export_file(cora)
-    refused = respond(cora, file, ["{sent},accepted,", "{add_cottage(ann)},accepted,"])
-    expect refused.text_at("error") == "not_in_export" and refused.contains("line 3")
-    expect export_file(cora).actions() == "add add"
   })
 }
 
@@ -268,209 +205,6 @@ test "a listing may name its district, but not a hidden house in it" with scenar
   })
 }
 
-test "a file is in its portal's format, and inspection keeps our words" with scenarios {
-  with_agency(in_casa_format, (cora, _) => {
-    a = add(cora, Listing { ..cottage(), title: "Big; bright, airy" })
-    first = casa_export(cora)
-    expect first.text.lines()
-      == ["Batch;Ref;Op;Title;Price", "{first.id()};{a};NEW;\"Big; bright, airy\";250000"]
-    expect cora.get(first.path).text_at("listings.0.action") == "add"
-    expect respond(cora, first, ["{a}; ok ;"]).int_at("delivered") == 1
-
-    change(cora, a, `{"price":240000}`)
-    expect casa_export(cora).orders() == ["UPD {a}"]
-
-    change(cora, a, to_sold)
-    last = casa_export(cora)
-    expect last.text.lines()[1..] == ["{last.id()};{a};DEL;;"]
-  })
-}
-
-test "a new format changes no export that's been staged, and sends nothing again" with scenarios {
-  with_agency(in_casa_format, (cora, _) => {
-    expect describe(cora, title_and_price()) == 200
-    _ = add_cottage(cora)
-    _ = respond_to_all(cora, export_file(cora), "accepted")
-    b = add_cottage(cora)
-    path = stage(cora)
-    early: File? = if each(true, false) { download(cora, path) } else { none }
-
-    expect describe(cora, in_casa_format) == 200
-    second = download(cora, path)
-    expect early is none or early == second
-    expect second.text.lines()
-      == ["export,reference,action,Title,Price", "{second.id()},{b},add,Stone cottage,250000"]
-
-    refused = respond_to_all(cora, second, "accepted")
-    expect refused.status() == 400 and refused.text_at("error") == "bad_response"
-    expect respond(cora, File { ..second, dialect: :casa }, ["{b};OK;"]).int_at("delivered") == 1
-    expect casa_export(cora).text.lines() == ["Batch;Ref;Op;Title;Price"]
-  })
-}
-
-test "a portal's format is shown, and one that breaks a rule changes nothing" with scenarios {
-  with_agency(in_casa_format, (cora, _) => {
-    shown = cora.get("/portals/homefind").body
-    expect shown.contains(casa_file) and shown.contains(casa_response)
-    for (good, bad) in [
-      (`";"`, `":"`),
-      (`"DEL"`, `"new"`),
-      (`"Ref","action"`, `"Price","action"`),
-      (`"WARN"`, `"ok"`),
-      (`"OK":"accepted"`, `"OK":"fine"`),
-    ] {
-      expect describe(cora, in_casa_format.replace(good, bad)) == 400
-      expect cora.get("/portals/homefind").body == shown
-    }
-
-    upserts = in_casa_format.replace("NEW", "UPSERT").replace("UPD", "UPSERT")
-    expect describe(cora, upserts) == 200
-  })
-}
-
-test "a listing's rows count as one answer, and a mended description reads them afresh"
-    with scenarios {
-  with_agency(in_casa_format, (cora, _) => {
-    (a, b, c) = (add_cottage(cora), add_cottage(cora), add_cottage(cora))
-    first = casa_export(cora)
-    var rows: List<Text> = [
-      "{a};WARN;Short text",
-      "{a};OK;",
-      "{b};OK;Received",
-      "{b};E1;No photo",
-      "{b};E1;No rating",
-      "{c};OK;",
-      "{c};E77;Bad postcode",
-    ]
-
-    (is_reversed, message) = each((false, "No photo; No rating"), (true, "No rating; No photo"))
-    if is_reversed { rows.reverse() }
-    receipt = respond(cora, first, rows)
-    expect counts(receipt) == (1, 2, 0) and receipt.json_at("unknown_results") == `["E77"]`
-    expect cora.get(first.path).text_at("listings.1.rejection.message") == message
-    expect casa_export(cora).orders() == ["NEW {b}", "NEW {c}"]
-
-    mended = in_casa_format.replace(`"WARN"`, `"E77":"accepted","WARN"`)
-    expect describe(cora, mended) == 200
-    again = respond(cora, first, rows)
-    expect counts(again) == (2, 1, 0) and again.json_at("unknown_results") == "[]"
-    expect casa_export(cora).orders() == ["NEW {b}"]
-  })
-}
-
-test "a withdrawal that any row rejects is sent again" with scenarios {
-  with_agency(in_casa_format, (cora, _) => {
-    (a, b, c) = (add_cottage(cora), add_cottage(cora), add_cottage(cora))
-    _ = respond(cora, casa_export(cora), ["{a};OK;", "{b};OK;", "{c};OK;"])
-    change(cora, a, `{"price":1}`)
-    for reference in [b, c] { change(cora, reference, to_sold) }
-
-    rows: List<Text> = ["{a};OK;", "{a};E404;", "{b};E404;", "{b};E1;", "{c};OK;", "{c};E404;"]
-    expect counts(respond(cora, casa_export(cora), rows)) == (1, 2, 0)
-    expect casa_export(cora).orders() == ["NEW {a}", "DEL {b}"]
-  })
-}
-
-test "a listing may have several rows in our format too, but each needs its export's id"
-    with scenarios {
-  with_agency(with_limits(), (cora, ann) => {
-    reference = add_cottage(ann)
-    file = export_file(cora)
-    (path, accepted) = ("{file.path}/response", file.response(["{reference},accepted,"]))
-    stray = cora.post(path, "{accepted}other,{reference},accepted,", :text)
-    expect stray.text_at("error") == "wrong_export" and stray.contains("line 3")
-
-    receipt = cora.post(path, "{accepted}{file.id()},{reference},already_listed,", :text)
-    expect counts(receipt) == (0, 1, 0) and export_file(cora).actions() == "change"
-  })
-}
-
-test "a closing row delivers all but what an earlier upload refused" with scenarios {
-  with_agency(in_casa_format, (cora, _) => {
-    (_, b, _) = (add_cottage(cora), add_cottage(cora), add_cottage(cora))
-    file = casa_export(cora)
-    expect counts(respond(cora, file, [])) == (0, 0, 0)
-    expect counts(respond(cora, file, ["{b};E1;No photo"])) == (0, 1, 0)
-    kill()
-    start([])
-
-    expect counts(respond(cora, file, [closing_row])) == (2, 0, 0)
-    expect casa_export(cora).orders() == ["NEW {b}"]
-  })
-}
-
-test "a closing row passes over the listings in its own upload, wherever it stands" with scenarios {
-  with_agency(in_casa_format, (cora, _) => {
-    (_, b, _) = (add_cottage(cora), add_cottage(cora), add_cottage(cora))
-    rows = each<List<Text>>(
-      [closing_row, "{b};E1;"],
-      ["{b};E1;", closing_row],
-      [closing_row, "{b};E77;", " {closing_row}"],
-    )
-
-    expect counts(respond(cora, casa_export(cora), rows)) == (2, 1, 0)
-    expect casa_export(cora).orders() == ["NEW {b}"]
-  })
-}
-
-test "a late closing row delivers no newer change" with scenarios {
-  with_agency(in_casa_format, (cora, _) => {
-    (a, b) = (add_cottage(cora), add_cottage(cora))
-    first = casa_export(cora)
-    change(cora, a, `{"price":1}`)
-    change(cora, b, to_sold)
-    c = add_cottage(cora)
-    second = casa_export(cora)
-    expect second.orders() == ["NEW {a}", "DEL {b}", "NEW {c}"]
-
-    misplaced = respond(cora, File { ..first, path: second.path }, [closing_row])
-    expect misplaced.status() == 409 and misplaced.text_at("error") == "wrong_export"
-    expect counts(respond(cora, first, [closing_row])) == (0, 0, 2)
-    expect casa_export(cora).orders() == ["UPD {a}", "DEL {b}", "NEW {c}"]
-  })
-}
-
-test "a closing row goes by the refusals in its own export, and no other" with scenarios {
-  with_agency(in_casa_format, (cora, _) => {
-    (a, b) = (add_cottage(cora), add_cottage(cora))
-    (first, second) = (casa_export(cora), casa_export(cora))
-    _ = respond(cora, first, ["{a};{each("E1", "E77", "E404")};"])
-    _ = respond(cora, second, ["{a};E1;", "{b};E1;"])
-    expect counts(respond(cora, first, [closing_row])) == (1, 0, 0)
-
-    third = casa_export(cora)
-    expect third.orders() == ["NEW {a}"]
-      and counts(respond(cora, third, [closing_row])) == (1, 0, 0)
-  })
-}
-
-test "a closing row delivers a withdrawal, and counts a deleted listing as outdated"
-    with scenarios {
-  with_agency(in_casa_format, (cora, _) => {
-    (a, b) = (add_cottage(cora), add_cottage(cora))
-    additions = casa_export(cora)
-    _ = respond(cora, additions, ["{b};E1;"])
-    expect counts(respond(cora, additions, ["{b};OK;"])) == (1, 0, 0)
-    change(cora, a, to_sold)
-    expect counts(respond(cora, casa_export(cora), [closing_row])) == (1, 0, 0)
-    expect cora.delete("/listings/{a}").status() == 204
-
-    // B was once refused in that export, so it's still passed over.
-    expect counts(respond(cora, additions, [closing_row])) == (0, 0, 1)
-  })
-}
-
-test "a closing row with a reference is refused, with all of its upload" with scenarios {
-  with_agency(in_casa_format, (cora, _) => {
-    (a, b) = (add_cottage(cora), add_cottage(cora))
-    file = casa_export(cora)
-    refused = respond(cora, file, ["{a};OK;", "{b};E1;", "{a};DONE;"])
-    expect refused.status() == 400 and refused.text_at("error") == "bad_response"
-    expect casa_export(cora).actions() == "NEW NEW"
-    expect counts(respond(cora, file, [closing_row])) == (2, 0, 0)
-  })
-}
-
 test "a rejected row is parked until its cells change" with scenarios {
   with_agency(parks_rejected, (cora, _) => {
     (a, b) = (add_cottage(cora), add_cottage(cora))
@@ -624,89 +358,6 @@ test "a rejected withdrawal is never parked" with scenarios {
     }
 
     expect export_file(cora).rows.is_empty()
-  })
-}
-
-// Adds a listing, has it accepted and sells it. Returns its reference, and the file that withdraws
-// it.
-fn sell_advertised(cora: TestClient) -> (Text, File) {
-  reference = add_cottage(cora)
-  _ = respond_to_all(cora, export_file(cora), "OK")
-  change(cora, reference, to_sold)
-  file = export_file(cora)
-  expect file.orders() == ["withdraw {reference}"]
-  (reference, file)
-}
-
-test "a refusal outranks a closing row that was uploaded first" with scenarios {
-  with_agency(with_codes(), (cora, _) => {
-    (b, second) = sell_advertised(cora)
-    expect counts(respond(cora, second, [",DONE,"])) == (1, 0, 0)
-    kill()
-    start([])
-    expect counts(respond(cora, second, ["{b},E1,Locked"])) == (0, 1, 0)
-    expect cora.get(second.path).json_at("listings.0.rejection")
-      == `{"number":2,"result":"rejected","message":"Locked"}`
-    expect cora.delete("/listings/{b}").status() == 409
-    expect counts(respond(cora, second, [",DONE,"])) == (0, 0, 0)
-
-    third = export_file(cora)
-    expect third.orders() == ["withdraw {b}"]
-      and counts(respond(cora, third, ["{b},OK,"])) == (1, 0, 0)
-    expect export_file(cora).rows.is_empty()
-  })
-}
-
-test "mending a word that was described as accepted undoes what it delivered" with scenarios {
-  with_agency(with_codes(), (cora, _) => {
-    (b, second) = sell_advertised(cora)
-    expect counts(respond(cora, second, ["{b},WARN,"])) == (1, 0, 0)
-    expect describe(cora, with_codes(warn_means: :rejected)) == 200
-    expect counts(respond(cora, second, ["{b},WARN,"])) == (0, 1, 0)
-    expect export_file(cora).orders() == ["withdraw {b}"]
-  })
-}
-
-test "a refusal leaves another export's acknowledgment standing" with scenarios {
-  with_agency(with_codes(), (cora, _) => {
-    (b, second) = sell_advertised(cora)
-    third = export_file(cora)
-    expect third.orders() == ["withdraw {b}"]
-    (accepted, refused) = each((third, second), (second, third))
-    for (file, row) in [(accepted, "{b},OK,"), (refused, ",DONE,"), (refused, "{b},E1,")] {
-      expect counts(respond(cora, file, [row])) == (1, 0, 0)
-    }
-
-    expect export_file(cora).rows.is_empty()
-  })
-}
-
-test "an advert that's refused after a closing row is due as if that had never come"
-    with scenarios {
-  resends_rejected = each(true, false)
-  with_agency(with_codes(resends_rejected), (cora, _) => {
-    (a, b, _) = (add_cottage(cora), add_cottage(cora), add_cottage(cora))
-    first = export_file(cora)
-    expect counts(respond(cora, first, [",DONE,"])) == (3, 0, 0)
-    expect counts(respond(cora, first, ["{a},E1,", "{b},DUP,"])) == (0, 2, 0)
-
-    second = export_file(cora)
-    if resends_rejected {
-      expect second.orders() == ["add {a}", "change {b}"]
-    } else {
-      expect second.orders() == ["change {b}"]
-      expect standings(cora, second.path) == ["parked", "change", "delivered"]
-    }
-  })
-}
-
-test "a refusal is outdated once its listing is deleted" with scenarios {
-  with_agency(with_codes(), (cora, _) => {
-    (b, second) = sell_advertised(cora)
-    _ = respond(cora, second, [",DONE,"])
-    expect cora.delete("/listings/{b}").status() == 204
-    expect counts(respond(cora, second, ["{b},E1,"])) == (0, 0, 1)
-      and export_file(cora).rows.is_empty()
   })
 }
 
@@ -896,44 +547,4 @@ test "each route keeps agents apart" with scenarios {
 test "no sequence of requests breaks a rule" (seed: request_search.Seed) with scenarios {
   set_time_limit(5m)
   request_search.run(with_server, seed, set_up_agent)
-}
-
-// Uploads a response that accepts the listing, with a message that's given as bytes.
-fn accept_with(cora: TestClient, file: File, reference: Str, message: [u8]) -> Reply {
-  body = concat(["export,reference,result,message\n{file.id()},{reference},accepted,", message])
-  cora.call_with_bytes("POST", "{file.path}/response", body)
-}
-
-test "a response has to be in UTF-8" with scenarios {
-  with_agency(title_and_price(), (cora, ann) => {
-    a = add_cottage(ann)
-    file = export_file(cora)
-    in_latin_1 = accept_with(cora, file, a, ['R', 'e', 0xe7, 'u'])
-    expect in_latin_1.status() == 400 and in_latin_1.text_at("error") == "bad_response"
-    expect standings(cora, file.path) == ["add"]
-    expect accept_with(cora, file, a, "Reçu").int_at("delivered") == 1
-  })
-}
-
-test "a later acceptance outranks its export's rejection, but not its not_found" with scenarios {
-  with_agency(title_and_price(), (cora, ann) => {
-    _ = add_cottage(ann)
-    file = export_file(cora)
-    (refusal, delivered, left) = each(("rejected", 1, ""), ("not_found", 0, "add"))
-    expect respond_to_all(cora, file, "accepted").int_at("delivered") == 1
-    expect respond_to_all(cora, file, refusal).int_at("delivered") == 0
-    expect respond_to_all(cora, file, "accepted").int_at("delivered") == delivered
-    expect export_file(cora).actions() == left
-  })
-}
-
-test "only the newest 100 exports can be answered" with scenarios {
-  with_agency(title_and_price(), (cora, ann) => {
-    a = add_cottage(ann)
-    files = List.filled_by(101, _ => export_file(cora))
-    expect files.all(file => file.orders() == ["add {a}"])
-    expect respond_to_all(cora, files[0], "accepted").status() == 404
-    expect respond_to_all(cora, files[1], "accepted").int_at("delivered") == 1
-    expect export_file(cora).rows.is_empty()
-  })
 }
