@@ -59,7 +59,7 @@ pub fn is_left_out_once_delivered(events: [Event], wanted: Content) -> ProofOnly
   var exchange = Exchange {}, delivery: Delivery? = none
   for event in events {
     invariant sums_up(delivery, exchange)
-    invariant if delivery?.last_rejection is some(last) and last.result is :rejected {
+    invariant if delivery?.last_refusal is some(last) and last.result is :rejected {
       exchange.rejected.has(last.number) and exchange.sent.has(last.number)
     }
 
@@ -153,17 +153,18 @@ spec fn sums_up_answers(delivery: Delivery, exchange: Exchange) -> Bool {
   (every number in confirmed {
     exchange.sent.get(number) is some(row)
       and if row.content is :nothing {
-        delivery.removals.has(number) or (number <= unlisted_in and number < exchange.oldest)
+        delivery.acknowledged_withdrawals.has(number)
+          or (number <= unlisted_in and number < exchange.oldest)
       } else {
-        delivery.acceptances.has(number) or number <= accepted_in
+        delivery.acknowledged_adverts.has(number) or number <= accepted_in
       }
   })
-    and (every number in delivery.acceptances {
+    and (every number in delivery.acknowledged_adverts {
       confirmed.has(number)
         and exchange.sent.get(number) is some(row)
         and row.content is not :nothing
     })
-    and (every number in delivery.removals {
+    and (every number in delivery.acknowledged_withdrawals {
       confirmed.has(number) and exchange.sent.get(number)?.content == :nothing
     })
     and accepted_in < exchange.oldest

@@ -17,37 +17,48 @@ pub type Outcome = accepted | rejected | not_found | already_listed
 // What one of a portal's responses says about a listing, with what the export had asked of it.
 pub data Answer { number: ExportNumber, action: Action, outcome: Outcome, message: Text = "" }
 
-// An answer that didn't deliver its row.
-pub data Rejection is Json { number: ExportNumber, result: Outcome, message: Text }
+// An answer that didn't deliver its row. Inspection calls any of these a `rejection`.
+pub data Refusal is Json { number: ExportNumber, result: Outcome, message: Text }
 
-// An answer is kept as the number of the export that it's about, or 0 for none, and the highest
-// number wins. So it doesn't matter in which order different exports are answered.
+// An answer is kept as the number of the export that it's about, and the highest number wins. So it
+// doesn't matter in which order different exports are answered.
+//
+// An acknowledgment is kept in two shapes, one after the other. While its export can be answered, a
+// refusal may undo it, and the one before it then counts again. So until then it's in a list. After
+// that it's final, and `after_forgetting` keeps only the highest. `last_accepted`, `last_listed`
+// and `last_unlisted` read both shapes.
 pub type Delivery {
   pub readonly content: Content,     // the last that was sent
   pub readonly since: ExportNumber,  // the first export to send it, with nothing else sent after
   pub readonly last_sent: ExportNumber,
+
+  // The answers that are final, or 0 for none. A refusal that says whether the portal has an advert
+  // is final at once.
   accepted_in: Int = 0,  // The portal accepted an advert.
-  listed_in: Int = 0,    // It had an advert, though perhaps not the one in that export.
-  unlisted_in: Int = 0,  // It had none.
-  last_rejection: Rejection? = none,
+  listed_in: Int = 0,    // It did that, or answered `already_listed`.
+  unlisted_in: Int = 0,  // It acknowledged a withdrawal, or answered an advert with `not_found`.
 
-  // The exports that acknowledged an advert, and a withdrawal. A refusal may undo one, so it only
-  // goes into the three numbers above once its export can no longer be answered.
-  acceptances: List<Int> = [],
-  removals: List<Int> = [],
+  last_refusal: Refusal? = none,
 
-  // Whether it was ever sent anything but `content`, or none if an earlier release didn't note
-  // that.
+  // The acknowledgments that a refusal may still undo.
+  acknowledged_adverts: List<Int> = [],
+  acknowledged_withdrawals: List<Int> = [],
+
+  // Whether it was ever sent anything but `content`. That's none in old data (src/old_data.stet).
   pub readonly was_sent_other: Bool? = none,
 }
   where since <= last_sent
     and accepted_in <= last_sent
     and listed_in <= last_sent
     and unlisted_in <= last_sent
-    and acceptances.all(number => number <= last_sent)
-    and removals.all(number => number <= last_sent)
+    and acknowledged_adverts.all(number => number <= last_sent)
+    and acknowledged_withdrawals.all(number => number <= last_sent)
 
-pub Delivery is store.Row
+pub Delivery is store.Row {
+  last_refusal as "last_rejection"
+  acknowledged_withdrawals as "removals"
+  acknowledged_adverts as "acceptances"
+}
 
 fn highest(first: Int, others: [Int]) -> Int {
   claim result >= first and every other in others { result >= other }
@@ -56,9 +67,9 @@ fn highest(first: Int, others: [Int]) -> Int {
   max(first, others.max() else first)
 }
 
-fn Delivery.last_accepted(self) -> Int { highest(@accepted_in, @acceptances) }
-fn Delivery.last_listed(self) -> Int { highest(@listed_in, @acceptances) }
-fn Delivery.last_unlisted(self) -> Int { highest(@unlisted_in, @removals) }
+fn Delivery.last_accepted(self) -> Int { highest(@accepted_in, @acknowledged_adverts) }
+fn Delivery.last_listed(self) -> Int { highest(@listed_in, @acknowledged_adverts) }
+fn Delivery.last_unlisted(self) -> Int { highest(@unlisted_in, @acknowledged_withdrawals) }
 
 // Whether the portal has confirmed the last content that it was sent, and not contradicted that.
 pub fn Delivery.is_acknowledged(self) -> Bool {
@@ -69,20 +80,20 @@ pub fn Delivery.is_acknowledged(self) -> Bool {
 }
 
 // Why the portal hasn't taken the last content that it was sent, if it has said.
-pub fn Delivery.rejection(self) -> Rejection? {
-  last = try @last_rejection
+pub fn Delivery.refusal(self) -> Refusal? {
+  last = try @last_refusal
   if last.number >= @since and not @is_acknowledged() { last } else { none }
 }
 
 // Whether `wanted` is the last content that the portal was sent, and it has rejected that. Its
 // other refusals only ask for a different action.
 pub fn Delivery.is_rejected(self, wanted: Content) -> Bool {
-  @content == wanted and @rejection()?.result == :rejected
+  @content == wanted and @refusal()?.result == :rejected
 }
 
 // Whether the portal has refused its row in this export or a later one.
 pub fn Delivery.was_refused_since(self, number: Int) -> Bool {
-  @last_rejection is some(last) and last.number >= number
+  @last_refusal is some(last) and last.number >= number
 }
 
 // Returns the row that an export needs for the portal to show `wanted`, if any. `delivery` is none
@@ -157,9 +168,9 @@ pub fn Delivery.record(edit self, answer: Answer) {
   number = answer.number
   if answer.is_success() {
     if answer.action is :withdraw {
-      @removals.push_unique(number)
+      @acknowledged_withdrawals.push_unique(number)
     } else {
-      @acceptances.push_unique(number)
+      @acknowledged_adverts.push_unique(number)
     }
 
     return
@@ -168,8 +179,8 @@ pub fn Delivery.record(edit self, answer: Answer) {
   @undo_acknowledgment(number, answer.action)
   if answer.outcome is :already_listed { @listed_in = max(@listed_in, number) }
   if answer.outcome is :not_found { @unlisted_in = max(@unlisted_in, number) }
-  if @last_rejection is not some(last) or last.number <= number {
-    @last_rejection = Rejection { number, result: answer.outcome, message: answer.message }
+  if @last_refusal is not some(last) or last.number <= number {
+    @last_refusal = Refusal { number, result: answer.outcome, message: answer.message }
   }
 }
 
@@ -177,10 +188,10 @@ pub fn Delivery.record(edit self, answer: Answer) {
 // But a change was only sent to a portal that already had the listing.
 fn Delivery.undo_acknowledgment(edit self, number: Int, action: Action) {
   if action is :withdraw {
-    @removals.retain(other => other != number)
+    @acknowledged_withdrawals.retain(other => other != number)
     if @unlisted_in == number { @unlisted_in = 0 }
   } else {
-    @acceptances.retain(other => other != number)
+    @acknowledged_adverts.retain(other => other != number)
     if @accepted_in != number { return }
     @accepted_in = 0
     if action is :add and @listed_in == number { @listed_in = 0 }
@@ -203,14 +214,14 @@ pub fn after_forgetting(delivery: Delivery, oldest: Int) -> Delivery {
   claim result.last_listed() == delivery.last_listed()
   claim result.last_unlisted() == delivery.last_unlisted()
 
-  accepted = delivery.acceptances.filter(number => number < oldest)
-  removed = delivery.removals.filter(number => number < oldest)
+  accepted = delivery.acknowledged_adverts.filter(number => number < oldest)
+  withdrawn = delivery.acknowledged_withdrawals.filter(number => number < oldest)
   Delivery {
     ..delivery,
     accepted_in: highest(delivery.accepted_in, accepted),
     listed_in: highest(delivery.listed_in, accepted),
-    unlisted_in: highest(delivery.unlisted_in, removed),
-    acceptances: delivery.acceptances.filter(number => number >= oldest),
-    removals: delivery.removals.filter(number => number >= oldest),
+    unlisted_in: highest(delivery.unlisted_in, withdrawn),
+    acknowledged_adverts: delivery.acknowledged_adverts.filter(number => number >= oldest),
+    acknowledged_withdrawals: delivery.acknowledged_withdrawals.filter(number => number >= oldest),
   }
 }

@@ -56,9 +56,9 @@ test "a portal can say whether it needs an addition or a change" {
 
 test "a rejection is shown until its content is delivered or replaced" {
   rejected = sent([dear, dear]).answered(1, :add, :rejected)
-  expect rejected.rejection()?.number == 1
-  expect rejected.answered(2, :add, :accepted).rejection() is none
-  expect after_sending(rejected, cheap, 3).rejection() is none
+  expect rejected.refusal()?.number == 1
+  expect rejected.answered(2, :add, :accepted).refusal() is none
+  expect after_sending(rejected, cheap, 3).refusal() is none
 }
 
 type Advert = dear | cheap | withdrawn
@@ -94,7 +94,7 @@ test "an acknowledgment that its export goes on to refuse might as well never ha
     if not (answer.is_success() and is_refused) { expected.record(answer) }
   }
 
-  expect actual.rejection() == expected.rejection()
+  expect actual.refusal() == expected.refusal()
   for advert in Advert.all {
     expect action_due(actual, advert.content()) == action_due(expected, advert.content())
   }
@@ -106,7 +106,7 @@ test "an acknowledgment is only kept apart while its export can be answered" {
     delivery = after_forgetting(delivery.answered(number, :add, :accepted), number - 99)
   }
 
-  expect delivery.acceptances.size == 100
+  expect delivery.acknowledged_adverts.size == 100
   for number in 201..=300 { delivery = delivery.answered(number, :add, :rejected) }
   expect delivery.is_acknowledged() and action_due(delivery, cheap) == :change
 }

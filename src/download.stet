@@ -180,7 +180,11 @@ pub fn mark_sent(edit state: State, portal: Str, number: Int, now: Moment) {
     state.sent.put((portal, number, reference), row.action)
   }
 
-  state.exports.put((portal, number), Export { ..batch, downloaded_at: now, keeps_refusals: true })
+  state.exports.put((portal, number), Export {
+    ..batch,
+    downloaded_at: now,
+    notes_unaccepted: true,
+  })
 }
 
 spec fn is_parked(state: State, portal: Str, number: Int, reference: Str) -> Bool {
@@ -188,7 +192,7 @@ spec fn is_parked(state: State, portal: Str, number: Int, reference: Str) -> Boo
     and state.entries.row((portal, reference)) is some(entry)
     and state.deliveries.row((portal, reference)) is some(delivery)
     and delivery.content == entry.content
-    and delivery.rejection() is some(rejection)
+    and delivery.refusal() is some(rejection)
     and rejection.result is :rejected
     and entry.content is :advert(_)
     and if history.is_hidden(state, reference) or entry.translation.is_redacted() {

@@ -192,7 +192,7 @@ spec fn may_be_parked(
     and drafted.portals.row(portal)?.resends_rejected == false
     and began.deliveries.row((portal, reference)) is some(delivery)
     and delivery.content == entry.content
-    and delivery.rejection()?.result == :rejected
+    and delivery.refusal()?.result == :rejected
     and if delivery.was_sent_other == true {
       not is_hidden(began, reference) and not entry.translation.is_redacted()
     }

@@ -4,7 +4,7 @@ import server/http { SignedIn }
 import server/store { Page }
 import ./access
 import ./advert { DroppedSentence, Problem }
-import ./delivery { Action, action_due, Rejection }
+import ./delivery { Action, action_due, Refusal }
 import ./paging { Paging }
 import ./state { Entry, Export, State }
 
@@ -13,7 +13,7 @@ pub data Inspected is Json {
   action: Action?,     // none if the file has no row for this listing
   is_delivered: Bool,  // The portal has acknowledged what this export would have it show.
   is_parked: Bool,     // Its row is left out because it was rejected, and is still undelivered.
-  rejection: Rejection?,
+  rejection: Refusal?,
   fields: Map<Text, Text>? = none,  // by heading
   matched_category: Text? = none,
   dropped: List<DroppedSentence> = [],
@@ -57,7 +57,7 @@ fn inspect(
     action,
     is_delivered: due is none and delivery is not none,
     is_parked,
-    rejection: delivery?.rejection(),
+    rejection: delivery?.refusal(),
   }
 
   match entry.translation {

@@ -81,7 +81,7 @@ test "a closing row passes over what the portal refused before an upgrade" {
 
     // This is all that the last release would have saved.
     state.exports.put(("homefind", number), Export { ..staged, downloaded_at: Moment.epoch() })
-    state.refusals.remove(("homefind", number, "a"))
+    state.unaccepted.remove(("homefind", number, "a"))
   }
 
   closing = response.Upload { closing_rows: [response.ClosingRow { line: 2, export_id: "id" }] }

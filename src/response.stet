@@ -174,7 +174,7 @@ fn verdicts_of(state: State, portal: Str, number: Int, upload: Upload) -> Map<Te
     }
 
     (_, _, reference) = key
-    if not verdicts.has(reference) and not state.may_have_refused(portal, number, reference) {
+    if not verdicts.has(reference) and not state.may_be_unaccepted(portal, number, reference) {
       verdicts[reference] = Verdict { outcome: :accepted }
     }
   }
@@ -182,7 +182,7 @@ fn verdicts_of(state: State, portal: Str, number: Int, upload: Upload) -> Map<Te
   verdicts
 }
 
-fn note_refusals(edit state: State, portal: Str, number: Int, verdicts: Map<Text, Verdict>) {
+fn note_unaccepted(edit state: State, portal: Str, number: Int, verdicts: Map<Text, Verdict>) {
   for reference, verdict in verdicts {
     invariant every name: Text, batch: Int, other: Text {
       key = (name, batch, other)
@@ -191,14 +191,14 @@ fn note_refusals(edit state: State, portal: Str, number: Int, verdicts: Map<Text
           and not _rest.has(other)
           and verdicts.get(other) is some(done)
           and done.outcome is not :accepted {
-        state.refusals.row(key) == done.outcome
+        state.unaccepted.row(key) == done.outcome
       } else {
-        state.refusals.row(key) == (old state).refusals.row(key)
+        state.unaccepted.row(key) == (old state).unaccepted.row(key)
       }
     }
 
     if verdict.outcome is not :accepted {
-      state.refusals.put((portal, number, reference), verdict.outcome)
+      state.unaccepted.put((portal, number, reference), verdict.outcome)
     }
   }
 }
@@ -222,7 +222,7 @@ pub fn record(edit state: State, portal: Str, number: Int, upload: Upload) -> Re
   claim identical(state, State {
     ..old state,
     deliveries: state.deliveries,
-    refusals: state.refusals,
+    unaccepted: state.unaccepted,
   })
 
   claim if fails { identical(state, old state) }
@@ -236,24 +236,24 @@ pub fn record(edit state: State, portal: Str, number: Int, upload: Upload) -> Re
     }
   }
 
-  // It adds just its own refusals to those that are remembered.
+  // It adds just its own unaccepted rows to those that are remembered.
   claim if succeeds {
     every name: Text, batch: Int, reference: Text {
       key = (name, batch, reference)
-      (state.refusals.row(key) is not none)
-        == ((old state).refusals.row(key) is not none
-          or (name == portal and batch == number and refuses(upload, reference)))
+      (state.unaccepted.row(key) is not none)
+        == ((old state).unaccepted.row(key) is not none
+          or (name == portal and batch == number and has_unaccepted_row(upload, reference)))
     }
   }
 
   // A listing that no row names is only delivered by a closing row, and then only if it was in this
-  // export's file and no earlier upload refused it.
+  // export's file and no earlier upload gave it another result.
   claim every reference: Text {
     if is_newly_delivered(state, old state, portal, reference)
         and not upload.rows.any(row => row.reference == reference) {
       not upload.closing_rows.is_empty()
         and (old state).sent.row((portal, number, reference)) is not none
-        and (old state).refusals.row((portal, number, reference)) is none
+        and (old state).unaccepted.row((portal, number, reference)) is none
     }
   }
 
@@ -273,7 +273,7 @@ pub fn record(edit state: State, portal: Str, number: Int, upload: Upload) -> Re
 
   check_export(state, portal, number, upload)
   verdicts = verdicts_of(state, portal, number, upload)
-  note_refusals(edit state, portal, number, verdicts)
+  note_unaccepted(edit state, portal, number, verdicts)
   oldest = state.oldest_export(portal)
   var receipt = Receipt { unknown_results: upload.unknown_results }
   for reference, verdict in verdicts {
@@ -327,14 +327,14 @@ spec fn outcome_for(
 
   if not upload.closing_rows.is_empty()
       and state.sent.row((portal, number, reference)) is not none
-      and not state.may_have_refused(portal, number, reference) {
+      and not state.may_be_unaccepted(portal, number, reference) {
     :accepted
   } else {
     none
   }
 }
 
-spec fn refuses(upload: Upload, reference: Str) -> Bool {
+spec fn has_unaccepted_row(upload: Upload, reference: Str) -> Bool {
   any row in upload.rows { row.reference == reference and row.outcome is not :accepted }
 }
 

@@ -156,7 +156,7 @@ fn forget_exports(edit state: State, portal: Str, previous: Int) {
     }
   }
 
-  claim keeps_refusals(state, old state)
+  claim keeps_unaccepted(state, old state)
 
   // An export that was never downloaded can't be answered.
   if state.exports.get((portal, previous)) is some(replaced) and replaced.downloaded_at is none {
@@ -168,15 +168,15 @@ fn forget_exports(edit state: State, portal: Str, previous: Int) {
     oldest = state.exports.all().under(portal).limit(1).keys()[0]
     state.exports.remove(oldest)
     _ = state.sent.remove_range(:under(oldest))
-    _ = state.refusals.remove_range(:under(oldest))
+    _ = state.unaccepted.remove_range(:under(oldest))
   }
 }
 
-// Whether the only refusals to have gone are those of exports that are gone too.
-spec fn keeps_refusals(later: State, earlier: State) -> Bool {
+// Whether the only unaccepted rows to have gone are those of exports that are gone too.
+spec fn keeps_unaccepted(later: State, earlier: State) -> Bool {
   every portal: Text, number: Int, reference: Text {
     key = (portal, number, reference)
-    later.refusals.row(key) == earlier.refusals.row(key)
+    later.unaccepted.row(key) == earlier.unaccepted.row(key)
       or (later.exports.row((portal, number)) is none
         and earlier.exports.row((portal, number)) is not none)
   }
@@ -252,7 +252,7 @@ pub fn save(edit state: State, draft: Draft, id: Str, now: Moment) -> Export {
 
   // `State.rules` needs these of every change.
   claim if succeeds { history.keeps_exports(state, old state) }
-  claim if succeeds { keeps_refusals(state, old state) }
+  claim if succeeds { keeps_unaccepted(state, old state) }
   claim if succeeds and history.has_no_orphans(old state) { history.has_no_orphans(state) }
   claim if succeeds and history.has_sent_on_record(old state) { history.has_sent_on_record(state) }
 

@@ -26,7 +26,7 @@ test "a portal's newest 100 exports are kept" {
 
   expect state.exports.size() == 100 and not state.exports.has(("homefind", 1))
   expect state.sent.size() == 100 and state.sent.get(("homefind", 101, "a")) == :add
-  expect state.refusals.size() == 100 and not state.refusals.has(("homefind", 1, "a"))
+  expect state.unaccepted.size() == 100 and not state.unaccepted.has(("homefind", 1, "a"))
 }
 
 // Otherwise a change would look as if it had already been delivered.

@@ -27,9 +27,11 @@ pub data Export {
   screen_version: Int = 0,  // as src/privacy.stet had it at staging
   edits: Int? = none,  // like `recalls`, or none if an earlier release staged it
   format: FileFormat = FileFormat {},  // as the portal had it at staging
-  keeps_refusals: Bool = false,  // It's been downloaded, and not first from an earlier release.
+  notes_unaccepted: Bool = false,  // It's been downloaded, and not first from an earlier release.
   resends_rejected: Bool = true,  // as the portal had it at staging
 }
+
+pub Export is store.Row { notes_unaccepted as "keeps_refusals" }
 
 // A listing as it was translated for a portal's newest export.
 pub data Entry { translation: Translation, content: Content }
@@ -45,7 +47,8 @@ pub type State {
   pub sent: store.Table<(Text, Int, Text), Action> = store.Table(),
 
   // Those of the rows that an upload has given a result other than `accepted`, with the last such.
-  pub refusals: store.Table<(Text, Int, Text), Outcome> = store.Table(),
+  // That's each refusal, and also a withdrawal's `not_found`.
+  pub unaccepted: store.Table<(Text, Int, Text), Outcome> = store.Table(),
 
   // The rows that each portal's last downloaded file left out as parked, by portal and reference.
   // A later response may change what would be parked, but not what was.
@@ -63,7 +66,7 @@ pub type State {
   pub hidden_deletions: Int = 0,
 }
 
-pub State is store.Tables
+pub State is store.Tables { unaccepted as "refusals" }
 
 pub const database = saved_state.Database<State>.new()
 
@@ -126,9 +129,9 @@ pub fn State.may_have_sent_before(self, portal: Str, reference: Str, number: Int
 }
 
 // Whether an upload for this export may have given the listing a result other than `accepted`.
-pub fn State.may_have_refused(self, portal: Str, number: Int, reference: Str) -> Bool {
-  if @refusals.has((portal, number, reference)) { return true }
-  if @exports.get((portal, number))?.keeps_refusals == true { return false }
+pub fn State.may_be_unaccepted(self, portal: Str, number: Int, reference: Str) -> Bool {
+  if @unaccepted.has((portal, number, reference)) { return true }
+  if @exports.get((portal, number))?.notes_unaccepted == true { return false }
 
   // Earlier releases kept only the latest refusal, which may have replaced one in this export.
   @deliveries.get((portal, reference)) is some(delivery) and delivery.was_refused_since(number)
@@ -250,7 +253,7 @@ pub State is saved_state.Stored {
       entries,
       deliveries,
       sent,
-      refusals,
+      unaccepted,
       parked,
       recalls,
       edits,
@@ -273,18 +276,19 @@ pub State is saved_state.Stored {
       and entries.all_changes(before.entries, (_, _, _) => false)
       and deliveries.all_changes(before.deliveries, (_, _, _) => false)
       and sent.all_changes(before.sent, (_, _, _) => false)
-      and refusals.all_changes(before.refusals, (_, _, _) => false)
+      and unaccepted.all_changes(before.unaccepted, (_, _, _) => false)
       and parked.all_changes(before.parked, (_, _, _) => false)
     kept_exports =
       tx.keeps_rule("only a coordinator runs exports", is_coordinator or exports_unchanged)
     proved require kept_exports
 
-    no_refusal_lost = refusals.all_changes(before.refusals, ((portal, number, _), _, new_row) => {
+    none_lost = unaccepted.all_changes(before.unaccepted, ((portal, number, _), _, new_row) => {
       new_row is not none or not exports.has((portal, number))
     })
 
-    kept_refusals = tx.keeps_rule("a refusal is kept for as long as its export", no_refusal_lost)
-    proved require kept_refusals
+    kept_unaccepted =
+      tx.keeps_rule("an unaccepted row is kept for as long as its export", none_lost)
+    proved require kept_unaccepted
 
     no_withdrawal_lost = deliveries.all_changes(before.deliveries, (_, old_row, new_row) => {
       new_row is not none or action_due(old_row, :nothing) is none

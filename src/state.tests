@@ -17,7 +17,7 @@ fn is_allowed(user: Str, make_edit: fn(edit State)) -> Bool {
     staged_at: Moment.epoch(),
   })
 
-  before.refusals.put(("0", 1, "a"), :rejected)
+  before.unaccepted.put(("0", 1, "a"), :rejected)
   role = if user == "cora" { coordinator_role } else { 0 }
   var after = copy before, tx = saved_state.fake_tx(user, Moment.epoch(), role)
   make_edit(edit after)
@@ -54,18 +54,19 @@ test "only a coordinator runs exports" {
   expect is_allowed(user, state => state.exports.put(("p", 1), batch)) == (user == "cora")
   expect is_allowed(user, state => state.entries.put(("p", "a"), entry)) == (user == "cora")
   expect is_allowed(user, state => state.sent.put(("p", 1, "a"), :add)) == (user == "cora")
-  expect is_allowed(user, state => state.refusals.put(("p", 1, "a"), :rejected)) == (user == "cora")
+  expect is_allowed(user, state => state.unaccepted.put(("p", 1, "a"), :rejected))
+    == (user == "cora")
   expect is_allowed(user, state => state.parked.put(("p", "a"), :add)) == (user == "cora")
 
   delivery = after_sending(none, :advert([0; 32]), 1)
   expect is_allowed(user, state => state.deliveries.put(("p", "a"), delivery)) == (user == "cora")
 }
 
-test "a refusal is kept for as long as its export" {
-  expect not is_allowed("cora", state => state.refusals.remove(("0", 1, "a")))
+test "an unaccepted row is kept for as long as its export" {
+  expect not is_allowed("cora", state => state.unaccepted.remove(("0", 1, "a")))
   expect is_allowed("cora", state => {
     state.exports.remove(("0", 1))
-    state.refusals.remove(("0", 1, "a"))
+    state.unaccepted.remove(("0", 1, "a"))
   })
 }
 
