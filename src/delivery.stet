@@ -1,6 +1,6 @@
 // What one portal has been sent about one listing, and what it has said in return. This decides
 // whether the listing is in that portal's next export.
-part acknowledgment
+part acknowledgment, old_delivery
 
 import json { Json }
 import server/store
@@ -44,7 +44,7 @@ pub type Delivery {
   acknowledged_adverts: List<Int> = [],
   acknowledged_withdrawals: List<Int> = [],
 
-  // Whether it was ever sent anything but `content`. That's none in old data (src/old_data.stet).
+  // Whether it was ever sent anything but `content`. That may be none from before layout 6.
   pub readonly was_sent_other: Bool? = none,
 }
   where since <= last_sent
@@ -89,11 +89,6 @@ pub fn Delivery.refusal(self) -> Refusal? {
 // other refusals only ask for a different action.
 pub fn Delivery.is_rejected(self, wanted: Content) -> Bool {
   @content == wanted and @refusal()?.result == :rejected
-}
-
-// Whether the portal has refused its row in this export or a later one.
-pub fn Delivery.was_refused_since(self, number: Int) -> Bool {
-  @last_refusal is some(last) and last.number >= number
 }
 
 // Returns the row that an export needs for the portal to show `wanted`, if any. `delivery` is none
@@ -184,18 +179,14 @@ pub fn Delivery.record(edit self, answer: Answer) {
   }
 }
 
-// Earlier releases put an acknowledgment straight into the three numbers, and lost those before it.
-// But a change was only sent to a portal that already had the listing.
 fn Delivery.undo_acknowledgment(edit self, number: Int, action: Action) {
   if action is :withdraw {
     @acknowledged_withdrawals.retain(other => other != number)
-    if @unlisted_in == number { @unlisted_in = 0 }
   } else {
     @acknowledged_adverts.retain(other => other != number)
-    if @accepted_in != number { return }
-    @accepted_in = 0
-    if action is :add and @listed_in == number { @listed_in = 0 }
   }
+
+  @undo_final_acknowledgment(number, action)
 }
 
 // `record` as a function, which a claim can call.

@@ -3,8 +3,8 @@ import csv
 import error
 import ./delivery { Action, action_due, after_sending, Delivery, is_settled }
 import ./history
+import ./old_data
 import ./privacy { screen_version }
-import ./staging
 import ./state { Entry, Export, State }
 
 // Returns the export, if its file may be handed out. An older file could undo a newer one.
@@ -35,15 +35,15 @@ pub spec fn is_current(state: State, portal: Str, number: Int) -> Bool {
 // misses a correction.
 pub fn check_upgrade(state: State, portal: Str, number: Int) {
   claim if succeeds and state.exports.row((portal, number)) is some(batch) {
-    batch.screen_version >= screen_version or staging.has_screened_entries(state, portal)
+    batch.screen_version >= screen_version or old_data.has_screened_entries(state, portal)
   }
 
   staged = downloadable(state, portal, number)
-  if staging.is_underscreened(state, portal, staged) {
+  if old_data.is_underscreened(state, portal, staged) {
     fail error.conflict("it gives a hidden address, so stage another export", code: "stale")
   }
 
-  if staging.is_outdated(state, portal, staged) {
+  if old_data.misses_uncounted_edit(state, portal, staged) {
     fail error.conflict("its adverts are out of date, so stage another export", code: "stale")
   }
 }
@@ -198,7 +198,7 @@ spec fn is_parked(state: State, portal: Str, number: Int, reference: Str) -> Boo
     and if history.is_hidden(state, reference) or entry.translation.is_redacted() {
       match delivery.was_sent_other {
         some(was_sent_other) => not was_sent_other
-        none => not state.may_have_sent_before(portal, reference, delivery.since)
+        none => not old_data.may_have_sent_before(state, portal, reference, delivery.since)
       }
     }
 }

@@ -5,6 +5,7 @@ import server/http { Created, Reply, Request, Response, SignedIn, Staff }
 import server/verbs { Verbs }
 import ./download
 import ./inspection { Inspected }
+import ./old_data
 import ./paging { Paging }
 import ./portal { PortalName }
 import ./response
@@ -68,14 +69,14 @@ fn inspect(
   number: Int,
   paging: Paging,
 ) -> Inspection {
-  claim if succeeds and not result.is_stale { staging.is_underscreened returned false }
-  claim if succeeds and not result.is_stale { staging.is_outdated returned false }
+  claim if succeeds and not result.is_stale { old_data.is_underscreened returned false }
+  claim if succeeds and not result.is_stale { old_data.misses_uncounted_edit returned false }
 
   database.read(request, state => {
     batch = state.current_export(portal, number)
     is_stale = state.is_stale(batch)
-      or staging.is_underscreened(state, portal, batch)
-      or staging.is_outdated(state, portal, batch)
+      or old_data.is_underscreened(state, portal, batch)
+      or old_data.misses_uncounted_edit(state, portal, batch)
     page = inspection.page(state, caller, portal, number, paging)
     Inspection { is_stale, listings: page.items, next: page.next }
   })

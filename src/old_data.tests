@@ -1,18 +1,16 @@
 import error
-import ./delivery { Action, before_upgrade }
+import ./delivery { Action, as_in_layout_5 }
 import ./download
 import ./listing { Sentence }
-import ./privacy { screen_version }
 import ./response
 import ./samples { cottage }
-import ./state { Export, State }
 import ./steps {
   agency, answer, download_newest, hide_address, parking_agency, put_listing, send, send_and_reject,
   stage,
 }
 
-// An agency whose first export was staged by a release that let any address of several parts out.
-fn agency_before_upgrade(title: Str, sentence: Str) -> State {
+// An agency whose first export was staged by a screen that let any address of several parts out.
+fn agency_of_layout_1(title: Str, sentence: Str) -> State {
   var state = agency(), listing = cottage()
   listing.title = title
   listing.description = [Sentence { text: sentence, is_optional: true }]
@@ -27,10 +25,10 @@ fn agency_before_upgrade(title: Str, sentence: Str) -> State {
   state
 }
 
-test "an export from before an upgrade is refused only if it gives a hidden address" {
-  expect download.check_upgrade(agency_before_upgrade("A home", "Cosy."), "homefind", 1) succeeds
+test "an export that passed an older screen is refused only if it gives a hidden address" {
+  expect download.check_upgrade(agency_of_layout_1("A home", "Cosy."), "homefind", 1) succeeds
   expect download.check_upgrade(
-    agency_before_upgrade("A home", "At 12 Elm."),
+    agency_of_layout_1("A home", "At 12 Elm."),
     "homefind",
     1,
   ) fails error.Error { status: 409, .. }
@@ -39,7 +37,7 @@ test "an export from before an upgrade is refused only if it gives a hidden addr
 test "an advert that went out with a hidden address is changed or withdrawn by the next export" {
   (title, sentence, action) =
     each(("A home", "At 12 Elm.", Action.change), ("At 12 Elm", "Cosy.", Action.withdraw))
-  var state = agency_before_upgrade(title, sentence)
+  var state = agency_of_layout_1(title, sentence)
   _ = download_newest(edit state)
   answer(edit state, "accepted")
 
@@ -69,7 +67,7 @@ test "an export from before edits were counted is refused only if it misses one"
   }
 }
 
-test "a closing row passes over what the portal refused before an upgrade" {
+test "a closing row passes over what the portal refused before layout 4" {
   var state = agency()
   put_listing(edit state, "b", cottage())
 
@@ -79,7 +77,7 @@ test "a closing row passes over what the portal refused before an upgrade" {
     _ = download_newest(edit state)
     answer(edit state, "rejected")
 
-    // This is all that the last release would have saved.
+    // This is all that layout 3 would have saved.
     state.exports.put(("homefind", number), Export { ..staged, downloaded_at: Moment.epoch() })
     state.unaccepted.remove(("homefind", number, "a"))
   }
@@ -89,7 +87,7 @@ test "a closing row passes over what the portal refused before an upgrade" {
   expect state.deliveries.get(("homefind", "a"))?.is_acknowledged() == false
 }
 
-test "a hidden listing's row from before the upgrade is parked only if the files on record allow" {
+test "a hidden listing's row from before layout 6 is parked only if the files on record allow" {
   (empty_files, was_shown, later_files, is_parked) = each(
     (0, false, 101, true),
     (3, false, 0, true),
@@ -107,19 +105,19 @@ test "a hidden listing's row from before the upgrade is parked only if the files
   for _ in 0..later_files { _ = send(edit state) }
 
   expect state.deliveries.update(("homefind", "a"), delivery => {
-    delivery = before_upgrade(delivery)
+    delivery = as_in_layout_5(delivery)
   })
 
   expect (send(edit state) is none) == is_parked
 }
 
-test "a file that parked a withdrawal before the upgrade can't be fetched again after the sale" {
+test "a file that parked a withdrawal in layout 5 can't be fetched again after the sale" {
   var state = parking_agency()
   _ = send(edit state)
   expect state.properties.update("a", property => { property.listing.status = :off_market })
   send_and_reject(edit state)
 
-  // This is what the last release would have saved for the third file.
+  // This is what layout 5 would have saved for the third file.
   _ = stage(edit state)
   expect state.exports.update(("homefind", 3), batch => { batch.downloaded_at = Moment.epoch() })
   state.parked.put(("homefind", "a"), :withdraw)

@@ -5,6 +5,7 @@ import json { Json }
 import unicode
 import ./delivery { after_answer, after_forgetting, Outcome }
 import ./dialect { key_of, Meaning, ResponseFormat, ResponseHeadings }
+import ./old_data
 import ./state { State }
 import ./verdict { combine, first_given, Row, Verdict }
 
@@ -174,12 +175,18 @@ fn verdicts_of(state: State, portal: Str, number: Int, upload: Upload) -> Map<Te
     }
 
     (_, _, reference) = key
-    if not verdicts.has(reference) and not state.may_be_unaccepted(portal, number, reference) {
+    if not verdicts.has(reference) and not may_be_unaccepted(state, portal, number, reference) {
       verdicts[reference] = Verdict { outcome: :accepted }
     }
   }
 
   verdicts
+}
+
+// Whether an upload for this export may have given the listing a result other than `accepted`.
+fn may_be_unaccepted(state: State, portal: Str, number: Int, reference: Str) -> Bool {
+  state.unaccepted.has((portal, number, reference))
+    or old_data.may_have_refused(state, portal, number, reference)
 }
 
 fn note_unaccepted(edit state: State, portal: Str, number: Int, verdicts: Map<Text, Verdict>) {
@@ -327,7 +334,7 @@ spec fn outcome_for(
 
   if not upload.closing_rows.is_empty()
       and state.sent.row((portal, number, reference)) is not none
-      and not state.may_be_unaccepted(portal, number, reference) {
+      and not may_be_unaccepted(state, portal, number, reference) {
     :accepted
   } else {
     none

@@ -11,7 +11,7 @@ import ./dialect { FileFormat }
 import ./history
 import ./listing { Address, Listing }
 import ./portal { Portal }
-import ./privacy { Screen, screen_version }
+import ./privacy { screen_version }
 import ./privacy/hidden_addresses { HiddenAddresses }
 import ./state { Entry, Export, max_exports, State }
 
@@ -278,48 +278,4 @@ pub fn save(edit state: State, draft: Draft, id: Str, now: Moment) -> Export {
 
   state.exports.insert((portal, draft.number), staged)
   staged
-}
-
-// Whether the portal's newest export is yet to be downloaded, and may have missed a correction that
-// an earlier release didn't count. That's found by translating, so it can't be asked inside a
-// change.
-pub fn is_outdated(state: State, portal: Str, batch: Export) -> Bool {
-  if batch.edits is not none or batch.downloaded_at is not none { return false }
-
-  fresh = draft(state, portal).entries
-  state.entries.all().under(portal).any(row => fresh[row.key().1].content != row.value().content)
-}
-
-// Whether the portal's newest export was staged by an earlier release, and gives an address that
-// this one screens. That takes as long as translating, so it can't be asked inside a change.
-pub fn is_underscreened(state: State, portal: Str, batch: Export) -> Bool {
-  claim result
-    == (batch.screen_version < screen_version and not has_screened_entries(state, portal))
-
-  if batch.screen_version >= screen_version { return false }
-
-  hidden = hidden_addresses(state)
-  keys = state.entries.keys_in(:under(portal))
-  for key in keys {
-    (_, reference) = key
-    entry = state.entries.get((portal, reference)) else panic("the key was just listed")
-    :advert(advert) = entry.translation else continue
-    property = state.properties.get(reference) else panic("each entry has its listing")
-    screen = Screen(property.listing.address, hidden)
-    if advert.cells.any(cell => screen.is_revealed_by(cell)) { return true }
-  }
-
-  false
-}
-
-// Whether each advert staged for the portal passes the screen as it is now.
-pub spec fn has_screened_entries(state: State, portal: Str) -> Bool {
-  every reference: Text { has_screened_entry(state, portal, reference) }
-}
-
-spec fn has_screened_entry(state: State, portal: Str, reference: Str) -> Bool {
-  entry = state.entries.row((portal, reference)) else return true
-  :advert(advert) = entry.translation else return true
-  state.properties.row(reference) is some(property)
-    and is_screened(advert.cells, property.listing.address, hidden_addresses(state))
 }

@@ -7,6 +7,7 @@ import ./delivery { Action, action_due, Content, Delivery, is_settled, Outcome }
 import ./dialect { FileFormat }
 import ./history
 import ./listing { Address, Listing }
+import ./old_data
 import ./portal { Portal }
 
 pub const coordinator_role = 1
@@ -25,9 +26,9 @@ pub data Export {
   staged_at: Moment,
   downloaded_at: Moment? = none,
   screen_version: Int = 0,  // as src/privacy.stet had it at staging
-  edits: Int? = none,  // like `recalls`, or none if an earlier release staged it
+  edits: Int? = none,  // like `recalls`, or none from before layout 3 (src/old_data.stet)
   format: FileFormat = FileFormat {},  // as the portal had it at staging
-  notes_unaccepted: Bool = false,  // It's been downloaded, and not first from an earlier release.
+  notes_unaccepted: Bool = false,  // It's been downloaded, and not first before layout 4.
   resends_rejected: Bool = true,  // as the portal had it at staging
 }
 
@@ -115,26 +116,8 @@ pub fn State.parks(self, portal: Str, batch: Export, reference: Str, entry: Entr
 
   is_hidden = @properties.get(reference)?.listing.address.is_hidden == true
   if not is_hidden and not entry.translation.is_redacted() { return true }
-  not (delivery.was_sent_other else @may_have_sent_before(portal, reference, delivery.since))
-}
-
-// Whether a file before export `number` may have had a row for the listing.
-pub fn State.may_have_sent_before(self, portal: Str, reference: Str, number: Int) -> Bool {
-  if number == 1 { return false }
-
-  // No export is forgotten until a portal has as many as are kept, and from then on it always has.
-  keys = @exports.keys_in(:under(portal))
-  if keys.size >= max_exports and not @exports.has((portal, 1)) { return true }
-  keys.any(((_, earlier)) => earlier < number and @sent.has((portal, earlier, reference)))
-}
-
-// Whether an upload for this export may have given the listing a result other than `accepted`.
-pub fn State.may_be_unaccepted(self, portal: Str, number: Int, reference: Str) -> Bool {
-  if @unaccepted.has((portal, number, reference)) { return true }
-  if @exports.get((portal, number))?.notes_unaccepted == true { return false }
-
-  // Earlier releases kept only the latest refusal, which may have replaced one in this export.
-  @deliveries.get((portal, reference)) is some(delivery) and delivery.was_refused_since(number)
+  not (delivery.was_sent_other
+    else old_data.may_have_sent_before(self, portal, reference, delivery.since))
 }
 
 // Forgets a listing, apart from a hidden address, unless it's for sale or a portal may still be
@@ -211,14 +194,6 @@ fn is_recall(earlier: Listing?, after: Listing) -> Bool {
   after.address.is_hidden and (before.address != after.address or is_reworded)
 }
 
-// Whether this change sells a listing that a downloaded file has parked. An earlier release's file
-// may lack its withdrawal, so this stops it even if the listing was already off the market.
-fn State.sells_parked(self, reference: Str, earlier: Listing?, after: Listing) -> Bool {
-  earlier?.status != :sold
-    and after.status is :sold
-    and @portals.all().keys().any(portal => @parked.has((portal, reference)))
-}
-
 // Ends a change that began at `before`.
 pub fn State.count_changes(edit self, before: State) {
   can_wait = @properties.all_changes(before.properties, (_, old_row, new_row) => {
@@ -226,7 +201,8 @@ pub fn State.count_changes(edit self, before: State) {
   })
 
   no_parked_sale = @properties.all_changes(before.properties, (reference, old_row, new_row) => {
-    new_row is not some(now) or not @sells_parked(reference, old_row?.listing, now.listing)
+    new_row is not some(now)
+      or not old_data.sells_parked(self, reference, old_row?.listing, now.listing)
   })
 
   if not can_wait or not no_parked_sale { @recalls += 1 }
