@@ -1,10 +1,10 @@
 // Turns a staged export into its file, and records what the portal is being sent.
 import csv
-import error
 import ./delivery { Action, action_due, after_sending, Delivery, is_settled }
 import ./history
 import ./old_data
 import ./privacy { screen_version }
+import ./staleness
 import ./state { Entry, Export, State }
 
 // Returns the export, if its file may be handed out. An older file could undo a newer one.
@@ -15,10 +15,7 @@ fn downloadable(state: State, portal: Str, number: Int) -> Export {
   }
 
   batch = state.current_export(portal, number)
-  if state.is_stale(batch) {
-    fail error.conflict("the listings have changed since, so stage another export", code: "stale")
-  }
-
+  if staleness.is_overtaken(state, batch) { fail staleness.Reason.overtaken.conflict() }
   batch
 }
 
@@ -31,21 +28,15 @@ pub spec fn is_current(state: State, portal: Str, number: Int) -> Bool {
     and not history.is_superseded(state, portal, number)
 }
 
-// Fails if the export was staged before an upgrade, and gives an address that's screened now, or
-// misses a correction.
-pub fn check_upgrade(state: State, portal: Str, number: Int) {
+// Fails if the export is stale for any reason, including those that `mark_sent` has no time to ask
+// about.
+pub fn check_fresh(state: State, portal: Str, number: Int) {
   claim if succeeds and state.exports.row((portal, number)) is some(batch) {
     batch.screen_version >= screen_version or old_data.has_screened_entries(state, portal)
   }
 
-  staged = downloadable(state, portal, number)
-  if old_data.is_underscreened(state, portal, staged) {
-    fail error.conflict("it gives a hidden address, so stage another export", code: "stale")
-  }
-
-  if old_data.misses_uncounted_edit(state, portal, staged) {
-    fail error.conflict("its adverts are out of date, so stage another export", code: "stale")
-  }
+  staged = state.current_export(portal, number)
+  if staleness.reason(state, portal, staged) is some(reason) { fail reason.conflict() }
 }
 
 // A row of a file, and its listing's delivery once the file is out.

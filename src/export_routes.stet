@@ -10,6 +10,7 @@ import ./paging { Paging }
 import ./portal { PortalName }
 import ./response
 import ./staging
+import ./staleness
 import ./state { database, Export, State }
 
 // For the routes that go through every listing, as inspecting does after an upgrade. The memory is
@@ -74,9 +75,7 @@ fn inspect(
 
   database.read(request, state => {
     batch = state.current_export(portal, number)
-    is_stale = state.is_stale(batch)
-      or old_data.is_underscreened(state, portal, batch)
-      or old_data.misses_uncounted_edit(state, portal, batch)
+    is_stale = staleness.reason(state, portal, batch) is not none
     page = inspection.page(state, caller, portal, number, paging)
     Inspection { is_stale, listings: page.items, next: page.next }
   })
@@ -91,7 +90,7 @@ fn download_file(
   number: Int,
 ) -> Response {
   claim before download.mark_sent(_, sent_to, sent, _) {
-    download.check_upgrade(portal: sent_to, number: sent) returned _
+    download.check_fresh(portal: sent_to, number: sent) returned _
   }
 
   // A file is only written once its rows are on record.
@@ -99,7 +98,7 @@ fn download_file(
     download.mark_sent(portal: sent_to, number: sent) returned _
   }
 
-  database.read(request, state => download.check_upgrade(state, portal, number))
+  database.read(request, state => download.check_fresh(state, portal, number))
   database.change(
     coordinator,
     (state, tx) => download.mark_sent(edit state, portal, number, tx.now),

@@ -11,6 +11,7 @@ import ./portal { Column, Portal }
 import ./response
 import ./samples { cottage, homefind }
 import ./staging
+import ./staleness
 import ./state { coordinator_role, Property, State }
 
 // Nestly takes no street and needs no price, so one portal may be due a row that the other isn't.
@@ -181,7 +182,7 @@ fn World.new() -> World {
 fn World.change(edit self, make_edit: fn(edit State) fails error.Error) -> Text {
   var after = copy @state, tx = saved_state.fake_tx("cora", Moment.epoch(), coordinator_role)
   make_edit(edit after) catch e { return e.code }
-  after.count_changes(@state)
+  staleness.count_changes(edit after, @state)
   saved_state.run_rules(@state, after, edit tx)
   expect tx.broken_rule is none
   @state = after

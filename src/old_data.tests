@@ -4,6 +4,7 @@ import ./download
 import ./listing { Sentence }
 import ./response
 import ./samples { cottage }
+import ./staleness
 import ./steps {
   agency, answer, download_newest, hide_address, parking_agency, put_listing, send, send_and_reject,
   stage,
@@ -26,8 +27,8 @@ fn agency_of_layout_1(title: Str, sentence: Str) -> State {
 }
 
 test "an export that passed an older screen is refused only if it gives a hidden address" {
-  expect download.check_upgrade(agency_of_layout_1("A home", "Cosy."), "homefind", 1) succeeds
-  expect download.check_upgrade(
+  expect download.check_fresh(agency_of_layout_1("A home", "Cosy."), "homefind", 1) succeeds
+  expect download.check_fresh(
     agency_of_layout_1("A home", "At 12 Elm."),
     "homefind",
     1,
@@ -51,7 +52,7 @@ test "an export from before edits were counted is refused only if it misses one"
   batch = stage(edit state)
   state.exports.put(("homefind", 1), Export { ..batch, edits: none })
   put_listing(edit state, "b", cottage())
-  expect download.check_upgrade(state, "homefind", 1) succeeds
+  expect download.check_fresh(state, "homefind", 1) succeeds
 
   is_downloaded = each(false, true)
   if is_downloaded { _ = download_newest(edit state) }
@@ -59,11 +60,11 @@ test "an export from before edits were counted is refused only if it misses one"
   // The correction is only counted if it's made after the upgrade.
   before = copy state
   expect state.properties.update("a", property => { property.listing.price = 1 })
-  if each(false, true) { state.count_changes(before) }
+  if each(false, true) { staleness.count_changes(edit state, before) }
   if is_downloaded {
-    expect download.check_upgrade(state, "homefind", 1) succeeds
+    expect download.check_fresh(state, "homefind", 1) succeeds
   } else {
-    expect download.check_upgrade(state, "homefind", 1) fails error.Error { status: 409, .. }
+    expect download.check_fresh(state, "homefind", 1) fails error.Error { status: 409, .. }
   }
 }
 
@@ -128,7 +129,7 @@ test "a file that parked a withdrawal in layout 5 can't be fetched again after t
     if is_sold { property.listing.status = :sold } else { property.listing.price = 1 }
   })
 
-  state.count_changes(before)
+  staleness.count_changes(edit state, before)
   if is_sold {
     expect download.file(state, "homefind", 3) fails error.Error { status: 409, .. }
   } else {

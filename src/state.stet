@@ -9,6 +9,7 @@ import ./history
 import ./listing { Address, Listing }
 import ./old_data
 import ./portal { Portal }
+import ./staleness
 
 pub const coordinator_role = 1
 pub const max_listings = 5_000
@@ -55,7 +56,7 @@ pub type State {
   // A later response may change what would be parked, but not what was.
   pub parked: store.Table<(Text, Text), Action> = store.Table(),
 
-  // Counts the changes after which no earlier export may be downloaded (see `is_recall`).
+  // Counts the changes after which no earlier export may be downloaded (src/staleness.stet).
   pub recalls: Int = 0,
 
   // Counts the changes to listings, after which no earlier export may have its first download.
@@ -101,10 +102,6 @@ pub fn State.current_export(self, portal: Str, number: Int) -> Export {
   }
 
   batch
-}
-
-pub fn State.is_stale(self, batch: Export) -> Bool {
-  batch.recalls != @recalls or (batch.downloaded_at is none and (batch.edits else 0) != @edits)
 }
 
 // Whether this export's first download would leave out the listing's row. However often the portal
@@ -184,41 +181,13 @@ spec fn is_kept(after: State, before: State, portal: Str, reference: Str) -> Boo
     and after.entries.row(key) == before.entries.row(key)
 }
 
-// Whether this change stops even an export that's been downloaded, because that may advertise a
-// property that's gone, or give an address that's hidden. That includes rewording a listing whose
-// address is hidden, since its agent may have seen a hint that the screen missed.
-fn is_recall(earlier: Listing?, after: Listing) -> Bool {
-  before = earlier else return after.address.is_hidden  // Another listing may give its address.
-  if before.status is :available and after.status is not :available { return true }
-  is_reworded = before.title != after.title or before.description != after.description
-  after.address.is_hidden and (before.address != after.address or is_reworded)
-}
-
-// Ends a change that began at `before`.
-pub fn State.count_changes(edit self, before: State) {
-  can_wait = @properties.all_changes(before.properties, (_, old_row, new_row) => {
-    new_row is not some(now) or not is_recall(old_row?.listing, now.listing)
-  })
-
-  no_parked_sale = @properties.all_changes(before.properties, (reference, old_row, new_row) => {
-    new_row is not some(now)
-      or not old_data.sells_parked(self, reference, old_row?.listing, now.listing)
-  })
-
-  if not can_wait or not no_parked_sale { @recalls += 1 }
-
-  is_unedited = @properties.all_changes(before.properties, (_, old_row, new_row) => {
-    old_row is none or new_row is none or old_row?.listing == new_row?.listing
-  })
-
-  if not is_unedited { @edits += 1 }
-}
-
 pub State is saved_state.Stored {
   keeps_members = true
 
   // Counting recalls and edits here means that no route can forget to.
-  fn add_to_change(before: State, edit after: State, edit _tx: Tx) { after.count_changes(before) }
+  fn add_to_change(before: State, edit after: State, edit _tx: Tx) {
+    staleness.count_changes(edit after, before)
+  }
 
   fn rules(before: State, after: State, edit tx: Tx) {
     // A new table won't compile until it's listed here.
