@@ -11,7 +11,7 @@ test "the last 5,000 addresses that were hidden at deletion are screened" {
     home.address.street = "Mill Lane"
     home.address.is_hidden = number != 3  // A shown one takes no room.
     put_listing(edit state, "home", home)
-    state.remove_listing("home")
+    remove_listing(edit state, "home")
   }
 
   neighbor.description =

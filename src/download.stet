@@ -3,6 +3,7 @@ import csv
 import ./delivery { Action, action_due, after_sending, Delivery, is_settled }
 import ./history
 import ./old_data
+import ./parking
 import ./privacy { screen_version }
 import ./staleness
 import ./state { Entry, Export, State }
@@ -74,7 +75,7 @@ fn rows_due(state: State, portal: Str, number: Int, batch: Export) -> Due {
     entry = state.entries.get((portal, reference)) else panic("the key was just listed")
     earlier = state.deliveries.get((portal, reference))
     action = action_due(earlier, entry.content) else continue
-    if state.parks(portal, batch, reference, entry) {
+    if parking.parks(state, portal, batch, reference, entry) {
       parked[reference] = action
     } else {
       rows[reference] = Row { action, delivery: after_sending(earlier, entry.content, number) }

@@ -6,6 +6,7 @@ import ./access
 import ./advert { DroppedSentence, Problem }
 import ./delivery { Action, action_due, Refusal }
 import ./paging { Paging }
+import ./parking
 import ./state { Entry, Export, State }
 
 pub data Inspected is Json {
@@ -39,7 +40,7 @@ fn inspect(
   delivery = state.deliveries.get((portal, reference))
   due = action_due(delivery, entry.content)
   is_parked = if batch.downloaded_at is none {
-    state.parks(portal, batch, reference, entry)
+    parking.parks(state, portal, batch, reference, entry)
   } else {
     state.parked.has((portal, reference)) and due is not none
   }

@@ -5,6 +5,7 @@ import json { Json }
 import server/http { Created, Reply, Request, Response, SignedIn, Staff }
 import server/verbs { Verbs }
 import ./access
+import ./deletion
 import ./listing { Listing }
 import ./paging { Paging }
 import ./state { database, Property, State }
@@ -88,7 +89,7 @@ fn assign(coordinator: Staff<Text>, request: Request, reference: Str, to: Assign
 
 fn delete(coordinator: Staff<Text>, request: Request, reference: Str) -> Response {
   database.write(request, coordinator, (state, _) => {
-    state.remove_listing(reference)
+    deletion.remove_listing(edit state, reference)
     http.empty(204)
   })
 }

@@ -5,6 +5,7 @@ import error
 import json
 import random
 import server/saved_state
+import ./deletion
 import ./download
 import ./listing { Listing, Sentence, Status }
 import ./portal { Column, Portal }
@@ -242,7 +243,7 @@ fn World.describe(edit self, site: Site, resends: Bool) {
 fn World.delete(edit self, house: House) {
   home = @homes.get(house) else return
   truths = @sites.map(site => site.truths.get(home.reference) else Truth {})
-  refusal = @change(state => state.remove_listing(home.reference))
+  refusal = @change(state => deletion.remove_listing(edit state, home.reference))
   if home.status is :available {
     expect refusal == "available"
   } else if truths.any(truth => truth.last_sent != "" or not truth.is_acknowledged) {

@@ -1,4 +1,5 @@
 import ./advert { Advert }
+import ./deletion
 import ./listing { Sentence }
 import ./samples { cottage }
 import ./steps { agency, put_listing, send_and_reject }
@@ -15,7 +16,7 @@ test "a listing that's deleted during staging leaves no entry" {
   var state = agency()
   expect state.properties.update("a", property => { property.listing.status = :sold })
   early = draft(state, "homefind")
-  state.remove_listing("a")
+  deletion.remove_listing(edit state, "a")
   _ = save(edit state, early, "id", Moment.epoch())
   expect state.entries.size() == 0
 }

@@ -3,11 +3,10 @@ import error
 import server/saved_state { Tx }
 import server/store
 import ./advert { Translation }
-import ./delivery { Action, action_due, Content, Delivery, is_settled, Outcome }
+import ./delivery { Action, action_due, Content, Delivery, Outcome }
 import ./dialect { FileFormat }
 import ./history
 import ./listing { Address, Listing }
-import ./old_data
 import ./portal { Portal }
 import ./staleness
 
@@ -15,7 +14,7 @@ pub const coordinator_role = 1
 pub const max_listings = 5_000
 pub const max_portals = 50
 pub const max_exports = 100  // for each portal
-const max_deleted_addresses = 5_000
+pub const max_deleted_addresses = 5_000
 
 // A listing, and the id of the member who looks after it.
 pub data Property { agent: Text, listing: Listing }
@@ -102,83 +101,6 @@ pub fn State.current_export(self, portal: Str, number: Int) -> Export {
   }
 
   batch
-}
-
-// Whether this export's first download would leave out the listing's row. However often the portal
-// rejects it, a row goes out if it takes down an advert, or may take down a hidden address.
-pub fn State.parks(self, portal: Str, batch: Export, reference: Str, entry: Entry) -> Bool {
-  if batch.resends_rejected or entry.content is :nothing { return false }
-  delivery = @deliveries.get((portal, reference)) else return false
-  if not delivery.is_rejected(entry.content) { return false }
-
-  is_hidden = @properties.get(reference)?.listing.address.is_hidden == true
-  if not is_hidden and not entry.translation.is_redacted() { return true }
-  not (delivery.was_sent_other
-    else old_data.may_have_sent_before(self, portal, reference, delivery.since))
-}
-
-// Forgets a listing, apart from a hidden address, unless it's for sale or a portal may still be
-// showing it.
-pub fn State.remove_listing(edit self, reference: Str) {
-  claim if succeeds {
-    every portal: Text, other: Text {
-      if other == reference and @portals.row(portal) is not none {
-        is_forgotten(self, old self, portal, other)
-      } else {
-        is_kept(self, old self, portal, other)
-      }
-    }
-  }
-
-  claim if succeeds {
-    @properties.differs_only_at(old @properties, reference)
-      and @properties.row(reference) is none
-      and not history.is_for_sale(old self, reference)
-  }
-
-  listing = error.found(@properties.get(reference)).listing
-  if listing.status is :available {
-    fail error.conflict("the property is still for sale", code: "available")
-  }
-
-  names = @portals.all().keys()
-  for done, portal in names {
-    invariant every name: Text, other: Text {
-      if other == reference and names[..done].has(name) {
-        is_forgotten(self, old self, name, other)
-      } else {
-        is_kept(self, old self, name, other)
-      }
-    }
-
-    if action_due(@deliveries.get((portal, reference)), :nothing) is not none {
-      fail error.conflict("a portal hasn't acknowledged its withdrawal", code: "not_withdrawn")
-    }
-
-    @deliveries.remove((portal, reference))
-    @entries.remove((portal, reference))
-  }
-
-  if listing.address.is_hidden {
-    @hidden_deletions += 1
-    @deleted_addresses.insert(@hidden_deletions, listing.address)
-    @deleted_addresses.remove(@hidden_deletions - max_deleted_addresses)
-  }
-
-  @properties.remove(reference)
-}
-
-spec fn is_forgotten(after: State, before: State, portal: Str, reference: Str) -> Bool {
-  key = (portal, reference)
-  is_settled(before.deliveries.row(key), :nothing)
-    and after.deliveries.row(key) is none
-    and after.entries.row(key) is none
-}
-
-spec fn is_kept(after: State, before: State, portal: Str, reference: Str) -> Bool {
-  key = (portal, reference)
-  after.deliveries.row(key) == before.deliveries.row(key)
-    and after.entries.row(key) == before.entries.row(key)
 }
 
 pub State is saved_state.Stored {

@@ -1,5 +1,6 @@
 // These tests break each rule in `State.rules` on purpose. The routes never do, so nothing else
 // would notice if a rule were weakened.
+import ./deletion
 import ./delivery { after_sending }
 import ./samples { cottage, homefind }
 
@@ -94,7 +95,10 @@ fn is_allowed_of_hidden(make_edit: fn(edit State)) -> Bool {
 }
 
 test "a deleted listing's hidden address is kept until 5,000 more have been" {
-  expect is_allowed_of_hidden(state => state.remove_listing("a") catch _ { panic("it's sold") })
+  expect is_allowed_of_hidden(state => deletion.remove_listing(edit state, "a") catch _ {
+    panic("it's sold")
+  })
+
   expect not is_allowed_of_hidden(state => state.properties.remove("a"))
   expect not is_allowed_of_hidden(state => state.deleted_addresses.remove(1))
   expect not is_allowed_of_hidden(state => state.deleted_addresses.put(1, cottage().address))
