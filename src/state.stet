@@ -1,4 +1,6 @@
-// The stored data, and the rules that every change to it has to pass.
+// The stored data.
+part rules
+
 import error
 import server/saved_state { Tx }
 import server/store
@@ -101,116 +103,4 @@ pub fn State.current_export(self, portal: Str, number: Int) -> Export {
   }
 
   batch
-}
-
-pub State is saved_state.Stored {
-  keeps_members = true
-
-  // Counting recalls and edits here means that no route can forget to.
-  fn add_to_change(before: State, edit after: State, edit _tx: Tx) {
-    staleness.count_changes(edit after, before)
-  }
-
-  fn rules(before: State, after: State, edit tx: Tx) {
-    // A new table won't compile until it's listed here.
-    State {
-      properties,
-      portals,
-      exports,
-      entries,
-      deliveries,
-      sent,
-      unaccepted,
-      parked,
-      recalls,
-      edits,
-      deleted_addresses,
-      hidden_deletions,
-    } = after
-
-    is_coordinator = tx.role >= coordinator_role
-
-    only_own = properties.all_old_rows(before.properties, row => row.agent == tx.user_id)
-      and properties.all_new_values(before.properties, row => row.agent, id => id == tx.user_id)
-    tx.guard_rule("an agent changes only their own listings", is_coordinator or only_own)
-
-    portals_unchanged = portals.all_changes(before.portals, (_, _, _) => false)
-    kept_portals =
-      tx.keeps_rule("only a coordinator changes portals", is_coordinator or portals_unchanged)
-    proved require kept_portals
-
-    exports_unchanged = exports.all_changes(before.exports, (_, _, _) => false)
-      and entries.all_changes(before.entries, (_, _, _) => false)
-      and deliveries.all_changes(before.deliveries, (_, _, _) => false)
-      and sent.all_changes(before.sent, (_, _, _) => false)
-      and unaccepted.all_changes(before.unaccepted, (_, _, _) => false)
-      and parked.all_changes(before.parked, (_, _, _) => false)
-    kept_exports =
-      tx.keeps_rule("only a coordinator runs exports", is_coordinator or exports_unchanged)
-    proved require kept_exports
-
-    none_lost = unaccepted.all_changes(before.unaccepted, ((portal, number, _), _, new_row) => {
-      new_row is not none or not exports.has((portal, number))
-    })
-
-    kept_unaccepted =
-      tx.keeps_rule("an unaccepted row is kept for as long as its export", none_lost)
-    proved require kept_unaccepted
-
-    no_withdrawal_lost = deliveries.all_changes(before.deliveries, (_, old_row, new_row) => {
-      new_row is not none or action_due(old_row, :nothing) is none
-    })
-
-    no_advert_orphaned = properties.all_changes(before.properties, (reference, _, new_row) => {
-      new_row is not none
-        or portals.all().keys().all(portal => not deliveries.has((portal, reference)))
-    })
-
-    kept_listings = tx.keeps_rule(
-      "a listing is kept until it's withdrawn everywhere",
-      no_withdrawal_lost and no_advert_orphaned,
-    )
-    proved require kept_listings
-
-    no_address_lost = properties.all_changes(before.properties, (_, old_row, new_row) => {
-      new_row is not none
-        or old_row is not some(gone)
-        or not gone.listing.address.is_hidden
-        or (hidden_deletions == before.hidden_deletions + 1
-          and deleted_addresses.get(hidden_deletions) == gone.listing.address)
-    })
-
-    only_oldest_forgotten = deleted_addresses.all_changes(
-      before.deleted_addresses,
-      (count, old_row, _) => {
-        old_row is none or count <= hidden_deletions - max_deleted_addresses
-      },
-    )
-
-    kept_addresses = tx.keeps_rule(
-      "a deleted listing's hidden address is kept until 5,000 more have been",
-      no_address_lost and only_oldest_forgotten,
-    )
-    proved require kept_addresses
-
-    tx.guard_rule("a stale export stays stale", recalls >= before.recalls and edits >= before.edits)
-
-    tx.guard_rule(
-      "the portals are within their quota",
-      portals.size() <= max_portals,
-      message: "The agency has 50 portals, which is the most that it may.",
-    )
-
-    tx.guard_rule(
-      "the listings are within their quota",
-      properties.size() <= max_listings,
-      message: "The agency has 5,000 listings, which is the most that it may.",
-    )
-
-    // Only tests skip this, when they break a rule on purpose.
-    if not tx.skips_proof {
-      proved require history.follows(after, before)
-      proved require history.counts_edits(after, before)
-    }
-  }
 }

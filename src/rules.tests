@@ -3,12 +3,13 @@
 import ./deletion
 import ./delivery { after_sending }
 import ./samples { cottage, homefind }
+import ./steps { put_listing }
 
 // Whether the rules let `user` make this edit, when Ann's listing "a" has been sent to the portal
 // "0", which refused it. Cora is a coordinator.
 fn is_allowed(user: Str, make_edit: fn(edit State)) -> Bool {
   var before = State {}
-  put_listing(edit before, "a", "ann")
+  put_listing(edit before, "a", cottage(), "ann")
   before.portals.put("0", homefind())
   before.deliveries.put(("0", "a"), after_sending(none, :advert([0; 32]), 1))
   before.exports.put(("0", 1), Export {
@@ -26,20 +27,22 @@ fn is_allowed(user: Str, make_edit: fn(edit State)) -> Bool {
   tx.broken_rule is none
 }
 
-fn put_listing(edit state: State, reference: Str, agent: Str) {
-  state.properties.put(reference, Property { agent, listing: cottage() })
-}
-
 test "an agent changes only their own listings" {
-  expect is_allowed("ann", state => put_listing(edit state, "b", "ann"))
-  expect is_allowed("cora", state => put_listing(edit state, "a", "bo"))
-  expect not is_allowed("bo", state => put_listing(edit state, "a", "bo"))
-  expect not is_allowed("bo", state => put_listing(edit state, "b", "ann"))
+  expect is_allowed("ann", state => put_listing(edit state, "b", cottage(), "ann"))
+  expect is_allowed("cora", state => put_listing(edit state, "a", cottage(), "bo"))
+  expect not is_allowed("bo", state => put_listing(edit state, "a", cottage(), "bo"))
+  expect not is_allowed("bo", state => put_listing(edit state, "b", cottage(), "ann"))
 }
 
 test "the listings are within their quota" {
-  expect is_allowed("ann", state => for i in 1..5_000 { put_listing(edit state, "{i}", "ann") })
-  expect not is_allowed("ann", state => for i in 0..5_000 { put_listing(edit state, "{i}", "ann") })
+  expect is_allowed(
+    "ann",
+    state => for i in 1..5_000 { put_listing(edit state, "{i}", cottage(), "ann") },
+  )
+  expect not is_allowed(
+    "ann",
+    state => for i in 0..5_000 { put_listing(edit state, "{i}", cottage(), "ann") },
+  )
 }
 
 test "only a coordinator changes portals, up to their quota" {
