@@ -36,13 +36,14 @@ pub fn is_overtaken(state: State, batch: Export) -> Bool {
 // Ends a change that began at `before`. A recall stops every export, and an edit stops those that
 // haven't been downloaded.
 pub fn count_changes(edit state: State, before: State) {
-  has_recall = any_saved_listing(state, before, (reference, earlier, now) => {
-    is_recall(earlier, now) or old_data.sells_parked(state, reference, earlier, now)
+  has_recall = any_saved_listing(state, before, (_, earlier, now) => is_recall(earlier, now))
+  has_parked_sale = any_saved_listing(state, before, (reference, earlier, now) => {
+    old_data.sells_parked(state, reference, earlier, now)
   })
 
   has_edit =
     any_saved_listing(state, before, (_, earlier, now) => earlier is some(then) and then != now)
-  if has_recall { state.recalls += 1 }
+  if has_recall or has_parked_sale { state.recalls += 1 }
   if has_edit { state.edits += 1 }
 }
 
