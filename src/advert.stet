@@ -46,6 +46,8 @@ pub fn translate(listing: Listing, portal: Portal, hidden: HiddenAddresses) -> T
   screen = Screen(listing.address, hidden)
   var advert = Advert { cells: [], matched_category, dropped: [] }, problems = List<Problem>()
   for column in portal.columns {
+    invariant if problems.is_empty() { is_screened(advert.cells, listing.address, hidden) }
+
     cell: Text = match column.field {
       :category =>
         portal.categories.get(matched_category) else panic("the portal has this category")

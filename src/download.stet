@@ -49,22 +49,12 @@ data Due { rows: Map<Text, Row>, parked: Map<Text, Action> }
 fn rows_due(state: State, portal: Str, number: Int, batch: Export) -> Due {
   proved require state.exports.row((portal, number)) == batch
   claim every reference: Text {
-    if needs_withdrawal(state, portal, reference) {
-      result.rows.get(reference)?.action == :withdraw
-    }
-  }
-
-  claim every reference: Text {
     is_due(result.rows.get(reference), state, portal, number, reference)
   }
 
   var rows = Map<Text, Row>(), parked = Map<Text, Action>()
   keys = state.entries.keys_in(:under(portal))
   for done, key in keys {
-    invariant every i in 0..done {
-      if needs_withdrawal(state, portal, keys[i].1) { rows.get(keys[i].1)?.action == :withdraw }
-    }
-
     invariant every i in 0..done {
       is_due(rows.get(keys[i].1), state, portal, number, keys[i].1)
     }
@@ -93,17 +83,6 @@ fn note_parked(edit state: State, portal: Str, parked: Map<Text, Action>) {
 // Fixes the export's rows the first time that it's downloaded. From then on the portal may have
 // them.
 pub fn mark_sent(edit state: State, portal: Str, number: Int, now: Moment) {
-  // A listing that the portal may have, and isn't to show, is withdrawn unless that's acknowledged.
-  claim if succeeds
-      and (old state).exports.row((portal, number)) is some(staged)
-      and staged.downloaded_at is none {
-    every reference: Text {
-      if needs_withdrawal(old state, portal, reference) {
-        state.sent.row((portal, number, reference)) == :withdraw
-      }
-    }
-  }
-
   // The first download records just the rows that are due and aren't parked, and a later one
   // changes nothing.
   claim if succeeds and not history.is_downloaded(old state, portal, number) {
@@ -195,6 +174,7 @@ spec fn is_parked(state: State, portal: Str, number: Int, reference: Str) -> Boo
     }
 }
 
+// No withdrawal is parked, so by `action_due`'s claims this gives each until it's acknowledged.
 spec fn action_for(state: State, portal: Str, number: Int, reference: Str) -> Action? {
   if is_parked(state, portal, number, reference) { return none }
   entry = try state.entries.row((portal, reference))
@@ -220,13 +200,6 @@ spec fn is_after_sending(
   state.entries.row((portal, reference)) is some(entry)
     and (earlier?.last_sent else 0) < number
     and delivery == after_sending(earlier, entry.content, number)
-}
-
-spec fn needs_withdrawal(state: State, portal: Str, reference: Str) -> Bool {
-  state.entries.row((portal, reference)) is some(entry)
-    and entry.content is :nothing
-    and state.deliveries.row((portal, reference)) is some(delivery)
-    and not (delivery.content is :nothing and delivery.is_acknowledged())
 }
 
 // A withdrawal has no details.

@@ -221,14 +221,6 @@ spec fn saved_entry(state: State, draft: Draft, reference: Str) -> Entry? {
 
 // Makes the draft its portal's newest export.
 pub fn save(edit state: State, draft: Draft, id: Str, now: Moment) -> Export {
-  claim if succeeds {
-    every reference, entry in draft.entries {
-      if state.properties.row(reference) is not none {
-        state.entries.row((draft.portal, reference))?.content == entry.content
-      }
-    }
-  }
-
   // It keeps the draft's counts, so a recall or an edit during staging makes it stale.
   claim if succeeds {
     history.is_newest(old state, draft.portal, draft.number - 1)
@@ -241,6 +233,8 @@ pub fn save(edit state: State, draft: Draft, id: Str, now: Moment) -> Export {
       and result.downloaded_at is none
   }
 
+  // Each listing that's still there gets the draft's entry.
+  claim identical(state.properties, old state.properties)
   claim if succeeds {
     every reference: Text {
       state.entries.row((draft.portal, reference)) == saved_entry(old state, draft, reference)
