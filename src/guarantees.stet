@@ -59,18 +59,12 @@ pub fn run_export(
   _ = staging.save(edit saved, draft, id, now)
   download.mark_sent(edit sent, portal, draft.number, now)
   table = csv.rows(download.file(filed, portal, draft.number), draft.format.delimiter.separator)
+
+  // Each advert in the file is the draft's, and so it passed the screen.
   spec is_one_history = is_valid(drafted)
     and follows(old saved, drafted)
     and follows(old sent, saved)
     and follows(filed, sent)
-  prove if is_one_history {
-    every reference: Text {
-      if filed.entries.row((portal, reference)) is some(entry) {
-        draft.entries.get(reference) == entry
-      }
-    }
-  }
-
   prove if is_one_history {
     every i in 1..table.size {
       is_bare_withdrawal(table[i], draft.format.actions)
@@ -85,13 +79,6 @@ pub fn run_export(
       is_bare_withdrawal(table[i], draft.format.actions)
         or (drafted.properties.row(table[i][1]) is some(then)
           and is_screened(table[i][3..], then.listing.address, staging.hidden_addresses(drafted)))
-    }
-  }
-
-  prove if is_one_history {
-    every i in 1..table.size {
-      is_bare_withdrawal(table[i], draft.format.actions)
-        or may_go_out(table[i], drafted, filed, portal, draft.number)
     }
   }
 

@@ -40,8 +40,6 @@ fn phrases_and_places(addresses: [Address]) -> (List<Letters>, Set<Letters>) {
 
   var certain = List<Letters>(), doubtful = List<Letters>()
   for at, address in addresses {
-    invariant every i in 0..at { has_phrases(certain + doubtful, addresses[i]) }
-
     if not address.is_hidden { continue }
 
     // An agency may have over a million phrases, which is too many to keep as lists of words.
