@@ -60,11 +60,20 @@ pub fn run_export(
   download.mark_sent(edit sent, portal, draft.number, now)
   table = csv.rows(download.file(filed, portal, draft.number), draft.format.delimiter.separator)
 
-  // Each advert in the file is the draft's, and so it passed the screen.
   spec is_one_history = is_valid(drafted)
     and follows(old saved, drafted)
     and follows(old sent, saved)
     and follows(filed, sent)
+
+  // The entries are still the draft's. So each advert in the file is too, and passed the screen.
+  prove if is_one_history {
+    every reference: Text {
+      if filed.entries.row((portal, reference)) is some(entry) {
+        draft.entries.get(reference) == entry
+      }
+    }
+  }
+
   prove if is_one_history {
     every i in 1..table.size {
       is_bare_withdrawal(table[i], draft.format.actions)

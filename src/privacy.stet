@@ -69,7 +69,7 @@ fn Screen.is_revealed_as_written(self, text: Str) -> Bool {
 }
 
 // The phrases or the openings that one listing may not give: all that are hidden, but for its own.
-type Ban<Form: Joined + Equal> { hidden: read Index<Form>, own: Set<Spelling> }
+type Ban<Form: Joined> { hidden: read Index<Form>, own: Set<Spelling> }
 
 fn Ban.found_in(self, pieces: [Text]) -> List<Spelling>? {
   var found = try @hidden.found_in(pieces, pieces.size)

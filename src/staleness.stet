@@ -27,7 +27,8 @@ pub fn Reason.conflict(self) -> error.Error {
   }
 }
 
-// Whether a change that stops this export has been counted since it was drafted.
+// Whether a change that stops this export has been counted since it was drafted. One from before
+// layout 3 was drafted before any edit was counted.
 pub fn is_overtaken(state: State, batch: Export) -> Bool {
   batch.recalls != state.recalls
     or (batch.downloaded_at is none and (batch.edits else 0) != state.edits)

@@ -9,12 +9,13 @@ const max_searches_per_word = 8
 pub type Initials = [Bool; 256]
 
 // Giveaways that are compared as `Form`, which is their letters or their spelling.
-pub type Index<Form: Joined + Equal> { pub readonly sorted: List<Form>, initials: Initials }
+pub type Index<Form: Joined> { pub readonly sorted: List<Text>, initials: Initials }
 
-pub fn Index.new(take giveaways: List<Form>, initials: Initials) -> Index<Form> {
+// Takes the text of each `Form`, since plain texts sort much faster than a distinct type does.
+pub fn Index.new(take giveaways: List<Text>, initials: Initials) -> Index<Form> {
   claim every giveaway in old giveaways { result.sorted.has(giveaway) }
 
-  giveaways.sort_by(giveaway => giveaway.text())
+  giveaways.sort()
   giveaways.dedup()
   Index { sorted: giveaways, initials }
 }
@@ -27,21 +28,21 @@ pub fn Index.found_in(self, words: [Text], count: Size) -> List<Spelling>? {
   claim if result is some(found) { found.size <= 8 * words.size }
 
   var found = List<Spelling>(), reach = count, searches = 0
-  var key = Form.empty(), spelling = Spelling.empty()
+  var key = "", spelled = ""
   for start in 0..words.size {
     if start >= reach { break }
     if not @initials[words[start][0]] { continue }
     key.clear()
-    spelling.clear()
+    spelled.clear()
     for last in start..words.size {
       if searches >= max_searches_per_word * words.size { return none }
       searches += 1
-      key.add(words[last])
-      spelling.add(words[last])
-      nearest = @sorted.get(@sorted.partition_point(other => other.text() < key.text())) else break
-      if not nearest.text().starts_with(key.text()) { break }
+      Form.add_word(edit key, words[last])
+      Spelling.add_word(edit spelled, words[last])
+      nearest = @sorted.get(@sorted.partition_point(other => other < key)) else break
+      if not nearest.starts_with(key) { break }
       if nearest == key {
-        found.push(spelling)
+        found.push(Spelling(spelled))
         reach = max(reach, last + 1)
       }
     }

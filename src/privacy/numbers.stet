@@ -34,5 +34,5 @@ fn with_numbers_joined(text: Str) -> Spelling {
     }
   }
 
-  Spelling(words_of(joined + folded[from..]))
+  Spelling.from_words(words_of(joined + folded[from..]))
 }

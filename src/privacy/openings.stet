@@ -88,5 +88,5 @@ pub fn openings_of(address: Address) -> List<List<Text>> {
 
 // These keep their numbers apart, so that hiding 200 "8 Mile Road" doesn't hide "2008, mile".
 pub fn spelled_openings(address: Address) -> List<Spelling> {
-  openings_of(address).flat_map(forms_of).map(words => Spelling(words))
+  openings_of(address).flat_map(forms_of).map(Spelling.from_words)
 }

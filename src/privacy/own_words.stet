@@ -16,12 +16,12 @@ pub fn own_phrases(address: Address, hidden: HiddenAddresses) -> Set<Spelling> {
   for form in exported_forms(address) {
     // A postcode such as N1 2AB reads as a numbered part, if it was typed in a hidden `street`.
     postcode = words_of(form.postcode else "")
-    if not postcode.any(is_name) { own.push(Spelling(postcode)) }
+    if not postcode.any(is_name) { own.push(Spelling.from_words(postcode)) }
     own.append(local_places(form, hidden))
     if form.is_hidden { continue }
 
     own.append(found_in_address(form, hidden.phrases))
-    own.append(phrases_of(form).map(phrase => Spelling(phrase.words)))
+    own.append(phrases_of(form).map(phrase => Spelling.from_words(phrase.words)))
   }
 
   Set.of(own)
@@ -35,7 +35,7 @@ pub fn own_openings(address: Address, hidden: HiddenAddresses) -> Set<Spelling> 
 }
 
 // A giveaway may run on into the locality, but one that's only given there isn't in the address.
-fn found_in_address<Form: Joined + Equal>(address: Address, sought: Index<Form>) -> List<Spelling> {
+fn found_in_address<Form: Joined>(address: Address, sought: Index<Form>) -> List<Spelling> {
   forms_of(pieces_of(street_address_words(address))).flat_map(street => {
     words = street + pieces_of(words_of("{address.locality} {address.postcode else ""}"))
     sought.found_in(words, street.size) else []

@@ -36,9 +36,19 @@ pub fn phrases_of(address: Address) -> List<Phrase> {
     phrases.push(Phrase { words: street })
   }
 
-  phrases.flat_map(phrase => {
-    forms_of(phrase.words).map(words => Phrase { words, may_be_place: phrase.may_be_place })
-  })
+  in_all_forms(phrases)
+}
+
+fn in_all_forms(phrases: [Phrase]) -> List<Phrase> {
+  var found = List<Phrase>()
+  for phrase in phrases {
+    forms = forms_of(phrase.words)
+    for words in take forms {
+      found.push(Phrase { words, may_be_place: phrase.may_be_place })
+    }
+  }
+
+  found
 }
 
 // Each numbered part, and each part with the next.
@@ -77,4 +87,4 @@ fn flat_phrase(typed: [List<Text>]) -> List<Text>? {
   typed[..max(flat, building) + 1].flat_map(words => words)
 }
 
-pub fn Phrase.letters(self) -> Letters { Letters(@words) }
+pub fn Phrase.letters(self) -> Letters { Letters.from_words(@words) }

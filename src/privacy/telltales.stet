@@ -9,20 +9,19 @@ import ./parts {
 }
 
 pub type Telltales {
-  names: List<Letters> = [],  // Such as "elmstreet" or "12elm", which count anywhere.
-  // Such as "il". They're in too many words, so only count as one.
-  short_names: List<Letters> = [],
-  numbers: List<Spelling> = [],  // Such as "5 75", which may be a piece of a price.
+  names: List<Letters> = [],        // Such as "elmstreet" or "12elm", which count anywhere.
+  short_names: List<Letters> = [],  // Such as "il", which is in too many words to count inside one.
+  numbers: List<Spelling> = [],     // Such as "5 75", which may be a piece of a price.
 }
 
 // An address that's shown has none.
 pub fn Telltales.new(address: Address) -> Telltales {
   if not address.is_hidden { return Telltales {} }
 
-  var found = whole_telltales(address) + openings_of(address).map(words => Spelling(words))
+  var found = whole_telltales(address) + openings_of(address).map(Spelling.from_words)
   var short_names = List<Letters>()
-  for telltale in telling_parts(address)
-      .flat_map(part => street_telltales(part.number, part.name)) {
+  of_parts = telling_parts(address).flat_map(part => street_telltales(part.number, part.name))
+  for telltale in of_parts {
     letters = telltale.letters()
     if letters.text().size > 2 {
       found.push_unique(telltale)
@@ -39,14 +38,14 @@ pub fn Telltales.new(address: Address) -> Telltales {
 }
 
 pub fn Telltales.has_name_in(self, words: [Text]) -> Bool {
-  letters = Letters(words)
+  letters = Letters.from_words(words)
   @names.any(name => letters.text().contains(name.text()))
     or @short_names.any(name => words.has(name.text()))
 }
 
 pub fn Telltales.numbers_in(self, words: [Text]) -> List<Spelling> {
   if @numbers.is_empty() { return [] }
-  spelling = Spelling(words)
+  spelling = Spelling.from_words(words)
   @numbers.filter(numbers => spelling.text().contains(numbers.text()))
 }
 
@@ -67,7 +66,7 @@ fn telling_parts(address: Address) -> List<Part> {
 // `house` then counts as one word.
 fn whole_telltales(address: Address) -> List<Spelling> {
   street = words_of(address.street)
-  house = Spelling(words_of(address.house else return street_telltales([], street)))
+  house = Spelling.from_words(words_of(address.house else return street_telltales([], street)))
   var found = street_telltales([house.text()], street)
   if is_name(house.text()) { found.push(house) }
   found
@@ -77,20 +76,20 @@ fn whole_telltales(address: Address) -> List<Spelling> {
 // Main".
 fn street_telltales(house: [Text], street: [Text]) -> List<Spelling> {
   name = street_name(street)
-  var found: List<Spelling> = [Spelling(name)]
+  var found: List<Spelling> = [Spelling.from_words(name)]
   if not house.is_empty() and name.size > 1 {
     short_name = name[..name.size - 1]
-    found.push(Spelling(house + short_name))
+    found.push(Spelling.from_words(house + short_name))
 
     direction = without_number(street)[..1]
     if direction[0] != name[0] {
-      for form in forms_of(direction) { found.push(Spelling(house + form + short_name)) }
+      for form in forms_of(direction) { found.push(Spelling.from_words(house + form + short_name)) }
     }
   }
 
   // In "North Road East", it's the first direction that's part of the name.
   if without_number(street) is [first, second, last] and compass_words.has(last) {
-    found.push(Spelling([first, second]))
+    found.push(Spelling.from_words([first, second]))
   }
 
   found.filter(telltale => not telltale.text().is_empty())
