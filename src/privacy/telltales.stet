@@ -38,9 +38,10 @@ pub fn Telltales.new(address: Address) -> Telltales {
 }
 
 pub fn Telltales.has_name_in(self, words: [Text]) -> Bool {
+  if @short_names.any(name => words.has(name.text())) { return true }
+  if @names.is_empty() { return false }
   letters = Letters.from_words(words)
   @names.any(name => letters.text().contains(name.text()))
-    or @short_names.any(name => words.has(name.text()))
 }
 
 pub fn Telltales.numbers_in(self, words: [Text]) -> List<Spelling> {
