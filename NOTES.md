@@ -35,7 +35,6 @@
 ## Other rules
 
 ### Listings and agents
-- Agents inspect a staged export and correct their listings, but the download needs no approval.
 - A sold listing can be made available again, and is then exported again.
 - A disabled agent's listings go on being exported. An agent who forgets their password gets a new
   account, and a coordinator gives it their listings.
@@ -47,9 +46,6 @@
 ### Adverts and formats
 - Optional sentences are kept from first to last, each if there's still room. Nothing else is ever
   shortened. Lengths count Unicode code points, with one space between sentences.
-- A listing is held back from a portal if none of its categories is there, a required field is empty,
-  a field is too long, or a hidden address is in anything but an optional sentence. If that portal may
-  have an older advert for it, that's withdrawn.
 - A sold property is withdrawn only from portals for which a downloaded file has advertised it,
   answered or not.
 - Cells that begin with "=" are exported as typed, since a file is for the portal's importer.
@@ -90,9 +86,8 @@
   first download, so a response that comes before then counts.
 - Only a portal's newest export can be inspected or downloaded (409 `superseded`). Staging again
   replaces one that wasn't downloaded, and skips its number.
-- Any change to a listing's details or status makes stale every export, on every portal, that hasn't
-  been downloaded, even if the change is undone. Adding a shown listing, giving one to another agent,
-  deleting one, a change that leaves it as it was and describing a portal don't count.
+- An export stays stale even if the change is undone. Adding a shown listing, giving one to another agent,
+  a change that leaves it as it was and describing a portal don't make an export stale.
 - Selling a listing that was already off the market only makes downloaded exports stale if some portal's
   last file left it out as parked. It then does so on every portal.
 - Each portal's newest 100 exports are kept. A response to an older one gets 404, but a row that it

@@ -1,25 +1,65 @@
 # Property Portal Export Batches
 
-An HTTP service that fits an agency's listings to each property portal's vocabulary, and exports
-only the changes that the portal hasn't yet acknowledged.
+A real estate agency advertises on several portals, and each has its own categories, required fields and
+length limits. This HTTP service keeps the agency's listings, fits them to each portal, and writes a CSV
+file of just the additions, changes and withdrawals that the portal hasn't yet acknowledged. It never
+contacts a portal. Someone takes the file there, and brings back the portal's response.
 
-## Running it
+## The three promises
+A rule that's *proved* holds for every input. One that's *tested* held for the cases that were tried.
+
+1. **A seller's hidden street address never appears in an exported field.** It's proved that every cell of
+   every advert has passed the *screen*, which is the search for hidden addresses, and that no cell has its
+   own listing's hidden street, letter for letter. That the screen finds other spellings, or the address in
+   another listing, is only tested. [It misses some](#what-the-screen-misses), so agents should still read
+   their adverts.
+2. **A sold property is withdrawn in every export until that portal acknowledges it.** This is proved of
+   every file, for each portal that was ever sent the property. Reading the acknowledgment out of the
+   portal's CSV is only tested.
+3. **A late response to an older export never marks a newer change as delivered.** This is proved for any
+   order of downloads and responses.
+
+[The last section](#whats-proved-and-whats-tested) says what those proofs assume, and covers the other rules.
+
+## How an export works
+There are two kinds of user. An **agent** keeps their own listings, and sees no one else's. A
+**coordinator** adds the agents, describes the portals and runs the exports, and can also do all that an
+agent can, to any listing.
+
+1. The coordinator **stages** an export for one portal. That translates each listing into an *advert* in the
+   portal's columns, falling back to a broader category and dropping optional sentences to fit.
+2. Agents **inspect** what became of their listings. If one corrects a listing, the export is *stale*, and the
+   coordinator stages another. Nobody has to approve it.
+3. The coordinator **downloads** the file, and takes it to the portal.
+4. The coordinator uploads the portal's **response**, which has a result for each row. A row that the portal
+   acknowledges is *delivered*, and the others are due again in the next export.
+
+A listing is **held** back from a portal if none of its categories is there, a required field is empty, a
+field is too long, or a hidden address is in anything but an optional sentence. If that portal may have an
+older advert for it, that's withdrawn.
+
+## Running an export
+Build the server, and start it with a coordinator's name and password.
 
     stet build
     COORDINATOR_NAME=cora COORDINATOR_PASSWORD='a long password' tmp/main
 
-It listens on `HOST` and `PORT` (127.0.0.1:8080), and keeps its data in the folder `DATA` (data/).
-The two settings above add a coordinator; start it with another name to add another. **A coordinator
-can't be removed,** and starting with another password leaves the old one working. So one who has left
-can still read every hidden address.
+It listens on `HOST` and `PORT` (127.0.0.1:8080), and keeps its data in the folder `DATA` (data/). To add
+another coordinator, start it with another name.
 
-In a second shell, describe a portal, add a listing, export it, and upload the portal's response:
+Run the rest in a second shell, with curl 7.82 or later. It expects a server that has no data yet. First log
+in, and define `api`, which makes a request as the coordinator and ends each reply with a line break.
 
 ```sh
 token=$(curl -s 127.0.0.1:8080/login --json '{"name": "cora", "password": "a long password"}' |
   sed 's/.*"token":"\([^"]*\)".*/\1/')
-api() { route=$1; shift; curl -s -H "Authorization: Bearer $token" "127.0.0.1:8080$route" "$@"; }
+api() { route=$1; shift; curl -s -H "Authorization: Bearer $token" "127.0.0.1:8080$route" "$@" | awk 1; }
+```
 
+Describe a portal called homefind, and add a cottage whose address is hidden. Each reply repeats what was
+saved, and the listing is given a `reference`.
+
+```sh
 api /portals/homefind -X PUT --json '{
   "categories": {"residential": "HOME", "residential/house": "HOUSE"},
   "columns": [
@@ -35,19 +75,57 @@ api /listings --json '{
     {"text": "Two bedrooms."},
     {"text": "The best on Elm St.", "is_optional": true},
     {"text": "Roses climb over the porch all summer.", "is_optional": true}]}'
+```
 
-api /portals/homefind/exports -X POST                        # stage
-api /portals/homefind/exports/1                              # inspect
-api /portals/homefind/exports/1/download -X POST > file.csv  # …,add,HOUSE,Two bedrooms.,,250000
+Stage export 1, and inspect it. The inspection shows that the cottage fell back to `residential/house`, and
+lost one sentence for `reveals_address` and another for `too_long`.
 
-# Play the portal, and accept every row.
+```sh
+api /portals/homefind/exports -X POST
+api /portals/homefind/exports/1
+```
+
+Download the file. Here ID stands for the export's id, and REF for the listing's reference.
+
+```sh
+api /portals/homefind/exports/1/download -X POST | tee file.csv
+```
+
+    export,reference,action,Type,Text,Street,Price
+    ID,REF,add,HOUSE,Two bedrooms.,,250000
+
+Play the portal, by making a response that accepts every row, and upload it.
+
+```sh
 cut -d, -f1,2 file.csv | sed '1s/$/,result/; 2,$s/$/,accepted/' |
   api /portals/homefind/exports/1/response --data-binary @- -H 'Content-Type: text/csv'
 ```
 
+    {"delivered":1,"undelivered":0,"outdated":0,"unknown_results":[]}
+
+The cottage is now delivered, so the next export's file has only its headings.
+
+```sh
+api /portals/homefind/exports -X POST
+api /portals/homefind/exports/2/download -X POST
+```
+
+## Known limits
+- **Files must reach a portal in the order that they were downloaded,** though it may answer them in any.
+  If it applies an addition after the withdrawal that followed it, the advert stays up, and no later export
+  withdraws it.
+- **A coordinator can't be removed,** and starting with another password leaves the old one working. So one
+  who has left can still read every hidden address.
+- **Staging doesn't warn of mass withdrawals.** One misspelled key in a portal's `categories` can withdraw
+  every advert, and only inspection or the file shows it.
+- **A portal that stops answering blocks the deletion of its listings** (409 `not_withdrawn`), so they go on
+  counting towards the quota. The only way out is to write its response by hand.
+- **Memory grows with each portal.** Fifty full portals, each with 5,000 listings of 8 KB, took 2.5 GB.
+
+[Parking](#parking-rejected-rows) and [the screen](#what-the-screen-misses) have limits of their own.
+
 ## Routes
-An agent reaches only their own listings, and a coordinator reaches all of them. Lists of listings
-and exports come in pages: pass `limit`, and a page's `next` as `from`.
+Lists of listings and exports come in pages. Pass a `limit` of 1 to 500, and a page's `next` as `from`.
 
 | Route | Who | What it does |
 |-|-|-|
@@ -74,14 +152,11 @@ default, `sold` or `off_market`. A category is a path from broad to narrow.
 A **column**'s `field` is `category`, `title`, `description`, `street_address`, `locality`,
 `postcode`, `price`, `bedrooms`, `bathrooms`, `floor_area` or `energy_rating`.
 
+## Files and responses
 A **file** is CSV, with `export`, `reference` and `action` (`add`, `change` or `withdraw`) before the
 portal's columns. A **response** is CSV that repeats `export` and `reference`, and adds a `result` and
 optionally a `message`. Any other column is ignored, and it may have 100 in all. A portal may have its
-own format for both (below).
-
-**Files must reach a portal in the order that they were downloaded,** though it may answer them in any.
-If it applies an addition after the withdrawal that followed it, the advert stays up, and no later export
-withdraws it.
+own format for both (below). Both are in UTF-8.
 
 | `result` | What the next export has |
 |-|-|
@@ -99,12 +174,18 @@ the first 500 bytes are kept. The **receipt** counts each listing once, as `deli
 A **refusal** is any result that doesn't deliver its row. It undoes an earlier upload's acknowledgment of
 that listing for the same export, as if that had never come. Another export's acknowledgment stands, and a
 later upload's row can still accept the listing. A listing that's been deleted meanwhile stays `outdated`,
-so **upload all of a response before you delete a listing.** A refusal that an earlier release let an
-acknowledgment outrank only counts once it's uploaded again.
+so **upload all of a response before you delete a listing.** A refusal that was uploaded before the
+service could undo an acknowledgment only counts once it's uploaded again. Inspection shows any refusal as
+the listing's `rejection`.
 
-Correcting a listing makes **stale** every export that hasn't been downloaded: it gets 409 `stale`, and
-has to be staged again. A file that's been downloaded can be fetched again after a change of price, but
-not after a sale or a newly hidden address.
+## Stale exports
+Inspection says whether an export `is_stale`. If it is, its download gets 409 `stale`, and another has to be
+staged. Correcting a listing makes stale every export that hasn't been downloaded.
+
+A file that's been downloaded can be fetched again after a change of price. But every export is stale once a
+property that was for sale is sold or taken off the market, a hidden address is added or changed, or a hidden
+listing's title or description is changed. So is one that passed an older version of the screen, if it gives
+an address that today's finds.
 
 ## Parking rejected rows
 Some portals suspend a feed that keeps repeating rows that they've rejected. Describe one of those with
@@ -125,6 +206,8 @@ next export. To try all parked rows again, set `resends_rejected` to true and st
 - **Nor is a row whose listing is hidden, or that lost a sentence for giving a hidden address,** unless that
   portal was never sent other cells for that listing. Where old data can't tell, the row is sent. A row
   that an agent reworded to take out another listing's address is parked like any other.
+- **A rejected duplicate addition parks the change that would now work.** If two exports each add a listing,
+  at different prices, and the portal accepts the first and gives the second `rejected`, the old price stays.
 
 ## A portal's own format
 A description may have `file` and `response`. Either, and any of their parts, may be left out.
@@ -166,9 +249,8 @@ next export withdraws B again:
 
 ## Hidden addresses
 An optional sentence that gives a hidden address is dropped, and anything else that gives one holds
-the listing back. An advert that has already gone out is changed or withdrawn by the next export staged.
-That row isn't parked. **These rules miss some ways of giving an address** (see the limits below), so
-agents should still read their adverts.
+the listing back. An advert that has already gone out is changed or withdrawn by the next export staged,
+and that row isn't parked. The screen goes by these rules, and [misses some things](#what-the-screen-misses).
 
 - Commas, line breaks and the end of `house` divide an address into parts.
 - "Flat", "Apartment", "Apt" or "Unit" at the start of a part is set aside, with the number or single
@@ -206,7 +288,8 @@ last 5,000** such addresses are kept. They don't count towards the quota of list
 them. A new listing may still show the same address as its own. A coordinator can't forget a deleted
 address, so **if one was hidden by mistake, correct it or show it before you delete its listing.**
 
-**The limits.** Each of these is exported:
+### What the screen misses
+Each of these is exported:
 - Parts that are run together with no comma count as one. So a hidden "Rose Cottage Mill Lane" may say
   "On Mill Lane", and 12 "Elm Street Suite 3" may say "On Elm Street". So may it name a street of only
   numbers and initials, or of a few Hindi or Tamil syllables, if `street` has a flat or a district too.
@@ -216,7 +299,8 @@ address, so **if one was hidden by mistake, correct it or show it before you del
   or "12, Suite 3". And a hidden "Plot 12" "Elm Street" may say "12 Elm".
 - Other listings are only screened for whole words, in the order that they were typed. So they may say
   "12 Elm", "Elm Street 12" or "www.12ElmStreet.example". They may give the whole address if "№", "No" or
-  a Korean particle touches it, or if Chinese text touches a short form.
+  a Korean particle touches it, or if Chinese text touches a short form. They may also say "12 Main St" for
+  12 "North Main Street", and "Hauptstraße 3" if the 3 is in `house`.
 - Without its number, a short form isn't found inside a longer word. So a hidden 12 "Elm St" may say
   "#ElmStLiving", and 12 "Elm Street" may say "位于Elm St附近".
 - The screen ignores most differences of case, accent and punctuation, and knows the usual English short
@@ -225,18 +309,26 @@ address, so **if one was hidden by mistake, correct it or show it before you del
   "&", a misspelling, or a hint such as "opposite the Red Lion".
 - No other escape is decoded, such as `&eacute;`, or `%2520`, which was escaped twice. Nor is one that was
   typed in the hidden address itself.
+- Two unnumbered parts can't be told from a district. If "Rose Cottage, Mill Lane, Camden" is hidden in NW1,
+  a listing whose locality is "Rose Cottage, Mill Lane" exports that.
 
-**The limit for localities:** two unnumbered parts can't be told from a district. If "Rose Cottage, Mill
-Lane, Camden" is hidden in NW1, a listing whose locality is "Rose Cottage, Mill Lane" exports that. And a
-district's listings are still held if it's the whole of a hidden address, or has what reads as a house
-number, as "London, N1" does.
+Two changes that you might expect to protect an address don't:
+- Changing a hidden address stops the old one being screened, though deleting its listing would have kept it.
+- Correcting a neighbor's text doesn't stop a downloaded file. If the screen missed a hidden address in a
+  shown listing, and its agent takes that out, the file can still be fetched with the address in it.
+
+### What the screen holds needlessly
+- A district's listings are held if it's the whole of a hidden address, or has what reads as a house number,
+  as "London, N1" does.
+- A neighbor can't name a hidden street that begins with a number, such as "8 Mile Road".
 
 ## What's proved, and what's tested
 The proofs trust the library's store, and say nothing of a request that panics. Those about a whole
-export hold for data that began empty and was changed by these routes. Data that an earlier release
+export hold for data that began empty and was changed by these routes. Data that any earlier release
 wrote is assumed to be as consistent.
 
-**Proved of a file,** whatever happens between staging and the download. The file is read back as CSV,
+### Proved of a file
+These hold whatever happens between staging and the download. The file is read back as CSV,
 in the format that its portal had at staging (src/guarantees.stet and src/history.stet).
 - It advertises only properties that are still for sale.
 - It withdraws each property that's sold or off the market, unless by its first download the portal
@@ -257,7 +349,7 @@ in the format that its portal had at staging (src/guarantees.stet and src/histor
 The last two hold because each cell is checked at every staging. The proof is that none skips the
 check. That the download route sends the text that was proved is only tested.
 
-**Proved of stale exports and deletions**
+### Proved of stale exports and deletions
 - Every export becomes stale when a property that's for sale is sold or taken off the market, a hidden
   address is added or changed, or a hidden listing's title or description is changed.
 - Any change to a listing's details or status makes stale each export that hasn't been downloaded.
@@ -267,7 +359,7 @@ check. That the download route sends the text that was proved is only tested.
   are also checked on every change. The screen is given each address that's kept. Keeping exactly the
   last 5,000 is only tested.
 
-**Proved of downloads and responses**
+### Proved of downloads and responses
 - A listing needs no row in just two cases, whatever the order of downloads and responses
   (src/acknowledgment.stet):
   - There's nothing to show, and the portal was never sent it.
@@ -291,49 +383,53 @@ check. That the download route sends the text that was proved is only tested.
   for that export gave it a result other than `accepted`. Those results are remembered for as long as
   their export is, which is also checked on every change.
 
-**Proved of translating a listing**
+### Proved of translating a listing
 - Each field goes in its column in full, except that a hidden address leaves the street address empty,
   and a description may lose optional sentences. Joining the sentences is only tested.
 - The category is the narrowest of the portal's that covers the listing's.
 - Shortening a description keeps every required sentence in order, fits the limit if those do, and
   drops no sentence that there was still room for.
 
-**Proved of who may do what**
+### Proved of who may do what
 - An agent's lists and inspections have only their own listings. Looking up another's gets the same
   refusal as if it didn't exist. That the routes reply with just those answers is only tested.
 - Only a coordinator changes portals and exports. This is also checked on every change. That an agent
   can't fetch a file is only tested.
 
-**Checked on every change to the data:** an agent changes only their own listings, and the quotas on
-listings and portals are kept.
+### Checked on every change
+A change to the data is refused if an agent changes another's listing, or if it passes the quota of listings
+or of portals.
 
-**Only tested**
-- Recognizing the parts and other spellings of a hidden address, and one that's in another listing's
-  text, and letting a shown flat keep its address. These run on addresses that are drawn from known
-  parts and typed in many ways, and on an agency with over a thousand hidden ones.
-- Finding a number with its street's first two words, decoding escapes, and letting one number through.
-  Each runs on drawn addresses and texts.
-- That a listing which fits isn't held back, and which optional sentences it keeps.
-- Which hidden phrases are just two unnumbered parts, and letting a listing name its own locality.
-- That other changes don't make an export stale, such as a deletion, or a new price after the download.
-- That an export which an earlier release staged is refused if it missed a correction.
-- That a rejection stays on record, and so parks its row, and what inspection says is parked.
-- Whether an earlier release sent a listing other cells, and that a file of its own is stale once an
-  off-market listing that it parked is sold.
-- Telling one advert from another by its hash, and so a corrected row from a parked one.
-- The file's headings, and keeping the newest 100 exports.
-- That a file's rows are in the same order in any format, which of a portal's words is for `add` and which
-  for `change`, and that a new format sends nothing again.
-- Reading a response's CSV, headings and words, joining its messages, and the receipt.
-- That a closing row passes over what was refused before the upgrade, and that a refusal undoes what was
-  acknowledged before it.
-- Whether a row is an `add` or a `change`, also once an acknowledgment has been undone.
-- The steps together, in drawn histories with two pretend portals that lose files, answer late and are
-  misread. One has its own format, and lists only its failures. Each has resending turned off and on.
-  Listings are held, hidden, sold and deleted, also between staging and the download.
-- That no reply to an agent depends on another's listing, apart from the two ways in NOTES.md.
-- Which routes need a coordinator, requests at the same time, and crashes and disk faults.
-- The largest agency, on one portal: 5,000 listings of the greatest length are staged in about 4 seconds, or 8 if
-  each hides an address of over a hundred parts, which may also take 600 MB of memory. With 5,000 more
-  of those kept from deleted listings, it's about 15 seconds and 950 MB (slow/deleted.stet). One agent's
-  repetitive listings don't stop an export.
+### Only tested
+**The screen's reading of an address** is only tested. That covers its parts and other spellings, an address
+in another listing's text, a number with its street's first two words, and escapes. It also covers what's let
+through: a shown flat's own address, two unnumbered parts in a listing's own locality, and one number. The
+tests draw addresses from known parts and type them in many ways, and one has over a thousand hidden.
+
+**In a file,** tests alone show that a listing which fits isn't held back, and which optional sentences it
+keeps. The same goes for the headings, the order of the rows in any format, and whether a row has the word
+for `add` or for `change`, also once an acknowledgment has been undone.
+
+**Between exports,** tests alone show that an advert's hash tells it from another, and so a corrected row from
+a parked one. They also show that a new format sends nothing again, that the newest 100 exports are kept, and
+that a deletion, or a new price after the download, doesn't make an export stale.
+
+**Reading a response** is only tested, from its CSV, headings and words to its joined messages and the
+receipt. So is that a rejection stays on record and parks its row, and what inspection says is parked.
+
+**The allowances for old data** are only tested, apart from screening an old export again. An old export is
+refused if it missed a correction, or parked the withdrawal of a listing that's since been sold. A closing row
+passes over an old refusal, a refusal undoes an old acknowledgment, and the kept exports tell whether a
+listing was sent other cells.
+
+**The steps together** are tested in drawn histories with two pretend portals that lose files, answer late and
+are misread. One has its own format, and lists only its failures. Each has resending turned off and on.
+Listings are held, hidden, sold and deleted, also between staging and the download.
+
+**The whole server** is tested for which routes need a coordinator, for requests at the same time, and for
+crashes and disk faults. Tests also show that no reply to an agent depends on another's listing, apart from
+the two ways in NOTES.md, and that one agent's repetitive listings don't stop an export.
+
+**The largest agency** is tested on one portal. Its 5,000 listings of the greatest length are staged in about
+4 seconds, or 8 if each hides an address of over a hundred parts, which may also take 600 MB of memory. With
+5,000 more of those kept from deleted listings, it's about 15 seconds and 950 MB (slow/deleted.stet).
