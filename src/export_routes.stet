@@ -13,7 +13,7 @@ import ./staging
 import ./staleness
 import ./state { database, Export, State }
 
-// For the routes that go through every listing, as inspecting does after an upgrade. The memory is
+// For the routes that go through every listing, as inspecting does for old data. The memory is
 // for the phrases of 10,000 hidden addresses, half of them deleted, that each have as many as fit.
 const whole_agency = http.Options { cpu: 5s, time_limit: 120s, memory: 2 << 30 }
 

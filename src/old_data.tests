@@ -57,7 +57,7 @@ test "an export from before edits were counted is refused only if it misses one"
   is_downloaded = each(false, true)
   if is_downloaded { _ = download_newest(edit state) }
 
-  // The correction is only counted if it's made after the upgrade.
+  // The correction is only counted if it's made from layout 3 on.
   before = copy state
   expect state.properties.update("a", property => { property.listing.price = 1 })
   if each(false, true) { staleness.count_changes(edit state, before) }
